@@ -1,0 +1,2 @@
+# inkorder
+Proofs a layered stencil print in different ink orders, and shows where slightly misplaced stencils would leave gaps.
