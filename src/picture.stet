@@ -1,0 +1,18 @@
+// Pictures are kept as planes: a byte for each pixel, row by row. A color picture has one plane for
+// each channel, so that a vector holds the same channel of many pixels.
+
+// PNG allows no longer side.
+pub type Side = Int where 1 <= it < 1 << 31
+
+pub data Sheet { width: Side, height: Side }
+
+pub fn Sheet.area(self) -> Int { @width * @height }
+
+// Red, green and blue, in sRGB.
+pub type Color = [u8; 3]
+
+pub data Picture { sheet: Sheet, channels: [List<u8>; 3] }
+
+pub fn Picture.color_at(self, pixel: Int) -> Color {
+  [@channels[0][pixel], @channels[1][pixel], @channels[2][pixel]]
+}

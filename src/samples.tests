@@ -1,0 +1,39 @@
+// Generated prints, for the tests of several modules.
+import random
+import ./ink { Ink, Print, Stencil }
+import ./picture { Color, Sheet }
+
+pub fn any_color(edit rng: random.Rng) -> Color {
+  [u8(rng.below(256)), u8(rng.below(256)), u8(rng.below(256))]
+}
+
+// Returns stretches of bare, solid and shaded pixels.
+pub fn any_plane(edit rng: random.Rng, sheet: Sheet) -> List<u8> {
+  var plane = List<u8>()
+  bare_odds = 1 + rng.below(12)
+  while plane.size < sheet.area() {
+    kind = rng.below(3 + bare_odds)
+    for _ in 0..=rng.below(6) {
+      plane.push(if kind == 0 { u8(rng.below(256)) } else if kind < 3 { 255 } else { 0 })
+    }
+  }
+
+  plane.truncate(sheet.area())
+  plane
+}
+
+pub fn any_print(edit rng: random.Rng, sheet: Sheet, stencil_count: Size) -> Print {
+  var stencils = List<Stencil>()
+  for _ in 0..stencil_count {
+    opacity = match rng.below(8) {
+      0 => 0
+      1 | 2 => 255
+      else => rng.below(256)
+    }
+
+    ink = Ink { color: any_color(edit rng), opacity: u8(opacity) }
+    stencils.push(Stencil { ink, coverage: any_plane(edit rng, sheet) })
+  }
+
+  Print { sheet, paper: any_color(edit rng), stencils }
+}
