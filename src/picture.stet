@@ -10,6 +10,7 @@ pub fn Sheet.area(self) -> Int { @width * @height }
 
 // Red, green and blue, in sRGB.
 pub type Color = [u8; 3]
+pub type Channel = Int where 0 <= it < 3
 
 pub data Picture { sheet: Sheet, channels: [List<u8>; 3] }
 
