@@ -18,8 +18,7 @@ test "two inks, worked by hand" {
 fn expect_plain_proof(seed: u32, sheet: Sheet, stencil_count: Size) {
   var rng = random.new(seed)
   print = samples.any_print(edit rng, sheet, stencil_count)
-  var order: List<Size> = List.filled_by(stencil_count, i => i)
-  rng.shuffle(edit order)
+  order = samples.any_order(edit rng, stencil_count)
   picture = print.proof(order)
   for pixel in 0..sheet.area() {
     expect picture.color_at(pixel) == plain.color_at(print, order, pixel)

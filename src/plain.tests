@@ -15,3 +15,23 @@ pub fn color_at(print: Print, order: [Size], pixel: Int) -> Color {
 
   color
 }
+
+fn all_orders(stencil_count: Size) -> List<List<Size>> {
+  if stencil_count == 0 { return [[]] }
+  var orders = List<List<Size>>()
+  for shorter in all_orders(stencil_count - 1) {
+    for at in 0..stencil_count {
+      var order = copy shorter
+      order.insert(at, stencil_count - 1)
+      orders.push(order)
+    }
+  }
+
+  orders
+}
+
+pub fn permitted_orders(stencil_count: Size, sequences: [List<Size>]) -> List<List<Size>> {
+  all_orders(stencil_count).sorted().filter(order => {
+    sequences.all(sequence => order.filter(stencil => sequence.has(stencil)) == sequence)
+  })
+}

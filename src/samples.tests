@@ -37,3 +37,21 @@ pub fn any_print(edit rng: random.Rng, sheet: Sheet, stencil_count: Size) -> Pri
 
   Print { sheet, paper: any_color(edit rng), stencils }
 }
+
+pub fn any_order(edit rng: random.Rng, stencil_count: Size) -> List<Size> {
+  var order: List<Size> = List.filled_by(stencil_count, i => i)
+  rng.shuffle(edit order)
+  order
+}
+
+// These may contradict each other.
+pub fn any_sequences(edit rng: random.Rng, stencil_count: Size) -> List<List<Size>> {
+  var sequences = List<List<Size>>()
+  for _ in 0..rng.below(4) {
+    var sequence = any_order(edit rng, stencil_count)
+    sequence.truncate(2 + rng.below(2))
+    sequences.push(sequence)
+  }
+
+  sequences
+}
