@@ -47,12 +47,15 @@ pub inline fn mix(under: u8, over: u8, share: u8) -> u8 {
   from_255ths(u16(under) * u16(255 - share) + u16(over) * u16(share))
 }
 
+// Returns how much an ink hides of the pixel beneath it.
+pub inline fn hiding(opacity: u8, coverage: u8) -> u8 { from_255ths(u16(coverage) * u16(opacity)) }
+
 // Returns one channel of a pixel after an ink has been laid on it.
-pub inline fn inked(under: u8, color: u8, opacity: u8, coverage: u8) -> u8 {
+inline fn inked(under: u8, color: u8, opacity: u8, coverage: u8) -> u8 {
   claim result == plainly_inked(under, color, opacity, coverage)
   claim if coverage == 0 { result == under }
 
-  mix(under, color, from_255ths(u16(coverage) * u16(opacity)))
+  mix(under, color, hiding(opacity, coverage))
 }
 
 // Lays one channel of an ink on one channel of some pixels.

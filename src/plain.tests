@@ -1,6 +1,6 @@
 // The plain version: slow and obvious answers, which call none of the program's functions.
 import ./ink { Print }
-import ./picture { Color }
+import ./picture { Color, Picture }
 
 pub fn color_at(print: Print, order: [Size], pixel: Int) -> Color {
   var color = print.paper
@@ -14,6 +14,11 @@ pub fn color_at(print: Print, order: [Size], pixel: Int) -> Color {
   }
 
   color
+}
+
+pub fn error_at(print: Print, drawing: Picture, order: [Size], pixel: Int) -> Int {
+  color = color_at(print, order, pixel)
+  [0, 1, 2].sum(channel => (Int(color[channel]) - drawing.channels[channel][pixel]).pow(2))
 }
 
 fn all_orders(stencil_count: Size) -> List<List<Size>> {

@@ -1,7 +1,7 @@
 // Generated prints, for the tests of several modules.
 import random
 import ./ink { Ink, Print, Stencil }
-import ./picture { Color, Sheet }
+import ./picture { Color, Picture, Sheet }
 
 pub fn any_color(edit rng: random.Rng) -> Color {
   [u8(rng.below(256)), u8(rng.below(256)), u8(rng.below(256))]
@@ -20,6 +20,12 @@ pub fn any_plane(edit rng: random.Rng, sheet: Sheet) -> List<u8> {
 
   plane.truncate(sheet.area())
   plane
+}
+
+pub fn any_picture(edit rng: random.Rng, sheet: Sheet) -> Picture {
+  red = any_plane(edit rng, sheet)
+  green = any_plane(edit rng, sheet)
+  Picture { sheet, channels: [red, green, any_plane(edit rng, sheet)] }
 }
 
 pub fn any_print(edit rng: random.Rng, sheet: Sheet, stencil_count: Size) -> Print {
