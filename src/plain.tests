@@ -40,3 +40,26 @@ pub fn permitted_orders(stencil_count: Size, sequences: [List<Size>]) -> List<Li
     sequences.all(sequence => order.filter(stencil => sequence.has(stencil)) == sequence)
   })
 }
+
+// Returns the stencils of `order` that ink each pixel.
+fn layering(print: Print, order: [Size]) -> List<List<Size>> {
+  List.filled_by(print.sheet.width * print.sheet.height, pixel => {
+    order.filter(index => print.stencils[index].coverage[pixel] != 0)
+  })
+}
+
+// Proofs every permitted order in full, and returns each with its error, best first. It leaves out
+// an order that layers every pixel just as an earlier one does.
+pub fn ranking(print: Print, drawing: Picture, sequences: [List<Size>]) -> List<(Int, List<Size>)> {
+  var ranked = List<(Int, List<Size>)>(), seen = List<List<List<Size>>>()
+  for order in permitted_orders(print.stencils.size, sequences) {
+    layers = layering(print, order)
+    if seen.has(layers) { continue }
+    var error = 0
+    for pixel in 0..layers.size { error += error_at(print, drawing, order, pixel) }
+    ranked.push((error, order))
+    seen.push(layers)
+  }
+
+  ranked.sorted()
+}

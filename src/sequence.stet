@@ -65,7 +65,11 @@ pub spec fn Rules.permit(self, order: [Size]) -> Bool {
 }
 
 // The beginning of a permitted order.
-pub type Draft { pub readonly rules: Rules, pub readonly order: List<Size>, is_placed: List<Bool> }
+pub type Draft {
+  pub readonly rules: Rules,
+  pub readonly order: List<Size>,
+  pub readonly is_placed: List<Bool>,
+}
   claim @is_placed.size == @rules.earlier.size
   claim every stencil, is_placed in @is_placed { @order.count_of(stencil) == Int(is_placed) }
   claim @rules.are_kept_by(@order)

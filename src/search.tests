@@ -1,0 +1,58 @@
+import random
+import ./ink { Ink, Stencil }
+import ./picture { Sheet }
+import ./plain
+import ./samples
+
+fn best_of(print: Print, drawing: Picture, sequences: [List<Size>], count: Size) -> List<Proposal> {
+  best_orders(print, drawing, Rules(print.stencils.size, sequences), piles.find(print), count)
+}
+
+test "the search agrees with proofing every permitted order" (seed: u32) {
+  var rng = random.new(seed)
+  sheet = Sheet { width: 1 + rng.below(30), height: 1 }
+  print = samples.any_print(edit rng, sheet, 1 + rng.below(5))
+  drawing = samples.any_picture(edit rng, sheet)
+  sequences = samples.any_sequences(edit rng, print.stencils.size)
+  expected = plain.ranking(print, drawing, sequences)
+  if expected.is_empty() {
+    expect best_of(print, drawing, sequences, 1) fails sequence.Contradiction { .. }
+    return
+  }
+
+  for count in [1, 3, 200] {
+    found = best_of(print, drawing, sequences, count)
+    expect found.map(proposal => (proposal.error, proposal.order)) == expected.first_items(count)
+  }
+}
+
+test "a drawing that's a proof is matched exactly" (seed: u32) {
+  var rng = random.new(seed)
+  print = samples.any_print(edit rng, Sheet { width: 40, height: 1 }, 7)
+  drawing = print.proof(samples.any_order(edit rng, 7))
+  best = best_of(print, drawing, [], 1)[0]
+  expect best.error == 0 and print.proof(best.order) == drawing
+}
+
+// Returns a print of one row, which has as many stencils as pixels.
+fn row_print(size: Size, is_inked: fn(Int, Int) -> Bool) -> Print {
+  stencils = List.filled_by(size, stencil => Stencil {
+    ink: Ink { color: [u8(stencil), 0, 0], opacity: 200 },
+    coverage: List.filled_by(size, pixel => if is_inked(stencil, pixel) { u8(255) } else { 0 }),
+  })
+
+  Print { sheet: Sheet { width: size, height: 1 }, paper: [255, 255, 255], stencils }
+}
+
+test "many stencils that never overlap have one order" {
+  print = row_print(70, (stencil, pixel) => stencil == pixel)
+  found = best_of(print, print.proof([]), [], 3)
+  expect found.size == 1 and found[0].order.size == 70 and found[0].order.is_sorted()
+}
+
+test "many stencils in a required sequence have one order" {
+  print = row_print(70, (_, _) => true)
+  backward: List<Size> = List.filled_by(70, i => 69 - i)
+  found = best_of(print, print.proof([]), [backward], 3)
+  expect found.size == 1 and found[0].order == backward
+}
