@@ -1,3 +1,6 @@
+import random
+import ./samples
+
 // These were written by another encoder, test/png/make.py, which has the same formula.
 const files = embed "../test/png/"
 const gray_file: [u8] = embed "../test/png/0-8-0.png"
@@ -52,4 +55,36 @@ test "a file that's cut short or changed anywhere is refused" {
     changed[at] ^= 4
     expect decode(changed) fails :not_png | :truncated | :bad_checksum
   }
+}
+
+test "a picture that's written reads back the same" (seed: u32) {
+  var rng = random.new(seed)
+  sheet = Sheet { width: 1 + rng.below(50), height: 1 + rng.below(4) }
+  image = samples.any_picture(edit rng, sheet)
+  expect decode(encode(image)) == Decoded { sheet, colors: copy image.channels[..], alpha: none }
+}
+
+// Returns a square picture's file, whose checksums are right whatever else is wrong.
+fn forged(side: u32, depth: u8, code: u8, rows: [u8], extra: [(Str, List<u8>)] = []) -> List<u8> {
+  var file = copy signature[..]
+  add_chunk(edit file, "IHDR", concat([side.be_bytes(), side.be_bytes(), [depth, code, 0, 0, 0]]))
+  for (kind, contents) in extra { add_chunk(edit file, kind, contents) }
+  gzip.Compressor.new(:zlib)
+    .compress_to(piece => add_chunk(edit file, "IDAT", piece), add => add(rows))
+  add_chunk(edit file, "IEND", [])
+  file
+}
+
+test "a file that breaks the format's rules is refused" {
+  expect decode(forged(1, 8, 0, [0, 77])).colors == [[77]]
+  expect decode(forged(0, 8, 0, [])) fails :bad_header
+  expect decode(forged(1, each(0, 3, 32), 0, [0, 0])) fails :bad_header
+  expect decode(forged(1, 8, 5, [0, 0])) fails :bad_header
+  expect decode(forged(1, 8, 0, [5, 0])) fails :bad_pixels
+  expect decode(forged(1, 8, 0, [0])) fails :bad_pixels
+  expect decode(forged(1, 8, 0, [0, 0, 0])) fails :bad_pixels
+  expect decode(forged(each(1_000_000, 0x7fff_ffff), 16, 6, [0, 0])) fails :bad_pixels
+  expect decode(forged(1, 8, 3, [0, 0])) fails :bad_palette
+  expect decode(forged(1, 8, 3, [0, 1], [("PLTE", [1, 2, 3])])) fails :bad_palette
+  expect decode(forged(1, 8, 0, [0, 1], [("tRNS", [1])])) fails :bad_palette
 }
