@@ -1,0 +1,28 @@
+import ./picture { Sheet }
+
+const full_range = Levels { blank: 255, solid: 0 }
+
+fn row_of(take colors: List<List<u8>>, take alpha: List<u8>? = none) -> Decoded {
+  Decoded { sheet: Sheet { width: colors[0].size, height: 1 }, colors, alpha }
+}
+
+test "grays between the two levels are soft edges" {
+  scan = row_of([[0, 20, 70, 220, 255]])
+  expect to_coverage(scan, full_range) == [255, 235, 185, 35, 0]
+  expect to_coverage(scan, Levels { blank: 220, solid: 20 }) == [255, 255, 191, 0, 0]
+  expect to_coverage(scan, Levels { blank: 20, solid: 220 }) == [0, 0, 64, 255, 255]
+}
+
+test "a color scan is read by its brightness" {
+  scan = row_of([[255, 90, 255], [255, 90, 0], [255, 90, 0]])
+  expect to_coverage(scan, full_range) == [0, 165, 178]
+}
+
+test "what's transparent is uninked in a stencil, and paper in a drawing" {
+  scan = row_of([[0, 0, 0]], [0, 51, 255])
+  expect to_coverage(scan, full_range) == [0, 51, 255]
+  drawing = to_drawing(scan, [250, 240, 220])
+  expect drawing.color_at(0) == [250, 240, 220]
+  expect drawing.color_at(1) == [200, 192, 176]
+  expect drawing.color_at(2) == [0, 0, 0]
+}
