@@ -6,6 +6,10 @@ pub type Side = Int where 1 <= it < 1 << 31
 
 pub data Sheet { width: Side, height: Side }
 
+pub Sheet is Shown {
+  fn text(self) -> Text { "{@width} x {@height}" }
+}
+
 pub fn Sheet.area(self) -> Int { @width * @height }
 
 // Red, green and blue, in sRGB.

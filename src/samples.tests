@@ -1,7 +1,8 @@
-// Generated prints, for the tests of several modules.
+// Prints and jobs for the tests of several modules.
 import random
 import ./ink { Ink, Print, Stencil }
 import ./picture { Color, Picture, Sheet }
+import ./png
 
 pub fn any_color(edit rng: random.Rng) -> Color {
   [u8(rng.below(256)), u8(rng.below(256)), u8(rng.below(256))]
@@ -60,4 +61,49 @@ pub fn any_sequences(edit rng: random.Rng, stencil_count: Size) -> List<List<Siz
   }
 
   sequences
+}
+
+pub fn row_picture(colors: [Color]) -> Picture {
+  Picture {
+    sheet: Sheet { width: colors.size, height: 1 },
+    channels: [
+      colors.map(color => color[0]),
+      colors.map(color => color[1]),
+      colors.map(color => color[2]),
+    ],
+  }
+}
+
+// Returns the scan of a stencil that's open at each #.
+pub fn row_scan(pattern: Str) -> List<u8> {
+  png.encode(row_picture(pattern.bytes.map(mark => [if mark == '#' { u8(0) } else { 255 }; 3])))
+}
+
+pub const paper: Color = [0xfa, 0xf0, 0xdc]
+pub const sky: Color = [0, 0x80, 0xff]
+pub const sun: Color = [0xff, 0, 0]
+pub const hill: Color = [0, 0x60, 0]
+
+pub const job_json = """
+  \{
+    "paper": "#faf0dc",
+    "drawing": "drawing.png",
+    "stencils": [
+      \{"name": "sun", "scan": "sun.png", "color": "#FF0000", "opacity": 1},
+      \{"name": "sky", "scan": "sky.png", "color": "#0080ff", "opacity": 1.0, "blank": 240},
+      \{"name": "hill", "scan": "scans/hill.png", "color": "#006000", "opacity": 1.00, "solid": 9}
+    ],
+    "sequences": [["sky", "hill"]]
+  }
+  """
+
+// A job of one row. The sun is drawn over the sky, and the sky only just meets the hill.
+pub fn job_files() -> List<(Text, List<u8>)> {
+  [
+    ("job/job.json", copy job_json.bytes),
+    ("job/drawing.png", png.encode(row_picture([paper, sky, sun, sky, sky, hill, hill, paper]))),
+    ("job/sun.png", row_scan("..#.....")),
+    ("job/sky.png", row_scan(".####...")),
+    ("job/scans/hill.png", row_scan(".....##.")),
+  ]
 }

@@ -1,0 +1,110 @@
+// Reads a job's folder, which has job.json and the pictures that it names.
+import cores
+import io
+import json { Json }
+import ./ink { Ink, Print, Stencil }
+import ./picture { Color, Picture, Sheet }
+import ./png
+import ./scans { Levels }
+import ./sequence { Rules }
+
+// `names` has a name for each of the print's stencils.
+pub data Job { names: List<Text>, print: Print, drawing: Picture, rules: Rules }
+
+pub data Invalid { message: Text }
+
+fn parse_color(text: Str) -> Color? {
+  digits = try text.strip_prefix("#")
+  if digits.size != 6 { return none }
+  rgb = try digits.parse_digits(16)
+  [u8.wrap(rgb >> 16), u8.wrap(rgb >> 8), u8.wrap(rgb)]
+}
+
+// A name is printed in the report, and is part of the names of files.
+fn is_name(text: Str) -> Bool {
+  not text.is_blank() and not text.chars.any(c => c is '/' | '\\' or c.is_unsafe_to_print())
+}
+
+type HexColor = Text where parse_color(it) is not none, "must be a color such as #1f3a5c"
+type Name = Text where is_name(it), "can't be blank, or have a slash or a control character"
+type Opacity = F64 where 0.0 <= it <= 1.0, "must be from 0 to 1"
+
+data StencilEntry {
+  name: Name,
+  scan: Text,
+  color: HexColor,
+  opacity: Opacity,
+  blank: u8 = 255,
+  solid: u8 = 0,
+} where blank != solid, "blank and solid must differ"
+
+data JobFile is Json {
+  paper: HexColor,
+  drawing: Text,
+  stencils: List<StencilEntry>,
+  sequences: List<List<Name>> = [],
+}
+
+fn color_of(text: HexColor) -> Color { parse_color(text) else panic("a HexColor is a color") }
+
+fn JobFile.names(self) -> List<Text> {
+  if @stencils.is_empty() { fail Invalid { message: "job.json: there are no stencils" } }
+  var names = List<Text>()
+  for entry in @stencils {
+    if names.has(entry.name) {
+      fail Invalid { message: "job.json: two stencils are named {entry.name}" }
+    }
+
+    names.push(entry.name)
+  }
+
+  names
+}
+
+fn JobFile.rules(self, names: [Text]) -> Rules {
+  sequences: List<List<Size>> = @sequences.map(listed => listed.map(name => {
+    names.find(name)
+      else fail Invalid { message: "job.json: a sequence names {name}, which isn't a stencil" }
+  }))
+
+  Rules(names.size, sequences) catch e {
+    fail Invalid { message: "job.json: the sequences put {names[e.stencil]} before itself" }
+  }
+}
+
+fn read_scan(folder: Path, name: Str) -> png.Decoded {
+  path = folder.resolve_inside(name) catch _ {
+    fail Invalid { message: "job.json: {json.quote(name)} isn't inside the job's folder" }
+  }
+
+  png.decode(io.read(path)) catch png.Damage(damage) {
+    fail Invalid { message: "{name}: {damage.message}" }
+  }
+}
+
+fn StencilEntry.load(self, folder: Path, sheet: Sheet) -> Stencil {
+  scan = read_scan(folder, @scan)
+  if scan.sheet != sheet {
+    fail Invalid { message: "{@scan}: it's {scan.sheet} pixels, but the drawing is {sheet}" }
+  }
+
+  opacity = (@opacity * 255.0).round().to_int() else panic("an Opacity is from 0 to 1")
+  Stencil {
+    ink: Ink { color: color_of(@color), opacity: u8(opacity) },
+    coverage: scans.to_coverage(scan, Levels { blank: @blank, solid: @solid }),
+  }
+}
+
+pub fn load(folder: Path) -> Job {
+  file = json.decode_strict<JobFile>(io.read("{folder}/job.json")) catch json.Error(e) {
+    fail Invalid { message: "job.json: {e}" }
+  }
+
+  names = file.names()
+  rules = file.rules(names)
+  paper = color_of(file.paper)
+  drawing = scans.to_drawing(read_scan(folder, file.drawing), paper)
+  sheet = drawing.sheet
+  stencils = cores.map(file.stencils, entry => entry.load(folder, sheet))
+  Job { names, print: Print { sheet, paper, stencils }, drawing, rules }
+}

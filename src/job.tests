@@ -1,0 +1,56 @@
+import system { FakeDisk }
+import ./samples
+
+fn disk_with_job() -> FakeDisk {
+  var disk = FakeDisk.new()
+  for (name, contents) in samples.job_files() { disk.files[name] = contents }
+  disk
+}
+
+with Fs, Disk, FileInfo, FileControl = disk_with_job()
+
+test "a job is read with its scans and its rules" {
+  Fs.files["job/job.json"] = copy samples.job_json.replace("1.00", "0.6").bytes
+  job = load("job")
+  expect job.names == ["sun", "sky", "hill"]
+  expect job.print.paper == samples.paper and job.drawing.color_at(2) == samples.sun
+  expect job.print.stencils[2].ink == Ink { color: samples.hill, opacity: 153 }
+  expect job.print.stencils[2].coverage == [0, 0, 0, 0, 0, 255, 255, 0]
+  expect job.rules == Rules(3, [[1, 2]])
+}
+
+// Returns the reason that the job is refused, once `from` has been changed to `to` in job.json.
+fn refusal(from: Str, to: Str) -> Text {
+  io.save("job/job.json", samples.job_json.replace(from, to))
+  _ = load("job") catch Invalid(e) { return e.message }
+  "accepted"
+}
+
+test "a mistake in job.json is named" {
+  expect refusal("#faf0dc", each("#faf0d", "faf0dc", "#faf0dg", "#+af0dc"))
+    == `job.json: "paper": must be a color such as #1f3a5c`
+  expect refusal("1.00", each("80", "-0.1"))
+    == `job.json: "stencils[2].opacity": must be from 0 to 1`
+  expect refusal("240", "0") == `job.json: "stencils[1]": blank and solid must differ`
+  expect refusal(`"sun"`, each(`"../sun"`, `" "`, `"a\nb"`))
+    == `job.json: "stencils[0].name": can't be blank, or have a slash or a control character`
+  expect refusal(`"sun"`, `"sky"`) == "job.json: two stencils are named sky"
+  expect refusal(samples.job_json, `{"paper": "#ffffff", "drawing": "drawing.png", "stencils": []}`)
+    == "job.json: there are no stencils"
+}
+
+test "a sequence that can't be followed is refused, and never ignored" {
+  expect refusal(`"hill"]`, `"sea"]`) == "job.json: a sequence names sea, which isn't a stencil"
+  expect refusal(`"hill"]`, `"hill"], ["hill", "sky"]`)
+    == "job.json: the sequences put sky before itself"
+  expect refusal("sequences", "sequence")
+    == "job.json: line 9: sequence isn't allowed here. Did you mean sequences?"
+}
+
+test "a scan that can't be used is named" {
+  Fs.files["job/small.png"] = samples.row_scan("#")
+  expect refusal("sun.png", "small.png") == "small.png: it's 1 x 1 pixels, but the drawing is 8 x 1"
+  expect refusal("sun.png", "job.json") == "job.json: it isn't a PNG file"
+  expect refusal("sun.png", "../sun.png") == `job.json: "../sun.png" isn't inside the job's folder`
+  expect refusal("sun.png", "moon.png") fails io.Error { reason: :missing, .. }
+}
