@@ -1,0 +1,86 @@
+// These tests run the real main on a simulated machine.
+import server/scenarios { CommandResult, read_file, read_file_bytes, run_command }
+import ./picture { Color }
+import ./png
+import ./samples { hill, paper, sky, sun }
+
+// Runs a scene on a machine that has the sample job, and checks that it leaves the job as it was.
+fn with_job(scene: fn()) {
+  scenarios.run(main, autostart: false, () => {
+    for (name, contents) in samples.job_files() { scenarios.write_file(name, contents) }
+    scene()
+    for (name, contents) in samples.job_files() { expect read_file_bytes(name) == contents }
+  })
+}
+
+fn colors_in(name: Str) -> List<Color> {
+  planes = png.decode(read_file_bytes(name) else panic("{name} is missing")).colors
+  List.filled_by(planes[0].size, pixel => [planes[0][pixel], planes[1][pixel], planes[2][pixel]])
+}
+
+const sample_report = """
+  Closest to the drawing (0 is an exact match, and 255 is black against white):
+  Proof        Difference  Order, first ink to last
+  proof-1.png        0.00  sky, sun, hill
+  proof-2.png       78.11  sun, sky, hill
+
+  """
+
+test "the orders are ranked and proofed" with scenarios {
+  with_job(() => {
+    expect run_command("job out") == CommandResult { stdout: sample_report }
+    expect read_file("out/report.txt") == sample_report
+    expect colors_in("out/proof-1.png") == [paper, sky, sun, sky, sky, hill, hill, paper]
+    expect colors_in("out/proof-2.png") == [paper, sky, sky, sky, sky, hill, hill, paper]
+    expect read_file_bytes("out/proof-3.png") is none
+  })
+}
+
+test "the results can go in a new folder inside the job's, with fewer proofs" with scenarios {
+  with_job(() => {
+    expect run_command("job job/out -n 1").exit_code == 0
+    expect read_file_bytes("job/out/proof-1.png") is not none
+    expect read_file_bytes("job/out/proof-2.png") is none
+  })
+}
+
+test "the results are never put among the stencils, or among older results" with scenarios {
+  out = each("job", "job/scans", ".", "old")
+  with_job(() => {
+    expect run_command("job old").exit_code == 0
+    expect run_command("job {out}") == CommandResult {
+      exit_code: 1,
+      stderr: "inkorder: {out}: the results need a new or empty folder\n",
+    }
+  })
+}
+
+test "of two runs into one folder at once, just one succeeds" with scenarios {
+  with_job(() => {
+    first = scenarios.start_command("job out")
+    second = scenarios.start_command("job out")
+    expect [first.wait_for_exit(1m), second.wait_for_exit(1m)] is [0, 1] | [1, 0]
+    expect read_file("out/report.txt") == sample_report
+  })
+}
+
+test "a full disk is reported, and leaves no report" with scenarios {
+  with_job(() => {
+    scenarios.main_host().edit_disk(disk => disk.free_bytes = 100)
+    result = run_command("job out")
+    expect result.exit_code == 1 and result.stdout == ""
+    expect read_file("out/report.txt") is none
+  })
+}
+
+test "a missing job and a wrong command line have their own exit codes" with scenarios {
+  with_job(() => {
+    expect run_command("nowhere out") == CommandResult {
+      exit_code: 1,
+      stderr: "inkorder: nowhere/job.json: no such file or folder\n",
+    }
+
+    expect run_command("job").exit_code == 2
+    expect run_command("job out -n 0").exit_code == 2
+  })
+}
