@@ -1,0 +1,27 @@
+test "each slip within the distance is listed once, after the one that leads to it" {
+  (distance, count) = each((1, 4), (2, 12), (3, 28), (5, 80))
+  slips = up_to(distance, Sheet { width: 9, height: 9 })
+  expect slips.size == count and Set.of(slips).size == count
+
+  var way: List<Slip> = [Slip { right: 0, down: 0 }]
+  for slip in slips {
+    way.truncate(slip.steps())
+    expect way.last() == slip.step_back()
+    way.push(slip)
+  }
+}
+
+test "a stencil is never moved right off the sheet" {
+  expect up_to(1_000_000, Sheet { width: 2, height: 1 }).map(slip => "{slip}")
+    == ["1 left", "1 right"]
+  expect up_to(2, Sheet { width: 1, height: 1 }).is_empty()
+}
+
+test "a stencil that has slipped leaves no ink where it came from" {
+  sheet = Sheet { width: 3, height: 2 }
+  expect Slip { right: 1, down: 0 }.move(sheet, [1, 2, 3, 4, 5, 6]) == [0, 1, 2, 0, 4, 5]
+  expect Slip { right: -1, down: 1 }.move(sheet, [1, 2, 3, 4, 5, 6]) == [0, 0, 0, 2, 3, 0]
+  expect Slip { right: 0, down: -1 }.move(sheet, [1, 2, 3, 4, 5, 6]) == [4, 5, 6, 0, 0, 0]
+}
+
+expect "{Slip { right: 2, down: -1 }}" == "2 right, 1 up"
