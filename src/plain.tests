@@ -63,3 +63,61 @@ pub fn ranking(print: Print, drawing: Picture, sequences: [List<Size>]) -> List<
 
   ranked.sorted()
 }
+
+// One pixel that one slip opens, and the stencil that should grow at `grow_at` to close it.
+pub data Gap {
+  moving: Size,
+  right: Int,
+  down: Int,
+  pixel: Int,
+  growing: Size,
+  grow_at: Int,
+  under: Size,
+}
+
+fn visible_coverage(print: Print, index: Size, x: Int, y: Int) -> Int {
+  is_on_sheet = 0 <= x < print.sheet.width and 0 <= y < print.sheet.height
+  if not is_on_sheet or print.stencils[index].ink.opacity == 0 { return 0 }
+  print.stencils[index].coverage[y * print.sheet.width + x]
+}
+
+fn gap_at(print: Print, order: [Size], moving: Size, right: Int, down: Int, pixel: Int) -> Gap? {
+  (x, y) = (pixel % print.sheet.width, pixel / print.sheet.width)
+  others = order.filter(index => index != moving)
+  printed = visible_coverage(print, moving, x - right, y - down)
+    + others.sum(index => visible_coverage(print, index, x, y))
+
+  for step in 0..=max(right.abs(), down.abs()) {
+    (way_x, way_y) = (x - right.clamp(-step, step), y - down.clamp(-step, step))
+    intended = min(order.sum(index => visible_coverage(print, index, way_x, way_y)), 255)
+    if intended - printed < 64 { return none }
+  }
+
+  var neighbor = others[0]
+  for index in others {
+    coverage = visible_coverage(print, index, x - right, y - down)
+    if coverage >= visible_coverage(print, neighbor, x - right, y - down) { neighbor = index }
+  }
+
+  pair = order.filter(index => index == moving or index == neighbor)
+  grow_at = if pair[0] == moving { pixel - down * print.sheet.width - right } else { pixel }
+  Gap { moving, right, down, pixel, growing: pair[0], grow_at, under: pair[1] }
+}
+
+pub fn gaps(print: Print, order: [Size], distance: Int) -> List<Gap> {
+  var found = List<Gap>()
+  for moving in order {
+    for right in -distance..=distance {
+      for down in -distance..=distance {
+        if right * right + down * down > distance * distance { continue }
+        for pixel, coverage in print.stencils[moving].coverage {
+          if coverage > 0 and gap_at(print, order, moving, right, down, pixel) is some(gap) {
+            found.push(gap)
+          }
+        }
+      }
+    }
+  }
+
+  found
+}
