@@ -3,13 +3,13 @@ import cores
 import io
 import json { Json }
 import ./ink { Ink, Print, Stencil }
-import ./picture { Color, Picture, Sheet }
+import ./picture { Color, Picture, Sheet, Side }
 import ./png
 import ./scans { Levels }
 import ./sequence { Rules }
 
-// `names` has a name for each of the print's stencils.
-pub data Job { names: List<Text>, print: Print, drawing: Picture, rules: Rules }
+// `names` has a name for each of the print's stencils. `slip` is the largest placement error.
+pub data Job { names: List<Text>, print: Print, drawing: Picture, rules: Rules, slip: Side }
 
 pub data Invalid { message: Text }
 
@@ -43,6 +43,7 @@ data JobFile is Json {
   drawing: Text,
   stencils: List<StencilEntry>,
   sequences: List<List<Name>> = [],
+  slip: Side = 2,
 }
 
 fn color_of(text: HexColor) -> Color { parse_color(text) else panic("a HexColor is a color") }
@@ -106,5 +107,5 @@ pub fn load(folder: Path) -> Job {
   drawing = scans.to_drawing(read_scan(folder, file.drawing), paper)
   sheet = drawing.sheet
   stencils = cores.map(file.stencils, entry => entry.load(folder, sheet))
-  Job { names, print: Print { sheet, paper, stencils }, drawing, rules }
+  Job { names, print: Print { sheet, paper, stencils }, drawing, rules, slip: file.slip }
 }

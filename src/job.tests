@@ -34,6 +34,7 @@ test "a mistake in job.json is named" {
   expect refusal("240", "0") == `job.json: "stencils[1]": blank and solid must differ`
   expect refusal(`"sun"`, each(`"../sun"`, `" "`, `"a\nb"`))
     == `job.json: "stencils[0].name": can't be blank, or have a slash or a control character`
+  expect refusal(`"paper"`, `"slip": 0, "paper"`) == `job.json: "slip": must be 1 to 2147483647`
   expect refusal(`"sun"`, `"sky"`) == "job.json: two stencils are named sky"
   expect refusal(samples.job_json, `{"paper": "#ffffff", "drawing": "drawing.png", "stencils": []}`)
     == "job.json: there are no stencils"

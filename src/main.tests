@@ -1,5 +1,6 @@
 // These tests run the real main on a simulated machine.
 import server/scenarios { CommandResult, read_file, read_file_bytes, run_command }
+import ./maps { red }
 import ./picture { Color }
 import ./png
 import ./samples { hill, paper, sky, sun }
@@ -24,6 +25,15 @@ const sample_report = """
   proof-1.png        0.00  sky, sun, hill
   proof-2.png       78.11  sun, sky, hill
 
+  In the best order, slips of up to 2 pixels open gaps (red in gaps.png):
+  Stencil  Worst slip  Gap pixels  Proof
+  sky      2 left               2  slip-2-sky.png
+  hill     2 right              2  slip-3-hill.png
+
+  These stencils need more overlap (red in their maps):
+  Stencil  Extend under  Pixels  Map
+  sky      hill               2  overlap-2-sky.png
+
   """
 
 test "the orders are ranked and proofed" with scenarios {
@@ -33,6 +43,28 @@ test "the orders are ranked and proofed" with scenarios {
     expect colors_in("out/proof-1.png") == [paper, sky, sun, sky, sky, hill, hill, paper]
     expect colors_in("out/proof-2.png") == [paper, sky, sky, sky, sky, hill, hill, paper]
     expect read_file_bytes("out/proof-3.png") is none
+  })
+}
+
+test "the worst slips are proofed, and the gaps and overlaps are marked" with scenarios {
+  with_job(() => {
+    expect run_command("job out").exit_code == 0
+    expect colors_in("out/slip-2-sky.png") == [sky, sky, sun, paper, paper, hill, hill, paper]
+    expect colors_in("out/slip-3-hill.png") == [paper, sky, sun, sky, sky, paper, paper, hill]
+    expect colors_in("out/gaps.png").map(color => Int(color == red)) == [0, 0, 0, 1, 1, 1, 1, 0]
+    (white, gray) = ([u8(255); 3], [u8(170); 3])
+    expect colors_in("out/overlap-2-sky.png") == [white, gray, gray, gray, gray, red, red, white]
+    expect read_file_bytes("out/overlap-3-hill.png") is none
+  })
+}
+
+test "a stencil that's recut as suggested leaves no gaps" with scenarios {
+  with_job(() => {
+    for (name, contents) in samples.job_files() { scenarios.write_file("new-{name}", contents) }
+    scenarios.write_file("new-job/sky.png", samples.row_scan(".######."))
+    expect run_command("new-job out").stdout.ends_with("slips of up to 2 pixels open no gaps.\n")
+    expect not colors_in("out/gaps.png").has(red)
+    expect read_file_bytes("out/overlap-2-sky.png") is none
   })
 }
 

@@ -16,7 +16,7 @@ fn Levels.coverage_of(self, gray: u8) -> u8 {
 }
 
 // Uses the weights of ITU-R BT.601, which leave a gray as it is.
-simd fn to_gray(red: [u8], green: [u8], blue: [u8]) -> List<u8> {
+pub simd fn to_gray(red: [u8], green: [u8], blue: [u8]) -> List<u8> {
   require green.size == red.size, blue.size == red.size
 
   var gray = List.filled(red.size, u8(0))
