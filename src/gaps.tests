@@ -43,8 +43,18 @@ test "a line of paper that the artist left is no gap" {
 }
 
 test "a blurred seam opens, but a slow fade doesn't" {
-  expect marked(find(row_print(["###4...", "...4###"]), [0, 1], 1).marks) == [2, 3, 4]
+  expect marked(find(row_print(["###5...", "...3###"]), [0, 1], 1).marks) == [3, 4]
+
+  // A slip of one pixel takes the middle of this one from three quarters covered to half.
+  even = row_print(["###4...", "...4###"])
+  expect marked(find(even, [0, 1], 1).marks).is_empty()
+  expect marked(find(even, [0, 1], 2).marks) == [2, 4]
+
   expect marked(find(row_print(["#7654321.", ".1234567#"]), [0, 1], 1).marks).is_empty()
+}
+
+test "two inks that fade into bare paper at the same place are no seam" {
+  expect marked(find(row_print(["###4...", "...4..."]), [0, 1], 2).marks).is_empty()
 }
 
 fn expect_plain_gaps(seed: u32, sheet: Sheet, stencil_count: Size, distance: Side) {

@@ -81,16 +81,22 @@ fn visible_coverage(print: Print, index: Size, x: Int, y: Int) -> Int {
   print.stencils[index].coverage[y * print.sheet.width + x]
 }
 
+fn joint_coverage(coverages: [Int]) -> Int {
+  var bare = 255
+  for coverage in coverages { bare = (bare * (255 - coverage) + 127) / 255 }
+  255 - bare
+}
+
 fn gap_at(print: Print, order: [Size], moving: Size, right: Int, down: Int, pixel: Int) -> Gap? {
   (x, y) = (pixel % print.sheet.width, pixel / print.sheet.width)
   others = order.filter(index => index != moving)
-  printed = visible_coverage(print, moving, x - right, y - down)
-    + others.sum(index => visible_coverage(print, index, x, y))
+  unmoved = others.map(index => visible_coverage(print, index, x, y))
+  printed = joint_coverage(unmoved + [visible_coverage(print, moving, x - right, y - down)])
 
   for step in 0..=max(right.abs(), down.abs()) {
     (way_x, way_y) = (x - right.clamp(-step, step), y - down.clamp(-step, step))
-    intended = min(order.sum(index => visible_coverage(print, index, way_x, way_y)), 255)
-    if intended - printed < 64 { return none }
+    intended = joint_coverage(order.map(index => visible_coverage(print, index, way_x, way_y)))
+    if intended - printed <= 64 { return none }
   }
 
   var neighbor = others[0]

@@ -10,8 +10,9 @@ import ./slips { Slip }
 
 pub const tile_side = 64
 
-// A gap is the loss of a quarter of solid coverage, or more.
-const least_loss = 64
+// A gap is the loss of more than a quarter of solid coverage. Where two inks fade into bare paper
+// together, either can add up to a quarter, so such an edge isn't taken for a seam.
+const least_loss = 65
 
 // The gaps that open when `moving` slips away from `neighbor`, which is the other stencil with the
 // most coverage at their sources. Its planes are the size of the window, and hold 0 or 1.
@@ -27,15 +28,18 @@ pub data Seam {
 // What one stencil's slips are judged against. Each plane is the size of the window.
 type Surroundings {
   own: [u8],
-  others: List<u8>,  // The other stencils' coverage, added up as far as solid.
+  others: List<u8>,  // The other stencils' joint coverage.
   total: [u8],
   claimed: List<u8>,  // This is 0 except at the sources that count toward the current neighbor.
 }
 
+// As in a proof, a soft edge covers its share of whatever paper is still bare.
+inline fn joint(first: u8, second: u8) -> u8 { ink.mix(first, 255, second) }
+
 simd fn add_coverage(edit sum: [u8], coverage: [u8]) {
   require coverage.size == sum.size
 
-  for i in 0..sum.size { sum[i] = sum[i].saturating_add(coverage[i]) }
+  for i in 0..sum.size { sum[i] = joint(sum[i], coverage[i]) }
 }
 
 simd fn keep_larger(edit most: [u8], coverage: [u8]) {
@@ -97,7 +101,7 @@ simd fn Surroundings.try_slip(
   var count = 0
   for i in 0..size {
     least[i] = min(least_before[i], total[i])
-    loss = least[i].saturating_sub(own[i].saturating_add(others[i]))
+    loss = least[i].saturating_sub(joint(others[i], own[i]))
     is_gap = if (loss >= least_loss) & (claimed[i] != 0) { u8(1) } else { 0 }
     gaps[i] |= is_gap
     sources[i] |= is_gap
