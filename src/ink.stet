@@ -44,7 +44,7 @@ inline fn from_255ths(amount: u16) -> u8 {
 pub inline fn mix(under: u8, over: u8, share: u8) -> u8 {
   claim result == (Int(under) * (255 - share) + Int(over) * share + 127) / 255
 
-  from_255ths(u16(under) * u16(255 - share) + u16(over) * u16(share))
+  from_255ths(u16(under) * (255 - u16(share)) + u16(over) * u16(share))
 }
 
 // Returns how much an ink hides of the pixel beneath it.

@@ -68,14 +68,13 @@ simd fn lay(under: [u8], color: u8, hiding: [u8], edit out: [u8]) {
 }
 
 // Lays an order's last ink and compares the result with the drawing, without storing it.
-simd fn final_error(under: [u8], color: u8, hiding: [u8], wanted: [u8]) -> u32 {
-  require hiding.size == under.size, wanted.size == under.size, under.size <= 1 << 16
+simd fn final_error(under: [u8], color: u8, hiding: [u8], wanted: [u8]) -> i32 {
+  require hiding.size == under.size, wanted.size == under.size, under.size <= 1 << 15
 
-  var error: u32 = 0
+  var error: i32 = 0
   for i in 0..under.size {
-    value = ink.mix(under[i], color, hiding[i])
-    difference = u16(max(value, wanted[i]) - min(value, wanted[i]))
-    error += u32(difference * difference)
+    difference = i16(ink.mix(under[i], color, hiding[i])) - i16(wanted[i])
+    error = error +% i32(difference) * i32(difference)  // So few squares can't wrap.
   }
 
   error
