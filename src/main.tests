@@ -1,6 +1,6 @@
 // These tests run the real main on a simulated machine.
 import server/scenarios { CommandResult, read_file, read_file_bytes, run_command }
-import ./maps { red }
+import ./maps { blue, red }
 import ./picture { Color }
 import ./png
 import ./samples { hill, paper, sky, sun }
@@ -58,11 +58,26 @@ test "the worst slips are proofed, and the gaps and overlaps are marked" with sc
   })
 }
 
+// Runs a copy of the sample job that has another sky.
+fn run_with_sky(pattern: Str) -> CommandResult {
+  for (name, contents) in samples.job_files() { scenarios.write_file("new-{name}", contents) }
+  scenarios.write_file("new-job/sky.png", samples.row_scan(pattern))
+  run_command("new-job out")
+}
+
+test "a stencil that falls short of its neighbor is found by the drawing" with scenarios {
+  with_job(() => {
+    printed = run_with_sky(".###....").stdout
+    expect printed.ends_with(
+      "\nNo stencil inks 1 pixel that the drawing colors (blue in gaps.png).\n"
+    )
+    expect colors_in("out/gaps.png").map(color => Int(color == blue)) == [0, 0, 0, 0, 1, 0, 0, 0]
+  })
+}
+
 test "a stencil that's recut as suggested leaves no gaps" with scenarios {
   with_job(() => {
-    for (name, contents) in samples.job_files() { scenarios.write_file("new-{name}", contents) }
-    scenarios.write_file("new-job/sky.png", samples.row_scan(".######."))
-    expect run_command("new-job out").stdout.ends_with("slips of up to 2 pixels open no gaps.\n")
+    expect run_with_sky(".######.").stdout.ends_with("slips of up to 2 pixels open no gaps.\n")
     expect not colors_in("out/gaps.png").has(red)
     expect read_file_bytes("out/overlap-2-sky.png") is none
   })

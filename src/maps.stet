@@ -4,6 +4,7 @@ import ./picture { Color, Picture, Sheet }
 import ./scans
 
 pub const red: Color = [230, 0, 40]
+pub const blue: Color = [0, 90, 230]
 
 fn gray_picture(sheet: Sheet, take plane: List<u8>) -> Picture {
   Picture { sheet, channels: [plane, plane, plane] }
@@ -26,11 +27,12 @@ fn mark(edit map: Picture, marks: [u8], color: Color) {
   for channel, edit plane in map.channels { mark_channel(edit plane, marks, color[channel]) }
 }
 
-pub fn of_gaps(printed: Picture, gaps: [u8]) -> Picture {
+pub fn of_gaps(printed: Picture, gaps: [u8], omissions: [u8]) -> Picture {
   var gray = scans.to_gray(printed.channels[0], printed.channels[1], printed.channels[2])
   rescale(edit gray, 150, 255)
   var map = gray_picture(printed.sheet, gray)
   mark(edit map, gaps, red)
+  mark(edit map, omissions, blue)
   map
 }
 

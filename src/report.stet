@@ -4,6 +4,7 @@ import unicode
 import ./gaps { Gaps, Overlap, WorstSlip }
 import ./job { Job }
 import ./maps
+import ./omissions
 import ./picture { Picture }
 import ./piles { Pile }
 import ./png
@@ -13,7 +14,7 @@ import ./slips { Slip }
 pub data Output { name: Text, contents: List<u8> }
 pub data Report { text: Text, pictures: List<Output> }
 
-type Findings { job: read Job, proposals: List<Proposal>, gaps: Gaps }
+type Findings { job: read Job, proposals: List<Proposal>, gaps: Gaps, omissions: List<u8> }
 
 // The pictures that a report can have.
 type Figure = proof(rank: Int) | gaps | slip(stencil: Size, slip: Slip) | overlap(stencil: Size)
@@ -47,7 +48,7 @@ fn Findings.draw(self, figure: Figure) -> Picture {
   print = @job.print
   match figure {
     :proof(rank) => print.proof(@proposals[rank].order)
-    :gaps => maps.of_gaps(print.proof(@best_order()), @gaps.marks)
+    :gaps => maps.of_gaps(print.proof(@best_order()), @gaps.marks, @omissions)
     :slip(stencil, slip) => {
       var slipped = copy print
       slipped.stencils[stencil].coverage = slip.move(print.sheet, print.stencils[stencil].coverage)
@@ -111,14 +112,33 @@ fn Findings.describe_gaps(self) -> Text {
     + "These stencils need more overlap (red in their maps):\n{@describe_overlaps()}"
 }
 
+fn Findings.describe_omissions(self) -> Text? {
+  count = @omissions.count(mark => mark != 0)
+  if count == 0 { return none }
+  "No stencil inks {count.with_noun("pixel", "pixels")} that the drawing colors"
+    + " (blue in {@file_name(:gaps)}).\n"
+}
+
+fn Findings.describe(self) -> Text {
+  var sections: List<Text> = [@describe_orders(), @describe_gaps()]
+  if @describe_omissions() is some(section) { sections.push(section) }
+  sections.join("\n")
+}
+
 pub fn Report.new(job: Job, all_piles: [Pile], proof_count: Size) -> Report {
   proposals = search.best_orders(job.print, job.drawing, job.rules, all_piles, proof_count)
   best = proposals.first() else panic("rules with no contradiction permit some order")
-  findings = Findings { job, gaps: gaps.find(job.print, best.order, job.slip), proposals }
+  findings = Findings {
+    job,
+    gaps: gaps.find(job.print, best.order, job.slip),
+    omissions: omissions.find(job.print, job.drawing, all_piles),
+    proposals,
+  }
+
   pictures = parallel.map(findings.figures(), figure => Output {
     name: findings.file_name(figure),
     contents: png.encode(findings.draw(figure)),
   })
 
-  Report { text: "{findings.describe_orders()}\n{findings.describe_gaps()}", pictures }
+  Report { text: findings.describe(), pictures }
 }
