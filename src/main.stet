@@ -8,6 +8,9 @@ import ./report { Report }
 // No stencil can be altered, since the only way that anything is written is as a new file.
 claim never uses files except [files.read, io.make_folders, io.save_new]
 
+// Nine stencils that overlap have fewer orders than this, and ten have more.
+const many_orders = 1_000_000
+
 type ProofCount = Size where it >= 1, "must be at least 1"
 
 // Proofs a stencil print in different ink orders. JOB is a folder with job.json and the scans. The
@@ -29,7 +32,13 @@ fn run(options: Options) {
   if io.exists(out) and not io.list_names(out).is_empty() { fail NotEmpty {} }
   loaded = job.load(options.job_folder.path())
   io.make_folders(out)
-  results = Report(loaded, piles.find(loaded.print), options.proofs)
+
+  all_piles = piles.find(loaded.print)
+  if report.crowding_warning(loaded, all_piles, many_orders) is some(warning) {
+    io.print_error("inkorder: warning: {warning}")
+  }
+
+  results = Report(loaded, all_piles, options.proofs)
   for picture in results.pictures { io.save_new("{out}/{picture.name}", picture.contents) }
 
   // This comes last, so a folder that has the report has everything.

@@ -100,3 +100,23 @@ pub fn Draft.undo(edit self) {
   stencil = @order.pop() else panic("nothing has been placed")
   @is_placed[stencil] = false
 }
+
+// Counts the ways to finish the draft, but stops once there are more than `limit`.
+fn Draft.count_orders(edit self, limit: Int) -> Int {
+  if @is_complete() { return 1 }
+  var count = 0
+  for stencil in 0..@rules.stencil_count() {
+    if count > limit { break }
+    if not @can_place(stencil) { continue }
+    @place(stencil)
+    count += @count_orders(limit - count)
+    @undo()
+  }
+
+  count
+}
+
+pub fn Rules.permit_more_than(take self, limit: Size) -> Bool {
+  var draft = Draft(self)
+  draft.count_orders(limit) > limit
+}

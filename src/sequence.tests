@@ -37,3 +37,9 @@ test "a rule still holds when the stencil that linked its ends is left out" {
   var draft = Draft(Rules(4, [[3, 2], [2, 0]]).among([0, 3]))
   expect completions(edit draft) == [[1, 0]]
 }
+
+test "orders are counted only as far as the limit" {
+  expect Rules(4, [[0, 1]]).permit_more_than(11)
+  expect not Rules(4, [[0, 1]]).permit_more_than(12)
+  expect Rules(30, []).permit_more_than(100)
+}
