@@ -11,7 +11,7 @@ claim never uses files except [files.read, io.make_folders, io.save_new]
 // Nine stencils that overlap have fewer orders than this, and ten have more.
 const many_orders = 1_000_000
 
-type ProofCount = Size where it >= 1, "must be at least 1"
+type ProofCount = Int where it >= 1
 
 // Proofs a stencil print in different ink orders. JOB is a folder with job.json and the scans. The
 // results go in OUT, a new or empty folder.

@@ -125,7 +125,7 @@ fn Findings.describe(self) -> Text {
   sections.join("\n")
 }
 
-pub fn Report.new(job: Job, all_piles: [Pile], proof_count: Size) -> Report {
+pub fn Report.new(job: Job, all_piles: [Pile], proof_count: Int) -> Report {
   proposals = search.best_orders(job.print, job.drawing, job.rules, all_piles, proof_count)
   best = proposals.first() else panic("rules with no contradiction permit some order")
   findings = Findings {

@@ -84,7 +84,7 @@ fn Overlaps.is_dead_end(self, draft: Draft, choices: [Size]) -> Bool {
 }
 
 // The best proposals so far, with the best first.
-type Shortlist { proposals: List<Proposal>, capacity: Size }
+type Shortlist { proposals: List<Proposal>, capacity: Int }
 
 // Of two orders with the same error, the one that's closer to the job's own listing wins.
 fn Proposal.beats(self, error: Int, order: [Size]) -> Bool { (@error, @order[..]) < (error, order) }
@@ -135,7 +135,7 @@ pub fn best_orders(
   drawing: Picture,
   rules: Rules,
   all_piles: [Pile],
-  count: Size,
+  count: Int,
 ) -> List<Proposal> {
   require count > 0
   claim every proposal in result { rules.permit(proposal.order) }
