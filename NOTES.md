@@ -13,3 +13,15 @@
 5. Uninked pixels keep the exact paper color.
 6. Proofs match the plain version, pixel for pixel.
 7. A gap is marked where a slip would open one between two inks, and paper that the artist left bare is never marked.
+
+## Other rules
+- Orders that layer every pixel the same way count as one, so there may be fewer proofs than were asked for. Among those, and among ties, the stencil that job.json lists first goes first.
+- Opacity and coverage are rounded to 255ths, and each channel is rounded after each ink.
+- A color scan of a stencil is read by its brightness. Color profiles are ignored.
+- What's transparent is uninked in a stencil, and is paper in the drawing.
+- Gaps go by coverage, so even a pale ink beneath a seam closes it. An ink with an opacity of 0 neither opens nor closes one.
+- A slip's gap needs ink all the way to the neighboring stencil, so a line of bare paper between two inks isn't a seam.
+- An uninked pixel is marked blue in gaps.png if the drawing differs from the paper there by 64 or more in some channel.
+- A job's pictures have to be inside its folder. A stencil's name can't be blank, be repeated, or have a slash or a control character, and an unknown field is refused.
+- The number in a file's name, as in overlap-4-sea.png, is the stencil's place in job.json.
+- report.txt is saved last, so a folder without it is from a run that didn't finish.
