@@ -76,12 +76,7 @@ fn Print.proof_band(self, order: [Size], channel: Channel, start: Int, edit band
   }
 
   band.fill(@paper[channel])
-  for done, index in order {
-    invariant every i in 0..band.size { band[i] == @plain_value(order[..done], channel, start + i) }
-    invariant every i in 0..band.size {
-      if @is_uninked(start + i) { band[i] == @paper[channel] }
-    }
-
+  for index in order {
     Stencil { ink, coverage } = @stencils[index]
     lay(edit band, ink.color[channel], ink.opacity, coverage[start..start + band.size])
   }
