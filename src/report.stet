@@ -149,6 +149,7 @@ pub fn crowding_warning(job: Job, all_piles: [Pile], limit: Size) -> Text? {
   pile = try all_piles.first_where(pile => job.rules.among(pile.stencils).permit_more_than(limit))
   (pixel, width) = (pile.runs[0].start, job.print.sheet.width)
   "{pile.stencils.size} stencils overlap at x={pixel % width}, y={pixel / width}"
-    + " in over {limit.with_commas()} permitted orders, so this may be very slow or run out of memory."
+    + " in over {limit.with_commas()} permitted orders,"
+    + " so this may be very slow or run out of memory."
     + " It helps to add sequences, erase registration marks, or adjust a noisy scan's blank level."
 }

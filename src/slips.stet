@@ -53,6 +53,8 @@ pub fn up_to(distance: Side, sheet: Sheet) -> List<Slip> {
 
 // Returns a stencil's coverage after the slip.
 pub fn Slip.move(self, sheet: Sheet, coverage: [u8]) -> List<u8> {
+  require coverage.size == sheet.area()
+
   window = picture.Window {
     sheet,
     left: -@right,
