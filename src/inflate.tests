@@ -1,11 +1,11 @@
 import gzip
 import random
 import ./adler
+import ./samples
 
 // Returns what Stet's own library packs, without zlib's header and checksum.
 fn packed(bytes: [u8]) -> List<u8> {
-  var stream = List<u8>()
-  gzip.Compressor.new(:zlib).compress_to(piece => stream.extend(piece), add => add(bytes))
+  stream = samples.packed(bytes)
   copy stream[2..stream.size - 4]
 }
 

@@ -3,7 +3,7 @@ import crc
 import gzip
 import ./picture { Picture, Sheet, Side }
 
-const signature: [u8; 8] = [0x89, 'P', 'N', 'G', '\r', '\n', 0x1a, '\n']
+pub const signature: [u8; 8] = [0x89, 'P', 'N', 'G', '\r', '\n', 0x1a, '\n']
 
 pub table Damage | message: Str {
   not_png        | "it isn't a PNG file"
@@ -17,15 +17,15 @@ pub table Damage | message: Str {
 // `colors` has one plane if the file is gray, and otherwise three. An opaque file has no `alpha`.
 pub data Decoded { sheet: Sheet, colors: List<List<u8>>, alpha: List<u8>? }
 
-table ColorType | code: u8 | samples: Int | least_depth: Int | most_depth: Int {
-  gray          | 0        | 1            | 1                | 16
-  rgb           | 2        | 3            | 8                | 16
-  palette       | 3        | 1            | 1                | 8
-  gray_alpha    | 4        | 2            | 8                | 16
-  rgb_alpha     | 6        | 4            | 8                | 16
+pub table ColorType | code: u8 | samples: Int | least_depth: Int | most_depth: Int {
+  gray              | 0        | 1            | 1                | 16
+  rgb               | 2        | 3            | 8                | 16
+  palette           | 3        | 1            | 1                | 8
+  gray_alpha        | 4        | 2            | 8                | 16
+  rgb_alpha         | 6        | 4            | 8                | 16
 }
 
-type Header { sheet: Sheet, depth: Int, color_type: ColorType, is_interlaced: Bool }
+pub data Header { sheet: Sheet, depth: Int, color_type: ColorType, is_interlaced: Bool }
 
 // Returns the contents of each kind of chunk, with those of one kind joined together.
 fn read_chunks(file: [u8]) -> Map<List<u8>, List<u8>> {
@@ -42,7 +42,7 @@ fn read_chunks(file: [u8]) -> Map<List<u8>, List<u8>> {
   chunks
 }
 
-fn read_header(bytes: [u8]) -> Header? {
+pub fn read_header(bytes: [u8]) -> Header? {
   [depth, code, 0, 0, interlacing] = bytes.slice(8, bytes.size) else return none
   sheet = Sheet { width: try Side.of(try bytes.be32(0)), height: try Side.of(try bytes.be32(4)) }
   color_type = try ColorType.all.first_where(known => known.code == code)
@@ -84,7 +84,7 @@ fn Header.passes(self) -> List<Pass> {
   passes
 }
 
-fn Header.bytes_for(self, pixels: Int) -> Int {
+pub fn Header.bytes_for(self, pixels: Int) -> Int {
   (pixels * @color_type.samples * @depth).ceil_div(8)
 }
 
@@ -220,7 +220,7 @@ pub fn decode(file: [u8]) -> Decoded fails Damage {
   Decoded { sheet: header.sheet, colors: planes, alpha }
 }
 
-fn add_chunk(edit file: List<u8>, kind: Str, contents: [u8]) {
+pub fn add_chunk(edit file: List<u8>, kind: Str, contents: [u8]) {
   file.put_be32(u32(contents.size))
   file.extend(kind)
   file.extend(contents)

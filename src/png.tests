@@ -66,13 +66,8 @@ test "a picture that's written reads back the same" (seed: u32) {
 
 // Returns a square picture's file, whose checksums are right whatever else is wrong.
 fn forged(side: u32, depth: u8, code: u8, rows: [u8], extra: [(Str, List<u8>)] = []) -> List<u8> {
-  var file = copy signature[..]
-  add_chunk(edit file, "IHDR", concat([side.be_bytes(), side.be_bytes(), [depth, code, 0, 0, 0]]))
-  for (kind, contents) in extra { add_chunk(edit file, kind, contents) }
-  gzip.Compressor.new(:zlib)
-    .compress_to(piece => add_chunk(edit file, "IDAT", piece), add => add(rows))
-  add_chunk(edit file, "IEND", [])
-  file
+  chunks = extra.list() + [("IDAT", samples.packed(rows))]
+  samples.png_file(side, side, depth, code, chunks)
 }
 
 test "a file that breaks the format's rules is refused" {

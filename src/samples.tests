@@ -1,4 +1,5 @@
 // Prints and jobs for the tests of several modules.
+import gzip
 import random
 import ./ink { Ink, Print, Stencil }
 import ./picture { Color, Picture, Sheet }
@@ -61,6 +62,43 @@ pub fn any_sequences(edit rng: random.Rng, stencil_count: Size) -> List<List<Siz
   }
 
   sequences
+}
+
+// Returns the zlib stream that Stet's own library makes.
+pub fn packed(bytes: [u8]) -> List<u8> {
+  var stream = List<u8>()
+  gzip.Compressor.new(:zlib).compress_to(piece => stream.extend(piece), add => add(bytes))
+  stream
+}
+
+// Returns a file whose chunks have the right checksums, whatever else is wrong.
+pub fn png_file(
+  width: Int,
+  height: Int,
+  depth: u8,
+  code: u8,
+  chunks: [(Str, List<u8>)],
+) -> List<u8> {
+  var file = copy png.signature[..]
+  sides = concat([u32(width).be_bytes(), u32(height).be_bytes()])
+  png.add_chunk(edit file, "IHDR", sides + [depth, code, 0, 0, 0])
+  for (kind, contents) in chunks { png.add_chunk(edit file, kind, contents) }
+  png.add_chunk(edit file, "IEND", [])
+  file
+}
+
+// Returns a file of grain, with any filters and with chunks of any size.
+pub fn any_scan(edit rng: random.Rng, sheet: Sheet, depth: u8, code: u8) -> List<u8> {
+  stride = 1 + sheet.width * [1, 0, 3, 0, 2, 0, 4][code] * depth / 8
+  pixels = packed(List.filled_by(sheet.height * stride, _ => u8(rng.below(5))))
+  chunk_size = 1 + pixels.size / (1 << rng.below(6))
+  png_file(
+    sheet.width,
+    sheet.height,
+    depth,
+    code,
+    pixels.chunks(chunk_size).map(piece => ("IDAT", copy piece)),
+  )
 }
 
 pub fn row_picture(colors: [Color]) -> Picture {
