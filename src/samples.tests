@@ -46,6 +46,39 @@ pub fn any_print(edit rng: random.Rng, sheet: Sheet, stencil_count: Size) -> Pri
   Print { sheet, paper: any_color(edit rng), stencils }
 }
 
+// Returns a small sheet, which often has several groups in a row, or several bands.
+pub fn any_sheet(edit rng: random.Rng) -> Sheet {
+  match rng.below(4) {
+    0 => Sheet { width: 2040 + rng.below(50), height: 1 + rng.below(2) }
+    1 => Sheet { width: 1 + rng.below(40), height: 60 + rng.below(10) }
+    else => Sheet { width: 1 + rng.below(300), height: 1 + rng.below(6) }
+  }
+}
+
+// Returns a print of a few rectangles, so that whole cells are blank, solid or shaded.
+pub fn any_blocky_print(edit rng: random.Rng, sheet: Sheet, stencil_count: Size) -> Print {
+  var print = any_print(edit rng, Sheet { width: 1, height: 1 }, stencil_count)
+  print.sheet = sheet
+  for edit stencil in print.stencils {
+    stencil.coverage = List.filled(sheet.area(), 0)
+    for _ in 0..rng.below(5) {
+      grid = if rng.below(2) == 0 { 32 } else { 1 }
+      xs = [0, 1]
+        .map(_ => min(rng.below(sheet.width * 5 / 4 + 1).round_down(grid), sheet.width))
+        .sorted()
+      ys = [0, 1].map(_ => min(rng.below(sheet.height * 5 / 4), sheet.height - 1)).sorted()
+      is_shaded = rng.below(4) == 0
+      for y in ys[0]..=ys[1] {
+        for x in xs[0]..xs[1] {
+          stencil.coverage[y * sheet.width + x] = if is_shaded { u8(rng.below(256)) } else { 255 }
+        }
+      }
+    }
+  }
+
+  print
+}
+
 pub fn any_order(edit rng: random.Rng, stencil_count: Size) -> List<Size> {
   var order: List<Size> = List.filled_by(stencil_count, i => i)
   rng.shuffle(edit order)

@@ -1,6 +1,8 @@
 // Turns decoded files into what a print is made of.
+import masks
+import ./bands { Cell, Strip, cell_size, group_cells }
 import ./ink
-import ./picture { Color, Picture }
+import ./picture { Color, Picture, Sheet }
 import ./png { Decoded }
 
 // The gray levels at which a scan shows no ink and solid ink. Either may be the lighter.
@@ -13,6 +15,77 @@ fn Levels.coverage_of(self, gray: u8) -> u8 {
   span = Int(@solid) - @blank
   progress = ((Int(gray) - @blank) * span.sign()).clamp(0, span.abs())
   u8((progress * 255 + span.abs() / 2) / span.abs())
+}
+
+// Levels in the form that vectors need. A gray that's been flipped rises from `blank` to `solid`,
+// and `scale` divides by the span between them, in 24 fractional bits.
+type Ramp { flip: u8, blank: u8, solid: u8, scale: u32 }
+
+fn Ramp.new(levels: Levels) -> Ramp {
+  flip = if levels.solid < levels.blank { u8(255) } else { 0 }
+  (blank, solid) = (levels.blank ^ flip, levels.solid ^ flip)
+  Ramp { flip, blank, solid, scale: (u32(1) << 24).ceil_div(solid - blank) }
+}
+
+inline fn Ramp.coverage_of(self, gray: u8) -> u8 {
+  span = @solid -% @blank
+  progress = min((gray ^ @flip).saturating_sub(@blank), span)
+  u8((u32(u16(progress) * 255 + u16(span / 2)) *% @scale) >> 24)
+}
+
+inline fn Ramp.add_group(self, grays: [u8], edit strip: Strip) {
+  // The last cell of a row may be short, and is padded with blank pixels.
+  whole = grays.size / cell_size
+  var last = [@blank ^ @flip; cell_size]
+  last[..grays.size % cell_size].copy_from(grays[whole * cell_size..])
+
+  var inked = u64(Int(grays.size % cell_size != 0)), unfilled = inked
+  for bit in reverse 0..whole {
+    cell = grays[bit * cell_size..][..cell_size]
+    has_ink = masks.bitmask_x32(k => cell[k] ^ @flip > @blank) != 0
+    has_paper = masks.bitmask_x32(k => cell[k] ^ @flip < @solid) != 0
+    inked = (inked <<% 1) +% u64(Int(has_ink))
+    unfilled = (unfilled <<% 1) +% u64(Int(has_paper))
+  }
+
+  strip.add_group(inked, inked & unfilled, bit => {
+    var cell: Cell = last
+    if bit < whole { cell.copy_from(grays[bit * cell_size..][..cell_size]) }
+    for k in 0..cell_size { cell[k] = @coverage_of(cell[k]) }
+    cell
+  })
+}
+
+// Packs the rows of one band of a gray scan, which are `stride` apart.
+pub simd fn to_strip(grays: [u8], stride: Size, band: Sheet, levels: Levels) -> Strip {
+  ramp = Ramp(levels)
+  var strip = Strip(band.height * bands.groups_per_row(band))
+  for y in 0..band.height {
+    for group in grays[y * stride..][..band.width].chunks(group_cells * cell_size) {
+      ramp.add_group(group, edit strip)
+    }
+  }
+
+  strip.cells.shrink_to_fit()
+  strip
+}
+
+// Packs a plane of coverage into a strip for each band.
+pub fn to_strips(sheet: Sheet, coverage: [u8]) -> List<Strip> {
+  coverage.chunks(bands.band_rows * sheet.width).map(rows => {
+    band = Sheet { ..sheet, height: rows.size / sheet.width }
+    to_strip(rows, sheet.width, band, Levels { blank: 0, solid: 255 })
+  })
+}
+
+pub fn to_bands(print: ink.Print) -> bands.Print {
+  strips = print.stencils.map(stencil => to_strips(print.sheet, stencil.coverage))
+  bands.Print {
+    sheet: print.sheet,
+    paper: print.paper,
+    inks: print.stencils.map(stencil => stencil.ink),
+    bands: List.filled_by(bands.band_count(print.sheet), band => strips.map(all => all[band])),
+  }
 }
 
 // Uses the weights of ITU-R BT.601, which leave a gray as it is.

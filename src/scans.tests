@@ -26,3 +26,18 @@ test "what's transparent is uninked in a stencil, and paper in a drawing" {
   expect drawing.color_at(1) == [200, 192, 176]
   expect drawing.color_at(2) == [0, 0, 0]
 }
+
+test "a strip has the plain coverage of every gray, for every span between the levels" {
+  grays = List.filled_by(256, gray => u8(gray))
+  for span in 1..=255 {
+    (low, high) = (u8((255 - span) / 2), u8((255 + span) / 2))
+    for levels in [Levels { blank: low, solid: high }, Levels { blank: high, solid: low }] {
+      strip = to_strip(grays, 256, Sheet { width: 256, height: 1 }, levels)
+      for gray in 0..256 {
+        share = F64(255 * (gray - levels.blank)) / F64(Int(levels.solid) - levels.blank)
+        expect strip.cell(gray / cell_size)[gray % cell_size]
+          == share.round().to_int_clamped(0, 255)
+      }
+    }
+  }
+}

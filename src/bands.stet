@@ -1,0 +1,165 @@
+// Keeps a print small enough to work on quickly. Nearly all of a stencil is blank or solid, so only
+// the pixels around its edges are stored.
+//
+// The sheet is cut into bands of rows, each row into groups of 64 cells, and a cell is 32 pixels.
+// A mask has a bit for each cell of a group, or for each pixel of a cell, with the leftmost lowest.
+import masks { Lane64 }
+import ./ink { Ink }
+import ./picture { Color, Sheet }
+import ./png_stream
+
+pub const band_rows = png_stream.rows_at_once
+pub const group_cells = 64
+pub const cell_size = 32
+
+// A cell's coverage, or one channel of its colors. Coverage is 0 past the edge of the sheet.
+pub type Cell = [u8; cell_size]
+pub type Colors = [Cell; 3]
+
+pub fn band_count(sheet: Sheet) -> Size { sheet.height.ceil_div(band_rows) }
+
+pub fn row_count(sheet: Sheet, band: Int) -> Size {
+  min(band_rows, sheet.height - band * band_rows)
+}
+
+pub fn groups_per_row(sheet: Sheet) -> Size { sheet.width.ceil_div(group_cells * cell_size) }
+
+// A cell's *place* counts through the groups of its band.
+pub fn place_of(sheet: Sheet, row: Int, column: Int) -> Size {
+  row * groups_per_row(sheet) * group_cells + column
+}
+
+pub inline fn has_bit(mask: u64, bit: Lane64) -> Bool { (mask >> bit) & 1 != 0 }
+pub inline fn bits_below(bit: Lane64) -> u64 { (u64(1) << bit) - 1 }
+
+// Returns a mask of the first `count` bits, or of as many as there are.
+pub inline fn first_bits(count: Int) -> u64 {
+  if count >= 64 { ~u64(0) } else { bits_below(max(count, 0)) }
+}
+
+pub inline fn each_bit(mask: u64, visit: fn(Lane64)) {
+  var rest = mask
+  while rest != 0 {
+    visit(masks.first_set_bit(rest))
+    rest = masks.clear_first_set_bit(rest)
+  }
+}
+
+pub inline fn inked_pixels(cell: Cell) -> u32 { masks.bitmask_x32(k => cell[k] != 0) }
+
+// The cells that have any ink, and those of them that aren't solid, which are stored from `first`.
+pub data Group { inked: u64, soft: u64, first: Size }
+
+// One stencil's coverage of one band. Its first two cells are a blank one and a solid one.
+pub data Strip { groups: List<Group>, cells: List<Cell> }
+
+pub fn Strip.new(group_count: Size) -> Strip {
+  var strip = Strip { groups: [], cells: [[0; cell_size], [255; cell_size]] }
+  strip.groups.reserve_exact(group_count)
+  strip
+}
+
+// Adds a group whose cells are `solid`, or `mixed` and given by `cell_at`, or else blank.
+pub inline fn Strip.add_group(edit self, solid: u64, mixed: u64, cell_at: fn(Lane64) -> Cell) {
+  var group = Group { inked: solid & ~mixed, soft: 0, first: @cells.size }
+  each_bit(mixed, bit => {
+    cell = cell_at(bit)
+    is_inked = inked_pixels(cell) != 0
+    is_soft = is_inked & (masks.bitmask_x32(k => cell[k] != 255) != 0)
+    group.inked |= u64(Int(is_inked)) << bit
+    group.soft |= u64(Int(is_soft)) << bit
+    if is_soft { @cells.push(cell) }
+  })
+
+  @groups.push(group)
+}
+
+pub inline fn Group.position_of(self, bit: Lane64) -> Int {
+  stored = @first + (@soft & bits_below(bit)).count_ones()
+  if has_bit(@soft, bit) { stored } else { Int(has_bit(@inked, bit)) }
+}
+
+pub inline fn Strip.cell(self, place: Size) -> Cell {
+  @cells[@groups[place / group_cells].position_of(place % group_cells)]
+}
+
+// A band has a strip for each stencil.
+pub type Band = List<Strip>
+
+// Elsewhere, a stencil is known by its position in `inks` and in each band.
+pub data Print { sheet: Sheet, paper: Color, inks: List<Ink>, bands: List<Band> }
+
+// One row of a stencil, which is blank wherever it's off the sheet.
+pub data Row { groups: [Group], cells: [Cell] }
+
+pub inline fn Print.row(self, stencil: Size, y: Int) -> Row {
+  if y < 0 or y >= @sheet.height { return Row { groups: [], cells: @bands[0][stencil].cells } }
+  strip = @bands[y / band_rows][stencil]
+  Row { groups: strip.groups.chunk(y % band_rows, groups_per_row(@sheet)), cells: strip.cells }
+}
+
+pub inline fn Row.group(self, number: Int) -> Group {
+  @groups.get(number) else Group { inked: 0, soft: 0, first: 0 }
+}
+
+pub inline fn Row.cell(self, column: Int) -> Cell {
+  @cells[@group(column >> 6).position_of(column & 63)]
+}
+
+// Returns the masks `inked` and `soft` of the 64 cells from any column on.
+pub inline fn Row.masks_from(self, column: Int) -> (u64, u64) {
+  (left, right, shift) = (@group(column >> 6), @group((column >> 6) + 1), column & 63)
+  (
+    (left.inked >> shift) | ((right.inked <<% 1) <<% (63 - shift)),
+    (left.soft >> shift) | ((right.soft <<% 1) <<% (63 - shift)),
+  )
+}
+
+// Whether some pixel is inked by both of two stencils.
+pub simd fn Print.overlap(self, first: Size, second: Size) -> Bool {
+  for band in @bands {
+    (one, other) = (band[first], band[second])
+    for number, group in one.groups {
+      var shared = u32(0)
+      each_bit(group.inked & other.groups[number].inked, bit => {
+        place = number * group_cells + bit
+        shared |= inked_pixels(one.cell(place)) & inked_pixels(other.cell(place))
+      })
+
+      if shared != 0 { return true }
+    }
+  }
+
+  false
+}
+
+// Some pixels of the cell at a place. A band's marks are listed by rising place.
+pub data Mark { place: Size, pixels: u32 }
+
+// Some of a sheet's pixels, as the marks in each of its bands.
+pub data Marks { bands: List<List<Mark>> }
+
+pub fn Marks.count(self) -> Int {
+  @bands.sum(marks => marks.sum(mark => mark.pixels.count_ones()))
+}
+
+// Returns a stencil for one band, which is open at the marks.
+pub simd fn Marks.strip(self, sheet: Sheet, band: Size) -> Strip {
+  count = row_count(sheet, band) * groups_per_row(sheet)
+  var strip = Strip(count)
+  strip.groups.grow_to(count, Group { inked: 0, soft: 0, first: 0 })
+  for Mark { place, pixels } in @bands[band] {
+    edit group = strip.groups[place / group_cells]
+    if group.inked == 0 { group.first = strip.cells.size }
+    group.inked |= u64(1) << (place % group_cells)
+    group.soft = group.inked
+    var cell = [u8(0); cell_size]
+    for k in 0..cell_size {
+      cell[k] = if (pixels >> k) & 1 != 0 { 255 } else { 0 }
+    }
+
+    strip.cells.push(cell)
+  }
+
+  strip
+}
