@@ -14,7 +14,7 @@ pub data Stencil { ink: Ink, coverage: List<u8> }
 pub data Print { sheet: Sheet, paper: Color, stencils: List<Stencil> }
 
 // The plain version of one channel of one pixel, after one more ink.
-spec fn plainly_inked(under: Int, color: Int, opacity: Int, coverage: Int) -> Int {
+pub spec fn plainly_inked(under: Int, color: Int, opacity: Int, coverage: Int) -> Int {
   share = (coverage * opacity + 127) / 255
   (under * (255 - share) + color * share + 127) / 255
 }
@@ -51,7 +51,7 @@ pub inline fn mix(under: u8, over: u8, share: u8) -> u8 {
 pub inline fn hiding(opacity: u8, coverage: u8) -> u8 { from_255ths(u16(coverage) * u16(opacity)) }
 
 // Returns one channel of a pixel after an ink has been laid on it.
-inline fn inked(under: u8, color: u8, opacity: u8, coverage: u8) -> u8 {
+pub inline fn inked(under: u8, color: u8, opacity: u8, coverage: u8) -> u8 {
   claim result == plainly_inked(under, color, opacity, coverage)
   claim if coverage == 0 { result == under }
 

@@ -89,14 +89,15 @@ pub fn to_bands(print: ink.Print) -> bands.Print {
 }
 
 // Uses the weights of ITU-R BT.601, which leave a gray as it is.
+pub inline fn gray_of(red: u8, green: u8, blue: u8) -> u8 {
+  u8((77 * u16(red) + 150 * u16(green) + 29 * u16(blue) + 128) >> 8)
+}
+
 pub simd fn to_gray(red: [u8], green: [u8], blue: [u8]) -> List<u8> {
   require green.size == red.size, blue.size == red.size
 
   var gray = List.filled(red.size, u8(0))
-  for i in 0..red.size {
-    gray[i] = u8((77 * u16(red[i]) + 150 * u16(green[i]) + 29 * u16(blue[i]) + 128) >> 8)
-  }
-
+  for i in 0..red.size { gray[i] = gray_of(red[i], green[i], blue[i]) }
   gray
 }
 

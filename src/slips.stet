@@ -1,4 +1,5 @@
 // Small placement errors.
+import ./bands { Strip, cell_size, group_cells }
 import ./picture { Sheet, Side }
 
 // How far a stencil has moved, in pixels.
@@ -64,4 +65,38 @@ pub fn Slip.move(self, sheet: Sheet, coverage: [u8]) -> List<u8> {
   }
 
   window.cut(coverage)
+}
+
+// Returns one band of a stencil after the slip.
+pub simd fn Slip.moved(self, print: bands.Print, stencil: Size, band: Size) -> Strip {
+  sheet = print.sheet
+  (rows, columns) = (bands.row_count(sheet, band), sheet.width.ceil_div(cell_size))
+
+  // A cell comes from two that are side by side, without the first `skipped` pixels.
+  (offset, skipped) = ((-@right).floor_div(cell_size), (-@right).floor_mod(cell_size))
+  var strip = Strip(rows * bands.groups_per_row(sheet)), pair = [u8(0); 2 * cell_size]
+  for y in 0..rows {
+    row = print.row(stencil, band * bands.band_rows + y - @down)
+    for first in 0..columns by group_cells {
+      (left_inked, left_soft) = row.masks_from(first + offset)
+      (right_inked, right_soft) = row.masks_from(first + offset + 1)
+      whole = bands.first_bits(sheet.width / cell_size - first)
+      solid = left_inked & right_inked & ~(left_soft | right_soft) & whole
+      mixed = (left_inked | right_inked) & ~solid & bands.first_bits(columns - first)
+      strip.add_group(solid, mixed, bit => {
+        pair[..cell_size].copy_from(row.cell(first + bit + offset))
+        pair[cell_size..].copy_from(row.cell(first + bit + offset + 1))
+        width = u8(min(sheet.width - (first + bit) * cell_size, cell_size))
+        var cell = [u8(0); cell_size]
+        cell.copy_from(pair[skipped..skipped + cell_size])
+        for k in 0..cell_size {
+          cell[k] = if u8(k) < width { cell[k] } else { 0 }
+        }
+
+        cell
+      })
+    }
+  }
+
+  strip
 }

@@ -1,3 +1,7 @@
+import random
+import ./samples
+import ./scans
+
 test "each slip within the distance is listed once, after the one that leads to it" {
   (distance, count) = each((1, 4), (2, 12), (3, 28), (5, 80))
   slips = up_to(distance, Sheet { width: 9, height: 9 })
@@ -25,3 +29,18 @@ test "a stencil that has slipped leaves no ink where it came from" {
 }
 
 expect "{Slip { right: 2, down: -1 }}" == "2 right, 1 up"
+
+test "a stencil moves across cells, groups and bands" (seed: u32) {
+  var rng = random.new(seed)
+  sheet = samples.any_sheet(edit rng)
+  plain = samples.any_blocky_print(edit rng, sheet, 1)
+  slip = Slip { right: rng.below(141) - 70, down: rng.below(7) - 3 }
+  expected = List.filled_by(sheet.area(), pixel => {
+    (x, y) = (pixel % sheet.width - slip.right, pixel / sheet.width - slip.down)
+    is_on_sheet = 0 <= x < sheet.width and 0 <= y < sheet.height
+    if is_on_sheet { plain.stencils[0].coverage[y * sheet.width + x] } else { 0 }
+  })
+
+  print = scans.to_bands(plain)
+  for band, strip in scans.to_strips(sheet, expected) { expect slip.moved(print, 0, band) == strip }
+}
