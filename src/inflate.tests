@@ -1,6 +1,4 @@
-import gzip
 import random
-import ./adler
 import ./samples
 
 // Returns what Stet's own library packs, without zlib's header and checksum.
@@ -58,13 +56,7 @@ test "a changed stream is refused, or else the library reads it the same way" (s
   var stream = packed(any_bytes(edit rng, rng.below(2000)))
   stream[rng.below(min(stream.size, 1 << rng.below(12)))] ^= u8(1) << rng.below(8)
   bytes = unpacked(stream, 10_000, 10_000) catch _ { return }
-
-  var checksum = adler.Adler {}, unpacker = gzip.Decompressor.new(:zlib, 20_000)
-  checksum.add(bytes)
-  var input: List<u8>? = concat([[0x78, 1], stream, checksum.value().be_bytes()])
-  var expected = List<u8>()
-  while unpacker.next(() => input.take()) is some(piece) { expected.extend(piece) }
-  expect bytes == expected
+  samples.expect_unpacks(stream, bytes)
 }
 
 test "a match can't start before the data, and a stored block's sizes have to agree" {

@@ -1,6 +1,7 @@
 // Prints and jobs for the tests of several modules.
 import gzip
 import random
+import ./adler
 import ./ink { Ink, Print, Stencil }
 import ./picture { Color, Picture, Sheet }
 import ./png
@@ -102,6 +103,16 @@ pub fn packed(bytes: [u8]) -> List<u8> {
   var stream = List<u8>()
   gzip.Compressor.new(:zlib).compress_to(piece => stream.extend(piece), add => add(bytes))
   stream
+}
+
+// Checks that Stet's own library unpacks some DEFLATE data to these bytes.
+pub fn expect_unpacks(stream: [u8], bytes: [u8]) {
+  var checksum = adler.Adler {}, unpacker = gzip.Decompressor.new(:zlib, bytes.size)
+  checksum.add(bytes)
+  var input: List<u8>? = concat([[0x78, 1], stream, checksum.value().be_bytes()])
+  var expected = List<u8>()
+  while unpacker.next(() => input.take()) is some(piece) { expected.extend(piece) }
+  expect bytes == expected
 }
 
 // Returns a file whose chunks have the right checksums, whatever else is wrong.
