@@ -45,3 +45,18 @@ pub simd fn Adler.add(edit self, bytes: [u8]) {
     (@low, @high) = (low % modulus, high % modulus)
   }
 }
+
+// The sum of some bytes, and of each byte times its position. Either may be off by the modulus.
+pub data Sums { plain: Int = 0, weighted: Int = 0 }
+
+// Adds the sums of a part that starts at `offset`.
+pub inline fn Sums.add(edit self, offset: Size, part: Sums) {
+  @plain = (@plain + part.plain) % modulus
+  @weighted = (@weighted + offset % modulus * part.plain + part.weighted) % modulus
+}
+
+// Adds `size` bytes that have these sums.
+pub fn Adler.add_sums(edit self, size: Size, sums: Sums) {
+  @low = (@low + sums.plain).floor_mod(modulus)
+  @high = (@high + size % modulus * @low - sums.weighted).floor_mod(modulus)
+}

@@ -24,6 +24,10 @@ pub fn row_count(sheet: Sheet, band: Int) -> Size {
 
 pub fn groups_per_row(sheet: Sheet) -> Size { sheet.width.ceil_div(group_cells * cell_size) }
 
+pub fn group_count(sheet: Sheet, band: Int) -> Size {
+  row_count(sheet, band) * groups_per_row(sheet)
+}
+
 // A cell's *place* counts through the groups of its band.
 pub fn place_of(sheet: Sheet, row: Int, column: Int) -> Size {
   row * groups_per_row(sheet) * group_cells + column
@@ -53,9 +57,9 @@ pub data Group { inked: u64, soft: u64, first: Size }
 // One stencil's coverage of one band. Its first two cells are a blank one and a solid one.
 pub data Strip { groups: List<Group>, cells: List<Cell> }
 
-pub fn Strip.new(group_count: Size) -> Strip {
+pub fn Strip.new(capacity: Size) -> Strip {
   var strip = Strip { groups: [], cells: [[0; cell_size], [255; cell_size]] }
-  strip.groups.reserve_exact(group_count)
+  strip.groups.reserve_exact(capacity)
   strip
 }
 
@@ -81,6 +85,14 @@ pub inline fn Group.position_of(self, bit: Lane64) -> Int {
 
 pub inline fn Strip.cell(self, place: Size) -> Cell {
   @cells[@groups[place / group_cells].position_of(place % group_cells)]
+}
+
+// Returns a mask for each group, of the cells in which two strips may differ.
+pub fn Strip.differences(self, other: Strip) -> List<u64> {
+  List.filled_by(@groups.size, number => {
+    (own, others) = (@groups[number], other.groups[number])
+    own.soft | others.soft | (own.inked ^ others.inked)
+  })
 }
 
 // A band has a strip for each stencil.
@@ -145,7 +157,7 @@ pub fn Marks.count(self) -> Int {
 
 // Returns a stencil for one band, which is open at the marks.
 pub simd fn Marks.strip(self, sheet: Sheet, band: Size) -> Strip {
-  count = row_count(sheet, band) * groups_per_row(sheet)
+  count = group_count(sheet, band)
   var strip = Strip(count)
   strip.groups.grow_to(count, Group { inked: 0, soft: 0, first: 0 })
   for Mark { place, pixels } in @bands[band] {
