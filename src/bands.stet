@@ -78,6 +78,8 @@ pub inline fn Strip.add_group(edit self, solid: u64, mixed: u64, cell_at: fn(Lan
   @groups.push(group)
 }
 
+pub inline fn Group.solid(self) -> u64 { @inked & ~@soft }
+
 pub inline fn Group.position_of(self, bit: Lane64) -> Int {
   stored = @first + (@soft & bits_below(bit)).count_ones()
   if has_bit(@soft, bit) { stored } else { Int(has_bit(@inked, bit)) }
@@ -150,6 +152,23 @@ pub data Mark { place: Size, pixels: u32 }
 
 // Some of a sheet's pixels, as the marks in each of its bands.
 pub data Marks { bands: List<List<Mark>> }
+
+// Gathers marks whose places count through the whole sheet. They may overlap, and be in any order.
+pub fn Marks.of(sheet: Sheet, take loose: List<Mark>) -> Marks {
+  loose.sort_by_int(mark => mark.place)
+  var marks = Marks { bands: List.filled(band_count(sheet), List<Mark>()) }
+  per_band = place_of(sheet, band_rows, 0)
+  for Mark { place, pixels } in loose {
+    edit band = marks.bands[place / per_band]
+    if band.last()?.place != place % per_band {
+      band.push(Mark { place: place % per_band, pixels })
+    }
+
+    band[band.size - 1].pixels |= pixels
+  }
+
+  marks
+}
 
 pub fn Marks.count(self) -> Int {
   @bands.sum(marks => marks.sum(mark => mark.pixels.count_ones()))

@@ -1,74 +1,125 @@
 // Finds where slips would open gaps in a print, and which stencils should grow to close them.
 import parallel
-import ./ink { Print }
-import ./picture { Side, Window }
-import ./seams { Seam, tile_side }
+import ./bands { Mark, Marks, Print, group_cells }
+import ./picture { Side }
+import ./seams { Openings, Tile, Trials }
 import ./slips { Slip }
 
-// `marks` is a plane that's 1 where a stencil needs more overlap, or is empty if it needs none.
-// `under` has the later stencils that the overlap would lie beneath.
-pub data Overlap { marks: List<u8> = [], under: Set<Size> = Set() }
+// Where a stencil needs more overlap. `under` has the later stencils that it would lie beneath.
+pub data Overlap { marks: Marks, under: Set<Size> }
 
 pub data WorstSlip { slip: Slip, gap_count: Int }
 
-// `marks` is a plane that's 1 where some slip opens a gap. The lists have an item for each stencil.
-pub data Gaps { marks: List<u8>, overlaps: List<Overlap>, worst_slips: List<WorstSlip?> }
+// `marks` is where some slip opens a gap. The lists have an item for each stencil.
+pub data Gaps { marks: Marks, overlaps: List<Overlap>, worst_slips: List<WorstSlip?> }
 
-simd fn add_row(edit marks: [u8], more: [u8]) {
-  require more.size == marks.size
+// The cells of a group that are in at least one of some masks, and in at least two.
+type Tally { once: u64 = 0, twice: u64 = 0 }
 
-  for i in 0..marks.size { marks[i] |= more[i] }
+fn Tally.add(edit self, mask: u64) { (@once, @twice) = (@once | mask, @twice | (@once & mask)) }
+fn Tally.apart_from(self, mask: u64) -> u64 { @twice | (@once & ~mask) }
+
+// Whether a row's masks have any cell that's within `margin` of a column.
+fn has_near(row: [u64], column: Size, margin: Size) -> Bool {
+  for near in max(column - margin, 0)..min(column + margin + 1, row.size * group_cells) {
+    if bands.has_bit(row[near / group_cells], near % group_cells) { return true }
+  }
+
+  false
 }
 
-fn add_marks(edit plane: [u8], window: Window, marks: [u8]) {
-  window.each_row((from, to, size) => add_row(edit plane[to..to + size], marks[from..from + size]))
+// Returns what each stencil's slips open in one band. A gap can only be where no other stencil is
+// solid, and near a source, where another has ink and this one isn't solid. Masks show that few
+// cells are like that.
+fn openings_in(print: Print, visible: [Size], trials: Trials, band: Size) -> List<Openings> {
+  (top, per_row, margin) =
+    (band * bands.band_rows, bands.groups_per_row(print.sheet), trials.margin())
+  bottom = top + bands.row_count(print.sheet, band)
+  (first, end) = (max(top - trials.down, 0), min(bottom + trials.down, print.sheet.height))
+  var inked = List.filled((end - first) * per_row, Tally {}), solid = copy inked
+  var present = List.filled(print.inks.size, List.filled(per_row, u64(0)))
+  for stencil in visible {
+    for y in first..end {
+      for across, group in print.row(stencil, y).groups {
+        inked[(y - first) * per_row + across].add(group.inked)
+        solid[(y - first) * per_row + across].add(group.solid())
+        present[stencil][across] |= group.inked
+      }
+    }
+  }
+
+  var found = List.filled(print.inks.size, Openings {})
+  for moving in visible {
+    var sources = List.filled(per_row, u64(0)), columns = copy sources, at_risk = List<u64>()
+    for y in first..end {
+      for across, group in print.row(moving, y).groups {
+        at = (y - first) * per_row + across
+        sources[across] |= inked[at].apart_from(group.inked) & ~group.solid()
+        at_risk.push(group.inked & ~solid[at].apart_from(group.solid()))
+        if top <= y < bottom { columns[across] |= at_risk[at] }
+      }
+    }
+
+    for column in 0..per_row * group_cells {
+      if not has_near(columns, column, 0) or not has_near(sources, column, margin) { continue }
+      var from = top, to = bottom
+      while not has_near(at_risk.chunk(from - first, per_row), column, 0) { from += 1 }
+      while not has_near(at_risk.chunk(to - 1 - first, per_row), column, 0) { to -= 1 }
+      layers = visible.filter(stencil => has_near(present[stencil], column, margin))
+      found[moving].add_tile(print, trials, Tile {
+        moving,
+        layers,
+        column,
+        top: from,
+        rows: to - from,
+      })
+    }
+  }
+
+  found
 }
 
-// Whichever of the two stencils is printed first should grow, since the other will hide the
-// overlap.
-fn Gaps.add(edit self, order: [Size], seam: Seam) {
-  add_marks(edit @marks, seam.window, seam.gaps)
-  is_moving_first =
-    order.first_where(stencil => stencil == seam.moving or stencil == seam.neighbor) == seam.moving
-  edit overlap = @overlaps[if is_moving_first { seam.moving } else { seam.neighbor }]
-  overlap.under.add(if is_moving_first { seam.neighbor } else { seam.moving })
-  overlap.marks.grow_to(seam.window.sheet.area(), 0)
-  add_marks(
-    edit overlap.marks,
-    seam.window,
-    if is_moving_first { seam.sources[..] } else { seam.gaps[..] },
-  )
+fn overlap_of(print: Print, found: [List<Openings>], stencil: Size) -> Overlap {
+  var marks = List<Mark>(), under = Set<Size>()
+  for band in found {
+    for openings in band {
+      for growth in openings.growths {
+        if growth.stencil != stencil { continue }
+        marks.extend(growth.marks)
+        under.add(growth.under)
+      }
+    }
+  }
+
+  Overlap { marks: Marks.of(print.sheet, marks), under }
+}
+
+fn worst_of(all_slips: [Slip], found: [List<Openings>], stencil: Size) -> WorstSlip? {
+  var gap_counts = List.filled(all_slips.size, 0)
+  for band in found {
+    for at, count in band[stencil].gap_counts { gap_counts[at] += count }
+  }
+
+  at = try gap_counts.find_max_by(count => count)
+  if gap_counts[at] == 0 { return none }
+  WorstSlip { slip: all_slips[at], gap_count: gap_counts[at] }
 }
 
 // Moves each stencil in turn by every slip of up to `distance` pixels.
 pub fn find(print: Print, order: [Size], distance: Side) -> Gaps {
   all_slips = slips.up_to(distance, print.sheet)
-  var gap_counts = List.filled(print.stencils.size, List.filled(all_slips.size, 0))
-  var gaps = Gaps {
-    marks: List.filled(print.sheet.area(), u8(0)),
-    overlaps: List.filled(print.stencils.size, Overlap {}),
-    worst_slips: [],
+  trials = Trials(all_slips)
+  visible = order.filter(stencil => print.inks[stencil].opacity != 0)
+  found = parallel.filled_by(print.bands.size, band => openings_in(print, visible, trials, band))
+
+  var marks = List<Mark>()
+  for band in found {
+    for openings in band { marks.extend(openings.gaps) }
   }
 
-  for top in 0..print.sheet.height by tile_side {
-    tiles = parallel.filled_by(print.sheet.width.ceil_div(tile_side), column => {
-      seams.in_tile(print, order, all_slips, column * tile_side, top)
-    })
-
-    for found in tiles {
-      for seam in found {
-        gaps.add(order, seam)
-        for at, count in seam.gap_counts { gap_counts[seam.moving][at] += count }
-      }
-    }
+  Gaps {
+    marks: Marks.of(print.sheet, marks),
+    overlaps: parallel.filled_by(print.inks.size, stencil => overlap_of(print, found, stencil)),
+    worst_slips: List.filled_by(print.inks.size, stencil => worst_of(all_slips, found, stencil)),
   }
-
-  gaps.worst_slips = gap_counts.map(counts => worst_of(all_slips, counts))
-  gaps
-}
-
-fn worst_of(all_slips: [Slip], gap_counts: [Int]) -> WorstSlip? {
-  at = try gap_counts.find_max_by(count => count)
-  if gap_counts[at] == 0 { return none }
-  WorstSlip { slip: all_slips[at], gap_count: gap_counts[at] }
 }

@@ -3,9 +3,10 @@ import ./ink { Ink, Stencil }
 import ./picture { Sheet }
 import ./plain
 import ./samples
+import ./scans
 
 // Each pattern is one row of a stencil, in which # is solid and a digit is so many eighths.
-fn row_print(patterns: [Str]) -> Print {
+fn row_print(patterns: [Str]) -> ink.Print {
   stencils = patterns.map(pattern => Stencil {
     ink: Ink { color: [0, 0, 0], opacity: 255 },
     coverage: pattern.bytes.map(mark => match mark {
@@ -15,58 +16,65 @@ fn row_print(patterns: [Str]) -> Print {
     }),
   })
 
-  Print { sheet: Sheet { width: patterns[0].size, height: 1 }, paper: samples.paper, stencils }
+  ink.Print { sheet: Sheet { width: patterns[0].size, height: 1 }, paper: samples.paper, stencils }
 }
 
-fn marked(plane: [u8]) -> List<Int> {
-  List.filled_by(plane.size, pixel => pixel).filter(pixel => plane[pixel] != 0)
+fn find_in(print: ink.Print, order: [Size], distance: Side) -> Gaps {
+  find(scans.to_bands(print), order, distance)
 }
+
+fn marked(marks: Marks, width: Side = 32) -> List<Int> { samples.marked(marks, width) }
 
 test "where two inks only meet, the first should grow under the second" {
   print = row_print([".####.....", ".....####."])
-  found = find(print, [0, 1], 2)
+  found = find_in(print, [0, 1], 2)
   expect marked(found.marks) == [3, 4, 5, 6]
   expect marked(found.overlaps[0].marks) == [5, 6] and found.overlaps[0].under.keys() == [1]
-  expect found.overlaps[1] == Overlap {}
+  expect marked(found.overlaps[1].marks).is_empty() and found.overlaps[1].under.is_empty()
   expect found.worst_slips[0] == WorstSlip { slip: Slip { right: -2, down: 0 }, gap_count: 2 }
-  expect marked(find(print, [1, 0], 2).overlaps[1].marks) == [3, 4]
+  expect marked(find_in(print, [1, 0], 2).overlaps[1].marks) == [3, 4]
 }
 
 test "only the overlap that's missing is asked for" {
   print = row_print(["######....", "....######"])
-  expect marked(find(print, [0, 1], 2).marks).is_empty()
-  expect marked(find(print, [0, 1], 3).overlaps[0].marks) == [6]
+  expect marked(find_in(print, [0, 1], 2).marks).is_empty()
+  expect marked(find_in(print, [0, 1], 3).overlaps[0].marks) == [6]
 }
 
 test "a line of paper that the artist left is no gap" {
-  expect marked(find(row_print(["####.....", ".....####"]), [0, 1], 3).marks).is_empty()
+  expect marked(find_in(row_print(["####.....", ".....####"]), [0, 1], 3).marks).is_empty()
 }
 
 test "a blurred seam opens, but a slow fade doesn't" {
-  expect marked(find(row_print(["###5...", "...3###"]), [0, 1], 1).marks) == [3, 4]
+  expect marked(find_in(row_print(["###5...", "...3###"]), [0, 1], 1).marks) == [3, 4]
 
   // A slip of one pixel takes the middle of this one from three quarters covered to half.
   even = row_print(["###4...", "...4###"])
-  expect marked(find(even, [0, 1], 1).marks).is_empty()
-  expect marked(find(even, [0, 1], 2).marks) == [2, 4]
+  expect marked(find_in(even, [0, 1], 1).marks).is_empty()
+  expect marked(find_in(even, [0, 1], 2).marks) == [2, 4]
 
-  expect marked(find(row_print(["#7654321.", ".1234567#"]), [0, 1], 1).marks).is_empty()
+  expect marked(find_in(row_print(["#7654321.", ".1234567#"]), [0, 1], 1).marks).is_empty()
 }
 
 test "two inks that fade into bare paper at the same place are no seam" {
-  expect marked(find(row_print(["###4...", "...4..."]), [0, 1], 2).marks).is_empty()
+  expect marked(find_in(row_print(["###4...", "...4..."]), [0, 1], 2).marks).is_empty()
 }
 
 fn expect_plain_gaps(seed: u32, sheet: Sheet, stencil_count: Size, distance: Side) {
   var rng = random.new(seed)
   print = samples.any_print(edit rng, sheet, stencil_count)
-  order = samples.any_order(edit rng, stencil_count)
-  found = find(print, order, distance)
+  expect_plain_gaps_in(print, samples.any_order(edit rng, stencil_count), distance)
+}
+
+fn expect_plain_gaps_in(print: ink.Print, order: [Size], distance: Side) {
+  sheet = print.sheet
+  found = find_in(print, order, distance)
   expected = plain.gaps(print, order, distance)
-  expect Set.of(marked(found.marks)) == Set.of(expected.map(gap => gap.pixel))
+  expect Set.of(marked(found.marks, sheet.width)) == Set.of(expected.map(gap => gap.pixel))
   for stencil in order {
     closing = expected.filter(gap => gap.growing == stencil)
-    expect Set.of(marked(found.overlaps[stencil].marks)) == Set.of(closing.map(gap => gap.grow_at))
+    expect Set.of(marked(found.overlaps[stencil].marks, sheet.width))
+      == Set.of(closing.map(gap => gap.grow_at))
     expect found.overlaps[stencil].under == Set.of(closing.map(gap => gap.under))
 
     var counts = Map<Slip, Int>()
@@ -91,7 +99,21 @@ test "gaps and overlaps match the plain version" (seed: u32, width: u8, height: 
 }
 
 test "they match it where tiles meet" {
-  expect_plain_gaps(1, Sheet { width: tile_side + 3, height: tile_side + 2 }, 3, 2)
+  expect_plain_gaps(1, Sheet { width: 67, height: 66 }, 3, 2)
+}
+
+test "they match it where fields meet at or near the end of a cell, a group or a band" (seed: u32) {
+  var rng = random.new(seed)
+  (width, height, distance) = [(2100, 1, 2), (3, 70, 3), (130, 1, 40), (128, 4, 2)][rng.below(4)]
+  var print = samples.any_blocky_print(edit rng, Sheet { width, height }, 4)
+  edge = if height > width { 3 * 63 } else { width.round_down(32) - 32 }
+  seam = edge + 3 * (rng.below(3) - 1)
+  for pixel in 0..width * height {
+    print.stencils[0].coverage[pixel] = if pixel < seam { 255 } else { 0 }
+    print.stencils[1].coverage[pixel] = if pixel < seam { 0 } else { 255 }
+  }
+
+  expect_plain_gaps_in(print, samples.any_order(edit rng, 4), distance)
 }
 
 test "cutting the overlaps closes every gap between hard edges, and doesn't show" (seed: u32) {
@@ -106,10 +128,10 @@ test "cutting the overlaps closes every gap between hard edges, and doesn't show
 
   order = samples.any_order(edit rng, 4)
   var recut = copy print
-  for stencil, overlap in find(print, order, 2).overlaps {
-    for pixel in marked(overlap.marks) { recut.stencils[stencil].coverage[pixel] = 255 }
+  for stencil, overlap in find_in(print, order, 2).overlaps {
+    for pixel in marked(overlap.marks, 12) { recut.stencils[stencil].coverage[pixel] = 255 }
   }
 
-  expect marked(find(recut, order, 2).marks).is_empty()
+  expect marked(find_in(recut, order, 2).marks).is_empty()
   expect recut.proof(order) == print.proof(order)
 }

@@ -1,12 +1,23 @@
 import cli
+import cores
+import file_changes { SaveBatch, SaveOptions }
 import io
 import system
 import ./job
 import ./piles
-import ./report { Report }
+import ./report { Figure, Report }
 
 // No stencil can be altered, since the only way that anything is written is as a new file.
-claim never uses files except [files.read, io.make_folders, io.save_new]
+claim never uses files except [
+  files.read,
+  io.make_folders,
+  io.save_new,
+  io.Folder.open_to_edit,
+  file_changes.save_many,
+  SaveBatch.stage,
+]
+
+claim before SaveBatch.stage(_, _, _, options, _) { options.overwrite is :nothing }
 
 // Nine stencils that overlap have fewer orders than this, and ten have more.
 const many_orders = 1_000_000
@@ -27,6 +38,15 @@ Options is cli.Cli {
 
 data NotEmpty {}
 
+// This is `io.save_new`, for a file that's never all in memory.
+fn save_figure(results: Report, figure: Figure, out: Path) {
+  folder = io.Folder.open_to_edit(out)
+  as_new = SaveOptions { mode: 0o666, overwrite: :nothing }
+  file_changes.save_many((edit batch) => {
+    batch.stage(folder, results.file_name(figure), as_new, add => results.write(figure, add))
+  })
+}
+
 fn run(options: Options) {
   out = options.out_folder.path()
   if io.exists(out) and not io.list_names(out).is_empty() { fail NotEmpty {} }
@@ -39,11 +59,12 @@ fn run(options: Options) {
   }
 
   results = Report(loaded, all_piles, options.proofs)
-  for picture in results.pictures { io.save_new("{out}/{picture.name}", picture.contents) }
+  _ = cores.map(results.figures(), figure => save_figure(results, figure, out))
 
   // This comes last, so a folder that has the report has everything.
-  io.save_new("{out}/report.txt", results.text)
-  io.with_stdout(add => add(results.text))
+  text = results.describe()
+  io.save_new("{out}/report.txt", text)
+  io.with_stdout(add => add(text))
 }
 
 fn main() -> u8 {

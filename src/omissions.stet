@@ -1,5 +1,6 @@
 // Finds what's in the drawing but on no stencil. Two stencils that fall just short of each other
 // leave a line of paper that no slip is blamed for, and only the drawing can say that it's a gap.
+import ./bands { Mark, Marks, cell_size }
 import ./ink { Print }
 import ./picture { Color, Picture }
 import ./piles { Pile }
@@ -11,17 +12,19 @@ fn stands_out(color: Color, paper: Color) -> Bool {
   [0, 1, 2].any(channel => (Int(color[channel]) - paper[channel]).abs() >= least_contrast)
 }
 
-// Returns a plane that's 1 at each such pixel.
-pub fn find(print: Print, drawing: Picture, all_piles: [Pile]) -> List<u8> {
-  var marks = List.filled(print.sheet.area(), u8(0))
+pub fn find(print: Print, drawing: Picture, all_piles: [Pile]) -> Marks {
+  var marks = List<Mark>()
   for pile in all_piles {
     if pile.stencils.any(stencil => print.stencils[stencil].ink.opacity > 0) { continue }
     for run in pile.runs {
       for pixel in run.start..run.end {
-        if stands_out(drawing.color_at(pixel), print.paper) { marks[pixel] = 1 }
+        if not stands_out(drawing.color_at(pixel), print.paper) { continue }
+        (x, y) = (pixel % print.sheet.width, pixel / print.sheet.width)
+        place = bands.place_of(print.sheet, y, x / cell_size)
+        marks.push(Mark { place, pixels: u32(1) << (x % cell_size) })
       }
     }
   }
 
-  marks
+  Marks.of(print.sheet, marks)
 }

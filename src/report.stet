@@ -1,30 +1,37 @@
 // Works out all that the command has to say about a job, in words and in pictures.
-import parallel
 import unicode
+import ./bands { Marks, Print }
+import ./deflate
 import ./gaps { Gaps, Overlap, WorstSlip }
 import ./job { Job }
 import ./maps
 import ./omissions
-import ./picture { Picture }
 import ./piles { Pile }
-import ./png
+import ./png_writer { Encoder, Template }
+import ./scans
+import ./scenes { Layer, Scene }
 import ./search { Proposal }
 import ./slips { Slip }
 
-pub data Output { name: Text, contents: List<u8> }
-pub data Report { text: Text, pictures: List<Output> }
-
-type Findings { job: read Job, proposals: List<Proposal>, gaps: Gaps, omissions: List<u8> }
+// The template is the proof of the best order.
+pub type Report {
+  job: read Job,
+  print: Print,
+  proposals: List<Proposal>,
+  gaps: Gaps,
+  omissions: Marks,
+  template: Template,
+}
 
 // The pictures that a report can have.
-type Figure = proof(rank: Int) | gaps | slip(stencil: Size, slip: Slip) | overlap(stencil: Size)
+pub type Figure = proof(rank: Int) | gaps | slip(stencil: Size, slip: Slip) | overlap(stencil: Size)
 
-fn Findings.best_order(self) -> [Size] { @proposals[0].order }
+fn Report.best_order(self) -> [Size] { @proposals[0].order }
 
 // The number keeps two names apart on a disk that ignores case.
-fn Findings.file_stem(self, stencil: Size) -> Text { "{stencil + 1}-{@job.names[stencil]}" }
+fn Report.file_stem(self, stencil: Size) -> Text { "{stencil + 1}-{@job.names[stencil]}" }
 
-fn Findings.file_name(self, figure: Figure) -> Text {
+pub fn Report.file_name(self, figure: Figure) -> Text {
   match figure {
     :proof(rank) => "proof-{rank + 1}.png"
     :gaps => "gaps.png"
@@ -33,37 +40,92 @@ fn Findings.file_name(self, figure: Figure) -> Text {
   }
 }
 
-fn Findings.figures(self) -> List<Figure> {
+pub fn Report.figures(self) -> List<Figure> {
   var figures = List.filled_by(@proposals.size, rank => Figure.proof(rank))
   figures.push(:gaps)
   for stencil in @best_order() {
     if @gaps.worst_slips[stencil] is some(worst) { figures.push(:slip(stencil, worst.slip)) }
-    if not @gaps.overlaps[stencil].marks.is_empty() { figures.push(:overlap(stencil)) }
+    if not @gaps.overlaps[stencil].under.is_empty() { figures.push(:overlap(stencil)) }
   }
 
   figures
 }
 
-fn Findings.draw(self, figure: Figure) -> Picture {
-  print = @job.print
-  match figure {
-    :proof(rank) => print.proof(@proposals[rank].order)
-    :gaps => maps.of_gaps(print.proof(@best_order()), @gaps.marks, @omissions)
-    :slip(stencil, slip) => {
-      var slipped = copy print
-      slipped.stencils[stencil].coverage = slip.move(print.sheet, print.stencils[stencil].coverage)
-      slipped.proof(@best_order())
+// Returns a mask for each group of a band, of the cells where two orders layer the inks
+// differently.
+fn reordered_cells(band: bands.Band, order: [Size], other: [Size]) -> List<u64> {
+  var cells = List.filled(band[0].groups.size, u64(0)), positions = List.filled(band.size, 0)
+  for position, stencil in other { positions[stencil] = position }
+  for position, later in order {
+    for earlier in order[..position] {
+      if positions[earlier] < positions[later] { continue }
+      for number, edit mask in cells {
+        mask |= band[earlier].groups[number].inked & band[later].groups[number].inked
+      }
     }
-    :overlap(stencil) =>
-      maps.of_overlap(print.sheet, print.stencils[stencil].coverage, @gaps.overlaps[stencil].marks)
+  }
+
+  cells
+}
+
+fn Report.write_proof<E>(self, order: [Size], add: fn([u8]) fails E) {
+  var encoder = Encoder(@print.sheet, @template.code, add)
+  for band, strips in @print.bands {
+    changed = reordered_cells(strips, order, @best_order())
+    encoder.add_changed_band(@template, scenes.of_proof(@print, order, band), changed, add)
   }
 }
 
-fn Findings.names_of(self, stencils: [Size]) -> Text {
+fn Report.write_slip<E>(self, stencil: Size, slip: Slip, add: fn([u8]) fails E) {
+  position = @best_order().find(stencil) else panic("an order has every stencil")
+  var encoder = Encoder(@print.sheet, @template.code, add)
+  for band, strips in @print.bands {
+    moved = slip.moved(@print, stencil, band)
+    var scene = scenes.of_proof(@print, @best_order(), band)
+    scene.layers[position] = Layer { ink: @print.inks[stencil], strip: moved }
+    encoder.add_changed_band(@template, scene, moved.differences(strips[stencil]), add)
+  }
+}
+
+// Shows one band of a stencil's map of overlaps, or with no stencil, of the map of gaps.
+fn Report.show_map<E>(self, overlapping: Size?, band: Size, show: fn(Scene) fails E) {
+  if overlapping is some(stencil) {
+    overlap = @gaps.overlaps[stencil].marks.strip(@print.sheet, band)
+    return show(maps.of_overlap(@print.bands[band][stencil], overlap))
+  }
+
+  (opened, omitted) = (@gaps.marks.strip(@print.sheet, band), @omissions.strip(@print.sheet, band))
+  show(maps.of_gaps(scenes.of_proof(@print, @best_order(), band), opened, omitted))
+}
+
+fn Report.write_map<E>(self, overlapping: Size?, add: fn([u8]) fails E) {
+  var tally = deflate.Tally()
+  for band in 0..@print.bands.size {
+    @show_map(overlapping, band, scene => png_writer.sample(@print.sheet, band, scene, edit tally))
+  }
+
+  code = deflate.Code(tally)
+  var encoder = Encoder(@print.sheet, code, add)
+  for band in 0..@print.bands.size {
+    @show_map(overlapping, band, scene => encoder.add_band(scene, add))
+  }
+}
+
+// Passes a figure's PNG file to `add`, a piece at a time.
+pub fn Report.write<E>(self, figure: Figure, add: fn([u8]) fails E) {
+  match figure {
+    :proof(rank) => @write_proof(@proposals[rank].order, add)
+    :gaps => @write_map(none, add)
+    :slip(stencil, slip) => @write_slip(stencil, slip, add)
+    :overlap(stencil) => @write_map(stencil, add)
+  }
+}
+
+fn Report.names_of(self, stencils: [Size]) -> Text {
   stencils.map(stencil => @job.names[stencil]).join(", ")
 }
 
-fn Findings.describe_orders(self) -> Text {
+fn Report.describe_orders(self) -> Text {
   var rows: List<List<Text>> = [["Proof", "Difference", "Order, first ink to last"]]
   for rank, proposal in @proposals {
     root_mean_square = (F64(proposal.error) / F64(3 * @job.print.sheet.area())).sqrt()
@@ -74,7 +136,7 @@ fn Findings.describe_orders(self) -> Text {
     + unicode.format_table(rows, [:left, :right])
 }
 
-fn Findings.describe_slips(self) -> Text {
+fn Report.describe_slips(self) -> Text {
   var rows: List<List<Text>> = [["Stencil", "Worst slip", "Gap pixels", "Proof"]]
   for stencil in @best_order() {
     WorstSlip { slip, gap_count } = @gaps.worst_slips[stencil] else continue
@@ -89,15 +151,15 @@ fn Findings.describe_slips(self) -> Text {
   unicode.format_table(rows, [:left, :left, :right])
 }
 
-fn Findings.describe_overlaps(self) -> Text {
+fn Report.describe_overlaps(self) -> Text {
   var rows: List<List<Text>> = [["Stencil", "Extend under", "Pixels", "Map"]]
   for stencil in @best_order() {
     Overlap { marks, under } = @gaps.overlaps[stencil]
-    if marks.is_empty() { continue }
+    if under.is_empty() { continue }
     rows.push([
       @job.names[stencil],
       @names_of(@best_order().filter(later => under.has(later))),
-      marks.count(mark => mark != 0).with_commas(),
+      marks.count().with_commas(),
       @file_name(:overlap(stencil)),
     ])
   }
@@ -105,21 +167,21 @@ fn Findings.describe_overlaps(self) -> Text {
   unicode.format_table(rows, [:left, :left, :right])
 }
 
-fn Findings.describe_gaps(self) -> Text {
+fn Report.describe_gaps(self) -> Text {
   trial = "In the best order, slips of up to {@job.slip.with_noun("pixel", "pixels")}"
-  if not @gaps.marks.has(1) { return "{trial} open no gaps.\n" }
+  if @gaps.marks.count() == 0 { return "{trial} open no gaps.\n" }
   "{trial} open gaps (red in {@file_name(:gaps)}):\n{@describe_slips()}\n"
     + "These stencils need more overlap (red in their maps):\n{@describe_overlaps()}"
 }
 
-fn Findings.describe_omissions(self) -> Text? {
-  count = @omissions.count(mark => mark != 0)
+fn Report.describe_omissions(self) -> Text? {
+  count = @omissions.count()
   if count == 0 { return none }
   "No stencil inks {count.with_noun("pixel", "pixels")} that the drawing colors"
     + " (blue in {@file_name(:gaps)}).\n"
 }
 
-fn Findings.describe(self) -> Text {
+pub fn Report.describe(self) -> Text {
   var sections: List<Text> = [@describe_orders(), @describe_gaps()]
   if @describe_omissions() is some(section) { sections.push(section) }
   sections.join("\n")
@@ -128,19 +190,17 @@ fn Findings.describe(self) -> Text {
 pub fn Report.new(job: Job, all_piles: [Pile], proof_count: Int) -> Report {
   proposals = search.best_orders(job.print, job.drawing, job.rules, all_piles, proof_count)
   best = proposals.first() else panic("rules with no contradiction permit some order")
-  findings = Findings {
+  print = scans.to_bands(job.print)
+  var best_scenes = List<Scene>()
+  for band in 0..print.bands.size { best_scenes.push(scenes.of_proof(print, best.order, band)) }
+  Report {
     job,
-    gaps: gaps.find(job.print, best.order, job.slip),
+    gaps: gaps.find(print, best.order, job.slip),
     omissions: omissions.find(job.print, job.drawing, all_piles),
+    template: Template(print.sheet, best_scenes),
+    print,
     proposals,
   }
-
-  pictures = parallel.map(findings.figures(), figure => Output {
-    name: findings.file_name(figure),
-    contents: png.encode(findings.draw(figure)),
-  })
-
-  Report { text: findings.describe(), pictures }
 }
 
 // Warns if the stencils that ink some pixel can be printed in more than `limit` orders, since each

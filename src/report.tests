@@ -1,4 +1,4 @@
-import ./ink { Ink, Print, Stencil }
+import ./ink { Ink, Stencil }
 import ./picture { Sheet }
 import ./sequence { Rules }
 
@@ -6,7 +6,7 @@ import ./sequence { Rules }
 fn marked_job(sequences: [List<Size>]) -> Job {
   stencil = Stencil { ink: Ink { color: [0, 0, 0], opacity: 255 }, coverage: [0, 0, 0, 0, 0, 255] }
   stencils = List.filled(3, stencil)
-  print = Print { sheet: Sheet { width: 3, height: 2 }, paper: [255, 255, 255], stencils }
+  print = ink.Print { sheet: Sheet { width: 3, height: 2 }, paper: [255, 255, 255], stencils }
   Job {
     names: ["a", "b", "c"],
     drawing: print.proof([]),

@@ -2,6 +2,7 @@
 import gzip
 import random
 import ./adler
+import ./bands { Marks }
 import ./ink { Ink, Print, Stencil }
 import ./picture { Color, Picture, Sheet }
 import ./png
@@ -78,6 +79,22 @@ pub fn any_blocky_print(edit rng: random.Rng, sheet: Sheet, stencil_count: Size)
   }
 
   print
+}
+
+// Lists the marked pixels of a sheet.
+pub fn marked(marks: Marks, width: Int) -> List<Int> {
+  var pixels = List<Int>()
+  per_row = width.ceil_div(2048) * 64
+  for band, listed in marks.bands {
+    for mark in listed {
+      first = (band * 63 + mark.place / per_row) * width + mark.place % per_row * 32
+      for k in 0..32 {
+        if (mark.pixels >> k) & 1 != 0 { pixels.push(first + k) }
+      }
+    }
+  }
+
+  pixels
 }
 
 pub fn any_order(edit rng: random.Rng, stencil_count: Size) -> List<Size> {

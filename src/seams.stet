@@ -1,195 +1,230 @@
-// Tries every slip of every stencil on one tile of a print.
+// Tries every slip of one stencil on one tile of a print, which is some rows of a column of cells.
 //
 // A slip puts on each pixel the part of the stencil that belongs on another, its source. That opens
 // a gap if the pixel is left with much less ink than there should be anywhere from it to its
 // source. So an edge against bare paper merely moves, while an edge against another ink comes
 // apart.
-import ./ink { Print }
-import ./picture { Window }
+import masks
+import ./bands { Cell, Mark, Print, cell_size }
+import ./ink
 import ./slips { Slip }
-
-pub const tile_side = 64
 
 // A gap is the loss of more than a quarter of solid coverage. Where two inks fade into bare paper
 // together, either can add up to a quarter, so such an edge isn't taken for a seam.
 const least_loss = 65
 
-// The gaps that open when `moving` slips away from `neighbor`, which is the other stencil with the
-// most coverage at their sources. Its planes are the size of the window, and hold 0 or 1.
-pub data Seam {
-  moving: Size,
-  neighbor: Size,
-  window: Window,
-  gaps: List<u8>,
-  sources: List<u8>,
-  gap_counts: List<Int>,  // How many pixels each slip opens.
+// How far a slip's source is from its pixel in a window's planes, and how many steps it takes.
+type Move { offset: i32, steps: u32 }
+
+// Some slips, and the furthest that they go in pixels.
+pub type Trials { moves: List<Move>, across: Size, pub readonly down: Size }
+
+pub fn Trials.new(slips: [Slip]) -> Trials {
+  var trials = Trials { moves: [], across: 0, down: 0 }
+  for slip in slips {
+    trials.across = max(trials.across, slip.right.abs())
+    trials.down = max(trials.down, slip.down.abs())
+  }
+
+  trials.moves = slips.map(slip => Move {
+    offset: i32(-slip.down * trials.width() - slip.right),
+    steps: u32(slip.steps()),
+  })
+
+  trials
 }
 
-// What one stencil's slips are judged against. Each plane is the size of the window.
-type Surroundings {
-  own: [u8],
+// A tile's window also has its pixels' sources, in this many cells on each side.
+pub fn Trials.margin(self) -> Size { @across.ceil_div(cell_size) }
+
+fn Trials.width(self) -> Size { (1 + 2 * @margin()) * cell_size }
+
+// `layers` has the visible stencils that may ink its window, in the order that they're printed.
+pub data Tile { moving: Size, layers: List<Size>, column: Size, top: Size, rows: Size }
+
+// Where one stencil should grow. The marks' places count through the whole sheet.
+pub data Growth { stencil: Size, under: Size, marks: List<Mark> }
+
+// What one stencil's slips open. `gap_counts` has a number of pixels for each slip.
+pub data Openings { gaps: List<Mark> = [], growths: List<Growth> = [], gap_counts: List<Int> = [] }
+
+// A bit for each pixel of a window.
+type Bits = List<u8>
+
+fn no_bits(pixel_count: Size) -> Bits { List.filled(pixel_count / 8 + 8, u8(0)) }
+
+inline fn bits_from(bits: [u8], pixel: Size) -> u32 {
+  u32.wrap(bits.load_le64(pixel / 8) >> (pixel % 8))
+}
+
+inline fn set_bits(edit bits: [u8], pixel: Size, mask: u32) {
+  bits.store_le64(pixel / 8, bits.load_le64(pixel / 8) | (u64(mask) << (pixel % 8)))
+}
+
+// A gap counts toward the other stencil that has the most coverage at its source. `claimed` has the
+// sources where that's this stencil, and `gaps` the pixels that they open.
+type Neighbor { stencil: Size, claimed: Bits, gaps: Bits }
+
+type Window {
+  own: List<u8>,
   others: List<u8>,  // The other stencils' joint coverage.
-  total: [u8],
-  claimed: List<u8>,  // This is 0 except at the sources that count toward the current neighbor.
+  total: List<u8>,
+  claimed: Bits,  // Where the moving stencil has so little of the total that it can be a source.
+  sources: Bits,
+  earlier: List<Neighbor> = [],
+  later: List<Neighbor> = [],
 }
 
 // As in a proof, a soft edge covers its share of whatever paper is still bare.
 inline fn joint(first: u8, second: u8) -> u8 { ink.mix(first, 255, second) }
 
-simd fn add_coverage(edit sum: [u8], coverage: [u8]) {
-  require coverage.size == sum.size
-
-  for i in 0..sum.size { sum[i] = joint(sum[i], coverage[i]) }
+// Returns the pixels at which having only `part` of the total would be a gap.
+inline fn where_short(total: Cell, part: Cell) -> u32 {
+  masks.bitmask_x32(k => total[k].saturating_sub(part[k]) >= least_loss)
 }
 
-simd fn keep_larger(edit most: [u8], coverage: [u8]) {
-  require coverage.size == most.size
-
-  for i in 0..most.size { most[i] = max(most[i], coverage[i]) }
+inline fn cell_from(plane: [u8], pixel: Size) -> Cell {
+  var cell = [u8(0); cell_size]
+  cell.copy_from(plane[pixel..pixel + cell_size])
+  cell
 }
 
-simd fn is_blank(plane: [u8]) -> Bool {
-  var bits = u8(0)
-  for value in plane { bits |= value }
-  bits == 0
-}
+simd fn Window.new(print: Print, trials: Trials, tile: Tile) -> Window {
+  (width, height) = (trials.width(), tile.rows + 2 * trials.down)
+  (blank, clear) = (List.filled(width * height, u8(0)), no_bits(width * height))
+  var window = Window { own: blank, others: blank, total: blank, claimed: clear, sources: clear }
+  var claims = List.filled(tile.layers.size, clear), rows = List<bands.Row>()
+  moving = tile.layers.find(tile.moving) else panic("a stencil inks its own tiles")
+  for y in 0..height {
+    rows.clear()
+    for stencil in tile.layers { rows.push(print.row(stencil, tile.top - trials.down + y)) }
+    for x in 0..width by cell_size {
+      (column, at) = (tile.column - trials.margin() + x / cell_size, y * width + x)
+      var total = [u8(0); cell_size], others = [u8(0); cell_size], most = [u8(0); cell_size]
+      for layer, row in rows {
+        cell = row.cell(column)
+        for k in 0..cell_size { total[k] = joint(total[k], cell[k]) }
+        if layer == moving { continue }
+        for k in 0..cell_size { others[k] = joint(others[k], cell[k]) }
+        for k in 0..cell_size { most[k] = max(most[k], cell[k]) }
+      }
 
-// Returns `total` where having only `part` of it would be a gap, and 0 elsewhere.
-simd fn where_short(total: [u8], part: [u8]) -> List<u8> {
-  require part.size == total.size
+      own = rows[moving].cell(column)
+      window.own[at..at + cell_size].copy_from(own)
+      window.others[at..at + cell_size].copy_from(others)
+      window.total[at..at + cell_size].copy_from(total)
 
-  var kept = copy total
-  for i in 0..kept.size {
-    kept[i] = if kept[i].saturating_sub(part[i]) >= least_loss { kept[i] } else { 0 }
+      // Of two neighbors with the same coverage, the one on top comes first and claims the pixel.
+      var unclaimed = where_short(total, own)
+      if unclaimed == 0 { continue }
+      window.claimed.store_le32(at / 8, unclaimed)
+      for layer, row in reverse rows {
+        if layer == moving { continue }
+        cell = row.cell(column)
+        claimed = unclaimed & masks.bitmask_x32(k => cell[k] == most[k])
+        claims[layer].store_le32(at / 8, claimed)
+        unclaimed ^= claimed
+      }
+    }
   }
 
-  kept
-}
-
-// Takes out of `unclaimed` the pixels at which `coverage` is the most, and returns them.
-simd fn claim_sources(edit unclaimed: [u8], coverage: [u8], most: [u8]) -> List<u8> {
-  require coverage.size == unclaimed.size, most.size == unclaimed.size
-
-  var claimed = copy unclaimed
-  for i in 0..claimed.size {
-    claimed[i] = if coverage[i] == most[i] { claimed[i] } else { 0 }
-    unclaimed[i] ^= claimed[i]
+  for layer, claimed in take claims {
+    if claimed == clear { continue }
+    edit side = if layer < moving { window.earlier } else { window.later }
+    side.push(Neighbor { stencil: tile.layers[layer], claimed, gaps: clear })
   }
 
-  claimed
+  window
 }
 
-// Tries one slip on the pixels from `first` on, whose sources are those from `source` on, and
-// counts its gaps. `least_before` has the least total coverage on the way to each source, and
-// `least` gets the same with the source included.
-simd fn Surroundings.try_slip(
-  self,
+// Tries every slip on the cell at `first`, and returns the pixels that any of them opens. `least`
+// is for the least total coverage so far, at each step on the way to the current slip.
+simd fn Window.try_slips(
+  edit self,
+  moves: [Move],
   first: Size,
-  source: Size,
-  least_before: [u8],
-  edit least: [u8],
-  edit seam: Seam,
-) -> Int {
-  require least_before.size == least.size
+  edit least: [Cell],
+  edit gap_counts: [Int],
+) -> u32 {
+  require gap_counts.size == moves.size, @own.size == @total.size
 
-  size = least.size
-  (total, own) = (@total[source..source + size], @own[source..source + size])
-  (others, claimed) = (@others[first..first + size], @claimed[source..source + size])
-  edit gaps = seam.gaps[first..first + size]
-  edit sources = seam.sources[source..source + size]
+  (own, total, others) = (@own[..], @total[..], cell_from(@others, first))
+  edit sources = @sources[..]
+  edit earlier = @earlier[..]
+  least[0] = cell_from(total, first)
+  var opened = u32(0)
+  for index, Move { offset, steps } in moves {
+    source: Size = first + offset
+    (before, there, moved) =
+      (least[Int(steps) - 1], cell_from(total, source), cell_from(own, source))
+    var intended = [u8(0); cell_size], printed = [u8(0); cell_size]
+    for k in 0..cell_size { intended[k] = min(before[k], there[k]) }
+    for k in 0..cell_size { printed[k] = joint(moved[k], others[k]) }
+    least[steps] = intended
+    gaps = where_short(intended, printed)
+    if gaps == 0 { continue }
 
-  var count = 0
-  for i in 0..size {
-    least[i] = min(least_before[i], total[i])
-    loss = least[i].saturating_sub(joint(others[i], own[i]))
-    is_gap = if (loss >= least_loss) & (claimed[i] != 0) { u8(1) } else { 0 }
-    gaps[i] |= is_gap
-    sources[i] |= is_gap
-    count += is_gap
-  }
-
-  count
-}
-
-// A square of the sheet, in a window that also has the sources of its pixels.
-type Tile { window: Window, margin_across: Size, margin_down: Size }
-
-// The vector loops take the tile as one stretch of the window, from its first pixel to its last.
-fn Tile.first(self) -> Size { @margin_down * @window.width + @margin_across }
-
-// Returns that stretch of a plane, with 0 for the margins between its rows.
-fn Tile.stretch_of(self, plane: [u8]) -> List<u8> {
-  var stretch = List.filled((tile_side - 1) * @window.width + tile_side, u8(0))
-  for at in 0..stretch.size by @window.width {
-    stretch[at..at + tile_side].copy_from(plane[@first() + at..][..tile_side])
-  }
-
-  stretch
-}
-
-// `at_risk` is a stretch of the total coverage, which may be 0 wherever no slip can open a gap.
-fn Tile.try_slips(self, around: Surroundings, at_risk: [u8], slips: [Slip], edit seam: Seam) {
-  // This has a stretch for each step on the way to the current slip.
-  var least = copy at_risk
-  size = at_risk.size
-  for slip in slips {
-    top = slip.steps() * size
-    least.grow_to(top + size, 0)
-    source = @first() - slip.down * @window.width - slip.right
-    count = around.try_slip(
-      @first(),
-      source,
-      least[top - size..top],
-      edit least[top..top + size],
-      edit seam,
-    )
-    seam.gap_counts.push(count)
-  }
-}
-
-// Returns the seams that come apart in the tile whose first pixel is at `left` and `top`.
-pub fn in_tile(print: Print, order: [Size], slips: [Slip], left: Int, top: Int) -> List<Seam> {
-  var across = 0, down = 0
-  for slip in slips {
-    (across, down) = (max(across, slip.right.abs()), max(down, slip.down.abs()))
-  }
-
-  (width, height) = (tile_side + 2 * across, tile_side + 2 * down)
-  window = Window { sheet: print.sheet, left: left - across, top: top - down, width, height }
-  tile = Tile { window, margin_across: across, margin_down: down }
-  blank = List.filled(width * height, u8(0))
-
-  var layers = List<(Size, List<u8>)>(), total = copy blank
-  for stencil in order {
-    coverage = window.cut(print.stencils[stencil].coverage)
-    if print.stencils[stencil].ink.opacity == 0 or is_blank(coverage) { continue }
-    add_coverage(edit total, coverage)
-    layers.push((stencil, coverage))
-  }
-
-  var found = List<Seam>()
-  for (moving, own) in layers {
-    var around = Surroundings { own, others: blank, total, claimed: [] }, most = copy blank
-    for (other, coverage) in layers {
-      if other == moving { continue }
-      add_coverage(edit around.others, coverage)
-      keep_larger(edit most, coverage)
-    }
-
-    at_risk = tile.stretch_of(where_short(total, around.others))
-    if is_blank(at_risk) { continue }
-
-    // Of two neighbors with the same coverage, the one on top comes first and claims the pixel.
-    var unclaimed = where_short(total, own)
-    for (neighbor, coverage) in reverse layers {
-      if neighbor == moving { continue }
-      around.claimed = claim_sources(edit unclaimed, coverage, most)
-      if is_blank(around.claimed) { continue }
-      var seam = Seam { moving, neighbor, window, gaps: blank, sources: blank, gap_counts: [] }
-      tile.try_slips(around, at_risk, slips, edit seam)
-      if not is_blank(seam.gaps) { found.push(seam) }
+    opened |= gaps
+    gap_counts[index] += gaps.count_ones()
+    set_bits(edit sources, source, gaps)
+    for edit neighbor in earlier {
+      set_bits(edit neighbor.gaps, first, gaps & bits_from(neighbor.claimed, source))
     }
   }
 
-  found
+  opened
+}
+
+// Lists the window's pixels that are in both of two sets.
+fn Tile.marks(self, print: Print, trials: Trials, bits: [u8], others: [u8]) -> List<Mark> {
+  var marks = List<Mark>()
+  for y in 0..@rows + 2 * trials.down {
+    for x in 0..trials.width() by cell_size {
+      at = (y * trials.width() + x) / 8
+      pixels = bits.load_le32(at) & others.load_le32(at)
+      if pixels == 0 { continue }
+      (row, column) = (@top - trials.down + y, @column - trials.margin() + x / cell_size)
+      marks.push(Mark { place: bands.place_of(print.sheet, row, column), pixels })
+    }
+  }
+
+  marks
+}
+
+pub simd fn Openings.add_tile(edit self, print: Print, trials: Trials, tile: Tile) {
+  var window = Window(print, trials, tile)
+  if window.earlier.is_empty() and window.later.is_empty() { return }
+
+  // For each of the window's rows, the tile's pixels that could slip sideways from a source in it.
+  (width, left) = (trials.width(), trials.margin() * cell_size)
+  var in_reach = List.filled(tile.rows + 2 * trials.down, u32(0))
+  for y, edit pixels in in_reach {
+    for x in left - trials.across..=left + trials.across {
+      pixels |= bits_from(window.claimed, y * width + x)
+    }
+  }
+
+  @gap_counts.grow_to(trials.moves.size, 0)
+  var least = List.filled(1 + max(trials.across, trials.down), [u8(0); cell_size])
+  for y in 0..tile.rows {
+    first = (trials.down + y) * width + left
+    at_risk = where_short(cell_from(window.total, first), cell_from(window.others, first))
+    if in_reach[y..y + 2 * trials.down + 1].all(pixels => pixels & at_risk == 0) { continue }
+    pixels = window.try_slips(trials.moves, first, edit least, edit @gap_counts)
+    if pixels == 0 { continue }
+    @gaps.push(Mark { place: bands.place_of(print.sheet, tile.top + y, tile.column), pixels })
+  }
+
+  // Whichever of two stencils is printed first should grow, since the other will hide the overlap.
+  for Neighbor { stencil, gaps, .. } in window.earlier {
+    marks = tile.marks(print, trials, gaps, gaps)
+    if not marks.is_empty() { @growths.push(Growth { stencil, under: tile.moving, marks }) }
+  }
+
+  for Neighbor { stencil, claimed, .. } in window.later {
+    marks = tile.marks(print, trials, claimed, window.sources)
+    if not marks.is_empty() {
+      @growths.push(Growth { stencil: tile.moving, under: stencil, marks })
+    }
+  }
 }

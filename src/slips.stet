@@ -52,21 +52,6 @@ pub fn up_to(distance: Side, sheet: Sheet) -> List<Slip> {
   slips
 }
 
-// Returns a stencil's coverage after the slip.
-pub fn Slip.move(self, sheet: Sheet, coverage: [u8]) -> List<u8> {
-  require coverage.size == sheet.area()
-
-  window = picture.Window {
-    sheet,
-    left: -@right,
-    top: -@down,
-    width: sheet.width,
-    height: sheet.height,
-  }
-
-  window.cut(coverage)
-}
-
 // Returns one band of a stencil after the slip.
 pub simd fn Slip.moved(self, print: bands.Print, stencil: Size, band: Size) -> Strip {
   sheet = print.sheet

@@ -21,6 +21,21 @@ test "a stencil is never moved right off the sheet" {
   expect up_to(2, Sheet { width: 1, height: 1 }).is_empty()
 }
 
+fn Slip.move(self, sheet: Sheet, coverage: [u8]) -> List<u8> {
+  print = bands.Print {
+    sheet,
+    paper: samples.paper,
+    inks: [],
+    bands: [scans.to_strips(sheet, coverage)],
+  }
+
+  strip = @moved(print, 0, 0)
+  List.filled_by(
+    sheet.area(),
+    pixel => strip.cell(pixel / sheet.width * group_cells)[pixel % sheet.width],
+  )
+}
+
 test "a stencil that has slipped leaves no ink where it came from" {
   sheet = Sheet { width: 3, height: 2 }
   expect Slip { right: 1, down: 0 }.move(sheet, [1, 2, 3, 4, 5, 6]) == [0, 1, 2, 0, 4, 5]
