@@ -21,6 +21,12 @@ pub fn error_at(print: Print, drawing: Picture, order: [Size], pixel: Int) -> In
   [0, 1, 2].sum(channel => (Int(color[channel]) - drawing.channels[channel][pixel]).pow(2))
 }
 
+pub fn error(print: Print, drawing: Picture, order: [Size]) -> Int {
+  var sum = 0
+  for pixel in 0..drawing.channels[0].size { sum += error_at(print, drawing, order, pixel) }
+  sum
+}
+
 fn all_orders(stencil_count: Size) -> List<List<Size>> {
   if stencil_count == 0 { return [[]] }
   var orders = List<List<Size>>()
@@ -55,9 +61,7 @@ pub fn ranking(print: Print, drawing: Picture, sequences: [List<Size>]) -> List<
   for order in permitted_orders(print.stencils.size, sequences) {
     layers = layering(print, order)
     if seen.has(layers) { continue }
-    var error = 0
-    for pixel in 0..layers.size { error += error_at(print, drawing, order, pixel) }
-    ranked.push((error, order))
+    ranked.push((error(print, drawing, order), order))
     seen.push(layers)
   }
 

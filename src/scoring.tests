@@ -1,0 +1,36 @@
+import random
+import ./picture { Sheet }
+import ./plain
+import ./samples
+
+fn cell_of(plane: [u8], index: Int) -> Cell {
+  var cell = [u8(0); cell_size]
+  cell.copy_from(plane.chunk(index, cell_size))
+  cell
+}
+
+test "the errors of some orders match the plain version, over several batches" (seed: u32) {
+  var rng = random.new(seed)
+  (cell_count, count) = (1 + rng.below(batch_size + 3), 1 + rng.below(4))
+  sheet = Sheet { width: cell_count * cell_size, height: 1 }
+  print = samples.any_print(edit rng, sheet, count)
+  drawing = samples.any_picture(edit rng, sheet)
+  var coverage = List<Cell>(), wanted = List<Colors>()
+  for index in 0..cell_count {
+    for stencil in print.stencils { coverage.push(cell_of(stencil.coverage, index)) }
+    [red, green, blue] = drawing.channels
+    wanted.push([cell_of(red, index), cell_of(green, index), cell_of(blue, index)])
+  }
+
+  orders = Set.of(List.filled_by(4, _ => samples.any_order(edit rng, count))).keys()
+  (nodes, leaves) = tree_of(orders)
+  var errors = List.filled(nodes.size, 0)
+  Scorer { paper: print.paper, inks: print.stencils.map(stencil => stencil.ink), nodes }.add_cells(
+    coverage,
+    wanted,
+    edit errors,
+  )
+  for index, order in orders {
+    expect errors[leaves[index]] == plain.error(print, drawing, order)
+  }
+}
