@@ -16,6 +16,10 @@ pub const cell_size = 32
 pub type Cell = [u8; cell_size]
 pub type Colors = [Cell; 3]
 
+pub inline fn plain_colors(color: Color) -> Colors {
+  [[color[0]; cell_size], [color[1]; cell_size], [color[2]; cell_size]]
+}
+
 pub fn band_count(sheet: Sheet) -> Size { sheet.height.ceil_div(band_rows) }
 
 pub fn row_count(sheet: Sheet, band: Int) -> Size {
@@ -102,6 +106,21 @@ pub type Band = List<Strip>
 
 // Elsewhere, a stencil is known by its position in `inks` and in each band.
 pub data Print { sheet: Sheet, paper: Color, inks: List<Ink>, bands: List<Band> }
+
+// `strips` has a list for each stencil.
+pub fn Print.new(
+  sheet: Sheet,
+  paper: Color,
+  take inks: List<Ink>,
+  take strips: List<List<Strip>>,
+) -> Print {
+  var print = Print { sheet, paper, inks, bands: List.filled(band_count(sheet), Band()) }
+  for stencil in take strips {
+    for band, strip in take stencil { print.bands[band].push(strip) }
+  }
+
+  print
+}
 
 // One row of a stencil, which is blank wherever it's off the sheet.
 pub data Row { groups: [Group], cells: [Cell] }

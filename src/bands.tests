@@ -1,12 +1,11 @@
 import random
 import ./samples
-import ./scans
 
 test "bands hold every pixel, and nothing off the sheet" (seed: u32) {
   var rng = random.new(seed)
   sheet = samples.any_sheet(edit rng)
   plain = samples.any_blocky_print(edit rng, sheet, 2)
-  print = scans.to_bands(plain)
+  print = samples.banded(plain)
   for y in -1..=sheet.height {
     row = print.row(1, y)
     for column in -1..=sheet.width.ceil_div(cell_size) {

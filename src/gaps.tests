@@ -1,12 +1,11 @@
 import random
-import ./ink { Ink, Stencil }
+import ./ink { Ink }
 import ./picture { Sheet }
-import ./plain
+import ./plain { Stencil }
 import ./samples
-import ./scans
 
 // Each pattern is one row of a stencil, in which # is solid and a digit is so many eighths.
-fn row_print(patterns: [Str]) -> ink.Print {
+fn row_print(patterns: [Str]) -> plain.Print {
   stencils = patterns.map(pattern => Stencil {
     ink: Ink { color: [0, 0, 0], opacity: 255 },
     coverage: pattern.bytes.map(mark => match mark {
@@ -16,11 +15,15 @@ fn row_print(patterns: [Str]) -> ink.Print {
     }),
   })
 
-  ink.Print { sheet: Sheet { width: patterns[0].size, height: 1 }, paper: samples.paper, stencils }
+  plain.Print {
+    sheet: Sheet { width: patterns[0].size, height: 1 },
+    paper: samples.paper,
+    stencils,
+  }
 }
 
-fn find_in(print: ink.Print, order: [Size], distance: Side) -> Gaps {
-  find(scans.to_bands(print), order, distance)
+fn find_in(print: plain.Print, order: [Size], distance: Side) -> Gaps {
+  find(samples.banded(print), order, distance)
 }
 
 fn marked(marks: Marks, width: Side = 32) -> List<Int> { samples.marked(marks, width) }
@@ -66,7 +69,7 @@ fn expect_plain_gaps(seed: u32, sheet: Sheet, stencil_count: Size, distance: Sid
   expect_plain_gaps_in(print, samples.any_order(edit rng, stencil_count), distance)
 }
 
-fn expect_plain_gaps_in(print: ink.Print, order: [Size], distance: Side) {
+fn expect_plain_gaps_in(print: plain.Print, order: [Size], distance: Side) {
   sheet = print.sheet
   found = find_in(print, order, distance)
   expected = plain.gaps(print, order, distance)

@@ -2,14 +2,17 @@
 import cores
 import io
 import json { Json }
-import ./ink { Ink, Print, Stencil }
-import ./picture { Color, Picture, Sheet, Side }
+import ./bands { Print }
+import ./ink { Ink }
+import ./picture { Color, Sheet, Side }
+import ./piles { Survey }
 import ./png
 import ./scans { Levels }
 import ./sequence { Rules }
 
-// `names` has a name for each of the print's stencils. `slip` is the largest placement error.
-pub data Job { names: List<Text>, print: Print, drawing: Picture, rules: Rules, slip: Side }
+// `names` has a name for each of the print's stencils, and `survey` has what matters of the
+// drawing. `slip` is the largest placement error.
+pub data Job { names: List<Text>, print: Print, survey: Survey, rules: Rules, slip: Side }
 
 pub data Invalid { message: Text }
 
@@ -83,17 +86,18 @@ fn read_scan(folder: Path, name: Str) -> png.Decoded {
   }
 }
 
-fn StencilEntry.load(self, folder: Path, sheet: Sheet) -> Stencil {
+fn StencilEntry.ink(self) -> Ink {
+  opacity = (@opacity * 255.0).round().to_int() else panic("an Opacity is from 0 to 1")
+  Ink { color: color_of(@color), opacity: u8(opacity) }
+}
+
+fn StencilEntry.load(self, folder: Path, sheet: Sheet) -> List<bands.Strip> {
   scan = read_scan(folder, @scan)
   if scan.sheet != sheet {
     fail Invalid { message: "{@scan}: it's {scan.sheet} pixels, but the drawing is {sheet}" }
   }
 
-  opacity = (@opacity * 255.0).round().to_int() else panic("an Opacity is from 0 to 1")
-  Stencil {
-    ink: Ink { color: color_of(@color), opacity: u8(opacity) },
-    coverage: scans.to_coverage(scan, Levels { blank: @blank, solid: @solid }),
-  }
+  scans.to_strips(sheet, scans.to_coverage(scan, Levels { blank: @blank, solid: @solid }))
 }
 
 pub fn load(folder: Path) -> Job {
@@ -106,6 +110,7 @@ pub fn load(folder: Path) -> Job {
   paper = color_of(file.paper)
   drawing = scans.to_drawing(read_scan(folder, file.drawing), paper)
   sheet = drawing.sheet
-  stencils = cores.map(file.stencils, entry => entry.load(folder, sheet))
-  Job { names, print: Print { sheet, paper, stencils }, drawing, rules, slip: file.slip }
+  strips = cores.map(file.stencils, entry => entry.load(folder, sheet))
+  print = Print(sheet, paper, file.stencils.map(entry => entry.ink()), strips)
+  Job { names, survey: piles.survey_of(print, drawing), print, rules, slip: file.slip }
 }

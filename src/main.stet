@@ -4,7 +4,6 @@ import file_changes { SaveBatch, SaveOptions }
 import io
 import system
 import ./job
-import ./piles
 import ./report { Figure, Report }
 
 // No stencil can be altered, since the only way that anything is written is as a new file.
@@ -53,12 +52,11 @@ fn run(options: Options) {
   loaded = job.load(options.job_folder.path())
   io.make_folders(out)
 
-  all_piles = piles.find(loaded.print)
-  if report.crowding_warning(loaded, all_piles, many_orders) is some(warning) {
+  if report.crowding_warning(loaded, many_orders) is some(warning) {
     io.print_error("inkorder: warning: {warning}")
   }
 
-  results = Report(loaded, all_piles, options.proofs)
+  results = Report(loaded, options.proofs)
   _ = cores.map(results.figures(), figure => save_figure(results, figure, out))
 
   // This comes last, so a folder that has the report has everything.

@@ -1,30 +1,26 @@
 // Finds what's in the drawing but on no stencil. Two stencils that fall just short of each other
 // leave a line of paper that no slip is blamed for, and only the drawing can say that it's a gap.
-import ./bands { Mark, Marks, cell_size }
-import ./ink { Print }
-import ./picture { Color, Picture }
-import ./piles { Pile }
+import masks
+import ./bands { Band, Colors, Print, cell_size }
 
 // The drawing's own paper, and a scanner's noise, differ from the print's paper by less than this.
 const least_contrast = 64
 
-fn stands_out(color: Color, paper: Color) -> Bool {
-  [0, 1, 2].any(channel => (Int(color[channel]) - paper[channel]).abs() >= least_contrast)
-}
-
-pub fn find(print: Print, drawing: Picture, all_piles: [Pile]) -> Marks {
-  var marks = List<Mark>()
-  for pile in all_piles {
-    if pile.stencils.any(stencil => print.stencils[stencil].ink.opacity > 0) { continue }
-    for run in pile.runs {
-      for pixel in run.start..run.end {
-        if not stands_out(drawing.color_at(pixel), print.paper) { continue }
-        (x, y) = (pixel % print.sheet.width, pixel / print.sheet.width)
-        place = bands.place_of(print.sheet, y, x / cell_size)
-        marks.push(Mark { place, pixels: u32(1) << (x % cell_size) })
-      }
+// Returns those pixels of one cell, given the drawing's colors there.
+pub inline fn in_cell(print: Print, band: Band, place: Size, wanted: Colors) -> u32 {
+  var contrast = [u8(0); cell_size]
+  for channel in 0..3 {
+    (paper, cell) = (print.paper[channel], wanted[channel])
+    for k in 0..cell_size {
+      contrast[k] = max(contrast[k], max(cell[k], paper) - min(cell[k], paper))
     }
   }
 
-  Marks.of(print.sheet, marks)
+  var pixels = masks.bitmask_x32(k => contrast[k] >= least_contrast)
+  for stencil, strip in band {
+    if pixels == 0 { break }
+    if print.inks[stencil].opacity != 0 { pixels &= ~bands.inked_pixels(strip.cell(place)) }
+  }
+
+  pixels
 }

@@ -1,42 +1,49 @@
 import random
-import ./ink { Ink, Stencil }
-import ./picture { Sheet }
-import ./plain
+import ./ink { Ink }
+import ./picture { Picture, Sheet }
+import ./plain { Stencil }
 import ./samples
 
-fn expect_plain_errors(print: Print, drawing: Picture) {
-  rules = Rules(print.stencils.size, [[2, 0]])
-  for pile in piles.find(print) {
-    tree = OrderTree(print, drawing, rules, pile)
-    var errors = List<Int>()
-    for order in plain.permitted_orders(print.stencils.size, [[2, 0]]) {
-      var node = root, error = 0
-      for stencil in order {
-        if pile.stencils.has(stencil) { node = tree.after(node, stencil) }
-      }
+// Returns a tree's bound before each stencil of an order is printed, and after the last.
+fn bounds_along(tree: OrderTree, pile: Pile, order: [Size]) -> List<Int> {
+  var rises = List.filled(order.size, 0), branch = root
+  var bounds: List<Int> = [tree.start(edit rises)]
+  for step, stencil in order {
+    bounds.push(bounds[step] + rises[stencil])
+    if pile.stencils.has(stencil) { tree.follow(stencil, edit branch, edit rises) }
+  }
 
-      for run in pile.runs {
-        for pixel in run.start..run.end { error += plain.error_at(print, drawing, order, pixel) }
-      }
+  bounds
+}
 
-      expect tree.least_error(node) == error
-      errors.push(error)
+fn expect_plain_errors(print: plain.Print, drawing: Picture) {
+  (count, banded) = (print.stencils.size, samples.banded(print))
+  orders = plain.permitted_orders(count, [[2, 0]])
+  var totals = List.filled(orders.size, 0)
+  for pile in piles.survey_of(banded, drawing).piles {
+    tree = OrderTree(banded, Rules(count, [[2, 0]]), pile)
+    bounds = orders.map(order => bounds_along(tree, pile, order))
+    for index, along in bounds {
+      expect along.is_sorted()
+      totals[index] += along[count]
     }
 
-    expect tree.least_error(root) == errors.min()
+    expect bounds[0][0] == bounds.map(along => along[count]).min()
   }
+
+  expect totals == orders.map(order => plain.error(print, drawing, order))
 }
 
 test "each order's error matches the plain version" (seed: u32) {
   var rng = random.new(seed)
   sheet = Sheet { width: 1 + rng.below(60), height: 1 }
-  print = samples.any_print(edit rng, sheet, 3 + rng.below(2))
+  print = samples.any_print(edit rng, sheet, 3 + rng.below(3))
   expect_plain_errors(print, samples.any_picture(edit rng, sheet))
 }
 
 test "the errors of a pile's batches are added up" {
   var rng = random.new(1)
-  sheet = Sheet { width: batch_size + 7, height: 3 }
+  sheet = Sheet { width: 1031, height: 3 }
   var print = samples.any_print(edit rng, sheet, 3)
   for edit stencil in print.stencils {
     for edit value in stencil.coverage { value = u8(rng.below(256)) }
@@ -46,11 +53,16 @@ test "the errors of a pile's batches are added up" {
 }
 
 test "an error can be too large for 32 bits" {
-  sheet = Sheet { width: 300, height: 300 }
-  full = List.filled(sheet.area(), u8(255))
-  black = Stencil { ink: Ink { color: [0, 0, 0], opacity: 255 }, coverage: full }
-  print = Print { sheet, paper: [255, 255, 255], stencils: [black] }
+  sheet = Sheet { width: 2048, height: 44 }
+  (full, coverage) = (List.filled(sheet.area(), u8(255)), each(254, 255))
+  black = Stencil {
+    ink: Ink { color: [0, 0, 0], opacity: 255 },
+    coverage: List.filled(sheet.area(), u8(coverage)),
+  }
+
+  print = samples.banded(plain.Print { sheet, paper: [255, 255, 255], stencils: [black] })
   white = Picture { sheet, channels: [full, full, full] }
-  tree = OrderTree(print, white, Rules(1, []), piles.find(print)[0])
-  expect tree.least_error(root) == 300 * 300 * 3 * 255 * 255
+  pile = piles.survey_of(print, white).piles[0]
+  tree = OrderTree(print, Rules(1, []), pile)
+  expect bounds_along(tree, pile, [0])[0] == sheet.area() * 3 * coverage * coverage
 }

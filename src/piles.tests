@@ -1,33 +1,57 @@
 import random
+import ./bands { Marks }
+import ./crowding
 import ./picture { Sheet }
+import ./plain
 import ./samples
 
-fn expect_sorted(seed: u32, sheet: Sheet) {
-  var rng = random.new(seed)
-  print = samples.any_print(edit rng, sheet, 3)
-  piles = find(print)
-  expect Set.of(piles.map(pile => pile.stencils)).size == piles.size
+fn total_error(print: Print, all_piles: [Pile], order: [Size]) -> Int {
+  expect Set.of(all_piles.map(pile => pile.stencils)).size == all_piles.size
+  all_piles.sum(pile => {
+    expect pile.stencils.is_sorted()
+    members: List<Size> = order.filter_map(stencil => pile.stencils.find(stencil))
+    (nodes, leaves) = scoring.tree_of([members])
+    pile.errors(print, nodes)[leaves[0]]
+  })
+}
 
-  var visits = List.filled(sheet.area(), 0)
-  for pile in piles {
-    expect pile.stencils.is_sorted() and not pile.runs.is_empty()
-    for run in pile.runs {
-      for pixel in run.start..run.end {
-        visits[pixel] += 1
-        for index, stencil in print.stencils {
-          expect pile.stencils.has(index) == (stencil.coverage[pixel] != 0)
-        }
-      }
+fn expect_sorted(print: plain.Print, edit rng: random.Rng) {
+  drawing = samples.any_picture(edit rng, print.sheet)
+  order = samples.any_order(edit rng, print.stencils.size)
+  (banded, error) = (samples.banded(print), plain.error(print, drawing, order))
+  survey = survey_of(banded, drawing)
+  expect total_error(banded, survey.piles, order) == error
+
+  (shallow, sorted) = (survey.piles.filter(pile => pile.is_shallow()), survey.sort_pixels(banded))
+  expect total_error(banded, shallow, order) + total_error(banded, sorted.piles, order) == error
+
+  var inking = List<List<Size>>(), omitted = List<Int>()
+  for pixel in 0..print.sheet.area() {
+    inking.push(order.sorted().filter(index => print.stencils[index].coverage[pixel] != 0))
+    stands_out = [0, 1, 2].any(c => (Int(drawing.channels[c][pixel]) - print.paper[c]).abs() >= 64)
+    if stands_out and inking[pixel].all(index => print.stencils[index].ink.opacity == 0) {
+      omitted.push(pixel)
     }
   }
 
-  expect visits.all(count => count == 1)
+  // A cell that runs off the sheet has bare pixels, even if the print has none.
+  expect sorted.piles.all(pile => pile.stencils.is_empty() or inking.has(pile.stencils))
+  expect samples.marked(Marks.of(print.sheet, survey.omissions), print.sheet.width) == omitted
+
+  // Three stencils have six orders.
+  crowd = crowding.find(banded, Rules.none_for(order.size), 5)
+  expect crowd.map(found => (found.y * print.sheet.width + found.x, found.stencil_count))
+    == inking.find_where(stencils => stencils.size >= 3).map(pixel => (pixel, inking[pixel].size))
 }
 
-test "each pixel is in one pile, that of its stencils" (seed: u32, width: u8) {
-  expect_sorted(seed, Sheet { width: 1 + width % 40, height: 3 })
+test "each pixel counts once, in a pile that has its stencils" (seed: u32, width: u8) {
+  var rng = random.new(seed)
+  sheet = Sheet { width: 1 + width % 40, height: 3 }
+  expect_sorted(samples.any_print(edit rng, sheet, 3 + rng.below(4)), edit rng)
 }
 
-test "no pixel is lost at the end of a block" {
-  expect_sorted(1, Sheet { width: block_size + each(-1, 0, 1), height: each(1, 3) })
+test "so it does among solid cells, and at the ends of groups and bands" (seed: u32) {
+  var rng = random.new(seed)
+  sheet = samples.any_sheet(edit rng)
+  expect_sorted(samples.any_blocky_print(edit rng, sheet, 1 + rng.below(12)), edit rng)
 }

@@ -1,6 +1,10 @@
 // The plain version: slow and obvious answers, which call none of the program's functions.
-import ./ink { Print }
-import ./picture { Color, Picture }
+import ./ink { Ink }
+import ./picture { Color, Picture, Sheet }
+
+// `coverage` has a byte for each pixel, row by row.
+pub data Stencil { ink: Ink, coverage: List<u8> }
+pub data Print { sheet: Sheet, paper: Color, stencils: List<Stencil> }
 
 pub fn color_at(print: Print, order: [Size], pixel: Int) -> Color {
   var color = print.paper
@@ -14,6 +18,15 @@ pub fn color_at(print: Print, order: [Size], pixel: Int) -> Color {
   }
 
   color
+}
+
+pub fn Print.proof(self, order: [Size]) -> Picture {
+  var picture = Picture { sheet: @sheet, channels: [[], [], []] }
+  for pixel in 0..@sheet.width * @sheet.height {
+    for channel, value in color_at(self, order, pixel) { picture.channels[channel].push(value) }
+  }
+
+  picture
 }
 
 pub fn error_at(print: Print, drawing: Picture, order: [Size], pixel: Int) -> Int {

@@ -1,14 +1,13 @@
 import random
 import ./plain
 import ./samples
-import ./scans
 
 test "a picture reads back the same, and a template makes no difference to its file" (seed: u32) {
   var rng = random.new(seed)
   sheet = samples.any_sheet(edit rng)
   var print = samples.any_blocky_print(edit rng, sheet, 4)
   print.stencils[3].ink = print.stencils[1].ink  // The one takes the place of the other.
-  packed = scans.to_bands(print)
+  packed = samples.banded(print)
   var originals = List<Scene>()
   for band in 0..packed.bands.size { originals.push(scenes.of_proof(packed, [0, 1, 2], band)) }
   template = Template(sheet, originals)

@@ -1,14 +1,12 @@
 // Works out all that the command has to say about a job, in words and in pictures.
 import unicode
 import ./bands { Marks, Print }
+import ./crowding
 import ./deflate
 import ./gaps { Gaps, Overlap, WorstSlip }
 import ./job { Job }
 import ./maps
-import ./omissions
-import ./piles { Pile }
 import ./png_writer { Encoder, Template }
-import ./scans
 import ./scenes { Layer, Scene }
 import ./search { Proposal }
 import ./slips { Slip }
@@ -16,7 +14,7 @@ import ./slips { Slip }
 // The template is the proof of the best order.
 pub type Report {
   job: read Job,
-  print: Print,
+  print: read Print,
   proposals: List<Proposal>,
   gaps: Gaps,
   omissions: Marks,
@@ -187,28 +185,27 @@ pub fn Report.describe(self) -> Text {
   sections.join("\n")
 }
 
-pub fn Report.new(job: Job, all_piles: [Pile], proof_count: Int) -> Report {
-  proposals = search.best_orders(job.print, job.drawing, job.rules, all_piles, proof_count)
+pub fn Report.new(job: Job, proof_count: Int) -> Report {
+  print = job.print
+  proposals = search.best_orders(print, job.rules, job.survey, proof_count)
   best = proposals.first() else panic("rules with no contradiction permit some order")
-  print = scans.to_bands(job.print)
   var best_scenes = List<Scene>()
   for band in 0..print.bands.size { best_scenes.push(scenes.of_proof(print, best.order, band)) }
   Report {
     job,
     gaps: gaps.find(print, best.order, job.slip),
-    omissions: omissions.find(job.print, job.drawing, all_piles),
+    omissions: Marks.of(print.sheet, job.survey.omissions),
     template: Template(print.sheet, best_scenes),
     print,
     proposals,
   }
 }
 
-// Warns if the stencils that ink some pixel can be printed in more than `limit` orders, since each
-// of those takes time and memory.
-pub fn crowding_warning(job: Job, all_piles: [Pile], limit: Size) -> Text? {
-  pile = try all_piles.first_where(pile => job.rules.among(pile.stencils).permit_more_than(limit))
-  (pixel, width) = (pile.runs[0].start, job.print.sheet.width)
-  "{pile.stencils.size} stencils overlap at x={pixel % width}, y={pixel / width}"
+// Warns if the stencils that ink some pixel can be printed in more than `limit` orders, since the
+// search may have to try them all.
+pub fn crowding_warning(job: Job, limit: Size) -> Text? {
+  crowd = try crowding.find(job.print, job.rules, limit)
+  "{crowd.stencil_count} stencils overlap at x={crowd.x}, y={crowd.y}"
     + " in over {limit.with_commas()} permitted orders,"
     + " so this may be very slow or run out of memory."
     + " It helps to add sequences, erase registration marks, or adjust a noisy scan's blank level."

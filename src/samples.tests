@@ -3,9 +3,11 @@ import gzip
 import random
 import ./adler
 import ./bands { Marks }
-import ./ink { Ink, Print, Stencil }
+import ./ink { Ink }
 import ./picture { Color, Picture, Sheet }
+import ./plain { Print, Stencil }
 import ./png
+import ./scans
 
 pub fn any_color(edit rng: random.Rng) -> Color {
   [u8(rng.below(256)), u8(rng.below(256)), u8(rng.below(256))]
@@ -79,6 +81,12 @@ pub fn any_blocky_print(edit rng: random.Rng, sheet: Sheet, stencil_count: Size)
   }
 
   print
+}
+
+// Returns the program's own form of a plain print.
+pub fn banded(print: Print) -> bands.Print {
+  strips = print.stencils.map(stencil => scans.to_strips(print.sheet, stencil.coverage))
+  bands.Print(print.sheet, print.paper, print.stencils.map(stencil => stencil.ink), strips)
 }
 
 // Lists the marked pixels of a sheet.

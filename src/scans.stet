@@ -78,16 +78,6 @@ pub fn to_strips(sheet: Sheet, coverage: [u8]) -> List<Strip> {
   })
 }
 
-pub fn to_bands(print: ink.Print) -> bands.Print {
-  strips = print.stencils.map(stencil => to_strips(print.sheet, stencil.coverage))
-  bands.Print {
-    sheet: print.sheet,
-    paper: print.paper,
-    inks: print.stencils.map(stencil => stencil.ink),
-    bands: List.filled_by(bands.band_count(print.sheet), band => strips.map(all => all[band])),
-  }
-}
-
 // Uses the weights of ITU-R BT.601, which leave a gray as it is.
 pub inline fn gray_of(red: u8, green: u8, blue: u8) -> u8 {
   u8((77 * u16(red) + 150 * u16(green) + 29 * u16(blue) + 128) >> 8)

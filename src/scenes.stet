@@ -44,7 +44,7 @@ inline fn Layer.lay(self, place: Size, edit colors: Colors) {
 
 // Shows how a cell looks once the layers have been printed.
 inline fn proof(paper: Color, layers: [Layer], place: Size) -> Colors {
-  var colors: Colors = [[paper[0]; cell_size], [paper[1]; cell_size], [paper[2]; cell_size]]
+  var colors = bands.plain_colors(paper)
   for layer in layers { layer.lay(place, edit colors) }
   colors
 }

@@ -7,7 +7,7 @@ test "a proof matches the plain version, drawing only where it changes" (seed: u
   sheet = samples.any_sheet(edit rng)
   print = samples.any_blocky_print(edit rng, sheet, rng.below(6))
   order = samples.any_order(edit rng, print.stencils.size)
-  packed = scans.to_bands(print)
+  packed = samples.banded(print)
   var colors: Colors = [[0; cell_size]; 3]
   for y in 0..sheet.height {
     scene = of_proof(packed, order, y / bands.band_rows)

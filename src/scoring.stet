@@ -56,6 +56,13 @@ pub fn tree_of(orders: [List<Size>]) -> (List<Node>, List<Size>) {
   (nodes, leaves)
 }
 
+// Returns the node that's reached by laying `member` next, in a tree that has that order.
+pub fn child(nodes: [Node], parent: Size, member: u32) -> Size {
+  var at = parent + 1
+  while nodes[at].member != member { at = nodes[at].end }
+  at
+}
+
 // All that matters of the drawing, at pixels that are solid in each of their stencils.
 pub data Flat { pixels: Int = 0, sums: [Int; 3] = [0; 3], squares: Int = 0 }
 
@@ -126,7 +133,7 @@ inline fn Coat.over(self, under: [Wide; 3]) -> [Wide; 3] {
 }
 
 // A batch has too few squares for these sums to wrap.
-inline fn add_squares(colors: [Wide; 3], wanted: Colors, edit sums: [i32; cell_size / 2]) {
+pub inline fn add_squares(colors: [Wide; 3], wanted: Colors, edit sums: [i32; cell_size / 2]) {
   for channel in 0..3 {
     var apart = [i16(0); cell_size]
     for k in 0..cell_size {

@@ -1,14 +1,23 @@
 // Finds the permitted orders that come closest to the drawing, by branch and bound. An order's
 // error is the sum of its piles' errors, so the search only reads their trees and never a pixel.
 //
+// Deep piles have few of the pixels but nearly all of the orders, so at first they get no trees. No
+// error is negative, so the other piles still give a bound. The deep ones are then scored in just
+// the orders that it can't rule out. If there are too many of those, more piles get trees.
+//
 // Two stencils are independent if they share no pixel and no rule. Swapping independent neighbors
 // can't change a print, so of the orders that such swaps connect, only the first is tried.
 import parallel
-import ./ink { Print }
+import ./bands { Print }
+import ./deferred { Deferred }
 import ./order_tree { OrderTree }
-import ./picture { Picture }
-import ./piles { Pile }
+import ./piles { Pile, Survey }
+import ./scoring
 import ./sequence { Draft, Rules }
+
+// The first search may take this many steps, which is about what the next piles' trees would cost.
+const first_budget = 4096
+const largest_budget = 256 * 1024
 
 pub data Proposal { order: List<Size>, error: Int }
 
@@ -20,46 +29,67 @@ type Overlaps {
 
 // What follows from the stencils that a draft has placed so far.
 type Position {
-  nodes: List<Size>,           // Where the draft has got to in each tree.
+  branches: List<Size>,        // Where the draft has got to in each tree.
   least_error: Int,            // No way of finishing the draft has less.
+  rises: List<Int>,            // What each stencil would add to that, if it were placed next.
   is_passed_over: List<Bool>,  // Placing one of these next would only repeat an earlier order.
 }
 
-fn Overlaps.new(take trees: List<OrderTree>, rules: Rules) -> Overlaps {
+fn Overlaps.new(print: Print, rules: Rules) -> Overlaps {
   count = rules.stencil_count()
-  var trees_of = List.filled(count, List<Size>())
-  var is_independent = List.filled_by(count, a => {
-    List.filled_by(
-      count,
-      b => a != b and not rules.must_precede(a, b) and not rules.must_precede(b, a),
-    )
+  of_earlier = parallel.filled_by(count, a => List.filled_by(a, b => {
+    not rules.must_precede(a, b) and not rules.must_precede(b, a) and not print.overlap(a, b)
+  }))
+
+  is_independent = List.filled_by(count, a => {
+    List.filled_by(count, b => a != b and of_earlier[max(a, b)][min(a, b)])
   })
 
-  for index, tree in trees {
-    for a in tree.stencils {
-      trees_of[a].push(index)
-      for b in tree.stencils { is_independent[a][b] = false }
-    }
-  }
+  Overlaps { trees: [], trees_of: List.filled(count, List<Size>()), is_independent }
+}
 
-  Overlaps { trees, trees_of, is_independent }
+// Gives a tree to each waiting pile that has at most so many orders.
+fn Overlaps.add_trees(
+  edit self,
+  print: Print,
+  rules: Rules,
+  edit waiting: List<Deferred>,
+  most_orders: Size,
+) {
+  var trees = parallel.map(waiting, next => {
+    is_deep =
+      not next.pile.is_shallow() and rules.among(next.pile.stencils).permit_more_than(most_orders)
+    if is_deep { none } else { some(OrderTree(print, rules, next.pile)) }
+  })
+
+  while trees.pop() is some(tree) {
+    @add_tree(waiting[trees.size].pile, tree else continue)
+    waiting.swap_remove(trees.size)
+  }
+}
+
+fn Overlaps.add_tree(edit self, pile: Pile, take tree: OrderTree) {
+  for stencil in pile.stencils { @trees_of[stencil].push(@trees.size) }
+  @trees.push(tree)
 }
 
 fn Overlaps.start(self) -> Position {
-  Position {
-    nodes: List.filled(@trees.size, order_tree.root),
-    least_error: @trees.sum(tree => tree.least_error(order_tree.root)),
+  var position = Position {
+    branches: List.filled(@trees.size, scoring.root),
+    least_error: 0,
+    rises: List.filled(@trees_of.size, 0),
     is_passed_over: List.filled(@trees_of.size, false),
   }
+
+  for tree in @trees { position.least_error += tree.start(edit position.rises) }
+  position
 }
 
 fn Overlaps.after(self, before: Position, stencil: Size) -> Position {
   var position = copy before
+  position.least_error += before.rises[stencil]
   for index in @trees_of[stencil] {
-    tree = @trees[index]
-    node = tree.after(before.nodes[index], stencil)
-    position.least_error += tree.least_error(node) - tree.least_error(before.nodes[index])
-    position.nodes[index] = node
+    @trees[index].follow(stencil, edit position.branches[index], edit position.rises)
   }
 
   for other, edit is_passed_over in position.is_passed_over {
@@ -83,20 +113,23 @@ fn Overlaps.is_dead_end(self, draft: Draft, choices: [Size]) -> Bool {
   is_reached.has(false)
 }
 
-// The best proposals so far, with the best first.
-type Shortlist { proposals: List<Proposal>, capacity: Int }
+// With a `bar`, it collects all the proposals that the bar doesn't beat. Otherwise it has the best
+// so far, with the best first. A search stops early if it uses up the `budget` of steps.
+type Shortlist { proposals: List<Proposal> = [], capacity: Int, bar: Proposal? = none, budget: Int }
 
 // Of two orders with the same error, the one that's closer to the job's own listing wins.
 fn Proposal.beats(self, error: Int, order: [Size]) -> Bool { (@error, @order[..]) < (error, order) }
 
 // Whether an order that has this beginning, and at least this error, could get on the list.
 fn Shortlist.has_room_for(self, error: Int, order: [Size]) -> Bool {
+  if @bar is some(bar) { return not bar.beats(error, order) }
   @proposals.size < @capacity or not @proposals[@capacity - 1].beats(error, order)
 }
 
 fn Shortlist.add(edit self, take proposal: Proposal) {
   claim every kept in @proposals { kept == proposal or (old @proposals).has(kept) }
 
+  if @bar is not none { return @proposals.push(proposal) }
   rank = @proposals.partition_point(other => other.beats(proposal.error, proposal.order))
   @proposals.insert(rank, proposal)
   @proposals.truncate(@capacity)
@@ -107,6 +140,7 @@ fn Overlaps.explore(self, position: Position, edit draft: Draft, edit best: Shor
   claim every proposal in best.proposals { draft.rules.permit(proposal.order) }
   claim identical(draft.rules, old draft.rules)
 
+  best.budget -= 1
   if draft.is_complete() {
     return best.add(Proposal { order: draft.order, error: position.least_error })
   }
@@ -119,30 +153,122 @@ fn Overlaps.explore(self, position: Position, edit draft: Draft, edit best: Shor
   if @is_dead_end(draft, choices) { return }
 
   // The most promising go first, so that good orders are found early and rule out many others.
-  var branches = choices.map(stencil => (stencil, @after(position, stencil)))
-  branches.sort_by(branch => branch.1.least_error)
-  for (stencil, next) in branches {
-    // allow(slow-guard): checking one stencil's rules costs less than its position did.
+  choices.sort_by(stencil => position.rises[stencil])
+  for stencil in choices {
+    // allow(slow-guard): checking one stencil's rules costs less than its position will.
     draft.place(stencil)
-    if best.has_room_for(next.least_error, draft.order) { @explore(next, edit draft, edit best) }
+    least_error = position.least_error + position.rises[stencil]
+    if best.budget > 0 and best.has_room_for(least_error, draft.order) {
+      @explore(@after(position, stencil), edit draft, edit best)
+    }
+
     draft.undo()
   }
 }
 
-// Returns up to `count` orders, with the closest to the drawing first.
+// Returns a shortlist by the trees' errors alone, unless that takes too many steps.
+fn Overlaps.search(
+  self,
+  rules: Rules,
+  count: Int,
+  take bar: Proposal?,
+  budget: Int,
+) -> List<Proposal>? {
+  tested claim if result is some(found) {
+    every proposal in found { rules.permit(proposal.order) }
+  }
+
+  var draft = Draft(rules), best = Shortlist { capacity: count, bar, budget }
+  @explore(@start(), edit draft, edit best)
+  if best.budget > 0 { best.proposals } else { none }
+}
+
+// Adds the waiting piles' errors to some proposals, and returns the best `count`. The deepest piles
+// come last, when few proposals are left that the bar doesn't beat.
+fn settle(
+  print: Print,
+  edit waiting: [Deferred],
+  proposals: [Proposal],
+  count: Int,
+  bar: Proposal?,
+) -> List<Proposal> {
+  tested claim every kept in result { proposals.any(proposal => proposal.order == kept.order) }
+
+  var errors = proposals.map(proposal => proposal.error)
+  var left = List.filled_by(proposals.size, index => index), start = 0
+  waiting.sort_by(next => next.pile.stencils.size)
+  while start < waiting.size {
+    depth = waiting[start].pile.stencils.size
+    end = waiting.partition_point(next => next.pile.stencils.size <= depth)
+    var orders = List<[Size]>()
+    for index in left { orders.push(proposals[index].order) }
+    for at, error in deferred.errors_of(edit waiting[start..end], print, orders) {
+      errors[left[at]] += error
+    }
+
+    if bar is some(best) {
+      left.retain(index => not best.beats(errors[index], proposals[index].order))
+    }
+
+    start = end
+  }
+
+  var best = Shortlist { capacity: count, budget: 0 }
+  for index in left {
+    best.add(Proposal { order: proposals[index].order, error: errors[index] })
+  }
+
+  best.proposals
+}
+
+// Returns the best orders over all the piles, unless that takes too many steps.
+fn Overlaps.attempt(
+  self,
+  print: Print,
+  rules: Rules,
+  edit waiting: [Deferred],
+  count: Int,
+  budget: Int,
+) -> List<Proposal>? {
+  tested claim if result is some(found) {
+    every proposal in found { rules.permit(proposal.order) }
+  }
+
+  if waiting.is_empty() { return @search(rules, count, none, Int.max_value()) }
+  guesses = settle(print, edit waiting, try @search(rules, count, none, budget), count, none)
+  bar = guesses.get(count - 1) else return guesses
+  settle(print, edit waiting, try @search(rules, count, bar, budget), count, bar)
+}
+
+// Returns up to `count` orders, with the closest to the drawing first. They're the same for any
+// `budget`, which only says how soon more piles get trees.
 pub fn best_orders(
   print: Print,
-  drawing: Picture,
   rules: Rules,
-  all_piles: [Pile],
+  survey: Survey,
   count: Int,
+  budget: Int = first_budget,
 ) -> List<Proposal> {
   require count > 0
-  claim every proposal in result { rules.permit(proposal.order) }
+  tested claim every proposal in result { rules.permit(proposal.order) }
 
-  trees = parallel.map(all_piles, pile => OrderTree(print, drawing, rules, pile))
-  overlaps = Overlaps(trees, rules)
-  var draft = Draft(rules), best = Shortlist { proposals: [], capacity: count }
-  overlaps.explore(overlaps.start(), edit draft, edit best)
-  best.proposals
+  var overlaps = Overlaps(print, rules), shallow = List<Deferred>(), deep = List<Deferred>()
+  for pile in survey.piles {
+    if pile.is_shallow() { shallow.push(Deferred { pile }) } else { deep.push(Deferred { pile }) }
+  }
+
+  var most_orders = 24, steps = budget
+  overlaps.add_trees(print, rules, edit shallow, most_orders)
+  if overlaps.attempt(print, rules, edit deep, count, steps) is some(found) { return found }
+
+  sorted = survey.sort_pixels(print)
+  var waiting = List<Deferred>()
+  for pile in sorted.piles { waiting.push(Deferred { pile }) }
+  loop {
+    before = (overlaps.trees.size, steps)
+    (most_orders, steps) = (6 * most_orders, min(4 * steps, largest_budget))
+    overlaps.add_trees(print, rules, edit waiting, most_orders)
+    if (overlaps.trees.size, steps) == before { continue }
+    if overlaps.attempt(print, rules, edit waiting, count, steps) is some(found) { return found }
+  }
 }

@@ -1,11 +1,18 @@
 import random
-import ./ink { Ink, Stencil }
-import ./picture { Sheet }
-import ./plain
+import ./ink { Ink }
+import ./picture { Picture, Sheet }
+import ./plain { Stencil }
 import ./samples
 
-fn best_of(print: Print, drawing: Picture, sequences: [List<Size>], count: Size) -> List<Proposal> {
-  best_orders(print, drawing, Rules(print.stencils.size, sequences), piles.find(print), count)
+fn best_of(
+  print: plain.Print,
+  drawing: Picture,
+  sequences: [List<Size>],
+  count: Size,
+  budget: Int = first_budget,
+) -> List<Proposal> {
+  (banded, rules) = (samples.banded(print), Rules(print.stencils.size, sequences))
+  best_orders(banded, rules, piles.survey_of(banded, drawing), count, budget)
 }
 
 test "the search agrees with proofing every permitted order" (seed: u32) {
@@ -26,6 +33,27 @@ test "the search agrees with proofing every permitted order" (seed: u32) {
   }
 }
 
+test "it agrees on deep piles, however soon they get trees" (seed: u32) {
+  var rng = random.new(seed)
+  sheet = Sheet { width: 1 + rng.below(2), height: 1 + rng.below(8) }
+  var print = samples.any_print(edit rng, sheet, 5 + rng.below(2))
+  for edit stencil in print.stencils {
+    for edit value in stencil.coverage { value = [0, 255, 255, u8(rng.below(256))][rng.below(4)] }
+  }
+
+  drawing = if rng.below(2) == 0 {
+    samples.any_picture(edit rng, sheet)
+  } else {
+    print.proof(samples.any_order(edit rng, print.stencils.size))
+  }
+
+  expected = plain.ranking(print, drawing, [[3, 1]])
+  for budget in [1, 12, first_budget] {
+    found = best_of(print, drawing, [[3, 1]], 3, budget)
+    expect found.map(proposal => (proposal.error, proposal.order)) == expected.first_items(3)
+  }
+}
+
 test "a drawing that's a proof is matched exactly" (seed: u32) {
   var rng = random.new(seed)
   print = samples.any_print(edit rng, Sheet { width: 40, height: 1 }, 7)
@@ -35,13 +63,13 @@ test "a drawing that's a proof is matched exactly" (seed: u32) {
 }
 
 // Returns a print of one row, which has as many stencils as pixels.
-fn row_print(size: Size, is_inked: fn(Int, Int) -> Bool) -> Print {
+fn row_print(size: Size, is_inked: fn(Int, Int) -> Bool) -> plain.Print {
   stencils = List.filled_by(size, stencil => Stencil {
     ink: Ink { color: [u8(stencil), 0, 0], opacity: 200 },
     coverage: List.filled_by(size, pixel => if is_inked(stencil, pixel) { u8(255) } else { 0 }),
   })
 
-  Print { sheet: Sheet { width: size, height: 1 }, paper: [255, 255, 255], stencils }
+  plain.Print { sheet: Sheet { width: size, height: 1 }, paper: [255, 255, 255], stencils }
 }
 
 test "many stencils that never overlap have one order" {
@@ -55,4 +83,16 @@ test "many stencils in a required sequence have one order" {
   backward: List<Size> = List.filled_by(70, i => 69 - i)
   found = best_of(print, print.proof([]), [backward], 3)
   expect found.size == 1 and found[0].order == backward
+}
+
+test "a mark on every stencil is scored without trying all of its orders" {
+  var print = row_print(16, (stencil, pixel) => 0 <= stencil - pixel <= 1)
+  print.sheet = Sheet { width: 1, height: 16 }
+  for index, edit stencil in print.stencils {
+    stencil.ink.color[1] = u8(index % 2 * 200)
+    stencil.coverage[15] = 255
+  }
+
+  backward: List<Size> = List.filled_by(16, i => 15 - i)
+  expect best_of(print, print.proof(backward), [], 1) == [Proposal { order: backward, error: 0 }]
 }

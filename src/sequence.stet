@@ -35,6 +35,10 @@ pub fn Rules.new(stencil_count: Size, sequences: [List<Size>]) -> Rules {
   Rules { earlier }
 }
 
+pub fn Rules.none_for(stencil_count: Size) -> Rules {
+  Rules { earlier: List.filled(stencil_count, Set<Size>()) }
+}
+
 pub fn Rules.stencil_count(self) -> Size { @earlier.size }
 
 pub fn Rules.must_precede(self, first: Size, second: Size) -> Bool {
@@ -116,7 +120,19 @@ fn Draft.count_orders(edit self, limit: Int) -> Int {
   count
 }
 
-pub fn Rules.permit_more_than(take self, limit: Size) -> Bool {
-  var draft = Draft(self)
-  draft.count_orders(limit) > limit
+pub fn Rules.permit_more_than(self, limit: Size) -> Bool {
+  // A stencil that no rule names can go anywhere among those that are left, so it only multiplies
+  // their orders.
+  var named = List<Size>(), left = @stencil_count(), most = limit
+  for stencil, before in @earlier {
+    if before.is_empty() and not @earlier.any(others => others.has(stencil)) {
+      most /= left
+      left -= 1
+    } else {
+      named.push(stencil)
+    }
+  }
+
+  var draft = Draft(@among(named))
+  draft.count_orders(most) > most
 }

@@ -56,6 +56,6 @@ test "a stencil moves across cells, groups and bands" (seed: u32) {
     if is_on_sheet { plain.stencils[0].coverage[y * sheet.width + x] } else { 0 }
   })
 
-  print = scans.to_bands(plain)
+  print = samples.banded(plain)
   for band, strip in scans.to_strips(sheet, expected) { expect slip.moved(print, 0, band) == strip }
 }
