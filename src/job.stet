@@ -9,6 +9,7 @@ import ./piles { Survey }
 import ./png
 import ./scans { Levels }
 import ./sequence { Rules }
+import ./streaming
 
 // `names` has a name for each of the print's stencils, and `survey` has what matters of the
 // drawing. `slip` is the largest placement error.
@@ -76,12 +77,14 @@ fn JobFile.rules(self, names: [Text]) -> Rules {
   }
 }
 
-fn read_scan(folder: Path, name: Str) -> png.Decoded {
-  path = folder.resolve_inside(name) catch _ {
+fn path_of(folder: Path, name: Str) -> Path {
+  folder.resolve_inside(name) catch _ {
     fail Invalid { message: "job.json: {json.quote(name)} isn't inside the job's folder" }
   }
+}
 
-  png.decode(io.read(path)) catch png.Damage(damage) {
+fn read_scan(folder: Path, name: Str) -> png.Decoded {
+  png.decode(io.read(path_of(folder, name))) catch png.Damage(damage) {
     fail Invalid { message: "{name}: {damage.message}" }
   }
 }
@@ -91,13 +94,36 @@ fn StencilEntry.ink(self) -> Ink {
   Ink { color: color_of(@color), opacity: u8(opacity) }
 }
 
+fn StencilEntry.levels(self) -> Levels { Levels { blank: @blank, solid: @solid } }
+
 fn StencilEntry.load(self, folder: Path, sheet: Sheet) -> List<bands.Strip> {
   scan = read_scan(folder, @scan)
   if scan.sheet != sheet {
     fail Invalid { message: "{@scan}: it's {scan.sheet} pixels, but the drawing is {sheet}" }
   }
 
-  scans.to_strips(sheet, scans.to_coverage(scan, Levels { blank: @blank, solid: @solid }))
+  scans.to_strips(sheet, scans.to_coverage(scan, @levels()))
+}
+
+// This is the slow way, which takes any PNG files and says what's wrong with them.
+fn JobFile.read_whole(self, folder: Path) -> (Print, Survey) {
+  paper = color_of(@paper)
+  drawing = scans.to_drawing(read_scan(folder, @drawing), paper)
+  sheet = drawing.sheet
+  strips = cores.map(@stencils, entry => entry.load(folder, sheet))
+  print = Print(sheet, paper, @stencils.map(entry => entry.ink()), strips)
+  survey = piles.survey_of(print, drawing)
+  (print, survey)
+}
+
+fn JobFile.stream(self, folder: Path) -> (Print, Survey) {
+  stencils = @stencils.map(entry => streaming.Scan {
+    path: path_of(folder, entry.scan),
+    ink: entry.ink(),
+    levels: entry.levels(),
+  })
+
+  streaming.load(color_of(@paper), path_of(folder, @drawing), stencils, cores.count())
 }
 
 pub fn load(folder: Path) -> Job {
@@ -107,10 +133,6 @@ pub fn load(folder: Path) -> Job {
 
   names = file.names()
   rules = file.rules(names)
-  paper = color_of(file.paper)
-  drawing = scans.to_drawing(read_scan(folder, file.drawing), paper)
-  sheet = drawing.sheet
-  strips = cores.map(file.stencils, entry => entry.load(folder, sheet))
-  print = Print(sheet, paper, file.stencils.map(entry => entry.ink()), strips)
-  Job { names, survey: piles.survey_of(print, drawing), print, rules, slip: file.slip }
+  (print, survey) = file.stream(folder) catch _ { file.read_whole(folder) }
+  Job { names, print, survey, rules, slip: file.slip }
 }

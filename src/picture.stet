@@ -21,3 +21,15 @@ pub data Picture { sheet: Sheet, channels: [List<u8>; 3] }
 pub fn Picture.color_at(self, pixel: Int) -> Color {
   [@channels[0][pixel], @channels[1][pixel], @channels[2][pixel]]
 }
+
+// Returns some rows, with each pixel's three channels side by side.
+pub fn Picture.samples(self, top: Size, row_count: Size) -> List<u8> {
+  var samples = List.filled(3 * row_count * @sheet.width, u8(0))
+  for channel, plane in @channels {
+    for pixel, value in plane[top * @sheet.width..][..row_count * @sheet.width] {
+      samples[3 * pixel + channel] = value
+    }
+  }
+
+  samples
+}

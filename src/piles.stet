@@ -360,13 +360,7 @@ pub fn survey_of(print: Print, drawing: Picture) -> Survey {
     16,
     Survey(),
     (edit part, band) => {
-      var samples = List.filled(3 * width * bands.row_count(print.sheet, band), u8(0))
-      for channel, plane in drawing.channels {
-        for pixel, value in plane.chunk_up_to(band, width * bands.band_rows) {
-          samples[3 * pixel + channel] = value
-        }
-      }
-
+      samples = drawing.samples(band * bands.band_rows, bands.row_count(print.sheet, band))
       part.add_band(print, band, print.bands[band], Drawing { samples, stride: 3 * width })
     },
     (edit whole, take part) => whole.add(part),

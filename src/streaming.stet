@@ -1,0 +1,143 @@
+// Reads all of a job's pictures side by side, a band at a time, so that none is ever whole in
+// memory.
+//
+// A file can only be unpacked in order, so the cores pass the files around. Each takes whichever is
+// furthest behind, and the drawing as soon as every stencil has reached its next band.
+import cores
+import io
+import ./bands { Band, Print, Strip }
+import ./ink { Ink }
+import ./picture { Color }
+import ./piles { Drawing, Survey }
+import ./png_stream { Rows, Stream, Unusual }
+import ./scans { Levels }
+
+// A file, and the next band to be read from it. The drawing has no `stencil`.
+type Reader { stream: Stream, stencil: Size?, band: Size = 0 }
+
+// To survey a band of the drawing, a core borrows the stencils' `strips`.
+type Turn { reader: Reader, strips: Band }
+
+type Agenda {
+  stencil_count: Size,
+  band_count: Size,
+  waiting: List<Reader> = [],
+  bands: List<Band> = [],
+  missing: List<Size> = [],  // How many strips each band still lacks.
+  survey: Survey,
+}
+
+locked port Desk = Agenda { next, put_back, put_strip, put_band, put_survey, abandon, finish }
+
+// Returns none if every file that could be read is with another core, which will carry on with it.
+fn Agenda.next(edit self) -> Turn? {
+  at = try @waiting.find_min_by(reader => {
+    if reader.stencil is not none {
+      (1, reader.band)
+    } else {
+      (if @is_ready(reader.band) { 0 } else { 2 }, 0)
+    }
+  })
+
+  band = @waiting[at].band
+  if @waiting[at].stencil is not none { return Turn { reader: @waiting.remove(at), strips: [] } }
+  if not @is_ready(band) { return none }
+  Turn { reader: @waiting.remove(at), strips: @bands[band].take() }
+}
+
+fn Agenda.is_ready(self, band: Size) -> Bool { @missing.get(band) == 0 }
+
+fn Agenda.put_back(edit self, take reader: Reader) {
+  reader.band += 1
+  if reader.band < @band_count { @waiting.push(reader) }
+}
+
+fn Agenda.put_strip(edit self, band: Size, stencil: Size, take strip: Strip) {
+  if band == @bands.size {
+    @bands.push(List.filled(@stencil_count, Strip { groups: [], cells: [] }))
+    @missing.push(@stencil_count)
+  }
+
+  @bands[band][stencil] = strip
+  @missing[band] -= 1
+}
+
+fn Agenda.put_band(edit self, band: Size, take strips: Band) { @bands[band] = strips }
+fn Agenda.put_survey(edit self, take survey: Survey) { @survey.add(survey) }
+fn Agenda.abandon(edit self) { (@waiting, @band_count) = ([], 0) }
+
+fn Agenda.finish(edit self) -> (List<Band>, Survey) {
+  (@bands.take(), replace(edit @survey, Survey()))
+}
+
+fn strip_of(rows: Rows, levels: Levels) -> Strip {
+  sheet = rows.header.sheet
+  if rows.header.bytes_for(1) == 1 {
+    return scans.to_strip(rows.buffer[rows.start..], rows.stride, sheet, levels)
+  }
+
+  scans.to_strips(sheet, scans.to_coverage(rows.decoded(), levels))[0]
+}
+
+fn survey_rows(rows: Rows, print: Print, band: Size, strips: Band, edit survey: Survey) {
+  if rows.header.bytes_for(1) == 3 {
+    drawing = Drawing { samples: rows.buffer[rows.start..], stride: rows.stride }
+    return survey.add_band(print, band, strips, drawing)
+  }
+
+  samples = scans.to_drawing(rows.decoded(), print.paper).samples(0, rows.header.sheet.height)
+  survey.add_band(print, band, strips, Drawing { samples, stride: 3 * print.sheet.width })
+}
+
+// The print has no bands yet.
+fn take_turns(print: Print, levels: [Levels]) {
+  var buffer = List<u8>(), survey = Survey()
+  while Desk.next() is some(turn) {
+    var reader = take turn.reader
+    (stencil, band) = (reader.stencil, reader.band)
+    rows = reader.stream.read(buffer)
+    if stencil is some(index) {
+      Desk.put_strip(band, index, strip_of(rows, levels[index]))
+      Desk.put_back(reader)
+    } else {
+      Desk.put_back(reader)
+      survey_rows(rows, print, band, turn.strips, edit survey)
+      Desk.put_band(band, take turn.strips)
+    }
+
+    buffer = take rows.buffer
+  }
+
+  Desk.put_survey(survey)
+}
+
+fn open(path: Path) -> Stream {
+  // A named pipe couldn't be read a second time, if it turned out to be unusual.
+  if io.stat(path)?.kind != :file { fail Unusual {} }
+  Stream(io.open(path))
+}
+
+pub data Scan { path: Path, ink: Ink, levels: Levels }
+
+// It fails unless every file can be streamed, and they're all the same size.
+pub fn load(paper: Color, drawing: Path, stencils: [Scan], core_count: Int) -> (Print, Survey) {
+  var waiting: List<Reader> = [Reader { stream: open(drawing), stencil: none }]
+  for stencil, scan in stencils { waiting.push(Reader { stream: open(scan.path), stencil }) }
+  sheet = waiting[0].stream.header.sheet
+  if waiting.any(reader => reader.stream.header.sheet != sheet) { fail Unusual {} }
+
+  print = Print { sheet, paper, inks: stencils.map(scan => scan.ink), bands: [] }
+  levels = stencils.map(scan => scan.levels)
+  band_count = bands.band_count(sheet)
+  with Desk = Agenda { stencil_count: stencils.size, band_count, waiting, survey: Survey() } {
+    cores.each(min(core_count, stencils.size + 1), _ => {
+      take_turns(print, levels) catch _ {
+        Desk.abandon()
+        fail Unusual {}
+      }
+    })
+
+    (all_bands, survey) = Desk.finish()
+    (Print { ..print, bands: all_bands }, survey)
+  }
+}

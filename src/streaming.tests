@@ -1,0 +1,64 @@
+import random
+import system { FakeDisk }
+import ./picture { Sheet }
+import ./png
+import ./samples
+import ./search
+import ./sequence { Rules }
+
+with Fs, Disk, FileInfo, FileControl = FakeDisk.new()
+
+// Saves three scans and a drawing, and returns the scans with what the whole reader makes of it
+// all.
+fn any_job(edit rng: random.Rng, sheet: Sheet) -> (List<Scan>, Print, Survey) {
+  files = List.filled_by(4, _ => {
+    samples.any_scan(edit rng, sheet, [u8(8), 8, 16][rng.below(3)], u8(2 * (rng.below(6) % 4)))
+  })
+
+  for index, file in files { io.save("./{index}.png", file) }
+  stencils = List.filled_by(3, index => Scan {
+    path: "./{index}.png",
+    ink: Ink { color: samples.any_color(edit rng), opacity: 200 },
+    levels: Levels { blank: u8(2 * rng.below(128)), solid: u8(2 * rng.below(128) + 1) },
+  })
+
+  strips = List.filled_by(3, index => {
+    scans.to_strips(sheet, scans.to_coverage(png.decode(files[index]), stencils[index].levels))
+  })
+
+  print = Print(sheet, samples.paper, stencils.map(scan => scan.ink), strips)
+  (stencils, print, piles.survey_of(print, scans.to_drawing(png.decode(files[3]), samples.paper)))
+}
+
+fn expect_same(streamed: (Print, Survey), print: Print, survey: Survey) {
+  expect streamed.0 == print
+  expect streamed.1.omissions.sorted_by(mark => mark.place) == survey.omissions
+  rules = Rules.none_for(3)
+  expect search.best_orders(print, rules, streamed.1, 6)
+    == search.best_orders(print, rules, survey, 6)
+}
+
+test "streaming a job gives what reading it whole does" (seed: u32) {
+  var rng = random.new(seed)
+  sheet = Sheet { width: 32 + rng.below(4), height: 1 + rng.below(70) }
+  (stencils, print, survey) = any_job(edit rng, sheet)
+  expect_same(load(samples.paper, "./3.png", stencils, 1 + rng.below(4)), print, survey)
+}
+
+test "it does in whatever order the cores take their turns" {
+  var rng = random.new(1)
+  (stencils, print, survey) = any_job(edit rng, Sheet { width: 32, height: bands.band_rows + 1 })
+  simulate(() => {
+    streamed = load(samples.paper, "./3.png", stencils, 3) catch _ { return }  // The disk may fail.
+    expect_same(streamed, print, survey)
+  })
+}
+
+test "damage at the end of one file fails them all" {
+  var rng = random.new(1)
+  (stencils, _, _) = any_job(edit rng, Sheet { width: 32, height: bands.band_rows + 1 })
+  path: Path = "./{each(0..4)}.png"
+  file = io.read(path)
+  io.save(path, file[..file.size - 1])
+  expect load(samples.paper, "./3.png", stencils, 3) fails Unusual {}
+}
