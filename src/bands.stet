@@ -55,8 +55,9 @@ pub inline fn each_bit(mask: u64, visit: fn(Lane64)) {
 
 pub inline fn inked_pixels(cell: Cell) -> u32 { masks.bitmask_x32(k => cell[k] != 0) }
 
-// The cells that have any ink, and those of them that aren't solid, which are stored from `first`.
-pub data Group { inked: u64, soft: u64, first: Size }
+// The cells that have any ink, and those that are stored, from `first` on. Any other is all blank
+// or all solid, and so is the pixel before it, unless that's in another group.
+pub data Group { inked: u64, stored: u64, first: Size }
 
 // One stencil's coverage of one band. Its first two cells are a blank one and a solid one.
 pub data Strip { groups: List<Group>, cells: List<Cell> }
@@ -69,35 +70,56 @@ pub fn Strip.new(capacity: Size) -> Strip {
 
 // Adds a group whose cells are `solid`, or `mixed` and given by `cell_at`, or else blank.
 pub inline fn Strip.add_group(edit self, solid: u64, mixed: u64, cell_at: fn(Lane64) -> Cell) {
-  var group = Group { inked: solid & ~mixed, soft: 0, first: @cells.size }
-  each_bit(mixed, bit => {
-    cell = cell_at(bit)
+  var group = Group { inked: solid & ~mixed, stored: 0, first: @cells.size }
+  var next = 0, before = u8(0)  // The latest cell to be visited ends in this pixel.
+  each_bit(mixed | (mixed <<% 1) | ((solid ^ (solid <<% 1)) & ~1), bit => {
+    cell = if has_bit(mixed, bit) { cell_at(bit) } else { @cells[Int(has_bit(solid, bit))] }
+    if bit == 0 {
+      before = cell[0]
+    } else if bit != next {
+      before = if has_bit(solid, bit - 1) { 255 } else { 0 }
+    }
+
     is_inked = inked_pixels(cell) != 0
-    is_soft = is_inked & (masks.bitmask_x32(k => cell[k] != 255) != 0)
+    flat = if is_inked { u8(255) } else { 0 }
+    is_stored = (before != flat) | (masks.bitmask_x32(k => cell[k] != flat) != 0)
     group.inked |= u64(Int(is_inked)) << bit
-    group.soft |= u64(Int(is_soft)) << bit
-    if is_soft { @cells.push(cell) }
+    group.stored |= u64(Int(is_stored)) << bit
+    (next, before) = (bit + 1, cell[cell_size - 1])
+    if is_stored { @cells.push(cell) }
   })
 
   @groups.push(group)
 }
 
-pub inline fn Group.solid(self) -> u64 { @inked & ~@soft }
+pub inline fn Group.solid(self) -> u64 { @inked & ~@stored }
 
 pub inline fn Group.position_of(self, bit: Lane64) -> Int {
-  stored = @first + (@soft & bits_below(bit)).count_ones()
-  if has_bit(@soft, bit) { stored } else { Int(has_bit(@inked, bit)) }
+  position = @first + (@stored & bits_below(bit)).count_ones()
+  if has_bit(@stored, bit) { position } else { Int(has_bit(@inked, bit)) }
 }
 
 pub inline fn Strip.cell(self, place: Size) -> Cell {
   @cells[@groups[place / group_cells].position_of(place % group_cells)]
 }
 
-// Returns a mask for each group, of the cells in which two strips may differ.
+// Asks for some cells of a group from memory, so that they're at hand a little later.
+pub inline fn Strip.prefetch(self, number: Size, mask: u64) {
+  @groups.prefetch(number + 6)
+  group = @groups[number]
+  if group.stored & mask == 0 { return }
+  first = group.position_of(masks.first_set_bit(group.stored & mask))
+  for position in first..=group.position_of((group.stored & mask).bit_width() - 1) + 1 by 2 {
+    @cells.prefetch(position)
+  }
+}
+
+// Returns a mask for each group, of the cells in which two strips may differ. It also has the cell
+// after each such pixel, unless that starts a group.
 pub fn Strip.differences(self, other: Strip) -> List<u64> {
   List.filled_by(@groups.size, number => {
     (own, others) = (@groups[number], other.groups[number])
-    own.soft | others.soft | (own.inked ^ others.inked)
+    own.stored | others.stored | (own.inked ^ others.inked)
   })
 }
 
@@ -132,7 +154,7 @@ pub inline fn Print.row(self, stencil: Size, y: Int) -> Row {
 }
 
 pub inline fn Row.group(self, number: Int) -> Group {
-  @groups.get(number) else Group { inked: 0, soft: 0, first: 0 }
+  @groups.get(number) else Group { inked: 0, stored: 0, first: 0 }
 }
 
 pub inline fn Row.cell(self, column: Int) -> Cell {
@@ -144,7 +166,7 @@ pub inline fn Row.masks_from(self, column: Int) -> (u64, u64) {
   (left, right, shift) = (@group(column >> 6), @group((column >> 6) + 1), column & 63)
   (
     (left.inked >> shift) | ((right.inked <<% 1) <<% (63 - shift)),
-    (left.soft >> shift) | ((right.soft <<% 1) <<% (63 - shift)),
+    (left.stored >> shift) | ((right.stored <<% 1) <<% (63 - shift)),
   )
 }
 
@@ -197,18 +219,24 @@ pub fn Marks.count(self) -> Int {
 pub simd fn Marks.strip(self, sheet: Sheet, band: Size) -> Strip {
   count = group_count(sheet, band)
   var strip = Strip(count)
-  strip.groups.grow_to(count, Group { inked: 0, soft: 0, first: 0 })
-  for Mark { place, pixels } in @bands[band] {
-    edit group = strip.groups[place / group_cells]
-    if group.inked == 0 { group.first = strip.cells.size }
-    group.inked |= u64(1) << (place % group_cells)
-    group.soft = group.inked
-    var cell = [u8(0); cell_size]
-    for k in 0..cell_size {
-      cell[k] = if (pixels >> k) & 1 != 0 { 255 } else { 0 }
+  var rest = @bands[band][..]
+  for number in 0..count {
+    var marked = u64(0)
+    listed = rest
+    while rest.first() is some(mark) and mark.place / group_cells == number {
+      marked |= u64(1) << (mark.place % group_cells)
+      rest = rest[1..]
     }
 
-    strip.cells.push(cell)
+    strip.add_group(0, marked, bit => {
+      pixels = listed[(marked & bits_below(bit)).count_ones()].pixels
+      var cell = [u8(0); cell_size]
+      for k in 0..cell_size {
+        cell[k] = if (pixels >> k) & 1 != 0 { 255 } else { 0 }
+      }
+
+      cell
+    })
   }
 
   strip

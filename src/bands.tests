@@ -17,10 +17,11 @@ test "bands hold every pixel, and nothing off the sheet" (seed: u32) {
           == if is_on_sheet { plain.stencils[1].coverage[y * sheet.width + x] } else { 0 }
       }
 
+      before = if column % group_cells == 0 { cell[0] } else { row.cell(column - 1)[cell_size - 1] }
       bit = rng.below(64)
-      (inked, soft) = row.masks_from(column - bit)
+      (inked, stored) = row.masks_from(column - bit)
       expect has_bit(inked, bit) == (cell != [0; cell_size])
-      expect has_bit(soft, bit) == (cell != [0; cell_size] and cell != [255; cell_size])
+      expect has_bit(stored, bit) == (cell != [before; cell_size] or 0 < before < 255)
     }
   }
 

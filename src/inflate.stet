@@ -30,7 +30,7 @@ inline fn Bits.read(edit self, count: u8) -> Int {
   Int(value)
 }
 
-const quick_bits = 8
+const quick_bits = 10
 
 // `words` has the shortest first, and `starts` says where those of each size begin. `quick` has the
 // position of the word that some bits begin with, or else of the first that they could.
@@ -151,7 +151,7 @@ fn fill_steps(edit steps: Steps, symbols: Code, distances: Code) {
 }
 
 // Takes steps until one needs the slow path or a buffer is near its end, and returns the new `end`.
-simd fn take_steps(steps: Steps, edit from: Bits, edit out: [u8], start: Size) -> Size {
+inline fn take_steps(steps: Steps, edit from: Bits, edit out: [u8], start: Size) -> Size {
   input = from.bytes
   var at: Size = from.at / 8, end = start
   if at + 8 > input.size { return end }
@@ -188,11 +188,15 @@ inline fn take_step(
   bits >>= step.size
   count = count -% u64(step.size)
   out.store_le16(end, step.literals)
+  copy_short(edit out, from, to)
+  end = to + step.length
+  true
+}
+
+inline fn copy_short(edit out: [u8], from: Size, to: Size) {
   var copied = [u8(0); longest_step]
   copied.copy_from(out[from..from + longest_step])
   out[to..to + longest_step].copy_from(copied)
-  end = to + step.length
-  true
 }
 
 type Codes { symbols: Code, distances: Code }
@@ -248,10 +252,39 @@ inline fn Codes.unpack(self, edit bits: Bits, edit out: [u8], edit end: Size) ->
   far = distance_spans.get(@distances.read(edit bits)) else fail Damaged {}
   from = end - far.base - bits.read(far.extra)
   if from < 0 { fail Damaged {} }
+  if goal - end <= min(end - from, longest_step) {
+    copy_short(edit out, from, end)
+    end = goal
+  }
+
   while end < goal {
     size = min(end - from, goal - end)
     out.copy_items(from, end, size)
     end += size
+  }
+
+  true
+}
+
+// Unpacks until `end` reaches `goal` or the input runs low, and returns false if the block ends
+// first.
+simd fn Codes.unpack_to(
+  self,
+  steps: Steps,
+  edit from: Bits,
+  edit out: [u8],
+  edit end: Size,
+  goal: Size,
+) -> Bool {
+  input = from.bytes
+  while end < goal and from.at / 8 + lookahead <= input.size {
+    // This leaves enough input for the slow path.
+    var bits = Bits { bytes: input[..input.size - 32], at: from.at }
+    var at = take_steps(steps, edit bits, edit out[..goal], end)
+    bits.bytes = input
+    has_more = @unpack(edit bits, edit out, edit at)
+    (from.at, end) = (bits.at, at)
+    if not has_more { return false }
   }
 
   true
@@ -309,11 +342,7 @@ pub fn Inflater.run(
         @block = if size == left { :ended } else { :stored(left - size) }
       }
       :coded(codes) => {
-        // This leaves enough input for the slow path.
-        var quick = Bits { bytes: input[..input.size - 32], at: bits.at }
-        end = take_steps(@steps, edit quick, edit out[..goal], end)
-        bits.at = quick.at
-        if not codes.unpack(edit bits, edit out, edit end) { @block = :ended }
+        if not codes.unpack_to(@steps, edit bits, edit out, edit end, goal) { @block = :ended }
       }
     }
   }

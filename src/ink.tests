@@ -5,14 +5,16 @@ import ./plain { Print, Stencil }
 import ./samples
 import ./scenes
 
+// The sheet has to be one group wide.
 fn proof(print: Print, order: [Size]) -> Picture {
   banded = samples.banded(print)
   var image = Picture { sheet: print.sheet, channels: [[], [], []] }
   for y in 0..print.sheet.height {
     scene = scenes.of_proof(banded, order, y / band_rows)
+    var painter = scenes.Painter(scene)
+    painter.move_to(y % band_rows, ~0)
     for x in 0..print.sheet.width by cell_size {
-      colors = scene.colors(bands.place_of(print.sheet, y % band_rows, x / cell_size))
-      for channel, cell in colors {
+      for channel, cell in painter.colors(x / cell_size) {
         image.channels[channel].extend(cell.first_items(print.sheet.width - x))
       }
     }

@@ -46,6 +46,12 @@ fn save_figure(results: Report, figure: Figure, out: Path) {
   })
 }
 
+type Figures { left: List<Figure> }
+
+fn Figures.next(edit self) -> Figure? { @left.pop() }
+
+locked port Unsaved = Figures { next }
+
 fn run(options: Options) {
   out = options.out_folder.path()
   if io.exists(out) and not io.list_names(out).is_empty() { fail NotEmpty {} }
@@ -57,7 +63,13 @@ fn run(options: Options) {
   }
 
   results = Report(loaded, options.proofs)
-  _ = cores.map(results.figures(), figure => save_figure(results, figure, out))
+  figures = results.figures()
+  with Unsaved = Figures { left: figures.reversed() } {
+    // The extra threads have work ready for the cores while other files are being synced.
+    cores.each(min(figures.size, 2 * min(cores.count(), 16)), _ => {
+      while Unsaved.next() is some(figure) { save_figure(results, figure, out) }
+    })
+  }
 
   // This comes last, so a folder that has the report has everything.
   text = results.describe()

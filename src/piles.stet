@@ -231,15 +231,15 @@ pub simd fn Survey.add_band(edit self, print: Print, number: Size, band: Band, d
     on_sheet = bands.first_bits(columns - left)
 
     // A run of cells starts wherever some stencil does, or stops.
-    var starts = u64(1), soft = u64(0), hidden = u64(0)
+    var starts = u64(1), stored = u64(0), hidden = u64(0)
     for stencil, strip in band {
       own = strip.groups[group]
       starts |= own.inked ^ (own.inked <<% 1)
-      soft |= own.soft
+      stored |= own.stored & own.inked
       if print.inks[stencil].opacity != 0 { hidden |= own.solid() }
     }
 
-    starts = (starts | (soft ^ (soft <<% 1))) & on_sheet
+    starts = (starts | (stored ^ (stored <<% 1))) & on_sheet
     var set_at: [Size; group_cells] = [0; group_cells]
     for stencil, strip in band {
       bands.each_bit(starts & strip.groups[group].inked, bit => {
@@ -251,7 +251,7 @@ pub simd fn Survey.add_band(edit self, print: Print, number: Size, band: Band, d
     bands.each_bit(starts, first => {
       end = ((starts | ~on_sheet) & ~bands.first_bits(first + 1)).trailing_zeros()
       edit same = found[set_at[first]]
-      if bands.has_bit(soft, first) {
+      if bands.has_bit(stored, first) {
         for bit in first..end { same.places.push(group * group_cells + bit) }
       } else {
         same.flat.add(flat_of(row, left + first, left + end, print.paper))

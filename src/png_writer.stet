@@ -6,6 +6,7 @@
 import crc
 import masks
 import parallel
+import cpu/simd512
 import ./adler { Adler, Sums }
 import ./bands { Colors, cell_size, group_cells }
 import ./deflate { Code, Writer }
@@ -94,6 +95,12 @@ type CodedBand {
   cells: List<CodedCell> = [],
 }
 
+inline fn CodedBand.prefetch(self, number: Size) {
+  [group, next, ..] = @groups.slice(number, @groups.size) else return
+  for position in group.first..next.first by 4 { @cells.prefetch(position) }
+  for at in group.bit / 8..next.bit / 8 by 64 { @bytes.prefetch(at) }
+}
+
 // Adds a band's bits, and replaces the sums with its own. It draws the cells that are in `drawn`,
 // which has a mask for each group, and copies the rest from `base`, if it has them.
 simd fn CodedBand.encode(
@@ -104,11 +111,12 @@ simd fn CodedBand.encode(
   drawn: [u64],
   base: CodedBand,
 ) {
+  simd512.enable()
   (width, per_row) = (sheet.width, bands.groups_per_row(sheet))
-  var writer = @writer
+  var writer = @writer, painter = scenes.Painter(scene)
   @sums = base.sums
   for row in 0..drawn.size / per_row {
-    @bytes.grow_to(writer.at + 6 * width + 64, 0)
+    @bytes.grow_to(writer.at + 6 * width + deflate.spare_bytes, 0)
     edit out = @bytes[..]
     writer.put(edit out, code.literal(left_filter))
     if not base.is_listed {
@@ -119,10 +127,16 @@ simd fn CodedBand.encode(
     var written = 0, color: Color = [0, 0, 0]
     for across in 0..per_row {
       (number, left) = (row * per_row + across, across * group_cells * cell_size)
+      if drawn.get(number + 2) is some(later) {
+        for layer in scene.layers { layer.strip.prefetch(number + 2, later) }
+        base.prefetch(number + 2)
+      }
+
       source = base.groups.get(number) else CodedGroup {}
       var to_draw = drawn[number] & bands.first_bits((width - left).ceil_div(cell_size))
       var to_copy = source.busy & ~to_draw, sums = Sums {}
       var group = CodedGroup { first: @cells.size, bit: writer.bit() }
+      if to_draw != 0 { painter.move_to(number, to_draw) }
       loop {
         copied = to_copy & ~to_draw & (to_draw -% 1)
         if copied != 0 {
@@ -145,7 +159,7 @@ simd fn CodedBand.encode(
           sums.weighted -= offset * replaced.plain + replaced.weighted
         }
 
-        cell = Differences(scene.colors(number * group_cells + bit), color, width - x)
+        cell = Differences(painter.colors(bit), color, width - x)
         color = cell.color
         if cell.busy == 0 { continue }
 
@@ -155,8 +169,7 @@ simd fn CodedBand.encode(
         (first, end) = (cell.busy.trailing_zeros(), cell.busy.bit_width())
         code.put_run(x + first - written, edit writer, edit out)
         start = writer.bit()
-        [red, green, blue] = cell.channels
-        for k in first..end { writer.put(edit out, code.pixel(red[k], green[k], blue[k])) }
+        code.put_pixels(cell.channels, first, end, edit writer, edit out)
         written = x + end
         if not @is_listed { continue }
 
@@ -188,12 +201,16 @@ fn all_changes(sheet: Sheet, band: Size, scene: Scene) -> List<u64> {
 
 // Counts the symbols in the middle row of a band, so that a code can be fitted to a picture.
 pub simd fn sample(sheet: Sheet, band: Size, scene: Scene, edit tally: deflate.Tally) {
-  var written = 0, color: Color = [0, 0, 0], changes = u64(0)
+  var written = 0, color: Color = [0, 0, 0], changes = u64(0), painter = scenes.Painter(scene)
   for x in 0..sheet.width by cell_size {
     place = bands.place_of(sheet, bands.row_count(sheet, band) / 2, x / cell_size)
-    if place % group_cells == 0 { changes = scene.changes(place / group_cells) }
+    if place % group_cells == 0 {
+      changes = scene.changes(place / group_cells)
+      painter.move_to(place / group_cells, changes)
+    }
+
     if not bands.has_bit(changes, place % group_cells) { continue }
-    cell = Differences(scene.colors(place), color, sheet.width - x)
+    cell = Differences(painter.colors(place % group_cells), color, sheet.width - x)
     color = cell.color
     if cell.busy == 0 { continue }
     (first, end) = (cell.busy.trailing_zeros(), cell.busy.bit_width())
@@ -218,7 +235,7 @@ pub fn Template.new(sheet: Sheet, band_scenes: [Scene]) -> Template {
     scene = band_scenes[band]
     var coded = CodedBand { is_listed: true }
     coded.encode(code, sheet, scene, all_changes(sheet, band, scene), CodedBand {})
-    coded.bytes.truncate(coded.writer.at + 16)
+    coded.bytes.truncate(coded.writer.at + 24)
     coded.bytes.shrink_to_fit()
     coded.cells.shrink_to_fit()
     coded
@@ -278,8 +295,9 @@ pub fn Encoder.add_band<E>(edit self, scene: Scene, add: fn([u8]) fails E) {
   @end_band(add)
 }
 
-// Adds a band that's the same as the template's, apart from the cells in each group's mask. The
-// encoder has to have the template's code.
+// Adds a band that's the same as the template's, apart from the cells in each group's mask, which
+// also has any cell of the group that follows a changed pixel. The encoder has to have the
+// template's code.
 pub fn Encoder.add_changed_band<E>(
   edit self,
   template: Template,
@@ -287,9 +305,9 @@ pub fn Encoder.add_changed_band<E>(
   take changed: List<u64>,
   add: fn([u8]) fails E,
 ) {
-  // A cell's first difference depends on the cell before it.
+  // A group's first difference depends on the group before it.
   var carry = u64(0)
-  for edit mask in changed { (mask, carry) = (mask | (mask <<% 1) | carry, mask >> 63) }
+  for edit mask in changed { (mask, carry) = (mask | carry, mask >> 63) }
   @chunk.encode(@code, @sheet, scene, changed, template.bands[@band])
   @end_band(add)
 }

@@ -38,11 +38,14 @@ pub fn Report.file_name(self, figure: Figure) -> Text {
   }
 }
 
+// The slowest to draw comes first, and then the largest, to keep both the cores and the disk busy.
 pub fn Report.figures(self) -> List<Figure> {
-  var figures = List.filled_by(@proposals.size, rank => Figure.proof(rank))
-  figures.push(:gaps)
+  var figures = [Figure.gaps].list() + List.filled_by(@proposals.size, rank => Figure.proof(rank))
   for stencil in @best_order() {
     if @gaps.worst_slips[stencil] is some(worst) { figures.push(:slip(stencil, worst.slip)) }
+  }
+
+  for stencil in reverse @best_order() {
     if not @gaps.overlaps[stencil].under.is_empty() { figures.push(:overlap(stencil)) }
   }
 
@@ -58,7 +61,8 @@ fn reordered_cells(band: bands.Band, order: [Size], other: [Size]) -> List<u64> 
     for earlier in order[..position] {
       if positions[earlier] < positions[later] { continue }
       for number, edit mask in cells {
-        mask |= band[earlier].groups[number].inked & band[later].groups[number].inked
+        both = band[earlier].groups[number].inked & band[later].groups[number].inked
+        mask |= both | (both <<% 1)
       }
     }
   }

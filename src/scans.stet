@@ -1,7 +1,7 @@
 // Turns decoded files into what a print is made of.
 import masks
 import ./bands { Cell, Strip, cell_size, group_cells }
-import ./ink
+import ./ink { Level }
 import ./picture { Color, Picture, Sheet }
 import ./png { Decoded }
 
@@ -33,19 +33,42 @@ inline fn Ramp.coverage_of(self, gray: u8) -> u8 {
   u8((u32(u16(progress) * 255 + u16(span / 2)) *% @scale) >> 24)
 }
 
+// Returns whether any of 256 pixels has some ink, and whether any shows some paper.
+inline fn Ramp.look_at(self, grays: [u8]) -> (Bool, Bool) {
+  var least = [u8(255); 64], most = [u8(0); 64]
+  for part in 0..4 {
+    for k in 0..64 {
+      gray = grays[64 * part + k] ^ @flip
+      (least[k], most[k]) = (min(least[k], gray), max(most[k], gray))
+    }
+  }
+
+  (masks.bitmask_x64(k => most[k] > @blank) != 0, masks.bitmask_x64(k => least[k] < @solid) != 0)
+}
+
 inline fn Ramp.add_group(self, grays: [u8], edit strip: Strip) {
+  require grays.size <= group_cells * cell_size
+
   // The last cell of a row may be short, and is padded with blank pixels.
   whole = grays.size / cell_size
   var last = [@blank ^ @flip; cell_size]
   last[..grays.size % cell_size].copy_from(grays[whole * cell_size..])
 
-  var inked = u64(Int(grays.size % cell_size != 0)), unfilled = inked
-  for bit in reverse 0..whole {
-    cell = grays[bit * cell_size..][..cell_size]
-    has_ink = masks.bitmask_x32(k => cell[k] ^ @flip > @blank) != 0
-    has_paper = masks.bitmask_x32(k => cell[k] ^ @flip < @solid) != 0
-    inked = (inked <<% 1) +% u64(Int(has_ink))
-    unfilled = (unfilled <<% 1) +% u64(Int(has_paper))
+  var inked = bands.first_bits(grays.size.ceil_div(cell_size)) & ~bands.first_bits(whole)
+  var unfilled = inked
+  for first in 0..whole by 8 {
+    // Eight cells in a row are usually all blank or all solid.
+    if first + 8 <= whole {
+      (has_ink, has_paper) = @look_at(grays[first * cell_size..][..8 * cell_size])
+      if not has_paper { inked |= u64(255) <<% first }
+      if not (has_ink & has_paper) { continue }
+    }
+
+    for bit in first..min(first + 8, whole) {
+      cell = grays[bit * cell_size..][..cell_size]
+      inked |= u64(Int(masks.bitmask_x32(k => cell[k] ^ @flip > @blank) != 0)) << bit
+      unfilled |= u64(Int(masks.bitmask_x32(k => cell[k] ^ @flip < @solid) != 0)) << bit
+    }
   }
 
   strip.add_group(inked, inked & unfilled, bit => {
@@ -79,15 +102,15 @@ pub fn to_strips(sheet: Sheet, coverage: [u8]) -> List<Strip> {
 }
 
 // Uses the weights of ITU-R BT.601, which leave a gray as it is.
-pub inline fn gray_of(red: u8, green: u8, blue: u8) -> u8 {
-  u8((77 * u16(red) + 150 * u16(green) + 29 * u16(blue) + 128) >> 8)
+pub inline fn gray_of(red: Level, green: Level, blue: Level) -> Level {
+  (77 * red + 150 * green + 29 * blue + 128) >> 8
 }
 
 pub simd fn to_gray(red: [u8], green: [u8], blue: [u8]) -> List<u8> {
   require green.size == red.size, blue.size == red.size
 
   var gray = List.filled(red.size, u8(0))
-  for i in 0..red.size { gray[i] = gray_of(red[i], green[i], blue[i]) }
+  for i in 0..red.size { gray[i] = u8(gray_of(red[i], green[i], blue[i])) }
   gray
 }
 

@@ -1,6 +1,7 @@
 // Draws a picture a cell at a time, so that only the cells where it changes need to be drawn.
-import ./bands { Colors, Strip, cell_size, group_cells }
-import ./ink { Ink }
+import masks { Lane64 }
+import ./bands { Colors, Strip, cell_size }
+import ./ink { Ink, Level }
 import ./picture { Channel, Color }
 import ./scans
 
@@ -10,30 +11,34 @@ pub data Layer { ink: Ink, strip: read Strip }
 // A pixel's position in its cell.
 type Pixel = Int where 0 <= it < cell_size
 
-inline fn Layer.inks(self, place: Size) -> Bool {
-  bands.has_bit(@strip.groups[place / group_cells].inked, place % group_cells)
-}
+type Levels = [[Level; cell_size]; 3]
 
-spec fn Layer.coverage(self, place: Size, pixel: Pixel) -> Int {
-  if @inks(place) { @strip.cell(place)[pixel] } else { 0 }
+// A layer's part in one group.
+type Coat { ink: Ink, group: bands.Group, cells: [bands.Cell] }
+
+inline fn Coat.inks(self, bit: Lane64) -> Bool { bands.has_bit(@group.inked, bit) }
+inline fn Coat.cell(self, bit: Lane64) -> bands.Cell { @cells[@group.position_of(bit)] }
+
+spec fn Coat.coverage(self, bit: Lane64, pixel: Pixel) -> Int {
+  if @inks(bit) { @cell(bit)[pixel] } else { 0 }
 }
 
 // The plain version of one channel of one pixel of a proof.
 spec fn plain_value(
   paper: Color,
-  layers: [Layer],
-  place: Size,
+  coats: [Coat],
+  bit: Lane64,
   channel: Channel,
   pixel: Pixel,
 ) -> Int {
-  last = layers.last() else return paper[channel]
-  under = plain_value(paper, layers[..layers.size - 1], place, channel, pixel)
-  ink.plainly_inked(under, last.ink.color[channel], last.ink.opacity, last.coverage(place, pixel))
+  last = coats.last() else return paper[channel]
+  under = plain_value(paper, coats[..coats.size - 1], bit, channel, pixel)
+  ink.plainly_inked(under, last.ink.color[channel], last.ink.opacity, last.coverage(bit, pixel))
 }
 
-inline fn Layer.lay(self, place: Size, edit colors: Colors) {
-  if not @inks(place) { return }
-  coverage = @strip.cell(place)
+inline fn Coat.lay(self, bit: Lane64, edit colors: Levels) {
+  if not @inks(bit) { return }
+  coverage = @cell(bit)
   for channel in 0..3 {
     for k in 0..cell_size {
       colors[channel][k] =
@@ -42,10 +47,10 @@ inline fn Layer.lay(self, place: Size, edit colors: Colors) {
   }
 }
 
-// Shows how a cell looks once the layers have been printed.
-inline fn proof(paper: Color, layers: [Layer], place: Size) -> Colors {
-  var colors = bands.plain_colors(paper)
-  for layer in layers { layer.lay(place, edit colors) }
+// Shows how a cell looks once the coats have been printed.
+inline fn proof(paper: Color, coats: [Coat], bit: Lane64) -> Levels {
+  var colors: Levels = [[paper[0]; cell_size], [paper[1]; cell_size], [paper[2]; cell_size]]
+  for coat in coats { coat.lay(bit, edit colors) }
   colors
 }
 
@@ -57,28 +62,53 @@ pub data Scene {
   marks: List<Layer> = [],
 }
 
-pub inline fn Scene.colors(self, place: Size) -> Colors {
-  var colors = proof(@paper, @layers, place)
-  if @is_faded {
-    var faded = [u8(0); cell_size]
+// Draws the cells of a scene, one group after another.
+pub type Painter { scene: read Scene, layers: List<Coat>, marks: List<Coat> }
+
+pub fn Painter.new(scene: Scene) -> Painter { Painter { scene, layers: [], marks: [] } }
+
+// Gets ready to draw the cells of a group that are in a mask.
+pub inline fn Painter.move_to(edit self, number: Size, mask: u64) {
+  @layers.clear()
+  @marks.clear()
+  for layer in @scene.layers {
+    group = layer.strip.groups[number]
+    if group.inked & mask != 0 {
+      @layers.push(Coat { ink: layer.ink, group, cells: layer.strip.cells })
+    }
+  }
+
+  for mark in @scene.marks {
+    group = mark.strip.groups[number]
+    if group.inked & mask != 0 {
+      @marks.push(Coat { ink: mark.ink, group, cells: mark.strip.cells })
+    }
+  }
+}
+
+pub inline fn Painter.colors(self, bit: Lane64) -> Colors {
+  var colors = proof(@scene.paper, @layers, bit)
+  if @scene.is_faded {
+    var faded: [Level; cell_size] = [0; cell_size]
     for k in 0..cell_size {
-      faded[k] = ink.mix(150, 255, scans.gray_of(colors[0][k], colors[1][k], colors[2][k]))
+      faded[k] = ink.mix_levels(150, 255, scans.gray_of(colors[0][k], colors[1][k], colors[2][k]))
     }
 
     colors = [faded, faded, faded]
   }
 
-  for mark in @marks { mark.lay(place, edit colors) }
-  colors
+  for mark in @marks { mark.lay(bit, edit colors) }
+  var bytes: Colors = [[0; cell_size]; 3]
+  for channel in 0..3 {
+    for k in 0..cell_size { bytes[channel][k] = u8(colors[channel][k]) }
+  }
+
+  bytes
 }
 
 inline fn changes_in(layers: [Layer], number: Size) -> u64 {
   var changes = u64(0)
-  for layer in layers {
-    bands.Group { inked, soft, .. } = layer.strip.groups[number]
-    changes |= soft | (soft <<% 1) | (inked ^ (inked <<% 1))
-  }
-
+  for layer in layers { changes |= layer.strip.groups[number].stored }
   changes
 }
 

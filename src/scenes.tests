@@ -1,4 +1,5 @@
 import random
+import ./bands { group_cells }
 import ./plain
 import ./samples
 
@@ -14,7 +15,9 @@ test "a proof matches the plain version, drawing only where it changes" (seed: u
     for left in 0..sheet.width by cell_size {
       place = bands.place_of(sheet, y % bands.band_rows, left / cell_size)
       if bands.has_bit(scene.changes(place / group_cells), place % group_cells) {
-        colors = scene.colors(place)
+        var painter = Painter(scene)
+        painter.move_to(place / group_cells, u64(1) << (place % group_cells))
+        colors = painter.colors(place % group_cells)
       } else {
         for edit cell in colors { cell = [cell[cell_size - 1]; cell_size] }
       }

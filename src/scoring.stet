@@ -101,35 +101,27 @@ type Wide = [u16; cell_size]
 // What `ink.mix` would multiply a cell's colors by, and then add to them, before it divides.
 type Coat { kept: Wide, added: [Wide; 3] }
 
-inline fn Coat.new(of: Ink, coverage: Cell) -> Coat {
-  var coat = Coat { kept: [0; cell_size], added: [[0; cell_size]; 3] }, shares = [u16(0); cell_size]
-  for k in 0..cell_size {
-    shares[k] = divided(u16(coverage[k]) * u16(of.opacity) + 128)
-  }
-
-  for k in 0..cell_size { coat.kept[k] = 255 -% shares[k] }
+inline fn Coat.set(edit self, of: Ink, coverage: Cell) {
+  var shares = [u16(0); cell_size]
+  for k in 0..cell_size { shares[k] = ink.hiding(of.opacity, coverage[k]) }
+  for k in 0..cell_size { @kept[k] = 255 -% shares[k] }
   for channel in 0..3 {
     for k in 0..cell_size {
-      coat.added[channel][k] = (u16(of.color[channel]) *% shares[k]) +% 128
+      @added[channel][k] = (u16(of.color[channel]) *% shares[k]) +% 128
     }
   }
-
-  coat
 }
 
-// Given an amount plus 128, returns its nearest number of 255s.
-inline fn divided(amount: u16) -> u16 { u16((u32(amount) * 257) >> 16) }
-
-// A share is at most 255, so a mix of two bytes can't wrap.
-inline fn Coat.over(self, under: [Wide; 3]) -> [Wide; 3] {
-  var colors = [[u16(0); cell_size]; 3]
+// A share is at most 255, so a mix of two levels can't wrap.
+inline fn Coat.lay(self, under: [Wide; 3], edit out: [Wide; 3]) {
   for channel in 0..3 {
+    var mixed = [u16(0); cell_size]
     for k in 0..cell_size {
-      colors[channel][k] = divided((under[channel][k] *% @kept[k]) +% @added[channel][k])
+      mixed[k] = u16((u32((under[channel][k] *% @kept[k]) +% @added[channel][k]) * 257) >> 16)
     }
-  }
 
-  colors
+    out[channel] = mixed
+  }
 }
 
 // A batch has too few squares for these sums to wrap.
@@ -164,30 +156,43 @@ pub simd fn Scorer.add_cells(self, coverage: [Cell], wanted: [Colors], edit erro
     batch = wanted[first..].first_items(batch_size)
     for member, of in @inks {
       for cell in 0..batch.size {
-        coats[member * most + cell] = Coat(of, coverage[(first + cell) * count + member])
+        coats[member * most + cell].set(of, coverage[(first + cell) * count + member])
       }
     }
 
-    for at in 1..@nodes.size {
-      Node { member, depth, .. } = @nodes[at]
+    for at, Node { member, depth, .. } in @nodes {
+      if depth == count { continue }
       (laid, top) = (coats[Int(member) * most..][..batch.size], Int(depth) * most)
-      if depth < count {
+      if depth == count - 1 {
+        // Such a node has one child, so the two inks are laid together.
+        last = coats[Int(@nodes[at + 1].member) * most..][..batch.size]
+        errors[at + 1] += if depth == 0 {
+          final_error(last, batch, cell => layers[cell])
+        } else {
+          under = layers[top - most..][..batch.size]
+          final_error(last, batch, cell => laid[cell].over(under[cell]))
+        }
+      } else if depth > 0 {
         lay(laid, layers[top - most..top][..batch.size], edit layers[top..][..batch.size])
-      } else {
-        errors[at] += final_error(laid, layers[top - most..][..batch.size], batch)
       }
     }
   }
 }
 
+inline fn Coat.over(self, under: [Wide; 3]) -> [Wide; 3] {
+  var colors = [[u16(0); cell_size]; 3]
+  @lay(under, edit colors)
+  colors
+}
+
 inline fn lay(coats: [Coat], under: [[Wide; 3]], edit out: [[Wide; 3]]) {
-  for cell, coat in coats { out[cell] = coat.over(under[cell]) }
+  for cell, coat in coats { coat.lay(under[cell], edit out[cell]) }
 }
 
 // Lays an order's last ink and compares the result with the drawing, without storing it.
-inline fn final_error(coats: [Coat], under: [[Wide; 3]], wanted: [Colors]) -> i32 {
+inline fn final_error(coats: [Coat], wanted: [Colors], under: fn(Size) -> [Wide; 3]) -> i32 {
   var sums = [i32(0); cell_size / 2], error: i32 = 0
-  for cell, coat in coats { add_squares(coat.over(under[cell]), wanted[cell], edit sums) }
+  for cell, coat in coats { add_squares(coat.over(under(cell)), wanted[cell], edit sums) }
   for sum in sums { error = error +% sum }
   error
 }

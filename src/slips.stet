@@ -63,10 +63,10 @@ pub simd fn Slip.moved(self, print: bands.Print, stencil: Size, band: Size) -> S
   for y in 0..rows {
     row = print.row(stencil, band * bands.band_rows + y - @down)
     for first in 0..columns by group_cells {
-      (left_inked, left_soft) = row.masks_from(first + offset)
-      (right_inked, right_soft) = row.masks_from(first + offset + 1)
+      (left_inked, left_stored) = row.masks_from(first + offset)
+      (right_inked, right_stored) = row.masks_from(first + offset + 1)
       whole = bands.first_bits(sheet.width / cell_size - first)
-      solid = left_inked & right_inked & ~(left_soft | right_soft) & whole
+      solid = left_inked & right_inked & ~(left_stored | right_stored) & whole
       mixed = (left_inked | right_inked) & ~solid & bands.first_bits(columns - first)
       strip.add_group(solid, mixed, bit => {
         pair[..cell_size].copy_from(row.cell(first + bit + offset))
