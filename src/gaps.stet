@@ -5,6 +5,9 @@ import ./picture { Side }
 import ./seams { Openings, Tile, Trials }
 import ./slips { Slip }
 
+// The tiles are shared among threads in about this many parts.
+const part_count = 64
+
 // Where a stencil needs more overlap. `under` has the later stencils that it would lie beneath.
 pub data Overlap { marks: Marks, under: Set<Size> }
 
@@ -28,10 +31,10 @@ fn has_near(row: [u64], column: Size, margin: Size) -> Bool {
   false
 }
 
-// Returns what each stencil's slips open in one band. A gap can only be where no other stencil is
-// solid, and near a source, where another has ink and this one isn't solid. Masks show that few
-// cells are like that.
-fn openings_in(print: Print, visible: [Size], trials: Trials, band: Size) -> List<Openings> {
+// Returns the tiles of one band where slips might open gaps. A gap can only be where no other
+// stencil is solid, and near a source, where another has ink and this one isn't solid. Masks show
+// that few cells are like that.
+fn tiles_in(print: Print, visible: [Size], trials: Trials, band: Size) -> List<Tile> {
   (top, per_row, margin) =
     (band * bands.band_rows, bands.groups_per_row(print.sheet), trials.margin())
   bottom = top + bands.row_count(print.sheet, band)
@@ -48,7 +51,7 @@ fn openings_in(print: Print, visible: [Size], trials: Trials, band: Size) -> Lis
     }
   }
 
-  var found = List.filled(print.inks.size, Openings {})
+  var tiles = List<Tile>()
   for moving in visible {
     var sources = List.filled(per_row, u64(0)), columns = copy sources, at_risk = List<u64>()
     for y in first..end {
@@ -66,23 +69,17 @@ fn openings_in(print: Print, visible: [Size], trials: Trials, band: Size) -> Lis
       while not has_near(at_risk.chunk(from - first, per_row), column, 0) { from += 1 }
       while not has_near(at_risk.chunk(to - 1 - first, per_row), column, 0) { to -= 1 }
       layers = visible.filter(stencil => has_near(present[stencil], column, margin))
-      found[moving].add_tile(print, trials, Tile {
-        moving,
-        layers,
-        column,
-        top: from,
-        rows: to - from,
-      })
+      tiles.push(Tile { moving, layers, column, top: from, rows: to - from })
     }
   }
 
-  found
+  tiles
 }
 
 fn overlap_of(print: Print, found: [List<Openings>], stencil: Size) -> Overlap {
   var marks = List<Mark>(), under = Set<Size>()
-  for band in found {
-    for openings in band {
+  for part in found {
+    for openings in part {
       for growth in openings.growths {
         if growth.stencil != stencil { continue }
         marks.extend(growth.marks)
@@ -96,8 +93,8 @@ fn overlap_of(print: Print, found: [List<Openings>], stencil: Size) -> Overlap {
 
 fn worst_of(all_slips: [Slip], found: [List<Openings>], stencil: Size) -> WorstSlip? {
   var gap_counts = List.filled(all_slips.size, 0)
-  for band in found {
-    for at, count in band[stencil].gap_counts { gap_counts[at] += count }
+  for part in found {
+    for at, count in part[stencil].gap_counts { gap_counts[at] += count }
   }
 
   at = try gap_counts.find_max_by(count => count)
@@ -110,11 +107,18 @@ pub fn find(print: Print, order: [Size], distance: Side) -> Gaps {
   all_slips = slips.up_to(distance, print.sheet)
   trials = Trials(all_slips)
   visible = order.filter(stencil => print.inks[stencil].opacity != 0)
-  found = parallel.filled_by(print.bands.size, band => openings_in(print, visible, trials, band))
+  tiles =
+    parallel.filled_by(print.bands.size, band => tiles_in(print, visible, trials, band)).flatten()
+
+  found = parallel.map(tiles.chunks(1 + tiles.size / part_count).list(), part => {
+    var openings = List.filled(print.inks.size, Openings {})
+    for tile in part { openings[tile.moving].add_tile(print, trials, tile) }
+    openings
+  })
 
   var marks = List<Mark>()
-  for band in found {
-    for openings in band { marks.extend(openings.gaps) }
+  for part in found {
+    for openings in part { marks.extend(openings.gaps) }
   }
 
   Gaps {

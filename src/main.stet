@@ -3,6 +3,7 @@ import cores
 import file_changes { SaveBatch, SaveOptions }
 import io
 import system
+import tasks
 import ./job
 import ./report { Figure, Report }
 
@@ -20,6 +21,9 @@ claim before SaveBatch.stage(_, _, _, options, _) { options.overwrite is :nothin
 
 // Nine stencils that overlap have fewer orders than this, and ten have more.
 const many_orders = 1_000_000
+
+// A core goes on to other pictures while up to this many are being synced.
+const saves_per_core = 8
 
 type ProofCount = Int where it >= 1
 
@@ -52,6 +56,17 @@ fn Figures.next(edit self) -> Figure? { @left.pop() }
 
 locked port Unsaved = Figures { next }
 
+fn save_figures(results: Report, out: Path) {
+  figures = results.figures()
+  with Unsaved = Figures { left: figures.reversed() } {
+    cores.each(min(figures.size, cores.count()), _ => {
+      _ = tasks.map_index(saves_per_core, _ => {
+        while Unsaved.next() is some(figure) { save_figure(results, figure, out) }
+      })
+    })
+  }
+}
+
 fn run(options: Options) {
   out = options.out_folder.path()
   if io.exists(out) and not io.list_names(out).is_empty() { fail NotEmpty {} }
@@ -63,13 +78,7 @@ fn run(options: Options) {
   }
 
   results = Report(loaded, options.proofs)
-  figures = results.figures()
-  with Unsaved = Figures { left: figures.reversed() } {
-    // The extra threads have work ready for the cores while other files are being synced.
-    cores.each(min(figures.size, 2 * min(cores.count(), 16)), _ => {
-      while Unsaved.next() is some(figure) { save_figure(results, figure, out) }
-    })
-  }
+  save_figures(results, out)
 
   // This comes last, so a folder that has the report has everything.
   text = results.describe()

@@ -5,6 +5,7 @@
 // source. So an edge against bare paper merely moves, while an edge against another ink comes
 // apart.
 import masks
+import cpu/simd512
 import ./bands { Cell, Mark, Print, cell_size }
 import ./ink
 import ./slips { Slip }
@@ -90,6 +91,7 @@ inline fn cell_from(plane: [u8], pixel: Size) -> Cell {
 }
 
 simd fn Window.new(print: Print, trials: Trials, tile: Tile) -> Window {
+  simd512.enable()
   (width, height) = (trials.width(), tile.rows + 2 * trials.down)
   (blank, clear) = (List.filled(width * height, u8(0)), no_bits(width * height))
   var window = Window { own: blank, others: blank, total: blank, claimed: clear, sources: clear }
@@ -137,42 +139,43 @@ simd fn Window.new(print: Print, trials: Trials, tile: Tile) -> Window {
   window
 }
 
-// Tries every slip on the cell at `first`, and returns the pixels that any of them opens. `least`
-// is for the least total coverage so far, at each step on the way to the current slip.
-simd fn Window.try_slips(
-  edit self,
-  moves: [Move],
-  first: Size,
-  edit least: [Cell],
-  edit gap_counts: [Int],
-) -> u32 {
-  require gap_counts.size == moves.size, @own.size == @total.size
+// Fills `gaps` with the pixels of the cell at `first` that each slip opens. `least` is for the
+// least total coverage so far, at each step on the way to the current slip.
+simd fn Window.try_slips(self, moves: [Move], first: Size, edit least: [Cell], edit gaps: [u32]) {
+  require gaps.size == moves.size, @own.size == @total.size
 
+  simd512.enable()
   (own, total, others) = (@own[..], @total[..], cell_from(@others, first))
-  edit sources = @sources[..]
-  edit earlier = @earlier[..]
   least[0] = cell_from(total, first)
-  var opened = u32(0)
   for index, Move { offset, steps } in moves {
     source: Size = first + offset
-    (before, there, moved) =
-      (least[Int(steps) - 1], cell_from(total, source), cell_from(own, source))
-    var intended = [u8(0); cell_size], printed = [u8(0); cell_size]
-    for k in 0..cell_size { intended[k] = min(before[k], there[k]) }
+    (there, moved) = (cell_from(total, source), cell_from(own, source))
+    var intended = copy least[Int(steps) - 1], printed = [u8(0); cell_size]
+    for k in 0..cell_size { intended[k] = min(intended[k], there[k]) }
     for k in 0..cell_size { printed[k] = joint(moved[k], others[k]) }
     least[steps] = intended
-    gaps = where_short(intended, printed)
-    if gaps == 0 { continue }
+    gaps[index] = where_short(intended, printed)
+  }
+}
 
-    opened |= gaps
-    gap_counts[index] += gaps.count_ones()
-    set_bits(edit sources, source, gaps)
-    for edit neighbor in earlier {
-      set_bits(edit neighbor.gaps, first, gaps & bits_from(neighbor.claimed, source))
+// Marks those gaps for the earlier neighbors, and their sources for the later ones.
+simd fn Window.mark(edit self, moves: [Move], first: Size, gaps: [u32]) {
+  require gaps.size == moves.size
+
+  for edit neighbor in @earlier {
+    var pixels = u32(0)
+    for index, move in moves {
+      pixels |= gaps[index] & bits_from(neighbor.claimed, first + move.offset)
     }
+
+    set_bits(edit neighbor.gaps, first, pixels)
   }
 
-  opened
+  if @later.is_empty() { return }
+  edit sources = @sources[..]
+  for index, move in moves {
+    if gaps[index] != 0 { set_bits(edit sources, first + move.offset, gaps[index]) }
+  }
 }
 
 // Lists the window's pixels that are in both of two sets.
@@ -206,12 +209,18 @@ pub simd fn Openings.add_tile(edit self, print: Print, trials: Trials, tile: Til
 
   @gap_counts.grow_to(trials.moves.size, 0)
   var least = List.filled(1 + max(trials.across, trials.down), [u8(0); cell_size])
+  var opened = List.filled(trials.moves.size, u32(0))
   for y in 0..tile.rows {
     first = (trials.down + y) * width + left
     at_risk = where_short(cell_from(window.total, first), cell_from(window.others, first))
     if in_reach[y..y + 2 * trials.down + 1].all(pixels => pixels & at_risk == 0) { continue }
-    pixels = window.try_slips(trials.moves, first, edit least, edit @gap_counts)
+    window.try_slips(trials.moves, first, edit least, edit opened)
+    var pixels = u32(0)
+    for mask in opened { pixels |= mask }
     if pixels == 0 { continue }
+
+    for index, edit count in @gap_counts { count += opened[index].count_ones() }
+    window.mark(trials.moves, first, opened)
     @gaps.push(Mark { place: bands.place_of(print.sheet, tile.top + y, tile.column), pixels })
   }
 
