@@ -3,6 +3,7 @@
 // A scanner's grain packs into short matches and literals in no pattern, so a branch between the
 // two would often be mispredicted. Here one lookup gives a *step*, which is up to two literals and
 // then a match that may be empty, and every step runs the same instructions.
+import hint
 import ./huffman { Starts, Word, distance_spans, end_of_block, length_spans, longest_code }
 
 // No match reaches further back than this.
@@ -30,7 +31,7 @@ inline fn Bits.read(edit self, count: u8) -> Int {
   Int(value)
 }
 
-const quick_bits = 10
+const quick_bits = 9
 
 // `words` has the shortest first, and `starts` says where those of each size begin. `quick` has the
 // position of the word that some bits begin with, or else of the first that they could.
@@ -151,7 +152,8 @@ fn fill_steps(edit steps: Steps, symbols: Code, distances: Code) {
 }
 
 // Takes steps until one needs the slow path or a buffer is near its end, and returns the new `end`.
-inline fn take_steps(steps: Steps, edit from: Bits, edit out: [u8], start: Size) -> Size {
+simd fn take_steps(steps: Steps, edit from: Bits, edit out: [u8], start: Size) -> Size {
+  hint.no_inline()
   input = from.bytes
   var at: Size = from.at / 8, end = start
   if at + 8 > input.size { return end }

@@ -4,12 +4,18 @@ import ./piles { Pile }
 import ./scoring { Node, root }
 import ./sequence { Rules }
 
-// Printing `stencil` next raises the least error that's still possible by `rise`. The branches that
-// can follow it are the `count` from `first` on.
-type Branch { stencil: u32, count: u32, first: Size, rise: Int }
+// Every permitted order of a pile's stencils, as a table. It has a row for each beginning of an
+// order, and a column for each member that could be printed next.
+pub type OrderTree {
+  stencils: List<Size>,
+  least_error: Int,
+  rises: List<Int>,  // How much that member would raise the least error that's still possible.
+  next: List<u32>,   // The row that it would lead to.
+}
 
-// Every permitted order of a pile's stencils. The first branch stands for bare paper.
-pub type OrderTree { branches: List<Branch> }
+// Row 0 is for all beginnings that leave nothing to choose, so its rises are 0 and it leads to
+// itself.
+pub const first_row: u32 = 1
 
 // Gives each node the least of its children's errors.
 fn pass_errors_up(nodes: [Node], edit errors: [Int]) {
@@ -28,51 +34,40 @@ pub fn OrderTree.new(print: Print, rules: Rules, pile: Pile) -> OrderTree {
   var errors = pile.errors(print, nodes)
   pass_errors_up(nodes, edit errors)
 
-  // Until a branch has been visited, its `first` is its node.
-  var branches: List<Branch> = [Branch { stencil: 0, count: 0, first: root, rise: errors[root] }]
-  branches.reserve_exact(nodes.size - 1)
-  for at in 0..nodes.size {
-    parent = replace(edit branches[at].first, branches.size)
-    var child = parent + 1
-    while child < nodes[parent].end {
-      stencil = u32(pile.stencils[nodes[child].member])
-      branches.push(Branch {
-        stencil,
-        count: 0,
-        first: child,
-        rise: errors[child] - errors[parent],
-      })
-
-      branches[at].count += 1
-      child = nodes[child].end
-    }
+  count = pile.stencils.size
+  size = count * (1 + nodes.count(node => node.depth == 0 or node.depth < count - 1))
+  var tree = OrderTree {
+    stencils: pile.stencils,
+    least_error: errors[root],
+    rises: List.filled(size, 0),
+    next: List.filled(size, u32(0)),
   }
 
-  OrderTree { branches }
-}
+  // These are the nodes on the way to the current one, with their rows.
+  var path = List.filled(count, (root, first_row)), last_row = first_row
+  for at, Node { member, depth, .. } in nodes {
+    if depth == 0 or depth == count { continue }
+    (parent, row) = path[depth - 1]
+    tree.rises[Int(row) * count + member] = errors[at] - errors[parent]
+    if depth == count - 1 { continue }
+    last_row += 1
+    tree.next[Int(row) * count + member] = last_row
+    path[depth] = (at, last_row)
+  }
 
-inline fn OrderTree.after(self, branch: Size) -> [Branch] {
-  @branches[@branches[branch].first..][..@branches[branch].count]
+  tree
 }
 
 // Returns the least error of all, and adds to `rises` what each stencil would add if it came first.
 pub fn OrderTree.start(self, edit rises: [Int]) -> Int {
-  for next in @after(root) { rises[next.stencil] += next.rise }
-  @branches[root].rise
+  for member, rise in @rises.chunk(first_row, @stencils.size) { rises[@stencils[member]] += rise }
+  @least_error
 }
 
-// Moves on by printing `stencil`, which the rules have to permit, and keeps `rises` up to date.
-pub inline fn OrderTree.follow(self, stencil: Size, edit branch: Size, edit rises: [Int]) {
-  var taken = -1
-  for at, next in @after(branch) {
-    rises[next.stencil] -= next.rise
-    taken += (at + 1) * Int(next.stencil == stencil)
-  }
-
-  if taken < 0 {
-    panic("a pile's tree has every permitted order of its stencils")
-  }
-
-  branch = @branches[branch].first + taken
-  for next in @after(branch) { rises[next.stencil] += next.rise }
+// Moves on by printing a member, which the rules have to permit, and keeps `rises` up to date.
+pub inline fn OrderTree.follow(self, member: Size, edit row: u32, edit rises: [Int]) {
+  before = @rises.chunk(row, @stencils.size)
+  row = @next[Int(row) * @stencils.size + member]
+  after = @rises.chunk(row, @stencils.size)
+  for other, stencil in @stencils { rises[stencil] += after[other] - before[other] }
 }

@@ -6,11 +6,11 @@ import ./samples
 
 // Returns a tree's bound before each stencil of an order is printed, and after the last.
 fn bounds_along(tree: OrderTree, pile: Pile, order: [Size]) -> List<Int> {
-  var rises = List.filled(order.size, 0), branch = root
+  var rises = List.filled(order.size, 0), row = first_row
   var bounds: List<Int> = [tree.start(edit rises)]
   for step, stencil in order {
     bounds.push(bounds[step] + rises[stencil])
-    if pile.stencils.has(stencil) { tree.follow(stencil, edit branch, edit rises) }
+    if pile.stencils.find(stencil) is some(member) { tree.follow(member, edit row, edit rises) }
   }
 
   bounds

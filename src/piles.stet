@@ -329,10 +329,9 @@ simd fn Survey.add_pixels(edit self, print: Print, stencils: [Size], patches: [P
 // Sorts the deep piles again, so that each pixel is inked by all the stencils of its pile. That
 // takes longer than sorting cells, but where there's hatching or grain, the piles have far fewer
 // orders.
-pub fn Survey.sort_pixels(self, print: Print) -> Survey {
+pub fn sort_pixels(print: Print, deep: [read Pile]) -> Survey {
   var flats = Survey(), jobs = List<([Size], [Patch])>()
-  for pile in @piles {
-    if pile.is_shallow() { continue }
+  for pile in deep {
     if pile.flat.pixels > 0 {
       flats.add_pile(Pile { stencils: pile.stencils, flat: pile.flat })
     }

@@ -22,7 +22,12 @@ fn expect_sorted(print: plain.Print, edit rng: random.Rng) {
   survey = survey_of(banded, drawing)
   expect total_error(banded, survey.piles, order) == error
 
-  (shallow, sorted) = (survey.piles.filter(pile => pile.is_shallow()), survey.sort_pixels(banded))
+  var deep = List<read Pile>()
+  for pile in survey.piles {
+    if not pile.is_shallow() { deep.push(pile) }
+  }
+
+  (shallow, sorted) = (survey.piles.filter(pile => pile.is_shallow()), sort_pixels(banded, deep))
   expect total_error(banded, shallow, order) + total_error(banded, sorted.piles, order) == error
 
   var inking = List<List<Size>>(), omitted = List<Int>()

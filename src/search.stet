@@ -12,7 +12,6 @@ import ./bands { Print }
 import ./deferred { Deferred }
 import ./order_tree { OrderTree }
 import ./piles { Pile, Survey }
-import ./scoring
 import ./sequence { Draft, Rules }
 
 // The first search may take this many steps, which is about what the next piles' trees would cost.
@@ -23,13 +22,13 @@ pub data Proposal { order: List<Size>, error: Int }
 
 type Overlaps {
   trees: List<OrderTree>,
-  trees_of: List<List<Size>>,  // For each stencil, the trees that it's in.
+  trees_of: List<List<(Size, Size)>>,  // The trees that each stencil is in, and as which member.
   is_independent: List<List<Bool>>,
 }
 
 // What follows from the stencils that a draft has placed so far.
 type Position {
-  branches: List<Size>,        // Where the draft has got to in each tree.
+  rows: List<u32>,             // Where the draft has got to in each tree.
   least_error: Int,            // No way of finishing the draft has less.
   rises: List<Int>,            // What each stencil would add to that, if it were placed next.
   is_passed_over: List<Bool>,  // Placing one of these next would only repeat an earlier order.
@@ -45,7 +44,7 @@ fn Overlaps.new(print: Print, rules: Rules) -> Overlaps {
     List.filled_by(count, b => a != b and of_earlier[max(a, b)][min(a, b)])
   })
 
-  Overlaps { trees: [], trees_of: List.filled(count, List<Size>()), is_independent }
+  Overlaps { trees: [], trees_of: List.filled(count, List<(Size, Size)>()), is_independent }
 }
 
 // Gives a tree to each waiting pile that has at most so many orders.
@@ -56,6 +55,8 @@ fn Overlaps.add_trees(
   edit waiting: List<Deferred>,
   most_orders: Size,
 ) {
+  // Trees of one size are quicker to follow together.
+  waiting.sort_by(next => next.pile.stencils.size)
   var trees = parallel.map(waiting, next => {
     is_deep =
       not next.pile.is_shallow() and rules.among(next.pile.stencils).permit_more_than(most_orders)
@@ -69,13 +70,13 @@ fn Overlaps.add_trees(
 }
 
 fn Overlaps.add_tree(edit self, pile: Pile, take tree: OrderTree) {
-  for stencil in pile.stencils { @trees_of[stencil].push(@trees.size) }
+  for member, stencil in pile.stencils { @trees_of[stencil].push((@trees.size, member)) }
   @trees.push(tree)
 }
 
 fn Overlaps.start(self) -> Position {
   var position = Position {
-    branches: List.filled(@trees.size, scoring.root),
+    rows: List.filled(@trees.size, order_tree.first_row),
     least_error: 0,
     rises: List.filled(@trees_of.size, 0),
     is_passed_over: List.filled(@trees_of.size, false),
@@ -88,8 +89,8 @@ fn Overlaps.start(self) -> Position {
 fn Overlaps.after(self, before: Position, stencil: Size) -> Position {
   var position = copy before
   position.least_error += before.rises[stencil]
-  for index in @trees_of[stencil] {
-    @trees[index].follow(stencil, edit position.branches[index], edit position.rises)
+  for (index, member) in @trees_of[stencil] {
+    @trees[index].follow(member, edit position.rows[index], edit position.rises)
   }
 
   for other, edit is_passed_over in position.is_passed_over {
@@ -261,7 +262,13 @@ pub fn best_orders(
   overlaps.add_trees(print, rules, edit shallow, most_orders)
   if overlaps.attempt(print, rules, edit deep, count, steps) is some(found) { return found }
 
-  sorted = survey.sort_pixels(print)
+  (most_orders, steps) = (120, 4 * steps)
+  overlaps.add_trees(print, rules, edit deep, most_orders)
+  if overlaps.attempt(print, rules, edit deep, count, steps) is some(found) { return found }
+
+  var left = List<read Pile>()
+  for next in deep { left.push(next.pile) }
+  sorted = piles.sort_pixels(print, left)
   var waiting = List<Deferred>()
   for pile in sorted.piles { waiting.push(Deferred { pile }) }
   loop {
