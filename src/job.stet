@@ -11,9 +11,8 @@ import ./scans { Levels }
 import ./sequence { Rules }
 import ./streaming
 
-// `names` has a name for each of the print's stencils, and `survey` has what matters of the
-// drawing. `slip` is the largest placement error.
-pub data Job { names: List<Text>, print: Print, survey: Survey, rules: Rules, slip: Side }
+// `names` has a name for each of the print's stencils. `slip` is the largest placement error.
+pub data Job { names: List<Text>, print: Print, rules: Rules, slip: Side }
 
 pub data Invalid { message: Text }
 
@@ -126,7 +125,8 @@ fn JobFile.stream(self, folder: Path) -> (Print, Survey) {
   streaming.load(color_of(@paper), path_of(folder, @drawing), stencils, cores.count())
 }
 
-pub fn load(folder: Path) -> Job {
+// Returns the job, and all that matters of its drawing.
+pub fn load(folder: Path) -> (Job, Survey) {
   file = json.decode_strict<JobFile>(io.read("{folder}/job.json")) catch json.Error(e) {
     fail Invalid { message: "job.json: {e}" }
   }
@@ -134,5 +134,5 @@ pub fn load(folder: Path) -> Job {
   names = file.names()
   rules = file.rules(names)
   (print, survey) = file.stream(folder) catch _ { file.read_whole(folder) }
-  Job { names, print, survey, rules, slip: file.slip }
+  (Job { names, print, rules, slip: file.slip }, survey)
 }

@@ -12,10 +12,10 @@ with Fs, Disk, FileInfo, FileControl = disk_with_job()
 
 test "a job is read with its scans and its rules" {
   Fs.files["job/job.json"] = copy samples.job_json.replace("1.00", "0.6").bytes
-  job = load("job")
+  (job, survey) = load("job")
   expect job.names == ["sun", "sky", "hill"]
   expect job.print.paper == samples.paper
-  expect search.best_orders(job.print, job.rules, job.survey, 1)[0].error
+  expect search.best_orders(job.print, job.rules, survey, 1)[0].error
     == 2 * (100 * 100 + 58 * 58 + 88 * 88)  // The paper shows through the hill's two pixels.
   expect job.print.inks[2] == Ink { color: samples.hill, opacity: 153 }
   expect job.print.row(2, 0).cell(0)[..8] == [0, 0, 0, 0, 0, 255, 255, 0]

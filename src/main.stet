@@ -70,14 +70,14 @@ fn save_figures(results: Report, out: Path) {
 fn run(options: Options) {
   out = options.out_folder.path()
   if io.exists(out) and not io.list_names(out).is_empty() { fail NotEmpty {} }
-  loaded = job.load(options.job_folder.path())
+  (loaded, survey) = job.load(options.job_folder.path())
   io.make_folders(out)
 
-  if report.crowding_warning(loaded, many_orders) is some(warning) {
+  if report.crowding_warning(loaded, survey, many_orders) is some(warning) {
     io.print_error("inkorder: warning: {warning}")
   }
 
-  results = Report(loaded, options.proofs)
+  results = Report(loaded, survey, options.proofs)
   save_figures(results, out)
 
   // This comes last, so a folder that has the report has everything.

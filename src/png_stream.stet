@@ -13,7 +13,7 @@ import ./wavefront { RowSize, margin }
 // One lane has the row above those that are read.
 pub const rows_at_once = wavefront.lanes - 1
 
-const read_size = 64 * 1024
+const read_size = 32 * 1024
 
 // DEFLATE can't unpack a byte to more than this many.
 const most_expansion = 1032

@@ -15,7 +15,7 @@ import ./png
 import ./scenes { Scene }
 
 const left_filter = 1
-const chunk_size = 128 * 1024
+const chunk_size = 16 * 1024
 
 // A chunk's size and kind come before its contents.
 const chunk_head = 8

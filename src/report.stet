@@ -6,9 +6,11 @@ import ./deflate
 import ./gaps { Gaps, Overlap, WorstSlip }
 import ./job { Job }
 import ./maps
+import ./piles { Survey }
 import ./png_writer { Encoder, Template }
 import ./scenes { Layer, Scene }
 import ./search { Proposal }
+import ./sequence { Rules }
 import ./slips { Slip }
 
 // The template is the proof of the best order.
@@ -189,16 +191,22 @@ pub fn Report.describe(self) -> Text {
   sections.join("\n")
 }
 
-pub fn Report.new(job: Job, proof_count: Int) -> Report {
+// Returns the best orders and the omissions. The survey's memory is then free for the pictures.
+fn conclude(job: Job, take survey: Survey, count: Int) -> (List<Proposal>, Marks) {
+  proposals = search.best_orders(job.print, job.rules, survey, count)
+  (proposals, Marks.of(job.print.sheet, survey.omissions))
+}
+
+pub fn Report.new(job: Job, take survey: Survey, proof_count: Int) -> Report {
   print = job.print
-  proposals = search.best_orders(print, job.rules, job.survey, proof_count)
+  (proposals, omissions) = conclude(job, survey, proof_count)
   best = proposals.first() else panic("rules with no contradiction permit some order")
   var best_scenes = List<Scene>()
   for band in 0..print.bands.size { best_scenes.push(scenes.of_proof(print, best.order, band)) }
   Report {
     job,
     gaps: gaps.find(print, best.order, job.slip),
-    omissions: Marks.of(print.sheet, job.survey.omissions),
+    omissions,
     template: Template(print.sheet, best_scenes),
     print,
     proposals,
@@ -207,7 +215,9 @@ pub fn Report.new(job: Job, proof_count: Int) -> Report {
 
 // Warns if the stencils that ink some pixel can be printed in more than `limit` orders, since the
 // search may have to try them all.
-pub fn crowding_warning(job: Job, limit: Size) -> Text? {
+pub fn crowding_warning(job: Job, survey: Survey, limit: Size) -> Text? {
+  deepest = try survey.piles.max_by(pile => pile.stencils.size)
+  if not Rules.none_for(deepest.stencils.size).permit_more_than(limit) { return none }
   crowd = try crowding.find(job.print, job.rules, limit)
   "{crowd.stencil_count} stencils overlap at x={crowd.x}, y={crowd.y}"
     + " in over {limit.with_commas()} permitted orders,"

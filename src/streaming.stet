@@ -27,7 +27,7 @@ type Agenda {
   survey: Survey,
 }
 
-locked port Desk = Agenda { next, put_back, put_strip, put_band, put_survey, abandon, finish }
+locked port Desk = Agenda { next, put_back, put_strip, put_band, abandon, finish }
 
 // Returns none if every file that could be read is with another core, which will carry on with it.
 fn Agenda.next(edit self) -> Turn? {
@@ -62,8 +62,11 @@ fn Agenda.put_strip(edit self, band: Size, stencil: Size, take strip: Strip) {
   @missing[band] -= 1
 }
 
-fn Agenda.put_band(edit self, band: Size, take strips: Band) { @bands[band] = strips }
-fn Agenda.put_survey(edit self, take survey: Survey) { @survey.add(survey) }
+fn Agenda.put_band(edit self, band: Size, take strips: Band, take survey: Survey) {
+  @bands[band] = strips
+  @survey.add(survey)
+}
+
 fn Agenda.abandon(edit self) { (@waiting, @band_count) = ([], 0) }
 
 fn Agenda.finish(edit self) -> (List<Band>, Survey) {
@@ -91,7 +94,7 @@ fn survey_rows(rows: Rows, print: Print, band: Size, strips: Band, edit survey: 
 
 // The print has no bands yet.
 fn take_turns(print: Print, levels: [Levels]) {
-  var buffer = List<u8>(), survey = Survey()
+  var buffer = List<u8>()
   while Desk.next() is some(turn) {
     var reader = take turn.reader
     (stencil, band) = (reader.stencil, reader.band)
@@ -101,14 +104,13 @@ fn take_turns(print: Print, levels: [Levels]) {
       Desk.put_back(reader)
     } else {
       Desk.put_back(reader)
+      var survey = Survey()
       survey_rows(rows, print, band, turn.strips, edit survey)
-      Desk.put_band(band, take turn.strips)
+      Desk.put_band(band, take turn.strips, survey)
     }
 
     buffer = take rows.buffer
   }
-
-  Desk.put_survey(survey)
 }
 
 fn open(path: Path) -> Stream {
