@@ -4,7 +4,9 @@ import file_changes { SaveBatch, SaveOptions }
 import io
 import system
 import tasks
+import ./gaps
 import ./job
+import ./proofing { Proofs }
 import ./report { Figure, Report }
 
 // No stencil can be altered, since the only way that anything is written is as a new file.
@@ -25,6 +27,9 @@ const many_orders = 1_000_000
 // A core goes on to other pictures while up to this many are being synced.
 const saves_per_core = 8
 
+// More would only wait for the disk, and might open more files than the system allows.
+const most_saving_cores = 8
+
 type ProofCount = Int where it >= 1
 
 // Proofs a stencil print in different ink orders. JOB is a folder with job.json and the scans. The
@@ -42,12 +47,10 @@ Options is cli.Cli {
 data NotEmpty {}
 
 // This is `io.save_new`, for a file that's never all in memory.
-fn save_figure(results: Report, figure: Figure, out: Path) {
+fn save_picture(out: Path, name: Str, fill: fn(fn([u8]) fails io.Error) fails io.Error) {
   folder = io.Folder.open_to_edit(out)
   as_new = SaveOptions { mode: 0o666, overwrite: :nothing }
-  file_changes.save_many((edit batch) => {
-    batch.stage(folder, results.file_name(figure), as_new, add => results.write(figure, add))
-  })
+  file_changes.save_many((edit batch) => { batch.stage(folder, name, as_new, fill) })
 }
 
 type Figures { left: List<Figure> }
@@ -57,11 +60,13 @@ fn Figures.next(edit self) -> Figure? { @left.pop() }
 locked port Unsaved = Figures { next }
 
 fn save_figures(results: Report, out: Path) {
-  figures = results.figures()
+  figures = results.later_figures()
   with Unsaved = Figures { left: figures.reversed() } {
-    cores.each(min(figures.size, cores.count()), _ => {
+    cores.each(min(figures.size, min(cores.count(), most_saving_cores)), _ => {
       _ = tasks.map_index(saves_per_core, _ => {
-        while Unsaved.next() is some(figure) { save_figure(results, figure, out) }
+        while Unsaved.next() is some(figure) {
+          save_picture(out, results.file_name(figure), add => results.write(figure, add))
+        }
       })
     })
   }
@@ -77,7 +82,14 @@ fn run(options: Options) {
     io.print_error("inkorder: warning: {warning}")
   }
 
-  results = Report(loaded, survey, options.proofs)
+  // One file is saved before any other, so that of two runs into one folder, just one goes on.
+  proofs = Proofs(loaded, survey, options.proofs)
+  (_, found) = tasks.all(
+    () => save_picture(out, proofing.file_name(0), add => proofs.write(0, add)),
+    () => gaps.find(loaded.print, proofs.best_order(), loaded.slip),
+  )
+
+  results = Report(loaded, proofs, found)
   save_figures(results, out)
 
   // This comes last, so a folder that has the report has everything.

@@ -1,48 +1,42 @@
 // Works out all that the command has to say about a job, in words and in pictures.
 import unicode
-import ./bands { Marks, Print }
+import ./bands { Print }
 import ./crowding
 import ./deflate
 import ./gaps { Gaps, Overlap, WorstSlip }
 import ./job { Job }
 import ./maps
 import ./piles { Survey }
-import ./png_writer { Encoder, Template }
-import ./scenes { Layer, Scene }
-import ./search { Proposal }
+import ./png_writer { Encoder }
+import ./proofing { Proofs }
+import ./scenes { Scene }
 import ./sequence { Rules }
 import ./slips { Slip }
 
-// The template is the proof of the best order.
-pub type Report {
-  job: read Job,
-  print: read Print,
-  proposals: List<Proposal>,
-  gaps: Gaps,
-  omissions: Marks,
-  template: Template,
-}
+pub type Report { job: read Job, print: read Print, proofs: read Proofs, gaps: Gaps }
 
 // The pictures that a report can have.
 pub type Figure = proof(rank: Int) | gaps | slip(stencil: Size, slip: Slip) | overlap(stencil: Size)
 
-fn Report.best_order(self) -> [Size] { @proposals[0].order }
+fn Report.best_order(self) -> [Size] { @proofs.best_order() }
 
 // The number keeps two names apart on a disk that ignores case.
 fn Report.file_stem(self, stencil: Size) -> Text { "{stencil + 1}-{@job.names[stencil]}" }
 
 pub fn Report.file_name(self, figure: Figure) -> Text {
   match figure {
-    :proof(rank) => "proof-{rank + 1}.png"
+    :proof(rank) => proofing.file_name(rank)
     :gaps => "gaps.png"
     :slip(stencil, _) => "slip-{@file_stem(stencil)}.png"
     :overlap(stencil) => "overlap-{@file_stem(stencil)}.png"
   }
 }
 
-// The slowest to draw comes first, and then the largest, to keep both the cores and the disk busy.
-pub fn Report.figures(self) -> List<Figure> {
-  var figures = [Figure.gaps].list() + List.filled_by(@proposals.size, rank => Figure.proof(rank))
+// Lists all but the best proof. The slowest to draw comes first, and then the largest, to
+// keep both the cores and the disk busy.
+pub fn Report.later_figures(self) -> List<Figure> {
+  var figures: List<Figure> = [:gaps]
+  for rank in 1..@proofs.proposals.size { figures.push(:proof(rank)) }
   for stencil in @best_order() {
     if @gaps.worst_slips[stencil] is some(worst) { figures.push(:slip(stencil, worst.slip)) }
   }
@@ -54,43 +48,6 @@ pub fn Report.figures(self) -> List<Figure> {
   figures
 }
 
-// Returns a mask for each group of a band, of the cells where two orders layer the inks
-// differently.
-fn reordered_cells(band: bands.Band, order: [Size], other: [Size]) -> List<u64> {
-  var cells = List.filled(band[0].groups.size, u64(0)), positions = List.filled(band.size, 0)
-  for position, stencil in other { positions[stencil] = position }
-  for position, later in order {
-    for earlier in order[..position] {
-      if positions[earlier] < positions[later] { continue }
-      for number, edit mask in cells {
-        both = band[earlier].groups[number].inked & band[later].groups[number].inked
-        mask |= both | (both <<% 1)
-      }
-    }
-  }
-
-  cells
-}
-
-fn Report.write_proof<E>(self, order: [Size], add: fn([u8]) fails E) {
-  var encoder = Encoder(@print.sheet, @template.code, add)
-  for band, strips in @print.bands {
-    changed = reordered_cells(strips, order, @best_order())
-    encoder.add_changed_band(@template, scenes.of_proof(@print, order, band), changed, add)
-  }
-}
-
-fn Report.write_slip<E>(self, stencil: Size, slip: Slip, add: fn([u8]) fails E) {
-  position = @best_order().find(stencil) else panic("an order has every stencil")
-  var encoder = Encoder(@print.sheet, @template.code, add)
-  for band, strips in @print.bands {
-    moved = slip.moved(@print, stencil, band)
-    var scene = scenes.of_proof(@print, @best_order(), band)
-    scene.layers[position] = Layer { ink: @print.inks[stencil], strip: moved }
-    encoder.add_changed_band(@template, scene, moved.differences(strips[stencil]), add)
-  }
-}
-
 // Shows one band of a stencil's map of overlaps, or with no stencil, of the map of gaps.
 fn Report.show_map<E>(self, overlapping: Size?, band: Size, show: fn(Scene) fails E) {
   if overlapping is some(stencil) {
@@ -98,7 +55,8 @@ fn Report.show_map<E>(self, overlapping: Size?, band: Size, show: fn(Scene) fail
     return show(maps.of_overlap(@print.bands[band][stencil], overlap))
   }
 
-  (opened, omitted) = (@gaps.marks.strip(@print.sheet, band), @omissions.strip(@print.sheet, band))
+  (opened, omitted) =
+    (@gaps.marks.strip(@print.sheet, band), @proofs.omissions.strip(@print.sheet, band))
   show(maps.of_gaps(scenes.of_proof(@print, @best_order(), band), opened, omitted))
 }
 
@@ -118,9 +76,9 @@ fn Report.write_map<E>(self, overlapping: Size?, add: fn([u8]) fails E) {
 // Passes a figure's PNG file to `add`, a piece at a time.
 pub fn Report.write<E>(self, figure: Figure, add: fn([u8]) fails E) {
   match figure {
-    :proof(rank) => @write_proof(@proposals[rank].order, add)
+    :proof(rank) => @proofs.write(rank, add)
     :gaps => @write_map(none, add)
-    :slip(stencil, slip) => @write_slip(stencil, slip, add)
+    :slip(stencil, slip) => @proofs.write_slip(stencil, slip, add)
     :overlap(stencil) => @write_map(stencil, add)
   }
 }
@@ -131,7 +89,7 @@ fn Report.names_of(self, stencils: [Size]) -> Text {
 
 fn Report.describe_orders(self) -> Text {
   var rows: List<List<Text>> = [["Proof", "Difference", "Order, first ink to last"]]
-  for rank, proposal in @proposals {
+  for rank, proposal in @proofs.proposals {
     root_mean_square = (F64(proposal.error) / F64(3 * @job.print.sheet.area())).sqrt()
     rows.push([@file_name(:proof(rank)), root_mean_square.to_fixed(2), @names_of(proposal.order)])
   }
@@ -179,7 +137,7 @@ fn Report.describe_gaps(self) -> Text {
 }
 
 fn Report.describe_omissions(self) -> Text? {
-  count = @omissions.count()
+  count = @proofs.omissions.count()
   if count == 0 { return none }
   "No stencil inks {count.with_noun("pixel", "pixels")} that the drawing colors"
     + " (blue in {@file_name(:gaps)}).\n"
@@ -191,26 +149,8 @@ pub fn Report.describe(self) -> Text {
   sections.join("\n")
 }
 
-// Returns the best orders and the omissions. The survey's memory is then free for the pictures.
-fn conclude(job: Job, take survey: Survey, count: Int) -> (List<Proposal>, Marks) {
-  proposals = search.best_orders(job.print, job.rules, survey, count)
-  (proposals, Marks.of(job.print.sheet, survey.omissions))
-}
-
-pub fn Report.new(job: Job, take survey: Survey, proof_count: Int) -> Report {
-  print = job.print
-  (proposals, omissions) = conclude(job, survey, proof_count)
-  best = proposals.first() else panic("rules with no contradiction permit some order")
-  var best_scenes = List<Scene>()
-  for band in 0..print.bands.size { best_scenes.push(scenes.of_proof(print, best.order, band)) }
-  Report {
-    job,
-    gaps: gaps.find(print, best.order, job.slip),
-    omissions,
-    template: Template(print.sheet, best_scenes),
-    print,
-    proposals,
-  }
+pub fn Report.new(job: Job, proofs: Proofs, take found: Gaps) -> Report {
+  Report { job, print: job.print, proofs, gaps: found }
 }
 
 // Warns if the stencils that ink some pixel can be printed in more than `limit` orders, since the
