@@ -4,18 +4,22 @@ import ./piles { Pile }
 import ./scoring { Node, root }
 import ./sequence { Rules }
 
-// Every permitted order of a pile's stencils, as a table. It has a row for each beginning of an
-// order, and a column for each member that could be printed next.
-pub type OrderTree {
-  stencils: List<Size>,
-  least_error: Int,
+// A table is quicker to follow than nodes are, but for more stencils it takes far more memory.
+const widest_table = 5
+
+// It has a row for each beginning of an order, and a column for each member that could come next.
+// The last row is for all beginnings that leave nothing to choose, so its rises are 0.
+type Table {
   rises: List<Int>,  // How much that member would raise the least error that's still possible.
-  next: List<u32>,   // The row that it would lead to.
+  next: List<u8>,    // The row that it would lead to.
 }
 
-// Row 0 is for all beginnings that leave nothing to choose, so its rises are 0 and it leads to
-// itself.
-pub const first_row: u32 = 1
+// With nodes, each has the least error of the orders that pass through it.
+type Orders = tabled(Table) | nodes(List<Node>, least_errors: List<Int>)
+
+// Every permitted order of a pile's stencils. The beginning of one is a row or a node, and is
+// `root` before anything is printed.
+pub type OrderTree { stencils: List<Size>, least_error: Int, orders: Orders }
 
 // Gives each node the least of its children's errors.
 fn pass_errors_up(nodes: [Node], edit errors: [Int]) {
@@ -29,45 +33,84 @@ fn pass_errors_up(nodes: [Node], edit errors: [Int]) {
   }
 }
 
-pub fn OrderTree.new(print: Print, rules: Rules, pile: Pile) -> OrderTree {
+fn Table.new(width: Size, nodes: [Node], least_errors: [Int]) -> Table {
+  last_row = nodes.count(node => node.depth == 0 or node.depth < width - 1)
+  size = width * (last_row + 1)
+  var made = Table { rises: List.filled(size, 0), next: List.filled(size, u8(last_row)) }
+
+  // These are the nodes on the way to the current one, with their rows.
+  var path = List.filled(width, (root, root)), row_count = 1
+  for at, Node { member, depth, .. } in nodes {
+    if depth == 0 or depth == width { continue }
+    (parent, row) = path[depth - 1]
+    made.rises[row * width + member] = least_errors[at] - least_errors[parent]
+    if depth == width - 1 { continue }
+    made.next[row * width + member] = u8(row_count)
+    path[depth] = (at, row_count)
+    row_count += 1
+  }
+
+  made
+}
+
+pub fn OrderTree.new(
+  print: Print,
+  rules: Rules,
+  pile: Pile,
+  widest: Size = widest_table,
+) -> OrderTree {
   nodes = scoring.tree_of_all(rules.among(pile.stencils))
   var errors = pile.errors(print, nodes)
   pass_errors_up(nodes, edit errors)
-
-  count = pile.stencils.size
-  size = count * (1 + nodes.count(node => node.depth == 0 or node.depth < count - 1))
-  var tree = OrderTree {
-    stencils: pile.stencils,
-    least_error: errors[root],
-    rises: List.filled(size, 0),
-    next: List.filled(size, u32(0)),
+  (width, least_error) = (pile.stencils.size, errors[root])
+  orders: Orders = if width <= widest {
+    :tabled(Table(width, nodes, errors))
+  } else {
+    :nodes(nodes, errors)
   }
 
-  // These are the nodes on the way to the current one, with their rows.
-  var path = List.filled(count, (root, first_row)), last_row = first_row
-  for at, Node { member, depth, .. } in nodes {
-    if depth == 0 or depth == count { continue }
-    (parent, row) = path[depth - 1]
-    tree.rises[Int(row) * count + member] = errors[at] - errors[parent]
-    if depth == count - 1 { continue }
-    last_row += 1
-    tree.next[Int(row) * count + member] = last_row
-    path[depth] = (at, last_row)
-  }
+  OrderTree { stencils: pile.stencils, least_error, orders }
+}
 
-  tree
+// Adds what each child of a node would raise its error by, times `sign`, to its stencil's rise.
+fn add_rises(
+  stencils: [Size],
+  nodes: [Node],
+  errors: [Int],
+  parent: Size,
+  sign: Int,
+  edit rises: [Int],
+) {
+  var child = parent + 1
+  while child < nodes[parent].end {
+    rises[stencils[nodes[child].member]] += sign * (errors[child] - errors[parent])
+    child = nodes[child].end
+  }
 }
 
 // Returns the least error of all, and adds to `rises` what each stencil would add if it came first.
 pub fn OrderTree.start(self, edit rises: [Int]) -> Int {
-  for member, rise in @rises.chunk(first_row, @stencils.size) { rises[@stencils[member]] += rise }
+  match @orders {
+    :tabled(rows) => for member, stencil in @stencils { rises[stencil] += rows.rises[member] }
+    :nodes(nodes, errors) => add_rises(@stencils, nodes, errors, root, 1, edit rises)
+  }
+
   @least_error
 }
 
 // Moves on by printing a member, which the rules have to permit, and keeps `rises` up to date.
-pub inline fn OrderTree.follow(self, member: Size, edit row: u32, edit rises: [Int]) {
-  before = @rises.chunk(row, @stencils.size)
-  row = @next[Int(row) * @stencils.size + member]
-  after = @rises.chunk(row, @stencils.size)
-  for other, stencil in @stencils { rises[stencil] += after[other] - before[other] }
+pub inline fn OrderTree.follow(self, member: Size, edit at: Size, edit rises: [Int]) {
+  match @orders {
+    :tabled(rows) => {
+      before = rows.rises.chunk(at, @stencils.size)
+      at = rows.next[at * @stencils.size + member]
+      after = rows.rises.chunk(at, @stencils.size)
+      for other, stencil in @stencils { rises[stencil] += after[other] - before[other] }
+    }
+    :nodes(nodes, errors) => {
+      add_rises(@stencils, nodes, errors, at, -1, edit rises)
+      at = scoring.child(nodes, at, u32(member))
+      add_rises(@stencils, nodes, errors, at, 1, edit rises)
+    }
+  }
 }

@@ -6,7 +6,7 @@ import ./samples
 
 // Returns a tree's bound before each stencil of an order is printed, and after the last.
 fn bounds_along(tree: OrderTree, pile: Pile, order: [Size]) -> List<Int> {
-  var rises = List.filled(order.size, 0), row = first_row
+  var rises = List.filled(order.size, 0), row = root
   var bounds: List<Int> = [tree.start(edit rises)]
   for step, stencil in order {
     bounds.push(bounds[step] + rises[stencil])
@@ -23,6 +23,8 @@ fn expect_plain_errors(print: plain.Print, drawing: Picture) {
   for pile in piles.survey_of(banded, drawing).piles {
     tree = OrderTree(banded, Rules(count, [[2, 0]]), pile)
     bounds = orders.map(order => bounds_along(tree, pile, order))
+    untabled = OrderTree(banded, Rules(count, [[2, 0]]), pile, widest: 0)
+    expect bounds == orders.map(order => bounds_along(untabled, pile, order))
     for index, along in bounds {
       expect along.is_sorted()
       totals[index] += along[count]

@@ -12,6 +12,7 @@ import ./bands { Print }
 import ./deferred { Deferred }
 import ./order_tree { OrderTree }
 import ./piles { Pile, Survey }
+import ./scoring
 import ./sequence { Draft, Rules }
 
 // The first search may take this many steps, which is about what the next piles' trees would cost.
@@ -28,7 +29,7 @@ type Overlaps {
 
 // What follows from the stencils that a draft has placed so far.
 type Position {
-  rows: List<u32>,             // Where the draft has got to in each tree.
+  reached: List<Size>,         // Where the draft has got to in each tree.
   least_error: Int,            // No way of finishing the draft has less.
   rises: List<Int>,            // What each stencil would add to that, if it were placed next.
   is_passed_over: List<Bool>,  // Placing one of these next would only repeat an earlier order.
@@ -76,7 +77,7 @@ fn Overlaps.add_tree(edit self, pile: Pile, take tree: OrderTree) {
 
 fn Overlaps.start(self) -> Position {
   var position = Position {
-    rows: List.filled(@trees.size, order_tree.first_row),
+    reached: List.filled(@trees.size, scoring.root),
     least_error: 0,
     rises: List.filled(@trees_of.size, 0),
     is_passed_over: List.filled(@trees_of.size, false),
@@ -90,7 +91,7 @@ fn Overlaps.after(self, before: Position, stencil: Size) -> Position {
   var position = copy before
   position.least_error += before.rises[stencil]
   for (index, member) in @trees_of[stencil] {
-    @trees[index].follow(member, edit position.rows[index], edit position.rises)
+    @trees[index].follow(member, edit position.reached[index], edit position.rises)
   }
 
   for other, edit is_passed_over in position.is_passed_over {
