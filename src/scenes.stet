@@ -20,7 +20,8 @@ inline fn Coat.inks(self, bit: Lane64) -> Bool { bands.has_bit(@group.inked, bit
 inline fn Coat.cell(self, bit: Lane64) -> bands.Cell { @cells[@group.position_of(bit)] }
 
 spec fn Coat.coverage(self, bit: Lane64, pixel: Pixel) -> Int {
-  if @inks(bit) { @cell(bit)[pixel] } else { 0 }
+  cell = @cells.get(@group.position_of(bit)) else return 0
+  if @inks(bit) { cell[pixel] } else { 0 }
 }
 
 // The plain version of one channel of one pixel of a proof.
@@ -36,7 +37,22 @@ spec fn plain_value(
   ink.plainly_inked(under, last.ink.color[channel], last.ink.opacity, last.coverage(bit, pixel))
 }
 
+spec fn is_uninked(coats: [Coat], bit: Lane64, pixel: Pixel) -> Bool {
+  every coat in coats { coat.coverage(bit, pixel) == 0 }
+}
+
 inline fn Coat.lay(self, bit: Lane64, edit colors: Levels) {
+  claim every channel in 0..3 {
+    every k in 0..cell_size {
+      colors[channel][k] == ink.plainly_inked(
+        (old colors)[channel][k],
+        @ink.color[channel],
+        @ink.opacity,
+        @coverage(bit, k),
+      )
+    }
+  }
+
   if not @inks(bit) { return }
   coverage = @cell(bit)
   for channel in 0..3 {
@@ -49,6 +65,20 @@ inline fn Coat.lay(self, bit: Lane64, edit colors: Levels) {
 
 // Shows how a cell looks once the coats have been printed.
 inline fn proof(paper: Color, coats: [Coat], bit: Lane64) -> Levels {
+  // A proof matches the plain version.
+  claim every channel in 0..3 {
+    every k in 0..cell_size {
+      result[channel][k] == plain_value(paper, coats, bit, channel, k)
+    }
+  }
+
+  // Uninked pixels keep the exact paper color.
+  claim every channel in 0..3 {
+    every k in 0..cell_size {
+      if is_uninked(coats, bit, k) { result[channel][k] == paper[channel] }
+    }
+  }
+
   var colors: Levels = [[paper[0]; cell_size], [paper[1]; cell_size], [paper[2]; cell_size]]
   for coat in coats { coat.lay(bit, edit colors) }
   colors

@@ -176,7 +176,7 @@ fn Overlaps.search(
   take bar: Proposal?,
   budget: Int,
 ) -> List<Proposal>? {
-  tested claim if result is some(found) {
+  claim if result is some(found) {
     every proposal in found { rules.permit(proposal.order) }
   }
 
@@ -194,7 +194,7 @@ fn settle(
   count: Int,
   bar: Proposal?,
 ) -> List<Proposal> {
-  tested claim every kept in result { proposals.any(proposal => proposal.order == kept.order) }
+  claim every kept in result { proposals.any(proposal => proposal.order == kept.order) }
 
   var errors = proposals.map(proposal => proposal.error)
   var left = List.filled_by(proposals.size, index => index), start = 0
@@ -232,7 +232,7 @@ fn Overlaps.attempt(
   count: Int,
   budget: Int,
 ) -> List<Proposal>? {
-  tested claim if result is some(found) {
+  claim if result is some(found) {
     every proposal in found { rules.permit(proposal.order) }
   }
 
@@ -252,7 +252,7 @@ pub fn best_orders(
   budget: Int = first_budget,
 ) -> List<Proposal> {
   require count > 0
-  tested claim every proposal in result { rules.permit(proposal.order) }
+  claim every proposal in result { rules.permit(proposal.order) }
 
   var overlaps = Overlaps(print, rules), shallow = List<Deferred>(), deep = List<Deferred>()
   for pile in survey.piles {
