@@ -161,7 +161,7 @@ pub inline fn Row.cell(self, column: Int) -> Cell {
   @cells[@group(column >> 6).position_of(column & 63)]
 }
 
-// Returns the masks `inked` and `soft` of the 64 cells from any column on.
+// Returns the masks `inked` and `stored` of the 64 cells from any column on.
 pub inline fn Row.masks_from(self, column: Int) -> (u64, u64) {
   (left, right, shift) = (@group(column >> 6), @group((column >> 6) + 1), column & 63)
   (

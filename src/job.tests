@@ -58,3 +58,14 @@ test "a scan that can't be used is named" {
   expect refusal("sun.png", "../sun.png") == `job.json: "../sun.png" isn't inside the job's folder`
   expect refusal("sun.png", "moon.png") fails io.Error { reason: :missing, .. }
 }
+
+test "a job is read again if the end of a file changes what its pixels mean" {
+  pixels = samples.packed(List.filled(33, u8(0)))
+  for name in ["drawing", "sun", "sky", "scans/hill"] {
+    Fs.files["job/{name}.png"] = samples.png_file(32, 1, 8, 0, [("IDAT", pixels)])
+  }
+
+  expect load("job").0.print.row(0, 0).cell(0) == [255; 32]
+  Fs.files["job/sun.png"] = samples.png_file(32, 1, 8, 0, [("IDAT", pixels), ("tRNS", [0, 0])])
+  expect load("job").0.print.row(0, 0).cell(0) == [0; 32]
+}

@@ -50,7 +50,7 @@ data NotEmpty {}
 fn save_picture(out: Path, name: Str, fill: fn(fn([u8]) fails io.Error) fails io.Error) {
   folder = io.Folder.open_to_edit(out)
   as_new = SaveOptions { mode: 0o666, overwrite: :nothing }
-  file_changes.save_many((edit batch) => { batch.stage(folder, name, as_new, fill) })
+  file_changes.save_many((edit batch) => batch.stage(folder, name, as_new, fill))
 }
 
 type Figures { left: List<Figure> }

@@ -29,6 +29,16 @@ pub fn Print.proof(self, order: [Size]) -> Picture {
   picture
 }
 
+// Returns a stencil's coverage after a slip.
+pub fn moved(print: Print, index: Size, right: Int, down: Int) -> List<u8> {
+  sheet = print.sheet
+  List.filled_by(sheet.area(), pixel => {
+    (x, y) = (pixel % sheet.width - right, pixel / sheet.width - down)
+    is_on_sheet = 0 <= x < sheet.width and 0 <= y < sheet.height
+    if is_on_sheet { print.stencils[index].coverage[y * sheet.width + x] } else { 0 }
+  })
+}
+
 pub fn error_at(print: Print, drawing: Picture, order: [Size], pixel: Int) -> Int {
   color = color_at(print, order, pixel)
   [0, 1, 2].sum(channel => (Int(color[channel]) - drawing.channels[channel][pixel]).pow(2))

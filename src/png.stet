@@ -1,7 +1,7 @@
-// Reads and writes PNG files. Color profiles, and other chunks that don't hold pixels, are ignored.
+// Reads any PNG file whole. Color profiles, and other chunks that don't hold pixels, are ignored.
 import crc
 import gzip
-import ./picture { Picture, Sheet, Side }
+import ./picture { Sheet, Side }
 
 pub const signature: [u8; 8] = [0x89, 'P', 'N', 'G', '\r', '\n', 0x1a, '\n']
 
@@ -225,41 +225,4 @@ pub fn add_chunk(edit file: List<u8>, kind: Str, contents: [u8]) {
   file.extend(kind)
   file.extend(contents)
   file.put_be32(crc.crc32(crc.crc32(0, kind), contents))
-}
-
-// Interleaves a row's channels, and stores each pixel as its difference from the one to its left.
-simd fn filter_row(red: [u8], green: [u8], blue: [u8], edit out: [u8]) {
-  require red.size > 0, green.size == red.size, blue.size == red.size, out.size == 3 * red.size
-
-  out[..3].copy_from([red[0], green[0], blue[0]])
-  for x in 1..red.size {
-    out[3 * x] = red[x] -% red[x - 1]
-    out[3 * x + 1] = green[x] -% green[x - 1]
-    out[3 * x + 2] = blue[x] -% blue[x - 1]
-  }
-}
-
-pub fn encode(image: Picture) -> List<u8> {
-  width = image.sheet.width
-  var file = copy signature[..], header = List<u8>()
-  header.put_be32(u32(width))
-  header.put_be32(u32(image.sheet.height))
-  header.extend([8, 2, 0, 0, 0])  // This means 8-bit RGB, not interlaced.
-  add_chunk(edit file, "IHDR", header)
-
-  [red, green, blue] = image.channels
-  var row = List.filled(1 + 3 * width, u8(1))  // The first byte names the filter.
-  gzip.Compressor.new(:zlib).compress_to(
-    piece => add_chunk(edit file, "IDAT", piece),
-    add => {
-      for start in 0..image.sheet.area() by width {
-        end = start + width
-        filter_row(red[start..end], green[start..end], blue[start..end], edit row[1..])
-        add(row)
-      }
-    },
-  )
-
-  add_chunk(edit file, "IEND", [])
-  file
 }

@@ -61,7 +61,8 @@ test "a picture that's written reads back the same" (seed: u32) {
   var rng = random.new(seed)
   sheet = Sheet { width: 1 + rng.below(50), height: 1 + rng.below(4) }
   image = samples.any_picture(edit rng, sheet)
-  expect decode(encode(image)) == Decoded { sheet, colors: copy image.channels[..], alpha: none }
+  expect decode(samples.encode(image))
+    == Decoded { sheet, colors: copy image.channels[..], alpha: none }
 }
 
 // Returns a square picture's file, whose checksums are right whatever else is wrong.

@@ -170,6 +170,12 @@ pub fn any_scan(edit rng: random.Rng, sheet: Sheet, depth: u8, code: u8) -> List
   )
 }
 
+pub fn encode(image: Picture) -> List<u8> {
+  var rows = List<u8>()
+  for y in 0..image.sheet.height { rows.extend(concat([[0], image.samples(y, 1)])) }
+  png_file(image.sheet.width, image.sheet.height, 8, 2, [("IDAT", packed(rows))])
+}
+
 pub fn row_picture(colors: [Color]) -> Picture {
   Picture {
     sheet: Sheet { width: colors.size, height: 1 },
@@ -183,7 +189,7 @@ pub fn row_picture(colors: [Color]) -> Picture {
 
 // Returns the scan of a stencil that's open at each #.
 pub fn row_scan(pattern: Str) -> List<u8> {
-  png.encode(row_picture(pattern.bytes.map(mark => [if mark == '#' { u8(0) } else { 255 }; 3])))
+  encode(row_picture(pattern.bytes.map(mark => [if mark == '#' { u8(0) } else { 255 }; 3])))
 }
 
 pub const paper: Color = [0xfa, 0xf0, 0xdc]
@@ -208,7 +214,7 @@ pub const job_json = """
 pub fn job_files() -> List<(Text, List<u8>)> {
   [
     ("job/job.json", copy job_json.bytes),
-    ("job/drawing.png", png.encode(row_picture([paper, sky, sun, sky, sky, hill, hill, paper]))),
+    ("job/drawing.png", encode(row_picture([paper, sky, sun, sky, sky, hill, hill, paper]))),
     ("job/sun.png", row_scan("..#.....")),
     ("job/sky.png", row_scan(".####...")),
     ("job/scans/hill.png", row_scan(".....##.")),

@@ -1,4 +1,5 @@
 import random
+import ./plain
 import ./samples
 import ./scans
 
@@ -48,14 +49,9 @@ expect "{Slip { right: 2, down: -1 }}" == "2 right, 1 up"
 test "a stencil moves across cells, groups and bands" (seed: u32) {
   var rng = random.new(seed)
   sheet = samples.any_sheet(edit rng)
-  plain = samples.any_blocky_print(edit rng, sheet, 1)
+  dense = samples.any_blocky_print(edit rng, sheet, 1)
   slip = Slip { right: rng.below(141) - 70, down: rng.below(7) - 3 }
-  expected = List.filled_by(sheet.area(), pixel => {
-    (x, y) = (pixel % sheet.width - slip.right, pixel / sheet.width - slip.down)
-    is_on_sheet = 0 <= x < sheet.width and 0 <= y < sheet.height
-    if is_on_sheet { plain.stencils[0].coverage[y * sheet.width + x] } else { 0 }
-  })
-
-  print = samples.banded(plain)
+  expected = plain.moved(dense, 0, slip.right, slip.down)
+  print = samples.banded(dense)
   for band, strip in scans.to_strips(sheet, expected) { expect slip.moved(print, 0, band) == strip }
 }
