@@ -3,7 +3,6 @@
 // A scanner's grain packs into short matches and literals in no pattern, so a branch between the
 // two would often be mispredicted. Here one lookup gives a *step*, which is up to two literals and
 // then a match that may be empty, and every step runs the same instructions.
-import hint
 import ./huffman { Starts, Word, distance_spans, end_of_block, length_spans, longest_code }
 
 // No match reaches further back than this.
@@ -153,7 +152,6 @@ fn fill_steps(edit steps: Steps, symbols: Code, distances: Code) {
 
 // Takes steps until one needs the slow path or a buffer is near its end, and returns the new `end`.
 simd fn take_steps(steps: Steps, edit from: Bits, edit out: [u8], start: Size) -> Size {
-  hint.no_inline()
   input = from.bytes
   var at: Size = from.at / 8, end = start
   if at + 8 > input.size { return end }
