@@ -52,19 +52,36 @@ A job's folder has job.json, the drawing and a scan of each stencil. The picture
 A slip opens a **gap** where it pulls one ink away from another, and bares more than a quarter of a pixel. The stencil that's printed first is the one to extend, under the later one. If that ink is translucent, the overlap will show as a faint line.
 
 ## Speed
-Eight stencils on an A3 sheet at 300 dpi, with no sequence and a slip of 6, take about 3 seconds and 900 MB on four cores.
+These are whole runs on four cores, for A3 prints at 300 dpi with grainy scans and a slip of 12. More than half of the time goes on reading the scans.
 
-The comparison is exact, so it slows down sharply as more stencils overlap with no sequence between them. Ten on one spot took 2 seconds, and eleven took 2.5 GB, so the command warns of such a spot before it starts. Erase registration marks from the scans. Sixteen stencils that overlapped here and there took under a second, and twenty hadn't finished after forty seconds. Sequences cut the work down.
+| Job | Scans | Time | Memory |
+|-|-|-|-|
+| Fourteen stencils | 148 MB | 0.28 s | 41 MB |
+| Eleven, all with registration crosses | 122 MB | 0.21 s | 30 MB |
+
+bench/make_job.c writes those jobs into the folder that it's run in. Its other settings are named in its code.
+
+    cc -O2 bench/make_job.c -o tmp/make_job -lz -lm
+    mkdir tmp/14 tmp/11
+    (cd tmp/14 && ../make_job)
+    (cd tmp/11 && STENCILS=11 CROSSES=1 SEED=2 ../make_job)
+
+Memory goes by how much of the stencils is edge or shading, so it matters that `blank` and `solid` shut out the grain. With nearly 3% of each scan printing as specks, the fourteen stencils took 5 seconds and 570 MB.
+
+If any picture has a palette, a transparent color, interlacing or fewer than 8 bits, all of them are read whole, which for such a job takes about a second and 300 MB. The pictures that are written are packed for speed, so they're larger than they could be.
+
+The comparison is exact. Where many stencils overlap, as at a registration mark, it tries only the orders that the rest of the print hasn't ruled out. If the rest rules out few, it still slows down sharply: ten stencils that overlapped on one spot and nowhere else took a second and 310 MB, and each one more multiplies that by about their number. So the command warns of such a spot before it starts. Sequences cut the work down.
 
 ## What's proved
 - Every order that the search returns uses each stencil exactly once, and respects the required sequences.
-- For any order, the vector loops give each pixel of a proof exactly the color that the plain formula does.
-- In a proof, a pixel that no stencil covers has exactly the paper's color.
+- The vector code that lays inks, on 32 pixels at a time, gives each exactly the color that the plain formula does, for whatever inks and coverage it's handed.
+- In that code, a pixel that none of those inks covers has exactly the paper's color.
 - The command only ever reads files, makes folders and saves files under unused names, so it can't alter a stencil. The results' folder is also checked at run time to be the only place that it writes.
 
 ## What's only tested
-- That the search finds an order, and the best ones, and that gaps and overlaps are in the right places. These are compared with the plain version in src/plain.tests, on generated prints.
+- That a proof's file matches the plain version from edge to edge. Storing and finding a stencil's coverage, skipping the stretches where nothing changes, and copying what two pictures share aren't proved.
+- That the search finds an order, and the best ones, and that gaps and overlaps are in the right places. These and the proofs are compared with the plain version in src/plain.tests, on generated prints.
 - That cutting the suggested overlaps closes every gap between hard edges, and doesn't change a print in opaque inks.
-- Reading job.json and the scans, writing PNG files, the report's words, and marking what no stencil inks.
+- Reading job.json and the scans, writing PNG files, the report's words, and marking what no stencil inks. The quick PNG reader is compared with the one that reads files whole.
 
-Indexes and arithmetic are checked at run time wherever they aren't proved safe.
+Indexes and arithmetic are checked at run time wherever they aren't proved safe, apart from some sums in vector lanes and bit counts, which are too small to wrap.
