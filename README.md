@@ -66,7 +66,7 @@ bench/make_job.c writes those jobs into the folder that it's run in. Its other s
     (cd tmp/14 && ../make_job)
     (cd tmp/11 && STENCILS=11 CROSSES=1 SEED=2 ../make_job)
 
-Memory goes by how much of the stencils is edge or shading, so it matters that `blank` and `solid` shut out the grain. With nearly 3% of each scan printing as specks, the fourteen stencils took 5 seconds and 570 MB.
+Memory goes by how much of the stencils is edge or shading, so it matters that `blank` and `solid` shut out the grain. With about 3% of each scan printing as specks, the fourteen stencils took 5 seconds and 570 MB.
 
 If any picture has a palette, a transparent color, interlacing or fewer than 8 bits, all of them are read whole, which for such a job takes about a second and 300 MB. The pictures that are written are packed for speed, so they're larger than they could be.
 
