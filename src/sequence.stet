@@ -1,14 +1,74 @@
 // Which printing orders are permitted.
+part proofs/sequence
 
 // For each stencil, `earlier` has all that must be printed before it, even if only by way of
 // others.
 pub type Rules { pub readonly earlier: List<Set<Size>> }
+  claim is_closed(@earlier, @earlier.size)
+  claim every stencil, before in @earlier { not before.has(stencil) }
+  claim every before in @earlier {
+    every stencil in before { stencil < @earlier.size }
+  }
+
+// Whether each stencil has inherited the rules of those before it, among the first `count`.
+spec fn is_closed(earlier: [Set<Size>], count: Int) -> Bool {
+  every before in earlier {
+    every middle in 0..min(count, earlier.size) {
+      if before.has(middle) {
+        every first in earlier[middle] { before.has(first) }
+      }
+    }
+  }
+}
 
 // The sequences require this stencil to be printed before itself.
 pub data Contradiction { stencil: Size }
 
+// Whether `order` has `first` somewhere before the first `second`.
+pub spec fn comes_before(order: [Size], first: Int, second: Int) -> Bool {
+  turn_of(order, first) < turn_of(order, second)
+}
+
+// When a stencil is first printed, or the order's size if it never is.
+pub spec fn turn_of(order: [Size], stencil: Int) -> Int {
+  claim 0 <= result <= order.size
+  claim result == order.size or order[result] == stencil
+  claim every at in 0..result { order[at] != stencil }
+
+  order.find_where(other => other == stencil) else order.size
+}
+
+// Whether `order` uses each of so many stencils exactly once, and no others.
+pub spec fn is_order_of(order: [Size], count: Int) -> Bool {
+  (every stencil in order { stencil < count })
+    and every stencil in 0..count { order.count_of(stencil) == 1 }
+}
+
+// The printer's own rule, which is all that `Rules` may stand for.
+pub spec fn follows(order: [Size], sequences: [List<Size>]) -> Bool {
+  every sequence in sequences {
+    every step in 1..sequence.size { comes_before(order, sequence[step - 1], sequence[step]) }
+  }
+}
+
+spec fn agrees(order: [Size], earlier: [Set<Size>]) -> Bool {
+  every second, before in earlier {
+    every first in before { comes_before(order, first, second) }
+  }
+}
+
+spec fn has_steps(earlier: [Set<Size>], sequence: [Size]) -> Bool {
+  every step in 1..sequence.size {
+    sequence[step] < earlier.size and earlier[sequence[step]].has(sequence[step - 1])
+  }
+}
+
 // Each sequence lists stencils that have to come in that order, perhaps with others between them.
 pub fn Rules.new(stencil_count: Size, sequences: [List<Size>]) -> Rules {
+  require every sequence in sequences {
+    every stencil in sequence { stencil < stencil_count }
+  }
+
   claim if succeeds { result.stencil_count() == stencil_count }
   claim if succeeds {
     every sequence in sequences {
@@ -16,23 +76,75 @@ pub fn Rules.new(stencil_count: Size, sequences: [List<Size>]) -> Rules {
     }
   }
 
+  // It permits just the orders that follow the sequences, so it adds no rule of its own.
+  claim if succeeds {
+    every order: List<Size> {
+      result.permit(order) == (is_order_of(order, stencil_count) and follows(order, sequences))
+    }
+  }
+
+  // It refuses only sequences that no order can follow.
+  claim if fails {
+    every order: List<Size> { not follows(order, sequences) }
+  }
+
   var earlier = List.filled(stencil_count, Set<Size>())
-  for sequence in sequences {
-    for step in 1..sequence.size { earlier[sequence[step]].add(sequence[step - 1]) }
+  for done, sequence in sequences {
+    invariant every listed in sequences[..done] { has_steps(earlier, listed) }
+    invariant every order: List<Size> {
+      if follows(order, sequences) { agrees(order, earlier) }
+    }
+
+    for step in 1..sequence.size {
+      invariant every listed in sequences[..done] { has_steps(earlier, listed) }
+      invariant every at in 1..step { earlier[sequence[at]].has(sequence[at - 1]) }
+      invariant every order: List<Size> {
+        if follows(order, sequences) { agrees(order, earlier) }
+      }
+
+      earlier[sequence[step]].add(sequence[step - 1])
+    }
   }
 
   for middle in 0..stencil_count {
-    inherited = copy earlier[middle]
-    for edit before in earlier {
-      if before.has(middle) { before.add_all(inherited) }
+    invariant is_closed(earlier, middle)
+    invariant every listed in sequences { has_steps(earlier, listed) }
+    invariant every order: List<Size> {
+      if follows(order, sequences) { agrees(order, earlier) }
     }
+
+    inherit(edit earlier, middle)
   }
 
   for stencil, before in earlier {
     if before.has(stencil) { fail Contradiction { stencil } }
   }
 
-  Rules { earlier }
+  rules = Rules { earlier }
+  prove every order: List<Size> {
+    rules.permit(order) == (is_order_of(order, stencil_count) and agrees(order, rules.earlier))
+  } by {
+    permit_by_turns(rules, order)
+  }
+
+  rules
+}
+
+// Passes a stencil's rules on to all that have to come after it.
+fn inherit(edit earlier: [Set<Size>], middle: Size) {
+  require middle < earlier.size
+  claim every second, before in earlier {
+    every first: Size {
+      before.has(first)
+        == ((old earlier)[second].has(first)
+          or ((old earlier)[second].has(middle) and (old earlier)[middle].has(first)))
+    }
+  }
+
+  inherited = copy earlier[middle]
+  for edit before in earlier {
+    if before.has(middle) { before.add_all(inherited) }
+  }
 }
 
 pub fn Rules.none_for(stencil_count: Size) -> Rules {
@@ -47,14 +159,37 @@ pub fn Rules.must_precede(self, first: Size, second: Size) -> Bool {
 
 // Returns the rules for just these stencils, which it numbers by their positions in `stencils`.
 pub fn Rules.among(self, stencils: [Size]) -> Rules {
+  claim result.stencil_count() == stencils.size
+  claim every a, first in stencils {
+    every b, second in stencils { result.must_precede(a, b) == @must_precede(first, second) }
+  }
+
   var earlier = List.filled(stencils.size, Set<Size>())
   for position, second in stencils {
-    for other, first in stencils {
-      if @must_precede(first, second) { earlier[position].add(other) }
+    invariant every b, before in earlier {
+      every a: Size {
+        before.has(a)
+          == (b < position and a < stencils.size and @must_precede(stencils[a], stencils[b]))
+      }
     }
+
+    earlier[position] = @earlier_among(stencils, second)
   }
 
   Rules { earlier }
+}
+
+fn Rules.earlier_among(self, stencils: [Size], second: Size) -> Set<Size> {
+  claim every a: Size {
+    result.has(a) == (a < stencils.size and @must_precede(stencils[a], second))
+  }
+
+  var before = Set<Size>()
+  for position, first in stencils {
+    if @must_precede(first, second) { before.add(position) }
+  }
+
+  before
 }
 
 spec fn Rules.are_kept_by(self, order: [Size]) -> Bool {

@@ -1,0 +1,58 @@
+// Lemmas about orders, and why rules with no contradiction permit one.
+part of sequence
+
+pub proof fn permit_by_turns(rules: Rules, order: [Size]) {
+  claim rules.permit(order)
+    == (is_order_of(order, rules.earlier.size) and agrees(order, rules.earlier))
+}
+
+// Returns a stencil that could be placed next, by going back from one that hasn't been placed.
+spec fn first_ready(rules: Rules, order: [Size], count: Int, waiting: Size) -> Size {
+  require 0 <= count <= rules.earlier.size, waiting < rules.earlier.size, not order.has(waiting)
+  claim result < rules.earlier.size and not order.has(result)
+  claim every first in 0..count { order.has(first) or not rules.must_precede(first, result) }
+
+  if count == 0 { return waiting }
+  ready = first_ready(rules, order, count - 1, waiting)
+  if rules.must_precede(count - 1, ready) and not order.has(count - 1) { count - 1 } else { ready }
+}
+
+// Returns the beginning of some permitted order.
+spec fn some_order(rules: Rules, size: Int) -> [Size] {
+  require 0 <= size <= rules.earlier.size
+  claim result.size == size and rules.are_kept_by(result)
+  claim every stencil in 0..rules.earlier.size { result.count_of(stencil) <= 1 }
+
+  if size == 0 { return [] }
+  start = some_order(rules, size - 1)
+  proof has_all_if_long(start, rules.earlier.size)
+  waiting = range_list(0, rules.earlier.size).find_where(stencil => not start.has(stencil)) else 0
+  start + [first_ready(rules, start, rules.earlier.size, waiting)]
+}
+
+pub proof fn has_all_if_long(order: [Size], count: Size) {
+  require every stencil in order { stencil < count }
+  require every stencil in 0..count { order.count_of(stencil) <= 1 }
+  claim order.size <= count
+  claim (order.size == count) == every stencil in 0..count { order.has(stencil) }
+
+  size_by_counts(order, count)
+  sum_bounds(range_list(0, count), stencil => order.count_of(stencil), 0, 1)
+  if every stencil in 0..count { order.has(stencil) } {
+    sum_bounds(range_list(0, count), stencil => order.count_of(stencil), 1, 1)
+  }
+}
+
+proof fn size_by_counts(order: [Size], count: Size) {
+  claim range_list(0, count).sum(stencil => order.count_of(stencil))
+    == order.count(stencil => stencil < count)
+}
+
+// Rules that were accepted permit some order.
+pub spec fn Rules.any_order(self) -> [Size] {
+  claim @permit(result) and result.size == @earlier.size
+
+  proof has_all_if_long(some_order(self, @earlier.size), @earlier.size)
+
+  some_order(self, @earlier.size)
+}
