@@ -3,14 +3,17 @@
 //
 // The sheet is cut into bands of rows, each row into groups of 64 cells, and a cell is 32 pixels.
 // A mask has a bit for each cell of a group, or for each pixel of a cell, with the leftmost lowest.
-import masks { Lane64 }
+part proofs/bands
+
+import masks { Lane32, Lane64 }
 import ./ink { Ink }
-import ./picture { Color, Sheet }
+import ./picture { Color, Sheet, Side }
 import ./png_stream
 
 pub const band_rows = png_stream.rows_at_once
 pub const group_cells = 64
 pub const cell_size = 32
+pub const group_size = group_cells * cell_size
 
 // A cell's coverage, or one channel of its colors. Coverage is 0 past the edge of the sheet.
 pub type Cell = [u8; cell_size]
@@ -26,7 +29,12 @@ pub fn row_count(sheet: Sheet, band: Int) -> Size {
   min(band_rows, sheet.height - band * band_rows)
 }
 
-pub fn groups_per_row(sheet: Sheet) -> Size { sheet.width.ceil_div(group_cells * cell_size) }
+// The part of a sheet that's in one band.
+pub fn band_of(sheet: Sheet, band: Int) -> Sheet {
+  Sheet { ..sheet, height: row_count(sheet, band) }
+}
+
+pub fn groups_per_row(sheet: Sheet) -> Size { sheet.width.ceil_div(group_size) }
 
 pub fn group_count(sheet: Sheet, band: Int) -> Size {
   row_count(sheet, band) * groups_per_row(sheet)
@@ -42,6 +50,8 @@ pub inline fn bits_below(bit: Lane64) -> u64 { (u64(1) << bit) - 1 }
 
 // Returns a mask of the first `count` bits, or of as many as there are.
 pub inline fn first_bits(count: Int) -> u64 {
+  claim every j in 0..64 { has_bit(result, j) == (j < count) }
+
   if count >= 64 { ~u64(0) } else { bits_below(max(count, 0)) }
 }
 
@@ -55,41 +65,235 @@ pub inline fn each_bit(mask: u64, visit: fn(Lane64)) {
 
 pub inline fn inked_pixels(cell: Cell) -> u32 { masks.bitmask_x32(k => cell[k] != 0) }
 
+inline fn is_all(cell: Cell, value: u8) -> Bool {
+  claim result == every k in 0..cell_size { cell[k] == value }
+
+  masks.bitmask_x32(k => cell[k] != value) == 0
+}
+
 // The cells that have any ink, and those that are stored, from `first` on. Any other is all blank
 // or all solid, and so is the pixel before it, unless that's in another group.
 pub data Group { inked: u64, stored: u64, first: Size }
 
-// One stencil's coverage of one band. Its first two cells are a blank one and a solid one.
-pub data Strip { groups: List<Group>, cells: List<Cell> }
+// One pixel of a group.
+pub spec fn Group.pixel(self, cells: [Cell], bit: Lane64, k: Lane32) -> u8 {
+  if not has_bit(@stored, bit) { return flat(@inked, bit) }
+  position = @first + rank(@stored, bit)
+  if position < cells.size { cells[position][k] } else { 0 }
+}
 
-pub fn Strip.new(capacity: Size) -> Strip {
-  var strip = Strip { groups: [], cells: [[0; cell_size], [255; cell_size]] }
+pub spec fn flat(solid: u64, bit: Lane64) -> u8 {
+  if has_bit(solid, bit) { 255 } else { 0 }
+}
+
+// How many of a mask's bits come before this one.
+pub spec fn rank(mask: u64, bit: Lane64) -> Int {
+  opaque
+
+  claim 0 <= result <= 64
+
+  (mask & bits_below(bit)).count_ones()
+}
+
+// Whether a group's masks tell the truth about one of its cells.
+pub spec fn Group.is_sound_at(self, cells: [Cell], bit: Lane64) -> Bool {
+  if has_bit(@stored, bit) {
+    @first + rank(@stored, bit) < cells.size
+      and (has_bit(@inked, bit) or every k in 0..cell_size { @pixel(cells, bit, k) == 0 })
+  } else {
+    bit == 0 or @pixel(cells, bit - 1, cell_size - 1) == flat(@inked, bit)
+  }
+}
+
+pub spec fn Group.is_sound(self, cells: [Cell]) -> Bool {
+  every bit in 0..group_cells { @is_sound_at(cells, bit) }
+}
+
+pub spec fn starts_flat(cells: [Cell]) -> Bool {
+  cells.size >= 2 and every k in 0..cell_size { cells[0][k] == 0 and cells[1][k] == 255 }
+}
+
+// One stencil's coverage of one band. Its first two cells are a blank one and a solid one.
+pub type Strip {
+  pub readonly width: Side,
+  pub readonly groups: List<Group>,
+  pub readonly cells: List<Cell>,
+}
+  claim starts_flat(@cells)
+  claim every group in @groups { group.is_sound(@cells) }
+  claim every number, group in @groups {
+    every bit in 0..group_cells {
+      every k in 0..cell_size {
+        x_of(@width, number, bit, k) < @width or group.pixel(@cells, bit, k) == 0
+      }
+    }
+  }
+
+// How far a pixel of a group is from the left edge of the sheet.
+pub spec fn x_of(width: Side, number: Int, bit: Int, k: Int) -> Int {
+  number % width.ceil_div(group_size) * group_size + bit * cell_size + k
+}
+
+// One pixel of one of its groups, or 0 if it has no such group.
+pub spec fn Strip.pixel(self, number: Int, bit: Lane64, k: Lane32) -> u8 {
+  if 0 <= number < @groups.size { @groups[number].pixel(@cells, bit, k) } else { 0 }
+}
+
+// The coverage at `x` in one of its rows.
+pub spec fn Strip.coverage(self, x: Int, row: Int) -> u8 {
+  if not (0 <= x < @width) { return 0 }
+  number = row * @width.ceil_div(group_size) + x / group_size
+  @pixel(number, x % group_size / cell_size, x % cell_size)
+}
+
+// Whether it has all the groups of a band of this size.
+pub fn Strip.fits(self, band: Sheet) -> Bool {
+  @width == band.width and @groups.size == band.height * groups_per_row(band)
+}
+
+pub fn Strip.new(width: Side, capacity: Size) -> Strip {
+  claim result.width == width and result.groups.is_empty()
+
+  var strip = Strip { width, groups: [], cells: [[0; cell_size], [255; cell_size]] }
   strip.groups.reserve_exact(capacity)
   strip
 }
 
+pub fn Strip.shrink_to_fit(edit self) {
+  claim identical(self, old self)
+
+  @cells.shrink_to_fit()
+}
+
 // Adds a group whose cells are `solid`, or `mixed` and given by `cell_at`, or else blank.
 pub inline fn Strip.add_group(edit self, solid: u64, mixed: u64, cell_at: fn(Lane64) -> Cell) {
-  var group = Group { inked: solid & ~mixed, stored: 0, first: @cells.size }
+  proved require every bit in 0..group_cells {
+    every k in 0..cell_size {
+      x_of(@width, @groups.size, bit, k) < @width
+        or (if has_bit(mixed, bit) { cell_at(bit)[k] } else { flat(solid, bit) }) == 0
+    }
+  }
+
+  claim @width == old @width and @groups.size == old @groups.size + 1
+  claim every number in 0..@groups.size {
+    every bit in 0..group_cells {
+      every k in 0..cell_size {
+        @pixel(number, bit, k)
+          == if number < old @groups.size {
+            (old self).pixel(number, bit, k)
+          } else if has_bit(mixed, bit) {
+            cell_at(bit)[k]
+          } else {
+            flat(solid, bit)
+          }
+      }
+    }
+  }
+
+  group = pack(edit @cells, solid, mixed, cell_at)
+  @groups.push(group)
+}
+
+// Returns such a group, and adds the cells that it has to store.
+inline fn pack(
+  edit cells: List<Cell>,
+  solid: u64,
+  mixed: u64,
+  cell_at: fn(Lane64) -> Cell,
+) -> Group {
+  proved require starts_flat(cells)
+  claim (old cells).is_prefix_of(cells) and result.is_sound(cells)
+  claim every bit in 0..group_cells {
+    every k in 0..cell_size {
+      result.pixel(cells, bit, k)
+        == if has_bit(mixed, bit) { cell_at(bit)[k] } else { flat(solid, bit) }
+    }
+  }
+
+  var group = Group { inked: solid & ~mixed, stored: 0, first: cells.size }
   var next = 0, before = u8(0)  // The latest cell to be visited ends in this pixel.
-  each_bit(mixed | (mixed <<% 1) | ((solid ^ (solid <<% 1)) & ~1), bit => {
-    cell = if has_bit(mixed, bit) { cell_at(bit) } else { @cells[Int(has_bit(solid, bit))] }
+  var rest = edges_of(solid, mixed)
+  while rest != 0 {
+    invariant 0 <= next <= 64 and (old cells).is_prefix_of(cells)
+    invariant cells.size == group.first + group.stored.count_ones()
+    invariant every j in 0..64 { has_bit(rest, j) == (j >= next and is_edge(solid, mixed, j)) }
+    invariant every j in next..64 {
+      not has_bit(group.stored, j)
+        and has_bit(group.inked, j) == (has_bit(solid, j) and not has_bit(mixed, j))
+    }
+
+    invariant next == 0 or before == group.pixel(cells, next - 1, cell_size - 1)
+    invariant every j in 0..next { group.is_sound_at(cells, j) }
+    invariant every j in 0..next {
+      every k in 0..cell_size {
+        group.pixel(cells, j, k) == if has_bit(mixed, j) { cell_at(j)[k] } else { flat(solid, j) }
+      }
+    }
+
+    bit = masks.first_set_bit(rest)
+    proof flat_between(group, cells, solid, mixed, next, bit)
+    rest = masks.clear_first_set_bit(rest)
+    cell = if has_bit(mixed, bit) { cell_at(bit) } else { cells[Int(has_bit(solid, bit))] }
     if bit == 0 {
       before = cell[0]
     } else if bit != next {
       before = if has_bit(solid, bit - 1) { 255 } else { 0 }
     }
 
-    is_inked = inked_pixels(cell) != 0
-    flat = if is_inked { u8(255) } else { 0 }
-    is_stored = (before != flat) | (masks.bitmask_x32(k => cell[k] != flat) != 0)
-    group.inked |= u64(Int(is_inked)) << bit
-    group.stored |= u64(Int(is_stored)) << bit
+    group.add_cell(edit cells, bit, cell, before)
     (next, before) = (bit + 1, cell[cell_size - 1])
-    if is_stored { @cells.push(cell) }
-  })
+  }
 
-  @groups.push(group)
+  proof flat_between(group, cells, solid, mixed, next, 64)
+  group
+}
+
+// Whether a cell is mixed, or may differ from the pixel before it.
+spec fn is_edge(solid: u64, mixed: u64, bit: Lane64) -> Bool {
+  has_bit(mixed, bit)
+    or (bit > 0 and (has_bit(mixed, bit - 1) or has_bit(solid, bit) != has_bit(solid, bit - 1)))
+}
+
+inline fn edges_of(solid: u64, mixed: u64) -> u64 {
+  claim every j in 0..64 { has_bit(result, j) == is_edge(solid, mixed, j) }
+
+  mixed | (mixed <<% 1) | ((solid ^ (solid <<% 1)) & ~1)
+}
+
+// Gives a group the cell at `bit`, which comes after the pixel `before` and any that it stores.
+inline fn Group.add_cell(edit self, edit cells: List<Cell>, bit: Lane64, cell: Cell, before: u8) {
+  proved require cells.size == @first + @stored.count_ones()
+  proved require every j in bit..64 { not has_bit(@stored, j) }
+  proved require if has_bit(@inked, bit) { cell[0] != 0 }
+  proved require bit == 0 or before == @pixel(cells, bit - 1, cell_size - 1)
+  proved require every j in 0..bit { @is_sound_at(cells, j) }
+  claim (old cells).is_prefix_of(cells) and cells.size == @first + @stored.count_ones()
+  claim every j in bit + 1..64 {
+    not has_bit(@stored, j) and has_bit(@inked, j) == has_bit(old @inked, j)
+  }
+
+  claim every j in 0..bit + 1 { @is_sound_at(cells, j) }
+  claim every j in 0..bit + 1 {
+    every k in 0..cell_size {
+      @pixel(cells, j, k) == if j == bit { cell[k] } else { (old self).pixel(old cells, j, k) }
+    }
+  }
+
+  is_inked = not is_all(cell, 0)
+  level = if is_inked { u8(255) } else { 0 }
+  is_stored = (before != level) | (not is_all(cell, level))
+  proof ranks_after(@stored, bit, is_stored)
+  @inked = with_bit(@inked, bit, is_inked)
+  @stored = with_bit(@stored, bit, is_stored)
+  if is_stored { cells.push(cell) }
+}
+
+pub inline fn with_bit(mask: u64, bit: Lane64, is_set: Bool) -> u64 {
+  claim every j in 0..64 {
+    has_bit(result, j) == (has_bit(mask, j) or (is_set and j == bit))
+  }
+
+  mask | (u64(Int(is_set)) << bit)
 }
 
 pub inline fn Group.solid(self) -> u64 { @inked & ~@stored }
@@ -99,8 +303,20 @@ pub inline fn Group.position_of(self, bit: Lane64) -> Int {
   if has_bit(@stored, bit) { position } else { Int(has_bit(@inked, bit)) }
 }
 
+pub inline fn Group.cell(self, cells: [Cell], bit: Lane64) -> Cell {
+  proved require starts_flat(cells)
+  claim every k in 0..cell_size { result[k] == @pixel(cells, bit, k) }
+
+  proof unfold rank(@stored, bit)
+  cells[@position_of(bit)]
+}
+
 pub inline fn Strip.cell(self, place: Size) -> Cell {
-  @cells[@groups[place / group_cells].position_of(place % group_cells)]
+  claim every k in 0..cell_size {
+    result[k] == @pixel(place / group_cells, place % group_cells, k)
+  }
+
+  @groups[place / group_cells].cell(@cells, place % group_cells)
 }
 
 // Asks for some cells of a group from memory, so that they're at hand a little later.
@@ -126,8 +342,40 @@ pub fn Strip.differences(self, other: Strip) -> List<u64> {
 // A band has a strip for each stencil.
 pub type Band = List<Strip>
 
-// Elsewhere, a stencil is known by its position in `inks` and in each band.
-pub data Print { sheet: Sheet, paper: Color, inks: List<Ink>, bands: List<Band> }
+// Elsewhere, a stencil is known by its position in `inks` and in each band. While a print is being
+// read, it has no bands.
+pub type Print {
+  pub readonly sheet: Sheet,
+  pub readonly paper: Color,
+  pub readonly inks: List<Ink>,
+  pub readonly bands: List<Band>,
+}
+  claim @bands.size == 0 or @bands.size == band_count(@sheet)
+  claim every number, band in @bands { is_band(band, @sheet, @inks.size, number) }
+
+pub fn is_band(band: Band, sheet: Sheet, stencil_count: Size, number: Size) -> Bool {
+  number < band_count(sheet)
+    and band.size == stencil_count
+    and band.all(strip => strip.fits(band_of(sheet, number)))
+}
+
+// A stencil's coverage at any pixel, which is 0 off the sheet. Claims know a print only by this.
+pub spec fn Print.coverage(self, stencil: Int, x: Int, y: Int) -> u8 {
+  is_there = 0 <= y < @sheet.height and @bands.size > 0 and 0 <= stencil < @inks.size
+  if is_there { @bands[y / band_rows][stencil].coverage(x, y % band_rows) } else { 0 }
+}
+
+pub fn Print.of_bands(
+  sheet: Sheet,
+  paper: Color,
+  take inks: List<Ink>,
+  take bands: List<Band>,
+) -> Print {
+  require bands.size == 0 or bands.size == band_count(sheet)
+  require every number, band in bands { is_band(band, sheet, inks.size, number) }
+
+  Print { sheet, paper, inks, bands }
+}
 
 // `strips` has a list for each stencil.
 pub fn Print.new(
@@ -136,21 +384,72 @@ pub fn Print.new(
   take inks: List<Ink>,
   take strips: List<List<Strip>>,
 ) -> Print {
-  var print = Print { sheet, paper, inks, bands: List.filled(band_count(sheet), Band()) }
-  for stencil in take strips {
-    for band, strip in take stencil { print.bands[band].push(strip) }
+  require strips.size == inks.size, every stencil in strips { stencil.size == band_count(sheet) }
+  claim result.sheet == sheet and result.paper == paper and result.inks == inks
+  claim every stencil, own in strips {
+    every band, strip in own { identical(result.bands[band][stencil], strip) }
   }
 
-  print
+  var bands = List.filled(band_count(sheet), Band())
+  for stencil, own in take strips {
+    invariant bands.size == band_count(sheet)
+    invariant every number, band in bands {
+      band.size == stencil
+        and every at, strip in band { identical(strip, (old strips)[at][number]) }
+    }
+
+    for next, strip in take own {
+      invariant bands.size == band_count(sheet)
+      invariant every number, band in bands {
+        band.size == stencil + Int(number < next)
+          and every at, kept in band { identical(kept, (old strips)[at][number]) }
+      }
+
+      bands[next].push(strip)
+    }
+  }
+
+  Print.of_bands(sheet, paper, inks, bands)
 }
 
 // One row of a stencil, which is blank wherever it's off the sheet.
-pub data Row { groups: [Group], cells: [Cell] }
+pub type Row { pub readonly groups: [Group], cells: [Cell] }
+  claim starts_flat(@cells) and every group in @groups { group.is_sound(@cells) }
+
+pub spec fn Row.pixel(self, column: Int, k: Lane32) -> u8 {
+  if not (0 <= column < @groups.size * group_cells) { return 0 }
+  @groups[column / group_cells].pixel(@cells, column % group_cells, k)
+}
 
 pub inline fn Print.row(self, stencil: Size, y: Int) -> Row {
+  claim every column: Int {
+    every k in 0..cell_size {
+      result.pixel(column, k) == @coverage(stencil, column * cell_size + k, y)
+    }
+  }
+
   if y < 0 or y >= @sheet.height { return Row { groups: [], cells: @bands[0][stencil].cells } }
-  strip = @bands[y / band_rows][stencil]
-  Row { groups: strip.groups.chunk(y % band_rows, groups_per_row(@sheet)), cells: strip.cells }
+  @bands[y / band_rows][stencil].row(y % band_rows)
+}
+
+inline fn Strip.row(self, y: Size) -> Row {
+  claim every column: Int {
+    every k in 0..cell_size {
+      result.pixel(column, k) == @coverage(column * cell_size + k, y)
+    }
+  }
+
+  per_row = Int(@width).ceil_div(group_size)
+  row = Row { groups: @groups.chunk(y, per_row), cells: @cells }
+  prove every column: Int {
+    every k in 0..cell_size { row.pixel(column, k) == @coverage(column * cell_size + k, y) }
+  } by {
+    if 0 <= column < per_row * group_cells {
+      pixel_in_row(self, y, column / group_cells, column % group_cells, k)
+    }
+  }
+
+  row
 }
 
 pub inline fn Row.group(self, number: Int) -> Group {
@@ -158,16 +457,35 @@ pub inline fn Row.group(self, number: Int) -> Group {
 }
 
 pub inline fn Row.cell(self, column: Int) -> Cell {
-  @cells[@group(column >> 6).position_of(column & 63)]
+  claim every k in 0..cell_size { result[k] == @pixel(column, k) }
+
+  @group(column >> 6).cell(@cells, column & 63)
+}
+
+// Whether a cell's bits in `inked` and `stored` tell the truth about its pixels.
+pub spec fn Row.is_like(self, column: Int, is_inked: Bool, is_stored: Bool) -> Bool {
+  every k in 0..cell_size {
+    if not is_inked { @pixel(column, k) == 0 } else { is_stored or @pixel(column, k) == 255 }
+  }
 }
 
 // Returns the masks `inked` and `stored` of the 64 cells from any column on.
 pub inline fn Row.masks_from(self, column: Int) -> (u64, u64) {
+  claim every j in 0..64 {
+    @is_like(column + j, has_bit(result.0, j), has_bit(result.1, j))
+  }
+
   (left, right, shift) = (@group(column >> 6), @group((column >> 6) + 1), column & 63)
-  (
-    (left.inked >> shift) | ((right.inked <<% 1) <<% (63 - shift)),
-    (left.stored >> shift) | ((right.stored <<% 1) <<% (63 - shift)),
-  )
+  (joined(left.inked, right.inked, shift), joined(left.stored, right.stored, shift))
+}
+
+inline fn joined(left: u64, right: u64, shift: Lane64) -> u64 {
+  claim every j in 0..64 {
+    has_bit(result, j)
+      == if j + shift < 64 { has_bit(left, j + shift) } else { has_bit(right, j + shift - 64) }
+  }
+
+  (left >> shift) | ((right <<% 1) <<% (63 - shift))
 }
 
 // Whether some pixel is inked by both of two stencils.
@@ -218,26 +536,47 @@ pub fn Marks.count(self) -> Int {
 // Returns a stencil for one band, which is open at the marks.
 pub simd fn Marks.strip(self, sheet: Sheet, band: Size) -> Strip {
   count = group_count(sheet, band)
-  var strip = Strip(count)
+  var strip = Strip(sheet.width, count), pixels = [u32(0); group_cells]
   var rest = @bands[band][..]
   for number in 0..count {
+    invariant strip.width == sheet.width and strip.groups.size == number
+
     var marked = u64(0)
-    listed = rest
     while rest.first() is some(mark) and mark.place / group_cells == number {
-      marked |= u64(1) << (mark.place % group_cells)
+      marked = with_bit(marked, mark.place % group_cells, true)
+      pixels[mark.place % group_cells] = mark.pixels
       rest = rest[1..]
     }
 
-    strip.add_group(0, marked, bit => {
-      pixels = listed[(marked & bits_below(bit)).count_ones()].pixels
-      var cell = [u8(0); cell_size]
-      for k in 0..cell_size {
-        cell[k] = if (pixels >> k) & 1 != 0 { 255 } else { 0 }
-      }
-
-      cell
-    })
+    room: Size = sheet.width - number % groups_per_row(sheet) * group_size
+    strip.add_group(0, marked, bit => cut_to(open_at(pixels[bit]), room - bit * cell_size))
   }
 
   strip
+}
+
+inline fn open_at(pixels: u32) -> Cell {
+  claim every k in 0..cell_size { result[k] == flat(pixels, k) }
+
+  var cell = [u8(0); cell_size]
+  for k in 0..cell_size {
+    cell[k] = if (pixels >> k) & 1 != 0 { 255 } else { 0 }
+  }
+
+  cell
+}
+
+// Blanks all but the first `width` pixels of a cell.
+pub inline fn cut_to(cell: Cell, width: Int) -> Cell {
+  claim every k in 0..cell_size {
+    result[k] == if k < width { cell[k] } else { 0 }
+  }
+
+  count = u8(width.clamp(0, cell_size))
+  var kept = [u8(0); cell_size]
+  for k in 0..cell_size {
+    kept[k] = if u8(k) < count { cell[k] } else { 0 }
+  }
+
+  kept
 }

@@ -1,5 +1,6 @@
 // Small placement errors.
-import ./bands { Strip, cell_size, group_cells }
+import masks { Lane64 }
+import ./bands { Cell, Row, Strip, cell_size, group_cells, group_size, has_bit }
 import ./picture { Sheet, Side }
 
 // How far a stencil has moved, in pixels.
@@ -54,34 +55,115 @@ pub fn up_to(distance: Side, sheet: Sheet) -> List<Slip> {
 
 // Returns one band of a stencil after the slip.
 pub simd fn Slip.moved(self, print: bands.Print, stencil: Size, band: Size) -> Strip {
-  sheet = print.sheet
-  (rows, columns) = (bands.row_count(sheet, band), sheet.width.ceil_div(cell_size))
+  spec top = band * bands.band_rows
+  require band < bands.band_count(print.sheet)
+  claim result.fits(bands.band_of(print.sheet, band))
 
-  // A cell comes from two that are side by side, without the first `skipped` pixels.
-  (offset, skipped) = ((-@right).floor_div(cell_size), (-@right).floor_mod(cell_size))
-  var strip = Strip(rows * bands.groups_per_row(sheet)), pair = [u8(0); 2 * cell_size]
-  for y in 0..rows {
-    row = print.row(stencil, band * bands.band_rows + y - @down)
-    for first in 0..columns by group_cells {
-      (left_inked, left_stored) = row.masks_from(first + offset)
-      (right_inked, right_stored) = row.masks_from(first + offset + 1)
-      whole = bands.first_bits(sheet.width / cell_size - first)
-      solid = left_inked & right_inked & ~(left_stored | right_stored) & whole
-      mixed = (left_inked | right_inked) & ~solid & bands.first_bits(columns - first)
-      strip.add_group(solid, mixed, bit => {
-        pair[..cell_size].copy_from(row.cell(first + bit + offset))
-        pair[cell_size..].copy_from(row.cell(first + bit + offset + 1))
-        width = u8(min(sheet.width - (first + bit) * cell_size, cell_size))
-        var cell = [u8(0); cell_size]
-        cell.copy_from(pair[skipped..skipped + cell_size])
-        for k in 0..cell_size {
-          cell[k] = if u8(k) < width { cell[k] } else { 0 }
-        }
-
-        cell
-      })
+  // Each pixel has the coverage that belongs one slip back, and none if that's off the sheet.
+  claim every y in 0..bands.row_count(print.sheet, band) {
+    every x in 0..print.sheet.width {
+      result.coverage(x, y) == print.coverage(stencil, x - @right, top + y - @down)
     }
   }
 
+  (width, rows) = (print.sheet.width, bands.row_count(print.sheet, band))
+  per_row = bands.groups_per_row(print.sheet)
+  var strip = Strip(width, rows * per_row)
+  for y in 0..rows {
+    invariant strip.width == width and strip.groups.size == y * per_row
+    invariant every done in 0..y {
+      every x in 0..width {
+        strip.coverage(x, done) == print.coverage(stencil, x - @right, top + done - @down)
+      }
+    }
+
+    add_moved_row(edit strip, y, print.row(stencil, band * bands.band_rows + y - @down), -@right)
+  }
+
   strip
+}
+
+spec fn pixel_of(row: Row, x: Int) -> u8 {
+  row.pixel(x.floor_div(cell_size), x.floor_mod(cell_size))
+}
+
+// Adds row `y`, whose first pixel is the one that a row has at `start`.
+inline fn add_moved_row(edit strip: Strip, y: Size, row: Row, start: Int) {
+  spec width = old strip.width
+  spec per_row = width.ceil_div(group_size)
+  proved require strip.groups.size == y * strip.width.ceil_div(group_size)
+  claim strip.width == width and strip.groups.size == (y + 1) * per_row
+  claim every x in 0..width { strip.coverage(x, y) == pixel_of(row, start + x) }
+  claim every done in 0..y {
+    every x in 0..width { strip.coverage(x, done) == (old strip).coverage(x, done) }
+  }
+
+  for across in 0..strip.width.ceil_div(group_size) {
+    invariant strip.width == width and strip.groups.size == y * per_row + across
+    invariant every x in 0..min(across * group_size, width) {
+      strip.coverage(x, y) == pixel_of(row, start + x)
+    }
+
+    invariant every done in 0..y {
+      every x in 0..width { strip.coverage(x, done) == (old strip).coverage(x, done) }
+    }
+
+    proof bands.in_row(y, across, per_row)
+    left = across * group_size
+    add_moved_group(edit strip, row, start + left, strip.width - left)
+  }
+}
+
+// Adds a group that has `room` pixels of a row, from `start` on.
+inline fn add_moved_group(edit strip: Strip, row: Row, start: Int, room: Size) {
+  proved require bands.x_of(strip.width, strip.groups.size, 0, room) == strip.width
+  claim strip.width == old strip.width and strip.groups.size == old strip.groups.size + 1
+  claim every number in 0..strip.groups.size {
+    every bit in 0..group_cells {
+      every k in 0..cell_size {
+        strip.pixel(number, bit, k)
+          == if number < old strip.groups.size {
+            (old strip).pixel(number, bit, k)
+          } else if bit * cell_size + k < room {
+            pixel_of(row, start + bit * cell_size + k)
+          } else {
+            0
+          }
+      }
+    }
+  }
+
+  (solid, mixed) = moved_masks(row, start, room)
+  strip.add_group(solid, mixed, bit => {
+    bands.cut_to(moved_cell(row, start, bit), room - bit * cell_size)
+  })
+}
+
+// Returns which of that group's cells are surely solid, and which aren't surely solid or blank.
+inline fn moved_masks(row: Row, start: Int, room: Size) -> (u64, u64) {
+  claim every bit in 0..group_cells {
+    every k in 0..cell_size {
+      has_bit(result.1, bit)
+        or bands.flat(result.0, bit)
+          == if bit * cell_size + k < room { pixel_of(row, start + bit * cell_size + k) } else { 0 }
+    }
+  }
+
+  (left_inked, left_stored) = row.masks_from(start.floor_div(cell_size))
+  (right_inked, right_stored) = row.masks_from(start.floor_div(cell_size) + 1)
+  whole = bands.first_bits(room / cell_size)
+  solid = left_inked & right_inked & ~(left_stored | right_stored) & whole
+  (solid, (left_inked | right_inked) & ~solid & bands.first_bits(room.ceil_div(cell_size)))
+}
+
+// A cell comes from two that are side by side, without the first `skipped` pixels.
+inline fn moved_cell(row: Row, start: Int, bit: Lane64) -> Cell {
+  claim every k in 0..cell_size { result[k] == pixel_of(row, start + bit * cell_size + k) }
+
+  (column, skipped) = (start.floor_div(cell_size) + bit, start.floor_mod(cell_size))
+  var pair = [u8(0); 2 * cell_size], cell = [u8(0); cell_size]
+  pair[..cell_size].copy_from(row.cell(column))
+  pair[cell_size..].copy_from(row.cell(column + 1))
+  cell.copy_from(pair[skipped..skipped + cell_size])
+  cell
 }

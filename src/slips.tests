@@ -1,4 +1,5 @@
 import random
+import ./ink { Ink }
 import ./plain
 import ./samples
 import ./scans
@@ -23,13 +24,8 @@ test "a stencil is never moved right off the sheet" {
 }
 
 fn Slip.move(self, sheet: Sheet, coverage: [u8]) -> List<u8> {
-  print = bands.Print {
-    sheet,
-    paper: samples.paper,
-    inks: [],
-    bands: [scans.to_strips(sheet, coverage)],
-  }
-
+  blank = Ink { color: samples.paper, opacity: 0 }
+  print = bands.Print(sheet, samples.paper, [blank], [scans.to_strips(sheet, coverage)])
   strip = @moved(print, 0, 0)
   List.filled_by(
     sheet.area(),

@@ -54,7 +54,7 @@ fn Agenda.put_back(edit self, take reader: Reader) {
 
 fn Agenda.put_strip(edit self, band: Size, stencil: Size, take strip: Strip) {
   if band == @bands.size {
-    @bands.push(List.filled(@stencil_count, Strip { groups: [], cells: [] }))
+    @bands.push(List.filled(@stencil_count, Strip(1, 0)))
     @missing.push(@stencil_count)
   }
 
@@ -128,7 +128,7 @@ pub fn load(paper: Color, drawing: Path, stencils: [Scan], core_count: Int) -> (
   sheet = waiting[0].stream.header.sheet
   if waiting.any(reader => reader.stream.header.sheet != sheet) { fail Unusual {} }
 
-  print = Print { sheet, paper, inks: stencils.map(scan => scan.ink), bands: [] }
+  print = Print.of_bands(sheet, paper, stencils.map(scan => scan.ink), [])
   levels = stencils.map(scan => scan.levels)
   band_count = bands.band_count(sheet)
   with Desk = Agenda { stencil_count: stencils.size, band_count, waiting, survey: Survey() } {
@@ -140,6 +140,6 @@ pub fn load(paper: Color, drawing: Path, stencils: [Scan], core_count: Int) -> (
     })
 
     (all_bands, survey) = Desk.finish()
-    (Print { ..print, bands: all_bands }, survey)
+    (Print.of_bands(sheet, paper, print.inks, all_bands), survey)
   }
 }
