@@ -6,7 +6,7 @@
 part proofs/bands
 
 import masks { Lane32, Lane64 }
-import ./ink { Ink }
+import ./ink { Dab, Ink }
 import ./picture { Color, Sheet, Side }
 import ./png_stream
 
@@ -18,6 +18,10 @@ pub const group_size = group_cells * cell_size
 // A cell's coverage, or one channel of its colors. Coverage is 0 past the edge of the sheet.
 pub type Cell = [u8; cell_size]
 pub type Colors = [Cell; 3]
+
+pub spec fn color_at(colors: Colors, k: Lane32) -> Color {
+  [colors[0][k], colors[1][k], colors[2][k]]
+}
 
 pub inline fn plain_colors(color: Color) -> Colors {
   [[color[0]; cell_size], [color[1]; cell_size], [color[2]; cell_size]]
@@ -363,6 +367,16 @@ pub fn is_band(band: Band, sheet: Sheet, stencil_count: Size, number: Size) -> B
 pub spec fn Print.coverage(self, stencil: Int, x: Int, y: Int) -> u8 {
   is_there = 0 <= y < @sheet.height and @bands.size > 0 and 0 <= stencil < @inks.size
   if is_there { @bands[y / band_rows][stencil].coverage(x, y % band_rows) } else { 0 }
+}
+
+pub spec fn Print.dab(self, stencil: Int, x: Int, y: Int) -> Dab {
+  of = @inks.get(stencil) else Ink { color: @paper, opacity: 0 }
+  Dab { ink: of, coverage: @coverage(stencil, x, y) }
+}
+
+// The plain version of one pixel of a proof.
+pub spec fn Print.plain_color(self, order: [Size], x: Int, y: Int) -> Color {
+  ink.plainly_laid(@paper, order.map(stencil => @dab(stencil, x, y)))
 }
 
 pub fn Print.of_bands(

@@ -1,5 +1,5 @@
 // Lays inks over paper. Coverage and opacity are in 255ths.
-import ./picture { Color }
+import ./picture { Channel, Color }
 
 pub data Ink { color: Color, opacity: u8 }
 
@@ -7,6 +7,39 @@ pub data Ink { color: Color, opacity: u8 }
 pub spec fn plainly_inked(under: Int, color: Int, opacity: Int, coverage: Int) -> Int {
   share = (coverage * opacity + 127) / 255
   (under * (255 - share) + color * share + 127) / 255
+}
+
+// One ink on one pixel.
+pub spec data Dab { ink: Ink, coverage: u8 }
+
+pub spec fn Dab.over(self, under: Color) -> Color {
+  opaque
+
+  claim every channel in 0..3 {
+    result[channel] == plainly_inked(under[channel], @ink.color[channel], @ink.opacity, @coverage)
+  }
+
+  claim if @coverage == 0 { result == under }
+
+  [@level(under, 0), @level(under, 1), @level(under, 2)]
+}
+
+spec fn Dab.level(self, under: Color, channel: Channel) -> u8 {
+  claim result == plainly_inked(under[channel], @ink.color[channel], @ink.opacity, @coverage)
+
+  u8(plainly_inked(under[channel], @ink.color[channel], @ink.opacity, @coverage))
+}
+
+// The plain version of one pixel, after some inks have been laid on it in turn.
+pub spec fn plainly_laid(under: Color, dabs: [Dab]) -> Color {
+  claim if every dab in dabs { dab.coverage == 0 } { result == under }
+
+  last = dabs.last() else return under
+  last.over(plainly_laid(under, dabs[..dabs.size - 1]))
+}
+
+pub proof fn laid_last(under: Color, dabs: [Dab], last: Dab) {
+  claim plainly_laid(under, dabs + [last]) == last.over(plainly_laid(under, dabs))
 }
 
 // A byte in a 16-bit lane, where it has room to be multiplied.
