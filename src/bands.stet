@@ -334,9 +334,24 @@ pub inline fn Strip.prefetch(self, number: Size, mask: u64) {
   }
 }
 
-// Returns a mask for each group, of the cells in which two strips may differ. It also has the cell
-// after each such pixel, unless that starts a group.
+// Whether there's a mask for each group, with the cells in which two strips may differ. It also has
+// the cell after each such pixel, unless that starts a group.
+pub spec fn Strip.has_differences(self, other: Strip, cells: [u64]) -> Bool {
+  other.groups.size == @groups.size and cells.size == @groups.size and every number, mask in cells {
+    every bit in 0..group_cells {
+      has_bit(mask, bit)
+        or ((every k in 0..cell_size { @pixel(number, bit, k) == other.pixel(number, bit, k) })
+          and (bit == 0
+            or @pixel(number, bit - 1, cell_size - 1)
+              == other.pixel(number, bit - 1, cell_size - 1)))
+    }
+  }
+}
+
 pub fn Strip.differences(self, other: Strip) -> List<u64> {
+  require other.groups.size == @groups.size
+  claim @has_differences(other, result)
+
   List.filled_by(@groups.size, number => {
     (own, others) = (@groups[number], other.groups[number])
     own.stored | others.stored | (own.inked ^ others.inked)
@@ -367,6 +382,13 @@ pub fn is_band(band: Band, sheet: Sheet, stencil_count: Size, number: Size) -> B
 pub spec fn Print.coverage(self, stencil: Int, x: Int, y: Int) -> u8 {
   is_there = 0 <= y < @sheet.height and @bands.size > 0 and 0 <= stencil < @inks.size
   if is_there { @bands[y / band_rows][stencil].coverage(x, y % band_rows) } else { 0 }
+}
+
+pub fn Print.is_whole(self) -> Bool { not @bands.is_empty() }
+
+// Whether no stencil has any ink at a pixel.
+pub spec fn Print.is_bare(self, x: Int, y: Int) -> Bool {
+  every stencil in 0..@inks.size { @coverage(stencil, x, y) == 0 }
 }
 
 pub spec fn Print.dab(self, stencil: Int, x: Int, y: Int) -> Dab {

@@ -85,7 +85,7 @@ fn run(options: Options) {
   // One file is saved before any other, so that of two runs into one folder, just one goes on.
   proofs = Proofs(loaded, survey, options.proofs)
   (_, found) = tasks.all(
-    () => save_picture(out, proofing.file_name(0), add => proofs.write(0, add)),
+    () => save_picture(out, proofing.file_name(0), add => _ = proofs.write(0, add)),
     () => gaps.find(loaded.print, proofs.best_order(), loaded.slip),
   )
 

@@ -3,51 +3,24 @@
 // Most of a report's pictures are nearly the same. So one is encoded as a *template*, and the
 // others copy its bits for all but the cells that they change. A cell is *busy* if some pixel in it
 // differs from the one to its left.
+part proofs/png_writer
+
 import crc
-import masks
+import masks { Lane64 }
 import parallel
 import cpu/simd512
 import ./adler { Adler, Sums }
-import ./bands { Colors, cell_size, group_cells }
+import ./bands { Colors, cell_size, group_cells, group_size, has_bit }
 import ./deflate { Code, Writer }
-import ./picture { Color, Sheet }
+import ./pens { Differences, Pen, Stop, Stretch, Trail }
+import ./picture { Color, Sheet, Side }
 import ./png
-import ./scenes { Scene }
+import ./scenes { Painter, Scene }
 
-const left_filter = 1
 const chunk_size = 16 * 1024
 
 // A chunk's size and kind come before its contents.
 const chunk_head = 8
-
-// `busy` has the pixels that aren't zero, and `color` is that of the cell's last pixel.
-type Differences { channels: Colors, busy: u32, color: Color }
-
-// Only the first `width` pixels are on the sheet.
-inline fn Differences.new(colors: Colors, before: Color, width: Int) -> Differences {
-  var channels: Colors = [[0; cell_size]; 3]
-  count = u8(min(width, cell_size))
-  for channel in 0..3 {
-    var left = [u8(0); cell_size]
-    for k in 0..cell_size {
-      left[k] = if k == 0 { 0 } else { colors[channel][k - 1] }
-    }
-
-    for k in 0..cell_size {
-      left[k] |= if k == 0 { before[channel] } else { 0 }
-    }
-
-    for k in 0..cell_size {
-      channels[channel][k] = if u8(k) < count { colors[channel][k] -% left[k] } else { 0 }
-    }
-  }
-
-  Differences {
-    busy: masks.bitmask_x32(k => channels[0][k] | channels[1][k] | channels[2][k] != 0),
-    color: [colors[0][cell_size - 1], colors[1][cell_size - 1], colors[2][cell_size - 1]],
-    channels,
-  }
-}
 
 inline fn sums_of(channels: Colors) -> Sums {
   var totals = [i16(0); cell_size], later = [i16(0); cell_size]
@@ -81,11 +54,14 @@ type CodedCell {
 // Its busy cells are listed from `first` on.
 type CodedGroup { busy: u64 = 0, first: Size = 0, bit: Size = 0 }
 
-inline fn CodedGroup.position_of(self, bit: Int) -> Int {
+inline fn CodedGroup.position_of(self, bit: Lane64) -> Int {
+  claim result == @first + bands.rank(@busy, bit)
+
+  proof unfold bands.rank(@busy, bit)
   @first + (@busy & bands.bits_below(bit)).count_ones()
 }
 
-// Only a template's bands list their groups and cells.
+// Only a template's bands list their groups and cells. The trail is that of the latest band.
 type CodedBand {
   bytes: List<u8> = [],
   writer: Writer = Writer {},
@@ -93,6 +69,7 @@ type CodedBand {
   is_listed: Bool = false,
   groups: List<CodedGroup> = [],
   cells: List<CodedCell> = [],
+  trail: ProofOnly<Trail> = proof_only(Trail {}),
 }
 
 inline fn CodedBand.prefetch(self, number: Size) {
@@ -101,107 +78,265 @@ inline fn CodedBand.prefetch(self, number: Size) {
   for at in group.bit / 8..next.bit / 8 by 64 { @bytes.prefetch(at) }
 }
 
+// One group of a row, which starts at `left`. The cells that it doesn't draw are as they are in the
+// `base`, where the group is `source`, or else they only repeat the pixel before them.
+type Task {
+  code: read Code,
+  base: read CodedBand,
+  source: CodedGroup,
+  left: Size,
+  width: Side,
+  drawn: u64,
+  is_listed: Bool,
+}
+
+// Copies the source's cells from `low` to `high`, which are both busy.
+inline fn Task.copy_cells(self, low: Lane64, high: Lane64, edit pen: Pen, edit out: [u8]) {
+  proved require @is_sound(pen.trail) and pen.is_at(@x_of(low))
+  proved require low <= high and has_bit(@source.busy, low) and has_bit(@source.busy, high)
+  proved require every bit in low..high + 1 { not has_bit(@drawn, bit) }
+  claim pen.is_at(@x_of(high + 1)) and pen.trail.goes_on_from(old pen.trail)
+
+  proof same_between(self, pen.trail, low, high)
+  (head, tail) = (@base.cells[@source.position_of(low)], @base.cells[@source.position_of(high)])
+  pen.put_run(@code, @left + low * cell_size + head.first, edit out)
+  stretch = Stretch {
+    bytes: @base.bytes,
+    start: @source.bit + head.start,
+    end: @source.bit + tail.start + tail.size,
+    x: @left + high * cell_size + tail.end,
+    color: tail.color,
+  }
+
+  pen.put_copy(stretch, @base.trail, edit out)
+}
+
+// Writes a busy cell, and returns the bit at which its literals start.
+inline fn put_cell(code: Code, x: Size, cell: Differences, edit pen: Pen, edit out: [u8]) -> Size {
+  proved require pen.is_at(x) and cell.are_of(pen.trail.row, x)
+  require cell.busy != 0
+  claim pen.is_at(x + cell_size) and pen.trail.goes_on_from(old pen.trail)
+  claim is_busy(pen.trail.row, x, cell.span().0, cell.span().1, cell.color)
+  claim pen.has_stopped(x + cell.span().0, result)
+    and pen.has_stopped(x + cell.span().1, pen.writer.bit())
+
+  (first, end) = cell.span()
+  proof busy_between(cell, pen.trail.row, x, first, end)
+  pen.put_run(code, x + first, edit out)
+  start = pen.writer.bit()
+  pen.put_pixels(code, cell, first, end, edit out)
+  start
+}
+
+// Draws one cell, and brings the group's sums and its listing up to date.
+inline fn Task.draw_cell(
+  self,
+  bit: Lane64,
+  colors: Colors,
+  edit pen: Pen,
+  edit out: [u8],
+  edit sums: Sums,
+  edit group: CodedGroup,
+  edit cells: List<CodedCell>,
+) {
+  proved require pen.is_at(@x_of(bit)) and @x_of(bit) < @width and @width == pen.trail.row.size
+  proved require every k in 0..min(cell_size, @width - @x_of(bit)) {
+    bands.color_at(colors, k) == pens.color_at(pen.trail.row, @x_of(bit) + k)
+  }
+
+  proved require if @is_listed { group.lists_up_to(bit, cells, pen.trail, @left) }
+  claim pen.is_at(@x_of(bit + 1)) and pen.trail.goes_on_from(old pen.trail)
+  claim if @is_listed { group.lists_up_to(bit + 1, cells, pen.trail, @left) }
+  claim (old cells).is_prefix_of(cells)
+
+  (x, offset) = (@left + bit * cell_size, 3 * bit * cell_size)
+  if has_bit(@source.busy, bit) {
+    replaced = @base.cells[@source.position_of(bit)]
+    sums.plain -= replaced.plain
+    sums.weighted -= offset * replaced.plain + replaced.weighted
+  }
+
+  cell = pen.look_at(colors, x, @width)
+  if cell.busy == 0 {
+    proof idle_repeats(cell, pen.trail.row, x)
+    proof pens.passes(pen, x, x + cell_size)
+    return
+  }
+
+  Sums { plain, weighted } = sums_of(cell.channels)
+  sums.plain += plain
+  sums.weighted += offset * plain + weighted
+  spec before = pen.trail
+  start = put_cell(@code, x, cell, edit pen, edit out)
+  if not @is_listed { return }
+
+  (first, end) = cell.span()
+  coded = CodedCell {
+    start: u32(start - group.bit),
+    size: u16(pen.writer.bit() - start),
+    plain: u16(plain),
+    weighted: u16(weighted % adler.modulus),
+    first: u8(first),
+    end: u8(end),
+    color: cell.color,
+  }
+
+  proof lists_one_more(group, cells, before, pen.trail, @left, bit, coded)
+  group.busy = bands.with_bit(group.busy, bit, true)
+  cells.push(coded)
+}
+
+// Returns those of `to_copy` that come before all of `to_draw`.
+inline fn before_first(to_copy: u64, to_draw: u64) -> u64 {
+  claim every j in 0..64 {
+    has_bit(result, j) == (has_bit(to_copy, j) and j < masks.first_set_bit(to_draw))
+  }
+
+  to_copy & ~to_draw & (to_draw -% 1)
+}
+
+inline fn last_set_bit(mask: u64) -> Lane64 {
+  require mask != 0
+  claim has_bit(mask, result) and every j in result + 1..64 { not has_bit(mask, j) }
+
+  mask.bit_width() - 1
+}
+
+// Writes the group, and returns its listing and what it adds to the base's sums.
+inline fn Task.encode(
+  self,
+  painter: Painter,
+  edit pen: Pen,
+  edit out: [u8],
+  edit cells: List<CodedCell>,
+) -> (CodedGroup, Sums) {
+  proved require @is_sound(pen.trail) and pen.is_at(@left) and @is_painted(painter, pen.trail.row)
+  claim pen.is_at(@left + group_size) and pen.trail.goes_on_from(old pen.trail)
+  claim if @is_listed { result.0.lists_up_to(group_cells, cells, pen.trail, @left) }
+  claim (old cells).is_prefix_of(cells)
+
+  var to_draw = @drawn, to_copy = @source.busy & ~@drawn, sums = Sums {}
+  var group = CodedGroup { first: cells.size, bit: pen.writer.bit() }
+  spec var next = 0
+  loop {
+    invariant 0 <= next <= group_cells and pen.is_at(@x_of(next))
+    invariant pen.trail.goes_on_from(old pen.trail) and (old cells).is_prefix_of(cells)
+    invariant if @is_listed { group.lists_up_to(next, cells, pen.trail, @left) }
+    invariant every j in 0..64 { has_bit(to_draw, j) == (j >= next and has_bit(@drawn, j)) }
+    invariant every j in 0..64 { has_bit(to_copy, j) == (j >= next and @is_copied(j)) }
+
+    copied = before_first(to_copy, to_draw)
+    if copied != 0 {
+      (low, high) = (masks.first_set_bit(copied), last_set_bit(copied))
+      proof idle_between(self, pen, next, low)
+      @copy_cells(low, high, edit pen, edit out)
+      to_copy &= ~copied
+      spec next = high + 1
+    }
+
+    bit = masks.first_set_bit(to_draw)
+    proof idle_between(self, pen, next, bit)
+    if to_draw == 0 { break }
+    to_draw = masks.clear_first_set_bit(to_draw)
+    @draw_cell(bit, painter.colors(bit), edit pen, edit out, edit sums, edit group, edit cells)
+    spec next = bit + 1
+  }
+
+  (group, sums)
+}
+
 // Adds a band's bits, and replaces the sums with its own. It draws the cells that are in `drawn`,
 // which has a mask for each group, and copies the rest from `base`, if it has them.
 simd fn CodedBand.encode(
   edit self,
   code: Code,
-  sheet: Sheet,
+  band: Sheet,
   scene: Scene,
   drawn: [u64],
   base: CodedBand,
 ) {
+  proved require is_enough(drawn, scene.rows(band), base)
+  proved require if base.is_listed {
+    base.lists(band) and not @is_listed
+  } else {
+    base.groups.is_empty()
+  }
+
+  proved require @groups.is_empty()
+  claim @trail.rows == scene.rows(band)
+  claim @is_listed == old @is_listed
+  claim if @is_listed { @lists(band) } else { @groups.is_empty() }
+
   simd512.enable()
-  (width, per_row) = (sheet.width, bands.groups_per_row(sheet))
-  var writer = @writer, painter = scenes.Painter(scene)
+  (width, per_row) = (band.width, bands.groups_per_row(band))
+  var pen = Pen(@writer), painter = Painter(scene)
+  spec rows = scene.rows(band)
   @sums = base.sums
-  for row in 0..drawn.size / per_row {
-    @bytes.grow_to(writer.at + 6 * width + deflate.spare_bytes, 0)
+  for y in 0..band.height {
+    invariant pen.trail.rows == rows[..y] and identical(painter.scene, scene)
+    invariant @groups.size == if @is_listed { y * per_row } else { 0 }
+    invariant are_listed(@groups, @cells, pen.trail.stops, rows, width)
+
+    @bytes.grow_to(pen.writer.at + 6 * width + deflate.spare_bytes, 0)
     edit out = @bytes[..]
-    writer.put(edit out, code.literal(left_filter))
+    pen.start_row(code, proof_only(rows[y]), edit out)
     if not base.is_listed {
-      @sums.add(row * (1 + 3 * width), Sums { plain: left_filter })
+      @sums.add(y * (1 + 3 * width), Sums { plain: pens.left_filter })
     }
 
-    // The pixels from `written` on have all had this color so far.
-    var written = 0, color: Color = [0, 0, 0]
     for across in 0..per_row {
-      (number, left) = (row * per_row + across, across * group_cells * cell_size)
+      invariant pen.trail.rows == rows[..y] and pen.trail.row == rows[y]
+      invariant pen.is_at(across * group_size) and identical(painter.scene, scene)
+      invariant @groups.size == if @is_listed { y * per_row + across } else { 0 }
+      invariant are_listed(@groups, @cells, pen.trail.stops, rows, width)
+
+      (number, left) = (y * per_row + across, across * group_size)
       if drawn.get(number + 2) is some(later) {
         for layer in scene.layers { layer.strip.prefetch(number + 2, later) }
         base.prefetch(number + 2)
       }
 
-      source = base.groups.get(number) else CodedGroup {}
-      var to_draw = drawn[number] & bands.first_bits((width - left).ceil_div(cell_size))
-      var to_copy = source.busy & ~to_draw, sums = Sums {}
-      var group = CodedGroup { first: @cells.size, bit: writer.bit() }
-      if to_draw != 0 { painter.move_to(number, to_draw) }
-      loop {
-        copied = to_copy & ~to_draw & (to_draw -% 1)
-        if copied != 0 {
-          (low, high) = (masks.first_set_bit(copied), copied.bit_width() - 1)
-          (head, tail) = (base.cells[source.position_of(low)], base.cells[source.position_of(high)])
-          code.put_run(left + low * cell_size + head.first - written, edit writer, edit out)
-          (start, end) = (source.bit + head.start, source.bit + tail.start + tail.size)
-          writer.copy_bits(edit out, base.bytes, start, end)
-          (written, color) = (left + high * cell_size + tail.end, tail.color)
-          to_copy ^= copied
-        }
-
-        if to_draw == 0 { break }
-        bit = masks.first_set_bit(to_draw)
-        to_draw = masks.clear_first_set_bit(to_draw)
-        (x, offset) = (left + bit * cell_size, 3 * bit * cell_size)
-        if bands.has_bit(source.busy, bit) {
-          replaced = base.cells[source.position_of(bit)]
-          sums.plain -= replaced.plain
-          sums.weighted -= offset * replaced.plain + replaced.weighted
-        }
-
-        cell = Differences(painter.colors(bit), color, width - x)
-        color = cell.color
-        if cell.busy == 0 { continue }
-
-        Sums { plain, weighted } = sums_of(cell.channels)
-        sums.plain += plain
-        sums.weighted += offset * plain + weighted
-        (first, end) = (cell.busy.trailing_zeros(), cell.busy.bit_width())
-        code.put_run(x + first - written, edit writer, edit out)
-        start = writer.bit()
-        code.put_pixels(cell.channels, first, end, edit writer, edit out)
-        written = x + end
-        if not @is_listed { continue }
-
-        group.busy |= u64(1) << bit
-        @cells.push(CodedCell {
-          start: u32(start - group.bit),
-          size: u16(writer.bit() - start),
-          plain: u16(plain),
-          weighted: u16(weighted % adler.modulus),
-          first: u8(first),
-          end: u8(end),
-          color,
-        })
+      task = Task {
+        code,
+        base,
+        source: base.groups.get(number) else CodedGroup {},
+        left,
+        width,
+        drawn: drawn[number] & bands.first_bits((width - left).ceil_div(cell_size)),
+        is_listed: @is_listed,
       }
 
-      @sums.add(row * (1 + 3 * width) + 1 + 3 * left, sums)
+      if task.drawn != 0 { painter.move_to(number, task.drawn) }
+      proof task_is_sound(task, drawn, band, rows, pen.trail, across)
+      proof task_is_painted(task, painter, band, y, across)
+      spec (cells, stops) = (@cells, pen.trail.stops)
+      (group, sums) = task.encode(painter, edit pen, edit out, edit @cells)
+      proof still_listed(@groups, cells, stops, @cells, pen.trail.stops, rows, width)
+      proof bands.in_row(y, across, per_row)
+      @sums.add(y * (1 + 3 * width) + 1 + 3 * left, sums)
       if @is_listed { @groups.push(group) }
     }
 
-    code.put_run(width - written, edit writer, edit out)
+    spec stops = pen.trail.stops
+    pen.end_row(code, width, edit out)
+    proof still_listed(@groups, @cells, stops, @cells, pen.trail.stops, rows, width)
   }
 
-  @writer = writer
+  (@writer, @trail) = (pen.writer, pen.trail)
 }
 
-fn all_changes(sheet: Sheet, band: Size, scene: Scene) -> List<u64> {
-  List.filled_by(bands.group_count(sheet, band), number => scene.changes(number))
+fn all_changes(band: Sheet, scene: Scene) -> List<u64> {
+  claim is_enough(result, scene.rows(band), CodedBand {})
+
+  changes =
+    List.filled_by(band.height * bands.groups_per_row(band), number => scene.changes(number))
+  proof changes_are_enough(changes, scene, band)
+  changes
 }
 
 // Counts the symbols in the middle row of a band, so that a code can be fitted to a picture.
 pub simd fn sample(sheet: Sheet, band: Size, scene: Scene, edit tally: deflate.Tally) {
-  var written = 0, color: Color = [0, 0, 0], changes = u64(0), painter = scenes.Painter(scene)
+  var written = 0, color: Color = [0, 0, 0], changes = u64(0), painter = Painter(scene)
   for x in 0..sheet.width by cell_size {
     place = bands.place_of(sheet, bands.row_count(sheet, band) / 2, x / cell_size)
     if place % group_cells == 0 {
@@ -213,7 +348,7 @@ pub simd fn sample(sheet: Sheet, band: Size, scene: Scene, edit tally: deflate.T
     cell = Differences(painter.colors(place % group_cells), color, sheet.width - x)
     color = cell.color
     if cell.busy == 0 { continue }
-    (first, end) = (cell.busy.trailing_zeros(), cell.busy.bit_width())
+    (first, end) = cell.span()
     tally.add_run(x + first - written)
     for channel in cell.channels {
       for byte in channel[first..end] { tally.add_byte(byte) }
@@ -225,29 +360,73 @@ pub simd fn sample(sheet: Sheet, band: Size, scene: Scene, edit tally: deflate.T
   tally.add_run(sheet.width - written)
 }
 
-pub type Template { pub readonly code: Code, bands: List<CodedBand> }
+pub type Template { pub readonly sheet: Sheet, pub readonly code: Code, bands: List<CodedBand> }
+  claim @bands.size == bands.band_count(@sheet)
+  claim every band, coded in @bands { coded.is_listed and coded.lists(bands.band_of(@sheet, band)) }
+
+// The pixels of one of its bands.
+pub spec fn Template.rows(self, band: Int) -> [List<Color>] {
+  if 0 <= band < @bands.size { @bands[band].trail.rows } else { [] }
+}
 
 pub fn Template.new(sheet: Sheet, band_scenes: [Scene]) -> Template {
+  require band_scenes.size == bands.band_count(sheet)
+  claim result.sheet == sheet
+  claim every band, scene in band_scenes {
+    result.rows(band) == scene.rows(bands.band_of(sheet, band))
+  }
+
   var tally = deflate.Tally()
   for band, scene in band_scenes { sample(sheet, band, scene, edit tally) }
   code = Code(tally)
   coded_bands = parallel.filled_by(band_scenes.size, band => {
-    scene = band_scenes[band]
-    var coded = CodedBand { is_listed: true }
-    coded.encode(code, sheet, scene, all_changes(sheet, band, scene), CodedBand {})
-    coded.bytes.truncate(coded.writer.at + 24)
-    coded.bytes.shrink_to_fit()
-    coded.cells.shrink_to_fit()
-    coded
+    listed_band(code, bands.band_of(sheet, band), band_scenes[band])
   })
 
-  Template { code, bands: coded_bands }
+  Template { sheet, code, bands: coded_bands }
+}
+
+fn listed_band(code: Code, band: Sheet, scene: Scene) -> CodedBand {
+  claim result.is_listed and result.lists(band) and result.trail.rows == scene.rows(band)
+
+  var coded = CodedBand { is_listed: true }
+  coded.encode(code, band, scene, all_changes(band, scene), CodedBand {})
+  coded.bytes.truncate(coded.writer.at + 24)
+  coded.bytes.shrink_to_fit()
+  coded.cells.shrink_to_fit()
+  coded
 }
 
 // Encodes a file a band at a time, from the top. Each method passes any finished bytes to `add`.
-pub type Encoder { sheet: Sheet, code: read Code, chunk: CodedBand, band: Size, checksum: Adler }
+// `rows` has the pixels that it has written.
+pub type Encoder {
+  pub readonly sheet: Sheet,
+  pub readonly code: read Code,
+  pub readonly band: Size,
+  pub readonly rows: ProofOnly<List<List<Color>>> = proof_only([]),
+  chunk: CodedBand,
+  checksum: Adler,
+}
+  claim not @chunk.is_listed and @chunk.groups.is_empty()
+
+// Whether it has gone on from an earlier state by writing a scene as its next band.
+pub spec fn Encoder.has_added(self, earlier: Encoder, scene: Scene) -> Bool {
+  require earlier.band < bands.band_count(earlier.sheet)
+
+  @sheet == earlier.sheet
+    and identical(@code, earlier.code)
+    and @band == earlier.band + 1
+    and @rows == earlier.rows + scene.rows(bands.band_of(@sheet, earlier.band))
+}
 
 pub fn Encoder.new<E>(sheet: Sheet, code: Code, add: fn([u8]) fails E) -> Encoder {
+  claim if succeeds {
+    result.sheet == sheet
+      and identical(result.code, code)
+      and result.band == 0
+      and result.rows.is_empty()
+  }
+
   var start = copy png.signature[..], header = List<u8>()
   header.put_be32(u32(sheet.width))
   header.put_be32(u32(sheet.height))
@@ -274,6 +453,7 @@ fn Encoder.flush<E>(edit self, add: fn([u8]) fails E) {
 fn Encoder.end_band<E>(edit self, add: fn([u8]) fails E) {
   @checksum.add_sums(bands.row_count(@sheet, @band) * (1 + 3 * @sheet.width), @chunk.sums)
   @band += 1
+  @rows = proof_only(@rows + @chunk.trail.rows)
   if @band < bands.band_count(@sheet) {
     if @chunk.writer.at >= chunk_size { @flush(add) }
     return
@@ -291,13 +471,54 @@ fn Encoder.end_band<E>(edit self, add: fn([u8]) fails E) {
 }
 
 pub fn Encoder.add_band<E>(edit self, scene: Scene, add: fn([u8]) fails E) {
-  @chunk.encode(@code, @sheet, scene, all_changes(@sheet, @band, scene), CodedBand {})
+  require @band < bands.band_count(@sheet)
+  claim if succeeds { @has_added(old self, scene) }
+
+  band = bands.band_of(@sheet, @band)
+  @chunk.encode(@code, band, scene, all_changes(band, scene), CodedBand {})
   @end_band(add)
 }
 
-// Adds a band that's the same as the template's, apart from the cells in each group's mask, which
-// also has any cell of the group that follows a changed pixel. The encoder has to have the
-// template's code.
+// Whether a group's mask has the cell of some pixel.
+pub spec fn has_pixel(cells: [u64], width: Int, x: Int, y: Int) -> Bool {
+  x >= 0
+    and cells.get(y * width.ceil_div(group_size) + x / group_size) is some(mask)
+    and has_bit(mask, x % group_size / cell_size)
+}
+
+// Whether the masks have the cell of each pixel at which two bands differ, and that of the next
+// pixel, unless it starts a group.
+pub spec fn has_changes(
+  changed: [u64],
+  band: Sheet,
+  rows: [List<Color>],
+  others: [List<Color>],
+) -> Bool {
+  rows.size == band.height and others.size == band.height and every y in 0..band.height {
+    every x in 0..band.width {
+      pens.color_at(rows[y], x) == pens.color_at(others[y], x)
+        or (has_pixel(changed, band.width, x, y)
+          and ((x + 1) % group_size == 0 or has_pixel(changed, band.width, x + 1, y)))
+    }
+  }
+}
+
+// A group's first difference depends on the group before it.
+fn carry_on(edit changed: [u64]) {
+  claim every number, mask in changed {
+    every bit in 0..64 {
+      has_bit(mask, bit)
+        == (has_bit((old changed)[number], bit)
+          or (bit == 0 and number > 0 and has_bit((old changed)[number - 1], 63)))
+    }
+  }
+
+  for number in reverse 1..changed.size {
+    changed[number] = bands.with_bit(changed[number], 0, has_bit(changed[number - 1], 63))
+  }
+}
+
+// Adds a band that's the same as the template's, apart from some cells.
 pub fn Encoder.add_changed_band<E>(
   edit self,
   template: Template,
@@ -305,9 +526,21 @@ pub fn Encoder.add_changed_band<E>(
   take changed: List<u64>,
   add: fn([u8]) fails E,
 ) {
-  // A group's first difference depends on the group before it.
-  var carry = u64(0)
-  for edit mask in changed { (mask, carry) = (mask | carry, mask >> 63) }
-  @chunk.encode(@code, @sheet, scene, changed, template.bands[@band])
+  require @band < bands.band_count(@sheet), changed.size == bands.group_count(@sheet, @band)
+  proved require @sheet == template.sheet and identical(@code, template.code)
+  proved require has_changes(
+    changed,
+    bands.band_of(@sheet, @band),
+    scene.rows(bands.band_of(@sheet, @band)),
+    template.rows(@band),
+  )
+
+  claim if succeeds { @has_added(old self, scene) }
+
+  band = bands.band_of(@sheet, @band)
+  spec uncarried = changed
+  carry_on(edit changed)
+  proof carried_is_enough(uncarried, changed, band, scene.rows(band), template.bands[@band])
+  @chunk.encode(@code, band, scene, changed, template.bands[@band])
   @end_band(add)
 }

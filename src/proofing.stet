@@ -1,19 +1,31 @@
 // Finds a job's best orders, and writes their proofs.
-import ./bands { Marks, Print }
+part proofs/proofing
+
+import ./bands { Band, Marks, Print, band_rows, group_cells, has_bit }
+import ./ink
 import ./job { Job }
+import ./layering
+import ./pens
+import ./picture { Color }
 import ./piles { Survey }
-import ./png_writer { Encoder, Template }
+import ./png_writer { Encoder, Template, has_changes, has_pixel }
 import ./scenes { Layer, Scene }
 import ./search { Proposal }
+import ./sequence { comes_before, is_order_of, turn_of }
 import ./slips { Slip }
 
 // The template is the proof of the best order.
 pub type Proofs {
-  print: read Print,
+  pub readonly print: read Print,
   pub readonly proposals: List<Proposal>,
   pub readonly omissions: Marks,
   template: Template,
 }
+  claim @print.is_whole() and @template.sheet == @print.sheet and @proposals.size > 0
+  claim every proposal in @proposals { is_order_of(proposal.order, @print.inks.size) }
+  claim every band in 0..@print.bands.size {
+    shows_band(@template.rows(band), @print, @proposals[0].order, band)
+  }
 
 // Returns the best orders and the omissions. The survey's memory is then free for the pictures.
 fn conclude(job: Job, take survey: Survey, count: Int) -> (List<Proposal>, Marks) {
@@ -22,12 +34,31 @@ fn conclude(job: Job, take survey: Survey, count: Int) -> (List<Proposal>, Marks
 }
 
 pub fn Proofs.new(job: Job, take survey: Survey, proof_count: Int) -> Proofs {
+  require job.print.is_whole(), job.rules.stencil_count() == job.print.inks.size
+  claim identical(result.print, job.print)
+  claim every proposal in result.proposals { job.rules.permit(proposal.order) }
+
   print = job.print
   (proposals, omissions) = conclude(job, survey, proof_count)
   best = proposals.first() else panic("rules with no contradiction permit some order")
-  var best_scenes = List<Scene>()
-  for band in 0..print.bands.size { best_scenes.push(scenes.of_proof(print, best.order, band)) }
-  Proofs { print, template: Template(print.sheet, best_scenes), proposals, omissions }
+  Proofs { print, template: template_of(print, best.order), proposals, omissions }
+}
+
+fn template_of(print: Print, order: [Size]) -> Template {
+  claim result.sheet == print.sheet
+  claim every band in 0..print.bands.size { shows_band(result.rows(band), print, order, band) }
+
+  var band_scenes = List<Scene>()
+  for band in 0..print.bands.size {
+    invariant band_scenes.size == band
+    invariant every done, scene in band_scenes {
+      shows_band(scene.rows(bands.band_of(print.sheet, done)), print, order, done)
+    }
+
+    band_scenes.push(scenes.of_proof(print, order, band))
+  }
+
+  Template(print.sheet, band_scenes)
 }
 
 pub fn Proofs.best_order(self) -> [Size] { @proposals[0].order }
@@ -35,39 +66,225 @@ pub fn Proofs.best_order(self) -> [Size] { @proposals[0].order }
 pub fn file_name(rank: Int) -> Text { "proof-{rank + 1}.png" }
 
 // Returns a mask for each group of a band, of the cells where two orders layer the inks
-// differently.
-fn reordered_cells(band: bands.Band, order: [Size], other: [Size]) -> List<u64> {
-  var cells = List.filled(band[0].groups.size, u64(0)), positions = List.filled(band.size, 0)
-  for position, stencil in other { positions[stencil] = position }
-  for position, later in order {
-    for earlier in order[..position] {
-      if positions[earlier] < positions[later] { continue }
-      for number, edit mask in cells {
-        both = band[earlier].groups[number].inked & band[later].groups[number].inked
-        mask |= both | (both <<% 1)
+// differently, and of those after them.
+fn reordered_cells(band: Band, group_count: Size, order: [Size], other: [Size]) -> List<u64> {
+  proved require is_order_of(order, band.size) and is_order_of(other, band.size)
+  claim result.size == group_count
+  claim every a in 0..band.size {
+    every b in 0..band.size {
+      if comes_before(order, a, b) and comes_before(other, b, a) {
+        has_shared(result, band[a], band[b])
       }
+    }
+  }
+
+  proof sequence.turns_are_positions(order, band.size)
+  proof sequence.turns_are_positions(other, band.size)
+  var cells = List.filled(group_count, u64(0))
+  turns = sequence.turns_in(other)
+  for position, later in order {
+    invariant cells.size == group_count
+    invariant every j in 0..position {
+      every i in 0..j {
+        turns[order[i]] < turns[order[j]] or has_shared(cells, band[order[i]], band[order[j]])
+      }
+    }
+
+    for at, earlier in order[..position] {
+      invariant cells.size == group_count
+      invariant every j in 0..position + 1 {
+        every i in 0..if j < position { j } else { at } {
+          turns[order[i]] < turns[order[j]] or has_shared(cells, band[order[i]], band[order[j]])
+        }
+      }
+
+      if turns[earlier] >= turns[later] { add_shared(edit cells, band[earlier], band[later]) }
     }
   }
 
   cells
 }
 
-pub fn Proofs.write<E>(self, rank: Int, add: fn([u8]) fails E) {
-  order = @proposals[rank].order
-  var encoder = Encoder(@print.sheet, @template.code, add)
-  for band, strips in @print.bands {
-    changed = reordered_cells(strips, order, @best_order())
-    encoder.add_changed_band(@template, scenes.of_proof(@print, order, band), changed, add)
+fn add_shared(edit cells: [u64], one: bands.Strip, other: bands.Strip) {
+  claim has_shared(cells, one, other)
+  claim every number, mask in cells {
+    every bit in 0..group_cells { has_bit(mask, bit) or not has_bit((old cells)[number], bit) }
+  }
+
+  for number, edit mask in cells {
+    mask = with_next(mask, one.groups[number].inked & other.groups[number].inked)
   }
 }
 
-pub fn Proofs.write_slip<E>(self, stencil: Size, slip: Slip, add: fn([u8]) fails E) {
-  position = @best_order().find(stencil) else panic("an order has every stencil")
+// Adds some cells to a mask, and the one after each.
+inline fn with_next(mask: u64, cells: u64) -> u64 {
+  claim every bit in 0..group_cells {
+    has_bit(result, bit)
+      == (has_bit(mask, bit) or has_bit(cells, bit) or (bit > 0 and has_bit(cells, bit - 1)))
+  }
+
+  mask | cells | (cells <<% 1)
+}
+
+// The pixels that a file was written with, row by row. They're only there for claims.
+pub type Written = ProofOnly<List<List<Color>>>
+
+pub fn Proofs.write<E>(self, rank: Int, add: fn([u8]) fails E) -> Written {
+  require 0 <= rank < @proposals.size
+  spec sheet = @print.sheet
+  spec proposed = @proposals[rank].order
+  claim if succeeds {
+    result.size == sheet.height and every row in result { row.size == sheet.width }
+  }
+
+  // A proof matches the plain version, from edge to edge.
+  claim if succeeds {
+    every y, row in result {
+      every x, color in row { color == @print.plain_color(proposed, x, y) }
+    }
+  }
+
+  // Uninked pixels keep the exact paper color.
+  claim if succeeds {
+    every y, row in result {
+      every x, color in row {
+        if @print.is_bare(x, y) { color == @print.paper }
+      }
+    }
+  }
+
+  order = @proposals[rank].order
   var encoder = Encoder(@print.sheet, @template.code, add)
   for band, strips in @print.bands {
-    moved = slip.moved(@print, stencil, band)
-    var scene = scenes.of_proof(@print, @best_order(), band)
-    scene.layers[position] = Layer { ink: @print.inks[stencil], strip: moved }
-    encoder.add_changed_band(@template, scene, moved.differences(strips[stencil]), add)
+    invariant is_at(encoder, @template, band)
+    invariant every y, row in encoder.rows {
+      row.size == sheet.width and every x, color in row { color == @print.plain_color(order, x, y) }
+    }
+
+    scene = scenes.of_proof(@print, order, band)
+    changed = reordered_cells(strips, bands.group_count(@print.sheet, band), order, @best_order())
+    proof reordered_are_enough(
+      @print,
+      band,
+      order,
+      @proposals[0].order,
+      changed,
+      scene.rows(bands.band_of(sheet, band)),
+      @template.rows(band),
+    )
+    encoder.add_changed_band(@template, scene, changed, add)
   }
+
+  encoder.rows
+}
+
+// The plain version of one pixel of a proof in which one stencil has slipped.
+pub spec fn slipped_color(
+  print: Print,
+  order: [Size],
+  moved: Size,
+  slip: Slip,
+  x: Int,
+  y: Int,
+) -> Color {
+  ink.plainly_laid(print.paper, slipped_dabs(print, order, moved, slip, x, y))
+}
+
+pub spec fn slipped_dabs(
+  print: Print,
+  order: [Size],
+  moved: Size,
+  slip: Slip,
+  x: Int,
+  y: Int,
+) -> [ink.Dab] {
+  order.map(stencil => {
+    if stencil == moved {
+      print.dab(stencil, x - slip.right, y - slip.down)
+    } else {
+      print.dab(stencil, x, y)
+    }
+  })
+}
+
+pub fn Proofs.write_slip<E>(self, stencil: Size, slip: Slip, add: fn([u8]) fails E) -> Written {
+  spec sheet = @print.sheet
+  spec best = @proposals[0].order
+  claim if succeeds {
+    result.size == sheet.height and every row in result { row.size == sheet.width }
+  }
+
+  // So does the proof of a slip.
+  claim if succeeds {
+    every y, row in result {
+      every x, color in row { color == slipped_color(@print, best, stencil, slip, x, y) }
+    }
+  }
+
+  var encoder = Encoder(@print.sheet, @template.code, add)
+  for band, strips in @print.bands {
+    invariant is_at(encoder, @template, band)
+    invariant every y, row in encoder.rows {
+      row.size == sheet.width
+        and every x, color in row { color == slipped_color(@print, best, stencil, slip, x, y) }
+    }
+
+    moved = slip.moved(@print, stencil, band)
+    scene = with_moved(@print, @best_order(), band, stencil, proof_only(slip), moved)
+    changed = moved.differences(strips[stencil])
+    proof differences_are_enough(
+      @print,
+      band,
+      best,
+      stencil,
+      slip,
+      moved,
+      changed,
+      scene.rows(bands.band_of(sheet, band)),
+      @template.rows(band),
+    )
+    encoder.add_changed_band(@template, scene, changed, add)
+  }
+
+  encoder.rows
+}
+
+// Shows one band of a proof, with a stencil that has been `moved` by a slip.
+fn with_moved(
+  print: Print,
+  order: [Size],
+  band: Size,
+  stencil: Size,
+  slip: ProofOnly<Slip>,
+  moved: bands.Strip,
+) -> Scene {
+  require band < print.bands.size
+  proved require is_order_of(order, print.inks.size) and is_moved(moved, print, stencil, slip, band)
+  claim every y in 0..bands.row_count(print.sheet, band) {
+    every x in 0..print.sheet.width {
+      result.color(print.sheet.width, x, y)
+        == slipped_color(print, order, stencil, slip, x, band * band_rows + y)
+    }
+  }
+
+  position = order.find(stencil) else panic("an order has every stencil")
+  var scene = scenes.of_proof(print, order, band)
+  scene.layers[position] = Layer { ink: print.inks[stencil], strip: moved }
+  proof sequence.turns_are_positions(order, print.inks.size)
+  prove every y in 0..bands.row_count(print.sheet, band) {
+    every x in 0..print.sheet.width {
+      scene.color(print.sheet.width, x, y)
+        == slipped_color(print, order, stencil, slip, x, band * band_rows + y)
+    }
+  } by {
+    scenes.color_by_dabs(
+      scene,
+      print.sheet.width,
+      x,
+      y,
+      slipped_dabs(print, order, stencil, slip, x, band * band_rows + y),
+    )
+  }
+
+  scene
 }

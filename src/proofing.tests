@@ -12,13 +12,13 @@ test "the files of other orders and of slips match the plain version" (seed: u32
   proofs = Proofs(loaded, piles.survey_of(loaded.print, samples.any_picture(edit rng, sheet)), 2)
   for rank, proposal in proofs.proposals {
     var file = List<u8>()
-    proofs.write(rank, bytes => file.extend(bytes))
+    _ = proofs.write(rank, bytes => file.extend(bytes))
     expect png.decode(file).colors == print.proof(proposal.order).channels[..]
   }
 
   slip = Slip { right: [-32, 32, rng.below(81) - 40][rng.below(3)], down: rng.below(3) - 1 }
   print.stencils[1].coverage = plain.moved(print, 1, slip.right, slip.down)
   var slipped = List<u8>()
-  proofs.write_slip(1, slip, bytes => slipped.extend(bytes))
+  _ = proofs.write_slip(1, slip, bytes => slipped.extend(bytes))
   expect png.decode(slipped).colors == print.proof(proofs.best_order()).channels[..]
 }

@@ -76,9 +76,9 @@ fn Report.write_map<E>(self, overlapping: Size?, add: fn([u8]) fails E) {
 // Passes a figure's PNG file to `add`, a piece at a time.
 pub fn Report.write<E>(self, figure: Figure, add: fn([u8]) fails E) {
   match figure {
-    :proof(rank) => @proofs.write(rank, add)
+    :proof(rank) => _ = @proofs.write(rank, add)
     :gaps => @write_map(none, add)
-    :slip(stencil, slip) => @proofs.write_slip(stencil, slip, add)
+    :slip(stencil, slip) => _ = @proofs.write_slip(stencil, slip, add)
     :overlap(stencil) => @write_map(stencil, add)
   }
 }

@@ -2,7 +2,7 @@
 import masks { Lane32, Lane64 }
 import ./bands { Colors, Strip, cell_size, group_cells, group_size, has_bit }
 import ./ink { Dab, Ink, Level }
-import ./picture { Color, Side }
+import ./picture { Color, Sheet, Side }
 import ./scans
 
 // One stencil's ink, on one band.
@@ -42,6 +42,18 @@ pub spec fn Scene.color(self, width: Side, x: Int, row: Int) -> Color {
 
   number = row * width.ceil_div(group_size) + x / group_size
   @pixel(number, x % group_size / cell_size, x % cell_size)
+}
+
+// All of its pixels, row by row.
+pub spec fn Scene.rows(self, band: Sheet) -> [List<Color>] {
+  opaque
+
+  claim result.size == band.height
+  claim every y, row in result {
+    row.size == band.width and every x, color in row { color == @color(band.width, x, y) }
+  }
+
+  range_list(0, band.height).map(y => range_list(0, band.width).map(x => @color(band.width, x, y)))
 }
 
 type Levels = [[Level; cell_size]; 3]

@@ -44,6 +44,23 @@ pub spec fn is_order_of(order: [Size], count: Int) -> Bool {
     and every stencil in 0..count { order.count_of(stencil) == 1 }
 }
 
+// Returns when each stencil is printed, in an order of them all.
+pub fn turns_in(order: [Size]) -> List<Size> {
+  proved require is_order_of(order, order.size)
+  claim result.size == order.size
+    and every stencil, turn in result { turn == turn_of(order, stencil) }
+
+  proof turns_are_positions(order, order.size)
+  var turns: List<Size> = List.filled(order.size, 0)
+  for position, stencil in order {
+    invariant turns.size == order.size and every at in 0..position { turns[order[at]] == at }
+
+    turns[stencil] = position
+  }
+
+  turns
+}
+
 // The printer's own rule, which is all that `Rules` may stand for.
 pub spec fn follows(order: [Size], sequences: [List<Size>]) -> Bool {
   every sequence in sequences {

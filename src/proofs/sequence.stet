@@ -56,3 +56,22 @@ pub spec fn Rules.any_order(self) -> [Size] {
 
   some_order(self, @earlier.size)
 }
+
+// In an order of all the stencils, a stencil's turn is the only place where it's listed.
+pub proof fn turns_are_positions(order: [Size], count: Size) {
+  require is_order_of(order, count)
+  claim order.size == count
+  claim every at, stencil in order { turn_of(order, stencil) == at }
+  claim every stencil in 0..count { turn_of(order, stencil) < count }
+
+  has_all_if_long(order, count)
+  prove every at, stencil in order { turn_of(order, stencil) == at } by { listed_once(order, at) }
+}
+
+pub proof fn listed_once(order: [Size], at: Int) {
+  require 0 <= at < order.size, order.count_of(order[at]) <= 1
+  claim turn_of(order, order[at]) == at
+
+  prove order == order[..at] + order[at..]
+  prove order[at..].has(order[at]) and not order[..at].has(order[at])
+}
