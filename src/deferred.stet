@@ -2,7 +2,7 @@
 import parallel
 import ./bands { Print }
 import ./piles { Pile }
-import ./scoring
+import ./trees { Tree }
 
 // The piles are shared among threads in this many parts.
 const part_count = 32
@@ -30,8 +30,8 @@ fn Deferred.add_errors(edit self, print: Print, turns: [List<Size>], edit totals
 
   if not unknown.is_empty() {
     unknown.sort()
-    (nodes, leaves) = scoring.tree_of(unknown)
-    errors = @pile.errors(print, nodes)
+    (tree, leaves) = Tree.of(stencils.size, unknown)
+    errors = @pile.errors(print, tree)
     for index, order in unknown { @known[order] = errors[leaves[index]] }
   }
 

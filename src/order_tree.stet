@@ -1,8 +1,8 @@
 // Bounds a pile's error, given the beginning of an order.
 import ./bands { Print }
 import ./piles { Pile }
-import ./scoring { Node, root }
 import ./sequence { Rules }
+import ./trees { Node, Tree, root }
 
 // A table is quicker to follow than nodes are, but for more stencils it takes far more memory.
 const widest_table = 5
@@ -15,11 +15,12 @@ type Table {
 }
 
 // With nodes, each has the least error of the orders that pass through it.
-type Orders = tabled(Table) | nodes(List<Node>, least_errors: List<Int>)
+type Orders = tabled(Table) | nodes(Tree, least_errors: List<Int>)
 
 // Every permitted order of a pile's stencils. The beginning of one is a row or a node, and is
 // `root` before anything is printed.
 pub type OrderTree { stencils: List<Size>, least_error: Int, orders: Orders }
+  claim if @orders is :nodes(tree, _) { tree.is_indexed() }
 
 // Gives each node the least of its children's errors.
 fn pass_errors_up(nodes: [Node], edit errors: [Int]) {
@@ -59,14 +60,14 @@ pub fn OrderTree.new(
   pile: Pile,
   widest: Size = widest_table,
 ) -> OrderTree {
-  nodes = scoring.tree_of_all(rules.among(pile.stencils))
-  var errors = pile.errors(print, nodes)
-  pass_errors_up(nodes, edit errors)
+  tree = Tree.of_all(rules.among(pile.stencils))
+  var errors = pile.errors(print, tree)
+  pass_errors_up(tree.nodes, edit errors)
   (width, least_error) = (pile.stencils.size, errors[root])
   orders: Orders = if width <= widest {
-    :tabled(Table(width, nodes, errors))
+    :tabled(Table(width, tree.nodes, errors))
   } else {
-    :nodes(nodes, errors)
+    :nodes(tree, errors)
   }
 
   OrderTree { stencils: pile.stencils, least_error, orders }
@@ -92,7 +93,7 @@ fn add_rises(
 pub fn OrderTree.start(self, edit rises: [Int]) -> Int {
   match @orders {
     :tabled(rows) => for member, stencil in @stencils { rises[stencil] += rows.rises[member] }
-    :nodes(nodes, errors) => add_rises(@stencils, nodes, errors, root, 1, edit rises)
+    :nodes(tree, errors) => add_rises(@stencils, tree.nodes, errors, root, 1, edit rises)
   }
 
   @least_error
@@ -107,10 +108,10 @@ pub inline fn OrderTree.follow(self, member: Size, edit at: Size, edit rises: [I
       after = rows.rises.chunk(at, @stencils.size)
       for other, stencil in @stencils { rises[stencil] += after[other] - before[other] }
     }
-    :nodes(nodes, errors) => {
-      add_rises(@stencils, nodes, errors, at, -1, edit rises)
-      at = scoring.child(nodes, at, u32(member))
-      add_rises(@stencils, nodes, errors, at, 1, edit rises)
+    :nodes(tree, errors) => {
+      add_rises(@stencils, tree.nodes, errors, at, -1, edit rises)
+      at = tree.child(at, member) else panic("the rules permit this member")
+      add_rises(@stencils, tree.nodes, errors, at, 1, edit rises)
     }
   }
 }

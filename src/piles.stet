@@ -8,15 +8,32 @@ import parallel
 import ./bands { Band, Cell, Colors, Mark, Print, cell_size, group_cells }
 import ./omissions
 import ./picture { Color, Picture }
-import ./scoring { Flat, Node, Scorer }
+import ./scoring { Flat, Scorer }
 import ./sequence { Rules }
+import ./trees { Node, Tree, root }
 
 // A pile of no more stencils than this is *shallow*.
 const shallow_size = 4
 
-// These have every order of so many stencils, whatever the rules say.
-const shallow_trees: List<List<Node>> =
-  List.filled_by(shallow_size + 1, size => scoring.tree_of_all(Rules.none_for(size)))
+// A tree that has every order of its members, whatever the rules say.
+type Unruled { tree: Tree }
+  claim @tree.is_indexed()
+  claim every order: List<Size> {
+    if sequence.is_order_of(order, @tree.width) { @tree.has(order) }
+  }
+
+fn Unruled.new(width: Size) -> Unruled {
+  tree = Tree.of_all(Rules.none_for(width))
+  prove every order: List<Size> {
+    if sequence.is_order_of(order, width) { tree.has(order) }
+  } by {
+    sequence.beginnings(Rules.none_for(width), order)
+  }
+
+  Unruled { tree }
+}
+
+const shallow_trees: List<Unruled> = List.filled_by(shallow_size + 1, size => Unruled(size))
 
 // This many cells are gathered at a time to be scored.
 const gather_size = 64
@@ -43,10 +60,10 @@ fn Pile.add(edit self, take more: Pile) {
   @patches.append(take more.patches)
 }
 
-fn Pile.scorer(self, print: Print, nodes: [Node]) -> Scorer {
-  from nodes
+fn Pile.scorer(self, print: Print, tree: Tree) -> Scorer {
+  from tree
 
-  Scorer { paper: print.paper, inks: @stencils.map(stencil => print.inks[stencil]), nodes }
+  Scorer { paper: print.paper, inks: @stencils.map(stencil => print.inks[stencil]), tree }
 }
 
 simd fn score_patch(
@@ -81,8 +98,8 @@ fn score_pixels(scorer: Scorer, pixels: [u8], edit errors: [Int]) {
 }
 
 // Returns the pile's error at each leaf of a tree of its stencils' orders, and 0 at other nodes.
-pub fn Pile.errors(self, print: Print, nodes: [Node]) -> List<Int> {
-  scorer = @scorer(print, nodes)
+pub fn Pile.errors(self, print: Print, tree: Tree) -> List<Int> {
+  (scorer, nodes) = (@scorer(print, tree), tree.nodes)
   pieces = @pixels.chunks(gather_size * cell_size * (@stencils.size + 3)).list()
   cell_count = @patches.sum(patch => patch.places.size) + gather_size * pieces.size
   var errors = parallel.fold(
@@ -104,11 +121,11 @@ pub fn Pile.errors(self, print: Print, nodes: [Node]) -> List<Int> {
   scorer.add_flat(@flat, edit errors)
   if @scored.is_empty() { return errors }
 
-  all_nodes = shallow_trees[@stencils.size]
-  var path = [scoring.root; shallow_size + 1]
+  all = shallow_trees[@stencils.size].tree
+  var path = [root; shallow_size + 1]
   for at in 1..nodes.size {
     Node { member, depth, .. } = nodes[at]
-    path[depth] = scoring.child(all_nodes, path[depth - 1], member)
+    path[depth] = all.child(path[depth - 1], member) else panic("that tree has every order")
     errors[at] += @scored[path[depth]]
   }
 
@@ -287,9 +304,9 @@ simd fn Patch.new(print: Print, band: Size, places: [Size], drawing: Drawing) ->
 }
 
 fn Pile.add_patch(edit self, print: Print, band: Band, take patch: Patch) {
-  nodes = shallow_trees.get(@stencils.size) else return @patches.push(patch)
-  @scored.grow_to(nodes.size, 0)
-  score_patch(@scorer(print, nodes), @stencils, band, patch, edit @scored)
+  all = shallow_trees.get(@stencils.size) else return @patches.push(patch)
+  @scored.grow_to(all.tree.nodes.size, 0)
+  score_patch(@scorer(print, all.tree), @stencils, band, patch, edit @scored)
 }
 
 // Sorts the pixels of a deep pile's patches into piles of their own.

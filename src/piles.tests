@@ -10,8 +10,8 @@ fn total_error(print: Print, all_piles: [Pile], order: [Size]) -> Int {
   all_piles.sum(pile => {
     expect pile.stencils.is_sorted()
     members: List<Size> = order.filter_map(stencil => pile.stencils.find(stencil))
-    (nodes, leaves) = scoring.tree_of([members])
-    pile.errors(print, nodes)[leaves[0]]
+    (tree, leaves) = Tree.of(members.size, [members])
+    pile.errors(print, tree)[leaves[0]]
   })
 }
 

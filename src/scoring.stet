@@ -5,63 +5,10 @@
 import ./bands { Cell, Colors, cell_size }
 import ./ink { Ink }
 import ./picture { Color }
-import ./sequence { Draft, Rules }
+import ./trees { Node, Tree }
 
 // This many cells go through the whole tree together, and stay in the cache.
 const batch_size = 8
-
-// One ink that's laid on its parent's result. `member` is a position among the pixels' stencils.
-// Nodes are stored depth first, so a node's descendants are those after it and before `end`.
-pub data Node { member: u32, depth: u32, end: Size }
-
-// The node that stands for bare paper.
-pub const root: Size = 0
-
-fn grow(edit nodes: List<Node>, edit draft: Draft) {
-  parent = nodes.size - 1
-  for member in 0..draft.rules.stencil_count() {
-    if not draft.can_place(member) { continue }
-    draft.place(member)
-    nodes.push(Node { member: u32(member), depth: u32(draft.order.size), end: 0 })
-    grow(edit nodes, edit draft)
-    draft.undo()
-  }
-
-  nodes[parent].end = nodes.size
-}
-
-pub fn tree_of_all(take rules: Rules) -> List<Node> {
-  var nodes: List<Node> = [Node { member: 0, depth: 0, end: 0 }], draft = Draft(rules)
-  grow(edit nodes, edit draft)
-  nodes.shrink_to_fit()
-  nodes
-}
-
-// Returns a tree of some different orders, and the leaf of each. Sorting them makes it smaller.
-pub fn tree_of(orders: [List<Size>]) -> (List<Node>, List<Size>) {
-  var nodes: List<Node> = [Node { member: 0, depth: 0, end: 1 }], path: List<Size> = [root]
-  var leaves = List<Size>()
-  for index, order in orders {
-    shared = if index == 0 { 0 } else { order.common_prefix(orders[index - 1]).size }
-    path.truncate(1 + shared)
-    for member in order[shared..] {
-      nodes.push(Node { member: u32(member), depth: u32(path.size), end: 0 })
-      path.push(nodes.size - 1)
-    }
-
-    for node in path { nodes[node].end = nodes.size }
-    leaves.push(nodes.size - 1)
-  }
-
-  (nodes, leaves)
-}
-
-// Returns the node that's reached by laying `member` next, in a tree that has that order.
-pub fn child(nodes: [Node], parent: Size, member: u32) -> Size {
-  var at = parent + 1
-  while nodes[at].member != member { at = nodes[at].end }
-  at
-}
 
 // All that matters of the drawing, at pixels that are solid in each of their stencils.
 pub data Flat { pixels: Int = 0, sums: [Int; 3] = [0; 3], squares: Int = 0 }
@@ -79,12 +26,12 @@ fn Flat.error(self, color: Color) -> Int {
 }
 
 // A tree, with its members' inks. Its methods add to the leaves' items in a list of `errors`.
-pub data Scorer { paper: Color, inks: List<Ink>, nodes: [Node] }
+pub data Scorer { paper: Color, inks: List<Ink>, tree: read Tree }
 
 pub fn Scorer.add_flat(self, flat: Flat, edit errors: [Int]) {
   if flat.pixels == 0 { return }
   var colors = List.filled(1 + @inks.size, @paper)
-  for at, Node { member, depth, .. } in @nodes {
+  for at, Node { member, depth, .. } in @tree.nodes {
     if depth > 0 {
       (Ink { color, opacity }, under) = (@inks[member], colors[depth - 1])
       for channel in 0..3 {
@@ -160,12 +107,12 @@ pub simd fn Scorer.add_cells(self, coverage: [Cell], wanted: [Colors], edit erro
       }
     }
 
-    for at, Node { member, depth, .. } in @nodes {
+    for at, Node { member, depth, .. } in @tree.nodes {
       if depth == count { continue }
       (laid, top) = (coats[Int(member) * most..][..batch.size], Int(depth) * most)
       if depth == count - 1 {
         // Such a node has one child, so the two inks are laid together.
-        last = coats[Int(@nodes[at + 1].member) * most..][..batch.size]
+        last = coats[Int(@tree.nodes[at + 1].member) * most..][..batch.size]
         errors[at + 1] += if depth == 0 {
           final_error(last, batch, cell => layers[cell])
         } else {

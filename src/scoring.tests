@@ -23,9 +23,9 @@ test "the errors of some orders match the plain version, over several batches" (
   }
 
   orders = Set.of(List.filled_by(4, _ => samples.any_order(edit rng, count))).keys()
-  (nodes, leaves) = tree_of(orders)
-  var errors = List.filled(nodes.size, 0)
-  Scorer { paper: print.paper, inks: print.stencils.map(stencil => stencil.ink), nodes }.add_cells(
+  (tree, leaves) = Tree.of(count, orders)
+  var errors = List.filled(tree.nodes.size, 0)
+  Scorer { paper: print.paper, inks: print.stencils.map(stencil => stencil.ink), tree }.add_cells(
     coverage,
     wanted,
     edit errors,

@@ -12,8 +12,8 @@ import ./bands { Print }
 import ./deferred { Deferred }
 import ./order_tree { OrderTree }
 import ./piles { Pile, Survey }
-import ./scoring
 import ./sequence { Draft, Rules }
+import ./trees { root }
 
 // The first search may take this many steps, which is about what the next piles' trees would cost.
 const first_budget = 4096
@@ -77,7 +77,7 @@ fn Overlaps.add_tree(edit self, pile: Pile, take tree: OrderTree) {
 
 fn Overlaps.start(self) -> Position {
   var position = Position {
-    reached: List.filled(@trees.size, scoring.root),
+    reached: List.filled(@trees.size, root),
     least_error: 0,
     rises: List.filled(@trees_of.size, 0),
     is_passed_over: List.filled(@trees_of.size, false),

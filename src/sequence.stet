@@ -220,6 +220,18 @@ pub spec fn Rules.permit(self, order: [Size]) -> Bool {
   @are_kept_by(order) and every stencil in 0..@earlier.size { order.count_of(stencil) == 1 }
 }
 
+// Whether a stencil may be printed next, after those in `order`.
+pub spec fn Rules.may_follow(self, order: [Size], stencil: Int) -> Bool {
+  0 <= stencil < @earlier.size
+    and not order.has(stencil)
+    and every before in @earlier[stencil] { order.has(before) }
+}
+
+// Whether `order` is the beginning of a permitted one.
+pub spec fn Rules.begin_with(self, order: [Size]) -> Bool {
+  every at, stencil in order { @may_follow(order[..at], stencil) }
+}
+
 // The beginning of a permitted order.
 pub type Draft {
   pub readonly rules: Rules,
@@ -241,6 +253,8 @@ pub fn Draft.is_complete(self) -> Bool {
 }
 
 pub fn Draft.can_place(self, stencil: Size) -> Bool {
+  claim result == @rules.may_follow(@order, stencil)
+
   not @is_placed[stencil] and @rules.earlier[stencil].all(before => @is_placed[before])
 }
 

@@ -75,3 +75,46 @@ pub proof fn listed_once(order: [Size], at: Int) {
   prove order == order[..at] + order[at..]
   prove order[at..].has(order[at]) and not order[..at].has(order[at])
 }
+
+pub proof fn begins_one_more(rules: Rules, order: [Size], stencil: Size) {
+  claim rules.begin_with(order + [stencil])
+    == (rules.begin_with(order) and rules.may_follow(order, stencil))
+
+  prove every at in 0..order.size + 1 { (order + [stencil])[..at] == order[..at] }
+}
+
+// A beginning has no stencil twice, and is a permitted order once it has them all.
+pub proof fn beginnings(rules: Rules, order: [Size]) {
+  claim if rules.permit(order) { rules.begin_with(order) }
+  claim if rules.begin_with(order) {
+    order.size <= rules.earlier.size and rules.permit(order) == (order.size == rules.earlier.size)
+  }
+
+  if rules.permit(order) { turns_are_positions(order, rules.earlier.size) }
+
+  if rules.begin_with(order) {
+    begins_once(rules, order)
+    has_all_if_long(order, rules.earlier.size)
+  }
+}
+
+pub proof fn begins_once(rules: Rules, order: [Size]) {
+  require rules.begin_with(order)
+  claim every stencil in 0..rules.earlier.size { order.count_of(stencil) <= 1 }
+
+  if order.last() is some(last) {
+    prove order == order[..order.size - 1] + [last]
+    begins_one_more(rules, order[..order.size - 1], last)
+    begins_once(rules, order[..order.size - 1])
+  }
+}
+
+pub proof fn draft_begins(draft: Draft) {
+  claim draft.rules.begin_with(draft.order) and draft.order.size <= draft.rules.earlier.size
+
+  prove every at, stencil in draft.order { turn_of(draft.order, stencil) == at } by {
+    listed_once(draft.order, at)
+  }
+
+  beginnings(draft.rules, draft.order)
+}

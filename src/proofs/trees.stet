@@ -1,0 +1,164 @@
+// Why a tree has all the orders that it should, and how a loop finds a node's children.
+part of trees
+
+// Whether a node is closed, and has a child for each member that may come next.
+spec fn is_grown(rules: Rules, nodes: [Node], paths: [List<Size>], parent: Int) -> Bool {
+  0 <= parent < nodes.size
+    and paths.size == nodes.size
+    and is_closed(nodes, parent)
+    and rules.begin_with(paths[parent])
+    and every member in 0..rules.earlier.size {
+      if rules.may_follow(paths[parent], member) {
+        has_member(nodes, parent, nodes[parent].end, member)
+      }
+    }
+}
+
+spec fn has_member(nodes: [Node], parent: Size, end: Int, member: Int) -> Bool {
+  any at in parent + 1..min(end, nodes.size) {
+    nodes[at].depth == nodes[parent].depth + 1 and nodes[at].member == member
+  }
+}
+
+// Whether all that comes after a node is its grown children, for the first `count` members.
+spec fn is_growing(
+  rules: Rules,
+  nodes: [Node],
+  paths: [List<Size>],
+  parent: Size,
+  count: Int,
+) -> Bool {
+  parent < nodes.size
+    and paths.size == nodes.size
+    and (every at in parent + 1..nodes.size {
+      nodes[at].depth > nodes[parent].depth
+        and is_grown(rules, nodes, paths, at)
+        and (nodes[at].depth > nodes[parent].depth + 1 or nodes[at].member < count)
+    })
+    and (every later in parent + 1..nodes.size {
+      every at in parent + 1..later {
+        if nodes[at].depth == nodes[parent].depth + 1
+            and nodes[later].depth == nodes[parent].depth + 1 {
+          nodes[at].member < nodes[later].member
+        }
+      }
+    })
+    and every member in 0..count {
+      if rules.may_follow(paths[parent], member) { has_member(nodes, parent, nodes.size, member) }
+    }
+}
+
+// A node stays grown if it and those after it stay as they are, and no descendant is added.
+proof fn stays_grown(
+  rules: Rules,
+  before: [Node],
+  earlier_paths: [List<Size>],
+  nodes: [Node],
+  paths: [List<Size>],
+  at: Int,
+) {
+  require is_grown(rules, before, earlier_paths, at),
+    earlier_paths.is_prefix_of(paths),
+    paths.size == nodes.size
+  require every same in at..before.size { nodes[same] == before[same] }
+  require nodes.size == before.size or nodes[before.size].depth <= before[at].depth
+  claim is_grown(rules, nodes, paths, at)
+}
+
+proof fn grew_a_child(
+  rules: Rules,
+  before: [Node],
+  earlier_paths: [List<Size>],
+  nodes: [Node],
+  paths: [List<Size>],
+  parent: Size,
+  member: Size,
+) {
+  require is_growing(rules, before, earlier_paths, parent, member)
+  require before.is_prefix_of(nodes), earlier_paths.is_prefix_of(paths), before.size < nodes.size
+  require nodes[before.size].member == member, nodes[before.size].depth == before[parent].depth + 1
+  require nodes[before.size].end == nodes.size
+  require every at in before.size..nodes.size { is_grown(rules, nodes, paths, at) }
+  claim is_growing(rules, nodes, paths, parent, member + 1)
+
+  prove is_grown(rules, nodes, paths, before.size)
+  prove every at in parent + 1..before.size { is_grown(rules, nodes, paths, at) } by {
+    stays_grown(rules, before, earlier_paths, nodes, paths, at)
+  }
+}
+
+proof fn closes(rules: Rules, nodes: [Node], paths: [List<Size>], parent: Size) {
+  require is_growing(rules, nodes, paths, parent, rules.earlier.size),
+    rules.begin_with(paths[parent])
+  require nodes.size <= 1 << 48
+
+  closed = nodes.with_item_at(parent, Node { ..nodes[parent], end: nodes.size })
+  claim every at in parent..nodes.size { is_grown(rules, closed, paths, at) }
+
+  prove every at in parent + 1..nodes.size { is_grown(rules, closed, paths, at) } by {
+    stays_grown(rules, nodes, paths, closed, paths, at)
+  }
+
+  prove is_grown(rules, closed, paths, parent)
+}
+
+// A child's path goes on from its parent's, and it's the only child that has its member.
+pub proof fn child_path(tree: Tree, parent: Int, at: Int) {
+  require tree.is_indexed(), is_child(tree.nodes, parent, at)
+  claim tree.paths[at] == tree.paths[parent] + [Size(tree.nodes[at].member)]
+  claim tree.child_of(parent, tree.nodes[at].member) == at
+
+  prove is_closed(tree.nodes, parent)
+
+  below_path(tree, parent, at - 1)
+}
+
+proof fn below_path(tree: Tree, parent: Size, at: Int) {
+  require parent <= at < tree.nodes.size
+  require every between in parent + 1..at + 1 {
+    tree.nodes[between].depth > tree.nodes[parent].depth
+  }
+
+  decreases at
+  claim tree.paths[parent].is_prefix_of(tree.paths[at])
+
+  if at > parent { below_path(tree, parent, at - 1) }
+}
+
+// A child's `end` is the next child, if there is one.
+pub proof fn next_child(tree: Tree, parent: Size, at: Int) {
+  require tree.is_indexed(), is_child(tree.nodes, parent, at)
+  claim tree.nodes[at].end > at and tree.is_next_child(parent, tree.nodes[at].end)
+  claim every between in at + 1..tree.nodes[at].end { not is_child(tree.nodes, parent, between) }
+  claim tree.child_of(parent, tree.nodes[at].member) == at
+
+  prove is_closed(tree.nodes, parent) and is_closed(tree.nodes, at)
+
+  child_path(tree, parent, at)
+}
+
+pub proof fn reach_one_more(tree: Tree, order: [Size], member: Size) {
+  require tree.is_indexed()
+
+  next = tree.child_of(tree.reach(order), member)
+  claim tree.reach(order + [member]) == next
+  claim if tree.has(order) { tree.has(order + [member]) == (next != root) }
+
+  prove (order + [member])[..order.size] == order
+  if next != root { child_path(tree, tree.reach(order), next) }
+}
+
+proof fn has_beginning(tree: Tree, rules: Rules, order: [Size]) {
+  require every at in 0..tree.nodes.size { is_grown(rules, tree.nodes, tree.paths, at) }
+  require rules.begin_with(order)
+  claim tree.has(order)
+
+  if order.last() is some(last) {
+    start = order[..order.size - 1]
+    prove order == start + [last]
+    sequence.begins_one_more(rules, start, last)
+    has_beginning(tree, rules, start)
+    prove is_grown(rules, tree.nodes, tree.paths, tree.reach(start))
+    reach_one_more(tree, start, last)
+  }
+}
