@@ -4,11 +4,14 @@
 // This is the only look at the drawing, and little of it has to be kept. Cells that are solid in
 // all their stencils are summed, and those that have few stencils are scored at once in every
 // order.
+part proofs/piles
+
+import masks { Lane32, Lane64 }
 import parallel
 import ./bands { Band, Cell, Colors, Mark, Print, cell_size, group_cells }
 import ./omissions
 import ./picture { Color, Picture }
-import ./scoring { Flat, Scorer }
+import ./scoring { Flat, Palette, Scorer, Spot, Spots }
 import ./sequence { Rules }
 import ./trees { Node, Tree, root }
 
@@ -40,6 +43,7 @@ const gather_size = 64
 
 // Some cells of one band, with the drawing's colors for each.
 type Patch { band: Size, places: List<Size>, wanted: List<Colors> }
+  claim @wanted.size == @places.size
 
 // Pixels that are inked by no stencils but these, which are listed in rising order.
 pub type Pile {
@@ -48,22 +52,41 @@ pub type Pile {
   scored: List<Int> = [],     // If it's shallow, the other cells' errors in its tree of all orders.
   patches: List<Patch> = [],  // Otherwise, those cells.
   pixels: List<u8> = [],      // After `sort_pixels`, each pixel's coverages and wanted color.
+  spots: ProofOnly<List<Spot>> = proof_only([]),
 }
+  claim are_spelled(@spots, @stencils.size, @pixels)
 
 pub fn Pile.is_shallow(self) -> Bool { @stencils.size <= shallow_size }
 
+// What a pile holds of the error, if its members are printed in some order.
+pub spec fn Pile.error(self, print: Print, members: [Size]) -> Int {
+  opaque
+
+  palette = palette_of(print, @stencils)
+  @flat.plain_error(palette.solid_color(members))
+    + scored_error(@scored, @stencils.size, members)
+    + @patches.sum(patch => patch.error(print, @stencils, members))
+    + palette.error(@spots, members)
+}
+
 fn Pile.add(edit self, take more: Pile) {
+  proved require more.stencils == @stencils
+  claim @stencils == old @stencils
+
   @flat.add(more.flat)
   @scored.grow_to(more.scored.size, 0)
-  for at, error in more.scored { @scored[at] += error }
+  add_each(edit @scored, more.scored)
+  @spots = proof_only(@spots + more.spots)
   @pixels.append(take more.pixels)
   @patches.append(take more.patches)
 }
 
 fn Pile.scorer(self, print: Print, tree: Tree) -> Scorer {
   from tree
+  claim result.palette == palette_of(print, @stencils) and identical(result.tree, tree)
 
-  Scorer { paper: print.paper, inks: @stencils.map(stencil => print.inks[stencil]), tree }
+  inks = @stencils.map(stencil => print.inks[stencil])
+  Scorer { palette: Palette { paper: print.paper, inks }, tree }
 }
 
 simd fn score_patch(
@@ -73,63 +96,238 @@ simd fn score_patch(
   patch: Patch,
   edit errors: [Int],
 ) {
-  var coverage = List.filled(patch.places.size * stencils.size, [u8(0); cell_size])
+  require stencils.size == scorer.tree.width
+  claim scorer.has_added(patch.cells(band, stencils), old errors, errors)
+
+  cells: Spots = proof_only(patch.cells(band, stencils))
+  var coverage = List.filled(stencils.size * patch.places.size, [u8(0); cell_size])
   for member, stencil in stencils {
+    invariant coverage.size == stencils.size * cells.size
+    invariant every done in 0..member { scoring.has_member(cells, done, cells.size, coverage) }
+
     strip = band[stencil]
-    for cell, place in patch.places { coverage[cell * stencils.size + member] = strip.cell(place) }
+    for cell, place in patch.places {
+      invariant coverage.size == stencils.size * cells.size
+      invariant every done in 0..member { scoring.has_member(cells, done, cells.size, coverage) }
+      invariant scoring.has_member(cells, member, cell, coverage)
+
+      coverage[member * patch.places.size + cell] = strip.cell(place)
+    }
   }
 
-  scorer.add_cells(coverage, patch.wanted, edit errors)
+  scorer.add_cells(coverage, patch.wanted, cells, edit errors)
 }
 
-// The last cell's padding is uninked in the print and bare in the drawing, so it adds no error.
-fn score_pixels(scorer: Scorer, pixels: [u8], edit errors: [Int]) {
-  count = scorer.inks.size
-  cell_count = (pixels.size / (count + 3)).ceil_div(cell_size)
-  var coverage = List.filled(cell_count * count, [u8(0); cell_size])
-  var wanted = List.filled(cell_count, bands.plain_colors(scorer.paper))
-  for index in 0..pixels.size / (count + 3) {
-    (pixel, cell, k) = (pixels.chunk(index, count + 3), index / cell_size, index % cell_size)
-    for member in 0..count { coverage[cell * count + member][k] = pixel[member] }
-    for channel in 0..3 { wanted[cell][channel][k] = pixel[count + channel] }
+// Scores the pixels from `first` up to `end`. The last cell's padding is uninked in the print and
+// bare in the drawing, so it adds no error.
+fn Pile.score_pixels(self, scorer: Scorer, first: Size, end: Size, edit errors: [Int]) {
+  require @stencils.size == scorer.tree.width, first <= end
+  proved require end <= @spots.size
+  claim scorer.has_added([@spots[first..end]], old errors, errors)
+
+  (count, cell_count) = (@stencils.size, (end - first).ceil_div(cell_size))
+  cells: Spots = proof_only(in_cells(@spots[first..end], count, scorer.palette.paper))
+  var coverage = List<Cell>(), wanted = List<Colors>()
+  for member in 0..count {
+    invariant coverage.size == member * cell_count
+    invariant every done in 0..member { scoring.has_member(cells, done, cell_count, coverage) }
+
+    for cell in 0..cell_count {
+      invariant coverage.size == member * cell_count + cell
+      invariant every done in 0..member { scoring.has_member(cells, done, cell_count, coverage) }
+      invariant scoring.has_member(cells, member, cell, coverage)
+
+      coverage.push(@bytes_at(first + cell * cell_size, end, member, 0))
+    }
   }
 
-  scorer.add_cells(coverage, wanted, edit errors)
+  for cell in 0..cell_count {
+    invariant wanted.size == cell
+    invariant every done, colors in wanted { scoring.are_wanted(cells[done], colors) }
+
+    (start, paper) = (first + cell * cell_size, scorer.palette.paper)
+    wanted.push([
+      @bytes_at(start, end, count, paper[0]),
+      @bytes_at(start, end, count + 1, paper[1]),
+      @bytes_at(start, end, count + 2, paper[2]),
+    ])
+  }
+
+  scorer.add_cells(coverage, wanted, cells, edit errors)
+  prove every path in scorer.tree.paths {
+    scorer.palette.cells_error(cells, path)
+      == scorer.palette.cells_error([@spots[first..end]], path)
+  } by {
+    padding_is_free(scorer.palette, @spots[first..end], count, path)
+  }
 }
 
-// Returns the pile's error at each leaf of a tree of its stencils' orders, and 0 at other nodes.
-pub fn Pile.errors(self, print: Print, tree: Tree) -> List<Int> {
-  (scorer, nodes) = (@scorer(print, tree), tree.nodes)
-  pieces = @pixels.chunks(gather_size * cell_size * (@stencils.size + 3)).list()
-  cell_count = @patches.sum(patch => patch.places.size) + gather_size * pieces.size
-  var errors = parallel.fold(
-    @patches.size + pieces.size,
-    if cell_count > 100_000 / nodes.size { 8 } else { 1 },
-    List.filled(nodes.size, 0),
-    (edit sums, index) => {
-      if @patches.get(index) is some(patch) {
-        score_patch(scorer, @stencils, print.bands[patch.band], patch, edit sums)
-      } else {
-        score_pixels(scorer, pieces[index - @patches.size], edit sums)
+// Returns one byte of each of a cell's worth of pixels, with `padding` for those from `end` on.
+inline fn Pile.bytes_at(self, first: Size, end: Size, offset: Size, padding: u8) -> Cell {
+  proved require end <= @spots.size and offset < @stencils.size + 3
+  claim every k in 0..cell_size {
+    result[k] == if first + k < end { spelling(@spots[first + k])[offset] } else { padding }
+  }
+
+  var cell = [padding; cell_size]
+  for k in 0..min(end - first, cell_size) {
+    invariant every j in 0..cell_size {
+      cell[j] == if j < k { spelling(@spots[first + j])[offset] } else { padding }
+    }
+
+    proof spelled_at(@spots, @stencils.size, @pixels, first + k, offset)
+    cell[k] = @pixels[(first + k) * (@stencils.size + 3) + offset]
+  }
+
+  cell
+}
+
+// Its work is cut into *pieces*, which are its patches and then runs of this many pixels.
+const piece_size = gather_size * cell_size
+
+// Returns the error of some pieces at each leaf.
+fn Pile.score_pieces(self, print: Print, scorer: Scorer, first: Size, end: Size) -> List<Int> {
+  proved require first <= end <= @patches.size + @spots.size.ceil_div(piece_size)
+  proved require scorer.palette == palette_of(print, @stencils)
+  claim result.size == scorer.tree.nodes.size
+  claim every at, path in scorer.tree.paths {
+    if path.size == scorer.tree.width {
+      result[at] == @error_before(print, end, path) - @error_before(print, first, path)
+    }
+  }
+
+  proof spelled_size(@spots, @stencils.size, @pixels)
+  var errors = List.filled(scorer.tree.nodes.size, 0)
+  for piece in first..end {
+    invariant errors.size == scorer.tree.nodes.size
+    invariant every at, path in scorer.tree.paths {
+      if path.size == scorer.tree.width {
+        errors[at] == @error_before(print, piece, path) - @error_before(print, first, path)
       }
-    },
-    (edit sums, take part) => {
-      for at, error in part { sums[at] += error }
-    },
-  )
+    }
 
-  scorer.add_flat(@flat, edit errors)
-  if @scored.is_empty() { return errors }
+    if @patches.get(piece) is some(patch) {
+      score_patch(scorer, @stencils, print.bands[patch.band], patch, edit errors)
+    } else {
+      start = (piece - @patches.size) * piece_size
+      @score_pixels(scorer, start, min(start + piece_size, @pixel_count()), edit errors)
+    }
 
-  all = shallow_trees[@stencils.size].tree
-  var path = [root; shallow_size + 1]
-  for at in 1..nodes.size {
-    Node { member, depth, .. } = nodes[at]
-    path[depth] = all.child(path[depth - 1], member) else panic("that tree has every order")
-    errors[at] += @scored[path[depth]]
+    prove every path in scorer.tree.paths {
+      @error_before(print, piece + 1, path)
+        == @error_before(print, piece, path)
+          + scorer.palette.cells_error(@piece(print, piece), path)
+    } by {
+      one_more_piece(self, print, piece, path)
+    }
   }
 
   errors
+}
+
+fn Pile.pixel_count(self) -> Size {
+  claim result == @spots.size
+
+  proof spelled_size(@spots, @stencils.size, @pixels)
+  @pixels.size / (@stencils.size + 3)
+}
+
+// Returns where one of some nearly equal parts starts.
+fn share(total: Size, part: Size, part_count: Size) -> Size {
+  require part <= part_count, part_count > 0
+  claim result == part * total / part_count and result <= total
+
+  part * total / part_count
+}
+
+// Returns the pile's error at each leaf of a tree of its stencils' orders.
+pub fn Pile.errors(self, print: Print, tree: Tree) -> List<Int> {
+  claim result.size == tree.nodes.size
+  claim every at, path in tree.paths {
+    if path.size == tree.width { result[at] == @error(print, path) }
+  }
+
+  scorer = @scorer(print, tree)
+  runs = @pixel_count().ceil_div(piece_size)
+  cell_count = @patches.sum(patch => patch.places.size) + gather_size * runs
+  pieces = @patches.size + runs
+  part_count = if cell_count > 100_000 / tree.nodes.size { min(pieces, 8) } else { 1 }
+  var errors = List.filled(tree.nodes.size, 0)
+  parts = parallel.filled_by(part_count, part => {
+    @score_pieces(
+      print,
+      scorer,
+      share(pieces, part, part_count),
+      share(pieces, part + 1, part_count),
+    )
+  })
+
+  for part, more in parts {
+    invariant errors.size == tree.nodes.size
+    invariant every at, path in tree.paths {
+      if path.size == tree.width {
+        errors[at] == @error_before(print, part * pieces / part_count, path)
+      }
+    }
+
+    add_each(edit errors, more)
+  }
+
+  prove every at, path in tree.paths {
+    if path.size == tree.width { errors[at] == @error_before(print, pieces, path) }
+  }
+
+  scorer.add_flat(@flat, edit errors)
+  @add_scored(tree, edit errors)
+  prove every at, path in tree.paths {
+    if path.size == tree.width { errors[at] == @error(print, path) }
+  } by {
+    all_pieces(self, print, path)
+  }
+
+  errors
+}
+
+fn add_each(edit errors: [Int], more: [Int]) {
+  require more.size <= errors.size
+  claim every at, error in errors { error == (old errors)[at] + (more.get(at) else 0) }
+
+  for at, error in more { errors[at] += error }
+}
+
+// Adds what was scored in the tree of all orders to the same orders in another tree.
+fn Pile.add_scored(self, tree: Tree, edit errors: [Int]) {
+  require errors.size == tree.nodes.size
+  claim every at, path in tree.paths {
+    if path.size == tree.width {
+      errors[at] == (old errors)[at] + scored_error(@scored, @stencils.size, path)
+    }
+  }
+
+  if @scored.is_empty() { return }
+  all = shallow_trees[@stencils.size].tree
+  var reached = [root; shallow_size + 1]
+  for at, Node { member, depth, .. } in tree.nodes {
+    invariant reached[0] == root
+    invariant at == 0 or every d in 0..tree.paths[at - 1].size + 1 {
+      reached.get(d) is some(node) and node == all.reach(tree.paths[at - 1][..d])
+    }
+
+    invariant every done, path in tree.paths {
+      if path.size == tree.width {
+        errors[done]
+          == (old errors)[done]
+            + if done < at { scored_error(@scored, @stencils.size, path) } else { 0 }
+      }
+    }
+
+    if depth > 0 {
+      proof trees.goes_on(tree, at)
+      reached[depth] = all.child(reached[depth - 1], member) else panic("that tree has every order")
+    }
+
+    if depth == tree.width { errors[at] += @scored[reached[depth]] }
+  }
 }
 
 // Numbers the sets of stencils that have been met, with 0 for the empty one.
@@ -176,7 +374,7 @@ inline fn flat_of(row: [u8], first: Size, end: Size, paper: Color) -> Flat {
   var sums = [[u16(0); cell_size]; 3], squares = [i32(0); cell_size / 2]
   for column in first..end {
     wanted = wanted_at(row, column, paper)
-    scoring.add_squares([[0; cell_size]; 3], wanted, edit squares)
+    scoring.add_squares([[0; cell_size]; 3], wanted, column - first, edit squares)
     for channel in 0..3 {
       for k in 0..cell_size {
         sums[channel][k] = sums[channel][k] +% u16(wanted[channel][k])
@@ -197,22 +395,15 @@ inline fn flat_of(row: [u8], first: Size, end: Size, paper: Color) -> Flat {
   }
 }
 
-fn flat_of_pixels(samples: [u8]) -> Flat {
-  var flat = Flat { pixels: samples.size / 3 }
-  for at, sample in samples {
-    flat.sums[at % 3] += sample
-    flat.squares += Int(sample) * sample
-  }
-
-  flat
-}
-
 // What's been learned from some of the drawing's bands. Its marks count through the whole sheet.
 pub type Survey {
   pub readonly piles: List<Pile>,
   pub readonly omissions: List<Mark>,
   positions: Map<List<Size>, Size>,
 }
+  claim every stencils, position in @positions {
+    @piles.get(position) is some(pile) and pile.stencils == stencils
+  }
 
 pub fn Survey.new() -> Survey { Survey { piles: [], omissions: [], positions: Map() } }
 
@@ -283,7 +474,7 @@ pub simd fn Survey.add_band(edit self, print: Print, number: Size, band: Band, d
   }
 
   for set, Found { flat, places } in found {
-    if flat.pixels == 0 and places.is_empty() { continue }
+    if flat.is_empty() and places.is_empty() { continue }
     var pile = Pile { stencils: sets.members[set], flat }
     for some_places in places.chunks(gather_size) {
       pile.add_patch(print, band, Patch(print, number, some_places, drawing))
@@ -309,9 +500,27 @@ fn Pile.add_patch(edit self, print: Print, band: Band, take patch: Patch) {
   score_patch(@scorer(print, all.tree), @stencils, band, patch, edit @scored)
 }
 
+// Adds pixel `k` of a cell, for which `coverage` has each of a deeper pile's members.
+inline fn Pile.add_pixel(edit self, members: [Size], coverage: [Cell], wanted: Colors, k: Lane32) {
+  require members.size == @stencils.size
+  claim @stencils == old @stencils
+
+  color = [wanted[0][k], wanted[1][k], wanted[2][k]]
+  if members.is_empty() { return @flat.add(Flat.of_pixel(color)) }
+  spec spot = spot_of(members, coverage, wanted, k)
+  for done, member in members {
+    invariant @pixels == old @pixels + spot.coverage[..done]
+
+    @pixels.push(coverage[member][k])
+  }
+
+  @pixels.extend(color)
+  @spots = proof_only(@spots + [spot])
+}
+
 // Sorts the pixels of a deep pile's patches into piles of their own.
 simd fn Survey.add_pixels(edit self, print: Print, stencils: [Size], patches: [Patch]) {
-  var sets = Sets(stencils.size), found = List<List<u8>>(), coverage = List<Cell>()
+  var sets = Sets(stencils.size), found = List<Pile>(), coverage = List<Cell>()
   for patch in patches {
     for cell, place in patch.places {
       var set_at: [Size; cell_size] = [0; cell_size]
@@ -323,23 +532,18 @@ simd fn Survey.add_pixels(edit self, print: Print, stencils: [Size], patches: [P
         })
       }
 
-      found.grow_to(sets.members.size, [])
+      for members in sets.members[found.size..] {
+        found.push(Pile { stencils: members.map(member => stencils[member]) })
+      }
+
       for k, set in set_at {
-        edit pixels = found[set]
-        for member in sets.members[set] { pixels.push(coverage[member][k]) }
-        for channel in patch.wanted[cell] { pixels.push(channel[k]) }
+        found[set].add_pixel(sets.members[set], coverage, patch.wanted[cell], k)
       }
     }
   }
 
-  for set, pixels in take found {
-    if pixels.is_empty() { continue }
-    inking = sets.members[set].map(member => stencils[member])
-    if set == 0 {
-      @add_pile(Pile { stencils: inking, flat: flat_of_pixels(pixels) })
-    } else {
-      @add_pile(Pile { stencils: inking, pixels })
-    }
+  for pile in take found {
+    if not (pile.pixels.is_empty() and pile.flat.is_empty()) { @add_pile(pile) }
   }
 }
 
@@ -349,7 +553,7 @@ simd fn Survey.add_pixels(edit self, print: Print, stencils: [Size], patches: [P
 pub fn sort_pixels(print: Print, deep: [read Pile]) -> Survey {
   var flats = Survey(), jobs = List<([Size], [Patch])>()
   for pile in deep {
-    if pile.flat.pixels > 0 {
+    if not pile.flat.is_empty() {
       flats.add_pile(Pile { stencils: pile.stencils, flat: pile.flat })
     }
 

@@ -16,8 +16,11 @@ test "the errors of some orders match the plain version, over several batches" (
   print = samples.any_print(edit rng, sheet, count)
   drawing = samples.any_picture(edit rng, sheet)
   var coverage = List<Cell>(), wanted = List<Colors>()
+  for stencil in print.stencils {
+    for index in 0..cell_count { coverage.push(cell_of(stencil.coverage, index)) }
+  }
+
   for index in 0..cell_count {
-    for stencil in print.stencils { coverage.push(cell_of(stencil.coverage, index)) }
     [red, green, blue] = drawing.channels
     wanted.push([cell_of(red, index), cell_of(green, index), cell_of(blue, index)])
   }
@@ -25,11 +28,8 @@ test "the errors of some orders match the plain version, over several batches" (
   orders = Set.of(List.filled_by(4, _ => samples.any_order(edit rng, count))).keys()
   (tree, leaves) = Tree.of(count, orders)
   var errors = List.filled(tree.nodes.size, 0)
-  Scorer { paper: print.paper, inks: print.stencils.map(stencil => stencil.ink), tree }.add_cells(
-    coverage,
-    wanted,
-    edit errors,
-  )
+  palette = Palette { paper: print.paper, inks: print.stencils.map(stencil => stencil.ink) }
+  Scorer { palette, tree }.add_cells(coverage, wanted, proof_only([]), edit errors)
   for index, order in orders {
     expect errors[leaves[index]] == plain.error(print, drawing, order)
   }

@@ -162,3 +162,12 @@ proof fn has_beginning(tree: Tree, rules: Rules, order: [Size]) {
     reach_one_more(tree, start, last)
   }
 }
+
+// A node's path is that of the node before it, as far as its parent.
+pub proof fn goes_on(tree: Tree, at: Int) {
+  require 0 < at < tree.nodes.size
+
+  (path, before) = (tree.paths[at], tree.paths[at - 1])
+  claim 0 < path.size <= before.size + 1 and path[path.size - 1] == tree.nodes[at].member
+  claim every depth in 0..path.size { path[..depth] == before[..depth] }
+}
