@@ -67,7 +67,11 @@ pub inline fn each_bit(mask: u64, visit: fn(Lane64)) {
   }
 }
 
-pub inline fn inked_pixels(cell: Cell) -> u32 { masks.bitmask_x32(k => cell[k] != 0) }
+pub inline fn inked_pixels(cell: Cell) -> u32 {
+  claim every k in 0..cell_size { has_bit(result, k) == (cell[k] != 0) }
+
+  masks.bitmask_x32(k => cell[k] != 0)
+}
 
 inline fn is_all(cell: Cell, value: u8) -> Bool {
   claim result == every k in 0..cell_size { cell[k] == value }

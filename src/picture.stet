@@ -22,12 +22,37 @@ pub fn Picture.color_at(self, pixel: Int) -> Color {
   [@channels[0][pixel], @channels[1][pixel], @channels[2][pixel]]
 }
 
+pub spec fn Picture.level(self, channel: Channel, pixel: Int) -> u8 {
+  @channels[channel].get(pixel) else 0
+}
+
+pub spec fn Picture.color(self, x: Int, y: Int) -> Color {
+  pixel = y * @sheet.width + x
+  [@level(0, pixel), @level(1, pixel), @level(2, pixel)]
+}
+
+pub spec fn Picture.has_samples(self, top: Int, row_count: Int, samples: [u8]) -> Bool {
+  every pixel in 0..row_count * @sheet.width {
+    every channel in 0..3 {
+      samples.get(3 * pixel + channel) == @level(channel, top * @sheet.width + pixel)
+    }
+  }
+}
+
 // Returns some rows, with each pixel's three channels side by side.
 pub fn Picture.samples(self, top: Size, row_count: Size) -> List<u8> {
-  var samples = List.filled(3 * row_count * @sheet.width, u8(0))
-  for channel, plane in @channels {
-    for pixel, value in plane[top * @sheet.width..][..row_count * @sheet.width] {
-      samples[3 * pixel + channel] = value
+  claim @has_samples(top, row_count, result)
+
+  (first, count) = (top * @sheet.width, row_count * @sheet.width)
+  var samples = List.filled(3 * count, u8(0))
+  for pixel in 0..count {
+    invariant samples.size == 3 * count
+    invariant every done in 0..pixel {
+      every channel in 0..3 { samples[3 * done + channel] == @level(channel, first + done) }
+    }
+
+    for channel in 0..3 {
+      samples[3 * pixel + channel] = @channels[channel][first + pixel]
     }
   }
 

@@ -4,15 +4,16 @@
 // This is the only look at the drawing, and little of it has to be kept. Cells that are solid in
 // all their stencils are summed, and those that have few stencils are scored at once in every
 // order.
-part proofs/piles
+part proofs/piles, proofs/surveys
 
 import masks { Lane32, Lane64 }
 import parallel
-import ./bands { Band, Cell, Colors, Mark, Print, cell_size, group_cells }
+import ./bands { Band, Cell, Colors, Mark, Print, cell_size, group_cells, has_bit }
+import ./layering
 import ./omissions
 import ./picture { Color, Picture }
 import ./scoring { Flat, Palette, Scorer, Spot, Spots }
-import ./sequence { Rules }
+import ./sequence { Rules, among, are_rising, is_order_of }
 import ./trees { Node, Tree, root }
 
 // A pile of no more stencils than this is *shallow*.
@@ -22,13 +23,13 @@ const shallow_size = 4
 type Unruled { tree: Tree }
   claim @tree.is_indexed()
   claim every order: List<Size> {
-    if sequence.is_order_of(order, @tree.width) { @tree.has(order) }
+    if is_order_of(order, @tree.width) { @tree.has(order) }
   }
 
 fn Unruled.new(width: Size) -> Unruled {
   tree = Tree.of_all(Rules.none_for(width))
   prove every order: List<Size> {
-    if sequence.is_order_of(order, width) { tree.has(order) }
+    if is_order_of(order, width) { tree.has(order) }
   } by {
     sequence.beginnings(Rules.none_for(width), order)
   }
@@ -54,13 +55,16 @@ pub type Pile {
   pixels: List<u8> = [],      // After `sort_pixels`, each pixel's coverages and wanted color.
   spots: ProofOnly<List<Spot>> = proof_only([]),
 }
-  claim are_spelled(@spots, @stencils.size, @pixels)
+  claim are_spelled(@spots, @stencils.size, @pixels) and are_rising(@stencils, 1 << 56)
+  claim @flat.is_possible() and every error in @scored { error >= 0 }
 
 pub fn Pile.is_shallow(self) -> Bool { @stencils.size <= shallow_size }
 
 // What a pile holds of the error, if its members are printed in some order.
 pub spec fn Pile.error(self, print: Print, members: [Size]) -> Int {
   opaque
+
+  claim result >= 0
 
   palette = palette_of(print, @stencils)
   @flat.plain_error(palette.solid_color(members))
@@ -69,9 +73,46 @@ pub spec fn Pile.error(self, print: Print, members: [Size]) -> Int {
     + palette.error(@spots, members)
 }
 
+// An order of all of a print's stencils.
+pub spec data Trial { print: Print, order: List<Size> }
+
+pub spec fn Pile.error_in(self, trial: Trial) -> Int {
+  claim result >= 0
+
+  @error(trial.print, among(trial.order, @stencils))
+}
+
+fn Pile.new(take stencils: List<Size>) -> Pile {
+  proved require are_rising(stencils, 1 << 56)
+  claim result.stencils == stencils and every trial: Trial { result.error_in(trial) == 0 }
+
+  Pile { stencils }
+}
+
+fn Pile.is_empty(self) -> Bool {
+  claim if result {
+    every trial: Trial { @error_in(trial) == 0 }
+  }
+
+  @flat.is_empty() and @scored.is_empty() and @patches.is_empty() and @pixel_count() == 0
+}
+
+inline fn Pile.add_flat(edit self, flat: Flat) {
+  proved require flat.is_possible()
+  claim @stencils == old @stencils
+  claim every trial: Trial {
+    @error_in(trial) == (old self).error_in(trial) + flat.plain_error(trial.solid_color(@stencils))
+  }
+
+  @flat.add(flat)
+}
+
 fn Pile.add(edit self, take more: Pile) {
   proved require more.stencils == @stencils
   claim @stencils == old @stencils
+  claim every trial: Trial {
+    @error_in(trial) == (old self).error_in(trial) + more.error_in(trial)
+  }
 
   @flat.add(more.flat)
   @scored.grow_to(more.scored.size, 0)
@@ -332,13 +373,31 @@ fn Pile.add_scored(self, tree: Tree, edit errors: [Int]) {
 
 // Numbers the sets of stencils that have been met, with 0 for the empty one.
 type Sets { stencil_count: Size, members: List<List<Size>>, larger: List<Size> }
+  claim @members.size > 0
+    and @members[0].is_empty()
+    and @larger.size == @members.size * @stencil_count
+  claim every set in @members { are_rising(set, @stencil_count) }
+  claim every at, set in @larger {
+    set == 0
+      or (@stencil_count > 0
+        and @members.get(at / @stencil_count) is some(smaller)
+        and @members.get(set) == smaller + [Size(at % @stencil_count)])
+  }
 
 fn Sets.new(stencil_count: Size) -> Sets {
+  claim result.stencil_count == stencil_count
+
   Sets { stencil_count, members: [[]], larger: List.filled(stencil_count, 0) }
 }
 
 // Returns the number of a set with one more stencil, which has to be later than all that it has.
 inline fn Sets.adding(edit self, set: Size, stencil: Size) -> Size {
+  proved require set < @members.size
+    and stencil < @stencil_count
+    and are_rising(@members[set], stencil)
+  claim @has_grown_from(old self) and @members.get(result) == @members[set] + [stencil]
+
+  proof bands.in_row(set, stencil, @stencil_count)
   at = set * @stencil_count + stencil
   if @larger[at] == 0 {
     @larger[at] = @members.size
@@ -349,50 +408,89 @@ inline fn Sets.adding(edit self, set: Size, stencil: Size) -> Size {
   @larger[at]
 }
 
-// Returns a cell of one of the drawing's rows, with bare paper past the edge of the sheet.
-inline fn wanted_at(row: [u8], column: Size, paper: Color) -> Colors {
-  var colors = bands.plain_colors(paper)
-  rest = row[3 * cell_size * column..]
+// Adds a stencil to those of some sets that are in a mask.
+inline fn Sets.add_to(edit self, edit set_at: [Size], stencil: Size, mask: u64) {
+  proved require stencil < @stencil_count and set_at.size <= 64
+  proved require every set in set_at { set < @members.size and are_rising(@members[set], stencil) }
+  claim @has_grown_from(old self)
+  claim every j, set in set_at { @is_with(set, (old set_at)[j], stencil, has_bit(mask, j)) }
+
+  var rest = mask
+  spec var next = 0
+  while rest != 0 {
+    invariant @has_grown_from(old self) and 0 <= next <= 64
+    invariant every j in 0..64 { has_bit(rest, j) == (j >= next and has_bit(mask, j)) }
+    invariant every j, set in set_at {
+      @is_with(set, (old set_at)[j], stencil, j < next and has_bit(mask, j))
+    }
+
+    bit = masks.first_set_bit(rest)
+    rest = masks.clear_first_set_bit(rest)
+    set_at[bit] = @adding(set_at[bit], stencil)
+    spec next = bit + 1
+  }
+}
+
+// Returns a cell of some of the drawing's samples, with bare paper past their end.
+inline fn wanted_at(samples: [u8], bit: Size, paper: Color) -> Colors {
+  claim every k in 0..cell_size {
+    bands.color_at(result, k) == sample_color(samples, bit * cell_size + k, paper)
+  }
+
+  rest = samples[3 * cell_size * bit..]
   if rest.size < 3 * cell_size { return last_wanted(rest, paper) }
-  var samples = [u8(0); 3 * cell_size]
-  samples.copy_from(rest[..3 * cell_size])
+  var colors = bands.plain_colors(paper), whole = [u8(0); 3 * cell_size]
+  whole.copy_from(rest[..3 * cell_size])
   for channel in 0..3 {
-    for k in 0..cell_size { colors[channel][k] = samples[3 * k + channel] }
+    for k in 0..cell_size { colors[channel][k] = whole[3 * k + channel] }
   }
 
   colors
 }
 
 fn last_wanted(samples: [u8], paper: Color) -> Colors {
+  require samples.size < 3 * cell_size
+  claim every k in 0..cell_size { bands.color_at(result, k) == sample_color(samples, k, paper) }
+
   var colors = bands.plain_colors(paper)
-  for at, sample in samples { colors[at % 3][at / 3] = sample }
+  for next in 0..samples.size / 3 {
+    invariant every k in 0..cell_size {
+      bands.color_at(colors, k) == if k < next { sample_color(samples, k, paper) } else { paper }
+    }
+
+    (colors[0][next], colors[1][next], colors[2][next]) =
+      (samples[3 * next], samples[3 * next + 1], samples[3 * next + 2])
+  }
+
   colors
 }
 
-// Sums some cells of one group, which are too few to wrap its lanes.
-inline fn flat_of(row: [u8], first: Size, end: Size, paper: Color) -> Flat {
-  var sums = [[u16(0); cell_size]; 3], squares = [i32(0); cell_size / 2]
-  for column in first..end {
-    wanted = wanted_at(row, column, paper)
-    scoring.add_squares([[0; cell_size]; 3], wanted, column - first, edit squares)
-    for channel in 0..3 {
-      for k in 0..cell_size {
-        sums[channel][k] = sums[channel][k] +% u16(wanted[channel][k])
-      }
+// Sums some cells of one group.
+inline fn flat_of(samples: [u8], first: Size, end: Size, paper: Color) -> Flat {
+  require first <= end <= group_cells
+  claim result.is_possible()
+  claim every color: Color {
+    result.plain_error(color) == run_error(color, samples, first, end, paper)
+  }
+
+  var lanes = scoring.Lanes()
+  for bit in first..end {
+    invariant lanes.cell_count == bit - first
+    invariant every color: Color {
+      lanes.plain_error(color) == run_error(color, samples, first, bit, paper)
+    }
+
+    wanted = wanted_at(samples, bit, paper)
+    lanes.add(wanted)
+    prove every color: Color {
+      run_error(color, samples, first, bit + 1, paper)
+        == run_error(color, samples, first, bit, paper) + scoring.flat_distance(color, wanted)
+    } by {
+      longer_run(color, samples, first, bit, paper, wanted)
     }
   }
 
-  var totals = [u32(0); 3], total_squares: i32 = 0
-  for channel in 0..3 {
-    for k in 0..cell_size { totals[channel] = totals[channel] +% u32(sums[channel][k]) }
-  }
-
-  for k in 0..cell_size / 2 { total_squares = total_squares +% squares[k] }
-  Flat {
-    pixels: (end - first) * cell_size,
-    sums: [totals[0], totals[1], totals[2]],
-    squares: total_squares,
-  }
+  lanes.flat()
 }
 
 // What's been learned from some of the drawing's bands. Its marks count through the whole sheet.
@@ -405,109 +503,447 @@ pub type Survey {
     @piles.get(position) is some(pile) and pile.stencils == stencils
   }
 
-pub fn Survey.new() -> Survey { Survey { piles: [], omissions: [], positions: Map() } }
+pub spec fn Survey.error(self, trial: Trial) -> Int { @piles.sum(pile => pile.error_in(trial)) }
+
+pub fn Survey.new() -> Survey {
+  claim result.piles.is_empty()
+
+  Survey { piles: [], omissions: [], positions: Map() }
+}
 
 fn Survey.add_pile(edit self, take pile: Pile) {
+  claim every trial: Trial {
+    @error(trial) == (old self).error(trial) + pile.error_in(trial)
+  }
+
+  if pile.is_empty() { return }
   position = @positions.get_or_insert(pile.stencils, @piles.size)
   if position == @piles.size { @piles.push(pile) } else { @piles[position].add(pile) }
 }
 
-pub fn Survey.add(edit self, take more: Survey) {
-  @omissions.extend(more.omissions)
-  for pile in take more.piles { @add_pile(pile) }
-}
-
-// The cells of one band that have the same stencils. Those that aren't flat are listed by place.
-type Found { flat: Flat = Flat {}, places: List<Size> = [] }
-
-// One band of the drawing, as rows of red, green and blue samples that start `stride` apart.
-pub data Drawing { samples: [u8], stride: Size }
-
-inline fn Drawing.row(self, print: Print, y: Size) -> [u8] {
-  from self
-
-  @samples[y * @stride..][..3 * print.sheet.width]
-}
-
-// Adds band `number`, which needn't be in the print yet.
-pub simd fn Survey.add_band(edit self, print: Print, number: Size, band: Band, drawing: Drawing) {
-  (per_row, columns) = (bands.groups_per_row(print.sheet), print.sheet.width.ceil_div(cell_size))
-  first_place = bands.place_of(print.sheet, number * bands.band_rows, 0)
-  var sets = Sets(band.size), found = List<Found>()
-  for group in 0..bands.group_count(print.sheet, number) {
-    (row, left) = (drawing.row(print, group / per_row), group % per_row * group_cells)
-    on_sheet = bands.first_bits(columns - left)
-
-    // A run of cells starts wherever some stencil does, or stops.
-    var starts = u64(1), stored = u64(0), hidden = u64(0)
-    for stencil, strip in band {
-      own = strip.groups[group]
-      starts |= own.inked ^ (own.inked <<% 1)
-      stored |= own.stored & own.inked
-      if print.inks[stencil].opacity != 0 { hidden |= own.solid() }
-    }
-
-    starts = (starts | (stored ^ (stored <<% 1))) & on_sheet
-    var set_at: [Size; group_cells] = [0; group_cells]
-    for stencil, strip in band {
-      bands.each_bit(starts & strip.groups[group].inked, bit => {
-        set_at[bit] = sets.adding(set_at[bit], stencil)
-      })
-    }
-
-    found.grow_to(sets.members.size, Found {})
-    bands.each_bit(starts, first => {
-      end = ((starts | ~on_sheet) & ~bands.first_bits(first + 1)).trailing_zeros()
-      edit same = found[set_at[first]]
-      if bands.has_bit(stored, first) {
-        for bit in first..end { same.places.push(group * group_cells + bit) }
-      } else {
-        same.flat.add(flat_of(row, left + first, left + end, print.paper))
-      }
-    })
-
-    bands.each_bit(on_sheet & ~hidden, bit => {
-      place = group * group_cells + bit
-      pixels = omissions.in_cell(print, band, place, wanted_at(row, left + bit, print.paper))
-      if pixels != 0 { @omissions.push(Mark { place: first_place + place, pixels }) }
-    })
+fn Survey.add_piles(edit self, take more: List<Pile>) {
+  claim every trial: Trial {
+    @error(trial) == (old self).error(trial) + more.sum(pile => pile.error_in(trial))
   }
 
-  for set, Found { flat, places } in found {
-    if flat.is_empty() and places.is_empty() { continue }
-    var pile = Pile { stencils: sets.members[set], flat }
-    for some_places in places.chunks(gather_size) {
-      pile.add_patch(print, band, Patch(print, number, some_places, drawing))
+  for done, pile in take more {
+    invariant every trial: Trial {
+      @error(trial)
+        == (old self).error(trial) + (old more)[..done].sum(added => added.error_in(trial))
     }
 
     @add_pile(pile)
   }
 }
 
-simd fn Patch.new(print: Print, band: Size, places: [Size], drawing: Drawing) -> Patch {
-  per_row = bands.place_of(print.sheet, 1, 0)
-  var wanted = List.filled(places.size, [[u8(0); cell_size]; 3])
-  for cell, place in places {
-    wanted[cell] = wanted_at(drawing.row(print, place / per_row), place % per_row, print.paper)
-  }
+pub fn Survey.add(edit self, take more: Survey) {
+  claim every trial: Trial { @error(trial) == (old self).error(trial) + more.error(trial) }
 
-  Patch { band, places, wanted }
+  @omissions.extend(more.omissions)
+  @add_piles(take more.piles)
 }
 
-fn Pile.add_patch(edit self, print: Print, band: Band, take patch: Patch) {
+// The cells of one band that have the same stencils. Those that aren't flat are listed by place.
+type Found { pile: Pile, places: List<Size> = [] }
+
+// One band of the drawing, as rows of red, green and blue samples that start `stride` apart.
+pub data Drawing { samples: [u8], stride: Size }
+
+pub spec fn Drawing.color(self, x: Int, y: Int) -> Color {
+  at = y * @stride + 3 * x
+  [@samples.get(at) else 0, @samples.get(at + 1) else 0, @samples.get(at + 2) else 0]
+}
+
+// The plain version of the error in one band.
+pub spec fn Trial.band_error(self, number: Int, drawing: Drawing) -> Int {
+  top = number * bands.band_rows
+  range_list(0, min(bands.band_rows, @print.sheet.height - top))
+    .sum(y => @row_error(top, y, drawing))
+}
+
+pub spec fn Trial.row_error(self, top: Int, y: Int, drawing: Drawing) -> Int {
+  range_list(0, @print.sheet.width).sum(x => {
+    scoring.distance(@print.plain_color(@order, x, top + y), drawing.color(x, y))
+  })
+}
+
+// Whether it's an order of a print that's like this one, and has this band.
+pub spec fn Trial.is_with(self, print: Print, number: Int, band: Band) -> Bool {
+  @print.sheet == print.sheet
+    and @print.paper == print.paper
+    and @print.inks == print.inks
+    and 0 <= number < @print.bands.size
+    and identical(@print.bands[number], band)
+    and is_order_of(@order, print.inks.size)
+}
+
+// One band of a print, which needn't be in the print yet, beside the same band of the drawing.
+type Look { print: read Print, number: Size, band: read Band, drawing: Drawing }
+
+// Returns the drawing's samples from the start of a group to the end of its row.
+inline fn Look.samples(self, group: Size) -> [u8] {
+  from self
+  claim @has_samples(group, result)
+
+  per_row = bands.groups_per_row(@print.sheet)
+  row = @drawing.samples[group / per_row * @drawing.stride..][..3 * @print.sheet.width]
+  row[3 * (group % per_row * bands.group_size)..]
+}
+
+// Returns a group's cells that some stencil stores, and those where a run of like cells starts. A
+// run starts wherever some stencil does, or stops.
+inline fn runs_in(band: Band, group: Size) -> (u64, u64) {
+  claim are_runs(band, group, result.0, result.1)
+
+  var stored = u64(0), starts = u64(1)
+  for done, strip in band {
+    invariant has_bit(starts, 0)
+      and every earlier in band[..done] { has_runs(earlier, group, stored, starts) }
+
+    own = strip.groups[group]
+    starts = with_changes(starts, own.inked)
+    stored |= own.stored & own.inked
+  }
+
+  (stored, with_changes(starts, stored))
+}
+
+// Adds each bit at which another mask changes.
+inline fn with_changes(starts: u64, mask: u64) -> u64 {
+  claim every j in 0..64 {
+    has_bit(result, j)
+      == (has_bit(starts, j) or has_bit(mask, j) != (j > 0 and has_bit(mask, j - 1)))
+  }
+
+  starts | (mask ^ (mask <<% 1))
+}
+
+// Returns the set of the stencils that ink each of some cells of a group.
+inline fn Sets.of_cells(edit self, band: Band, group: Size, cells: u64) -> [Size; group_cells] {
+  proved require @stencil_count == band.size
+  claim @has_grown_from(old self)
+  claim every j, set in result { @is_of_cell(set, band, group, j, has_bit(cells, j)) }
+
+  var set_at: [Size; group_cells] = [0; group_cells]
+  for stencil, strip in band {
+    invariant @has_grown_from(old self)
+    invariant every j, set in set_at {
+      @is_of_cell(set, band[..stencil], group, j, has_bit(cells, j))
+    }
+
+    @add_to(edit set_at, stencil, cells & strip.groups[group].inked)
+  }
+
+  set_at
+}
+
+// Adds a run of cells that are inked by just its stencils.
+inline fn Found.add_run(
+  edit self,
+  look: Look,
+  samples: [u8],
+  group: Size,
+  first: Size,
+  end: Size,
+  is_stored: Bool,
+) {
+  require first <= end <= group_cells
+  proved require look.has_samples(group, samples) and @is_sound(look)
+  proved require every bit in first..end {
+    look.is_like(group * group_cells + bit, @pile.stencils, not is_stored)
+  }
+
+  claim @pile.stencils == old @pile.stencils and @is_sound(look)
+  claim every trial: Trial {
+    if look.suits(trial) {
+      @error(look, trial)
+        == (old self).error(look, trial)
+          + look.error_between(trial, group * group_cells + first, group * group_cells + end)
+    }
+  }
+
+  if is_stored {
+    for bit in first..end {
+      invariant @places
+        == old @places + range_list(group * group_cells + first, group * group_cells + bit)
+
+      @places.push(group * group_cells + bit)
+    }
+
+    return
+  }
+
+  @pile.add_flat(flat_of(samples, first, end, look.print.paper))
+  prove every trial: Trial {
+    if look.suits(trial) {
+      run_error(trial.solid_color(@pile.stencils), samples, first, end, look.print.paper)
+        == look.error_between(trial, group * group_cells + first, group * group_cells + end)
+    }
+  } by {
+    solid_run(look, trial, @pile.stencils, samples, group, first, end)
+  }
+}
+
+// Sorts the cells of one group by their stencils.
+inline fn Look.sort_group(
+  self,
+  group: Size,
+  samples: [u8],
+  columns: Size,
+  edit sets: Sets,
+  edit found: List<Found>,
+) {
+  spec left = group * group_cells
+  require 0 < columns <= group_cells
+  proved require @has_samples(group, samples) and @has_found(sets, found) and @has_group(group)
+  proved require columns == group_cells
+    or bands.x_of(@print.sheet.width, group, columns, 0) >= @print.sheet.width
+  claim @has_found(sets, found)
+  claim every trial: Trial {
+    if @suits(trial) {
+      @found_error(found, trial)
+        == @found_error(old found, trial) + @error_between(trial, left, left + group_cells)
+    }
+  }
+
+  (stored, starts) = runs_in(@band, group)
+  on_sheet = bands.first_bits(columns)
+  set_at = sets.of_cells(@band, group, starts & on_sheet)
+  add_found(sets, edit found, self)
+  var first = 0
+  while first < columns {
+    invariant 0 <= first <= columns
+      and (first == columns or has_bit(starts, first))
+      and @has_found(sets, found)
+    invariant found.size == sets.members.size
+    invariant every trial: Trial {
+      if @suits(trial) {
+        @found_error(found, trial)
+          == @found_error(old found, trial) + @error_between(trial, left, left + first)
+      }
+    }
+
+    end = run_end(starts, first, columns)
+    proof run_is_alike(self, sets, set_at[first], group, stored, starts, first, end)
+    spec before = found
+    found[set_at[first]].add_run(self, samples, group, first, end, has_bit(stored, first))
+    prove every trial: Trial {
+      if @suits(trial) {
+        @found_error(found, trial)
+            == @found_error(before, trial) + @error_between(trial, left + first, left + end)
+          and @error_between(trial, left, left + end)
+            == @error_between(trial, left, left + first)
+              + @error_between(trial, left + first, left + end)
+      }
+    } by {
+      splits(self, trial, left, left + first, left + end)
+    }
+
+    first = end
+  }
+
+  prove every trial: Trial {
+    if @suits(trial) {
+      @error_between(trial, left, left + group_cells) == @error_between(trial, left, left + columns)
+    }
+  } by {
+    nothing_off_sheet(self, trial, group, columns)
+  }
+}
+
+// Returns where the next run starts.
+inline fn run_end(starts: u64, first: Lane64, columns: Size) -> Size {
+  require first < columns <= group_cells
+  claim first < result <= columns and (result == columns or has_bit(starts, result))
+  claim every j in first + 1..result { not has_bit(starts, j) }
+
+  min(masks.first_set_bit(starts & ~bands.first_bits(first + 1)), columns)
+}
+
+// Makes room for any sets that are new.
+inline fn add_found(sets: Sets, edit found: List<Found>, _look: Look) {
+  proved require _look.has_found(sets, found)
+  claim _look.has_found(sets, found) and found.size == sets.members.size
+  claim every trial: Trial {
+    _look.found_error(found, trial) == _look.found_error(old found, trial)
+  }
+
+  while found.size < sets.members.size {
+    invariant _look.has_found(sets, found)
+    invariant every trial: Trial {
+      _look.found_error(found, trial) == _look.found_error(old found, trial)
+    }
+
+    found.push(Found { pile: Pile(sets.members[found.size]) })
+  }
+}
+
+// Adds a mark for each cell of a group that has pixels which are in the drawing but on no stencil.
+inline fn Look.find_omissions(
+  self,
+  group: Size,
+  samples: [u8],
+  columns: Size,
+  edit marks: List<Mark>,
+) {
+  var hidden = u64(0)
+  for stencil, strip in @band {
+    if @print.inks[stencil].opacity != 0 { hidden |= strip.groups[group].solid() }
+  }
+
+  first_place = bands.place_of(@print.sheet, @number * bands.band_rows, 0)
+  bands.each_bit(bands.first_bits(columns) & ~hidden, bit => {
+    place = group * group_cells + bit
+    pixels = omissions.in_cell(@print, @band, place, wanted_at(samples, bit, @print.paper))
+    if pixels != 0 { marks.push(Mark { place: first_place + place, pixels }) }
+  })
+}
+
+// Adds band `number`, which needn't be in the print yet.
+pub simd fn Survey.add_band(edit self, print: Print, number: Size, band: Band, drawing: Drawing) {
+  require bands.is_band(band, print.sheet, print.inks.size, number)
+
+  // Each of the band's pixels counts once, with its plain error, in every order.
+  claim every trial: Trial {
+    if trial.is_with(print, number, band) {
+      @error(trial) == (old self).error(trial) + trial.band_error(number, drawing)
+    }
+  }
+
+  look = Look { print, number, band, drawing }
+  (per_row, row_cells) = (bands.groups_per_row(print.sheet), print.sheet.width.ceil_div(cell_size))
+  group_count = bands.group_count(print.sheet, number)
+  var sets = Sets(band.size), found = List<Found>()
+  for group in 0..group_count {
+    invariant look.has_found(sets, found) and identical(@piles, old @piles)
+    invariant every trial: Trial {
+      if look.suits(trial) {
+        look.found_error(found, trial) == look.error_between(trial, 0, group * group_cells)
+      }
+    }
+
+    samples = look.samples(group)
+    columns = min(row_cells - group % per_row * group_cells, group_cells)
+    look.sort_group(group, samples, columns, edit sets, edit found)
+    look.find_omissions(group, samples, columns, edit @omissions)
+    prove every trial: Trial {
+      look.error_between(trial, 0, (group + 1) * group_cells)
+        == look.error_between(trial, 0, group * group_cells)
+          + look.error_between(trial, group * group_cells, (group + 1) * group_cells)
+    } by {
+      splits(look, trial, 0, group * group_cells, (group + 1) * group_cells)
+    }
+  }
+
+  spec all_found = found
+  for done, same in take found {
+    invariant every trial: Trial {
+      if look.suits(trial) {
+        @error(trial) == (old self).error(trial) + look.found_error(all_found[..done], trial)
+      }
+    }
+
+    @add_pile(look.pile_of(same))
+  }
+
+  prove every trial: Trial {
+    if look.suits(trial) {
+      look.error_between(trial, 0, group_count * group_cells) == trial.band_error(number, drawing)
+    }
+  } by {
+    by_rows(look, trial, min(bands.band_rows, print.sheet.height - number * bands.band_rows))
+  }
+}
+
+fn Look.pile_of(self, take found: Found) -> Pile {
+  proved require found.is_sound(self)
+  claim every trial: Trial {
+    if @suits(trial) { result.error_in(trial) == found.error(self, trial) }
+  }
+
+  spec whole = found
+  var pile = take found.pile
+  places = take found.places
+  for first in 0..places.size by gather_size {
+    invariant pile.stencils == whole.pile.stencils
+    invariant every trial: Trial {
+      if @suits(trial) {
+        pile.error_in(trial)
+          == whole.pile.error_in(trial) + @places_error(trial, places[..min(first, places.size)])
+      }
+    }
+
+    end = min(first + gather_size, places.size)
+    patch = @patch_of(places[first..end])
+    prove places[..end] == places[..first] + places[first..end]
+    prove every trial: Trial {
+      if @suits(trial) {
+        patch.error(trial.print, pile.stencils, among(trial.order, pile.stencils))
+          == @places_error(trial, places[first..end])
+      }
+    } by {
+      patch_is_plain(self, trial, pile.stencils, patch)
+    }
+
+    pile.add_patch(self, patch)
+  }
+
+  pile
+}
+
+simd fn Look.patch_of(self, places: [Size]) -> Patch {
+  claim result.band == @number and result.places == places
+  claim every cell, place in places { @has_wanted(place, result.wanted[cell]) }
+
+  var wanted = List.filled(places.size, [[u8(0); cell_size]; 3])
+  for cell, place in places {
+    invariant wanted.size == places.size
+      and every done in 0..cell { @has_wanted(places[done], wanted[done]) }
+
+    wanted[cell] = wanted_at(@samples(place / group_cells), place % group_cells, @print.paper)
+  }
+
+  Patch { band: @number, places, wanted }
+}
+
+fn Pile.add_patch(edit self, look: Look, take patch: Patch) {
+  proved require patch.band == look.number and are_rising(@stencils, look.band.size)
+  claim @stencils == old @stencils
+  claim every trial: Trial {
+    if look.suits(trial) {
+      @error_in(trial)
+        == (old self).error_in(trial)
+          + patch.error(trial.print, @stencils, among(trial.order, @stencils))
+    }
+  }
+
   all = shallow_trees.get(@stencils.size) else return @patches.push(patch)
+  scorer = @scorer(look.print, all.tree)
   @scored.grow_to(all.tree.nodes.size, 0)
-  score_patch(@scorer(print, all.tree), @stencils, band, patch, edit @scored)
+  score_patch(scorer, @stencils, look.band, patch, edit @scored)
+  prove every trial: Trial {
+    if look.suits(trial) {
+      members = among(trial.order, @stencils)
+      palette_of(trial.print, @stencils) == scorer.palette
+        and all.tree.has(members)
+        and members.size == all.tree.width
+    }
+  } by {
+    sequence.among_is_order(trial.order, @stencils, look.band.size)
+  }
 }
 
 // Adds pixel `k` of a cell, for which `coverage` has each of a deeper pile's members.
 inline fn Pile.add_pixel(edit self, members: [Size], coverage: [Cell], wanted: Colors, k: Lane32) {
+  spec spot = spot_of(members, coverage, wanted, k)
   require members.size == @stencils.size
   claim @stencils == old @stencils
+  claim every trial: Trial {
+    @error_in(trial) == (old self).error_in(trial) + trial.spots_error(@stencils, [spot])
+  }
 
   color = [wanted[0][k], wanted[1][k], wanted[2][k]]
-  if members.is_empty() { return @flat.add(Flat.of_pixel(color)) }
-  spec spot = spot_of(members, coverage, wanted, k)
+  if members.is_empty() { return @add_flat(Flat.of_pixel(color)) }
   for done, member in members {
     invariant @pixels == old @pixels + spot.coverage[..done]
 
@@ -518,71 +954,313 @@ inline fn Pile.add_pixel(edit self, members: [Size], coverage: [Cell], wanted: C
   @spots = proof_only(@spots + [spot])
 }
 
-// Sorts the pixels of a deep pile's patches into piles of their own.
-simd fn Survey.add_pixels(edit self, print: Print, stencils: [Size], patches: [Patch]) {
-  var sets = Sets(stencils.size), found = List<Pile>(), coverage = List<Cell>()
-  for patch in patches {
-    for cell, place in patch.places {
-      var set_at: [Size; cell_size] = [0; cell_size]
-      coverage.clear()
-      for member, stencil in stencils {
-        coverage.push(print.bands[patch.band][stencil].cell(place))
-        bands.each_bit(bands.inked_pixels(coverage[member]), k => {
-          set_at[k] = sets.adding(set_at[k], member)
-        })
-      }
+// Returns the set of the members that ink each pixel of a cell.
+inline fn Sets.of_pixels(edit self, coverage: [Cell]) -> [Size; cell_size] {
+  proved require @stencil_count == coverage.size
+  claim @has_grown_from(old self) and every k, set in result { @is_of_pixel(set, coverage, k) }
 
-      for members in sets.members[found.size..] {
-        found.push(Pile { stencils: members.map(member => stencils[member]) })
-      }
+  var set_at: [Size; cell_size] = [0; cell_size]
+  for member, cell in coverage {
+    invariant @has_grown_from(old self)
+      and every k, set in set_at { @is_of_pixel(set, coverage[..member], k) }
 
-      for k, set in set_at {
-        found[set].add_pixel(sets.members[set], coverage, patch.wanted[cell], k)
-      }
+    @add_to(edit set_at, member, bands.inked_pixels(cell))
+  }
+
+  set_at
+}
+
+// A deep pile's pixels, in a pile for each set of its members.
+type Sorter { stencils: List<Size>, sets: Sets, piles: List<Pile> = [] }
+  claim are_rising(@stencils, 1 << 56) and @sets.stencil_count == @stencils.size
+  claim @piles.size <= @sets.members.size
+  claim every set, pile in @piles { pile.stencils == picked(@stencils, @sets.members[set]) }
+
+spec fn Sorter.error(self, trial: Trial) -> Int { @piles.sum(pile => pile.error_in(trial)) }
+
+inline fn Sorter.add_cell(
+  edit self,
+  coverage: [Cell],
+  wanted: Colors,
+  _spots: ProofOnly<List<Spot>>,
+) {
+  proved require coverage.size == @stencils.size and scoring.are_wanted(_spots, wanted)
+  proved require every member, cell in coverage { scoring.are_covered(_spots, member, cell) }
+  claim @stencils == old @stencils
+  claim every trial: Trial {
+    @error(trial) == (old self).error(trial) + trial.spots_error(@stencils, _spots)
+  }
+
+  set_at = @sets.of_pixels(coverage)
+  while @piles.size < @sets.members.size {
+    invariant @piles.size <= @sets.members.size
+    invariant every set, pile in @piles { pile.stencils == picked(@stencils, @sets.members[set]) }
+    invariant every trial: Trial { @error(trial) == (old self).error(trial) }
+
+    @piles.push(pile_of_some(@stencils, @sets.members[@piles.size]))
+  }
+
+  for k, set in set_at {
+    invariant @piles.size == @sets.members.size
+    invariant every own, pile in @piles { pile.stencils == picked(@stencils, @sets.members[own]) }
+    invariant every trial: Trial {
+      @error(trial) == (old self).error(trial) + trial.spots_error(@stencils, _spots[..k])
+    }
+
+    @piles[set].add_pixel(@sets.members[set], coverage, wanted, k)
+    prove every trial: Trial {
+      trial.spots_error(@stencils, _spots[..k + 1])
+        == trial.spots_error(@stencils, _spots[..k]) + trial.spots_error(@piles[set].stencils, [
+          spot_of(@sets.members[set], coverage, wanted, k),
+        ])
+    } by {
+      only_members(
+        trial.print,
+        @stencils,
+        @sets.members[set],
+        _spots[k].coverage,
+        spot_of(@sets.members[set], coverage, wanted, k).coverage,
+        trial.order,
+      )
+    }
+  }
+}
+
+fn pile_of_some(stencils: [Size], members: [Size]) -> Pile {
+  proved require are_rising(stencils, 1 << 56) and are_rising(members, stencils.size)
+  claim result.stencils == picked(stencils, members)
+    and every trial: Trial { result.error_in(trial) == 0 }
+
+  Pile(members.map(member => stencils[member]))
+}
+
+simd fn Sorter.add_patch(edit self, print: Print, patch: Patch) {
+  claim @stencils == old @stencils
+  claim every trial: Trial {
+    if identical(trial.print, print) {
+      @error(trial) == (old self).error(trial) + trial.patches_error(@stencils, [patch])
     }
   }
 
-  for pile in take found {
-    if not (pile.pixels.is_empty() and pile.flat.is_empty()) { @add_pile(pile) }
+  band = print.bands[patch.band]
+  cells: Spots = proof_only(patch.cells(band, @stencils))
+  var coverage = List.filled(@stencils.size, [u8(0); cell_size])
+  for cell, place in patch.places {
+    invariant @stencils == old @stencils and coverage.size == @stencils.size
+    invariant every trial: Trial {
+      @error(trial)
+        == (old self).error(trial) + palette_of(trial.print, @stencils)
+          .cells_error(cells[..cell], among(trial.order, @stencils))
+    }
+
+    for member, stencil in @stencils {
+      invariant coverage.size == @stencils.size
+      invariant every done in 0..member { scoring.are_covered(cells[cell], done, coverage[done]) }
+
+      coverage[member] = band[stencil].cell(place)
+    }
+
+    @add_cell(coverage, patch.wanted[cell], proof_only(cells[cell]))
   }
 }
+
+// Sorts the pixels of some of a deep pile's patches into piles of their own.
+fn Survey.add_pixels(edit self, print: Print, pile: Pile, first: Size, end: Size) {
+  require first <= end <= pile.patches.size
+  claim every trial: Trial {
+    if identical(trial.print, print) {
+      @error(trial)
+        == (old self).error(trial) + trial.patches_error(pile.stencils, pile.patches[first..end])
+    }
+  }
+
+  var sorter = Sorter { stencils: pile.stencils, sets: Sets(pile.stencils.size) }
+  for next in first..end {
+    invariant sorter.stencils == pile.stencils
+    invariant every trial: Trial {
+      if identical(trial.print, print) {
+        sorter.error(trial) == trial.patches_error(pile.stencils, pile.patches[first..next])
+      }
+    }
+
+    sorter.add_patch(print, pile.patches[next])
+  }
+
+  @add_piles(take sorter.piles)
+}
+
+// Some patches of one of the deep piles.
+type Batch { pile: read Pile, first: Size, end: Size }
+  claim @first <= @end <= @pile.patches.size
+
+spec fn Batch.error(self, trial: Trial) -> Int {
+  trial.patches_error(@pile.stencils, @pile.patches[@first..@end])
+}
+
+fn sort_batches(print: Print, batches: [Batch]) -> Survey {
+  claim every trial: Trial {
+    if identical(trial.print, print) {
+      result.error(trial) == batches.sum(batch => batch.error(trial))
+    }
+  }
+
+  var survey = Survey()
+  for done, batch in batches {
+    invariant every trial: Trial {
+      if identical(trial.print, print) {
+        survey.error(trial) == batches[..done].sum(earlier => earlier.error(trial))
+      }
+    }
+
+    survey.add_pixels(print, batch.pile, batch.first, batch.end)
+  }
+
+  survey
+}
+
+fn Survey.of_all(take parts: List<Survey>) -> Survey {
+  claim every trial: Trial { result.error(trial) == parts.sum(part => part.error(trial)) }
+
+  var whole = Survey()
+  for done, part in take parts {
+    invariant every trial: Trial {
+      whole.error(trial) == (old parts)[..done].sum(earlier => earlier.error(trial))
+    }
+
+    whole.add(part)
+  }
+
+  whole
+}
+
+const batch_patches = 64
+const sorting_parts = 32
 
 // Sorts the deep piles again, so that each pixel is inked by all the stencils of its pile. That
 // takes longer than sorting cells, but where there's hatching or grain, the piles have far fewer
 // orders.
 pub fn sort_pixels(print: Print, deep: [read Pile]) -> Survey {
-  var flats = Survey(), jobs = List<([Size], [Patch])>()
-  for pile in deep {
-    if not pile.flat.is_empty() {
-      flats.add_pile(Pile { stencils: pile.stencils, flat: pile.flat })
+  require every pile in deep { pile.scored.is_empty() and pile.pixels.is_empty() }
+  claim every trial: Trial {
+    if identical(trial.print, print) {
+      result.error(trial) == deep.sum(pile => pile.error_in(trial))
     }
-
-    for patches in pile.patches.chunks(64) { jobs.push((pile.stencils, patches)) }
   }
 
-  var sorted = parallel.fold(
-    jobs.size,
-    32,
-    Survey(),
-    (edit part, job) => part.add_pixels(print, jobs[job].0, jobs[job].1),
-    (edit whole, take part) => whole.add(part),
-  )
+  var flats = Survey(), batches = List<Batch>()
+  for done, pile in deep {
+    invariant every trial: Trial {
+      flats.error(trial) + batches.sum(batch => batch.error(trial))
+        == deep[..done].sum(earlier => earlier.error_in(trial))
+    }
 
+    var flat = Pile(pile.stencils)
+    flat.add_flat(pile.flat)
+    flats.add_pile(flat)
+    spec before = batches
+    for first in 0..pile.patches.size by batch_patches {
+      invariant every trial: Trial {
+        batches.sum(batch => batch.error(trial))
+          == before.sum(batch => batch.error(trial))
+            + trial.patches_error(pile.stencils, pile.patches[..min(first, pile.patches.size)])
+      }
+
+      end = min(first + batch_patches, pile.patches.size)
+      prove pile.patches[..end] == pile.patches[..first] + pile.patches[first..end]
+      batches.push(Batch { pile, first, end })
+    }
+
+    prove every trial: Trial {
+      pile.error_in(trial)
+        == pile.flat.plain_error(trial.solid_color(pile.stencils))
+          + trial.patches_error(pile.stencils, pile.patches)
+    } by {
+      unfold pile.error(trial.print, among(trial.order, pile.stencils))
+    }
+  }
+
+  parts = parallel.filled_by(sorting_parts, part => {
+    sort_batches(
+      print,
+      batches[
+        share(batches.size, part, sorting_parts)..share(batches.size, part + 1, sorting_parts)
+      ],
+    )
+  })
+
+  prove every trial: Trial {
+    if identical(trial.print, print) {
+      parts.sum(part => part.error(trial)) == batches.sum(batch => batch.error(trial))
+    }
+  } by {
+    all_batches(trial, parts, batches, sorting_parts)
+  }
+
+  var sorted = Survey.of_all(parts)
   sorted.add(flats)
   sorted
 }
 
+// The plain version of an order's error.
+pub spec fn plain_error(print: Print, drawing: Picture, order: [Size]) -> Int {
+  opaque
+
+  range_list(0, print.sheet.height).sum(y => plain_row_error(print, drawing, order, y))
+}
+
+pub spec fn plain_row_error(print: Print, drawing: Picture, order: [Size], y: Int) -> Int {
+  range_list(0, print.sheet.width)
+    .sum(x => scoring.distance(print.plain_color(order, x, y), drawing.color(x, y)))
+}
+
+// Whether the survey's piles add up to the plain error, in every order.
+pub spec fn Survey.is_of(self, print: Print, drawing: Picture) -> Bool {
+  every trial: Trial {
+    if identical(trial.print, print) and is_order_of(trial.order, print.inks.size) {
+      @error(trial) == plain_error(print, drawing, trial.order)
+    }
+  }
+}
+
+fn survey_of_band(print: Print, drawing: Picture, band: Size) -> Survey {
+  require band < print.bands.size, drawing.sheet == print.sheet
+  claim every trial: Trial {
+    if identical(trial.print, print) and is_order_of(trial.order, print.inks.size) {
+      result.error(trial)
+        == rows_error(trial, drawing, band * bands.band_rows, (band + 1) * bands.band_rows)
+    }
+  }
+
+  samples = drawing.samples(band * bands.band_rows, bands.row_count(print.sheet, band))
+  rows = Drawing { samples, stride: 3 * print.sheet.width }
+  var survey = Survey()
+  survey.add_band(print, band, print.bands[band], rows)
+  prove every trial: Trial {
+    if identical(trial.print, print) {
+      trial.band_error(band, rows)
+        == rows_error(trial, drawing, band * bands.band_rows, (band + 1) * bands.band_rows)
+    }
+  } by {
+    same_rows(trial, drawing, band, rows)
+  }
+
+  survey
+}
+
 // Surveys a drawing that's all in memory.
 pub fn survey_of(print: Print, drawing: Picture) -> Survey {
-  width = print.sheet.width
-  parallel.fold(
-    print.bands.size,
-    16,
-    Survey(),
-    (edit part, band) => {
-      samples = drawing.samples(band * bands.band_rows, bands.row_count(print.sheet, band))
-      part.add_band(print, band, print.bands[band], Drawing { samples, stride: 3 * width })
-    },
-    (edit whole, take part) => whole.add(part),
-  )
+  require print.is_whole(), drawing.sheet == print.sheet
+  claim result.is_of(print, drawing)
+
+  parts = parallel.filled_by(print.bands.size, band => survey_of_band(print, drawing, band))
+  prove every trial: Trial {
+    if identical(trial.print, print) and is_order_of(trial.order, print.inks.size) {
+      parts.sum(part => part.error(trial)) == plain_error(print, drawing, trial.order)
+    }
+  } by {
+    all_bands(trial, drawing, parts, parts.size)
+    unfold plain_error(print, drawing, trial.order)
+  }
+
+  Survey.of_all(parts)
 }

@@ -7,7 +7,7 @@ part proofs/scoring
 import masks { Lane32 }
 import ./bands { Cell, Colors, cell_size }
 import ./ink { Dab, Ink }
-import ./picture { Channel, Color }
+import ./picture { Color }
 import ./trees { Node, Tree }
 
 // This many cells go through the whole tree together, and stay in the cache.
@@ -71,11 +71,18 @@ pub data Flat { pixels: Int = 0, sums: [Int; 3] = [0; 3], squares: Int = 0 }
 pub spec fn Flat.plain_error(self, color: Color) -> Int {
   opaque
 
-  @squares + @part(color, 0) + @part(color, 1) + @part(color, 2)
+  @squares + parts(@pixels, @sums[0], @sums[1], @sums[2], color)
 }
 
-spec fn Flat.part(self, color: Color, channel: Channel) -> Int {
-  (@pixels * color[channel] - 2 * @sums[channel]) * color[channel]
+spec fn parts(pixels: Int, red: Int, green: Int, blue: Int, color: Color) -> Int {
+  (pixels * color[0] - 2 * red) * color[0]
+    + (pixels * color[1] - 2 * green) * color[1]
+    + (pixels * color[2] - 2 * blue) * color[2]
+}
+
+// Whether it could be the sums of some pixels, as far as the search's bounds go.
+pub spec fn Flat.is_possible(self) -> Bool {
+  every color: Color { @plain_error(color) >= 0 }
 }
 
 pub inline fn Flat.of_pixel(wanted: Color) -> Flat {
@@ -219,12 +226,7 @@ pub spec fn are_small(sums: Squares, cell_count: Int) -> Bool {
 }
 
 // Adds one cell's error, given that `sums` has that of no more than 64.
-pub inline fn add_squares(
-  colors: WideColors,
-  wanted: Colors,
-  _cell_count: Size,
-  edit sums: Squares,
-) {
+inline fn add_squares(colors: WideColors, wanted: Colors, _cell_count: Size, edit sums: Squares) {
   proved require is_narrow(colors) and are_small(sums, _cell_count) and _cell_count <= 64
   claim are_small(sums, _cell_count + 1)
   claim sums.sum() == (old sums).sum() + cell_distance(colors, wanted)
@@ -257,7 +259,7 @@ inline fn with_squares(sum: i32, even: i16, odd: i16) -> i32 {
   sum +% (i32(even) * i32(even) +% i32(odd) * i32(odd))
 }
 
-pub inline fn total_of(sums: Squares) -> i32 {
+inline fn total_of(sums: Squares) -> i32 {
   proved require are_small(sums, 100)
   claim result == sums.sum()
 
@@ -266,6 +268,89 @@ pub inline fn total_of(sums: Squares) -> i32 {
     invariant total == sums[..k].sum() and 0 <= total <= k * 600 * 255 * 255
 
     total = total +% sum
+  }
+
+  total
+}
+
+// A flat in the making, from the cells of one group, which are too few to wrap its lanes.
+pub type Lanes { pub readonly cell_count: Size, sums: WideColors, squares: Squares }
+  claim @cell_count <= 64 and are_small(@squares, @cell_count)
+  claim every channel in 0..3 {
+    every k in 0..cell_size { @sums[channel][k] <= 255 * @cell_count }
+  }
+
+pub spec fn Lanes.plain_error(self, color: Color) -> Int {
+  opaque
+
+  @squares.sum()
+    + parts(@cell_count * cell_size, @sums[0].sum(), @sums[1].sum(), @sums[2].sum(), color)
+}
+
+// The error of a cell that's all printed in one color.
+pub spec fn flat_distance(color: Color, wanted: Colors) -> Int {
+  opaque
+
+  claim result >= 0
+
+  range_list(0, cell_size).sum(k => distance(color, wanted_in(wanted, k)))
+}
+
+pub spec fn wanted_in(wanted: Colors, k: Int) -> Color {
+  if 0 <= k < cell_size { bands.color_at(wanted, k) } else { [0, 0, 0] }
+}
+
+pub inline fn Lanes.new() -> Lanes {
+  claim result.cell_count == 0 and every color: Color { result.plain_error(color) == 0 }
+
+  Lanes { cell_count: 0, sums: [[0; cell_size]; 3], squares: [0; cell_size / 2] }
+}
+
+pub inline fn Lanes.add(edit self, wanted: Colors) {
+  proved require @cell_count < 64
+  claim @cell_count == old @cell_count + 1
+  claim every color: Color {
+    @plain_error(color) == (old self).plain_error(color) + flat_distance(color, wanted)
+  }
+
+  add_squares([[0; cell_size]; 3], wanted, @cell_count, edit @squares)
+  @sums = [plus(@sums[0], wanted[0]), plus(@sums[1], wanted[1]), plus(@sums[2], wanted[2])]
+
+  @cell_count += 1
+  prove every color: Color {
+    @plain_error(color) == (old self).plain_error(color) + flat_distance(color, wanted)
+  } by {
+    lanes_add_up(old self, self, wanted, color)
+  }
+}
+
+inline fn plus(sums: Wide, more: Cell) -> Wide {
+  proved require every sum in sums { sum <= 64 * 255 }
+  claim every k in 0..cell_size { result[k] == sums[k] + more[k] }
+
+  var added = [u16(0); cell_size]
+  for k in 0..cell_size { added[k] = sums[k] +% u16(more[k]) }
+  added
+}
+
+pub inline fn Lanes.flat(self) -> Flat {
+  claim every color: Color { result.plain_error(color) == @plain_error(color) }
+
+  Flat {
+    pixels: @cell_count * cell_size,
+    sums: [lane_total(@sums[0]), lane_total(@sums[1]), lane_total(@sums[2])],
+    squares: total_of(@squares),
+  }
+}
+
+inline fn lane_total(sums: Wide) -> u32 {
+  claim result == sums.sum()
+
+  var total = u32(0)
+  for k, sum in sums {
+    invariant total == sums[..k].sum() and total <= k * 65_535
+
+    total = total +% u32(sum)
   }
 
   total

@@ -174,6 +174,24 @@ pub fn Rules.must_precede(self, first: Size, second: Size) -> Bool {
   second < @earlier.size and @earlier[second].has(first)
 }
 
+// Whether some stencils are listed in rising order, and are all below `count`.
+pub spec fn are_rising(stencils: [Size], count: Int) -> Bool {
+  every j, later in stencils {
+    later < count and every i in 0..j { stencils[i] < later }
+  }
+}
+
+// What an order does with just these stencils, which it numbers by their positions in `stencils`.
+pub spec fn among(order: [Size], stencils: [Size]) -> [Size] {
+  require stencils.size <= 1 << 48
+  claim every member in result { member < stencils.size }
+
+  last = order.last() else return []
+  before = among(order[..order.size - 1], stencils)
+  member = turn_of(stencils, last)
+  if member < stencils.size { before + [Size(member)] } else { before }
+}
+
 // Returns the rules for just these stencils, which it numbers by their positions in `stencils`.
 pub fn Rules.among(self, stencils: [Size]) -> Rules {
   claim result.stencil_count() == stencils.size

@@ -18,15 +18,11 @@ spec fn pixel_in(band: [bands.Strip], stencil: Int, place: Size, k: Int) -> u8 {
   }
 }
 
-spec fn wanted_in(wanted: Colors, k: Int) -> Color {
-  if 0 <= k < cell_size { bands.color_at(wanted, k) } else { [0, 0, 0] }
-}
-
 // The pixels of one cell of a band.
 spec fn spots_at(band: [bands.Strip], stencils: [Size], place: Size, wanted: Colors) -> [Spot] {
   range_list(0, cell_size).map(k => Spot {
     coverage: stencils.map(stencil => pixel_in(band, stencil, place, k)),
-    wanted: wanted_in(wanted, k),
+    wanted: scoring.wanted_in(wanted, k),
   })
 }
 

@@ -174,3 +174,62 @@ pub proof fn added_more(
   require scorer.has_added(cells, first, second), scorer.has_added(more, second, third)
   claim scorer.has_added(cells + more, first, third)
 }
+
+proof fn lanes_add_up(before: Lanes, lanes: Lanes, wanted: Colors, color: Color) {
+  black = [[u16(0); cell_size]; 3]
+
+  require lanes.cell_count == before.cell_count + 1
+  require lanes.squares.sum() == before.squares.sum() + cell_distance(black, wanted)
+  require every channel in 0..3 {
+    every k in 0..cell_size {
+      lanes.sums[channel][k] == before.sums[channel][k] + wanted[channel][k]
+    }
+  }
+
+  claim lanes.plain_error(color) == before.plain_error(color) + flat_distance(color, wanted)
+
+  lane_sums(before.sums[0], wanted[0], lanes.sums[0])
+  lane_sums(before.sums[1], wanted[1], lanes.sums[1])
+  lane_sums(before.sums[2], wanted[2], lanes.sums[2])
+  by_sums(wanted, color, cell_size)
+  unfold flat_distance(color, wanted)
+  unfold cell_distance(black, wanted)
+  unfold lanes.plain_error(color)
+  unfold before.plain_error(color)
+}
+
+proof fn lane_sums(before: [u16], more: [u8], sums: [u16]) {
+  require before.size == sums.size,
+    more.size == sums.size,
+    every k, sum in sums { sum == before[k] + more[k] }
+  claim sums.sum() == before.sum() + more.sum()
+}
+
+// The distances of some pixels from one color follow from their sums and their squares.
+proof fn by_sums(wanted: Colors, color: Color, count: Int) {
+  require 0 <= count <= cell_size
+  claim range_list(0, count).sum(k => distance(color, wanted_in(wanted, k)))
+    == range_list(0, count).sum(k => distance_at([[0; cell_size]; 3], wanted, k)) + parts(
+      count,
+      wanted[0][..count].sum(),
+      wanted[1][..count].sum(),
+      wanted[2][..count].sum(),
+      color,
+    )
+
+  if count > 0 {
+    by_sums(wanted, color, count - 1)
+    last = wanted_in(wanted, count - 1)
+    prove every channel in 0..3 {
+      wanted[channel][..count].sum() == wanted[channel][..count - 1].sum() + last[channel]
+    }
+
+    one_pixel(color, last)
+    prove narrowed([[0; cell_size]; 3], count - 1) == [0, 0, 0]
+  }
+}
+
+proof fn one_pixel(color: Color, wanted: Color) {
+  claim distance(color, wanted)
+    == distance([0, 0, 0], wanted) + parts(1, wanted[0], wanted[1], wanted[2], color)
+}

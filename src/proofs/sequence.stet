@@ -118,3 +118,24 @@ pub proof fn draft_begins(draft: Draft) {
 
   beginnings(draft.rules, draft.order)
 }
+
+pub proof fn among_counts(order: [Size], stencils: [Size], count: Int) {
+  require are_rising(stencils, count), stencils.size <= 1 << 48
+  claim every member, stencil in stencils {
+    among(order, stencils).count_of(member) == order.count_of(stencil)
+  }
+
+  if order.last() is some(last) {
+    prove order == order[..order.size - 1] + [last]
+    among_counts(order[..order.size - 1], stencils, count)
+  }
+}
+
+pub proof fn among_is_order(order: [Size], stencils: [Size], count: Size) {
+  require are_rising(stencils, count), stencils.size <= 1 << 48, is_order_of(order, count)
+  claim is_order_of(among(order, stencils), stencils.size)
+    and among(order, stencils).size == stencils.size
+
+  among_counts(order, stencils, count)
+  turns_are_positions(among(order, stencils), stencils.size)
+}
