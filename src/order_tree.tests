@@ -10,7 +10,9 @@ fn bounds_along(tree: OrderTree, pile: Pile, order: [Size]) -> List<Int> {
   var bounds: List<Int> = [tree.start(edit rises)]
   for step, stencil in order {
     bounds.push(bounds[step] + rises[stencil])
-    if pile.stencils.find(stencil) is some(member) { tree.follow(member, edit row, edit rises) }
+    if pile.stencils.find(stencil) is some(member) {
+      tree.follow(proof_only(order[..step]), member, edit row, edit rises)
+    }
   }
 
   bounds

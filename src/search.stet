@@ -7,11 +7,13 @@
 //
 // Two stencils are independent if they share no pixel and no rule. Swapping independent neighbors
 // can't change a print, so of the orders that such swaps connect, only the first is tried.
+part proofs/search
+
 import parallel
 import ./bands { Print }
 import ./deferred { Deferred }
 import ./order_tree { OrderTree }
-import ./piles { Pile, Survey }
+import ./piles { Pile, Survey, Trial }
 import ./sequence { Draft, Rules }
 import ./trees { root }
 
@@ -22,10 +24,20 @@ const largest_budget = 256 * 1024
 pub data Proposal { order: List<Size>, error: Int }
 
 type Overlaps {
+  print: read Print,
+  rules: read Rules,
   trees: List<OrderTree>,
   trees_of: List<List<(Size, Size)>>,  // The trees that each stencil is in, and as which member.
   is_independent: List<List<Bool>>,
 }
+  claim @rules.earlier.size == @print.inks.size and @trees_of.size == @print.inks.size
+  claim every tree in @trees { identical(tree.rules(), @rules) }
+  claim every stencil, listed in @trees_of { are_trees_of(listed, @trees, stencil) }
+  claim @is_independent.size == @print.inks.size
+    and every row in @is_independent { row.size == @print.inks.size }
+
+// The least error that the trees' piles can have, once the beginning of an order has been printed.
+spec fn Overlaps.bound(self, order: [Size]) -> Int { @trees.sum(tree => tree.bound(order)) }
 
 // What follows from the stencils that a draft has placed so far.
 type Position {
@@ -36,6 +48,11 @@ type Position {
 }
 
 fn Overlaps.new(print: Print, rules: Rules) -> Overlaps {
+  require rules.stencil_count() == print.inks.size
+  claim identical(result.print, print)
+    and identical(result.rules, rules)
+    and result.trees.is_empty()
+
   count = rules.stencil_count()
   of_earlier = parallel.filled_by(count, a => List.filled_by(a, b => {
     not rules.must_precede(a, b) and not rules.must_precede(b, a) and not print.overlap(a, b)
@@ -45,37 +62,59 @@ fn Overlaps.new(print: Print, rules: Rules) -> Overlaps {
     List.filled_by(count, b => a != b and of_earlier[max(a, b)][min(a, b)])
   })
 
-  Overlaps { trees: [], trees_of: List.filled(count, List<(Size, Size)>()), is_independent }
+  Overlaps {
+    print,
+    rules,
+    trees: [],
+    trees_of: List.filled(count, List<(Size, Size)>()),
+    is_independent,
+  }
 }
 
 // Gives a tree to each waiting pile that has at most so many orders.
-fn Overlaps.add_trees(
-  edit self,
-  print: Print,
-  rules: Rules,
-  edit waiting: List<Deferred>,
-  most_orders: Size,
-) {
+fn Overlaps.add_trees(edit self, edit waiting: List<Deferred>, most_orders: Size) {
+  claim identical(@print, old @print) and identical(@rules, old @rules)
+
   // Trees of one size are quicker to follow together.
   waiting.sort_by(next => next.pile.stencils.size)
-  var trees = parallel.map(waiting, next => {
-    is_deep =
-      not next.pile.is_shallow() and rules.among(next.pile.stencils).permit_more_than(most_orders)
-    if is_deep { none } else { some(OrderTree(print, rules, next.pile)) }
-  })
-
+  var trees =
+    parallel.filled_by(waiting.size, at => tree_for(@print, @rules, waiting[at].pile, most_orders))
   while trees.pop() is some(tree) {
-    @add_tree(waiting[trees.size].pile, tree else continue)
+    @add_tree(tree else continue)
     waiting.swap_remove(trees.size)
   }
 }
 
-fn Overlaps.add_tree(edit self, pile: Pile, take tree: OrderTree) {
-  for member, stencil in pile.stencils { @trees_of[stencil].push((@trees.size, member)) }
+fn tree_for(print: Print, rules: Rules, pile: Pile, most_orders: Size) -> OrderTree? {
+  claim if result is some(tree) { identical(tree.rules(), rules) }
+
+  if not pile.is_shallow() and rules.among(pile.stencils).permit_more_than(most_orders) {
+    return none
+  }
+
+  OrderTree(print, rules, pile)
+}
+
+fn Overlaps.add_tree(edit self, take tree: OrderTree) {
+  proved require identical(tree.rules(), @rules)
+  claim identical(self, Overlaps { ..old self, trees: old @trees + [tree], trees_of: @trees_of })
+
+  proof order_tree.has_rising_stencils(tree)
+  for member, stencil in tree.stencils {
+    invariant @trees_of.size == old @trees_of.size and every other, listed in @trees_of {
+      own = sequence.turn_of(tree.stencils, other)
+      listed == (old @trees_of)[other] + if own < member { [(@trees.size, own)] } else { [] }
+    }
+
+    @trees_of[stencil].push((@trees.size, member))
+  }
+
   @trees.push(tree)
 }
 
 fn Overlaps.start(self) -> Position {
+  claim @is_after(result, [])
+
   var position = Position {
     reached: List.filled(@trees.size, root),
     least_error: 0,
@@ -83,21 +122,49 @@ fn Overlaps.start(self) -> Position {
     is_passed_over: List.filled(@trees_of.size, false),
   }
 
-  for tree in @trees { position.least_error += tree.start(edit position.rises) }
+  for done, tree in @trees {
+    invariant position.least_error == @trees[..done].sum(earlier => earlier.bound([]))
+    invariant every earlier in @trees[..done] { earlier.is_at(root, []) }
+    invariant position.rises.size == @trees_of.size and every stencil, rise in position.rises {
+      rise == @trees[..done].sum(earlier => earlier.rise([], stencil))
+    }
+
+    position.least_error += tree.start(edit position.rises)
+  }
+
   position
 }
 
-fn Overlaps.after(self, before: Position, stencil: Size) -> Position {
+// Returns the position after one more stencil than those in `order`.
+fn Overlaps.after(self, before: Position, order: ProofOnly<List<Size>>, stencil: Size) -> Position {
+  proved require @is_after(before, order) and @rules.begin_with(order + [stencil])
+  claim @is_after(result, order + [stencil])
+
+  proof rises_by(self, before, order, stencil)
   var position = copy before
   position.least_error += before.rises[stencil]
-  for (index, member) in @trees_of[stencil] {
-    @trees[index].follow(member, edit position.reached[index], edit position.rises)
+  listed = @trees_of[stencil]
+  spec var moved = 0
+  for done, (index, member) in listed {
+    invariant 0 <= moved <= @trees.size
+      and moved == if done == 0 { 0 } else { listed[done - 1].0 + 1 }
+    invariant @has_moved(position.reached, position.rises, order, stencil, moved)
+
+    proof moves_past(self, position.reached, position.rises, order, stencil, moved, index)
+    spec earlier = position
+    @trees[index].follow(order, member, edit position.reached[index], edit position.rises)
+    proof moves_one(
+      self, earlier.reached, earlier.rises, position.reached, position.rises, order, stencil, index,
+    )
+    spec moved = index + 1
   }
 
+  proof moves_past(self, position.reached, position.rises, order, stencil, moved, @trees.size)
   for other, edit is_passed_over in position.is_passed_over {
     is_passed_over = @is_independent[stencil][other] and (is_passed_over or other < stencil)
   }
 
+  prove (order + [stencil])[..order.size] == order
   position
 }
 
@@ -138,9 +205,10 @@ fn Shortlist.add(edit self, take proposal: Proposal) {
 }
 
 fn Overlaps.explore(self, position: Position, edit draft: Draft, edit best: Shortlist) {
+  proved require identical(draft.rules, @rules) and @is_after(position, draft.order)
   proved require every proposal in best.proposals { draft.rules.permit(proposal.order) }
   claim every proposal in best.proposals { draft.rules.permit(proposal.order) }
-  claim identical(draft.rules, old draft.rules)
+  claim identical(draft.rules, old draft.rules) and draft.order == old draft.order
 
   best.budget -= 1
   if draft.is_complete() {
@@ -156,12 +224,14 @@ fn Overlaps.explore(self, position: Position, edit draft: Draft, edit best: Shor
 
   // The most promising go first, so that good orders are found early and rule out many others.
   choices.sort_by(stencil => position.rises[stencil])
+  order: ProofOnly<List<Size>> = proof_only(draft.order)
   for stencil in choices {
     // allow(slow-guard): checking one stencil's rules costs less than its position will.
     draft.place(stencil)
+    proof sequence.draft_begins(draft)
     least_error = position.least_error + position.rises[stencil]
     if best.budget > 0 and best.has_room_for(least_error, draft.order) {
-      @explore(@after(position, stencil), edit draft, edit best)
+      @explore(@after(position, order, stencil), edit draft, edit best)
     }
 
     draft.undo()
@@ -169,18 +239,12 @@ fn Overlaps.explore(self, position: Position, edit draft: Draft, edit best: Shor
 }
 
 // Returns a shortlist by the trees' errors alone, unless that takes too many steps.
-fn Overlaps.search(
-  self,
-  rules: Rules,
-  count: Int,
-  take bar: Proposal?,
-  budget: Int,
-) -> List<Proposal>? {
+fn Overlaps.search(self, count: Int, take bar: Proposal?, budget: Int) -> List<Proposal>? {
   claim if result is some(found) {
-    every proposal in found { rules.permit(proposal.order) }
+    every proposal in found { @rules.permit(proposal.order) }
   }
 
-  var draft = Draft(rules), best = Shortlist { capacity: count, bar, budget }
+  var draft = Draft(@rules), best = Shortlist { capacity: count, bar, budget }
   @explore(@start(), edit draft, edit best)
   if best.budget > 0 { best.proposals } else { none }
 }
@@ -224,22 +288,15 @@ fn settle(
 }
 
 // Returns the best orders over all the piles, unless that takes too many steps.
-fn Overlaps.attempt(
-  self,
-  print: Print,
-  rules: Rules,
-  edit waiting: [Deferred],
-  count: Int,
-  budget: Int,
-) -> List<Proposal>? {
+fn Overlaps.attempt(self, edit waiting: [Deferred], count: Int, budget: Int) -> List<Proposal>? {
   claim if result is some(found) {
-    every proposal in found { rules.permit(proposal.order) }
+    every proposal in found { @rules.permit(proposal.order) }
   }
 
-  if waiting.is_empty() { return @search(rules, count, none, Int.max_value()) }
-  guesses = settle(print, edit waiting, try @search(rules, count, none, budget), count, none)
+  if waiting.is_empty() { return @search(count, none, Int.max_value()) }
+  guesses = settle(@print, edit waiting, try @search(count, none, budget), count, none)
   bar = guesses.get(count - 1) else return guesses
-  settle(print, edit waiting, try @search(rules, count, bar, budget), count, bar)
+  settle(@print, edit waiting, try @search(count, bar, budget), count, bar)
 }
 
 // Returns up to `count` orders, with the closest to the drawing first. They're the same for any
@@ -260,12 +317,12 @@ pub fn best_orders(
   }
 
   var most_orders = 24, steps = budget
-  overlaps.add_trees(print, rules, edit shallow, most_orders)
-  if overlaps.attempt(print, rules, edit deep, count, steps) is some(found) { return found }
+  overlaps.add_trees(edit shallow, most_orders)
+  if overlaps.attempt(edit deep, count, steps) is some(found) { return found }
 
   (most_orders, steps) = (120, 4 * steps)
-  overlaps.add_trees(print, rules, edit deep, most_orders)
-  if overlaps.attempt(print, rules, edit deep, count, steps) is some(found) { return found }
+  overlaps.add_trees(edit deep, most_orders)
+  if overlaps.attempt(edit deep, count, steps) is some(found) { return found }
 
   var left = List<read Pile>()
   for next in deep { left.push(next.pile) }
@@ -275,8 +332,8 @@ pub fn best_orders(
   loop {
     before = (overlaps.trees.size, steps)
     (most_orders, steps) = (6 * most_orders, min(4 * steps, largest_budget))
-    overlaps.add_trees(print, rules, edit waiting, most_orders)
+    overlaps.add_trees(edit waiting, most_orders)
     if (overlaps.trees.size, steps) == before { continue }
-    if overlaps.attempt(print, rules, edit waiting, count, steps) is some(found) { return found }
+    if overlaps.attempt(edit waiting, count, steps) is some(found) { return found }
   }
 }

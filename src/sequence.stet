@@ -192,12 +192,16 @@ pub spec fn among(order: [Size], stencils: [Size]) -> [Size] {
   if member < stencils.size { before + [Size(member)] } else { before }
 }
 
+pub spec fn Rules.are_among(self, all: Rules, stencils: [Size]) -> Bool {
+  @earlier.size == stencils.size and every a, first in stencils {
+    every b, second in stencils { @must_precede(a, b) == all.must_precede(first, second) }
+  }
+}
+
 // Returns the rules for just these stencils, which it numbers by their positions in `stencils`.
 pub fn Rules.among(self, stencils: [Size]) -> Rules {
-  claim result.stencil_count() == stencils.size
-  claim every a, first in stencils {
-    every b, second in stencils { result.must_precede(a, b) == @must_precede(first, second) }
-  }
+  // It keeps every rule between two of them, and adds none.
+  claim result.are_among(self, stencils)
 
   var earlier = List.filled(stencils.size, Set<Size>())
   for position, second in stencils {

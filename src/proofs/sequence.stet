@@ -139,3 +139,29 @@ pub proof fn among_is_order(order: [Size], stencils: [Size], count: Size) {
   among_counts(order, stencils, count)
   turns_are_positions(among(order, stencils), stencils.size)
 }
+
+// What a permitted beginning does with some stencils is permitted by the rules among them.
+pub proof fn among_begins(rules: Rules, own: Rules, order: [Size], stencils: [Size]) {
+  require stencils.size <= 1 << 48,
+    are_rising(stencils, rules.earlier.size),
+    own.are_among(rules, stencils)
+  require rules.begin_with(order)
+  claim own.begin_with(among(order, stencils))
+
+  if order.last() is some(last) {
+    earlier = order[..order.size - 1]
+    prove order == earlier + [last]
+    begins_one_more(rules, earlier, last)
+    among_begins(rules, own, earlier, stencils)
+    member = turn_of(stencils, last)
+    if member < stencils.size {
+      among_counts(earlier, stencils, rules.earlier.size)
+      prove every at, stencil in stencils {
+        among(earlier, stencils).has(at) == earlier.has(stencil)
+      }
+
+      prove every before in own.earlier[member] { rules.must_precede(stencils[before], last) }
+      begins_one_more(own, among(earlier, stencils), member)
+    }
+  }
+}

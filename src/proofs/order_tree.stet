@@ -1,0 +1,239 @@
+// Why a tree's bound never falls along an order, and ends at the pile's error.
+part of order_tree
+
+// What a tree was made from. A table's rows stand for the nodes in `row_nodes`.
+spec data Model { rules: Rules, tree: Tree, errors: List<Int>, row_nodes: List<Size?> }
+
+spec fn Model.is_sound(self, stencils: [Size]) -> Bool {
+  stencils.size <= 1 << 48
+    and are_rising(stencils, @rules.earlier.size)
+    and @tree.width == stencils.size
+    and @tree.is_indexed()
+    and @errors.size == @tree.nodes.size
+    and has_all(@rules, stencils, @tree)
+    and only_rises(@tree, @errors)
+}
+
+spec fn has_all(rules: Rules, stencils: [Size], tree: Tree) -> Bool {
+  require stencils.size <= 1 << 48
+
+  every order: List<Size> {
+    if rules.begin_with(order) { tree.has(among(order, stencils)) }
+  }
+}
+
+// No child has less error than its parent, and an order's last ink adds none.
+spec fn only_rises(tree: Tree, errors: [Int]) -> Bool {
+  errors.size == tree.nodes.size and every parent in 0..errors.size {
+    every at in 0..errors.size {
+      if is_child(tree.nodes, parent, at) {
+        errors[parent] <= errors[at]
+          and (tree.nodes[at].depth < tree.width or errors[parent] == errors[at])
+      }
+    }
+  }
+}
+
+spec fn OrderTree.node(self, order: [Size]) -> Int { @model.tree.reach(among(order, @stencils)) }
+
+spec fn rise_of(tree: Tree, errors: [Int], parent: Int, member: Int) -> Int {
+  child = tree.child_of(parent, member)
+  if child == root or errors.size != tree.nodes.size { 0 } else { errors[child] - errors[parent] }
+}
+
+// Whether a node has its best child's error, or if it has no children, the one that it had before.
+spec fn is_least(tree: Tree, before: [Int], errors: [Int], parent: Size) -> Bool {
+  require before.size == tree.nodes.size, errors.size == before.size, parent < errors.size
+
+  if tree.nodes[parent].end == parent + 1 { return errors[parent] == before[parent] }
+  (every at in 0..errors.size {
+    if is_child(tree.nodes, parent, at) { errors[parent] <= errors[at] }
+  })
+    and any at in 0..errors.size {
+      is_child(tree.nodes, parent, at) and errors[parent] == errors[at]
+    }
+}
+
+spec fn starts_table(row_nodes: [Size?]) -> Bool {
+  row_nodes.size >= 2 and row_nodes[root] == root and row_nodes[finished] is none
+}
+
+spec fn is_row(row_nodes: [Size?], tree: Tree, at: Int, node: Int) -> Bool {
+  0 <= at < row_nodes.size and 0 <= node < tree.nodes.size and match row_nodes[at] {
+    some(own) => own == node
+    none => tree.nodes[node].depth >= tree.width - 1
+  }
+}
+
+// Whether a row is right about the first `count` members.
+spec fn Row.is_of(
+  self,
+  node: Size?,
+  count: Int,
+  row_nodes: [Size?],
+  tree: Tree,
+  errors: [Int],
+) -> Bool {
+  every member in 0..min(count, widest_table) {
+    if node is some(parent) {
+      child = tree.child_of(parent, member)
+      @rises[member] == rise_of(tree, errors, parent, member)
+        and (child == root or is_row(row_nodes, tree, @next[member], child))
+    } else {
+      @rises[member] == 0 and @next[member] == finished
+    }
+  }
+}
+
+spec fn is_table(rows: [Row], row_nodes: [Size?], tree: Tree, errors: [Int]) -> Bool {
+  tree.width <= widest_table
+    and rows.size == row_nodes.size
+    and starts_table(row_nodes)
+    and every at, row in rows {
+      row.is_of(row_nodes[at], tree.width, row_nodes, tree, errors)
+    }
+}
+
+proof fn is_sound(
+  rules: Rules,
+  own: Rules,
+  stencils: [Size],
+  tree: Tree,
+  before: [Int],
+  errors: [Int],
+) {
+  require stencils.size <= 1 << 48,
+    are_rising(stencils, rules.earlier.size),
+    own.are_among(rules, stencils)
+  require tree.width == stencils.size,
+    tree.is_indexed(),
+    every path in tree.paths { own.begin_with(path) }
+  require every order: List<Size> {
+    if own.begin_with(order) { tree.has(order) }
+  }
+
+  require before.size == tree.nodes.size, errors.size == before.size
+  require every at in 0..errors.size { is_least(tree, before, errors, at) }
+  claim has_all(rules, stencils, tree) and only_rises(tree, errors)
+
+  prove every order: List<Size> {
+    if rules.begin_with(order) { tree.has(among(order, stencils)) }
+  } by {
+    sequence.among_begins(rules, own, order, stencils)
+    sequence.beginnings(own, among(order, stencils))
+  }
+
+  prove every parent in 0..errors.size {
+    every at in 0..errors.size {
+      if is_child(tree.nodes, parent, at) and tree.nodes[at].depth == tree.width {
+        errors[parent] == errors[at]
+      }
+    }
+  } by {
+    prove is_least(tree, before, errors, parent)
+    prove every other in 0..errors.size {
+      if is_child(tree.nodes, parent, other) { other == at }
+    } by {
+      only_child(own, tree, parent, at, other)
+    }
+  }
+}
+
+// There's only one member that can come last.
+proof fn only_child(rules: Rules, tree: Tree, parent: Int, at: Int, other: Int) {
+  require tree.is_indexed(),
+    tree.width == rules.earlier.size,
+    every path in tree.paths { rules.begin_with(path) }
+  require is_child(tree.nodes, parent, at),
+    is_child(tree.nodes, parent, other),
+    tree.nodes[at].depth == tree.width
+  claim other == at
+
+  trees.child_path(tree, parent, at)
+  trees.child_path(tree, parent, other)
+  sequence.beginnings(rules, tree.paths[at])
+  sequence.begins_one_more(rules, tree.paths[parent], tree.nodes[other].member)
+  prove tree.paths[at].has(tree.nodes[other].member)
+}
+
+proof fn ends_at_leaf(
+  rules: Rules,
+  stencils: [Size],
+  tree: Tree,
+  before: [Int],
+  errors: [Int],
+  order: [Size],
+) {
+  require stencils.size <= 1 << 48, are_rising(stencils, rules.earlier.size), rules.permit(order)
+  require tree.width == stencils.size, tree.is_indexed(), has_all(rules, stencils, tree)
+  require before.size == tree.nodes.size, errors.size == before.size
+  require every at in 0..errors.size { is_least(tree, before, errors, at) }
+
+  leaf = tree.reach(among(order, stencils))
+  claim errors[leaf] == before[leaf]
+    and tree.paths[leaf] == among(order, stencils)
+    and tree.paths[leaf].size == tree.width
+
+  sequence.beginnings(rules, order)
+  sequence.among_is_order(order, stencils, rules.earlier.size)
+  prove trees.is_closed(tree.nodes, leaf) and is_least(tree, before, errors, leaf)
+}
+
+proof fn goes_down(tree: OrderTree, order: [Size], stencil: Size) {
+  require tree.rules().begin_with(order + [stencil])
+
+  member = turn_of(tree.stencils, stencil)
+  claim if member < tree.stencils.size {
+    tree.node(order + [stencil]) == tree.model.tree.child_of(tree.node(order), member)
+      and tree.node(order + [stencil]) != root
+  } else {
+    tree.node(order + [stencil]) == tree.node(order)
+  }
+
+  prove (order + [stencil])[..order.size] == order
+  sequence.beginnings(tree.rules(), order + [stencil])
+  sequence.begins_one_more(tree.rules(), order, stencil)
+  if member < tree.stencils.size {
+    prove among(order + [stencil], tree.stencils) == among(order, tree.stencils) + [Size(member)]
+    prove tree.model.tree.has(among(order, tree.stencils))
+      and tree.model.tree.has(among(order + [stencil], tree.stencils))
+    trees.reach_one_more(tree.model.tree, among(order, tree.stencils), member)
+  }
+}
+
+proof fn row_has_rises(tree: OrderTree, rows: [Row], at: Size, order: [Size]) {
+  require tree.orders is :tabled(own) and own == rows, tree.is_at(at, order)
+  claim at < rows.size and every stencil in 0..tree.rules().earlier.size {
+    member = turn_of(tree.stencils, stencil)
+    tree.rise(order, stencil)
+      == if member < tree.stencils.size { rows[at].rises[member] } else { 0 }
+  }
+
+  unfold tree.is_at(at, order)
+}
+
+// Each stencil adds its rise to the bound, and that's never negative.
+pub proof fn steps(tree: OrderTree, order: [Size], stencil: Size) {
+  require tree.rules().begin_with(order + [stencil])
+  claim tree.rise(order, stencil) >= 0
+    and tree.bound(order + [stencil]) == tree.bound(order) + tree.rise(order, stencil)
+
+  goes_down(tree, order, stencil)
+}
+
+// A stencil that isn't in the pile makes no difference to it.
+pub proof fn passes(tree: OrderTree, at: Size, order: [Size], stencil: Size) {
+  require tree.rules().begin_with(order + [stencil]),
+    not tree.stencils.has(stencil),
+    tree.is_at(at, order)
+  claim tree.is_at(at, order + [stencil])
+  claim every other in 0..tree.rules().earlier.size {
+    tree.rise(order + [stencil], other) == tree.rise(order, other)
+  }
+
+  goes_down(tree, order, stencil)
+}
+
+pub proof fn has_rising_stencils(tree: OrderTree) {
+  claim are_rising(tree.stencils, tree.rules().earlier.size)
+}
