@@ -528,18 +528,59 @@ inline fn joined(left: u64, right: u64, shift: Lane64) -> u64 {
   (left >> shift) | ((right <<% 1) <<% (63 - shift))
 }
 
-// Whether some pixel is inked by both of two stencils.
-pub simd fn Print.overlap(self, first: Size, second: Size) -> Bool {
-  for band in @bands {
-    (one, other) = (band[first], band[second])
-    for number, group in one.groups {
-      var shared = u32(0)
-      each_bit(group.inked & other.groups[number].inked, bit => {
-        place = number * group_cells + bit
-        shared |= inked_pixels(one.cell(place)) & inked_pixels(other.cell(place))
-      })
+// Whether no pixel is inked by both of two stencils.
+pub spec fn Print.are_apart(self, first: Int, second: Int) -> Bool {
+  every y in 0..@sheet.height {
+    every x in 0..@sheet.width { @coverage(first, x, y) == 0 or @coverage(second, x, y) == 0 }
+  }
+}
 
-      if shared != 0 { return true }
+pub simd fn Print.overlap(self, first: Size, second: Size) -> Bool {
+  claim result or @are_apart(first, second)
+
+  for done, band in @bands {
+    invariant every earlier in @bands[..done] {
+      max(first, second) < earlier.size and every number in 0..earlier[first].groups.size {
+        earlier[first].is_apart_from(earlier[second], number, group_cells)
+      }
+    }
+
+    (one, other) = (band[first], band[second])
+    for number in 0..one.groups.size {
+      invariant every earlier in 0..number { one.is_apart_from(other, earlier, group_cells) }
+
+      if one.overlaps(other, number) { return true }
+    }
+  }
+
+  false
+}
+
+// The same, for the first `count` cells of one group.
+spec fn Strip.is_apart_from(self, other: Strip, number: Int, count: Int) -> Bool {
+  every bit in 0..min(count, group_cells) {
+    every k in 0..cell_size {
+      @pixel(number, bit, k) == 0 or other.pixel(number, bit, k) == 0
+    }
+  }
+}
+
+inline fn Strip.overlaps(self, other: Strip, number: Size) -> Bool {
+  claim result or @is_apart_from(other, number, group_cells)
+
+  (own, others) = (@groups[number], other.groups[number])
+  var rest = own.inked & others.inked
+  while rest != 0 {
+    invariant every bit in 0..group_cells {
+      has_bit(rest, bit) or every k in 0..cell_size {
+        @pixel(number, bit, k) == 0 or other.pixel(number, bit, k) == 0
+      }
+    }
+
+    next = masks.first_set_bit(rest)
+    rest = masks.clear_first_set_bit(rest)
+    if inked_pixels(own.cell(@cells, next)) & inked_pixels(others.cell(other.cells, next)) != 0 {
+      return true
     }
   }
 

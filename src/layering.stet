@@ -3,6 +3,15 @@ import ./bands { Print }
 import ./ink
 import ./sequence { comes_before, is_order_of, turn_of }
 
+// Whether two orders give every pixel the same color.
+pub spec fn print_alike(print: Print, order: [Size], other: [Size]) -> Bool {
+  every y in 0..print.sheet.height {
+    every x in 0..print.sheet.width {
+      print.plain_color(order, x, y) == print.plain_color(other, x, y)
+    }
+  }
+}
+
 // Whether no two stencils that both ink a pixel come one way round in one order, and the other way
 // round in the other.
 pub spec fn layer_alike(print: Print, order: [Size], other: [Size], x: Int, y: Int) -> Bool {

@@ -7,14 +7,16 @@
 //
 // Two stencils are independent if they share no pixel and no rule. Swapping independent neighbors
 // can't change a print, so of the orders that such swaps connect, only the first is tried.
-part proofs/search
+part proofs/search, proofs/swaps
 
 import parallel
 import ./bands { Print }
-import ./deferred { Deferred }
+import ./deferred { Deferred, total }
 import ./order_tree { OrderTree }
-import ./piles { Pile, Survey, Trial }
-import ./sequence { Draft, Rules }
+import ./layering
+import ./picture { Picture }
+import ./piles { Pile, Survey, Trial, plain_error }
+import ./sequence { Draft, Rules, is_order_of }
 import ./trees { root }
 
 // The first search may take this many steps, which is about what the next piles' trees would cost.
@@ -33,8 +35,7 @@ type Overlaps {
   claim @rules.earlier.size == @print.inks.size and @trees_of.size == @print.inks.size
   claim every tree in @trees { identical(tree.rules(), @rules) }
   claim every stencil, listed in @trees_of { are_trees_of(listed, @trees, stencil) }
-  claim @is_independent.size == @print.inks.size
-    and every row in @is_independent { row.size == @print.inks.size }
+  claim are_swappable(@is_independent, @print, @rules)
 
 // The least error that the trees' piles can have, once the beginning of an order has been printed.
 spec fn Overlaps.bound(self, order: [Size]) -> Int { @trees.sum(tree => tree.bound(order)) }
@@ -54,50 +55,98 @@ fn Overlaps.new(print: Print, rules: Rules) -> Overlaps {
     and result.trees.is_empty()
 
   count = rules.stencil_count()
-  of_earlier = parallel.filled_by(count, a => List.filled_by(a, b => {
-    not rules.must_precede(a, b) and not rules.must_precede(b, a) and not print.overlap(a, b)
-  }))
-
+  of_earlier = parallel.filled_by(count, a => independent_of_earlier(print, rules, a))
   is_independent = List.filled_by(count, a => {
     List.filled_by(count, b => a != b and of_earlier[max(a, b)][min(a, b)])
   })
 
-  Overlaps {
-    print,
-    rules,
-    trees: [],
-    trees_of: List.filled(count, List<(Size, Size)>()),
-    is_independent,
-  }
+  trees_of = List.filled(count, List<(Size, Size)>())
+  Overlaps { print, rules, trees: [], trees_of, is_independent }
 }
 
-// Gives a tree to each waiting pile that has at most so many orders.
+fn independent_of_earlier(print: Print, rules: Rules, a: Size) -> List<Bool> {
+  claim result.size == a and every b, is_independent in result {
+    if is_independent { can_swap(print, rules, a, b) }
+  }
+
+  List.filled_by(
+    a,
+    b => not rules.must_precede(a, b) and not rules.must_precede(b, a) and not print.overlap(a, b),
+  )
+}
+
+// An order's error, over the piles that have trees and those that are waiting.
+spec fn Overlaps.error(self, waiting: [Deferred], order: [Size]) -> Int {
+  @bound(order) + total(waiting, order)
+}
+
+// Gives a tree to each waiting pile that's shallow, or has at most so many orders.
 fn Overlaps.add_trees(edit self, edit waiting: List<Deferred>, most_orders: Size) {
-  claim identical(@print, old @print) and identical(@rules, old @rules)
+  from constants
+  proved require are_of(waiting, @print)
+  claim identical(@print, old @print) and identical(@rules, old @rules) and are_of(waiting, @print)
+  claim every order: List<Size> {
+    if @rules.permit(order) {
+      @error(waiting, order) == (old self).error(old waiting, order)
+    }
+  }
 
   // Trees of one size are quicker to follow together.
-  waiting.sort_by(next => next.pile.stencils.size)
-  var trees =
-    parallel.filled_by(waiting.size, at => tree_for(@print, @rules, waiting[at].pile, most_orders))
-  while trees.pop() is some(tree) {
-    @add_tree(tree else continue)
-    waiting.swap_remove(trees.size)
+  sort_by_depth(edit waiting, @print)
+  var trees = parallel.filled_by(waiting.size, at => tree_for(@rules, waiting[at], most_orders))
+  var left = List<Deferred>()
+  while waiting.pop() is some(next) {
+    invariant identical(@print, old @print) and identical(@rules, old @rules)
+    invariant trees.size == waiting.size and are_of(waiting, @print) and are_of(left, @print)
+    invariant every at, made in trees {
+      if made is some(tree) { is_tree_for(tree, @rules, waiting[at]) }
+    }
+
+    invariant every order: List<Size> {
+      if @rules.permit(order) {
+        @error(waiting, order) + total(left, order) == (old self).error(old waiting, order)
+      }
+    }
+
+    made = trees.pop() else panic("each pile has been tried")
+    prove every order: List<Size> {
+      if @rules.permit(order) {
+        @error(waiting, order) + next.error(order) + total(left, order)
+          == (old self).error(old waiting, order)
+      }
+    }
+
+    if take made is some(tree) {
+      prove is_tree_for(tree, @rules, next)
+      @add_tree(tree)
+    } else {
+      left.push(next)
+    }
   }
+
+  waiting = left
 }
 
-fn tree_for(print: Print, rules: Rules, pile: Pile, most_orders: Size) -> OrderTree? {
-  claim if result is some(tree) { identical(tree.rules(), rules) }
+fn sort_by_depth(edit waiting: [Deferred], _print: Print) {
+  proved require are_of(waiting, _print)
+  claim are_of(waiting, _print)
+    and every order: List<Size> { total(waiting, order) == total(old waiting, order) }
 
-  if not pile.is_shallow() and rules.among(pile.stencils).permit_more_than(most_orders) {
-    return none
-  }
+  waiting.sort_by(next => next.pile.stencils.size)
+}
 
-  OrderTree(print, rules, pile)
+fn tree_for(rules: Rules, next: Deferred, most_orders: Size) -> OrderTree? {
+  claim if result is some(tree) { is_tree_for(tree, rules, next) }
+
+  is_deep = not next.pile.is_shallow()
+    and (most_orders == 0 or rules.among(next.pile.stencils).permit_more_than(most_orders))
+  if is_deep { none } else { OrderTree(next.print, rules, next.pile) }
 }
 
 fn Overlaps.add_tree(edit self, take tree: OrderTree) {
   proved require identical(tree.rules(), @rules)
   claim identical(self, Overlaps { ..old self, trees: old @trees + [tree], trees_of: @trees_of })
+  claim every order: List<Size> { @bound(order) == (old self).bound(order) + tree.bound(order) }
 
   proof order_tree.has_rising_stencils(tree)
   for member, stencil in tree.stencils {
@@ -168,34 +217,100 @@ fn Overlaps.after(self, before: Position, order: ProofOnly<List<Size>>, stencil:
   position
 }
 
+// Returns the stencils that are worth placing next.
+fn choices_at(position: Position, draft: Draft) -> List<Size> {
+  claim every stencil in result { is_choice(position, draft, stencil) }
+  claim every stencil in 0..position.is_passed_over.size {
+    if is_choice(position, draft, stencil) { result.has(stencil) }
+  }
+
+  var choices = List<Size>()
+  for stencil, is_passed_over in position.is_passed_over {
+    invariant every choice in choices { is_choice(position, draft, choice) }
+    invariant every earlier in 0..stencil {
+      if is_choice(position, draft, earlier) { choices.has(earlier) }
+    }
+
+    if not is_passed_over and draft.can_place(stencil) { choices.push(stencil) }
+  }
+
+  // The most promising go first, so that good orders are found early and rule out many others.
+  choices.sort_by(stencil => position.rises[stencil])
+  choices
+}
+
 // A stencil that was passed over has to wait for one that it isn't independent of. So a draft is a
 // dead end unless all that's left to place is linked to one of its `choices`.
 fn Overlaps.is_dead_end(self, draft: Draft, choices: [Size]) -> Bool {
-  var is_reached = copy draft.is_placed, pending = copy choices
-  while pending.pop() is some(stencil) {
-    if replace(edit is_reached[stencil], true) { continue }
-    for other, is_independent in @is_independent[stencil] {
-      if not is_independent and not is_reached[other] { pending.push(other) }
-    }
+  proved require identical(draft.rules, @rules) and @has_choices(draft.order, choices)
+  claim if result {
+    every order: List<Size> { not @goes_on(draft.order, order) }
   }
 
-  is_reached.has(false)
+  var is_reached = copy draft.is_placed, pending = copy choices
+  while pending.pop() is some(stencil) {
+    invariant @is_spreading(draft.order, choices, is_reached, pending)
+
+    if is_reached[stencil] { continue }
+    is_reached[stencil] = true
+    add_linked(edit pending, @is_independent[stencil], is_reached)
+  }
+
+  unreached = is_reached.find(false) else return false
+  prove every order: List<Size> { not @goes_on(draft.order, order) } by {
+    if @goes_on(draft.order, order) { reaches_all(self, draft.order, choices, is_reached, order) }
+    prove not is_reached[unreached]
+  }
+
+  true
+}
+
+inline fn add_linked(edit pending: List<Size>, is_independent: [Bool], is_reached: [Bool]) {
+  require is_reached.size == is_independent.size
+  claim (old pending).is_prefix_of(pending)
+  claim every other in 0..is_reached.size {
+    is_independent[other] or is_reached[other] or pending.has(other)
+  }
+
+  for next in 0..is_reached.size {
+    invariant (old pending).is_prefix_of(pending)
+    invariant every other in 0..next {
+      is_independent[other] or is_reached[other] or pending.has(other)
+    }
+
+    if not is_independent[next] and not is_reached[next] { pending.push(next) }
+  }
 }
 
 // With a `bar`, it collects all the proposals that the bar doesn't beat. Otherwise it has the best
-// so far, with the best first. A search stops early if it uses up the `budget` of steps.
-type Shortlist { proposals: List<Proposal> = [], capacity: Int, bar: Proposal? = none, budget: Int }
+// so far, with the best first.
+type Shortlist { proposals: List<Proposal> = [], capacity: Int, bar: Proposal? = none }
+  claim @capacity > 0 and (@bar is not none or is_ranking(@proposals, @capacity))
+
+// Whether there are at most `count` proposals, with the closest to the drawing first.
+pub spec fn is_ranking(proposals: [Proposal], count: Int) -> Bool {
+  proposals.size <= count and every j, later in proposals {
+    every i in 0..j { proposals[i].error <= later.error }
+  }
+}
 
 // Of two orders with the same error, the one that's closer to the job's own listing wins.
-fn Proposal.beats(self, error: Int, order: [Size]) -> Bool { (@error, @order[..]) < (error, order) }
+fn Proposal.beats(self, error: Int, order: [Size]) -> Bool {
+  claim result == is_ahead(self, error, order)
+
+  @error < error or (@error == error and @order[..] < order)
+}
 
 // Whether an order that has this beginning, and at least this error, could get on the list.
 fn Shortlist.has_room_for(self, error: Int, order: [Size]) -> Bool {
+  claim result or @shuts_out(error, order)
+
   if @bar is some(bar) { return not bar.beats(error, order) }
   @proposals.size < @capacity or not @proposals[@capacity - 1].beats(error, order)
 }
 
 fn Shortlist.add(edit self, take proposal: Proposal) {
+  claim @improves_on(old self) and @covers(proposal.error, proposal.order)
   claim every kept in @proposals { kept == proposal or (old @proposals).has(kept) }
 
   if @bar is not none { return @proposals.push(proposal) }
@@ -204,50 +319,103 @@ fn Shortlist.add(edit self, take proposal: Proposal) {
   @proposals.truncate(@capacity)
 }
 
-fn Overlaps.explore(self, position: Position, edit draft: Draft, edit best: Shortlist) {
+// A search stops early if it uses up its `budget` of steps.
+fn Overlaps.explore(
+  self,
+  position: Position,
+  edit draft: Draft,
+  edit best: Shortlist,
+  edit budget: Int,
+) {
   proved require identical(draft.rules, @rules) and @is_after(position, draft.order)
-  proved require every proposal in best.proposals { draft.rules.permit(proposal.order) }
-  claim every proposal in best.proposals { draft.rules.permit(proposal.order) }
+  proved require is_first(@is_independent, draft.order) and @has_scored(best.proposals)
   claim identical(draft.rules, old draft.rules) and draft.order == old draft.order
+  claim @has_scored(best.proposals) and best.improves_on(old best) and budget < old budget
+  claim every order: List<Size> {
+    if budget > 0 and @goes_on(draft.order, order) { best.covers(@bound(order), order) }
+  }
 
-  best.budget -= 1
+  budget -= 1
+  start: ProofOnly<List<Size>> = proof_only(draft.order)
+  prove every order: List<Size> {
+    if @goes_on(start, order) { @goes_on_by_choice(start, order) }
+  } by {
+    next_is_choice(self, start, order)
+  }
+
   if draft.is_complete() {
+    proof sequence.beginnings(@rules, start)
     return best.add(Proposal { order: draft.order, error: position.least_error })
   }
 
-  var choices = List<Size>()
-  for stencil, is_passed_over in position.is_passed_over {
-    if not is_passed_over and draft.can_place(stencil) { choices.push(stencil) }
-  }
-
+  choices = choices_at(position, draft)
   if @is_dead_end(draft, choices) { return }
+  for done, stencil in choices {
+    invariant identical(draft.rules, @rules) and draft.order == start
+    invariant @has_scored(best.proposals) and best.improves_on(old best) and budget < old budget
+    invariant budget <= 0 or @has_covered(best, start, choices[..done])
 
-  // The most promising go first, so that good orders are found early and rule out many others.
-  choices.sort_by(stencil => position.rises[stencil])
-  order: ProofOnly<List<Size>> = proof_only(draft.order)
-  for stencil in choices {
     // allow(slow-guard): checking one stencil's rules costs less than its position will.
     draft.place(stencil)
-    proof sequence.draft_begins(draft)
+    proof places_choice(self, position, draft, start, stencil)
+    spec before = best
     least_error = position.least_error + position.rises[stencil]
-    if best.budget > 0 and best.has_room_for(least_error, draft.order) {
-      @explore(@after(position, order, stencil), edit draft, edit best)
+    if budget > 0 and best.has_room_for(least_error, draft.order) {
+      @explore(@after(position, start, stencil), edit draft, edit best, edit budget)
+      proof keeps_improving(old best, before, best)
+    } else {
+      proof if budget > 0 { rules_out(self, best, draft.order) }
     }
 
+    proof if budget > 0 {
+      covers_one_more(self, before, best, start, choices[..done], stencil)
+    }
+
+    prove choices[..done + 1] == choices[..done] + [stencil]
     draft.undo()
   }
 }
 
 // Returns a shortlist by the trees' errors alone, unless that takes too many steps.
-fn Overlaps.search(self, count: Int, take bar: Proposal?, budget: Int) -> List<Proposal>? {
+fn Overlaps.search(self, count: Int, take bar: Proposal?, budget: Int) -> Shortlist? {
+  require count > 0
   claim if result is some(found) {
-    every proposal in found { @rules.permit(proposal.order) }
+    found.capacity == count
+      and found.bar == bar
+      and @has_scored(found.proposals)
+      and every order: List<Size> {
+        if @is_tried(order) { found.covers(@bound(order), order) }
+      }
   }
 
-  var draft = Draft(@rules), best = Shortlist { capacity: count, bar, budget }
-  @explore(@start(), edit draft, edit best)
-  if best.budget > 0 { best.proposals } else { none }
+  var draft = Draft(@rules), best = Shortlist { capacity: count, bar }, steps = budget
+  @explore(@start(), edit draft, edit best, edit steps)
+  if steps > 0 { best } else { none }
 }
+
+// Adds some piles' errors to those of the proposals that are `left`.
+fn add_errors(edit piles: [Deferred], proposals: [Proposal], edit left: [Entry]) {
+  proved require are_orders(proposals) and every entry in left { entry.index < proposals.size }
+  claim deferred.are_same(piles, old piles)
+  claim every at, entry in left {
+    entry.index == (old left)[at].index
+      and entry.error == (old left)[at].error + total(old piles, proposals[entry.index].order)
+  }
+
+  var orders = List<[Size]>()
+  for done, entry in left {
+    invariant orders.size == done
+      and every at, order in orders { order == proposals[left[at].index].order }
+
+    orders.push(proposals[entry.index].order)
+  }
+
+  errors = deferred.errors_of(edit piles, orders)
+  for at, edit entry in left { entry.error += errors[at] }
+}
+
+// One of some proposals, with its error so far.
+type Entry { index: Size, error: Int }
 
 // Adds the waiting piles' errors to some proposals, and returns the best `count`. The deepest piles
 // come last, when few proposals are left that the bar doesn't beat.
@@ -257,46 +425,135 @@ fn settle(
   proposals: [Proposal],
   count: Int,
   bar: Proposal?,
-) -> List<Proposal> {
-  claim every kept in result { proposals.any(proposal => proposal.order == kept.order) }
+) -> Shortlist {
+  require count > 0
+  proved require are_orders(proposals) and are_of(waiting, print) and waiting.size > 0
+  claim are_of(waiting, print)
+    and every order: List<Size> { total(waiting, order) == total(old waiting, order) }
+  claim result.capacity == count
+    and result.bar is none
+    and is_settled(result, proposals, old waiting, bar)
 
-  var errors = proposals.map(proposal => proposal.error)
-  var left = List.filled_by(proposals.size, index => index), start = 0
-  waiting.sort_by(next => next.pile.stencils.size)
+  sort_by_depth(edit waiting, print)
+  spec sorted = waiting
+  var left = List.filled_by(proposals.size, index => Entry { index, error: proposals[index].error })
+  var start: Size = 0
+  prove every index in 0..proposals.size { left[index].index == index }
   while start < waiting.size {
+    invariant start <= waiting.size and deferred.are_same(waiting, sorted)
+    invariant are_left(left, proposals, sorted, start, bar)
+
     depth = waiting[start].pile.stencils.size
-    end = waiting.partition_point(next => next.pile.stencils.size <= depth)
-    var orders = List<[Size]>()
-    for index in left { orders.push(proposals[index].order) }
-    for at, error in deferred.errors_of(edit waiting[start..end], print, orders) {
-      errors[left[at]] += error
-    }
-
-    if bar is some(best) {
-      left.retain(index => not best.beats(errors[index], proposals[index].order))
-    }
-
+    end = start + waiting[start..].partition_point(next => next.pile.stencils.size <= depth)
+    spec (earlier, piles) = (left, waiting[start..end])
+    add_errors(edit waiting[start..end], proposals, edit left)
+    spec added = left
+    left.retain(entry => not is_barred(bar, entry.error, proposals[entry.index].order))
+    proof still_left(earlier, added, left, proposals, sorted, piles, start, end, bar)
     start = end
   }
 
-  var best = Shortlist { capacity: count, budget: 0 }
-  for index in left {
-    best.add(Proposal { order: proposals[index].order, error: errors[index] })
+  prove every order: List<Size> { total(waiting, order) == total(sorted, order) } by {
+    deferred.same_total(waiting, sorted, order)
   }
 
-  best.proposals
+  best = shortlist_of(left, proposals, count)
+  proof settles(best, left, proposals, sorted, old waiting, bar)
+  best
+}
+
+fn is_barred(bar: Proposal?, error: Int, order: [Size]) -> Bool {
+  claim result == is_behind(bar, error, order)
+
+  bar is some(best) and best.beats(error, order)
+}
+
+fn shortlist_of(entries: [Entry], proposals: [Proposal], count: Int) -> Shortlist {
+  require count > 0
+  proved require every entry in entries { entry.index < proposals.size }
+  claim result.capacity == count and result.bar is none and is_best_of(result, entries, proposals)
+
+  var best = Shortlist { capacity: count }
+  for done, entry in entries {
+    invariant best.capacity == count
+      and best.bar is none
+      and is_best_of(best, entries[..done], proposals)
+
+    spec before = best
+    best.add(Proposal { order: proposals[entry.index].order, error: entry.error })
+    prove every earlier in entries[..done] {
+      best.covers(earlier.error, proposals[earlier.index].order)
+    } by {
+      still_covers(before, best, earlier.error, proposals[earlier.index].order)
+    }
+  }
+
+  best
 }
 
 // Returns the best orders over all the piles, unless that takes too many steps.
 fn Overlaps.attempt(self, edit waiting: [Deferred], count: Int, budget: Int) -> List<Proposal>? {
-  claim if result is some(found) {
-    every proposal in found { @rules.permit(proposal.order) }
+  require count > 0
+  proved require are_of(waiting, @print)
+  claim are_of(waiting, @print)
+    and every order: List<Size> { total(waiting, order) == total(old waiting, order) }
+  claim if result is some(found) { @are_best(found, old waiting, count) }
+
+  if waiting.is_empty() {
+    exact = try @search(count, none, Int.max_value())
+    proof has_best(self, exact, waiting)
+    return exact.proposals
   }
 
-  if waiting.is_empty() { return @search(count, none, Int.max_value()) }
-  guesses = settle(@print, edit waiting, try @search(count, none, budget), count, none)
-  bar = guesses.get(count - 1) else return guesses
-  settle(@print, edit waiting, try @search(count, bar, budget), count, bar)
+  likely = try @search(count, none, budget)
+  proof scored_are_orders(self, likely.proposals)
+  guesses = settle(@print, edit waiting, likely.proposals, count, none)
+  proof scores_all(self, likely, guesses, old waiting, none)
+  if likely.proposals.size < count {
+    proof has_few(self, likely, guesses, old waiting)
+    return guesses.proposals
+  }
+
+  bar = guesses.proposals.last() else panic("some guess is best")
+  rivals = try @search(count, bar, budget)
+  proof scored_are_orders(self, rivals.proposals)
+  spec unsettled = waiting
+  best = settle(@print, edit waiting, rivals.proposals, count, bar)
+  proof clears_bar(self, rivals, best, unsettled, old waiting, bar)
+  best.proposals
+}
+
+fn deferred_of(print: Print, survey: Survey) -> List<Deferred> {
+  claim are_of(result, print)
+    and every order: List<Size> { total(result, order) == survey.error(Trial { print, order }) }
+
+  var waiting = List<Deferred>()
+  for done, pile in survey.piles {
+    invariant are_of(waiting, print) and every order: List<Size> {
+      total(waiting, order)
+        == survey.piles[..done].sum(earlier => earlier.error_in(Trial { print, order }))
+    }
+
+    waiting.push(Deferred(print, pile))
+  }
+
+  waiting
+}
+
+fn sort_pixels(print: Print, deep: [Deferred]) -> Survey {
+  proved require are_of(deep, print)
+  claim every order: List<Size> { result.error(Trial { print, order }) == total(deep, order) }
+
+  var left = List<read Pile>()
+  for done, next in deep {
+    invariant every order: List<Size> {
+      left.sum(pile => pile.error_in(Trial { print, order })) == total(deep[..done], order)
+    }
+
+    left.push(next.pile)
+  }
+
+  piles.sort_pixels(print, left)
 }
 
 // Returns up to `count` orders, with the closest to the drawing first. They're the same for any
@@ -309,31 +566,86 @@ pub fn best_orders(
   budget: Int = first_budget,
 ) -> List<Proposal> {
   require count > 0
+  claim result.size > 0 and is_ranking(result, count)
+
+  // Each order uses each stencil exactly once, and respects the required sequences.
   claim every proposal in result { rules.permit(proposal.order) }
 
-  var overlaps = Overlaps(print, rules), shallow = List<Deferred>(), deep = List<Deferred>()
-  for pile in survey.piles {
-    if pile.is_shallow() { shallow.push(Deferred { pile }) } else { deep.push(Deferred { pile }) }
+  // A proposal's error is that of its proof.
+  claim every drawing: Picture {
+    if survey.is_of(print, drawing) {
+      every proposal in result {
+        proposal.error == plain_error(print, drawing, proposal.order)
+      }
+    }
   }
 
-  var most_orders = 24, steps = budget
-  overlaps.add_trees(edit shallow, most_orders)
-  if overlaps.attempt(edit deep, count, steps) is some(found) { return found }
+  // No permitted order is closer to the drawing than the first.
+  claim every drawing: Picture {
+    every order: List<Size> {
+      if survey.is_of(print, drawing) and rules.permit(order) {
+        result[0].error <= plain_error(print, drawing, order)
+      }
+    }
+  }
 
-  (most_orders, steps) = (120, 4 * steps)
-  overlaps.add_trees(edit deep, most_orders)
-  if overlaps.attempt(edit deep, count, steps) is some(found) { return found }
+  // One that's closer than the last prints just as some proposal does.
+  claim every drawing: Picture {
+    every order: List<Size> {
+      if survey.is_of(print, drawing) and rules.permit(order) {
+        result[result.size - 1].error <= plain_error(print, drawing, order)
+          or any proposal in result { layering.print_alike(print, proposal.order, order) }
+      }
+    }
+  }
 
-  var left = List<read Pile>()
-  for next in deep { left.push(next.pile) }
-  sorted = piles.sort_pixels(print, left)
-  var waiting = List<Deferred>()
-  for pile in sorted.piles { waiting.push(Deferred { pile }) }
+  var overlaps = Overlaps(print, rules)
+  found = overlaps.find_best(survey, count, budget)
+  prove every drawing: Picture {
+    every order: List<Size> {
+      if survey.is_of(print, drawing) and rules.permit(order) {
+        is_no_better(found, print, drawing, order)
+      }
+    }
+  } by {
+    none_is_better(overlaps, survey, found, count, drawing, order)
+  }
+
+  found
+}
+
+// Gives trees to more and more piles, until an attempt succeeds.
+fn Overlaps.find_best(edit self, survey: Survey, count: Int, budget: Int) -> List<Proposal> {
+  require count > 0
+  proved require @trees.is_empty()
+  claim identical(@print, old @print)
+    and identical(@rules, old @rules)
+    and @are_best_by(result, survey, count)
+
+  print = @print
+  var deep = deferred_of(print, survey), steps = budget
+  @add_trees(edit deep, 0)
+  if @attempt(edit deep, count, steps) is some(found) { return found }
+
+  var most_orders = 120
+  steps *= 4
+  @add_trees(edit deep, most_orders)
+  if @attempt(edit deep, count, steps) is some(found) { return found }
+
+  sorted = sort_pixels(print, deep)
+  var waiting = deferred_of(print, sorted)
   loop {
-    before = (overlaps.trees.size, steps)
+    invariant identical(@print, print) and identical(@rules, old @rules) and are_of(waiting, print)
+    invariant every order: List<Size> {
+      if @rules.permit(order) {
+        @error(waiting, order) == survey.error(Trial { print, order })
+      }
+    }
+
+    before = (@trees.size, steps)
     (most_orders, steps) = (6 * most_orders, min(4 * steps, largest_budget))
-    overlaps.add_trees(edit waiting, most_orders)
-    if (overlaps.trees.size, steps) == before { continue }
-    if overlaps.attempt(edit waiting, count, steps) is some(found) { return found }
+    @add_trees(edit waiting, most_orders)
+    if (@trees.size, steps) == before { continue }
+    if @attempt(edit waiting, count, steps) is some(found) { return found }
   }
 }

@@ -44,6 +44,20 @@ pub spec fn is_order_of(order: [Size], count: Int) -> Bool {
     and every stencil in 0..count { order.count_of(stencil) == 1 }
 }
 
+// Returns so many stencils, in the order that they're listed.
+pub fn first_order(count: Size) -> List<Size> {
+  claim is_order_of(result, count)
+
+  var order = List<Size>()
+  for stencil in 0..count {
+    invariant is_order_of(order, stencil)
+
+    order.push(stencil)
+  }
+
+  order
+}
+
 // Returns when each stencil is printed, in an order of them all.
 pub fn turns_in(order: [Size]) -> List<Size> {
   proved require is_order_of(order, order.size)

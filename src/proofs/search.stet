@@ -1,4 +1,4 @@
-// Why the search's positions are right.
+// Why the search's positions are right, and why it rules out no order that belongs on its list.
 part of search
 
 // Whether these are all the trees that a stencil is in, each once, with its member.
@@ -138,4 +138,407 @@ proof fn moves_past(
     moves_one(overlaps, reached, rises, reached, rises, order, stencil, from)
     moves_past(overlaps, reached, rises, order, stencil, from + 1, to)
   }
+}
+
+spec fn are_of(waiting: [Deferred], print: Print) -> Bool {
+  every next in waiting { identical(next.print, print) }
+}
+
+spec fn is_tree_for(tree: OrderTree, rules: Rules, next: Deferred) -> Bool {
+  identical(tree.rules(), rules) and every order: List<Size> {
+    if rules.permit(order) { tree.bound(order) == next.error(order) }
+  }
+}
+
+spec fn is_choice(position: Position, draft: Draft, stencil: Int) -> Bool {
+  position.is_passed_over.get(stencil) == false and draft.rules.may_follow(draft.order, stencil)
+}
+
+spec fn is_ahead(proposal: Proposal, error: Int, order: [Size]) -> Bool {
+  proposal.error < error or (proposal.error == error and proposal.order[..] < order)
+}
+
+spec fn is_behind(bar: Proposal?, error: Int, order: [Size]) -> Bool {
+  bar is some(best) and is_ahead(best, error, order)
+}
+
+// Whether it's full of proposals that have no more error than this.
+spec fn Shortlist.is_full_at(self, error: Int) -> Bool {
+  @bar is none and @proposals.size == @capacity and @proposals[@capacity - 1].error <= error
+}
+
+spec fn Shortlist.shuts_out(self, error: Int, order: [Size]) -> Bool {
+  is_behind(@bar, error, order) or @is_full_at(error)
+}
+
+// Whether an order is on the list, or needn't be.
+spec fn Shortlist.covers(self, error: Int, order: [Size]) -> Bool {
+  @shuts_out(error, order) or any kept in @proposals { kept.order == order and kept.error == error }
+}
+
+spec fn Shortlist.improves_on(self, earlier: Shortlist) -> Bool {
+  @capacity == earlier.capacity
+    and @bar == earlier.bar
+    and (every kept in earlier.proposals { @proposals.has(kept) or @is_full_at(kept.error) })
+    and (@bar is not none
+      or earlier.proposals.size < @capacity
+      or @is_full_at(earlier.proposals[@capacity - 1].error))
+}
+
+proof fn keeps_improving(first: Shortlist, second: Shortlist, third: Shortlist) {
+  require second.improves_on(first), third.improves_on(second)
+  claim third.improves_on(first)
+}
+
+proof fn still_covers(earlier: Shortlist, best: Shortlist, error: Int, order: [Size]) {
+  require best.improves_on(earlier), earlier.covers(error, order)
+  claim best.covers(error, order)
+}
+
+spec fn Overlaps.has_scored(self, proposals: [Proposal]) -> Bool {
+  every proposal in proposals {
+    @is_tried(proposal.order) and proposal.error == @bound(proposal.order)
+  }
+}
+
+// Whether a list covers all the orders that go on from `start` with one of some stencils.
+spec fn Overlaps.has_covered(self, best: Shortlist, start: [Size], stencils: [Size]) -> Bool {
+  every order: List<Size> {
+    if @goes_on(start, order) and order.size > start.size and stencils.has(order[start.size]) {
+      best.covers(@bound(order), order)
+    }
+  }
+}
+
+proof fn places_choice(
+  overlaps: Overlaps,
+  position: Position,
+  draft: Draft,
+  start: [Size],
+  stencil: Size,
+) {
+  require identical(draft.rules, overlaps.rules),
+    draft.order == start + [stencil],
+    overlaps.is_after(position, start)
+  require is_first(overlaps.is_independent, start), position.is_passed_over.get(stencil) == false
+  claim overlaps.rules.begin_with(draft.order) and is_first(overlaps.is_independent, draft.order)
+  claim overlaps.bound(draft.order) == position.least_error + position.rises[stencil]
+
+  sequence.draft_begins(draft)
+  first_one_more(overlaps.is_independent, start, stencil)
+  rises_by(overlaps, position, start, stencil)
+}
+
+// A beginning's bound is no more than that of any way to finish it.
+proof fn never_falls(overlaps: Overlaps, order: [Size], size: Int) {
+  require overlaps.rules.begin_with(order), 0 <= size <= order.size
+  decreases order.size - size
+  claim overlaps.bound(order[..size]) <= overlaps.bound(order)
+
+  if size < order.size {
+    never_falls(overlaps, order, size + 1)
+    sequence.begins_earlier(overlaps.rules, order, size + 1)
+    prove order[..size + 1] == order[..size] + [order[size]]
+    steps(overlaps.trees, overlaps.rules, order[..size], order[size])
+  }
+}
+
+proof fn stays_behind(first: [Size], start: [Size], order: [Size]) {
+  require start.is_prefix_of(order), first < start
+  claim first < order
+}
+
+proof fn rules_out(overlaps: Overlaps, best: Shortlist, start: [Size]) {
+  require best.shuts_out(overlaps.bound(start), start)
+  claim every order: List<Size> {
+    if overlaps.goes_on(start, order) { best.covers(overlaps.bound(order), order) }
+  } by {
+    sequence.beginnings(overlaps.rules, order)
+    never_falls(overlaps, order, start.size)
+    prove order[..start.size] == start
+    if best.bar is some(bar) and bar.order[..] < start { stays_behind(bar.order, start, order) }
+  }
+}
+
+proof fn covers_one_more(
+  overlaps: Overlaps,
+  earlier: Shortlist,
+  best: Shortlist,
+  start: [Size],
+  stencils: [Size],
+  stencil: Size,
+) {
+  require overlaps.has_covered(earlier, start, stencils), best.improves_on(earlier)
+  require every order: List<Size> {
+    if overlaps.goes_on(start + [stencil], order) { best.covers(overlaps.bound(order), order) }
+  }
+
+  claim overlaps.has_covered(best, start, stencils + [stencil])
+
+  prove every order: List<Size> {
+    if overlaps.goes_on(start, order)
+        and order.size > start.size
+        and (stencils + [stencil]).has(order[start.size]) {
+      best.covers(overlaps.bound(order), order)
+    }
+  } by {
+    if order[start.size] == stencil {
+      prove overlaps.goes_on(start + [stencil], order)
+    } else {
+      still_covers(earlier, best, overlaps.bound(order), order)
+    }
+  }
+}
+
+spec fn are_orders(proposals: [Proposal]) -> Bool {
+  every proposal in proposals { is_order_of(proposal.order, proposal.order.size) }
+}
+
+proof fn scored_are_orders(overlaps: Overlaps, proposals: [Proposal]) {
+  require overlaps.has_scored(proposals)
+  claim are_orders(proposals)
+}
+
+spec fn settled_error(proposal: Proposal, waiting: [Deferred]) -> Int {
+  proposal.error + total(waiting, proposal.order)
+}
+
+// Whether the entries have the first `count` piles' errors, and are all the proposals that may yet
+// clear the bar.
+spec fn are_left(
+  left: [Entry],
+  proposals: [Proposal],
+  waiting: [Deferred],
+  count: Int,
+  bar: Proposal?,
+) -> Bool {
+  0 <= count <= waiting.size
+    and (every entry in left {
+      proposals.get(entry.index) is some(proposal)
+        and entry.error == settled_error(proposal, waiting[..count])
+        and (count == 0 or not is_behind(bar, entry.error, proposal.order))
+    })
+    and every index, proposal in proposals {
+      is_behind(bar, settled_error(proposal, waiting), proposal.order)
+        or any entry in left { entry.index == index }
+    }
+}
+
+proof fn still_left(
+  earlier: [Entry],
+  added: [Entry],
+  left: [Entry],
+  proposals: [Proposal],
+  waiting: [Deferred],
+  piles: [Deferred],
+  start: Int,
+  end: Int,
+  bar: Proposal?,
+) {
+  require are_left(earlier, proposals, waiting, start, bar), start <= end <= waiting.size
+  require deferred.are_same(piles, waiting[start..end]), added.size == earlier.size
+  require every at, entry in added {
+    entry.index == earlier[at].index
+      and entry.error == earlier[at].error + total(piles, proposals[entry.index].order)
+  }
+
+  require every entry in left {
+    added.has(entry) and not is_behind(bar, entry.error, proposals[entry.index].order)
+  }
+
+  require every entry in added {
+    left.has(entry) or is_behind(bar, entry.error, proposals[entry.index].order)
+  }
+
+  claim are_left(left, proposals, waiting, end, bar)
+
+  prove waiting[..end] == waiting[..start] + waiting[start..end]
+    and waiting == waiting[..end] + waiting[end..]
+  prove every entry in added {
+    proposal = proposals[entry.index]
+    entry.error == settled_error(proposal, waiting[..end])
+      and entry.error <= settled_error(proposal, waiting)
+  } by {
+    deferred.same_total(piles, waiting[start..end], proposals[entry.index].order)
+    prove total(waiting[end..], proposals[entry.index].order) >= 0
+  }
+
+  prove every at, entry in earlier { added[at].index == entry.index }
+}
+
+spec fn is_best_of(best: Shortlist, entries: [Entry], proposals: [Proposal]) -> Bool {
+  (every entry in entries {
+    proposals.get(entry.index) is some(proposal) and best.covers(entry.error, proposal.order)
+  })
+    and every kept in best.proposals {
+      any entry in entries {
+        kept.error == entry.error and proposals.get(entry.index)?.order == kept.order
+      }
+    }
+}
+
+// Whether a list has the best of some proposals that clear the bar, by their whole errors.
+spec fn is_settled(
+  best: Shortlist,
+  proposals: [Proposal],
+  waiting: [Deferred],
+  bar: Proposal?,
+) -> Bool {
+  (every proposal in proposals {
+    error = settled_error(proposal, waiting)
+    best.covers(error, proposal.order) or is_behind(bar, error, proposal.order)
+  })
+    and every kept in best.proposals {
+      not is_behind(bar, kept.error, kept.order) and any proposal in proposals {
+        kept.order == proposal.order and kept.error == settled_error(proposal, waiting)
+      }
+    }
+}
+
+proof fn settles(
+  best: Shortlist,
+  left: [Entry],
+  proposals: [Proposal],
+  sorted: [Deferred],
+  waiting: [Deferred],
+  bar: Proposal?,
+) {
+  require sorted.size > 0,
+    are_left(left, proposals, sorted, sorted.size, bar),
+    is_best_of(best, left, proposals)
+  require every order: List<Size> { total(sorted, order) == total(waiting, order) }
+  claim is_settled(best, proposals, waiting, bar)
+
+  prove sorted[..sorted.size] == sorted
+}
+
+spec fn Overlaps.are_exact(self, found: [Proposal], waiting: [Deferred]) -> Bool {
+  every proposal in found {
+    @is_tried(proposal.order) and proposal.error == @error(waiting, proposal.order)
+  }
+}
+
+// Whether an order is among some proposals, or is no better than the last.
+spec fn accounts_for(found: [Proposal], error: Int, order: [Size]) -> Bool {
+  found.size > 0
+    and (found[found.size - 1].error <= error or any proposal in found { proposal.order == order })
+}
+
+spec fn Overlaps.are_best(self, found: [Proposal], waiting: [Deferred], count: Int) -> Bool {
+  found.size > 0
+    and is_ranking(found, count)
+    and @are_exact(found, waiting)
+    and every order: List<Size> {
+      if @is_tried(order) { accounts_for(found, @error(waiting, order), order) }
+    }
+}
+
+spec fn Overlaps.has_searched(self, found: Shortlist) -> Bool {
+  @has_scored(found.proposals) and every order: List<Size> {
+    if @is_tried(order) { found.covers(@bound(order), order) }
+  }
+}
+
+// There's always an order to try, so a list that covers them all isn't empty.
+proof fn has_best(overlaps: Overlaps, best: Shortlist, waiting: [Deferred]) {
+  require best.bar is none, overlaps.are_exact(best.proposals, waiting)
+  require every order: List<Size> {
+    if overlaps.is_tried(order) { best.covers(overlaps.error(waiting, order), order) }
+  }
+
+  claim overlaps.are_best(best.proposals, waiting, best.capacity)
+
+  first_is_tried(overlaps, overlaps.rules.any_order())
+  first = first_like(overlaps.is_independent, overlaps.rules.any_order())
+  prove best.covers(overlaps.error(waiting, first), first)
+}
+
+proof fn scores_all(
+  overlaps: Overlaps,
+  found: Shortlist,
+  best: Shortlist,
+  waiting: [Deferred],
+  bar: Proposal?,
+) {
+  require overlaps.has_scored(found.proposals), is_settled(best, found.proposals, waiting, bar)
+  claim overlaps.are_exact(best.proposals, waiting)
+}
+
+// A search that doesn't fill its list has found all the orders.
+proof fn has_few(overlaps: Overlaps, likely: Shortlist, best: Shortlist, waiting: [Deferred]) {
+  require overlaps.has_searched(likely), likely.bar is none, likely.proposals.size < likely.capacity
+  require best.bar is none, is_settled(best, likely.proposals, waiting, none)
+  claim overlaps.are_best(best.proposals, waiting, best.capacity)
+
+  scores_all(overlaps, likely, best, waiting, none)
+  has_best(overlaps, best, waiting)
+}
+
+// The bar is an order that's tried, and doesn't beat itself, so some order clears it.
+proof fn clears_bar(
+  overlaps: Overlaps,
+  rivals: Shortlist,
+  best: Shortlist,
+  unsettled: [Deferred],
+  waiting: [Deferred],
+  bar: Proposal,
+) {
+  require overlaps.has_searched(rivals), rivals.bar == bar, overlaps.are_exact([bar], waiting)
+  require best.bar is none, is_settled(best, rivals.proposals, unsettled, bar)
+  require every order: List<Size> { total(unsettled, order) == total(waiting, order) }
+  claim overlaps.are_best(best.proposals, waiting, best.capacity)
+
+  scores_all(overlaps, rivals, best, unsettled, bar)
+  prove every order: List<Size> {
+    error = overlaps.error(waiting, order)
+    if overlaps.is_tried(order) { best.covers(error, order) or is_ahead(bar, error, order) }
+  } by {
+    prove rivals.covers(overlaps.bound(order), order) and total(waiting, order) >= 0
+  }
+
+  prove overlaps.is_tried(bar.order) and best.covers(bar.error, bar.order)
+  prove best.proposals.size > 0 and best.proposals[best.proposals.size - 1].error <= bar.error
+}
+
+spec fn Overlaps.are_best_by(self, found: [Proposal], survey: Survey, count: Int) -> Bool {
+  found.size > 0
+    and is_ranking(found, count)
+    and (every proposal in found {
+      @rules.permit(proposal.order)
+        and proposal.error == survey.error(Trial { print: @print, order: proposal.order })
+    })
+    and every order: List<Size> {
+      if @is_tried(order) {
+        accounts_for(found, survey.error(Trial { print: @print, order }), order)
+      }
+    }
+}
+
+spec fn is_no_better(found: [Proposal], print: Print, drawing: Picture, order: [Size]) -> Bool {
+  error = plain_error(print, drawing, order)
+  found.size > 0
+    and found[0].error <= error
+    and (found[found.size - 1].error <= error
+      or any proposal in found { layering.print_alike(print, proposal.order, order) })
+}
+
+proof fn none_is_better(
+  overlaps: Overlaps,
+  survey: Survey,
+  found: [Proposal],
+  count: Int,
+  drawing: Picture,
+  order: [Size],
+) {
+  require overlaps.are_best_by(found, survey, count),
+    survey.is_of(overlaps.print, drawing),
+    overlaps.rules.permit(order)
+  claim is_no_better(found, overlaps.print, drawing, order)
+
+  first = first_like(overlaps.is_independent, order)
+  first_is_tried(overlaps, order)
+  piles.same_error(overlaps.print, drawing, first, order)
+  prove survey.error(Trial { print: overlaps.print, order: first })
+    == plain_error(overlaps.print, drawing, order)
+  prove accounts_for(found, plain_error(overlaps.print, drawing, order), first)
 }

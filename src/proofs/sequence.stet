@@ -165,3 +165,74 @@ pub proof fn among_begins(rules: Rules, own: Rules, order: [Size], stencils: [Si
     }
   }
 }
+
+spec fn turn_at(order: [Size], stencils: [Size], member: Int) -> Int {
+  turn_of(order, stencils.get(member) else 0)
+}
+
+// Members that are sorted by their stencils' turns are in the order's own order.
+pub proof fn sorted_is_among(order: [Size], count: Size, stencils: [Size], members: [Size]) {
+  require is_order_of(order, count),
+    are_rising(stencils, count),
+    is_order_of(members, stencils.size)
+  require stencils.size <= 1 << 48
+  require every i in 1..members.size {
+    turn_of(order, stencils[members[i - 1]]) <= turn_of(order, stencils[members[i]])
+  }
+
+  claim members == among(order, stencils)
+
+  turns_are_positions(order, count)
+  turns_are_positions(members, stencils.size)
+  prove every i in 1..members.size {
+    turn_at(order, stencils, members[i - 1]) < turn_at(order, stencils, members[i])
+  }
+
+  prove every j in 0..members.size {
+    every i in 0..j {
+      turn_at(order, stencils, members[i]) < turn_at(order, stencils, members[j])
+    }
+  }
+
+  sorted_so_far(order, stencils, members, order.size, members.size)
+}
+
+proof fn sorted_so_far(order: [Size], stencils: [Size], members: [Size], end: Int, count: Int) {
+  require stencils.size <= 1 << 48,
+    0 <= end <= order.size,
+    0 <= count <= members.size,
+    are_rising(stencils, order.size)
+  require every at, stencil in order { turn_of(order, stencil) == at }
+  require every member in 0..stencils.size { turn_of(members, member) < members.size }
+  require every j, member in members {
+    member < stencils.size
+      and (j < count) == (turn_at(order, stencils, member) < end)
+      and every i in 0..j {
+        turn_at(order, stencils, members[i]) < turn_at(order, stencils, member)
+      }
+  }
+
+  decreases end
+  claim members[..count] == among(order[..end], stencils)
+
+  if end > 0 {
+    member = turn_of(stencils, order[end - 1])
+    prove order[..end][..end - 1] == order[..end - 1]
+    if member < stencils.size {
+      prove count > 0 and turn_of(members, member) == count - 1
+      sorted_so_far(order, stencils, members, end - 1, count - 1)
+    } else {
+      sorted_so_far(order, stencils, members, end - 1, count)
+    }
+  } else {
+    prove count == 0 or turn_at(order, stencils, members[0]) < 0
+  }
+}
+
+// All that's listed before some place in a beginning is a beginning too.
+pub proof fn begins_earlier(rules: Rules, order: [Size], size: Int) {
+  require rules.begin_with(order), 0 <= size <= order.size
+  claim rules.begin_with(order[..size])
+
+  prove every at in 0..size { order[..size][..at] == order[..at] }
+}

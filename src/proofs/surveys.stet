@@ -603,3 +603,15 @@ proof fn all_bands(trial: Trial, drawing: Picture, parts: [Survey], count: Int) 
 
   if count > 0 { all_bands(trial, drawing, parts, count - 1) }
 }
+
+pub proof fn same_error(print: Print, drawing: Picture, order: [Size], other: [Size]) {
+  require layering.print_alike(print, order, other)
+  claim plain_error(print, drawing, order) == plain_error(print, drawing, other)
+
+  prove every y in 0..print.sheet.height {
+    plain_row_error(print, drawing, order, y) == plain_row_error(print, drawing, other, y)
+  }
+
+  unfold plain_error(print, drawing, order)
+  unfold plain_error(print, drawing, other)
+}

@@ -1,0 +1,269 @@
+// Why it's enough to try the first of the orders that swaps of independent neighbors connect.
+part of search
+
+spec fn can_swap(print: Print, rules: Rules, a: Size, b: Size) -> Bool {
+  not rules.must_precede(a, b)
+    and not rules.must_precede(b, a)
+    and print.are_apart(a, b)
+    and print.are_apart(b, a)
+}
+
+spec fn are_swappable(is_independent: [List<Bool>], print: Print, rules: Rules) -> Bool {
+  is_independent.size == print.inks.size and every a, row in is_independent {
+    row.size == print.inks.size and every b, flag in row {
+      if flag { can_swap(print, rules, a, b) }
+    }
+  }
+}
+
+// Whether no stencil in an order could be moved back past a later one.
+spec fn is_first(is_independent: [List<Bool>], order: [Size]) -> Bool {
+  every at, stencil in order { not is_passed_over(is_independent, order[..at], stencil) }
+}
+
+proof fn first_one_more(is_independent: [List<Bool>], order: [Size], stencil: Size) {
+  claim is_first(is_independent, order + [stencil])
+    == (is_first(is_independent, order) and not is_passed_over(is_independent, order, stencil))
+
+  prove every at in 0..order.size + 1 { (order + [stencil])[..at] == order[..at] }
+}
+
+proof fn passed_one_more(is_independent: [List<Bool>], order: [Size], last: Size) {
+  claim every stencil in 0..is_independent.size {
+    is_passed_over(is_independent, order + [last], stencil)
+      == (are_independent(is_independent, last, stencil)
+        and (stencil < last or is_passed_over(is_independent, order, stencil)))
+  }
+
+  prove (order + [last])[..order.size] == order
+}
+
+// Adds a stencil to an order, and moves it back for as long as it's passed over.
+spec fn moved_back(is_independent: [List<Bool>], order: [Size], stencil: Size) -> [Size] {
+  claim result.size == order.size + 1
+
+  if order.size == 0 or not is_passed_over(is_independent, order, stencil) {
+    return order + [stencil]
+  }
+
+  moved_back(is_independent, order[..order.size - 1], stencil) + [order[order.size - 1]]
+}
+
+proof fn moves_to_first(is_independent: [List<Bool>], order: [Size], stencil: Size) {
+  require is_first(is_independent, order),
+    stencil < is_independent.size,
+    every other in order { other < is_independent.size }
+
+  moved = moved_back(is_independent, order, stencil)
+  claim is_first(is_independent, moved)
+  claim every other in 0..is_independent.size {
+    if is_passed_over(is_independent, moved, other) {
+      is_passed_over(is_independent, order, other)
+        or (other < stencil and not is_passed_over(is_independent, order, stencil))
+    }
+  }
+
+  if order.size == 0 or not is_passed_over(is_independent, order, stencil) {
+    first_one_more(is_independent, order, stencil)
+    passed_one_more(is_independent, order, stencil)
+  } else {
+    (earlier, last) = (order[..order.size - 1], order[order.size - 1])
+    prove order == earlier + [last]
+    first_one_more(is_independent, earlier, last)
+    passed_one_more(is_independent, earlier, last)
+    moves_to_first(is_independent, earlier, stencil)
+    first_one_more(is_independent, moved_back(is_independent, earlier, stencil), last)
+    passed_one_more(is_independent, moved_back(is_independent, earlier, stencil), last)
+  }
+}
+
+spec fn have_the_same(order: [Size], other: [Size], count: Int) -> Bool {
+  every stencil in 0..count { order.has(stencil) == other.has(stencil) }
+}
+
+proof fn moves_within_rules(overlaps: Overlaps, order: [Size], stencil: Size) {
+  (is_independent, rules) = (overlaps.is_independent, overlaps.rules)
+
+  require rules.begin_with(order), rules.may_follow(order, stencil)
+
+  moved = moved_back(is_independent, order, stencil)
+  claim rules.begin_with(moved) and have_the_same(moved, order + [stencil], rules.earlier.size)
+
+  if order.size == 0 or not is_passed_over(is_independent, order, stencil) {
+    sequence.begins_one_more(rules, order, stencil)
+  } else {
+    (earlier, last) = (order[..order.size - 1], order[order.size - 1])
+    prove order == earlier + [last]
+    sequence.begins_one_more(rules, earlier, last)
+    prove can_swap(overlaps.print, rules, last, stencil) and rules.may_follow(earlier, stencil)
+    moves_within_rules(overlaps, earlier, stencil)
+    sequence.begins_one_more(rules, moved_back(is_independent, earlier, stencil), last)
+  }
+}
+
+proof fn moves_unseen(overlaps: Overlaps, order: [Size], stencil: Size, x: Int, y: Int) {
+  (is_independent, print) = (overlaps.is_independent, overlaps.print)
+
+  require 0 <= x < print.sheet.width, 0 <= y < print.sheet.height
+
+  moved = moved_back(is_independent, order, stencil)
+  claim print.plain_color(moved, x, y)
+    == print.dab(stencil, x, y).over(print.plain_color(order, x, y))
+
+  layering.one_more(print, moved, x, y)
+  if order.size == 0 or not is_passed_over(is_independent, order, stencil) {
+    prove moved[..order.size] == order
+  } else {
+    (earlier, last) = (order[..order.size - 1], order[order.size - 1])
+    prove moved[..order.size] == moved_back(is_independent, earlier, stencil)
+    prove can_swap(print, overlaps.rules, last, stencil)
+    moves_unseen(overlaps, earlier, stencil, x, y)
+    layering.one_more(print, order, x, y)
+  }
+}
+
+// The first of the orders that are connected to this one.
+spec fn first_like(is_independent: [List<Bool>], order: [Size]) -> [Size] {
+  claim result.size == order.size
+
+  last = order.last() else return []
+  moved_back(is_independent, first_like(is_independent, order[..order.size - 1]), last)
+}
+
+proof fn first_is_alike(overlaps: Overlaps, order: [Size]) {
+  (is_independent, rules, print) = (overlaps.is_independent, overlaps.rules, overlaps.print)
+
+  require rules.begin_with(order)
+
+  first = first_like(is_independent, order)
+  claim is_first(is_independent, first)
+    and rules.begin_with(first)
+    and have_the_same(first, order, rules.earlier.size)
+  claim layering.print_alike(print, first, order)
+
+  if order.last() is some(last) {
+    earlier = order[..order.size - 1]
+    prove order == earlier + [last]
+    sequence.begins_one_more(rules, earlier, last)
+    first_is_alike(overlaps, earlier)
+    moves_within_rules(overlaps, first_like(is_independent, earlier), last)
+    moves_to_first(is_independent, first_like(is_independent, earlier), last)
+    prove every y in 0..print.sheet.height {
+      every x in 0..print.sheet.width {
+        print.plain_color(first, x, y) == print.plain_color(order, x, y)
+      }
+    } by {
+      moves_unseen(overlaps, first_like(is_independent, earlier), last, x, y)
+      layering.one_more(print, order, x, y)
+    }
+  }
+}
+
+// Whether the search would come to an order, if nothing ruled it out.
+spec fn Overlaps.is_tried(self, order: [Size]) -> Bool {
+  order.size == @rules.earlier.size and @rules.permit(order) and is_first(@is_independent, order)
+}
+
+// Every permitted order prints just as one that's tried does.
+proof fn first_is_tried(overlaps: Overlaps, order: [Size]) {
+  require overlaps.rules.permit(order)
+
+  first = first_like(overlaps.is_independent, order)
+  claim overlaps.is_tried(first) and layering.print_alike(overlaps.print, first, order)
+
+  sequence.beginnings(overlaps.rules, order)
+  first_is_alike(overlaps, order)
+  sequence.beginnings(overlaps.rules, first)
+}
+
+spec fn Overlaps.goes_on(self, start: [Size], order: [Size]) -> Bool {
+  @is_tried(order) and start.is_prefix_of(order)
+}
+
+spec fn Overlaps.may_choose(self, start: [Size], stencil: Int) -> Bool {
+  @rules.may_follow(start, stencil) and not is_passed_over(@is_independent, start, stencil)
+}
+
+spec fn Overlaps.goes_on_by_choice(self, start: [Size], order: [Size]) -> Bool {
+  order == start or (order.get(start.size) is some(next) and @may_choose(start, next))
+}
+
+proof fn next_is_choice(overlaps: Overlaps, start: [Size], order: [Size]) {
+  require overlaps.goes_on(start, order)
+  claim overlaps.goes_on_by_choice(start, order)
+
+  sequence.beginnings(overlaps.rules, order)
+  prove order[..start.size] == start
+}
+
+spec fn Overlaps.has_choices(self, start: [Size], choices: [Size]) -> Bool {
+  every stencil in 0..@rules.earlier.size {
+    if @may_choose(start, stencil) { choices.has(stencil) }
+  }
+}
+
+// Whether all that's placed has been reached, and all that's a choice or is linked to a stencil
+// that has been reached since is reached or pending.
+spec fn Overlaps.is_spreading(
+  self,
+  start: [Size],
+  choices: [Size],
+  is_reached: [Bool],
+  pending: [Size],
+) -> Bool {
+  is_reached.size == @rules.earlier.size and every stencil, flag in is_reached {
+    flag
+      or (not start.has(stencil)
+        and (pending.has(stencil)
+          or (not choices.has(stencil) and every other, is_other_reached in is_reached {
+            if is_other_reached and not start.has(other) {
+              are_independent(@is_independent, other, stencil)
+            }
+          })))
+  }
+}
+
+// An order that's tried only ever goes on with stencils that are reached.
+proof fn reaches_all(
+  overlaps: Overlaps,
+  start: [Size],
+  choices: [Size],
+  is_reached: [Bool],
+  order: [Size],
+) {
+  require overlaps.goes_on(start, order), overlaps.has_choices(start, choices)
+  require overlaps.is_spreading(start, choices, is_reached, [])
+  claim every flag in is_reached { flag }
+
+  sequence.beginnings(overlaps.rules, order)
+  sequence.turns_are_positions(order, is_reached.size)
+  if order.find_where(stencil => not is_reached[stencil]) is some(at) {
+    prove at >= start.size
+    prove every between in start.size..at {
+      not start.has(order[between])
+        and are_independent(overlaps.is_independent, order[between], order[at])
+    }
+
+    could_come_first(overlaps, order, start.size, at, order[at])
+    prove order[..start.size] == start
+  }
+
+  prove every stencil, flag in is_reached { flag } by {
+    prove order[sequence.turn_of(order, stencil)] == stencil
+  }
+}
+
+// A stencil that's a choice after some that it's independent of was a choice before them too.
+proof fn could_come_first(overlaps: Overlaps, order: [Size], from: Int, to: Int, stencil: Size) {
+  require 0 <= from <= to <= order.size, overlaps.may_choose(order[..to], stencil)
+  require every at in from..to { are_independent(overlaps.is_independent, order[at], stencil) }
+  decreases to
+  claim overlaps.may_choose(order[..from], stencil)
+
+  if from < to {
+    prove order[..to] == order[..to - 1] + [order[to - 1]]
+    passed_one_more(overlaps.is_independent, order[..to - 1], order[to - 1])
+    prove can_swap(overlaps.print, overlaps.rules, order[to - 1], stencil)
+    could_come_first(overlaps, order, from, to - 1, stencil)
+  }
+}
