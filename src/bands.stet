@@ -590,24 +590,96 @@ inline fn Strip.overlaps(self, other: Strip, number: Size) -> Bool {
 // Some pixels of the cell at a place. A band's marks are listed by rising place.
 pub data Mark { place: Size, pixels: u32 }
 
+pub spec fn has_mark(marks: [Mark], place: Int, k: Lane32) -> Bool {
+  any mark in marks { mark.place == place and has_bit(mark.pixels, k) }
+}
+
+pub spec fn row_cells(sheet: Sheet) -> Int {
+  claim result >= group_cells
+
+  sheet.width.ceil_div(group_size) * group_cells
+}
+
+// Whether marks whose places count from row 0 have a pixel.
+pub spec fn has_pixel(marks: [Mark], sheet: Sheet, x: Size, y: Int) -> Bool {
+  has_mark(marks, y * row_cells(sheet) + x / cell_size, x % cell_size)
+}
+
+spec fn are_rising(marks: [Mark]) -> Bool {
+  every j, later in marks {
+    every i in 0..j { marks[i].place < later.place }
+  }
+}
+
 // Some of a sheet's pixels, as the marks in each of its bands.
-pub data Marks { bands: List<List<Mark>> }
+pub type Marks { pub readonly bands: List<List<Mark>> }
+  claim every marks in @bands { are_rising(marks) }
+
+pub spec fn Marks.has(self, sheet: Sheet, x: Size, y: Size) -> Bool {
+  @bands.get(y / band_rows) is some(marks) and has_pixel(marks, sheet, x, y % band_rows)
+}
 
 // Gathers marks whose places count through the whole sheet. They may overlap, and be in any order.
 pub fn Marks.of(sheet: Sheet, take loose: List<Mark>) -> Marks {
+  claim every y in 0..sheet.height {
+    every x in 0..sheet.width { result.has(sheet, x, y) == has_pixel(loose, sheet, x, y) }
+  }
+
   loose.sort_by_int(mark => mark.place)
-  var marks = Marks { bands: List.filled(band_count(sheet), List<Mark>()) }
+  var bands = List.filled(band_count(sheet), List<Mark>())
   per_band = place_of(sheet, band_rows, 0)
-  for Mark { place, pixels } in loose {
-    edit band = marks.bands[place / per_band]
-    if band.last()?.place != place % per_band {
-      band.push(Mark { place: place % per_band, pixels })
+  for done, mark in loose {
+    invariant bands.size == band_count(sheet) and every band, marks in bands {
+      are_gathered(marks, loose[..done], band * per_band, per_band)
     }
 
-    band[band.size - 1].pixels |= pixels
+    band = mark.place / per_band
+    spec before = bands
+    gather(edit bands[band], proof_only(loose[..done]), mark, band * per_band, per_band)
+    prove loose[..done + 1] == loose[..done] + [mark]
+    prove every other, marks in bands {
+      are_gathered(marks, loose[..done + 1], other * per_band, per_band)
+    } by {
+      if other != band {
+        in_other_band(before[other], loose[..done], mark, other, per_band)
+      }
+    }
+  }
+
+  marks = Marks { bands }
+  prove every y in 0..sheet.height {
+    every x in 0..sheet.width { marks.has(sheet, x, y) == has_pixel(loose, sheet, x, y) }
+  } by {
+    gathered_pixel(marks.bands[y / band_rows], loose, sheet, x, y)
   }
 
   marks
+}
+
+// Adds a mark to those of the band that has so many places from `first` on.
+inline fn gather(
+  edit marks: List<Mark>,
+  _earlier: ProofOnly<List<Mark>>,
+  mark: Mark,
+  first: Size,
+  _count: Size,
+) {
+  proved require are_gathered(marks, _earlier, first, _count)
+    and first <= mark.place < first + _count
+  proved require every other in _earlier { other.place <= mark.place }
+  claim are_gathered(marks, _earlier + [mark], first, _count)
+
+  if marks.last()?.place != mark.place - first {
+    marks.push(Mark { place: mark.place - first, pixels: 0 })
+  }
+
+  spec before = marks
+  prove are_rising(marks) and every place in 0.._count {
+    every k in 0..cell_size { has_mark(marks, place, k) == has_mark(old marks, place, k) }
+  }
+
+  marks[marks.size - 1].pixels |= mark.pixels
+  proof joins_last(before, marks, _earlier, mark, first, _count)
 }
 
 pub fn Marks.count(self) -> Int {
@@ -616,24 +688,76 @@ pub fn Marks.count(self) -> Int {
 
 // Returns a stencil for one band, which is open at the marks.
 pub simd fn Marks.strip(self, sheet: Sheet, band: Size) -> Strip {
-  count = group_count(sheet, band)
-  var strip = Strip(sheet.width, count), pixels = [u32(0); group_cells]
-  var rest = @bands[band][..]
-  for number in 0..count {
-    invariant strip.width == sheet.width and strip.groups.size == number
-
-    var marked = u64(0)
-    while rest.first() is some(mark) and mark.place / group_cells == number {
-      marked = with_bit(marked, mark.place % group_cells, true)
-      pixels[mark.place % group_cells] = mark.pixels
-      rest = rest[1..]
+  require band < @bands.size, band < band_count(sheet)
+  claim result.width == sheet.width
+  claim every y in 0..row_count(sheet, band) {
+    every x in 0..sheet.width {
+      result.coverage(x, y) == if @has(sheet, x, band * band_rows + y) { 255 } else { 0 }
     }
+  }
 
+  (count, marks) = (group_count(sheet, band), @bands[band])
+  var strip = Strip(sheet.width, count), pixels = [u32(0); group_cells], next: Size = 0
+  for number in 0..count {
+    invariant strip.width == sheet.width
+      and strip.groups.size == number
+      and splits_at(marks, next, number)
+    invariant every done in 0..number { shows_marks(strip, marks, done) }
+
+    marked = read_marks(marks, number, edit next, edit pixels)
     room: Size = sheet.width - number % groups_per_row(sheet) * group_size
     strip.add_group(0, marked, bit => cut_to(open_at(pixels[bit]), room - bit * cell_size))
   }
 
+  prove every y in 0..row_count(sheet, band) {
+    every x in 0..sheet.width {
+      strip.coverage(x, y) == if has_pixel(marks, sheet, x, y) { 255 } else { 0 }
+    }
+  } by {
+    shown_pixel(strip, marks, sheet, row_count(sheet, band), x, y)
+  }
+
   strip
+}
+
+// Returns a group's cells that have marks, from `next` on, and stores their pixels.
+inline fn read_marks(
+  marks: [Mark],
+  number: Size,
+  edit next: Size,
+  edit pixels: [u32; group_cells],
+) -> u64 {
+  proved require are_rising(marks) and splits_at(marks, next, number)
+  claim splits_at(marks, next, number + 1)
+  claim every bit in 0..group_cells {
+    every k in 0..cell_size {
+      has_mark(marks, number * group_cells + bit, k)
+        == (has_bit(result, bit) and has_bit(pixels[bit], k))
+    }
+  }
+
+  var marked = u64(0)
+  while marks.get(next) is some(mark) and mark.place / group_cells == number {
+    invariant old next <= next <= marks.size
+    invariant every at in old next..next {
+      own = marks[at].place % group_cells
+      marks[at].place / group_cells == number
+        and has_bit(marked, own)
+        and pixels[own] == marks[at].pixels
+    }
+
+    invariant every bit in 0..group_cells {
+      if has_bit(marked, bit) {
+        any at in old next..next { marks[at].place == number * group_cells + bit }
+      }
+    }
+
+    marked = with_bit(marked, mark.place % group_cells, true)
+    pixels[mark.place % group_cells] = mark.pixels
+    next += 1
+  }
+
+  marked
 }
 
 inline fn open_at(pixels: u32) -> Cell {

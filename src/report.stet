@@ -6,9 +6,10 @@ import ./deflate
 import ./gaps { Gaps, Overlap, WorstSlip }
 import ./job { Job }
 import ./maps
+import ./picture { Color }
 import ./piles { Survey }
 import ./png_writer { Encoder }
-import ./proofing { Proofs }
+import ./proofing { Proofs, Written }
 import ./scenes { Scene }
 import ./sequence { Rules }
 import ./slips { Slip }
@@ -48,28 +49,71 @@ pub fn Report.later_figures(self) -> List<Figure> {
   figures
 }
 
-// Shows one band of a stencil's map of overlaps, or with no stencil, of the map of gaps.
-fn Report.show_map<E>(self, overlapping: Size?, band: Size, show: fn(Scene) fails E) {
-  if overlapping is some(stencil) {
-    overlap = @gaps.overlaps[stencil].marks.strip(@print.sheet, band)
-    return show(maps.of_overlap(@print.bands[band][stencil], overlap))
-  }
-
-  (opened, omitted) =
-    (@gaps.marks.strip(@print.sheet, band), @proofs.omissions.strip(@print.sheet, band))
-  show(maps.of_gaps(scenes.of_proof(@print, @best_order(), band), opened, omitted))
+spec fn Report.gap_color(self, x: Size, y: Size) -> Color {
+  sheet = @print.sheet
+  printed = @print.plain_color(@proofs.proposals[0].order, x, y)
+  maps.gap_color(printed, @gaps.marks.has(sheet, x, y), @proofs.omissions.has(sheet, x, y))
 }
 
-fn Report.write_map<E>(self, overlapping: Size?, add: fn([u8]) fails E) {
+fn Report.write_gaps<E>(self, add: fn([u8]) fails E) -> Written {
+  spec sheet = @print.sheet
+  require @print.is_whole()
+
+  // The map shows the gaps that were found, and no others.
+  claim if succeeds {
+    result.size == sheet.height and every y, row in result {
+      row.size == sheet.width and every x, color in row { color == @gap_color(x, y) }
+    }
+  }
+
   var tally = deflate.Tally()
   for band in 0..@print.bands.size {
-    @show_map(overlapping, band, scene => png_writer.sample(@print.sheet, band, scene, edit tally))
+    (opened, omitted) =
+      (@gaps.marks.strip(@print.sheet, band), @proofs.omissions.strip(@print.sheet, band))
+    map = maps.of_gaps(scenes.of_proof(@print, @best_order(), band), opened, omitted)
+    png_writer.sample(@print.sheet, band, map, edit tally)
   }
 
   code = deflate.Code(tally)
   var encoder = Encoder(@print.sheet, code, add)
   for band in 0..@print.bands.size {
-    @show_map(overlapping, band, scene => encoder.add_band(scene, add))
+    invariant encoder.sheet == sheet
+      and encoder.band == band
+      and encoder.rows.size == min(band * bands.band_rows, sheet.height)
+    invariant every y, row in encoder.rows {
+      row.size == sheet.width and every x, color in row { color == @gap_color(x, y) }
+    }
+
+    (opened, omitted) =
+      (@gaps.marks.strip(@print.sheet, band), @proofs.omissions.strip(@print.sheet, band))
+    map = maps.of_gaps(scenes.of_proof(@print, @best_order(), band), opened, omitted)
+    prove every y in 0..bands.row_count(sheet, band) {
+      every x in 0..sheet.width {
+        map.color(sheet.width, x, y) == @gap_color(x, band * bands.band_rows + y)
+      }
+    }
+
+    encoder.add_band(map, add)
+  }
+
+  encoder.rows
+}
+
+fn Report.show_overlap<E>(self, stencil: Size, band: Size, show: fn(Scene) fails E) {
+  overlap = @gaps.overlaps[stencil].marks.strip(@print.sheet, band)
+  show(maps.of_overlap(@print.bands[band][stencil], overlap))
+}
+
+fn Report.write_overlap<E>(self, stencil: Size, add: fn([u8]) fails E) {
+  var tally = deflate.Tally()
+  for band in 0..@print.bands.size {
+    @show_overlap(stencil, band, scene => png_writer.sample(@print.sheet, band, scene, edit tally))
+  }
+
+  code = deflate.Code(tally)
+  var encoder = Encoder(@print.sheet, code, add)
+  for band in 0..@print.bands.size {
+    @show_overlap(stencil, band, scene => encoder.add_band(scene, add))
   }
 }
 
@@ -77,9 +121,9 @@ fn Report.write_map<E>(self, overlapping: Size?, add: fn([u8]) fails E) {
 pub fn Report.write<E>(self, figure: Figure, add: fn([u8]) fails E) {
   match figure {
     :proof(rank) => _ = @proofs.write(rank, add)
-    :gaps => @write_map(none, add)
+    :gaps => _ = @write_gaps(add)
     :slip(stencil, slip) => _ = @proofs.write_slip(stencil, slip, add)
-    :overlap(stencil) => @write_map(stencil, add)
+    :overlap(stencil) => @write_overlap(stencil, add)
   }
 }
 

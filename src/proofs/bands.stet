@@ -48,3 +48,111 @@ pub proof fn pixel_in_row(strip: Strip, row: Int, across: Int, bit: Lane64, k: L
 
   in_row(row, across, per_row)
 }
+
+// Whether a band's marks are just those of some loose ones that are in its places.
+spec fn are_gathered(marks: [Mark], loose: [Mark], first: Int, count: Int) -> Bool {
+  are_rising(marks)
+    and (every mark in marks {
+      any other in loose { other.place == first + mark.place }
+    })
+    and every place in 0..count {
+      every k in 0..cell_size {
+        has_mark(marks, place, k) == has_mark(loose, first + place, k)
+      }
+    }
+}
+
+pub proof fn marks_joined(marks: [Mark], more: [Mark], place: Int, k: Lane32) {
+  claim has_mark(marks + more, place, k) == (has_mark(marks, place, k) or has_mark(more, place, k))
+}
+
+proof fn joins_last(
+  before: [Mark],
+  marks: [Mark],
+  loose: [Mark],
+  mark: Mark,
+  first: Int,
+  count: Int,
+) {
+  last = before.size - 1
+
+  require last >= 0, are_rising(before), first + before[last].place == mark.place
+  require marks
+    == before[..last] + [Mark { ..before[last], pixels: before[last].pixels | mark.pixels }]
+  require every at in 0..last {
+    any other in loose { other.place == first + before[at].place }
+  }
+
+  require every place in 0..count {
+    every k in 0..cell_size {
+      has_mark(before, place, k) == has_mark(loose, first + place, k)
+    }
+  }
+
+  claim are_gathered(marks, loose + [mark], first, count)
+
+  prove before == before[..last] + [before[last]]
+  prove every place in 0..count {
+    every k in 0..cell_size {
+      has_mark(marks, place, k) == has_mark(loose + [mark], first + place, k)
+    }
+  } by {
+    marks_joined(loose, [mark], first + place, k)
+    marks_joined(before[..last], [before[last]], place, k)
+    marks_joined(before[..last], [marks[last]], place, k)
+  }
+
+  prove (loose + [mark])[loose.size] == mark
+}
+
+proof fn in_other_band(marks: [Mark], loose: [Mark], mark: Mark, band: Int, count: Int) {
+  require count > 0,
+    band >= 0,
+    band != mark.place / count,
+    are_gathered(marks, loose, band * count, count)
+  claim are_gathered(marks, loose + [mark], band * count, count)
+
+  prove mark.place < band * count or mark.place >= band * count + count
+}
+
+proof fn gathered_pixel(marks: [Mark], loose: [Mark], sheet: Sheet, x: Size, y: Size) {
+  per_band = band_rows * row_cells(sheet)
+
+  require x < sheet.width, are_gathered(marks, loose, y / band_rows * per_band, per_band)
+
+  claim has_pixel(marks, sheet, x, y % band_rows) == has_pixel(loose, sheet, x, y)
+
+  place = y % band_rows * row_cells(sheet) + x / cell_size
+  prove 0 <= place < per_band
+    and y / band_rows * per_band + place == y * row_cells(sheet) + x / cell_size
+}
+
+// Whether the marks from `next` on are just those that aren't in a group before this one.
+spec fn splits_at(marks: [Mark], next: Int, number: Int) -> Bool {
+  0 <= next <= marks.size
+    and every at, mark in marks { (at < next) == (mark.place < number * group_cells) }
+}
+
+spec fn shows_marks(strip: Strip, marks: [Mark], number: Int) -> Bool {
+  every bit in 0..group_cells {
+    every k in 0..cell_size {
+      x_of(strip.width, number, bit, k) >= strip.width
+        or strip.pixel(number, bit, k)
+          == if has_mark(marks, number * group_cells + bit, k) { 255 } else { 0 }
+    }
+  }
+}
+
+proof fn shown_pixel(strip: Strip, marks: [Mark], sheet: Sheet, rows: Int, x: Size, y: Size) {
+  per_row = sheet.width.ceil_div(group_size)
+
+  require strip.width == sheet.width, x < sheet.width, y < rows
+  require every number in 0..rows * per_row { shows_marks(strip, marks, number) }
+
+  claim strip.coverage(x, y) == if has_pixel(marks, sheet, x, y) { 255 } else { 0 }
+
+  number = y * per_row + x / group_size
+  in_row(y, x / group_size, per_row)
+  prove number < rows * per_row and shows_marks(strip, marks, number)
+  prove number * group_cells + x % group_size / cell_size == y * row_cells(sheet) + x / cell_size
+}
