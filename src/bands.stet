@@ -304,7 +304,13 @@ pub inline fn with_bit(mask: u64, bit: Lane64, is_set: Bool) -> u64 {
   mask | (u64(Int(is_set)) << bit)
 }
 
-pub inline fn Group.solid(self) -> u64 { @inked & ~@stored }
+pub inline fn Group.solid(self) -> u64 {
+  claim every bit in 0..group_cells {
+    has_bit(result, bit) == (has_bit(@inked, bit) and not has_bit(@stored, bit))
+  }
+
+  @inked & ~@stored
+}
 
 pub inline fn Group.position_of(self, bit: Lane64) -> Int {
   position = @first + (@stored & bits_below(bit)).count_ones()

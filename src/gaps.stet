@@ -1,8 +1,13 @@
 // Finds where slips would open gaps in a print, and which stencils should grow to close them.
+part proofs/gaps
+
+import masks { Lane64 }
 import parallel
-import ./bands { Mark, Marks, Print, group_cells }
+import ./bands { Group, Mark, Marks, Print, cell_size, group_cells, has_bit }
+import ./gap_rule
 import ./picture { Side }
 import ./seams { Openings, Tile, Trials }
+import ./sequence { is_order_of }
 import ./slips { Slip }
 
 // The tiles are shared among threads in about this many parts.
@@ -19,67 +24,321 @@ pub data Gaps { marks: Marks, overlaps: List<Overlap>, worst_slips: List<WorstSl
 // The cells of a group that are in at least one of some masks, and in at least two.
 type Tally { once: u64 = 0, twice: u64 = 0 }
 
-fn Tally.add(edit self, mask: u64) { (@once, @twice) = (@once | mask, @twice | (@once & mask)) }
-fn Tally.apart_from(self, mask: u64) -> u64 { @twice | (@once & ~mask) }
-
-// Whether a row's masks have any cell that's within `margin` of a column.
-fn has_near(row: [u64], column: Size, margin: Size) -> Bool {
-  for near in max(column - margin, 0)..min(column + margin + 1, row.size * group_cells) {
-    if bands.has_bit(row[near / group_cells], near % group_cells) { return true }
+inline fn Tally.add(edit self, mask: u64) {
+  claim every bit in 0..group_cells {
+    has_bit(@once, bit) == (has_bit(old @once, bit) or has_bit(mask, bit))
+      and has_bit(@twice, bit)
+        == (has_bit(old @twice, bit) or (has_bit(old @once, bit) and has_bit(mask, bit)))
   }
 
-  false
+  (@once, @twice) = (@once | mask, @twice | (@once & mask))
 }
 
-// Returns the tiles of one band where slips might open gaps. A gap can only be where no other
-// stencil is solid, and near a source, where another has ink and this one isn't solid. Masks show
-// that few cells are like that.
-fn tiles_in(print: Print, visible: [Size], trials: Trials, band: Size) -> List<Tile> {
-  (top, per_row, margin) =
-    (band * bands.band_rows, bands.groups_per_row(print.sheet), trials.margin())
-  bottom = top + bands.row_count(print.sheet, band)
-  (first, end) = (max(top - trials.down, 0), min(bottom + trials.down, print.sheet.height))
-  var inked = List.filled((end - first) * per_row, Tally {}), solid = copy inked
-  var present = List.filled(print.inks.size, List.filled(per_row, u64(0)))
-  for stencil in visible {
-    for y in first..end {
-      for across, group in print.row(stencil, y).groups {
-        inked[(y - first) * per_row + across].add(group.inked)
-        solid[(y - first) * per_row + across].add(group.solid())
-        present[stencil][across] |= group.inked
+// Returns the cells that are in some other mask than this one.
+inline fn Tally.apart_from(self, mask: u64) -> u64 {
+  claim every bit in 0..group_cells {
+    has_bit(result, bit)
+      == (has_bit(@twice, bit) or (has_bit(@once, bit) and not has_bit(mask, bit)))
+  }
+
+  @twice | (@once & ~mask)
+}
+
+// A gap can only be `at_risk`, where a stencil has ink and no other is solid, and near one of its
+// `sources`, where another has ink and it isn't solid. Masks show that few cells are like that.
+type Prospect { inked: u64 = 0, sources: u64 = 0, at_risk: u64 = 0 }
+
+inline fn Prospect.add(edit self, more: Prospect) {
+  claim @includes(old self) and @includes(more)
+
+  @inked |= more.inked
+  @sources |= more.sources
+  @at_risk |= more.at_risk
+}
+
+// Sets each stencil's prospect in one group of one row.
+inline fn look_at(print: Print, y: Size, across: Size, edit prospects: [Prospect]) {
+  require y < print.sheet.height, prospects.size == print.inks.size
+  claim every stencil, prospect in prospects { prospect.has_row(print, stencil, y, across) }
+
+  band = print.bands[y / bands.band_rows]
+  number = y % bands.band_rows * bands.groups_per_row(print.sheet) + across
+  var inked = Tally {}, solid = Tally {}
+  for stencil in 0..print.inks.size {
+    invariant inked.counts(print, y, across, stencil, false)
+      and solid.counts(print, y, across, stencil, true)
+
+    group = visible_group(print, band, stencil, number)
+    inked.add(group.inked)
+    solid.add(group.solid())
+  }
+
+  for stencil in 0..print.inks.size {
+    invariant every done in 0..stencil { prospects[done].has_row(print, done, y, across) }
+
+    group = visible_group(print, band, stencil, number)
+    prospects[stencil] = Prospect {
+      inked: group.inked,
+      sources: inked.apart_from(group.inked) & ~group.solid(),
+      at_risk: group.inked & ~solid.apart_from(group.solid()),
+    }
+
+    prove prospects[stencil].has_row(print, stencil, y, across)
+  }
+}
+
+// An ink with no opacity is as good as blank.
+inline fn visible_group(print: Print, band: bands.Band, stencil: Size, number: Size) -> Group {
+  if print.inks[stencil].opacity == 0 {
+    Group { inked: 0, stored: 0, first: 0 }
+  } else {
+    band[stencil].groups[number]
+  }
+}
+
+// Each stencil's prospects in the same group of several rows: in `all` the rows that are near a
+// band, and in each of the band's own `rows`.
+type Lane { all: List<Prospect>, rows: List<List<u64>> }
+
+fn Lane.new(print: Print, reach: Reach, across: Size) -> Lane {
+  claim result.is_of(print, reach, across)
+
+  count = print.inks.size
+  var all = List.filled(count, Prospect {})
+  var prospects = copy all
+  var rows = List.filled(count, List<u64>())
+  for edit own in rows { own.reserve_exact(reach.bottom - reach.top) }
+  for y in reach.first..reach.end {
+    invariant all.size == count and prospects.size == count and rows.size == count
+    invariant every stencil in 0..count {
+      has_rows(all[stencil], rows[stencil], print, reach, stencil, across, y)
+    }
+
+    look_at(print, y, across, edit prospects)
+    for next, prospect in prospects {
+      invariant all.size == count and rows.size == count
+      invariant every stencil in 0..count {
+        has_rows(
+          all[stencil],
+          rows[stencil],
+          print,
+          reach,
+          stencil,
+          across,
+          y + Int(stencil < next),
+        )
       }
+
+      spec (before, risks) = (all[next], rows[next])
+      all[next].add(prospect)
+      if reach.top <= y < reach.bottom { rows[next].push(prospect.at_risk) }
+      proof one_more_row(
+        before,
+        risks,
+        all[next],
+        rows[next],
+        prospect,
+        print,
+        reach,
+        next,
+        across,
+        y,
+      )
     }
   }
 
-  var tiles = List<Tile>()
-  for moving in visible {
-    var sources = List.filled(per_row, u64(0)), columns = copy sources, at_risk = List<u64>()
-    for y in first..end {
-      for across, group in print.row(moving, y).groups {
-        at = (y - first) * per_row + across
-        sources[across] |= inked[at].apart_from(group.inked) & ~group.solid()
-        at_risk.push(group.inked & ~solid[at].apart_from(group.solid()))
-        if top <= y < bottom { columns[across] |= at_risk[at] }
-      }
+  Lane { all, rows }
+}
+
+// A band's rows are from `top` up to `bottom`, and their sources' from `first` up to `end`.
+type Reach { first: Size, top: Size, bottom: Size, end: Size } where first <= top <= bottom <= end
+
+// Returns whether a stencil may have ink within `margin` cells of a column, and whether it may have
+// a source there.
+fn look_near(lanes: [Lane], stencil: Size, column: Size, margin: Size) -> (Bool, Bool) {
+  claim every near in column - margin..column + margin + 1 {
+    (result.0 or not has_cell(lanes, stencil, near, false))
+      and (result.1 or not has_cell(lanes, stencil, near, true))
+  }
+
+  var has_ink = false, has_source = false
+  for next in max(column - margin, 0)..min(column + margin + 1, lanes.size * group_cells) {
+    invariant every near in column - margin..next {
+      (has_ink or not has_cell(lanes, stencil, near, false))
+        and (has_source or not has_cell(lanes, stencil, near, true))
     }
 
-    for column in 0..per_row * group_cells {
-      if not has_near(columns, column, 0) or not has_near(sources, column, margin) { continue }
-      var from = top, to = bottom
-      while not has_near(at_risk.chunk(from - first, per_row), column, 0) { from += 1 }
-      while not has_near(at_risk.chunk(to - 1 - first, per_row), column, 0) { to -= 1 }
-      layers = visible.filter(stencil => has_near(present[stencil], column, margin))
-      tiles.push(Tile { moving, layers, column, top: from, rows: to - from })
+    prospect = lanes[next / group_cells].all[stencil]
+    has_ink |= has_bit(prospect.inked, next % group_cells)
+    has_source |= has_bit(prospect.sources, next % group_cells)
+  }
+
+  (has_ink, has_source)
+}
+
+// Returns the rows of one column of a band where a stencil's slips might open gaps.
+fn tile_at(
+  print: Print,
+  order: [Size],
+  trials: Trials,
+  reach: Reach,
+  lanes: [Lane],
+  moving: Size,
+  column: Size,
+) -> Tile? {
+  proved require are_lanes(lanes, print, reach)
+    and reach.suits(print, trials)
+    and is_order_of(order, print.inks.size)
+  proved require moving < print.inks.size and column < lanes.size * group_cells
+  claim if result is some(tile) { tile.is_of(print, order, trials) and tile.moving == moving }
+  claim every y in reach.top..reach.bottom {
+    every x in column * cell_size..(column + 1) * cell_size {
+      if trials.open(print, order, moving, x, y) { result is some(tile) and tile.has(x, y) }
+    }
+  }
+
+  (lane, bit, margin) = (lanes[column / group_cells], column % group_cells, trials.margin())
+  prove every y in reach.top..reach.bottom {
+    every x in column * cell_size..(column + 1) * cell_size {
+      every slip in trials.slips {
+        if gap_rule.is_gap(print, order, moving, slip, x, y) {
+          is_prospect(lanes, trials, reach, moving, column, y)
+        }
+      }
+    }
+  } by {
+    gap_is_prospect(print, order, trials, reach, lanes, moving, slip, x, y)
+  }
+
+  if not has_bit(lane.all[moving].at_risk, bit) or not look_near(lanes, moving, column, margin).1 {
+    return none
+  }
+
+  from = try lane.rows[moving].find_where(at_risk => has_bit(at_risk, bit))
+  last = try lane.rows[moving].find_last_where(at_risk => has_bit(at_risk, bit))
+  is_near = List.filled_by(print.inks.size, stencil => {
+    print.inks[stencil].opacity != 0
+      and (stencil == moving or look_near(lanes, stencil, column, margin).0)
+  })
+
+  if not is_near[moving] {
+    prove every y in reach.top..reach.bottom {
+      every x in column * cell_size..(column + 1) * cell_size {
+        every slip in trials.slips { not gap_rule.is_gap(print, order, moving, slip, x, y) }
+      }
+    } by {
+      gap_rule.is_between_inks(print, order, moving, slip, x, y)
+    }
+
+    return none
+  }
+
+  layers = order.filter(stencil => is_near.get(stencil) == true)
+  tile = Tile { moving, layers, column, top: reach.top + from, rows: last + 1 - from }
+  proof has_its_layers(print, order, trials, reach, lanes, is_near, tile)
+  tile
+}
+
+// Returns the tiles of one band where slips might open gaps.
+fn tiles_in(print: Print, order: [Size], trials: Trials, band: Size) -> List<Tile> {
+  spec top = band * bands.band_rows
+  require band < print.bands.size
+  proved require is_order_of(order, print.inks.size)
+  claim are_tiles(result, print, order, trials)
+  claim covers_rows(result, print, order, trials, top, top + bands.band_rows)
+
+  reach = reach_of(print, trials, band)
+  lanes = List.filled_by(bands.groups_per_row(print.sheet), across => Lane(print, reach, across))
+  var tiles = List<Tile>()
+  for done, moving in order {
+    invariant are_tiles(tiles, print, order, trials)
+    invariant every earlier in order[..done] {
+      covers(tiles, print, order, trials, earlier, reach.top, reach.bottom, print.sheet.width)
+    }
+
+    spec before = tiles
+    for column in 0..lanes.size * group_cells {
+      invariant are_tiles(tiles, print, order, trials) and before.is_prefix_of(tiles)
+      invariant covers(
+        tiles,
+        print,
+        order,
+        trials,
+        moving,
+        reach.top,
+        reach.bottom,
+        column * cell_size,
+      )
+
+      if tile_at(print, order, trials, reach, lanes, moving, column) is some(tile) {
+        tiles.push(tile)
+      }
     }
   }
 
   tiles
 }
 
-fn overlap_of(print: Print, found: [List<Openings>], stencil: Size) -> Overlap {
+fn reach_of(print: Print, trials: Trials, band: Size) -> Reach {
+  top = band * bands.band_rows
+  bottom = top + bands.row_count(print.sheet, band)
+  Reach {
+    first: max(top - trials.down, 0),
+    top,
+    bottom,
+    end: min(bottom + trials.down, print.sheet.height),
+  }
+}
+
+fn all_tiles(print: Print, order: [Size], trials: Trials) -> List<Tile> {
+  require print.is_whole()
+  proved require is_order_of(order, print.inks.size)
+  claim are_tiles(result, print, order, trials)
+    and covers_rows(result, print, order, trials, 0, print.sheet.height)
+
+  by_band = parallel.filled_by(print.bands.size, band => tiles_in(print, order, trials, band))
+  var tiles = List<Tile>()
+  for band, more in take by_band {
+    invariant are_tiles(tiles, print, order, trials)
+      and covers_rows(tiles, print, order, trials, 0, band * bands.band_rows)
+
+    proof covers_more(
+      tiles,
+      more,
+      print,
+      order,
+      trials,
+      band * bands.band_rows,
+      (band + 1) * bands.band_rows,
+    )
+    tiles.append(more)
+  }
+
+  tiles
+}
+
+// What's found in some of the tiles. `openings` has an item for each stencil.
+type Part { gaps: List<Mark>, openings: List<Openings> }
+
+fn try_tiles(print: Print, order: [Size], trials: Trials, tiles: [Tile]) -> Part {
+  proved require are_tiles(tiles, print, order, trials)
+  claim are_gaps_of(result.gaps, tiles, print, order, trials)
+
+  var gaps = List<Mark>(), openings = List.filled(print.inks.size, Openings {})
+  for done, tile in tiles {
+    invariant are_gaps_of(gaps, tiles[..done], print, order, trials)
+
+    prove tiles[..done + 1] == tiles[..done] + [tile]
+    openings[tile.moving].add_tile(print, proof_only(order), trials, tile, edit gaps)
+  }
+
+  Part { gaps, openings }
+}
+
+fn overlap_of(print: Print, found: [Part], stencil: Size) -> Overlap {
   var marks = List<Mark>(), under = Set<Size>()
   for part in found {
-    for openings in part {
+    for openings in part.openings {
       for growth in openings.growths {
         if growth.stencil != stencil { continue }
         marks.extend(growth.marks)
@@ -91,10 +350,10 @@ fn overlap_of(print: Print, found: [List<Openings>], stencil: Size) -> Overlap {
   Overlap { marks: Marks.of(print.sheet, marks), under }
 }
 
-fn worst_of(all_slips: [Slip], found: [List<Openings>], stencil: Size) -> WorstSlip? {
+fn worst_of(all_slips: [Slip], found: [Part], stencil: Size) -> WorstSlip? {
   var gap_counts = List.filled(all_slips.size, 0)
   for part in found {
-    for at, count in part[stencil].gap_counts { gap_counts[at] += count }
+    for at, count in part.openings[stencil].gap_counts { gap_counts[at] += count }
   }
 
   at = try gap_counts.find_max_by(count => count)
@@ -104,26 +363,53 @@ fn worst_of(all_slips: [Slip], found: [List<Openings>], stencil: Size) -> WorstS
 
 // Moves each stencil in turn by every slip of up to `distance` pixels.
 pub fn find(print: Print, order: [Size], distance: Side) -> Gaps {
-  all_slips = slips.up_to(distance, print.sheet)
-  trials = Trials(all_slips)
-  visible = order.filter(stencil => print.inks[stencil].opacity != 0)
-  tiles =
-    parallel.filled_by(print.bands.size, band => tiles_in(print, visible, trials, band)).flatten()
+  spec sheet = print.sheet
+  proved require is_order_of(order, print.inks.size)
 
-  found = parallel.map(tiles.chunks(1 + tiles.size / part_count).list(), part => {
-    var openings = List.filled(print.inks.size, Openings {})
-    for tile in part { openings[tile.moving].add_tile(print, trials, tile) }
-    openings
+  // A pixel is marked if some slip would open a gap there, and only then.
+  claim every y in 0..sheet.height {
+    every x in 0..sheet.width {
+      result.marks.has(sheet, x, y) == gap_rule.can_open(print, order, distance, x, y)
+    }
+  }
+
+  // Paper that the artist left bare is never marked.
+  claim every y in 0..sheet.height {
+    every x in 0..sheet.width {
+      if print.is_bare(x, y) { not result.marks.has(sheet, x, y) }
+    }
+  }
+
+  trials = Trials(slips.up_to(distance, print.sheet))
+  tiles = all_tiles(print, order, trials)
+  size = 1 + tiles.size / part_count
+  found = parallel.filled_by(tiles.size.ceil_div(size), part => {
+    try_tiles(print, order, trials, tiles[part * size..min(part * size + size, tiles.size)])
   })
 
   var marks = List<Mark>()
-  for part in found {
-    for openings in part { marks.extend(openings.gaps) }
+  for done, part in found {
+    invariant are_gaps_of(marks, tiles[..min(done * size, tiles.size)], print, order, trials)
+
+    spec (start, end) = (done * size, min(done * size + size, tiles.size))
+    prove tiles[..end] == tiles[..start] + tiles[start..end]
+    proof more_gaps(marks, part.gaps, tiles[..start], tiles[start..end], print, order, trials)
+    marks.extend(part.gaps)
+  }
+
+  prove every y in 0..sheet.height {
+    every x in 0..sheet.width {
+      bands.has_pixel(marks, sheet, x, y) == gap_rule.can_open(print, order, distance, x, y)
+        and not (print.is_bare(x, y) and gap_rule.can_open(print, order, distance, x, y))
+    }
+  } by {
+    prove tiles[..tiles.size] == tiles
+    finds_all(tiles, print, order, trials, distance, x, y)
   }
 
   Gaps {
     marks: Marks.of(print.sheet, marks),
     overlaps: parallel.filled_by(print.inks.size, stencil => overlap_of(print, found, stencil)),
-    worst_slips: List.filled_by(print.inks.size, stencil => worst_of(all_slips, found, stencil)),
+    worst_slips: List.filled_by(print.inks.size, stencil => worst_of(trials.slips, found, stencil)),
   }
 }

@@ -21,33 +21,120 @@ pub Slip is Shown {
   }
 }
 
-pub fn Slip.steps(self) -> Int { max(@right.abs(), @down.abs()) }
+pub fn Slip.steps(self) -> Int {
+  claim result == @length()
 
-// A slip is reached a pixel at a time, first diagonally and then straight on.
+  max(@right.abs(), @down.abs())
+}
+
+pub spec fn Slip.length(self) -> Int { max(max(@right, -@right), max(@down, -@down)) }
+
+// A slip is reached a pixel at a time, first diagonally and then straight on. This is how far it
+// has got after some steps.
+pub spec fn Slip.after(self, steps: Int) -> Slip {
+  if steps <= 0 { return Slip { right: 0, down: 0 } }
+  Slip { right: max(min(@right, steps), -steps), down: max(min(@down, steps), -steps) }
+}
+
+pub spec fn Slip.is_within(self, distance: Int) -> Bool {
+  @right * @right + @down * @down <= distance * distance
+}
+
+// Whether it leaves some of a stencil on the sheet.
+pub spec fn Slip.stays_on(self, sheet: Sheet) -> Bool {
+  -sheet.width < @right < sheet.width and -sheet.height < @down < sheet.height
+}
+
 fn Slip.step_back(self) -> Slip {
+  claim result == @after(@length() - 1)
+
   Slip {
     right: if @right.abs() == @steps() { @right - @right.sign() } else { @right },
     down: if @down.abs() == @steps() { @down - @down.sign() } else { @down },
   }
 }
 
+// The last of some slips, or none at all.
+pub spec fn latest(slips: [Slip]) -> Slip { slips.last() else Slip { right: 0, down: 0 } }
+
+// Whether the slips come depth first, so that each goes a step on from somewhere on the way to the
+// one before it.
+pub spec fn is_walk(slips: [Slip]) -> Bool {
+  every at, slip in slips {
+    before = if at == 0 { Slip { right: 0, down: 0 } } else { slips[at - 1] }
+    0 < slip.length() <= before.length() + 1
+      and slip.after(slip.length() - 1) == before.after(slip.length() - 1)
+  }
+}
+
+// Whether a slip is one to try, and goes on from another.
+spec fn is_beyond(slip: Slip, from: Slip, distance: Int, sheet: Sheet) -> Bool {
+  slip.is_within(distance)
+    and slip.stays_on(sheet)
+    and slip.length() > from.length()
+    and slip.after(from.length()) == from
+}
+
+proof fn nearer_on_the_way(slip: Slip, steps: Int, distance: Int) {
+  require slip.is_within(distance)
+  claim slip.after(steps).is_within(distance)
+
+  part = slip.after(steps)
+  prove part.right * part.right <= slip.right * slip.right
+    and part.down * part.down <= slip.down * slip.down
+}
+
+// Which of the nine pixels around one slip another goes through, row by row.
+spec fn way_of(slip: Slip, from: Slip) -> Int {
+  next = slip.after(from.length() + 1)
+  3 * (next.down - from.down + 1) + next.right - from.right + 1
+}
+
 fn add_onward(edit slips: List<Slip>, from: Slip, distance: Side, sheet: Sheet) {
-  for down in from.down - 1..=from.down + 1 {
-    for right in from.right - 1..=from.right + 1 {
-      slip = Slip { right, down }
-      is_near = right * right + down * down <= distance * distance
-      is_on_sheet = right.abs() < sheet.width and down.abs() < sheet.height
-      if slip != from and slip.step_back() == from and is_near and is_on_sheet {
-        slips.push(slip)
-        add_onward(edit slips, slip, distance, sheet)
+  proved require is_walk(slips) and latest(slips) == from
+  claim is_walk(slips) and (old slips).is_prefix_of(slips)
+  claim latest(slips).length() >= from.length() and latest(slips).after(from.length()) == from
+  claim every at in old slips.size..slips.size { slips[at].is_within(distance) }
+  claim every slip: Slip {
+    if is_beyond(slip, from, distance, sheet) { slips.has(slip) }
+  }
+
+  for way in 0..9 {
+    invariant is_walk(slips) and (old slips).is_prefix_of(slips)
+    invariant latest(slips).length() >= from.length() and latest(slips).after(from.length()) == from
+    invariant every at in old slips.size..slips.size { slips[at].is_within(distance) }
+    invariant every slip: Slip {
+      if is_beyond(slip, from, distance, sheet) and way_of(slip, from) < way { slips.has(slip) }
+    }
+
+    (right, down) = (from.right + way % 3 - 1, from.down + way / 3 - 1)
+    next = Slip { right, down }
+    prove every slip: Slip {
+      if is_beyond(slip, from, distance, sheet) and way_of(slip, from) == way {
+        is_beyond(next, from, distance, sheet)
+          and next.length() == from.length() + 1
+          and (slip == next or is_beyond(slip, next, distance, sheet))
       }
+    } by {
+      nearer_on_the_way(slip, from.length() + 1, distance)
+    }
+
+    is_near = right * right + down * down <= distance * distance
+    is_on_sheet = right.abs() < sheet.width and down.abs() < sheet.height
+    if next != from and next.step_back() == from and is_near and is_on_sheet {
+      slips.push(next)
+      add_onward(edit slips, next, distance, sheet)
     }
   }
 }
 
-// Lists every slip of up to `distance` that leaves some of a stencil on the sheet. They come depth
-// first, so each is reached by way of the latest one that has a step fewer.
+// Lists every slip of up to `distance` that leaves some of a stencil on the sheet.
 pub fn up_to(distance: Side, sheet: Sheet) -> List<Slip> {
+  claim is_walk(result) and every slip in result { slip.is_within(distance) }
+  claim every slip: Slip {
+    if slip.is_within(distance) and slip.stays_on(sheet) and slip.length() > 0 { result.has(slip) }
+  }
+
   var slips = List<Slip>()
   add_onward(edit slips, Slip { right: 0, down: 0 }, distance, sheet)
   slips
