@@ -1,7 +1,10 @@
 // These tests run the real main on a simulated machine.
+import codec
+import random
 import server/scenarios { CommandResult, read_file, read_file_bytes, run_command }
 import ./maps { blue, red }
-import ./picture { Color }
+import ./picture { Color, Picture, Sheet }
+import ./plain
 import ./png
 import ./samples { hill, paper, sky, sun }
 
@@ -129,5 +132,98 @@ test "a missing job and a wrong command line have their own exit codes" with sce
 
     expect run_command("job").exit_code == 2
     expect run_command("job out -n 0").exit_code == 2
+  })
+}
+
+fn hex_of(color: Color) -> Text { "#{codec.hex(color)}" }
+
+// Black prints. A file with a palette makes the command read all of them whole.
+fn scan_of(sheet: Sheet, coverage: [u8], has_palette: Bool) -> List<u8> {
+  var rows = List<u8>()
+  for at, value in coverage {
+    if at % sheet.width == 0 { rows.push(0) }
+    rows.push(255 - value)
+  }
+
+  var chunks: List<(Str, List<u8>)> = [("IDAT", samples.packed(rows))]
+  if has_palette {
+    chunks.insert(0, ("PLTE", List.filled_by(3 * 256, at => u8(at / 3))))
+  }
+
+  samples.png_file(sheet.width, sheet.height, 8, if has_palette { 3 } else { 0 }, chunks)
+}
+
+// The stencils are named s0, s1 and so on, and slip by a pixel.
+fn write_job(print: plain.Print, drawing: Picture, sequence: [Size], has_palette: Bool) {
+  var entries = List<Text>()
+  for index, plain.Stencil { ink, coverage } in print.stencils {
+    scenarios.write_file("job/{index}.png", scan_of(print.sheet, coverage, has_palette))
+    entries.push("""
+      \{"name": "s{index}", "scan": "{index}.png", "color": "{hex_of(ink.color)}",
+        "opacity": {F64(ink.opacity) / 255.0}}
+      """)
+  }
+
+  scenarios.write_file("job/drawing.png", samples.encode(drawing))
+  scenarios.write_file(
+    "job/job.json",
+    """
+      \{"paper": "{hex_of(print.paper)}", "drawing": "drawing.png", "slip": 1,
+        "stencils": [{entries.join(", ")}],
+        "sequences": [["s{sequence[0]}", "s{sequence[1]}"]]}
+      """,
+  )
+}
+
+fn expect_proof(name: Str, print: plain.Print, order: [Size]) {
+  expect colors_in(name)
+    == List.filled_by(print.sheet.area(), at => plain.color_at(print, order, at))
+}
+
+fn pixels_of(name: Str, color: Color) -> Set<Int> {
+  colors = colors_in(name)
+  Set.of(List.filled_by(colors.size, pixel => pixel).filter(pixel => colors[pixel] == color))
+}
+
+fn expect_plain_orders(print: plain.Print, ranking: [(Int, List<Size>)], report: Str) {
+  for rank, (error, order) in ranking.first_items(3) {
+    expect_proof("out/proof-{rank + 1}.png", print, order)
+    difference = (F64(error) / F64(3 * print.sheet.area())).sqrt().to_fixed(2)
+    names = order.map(index => "s{index}").join(", ")
+    expect report.lines()[2 + rank].ends_with(" {difference}  {names}")
+  }
+
+  expect read_file_bytes("out/proof-{min(ranking.size, 3) + 1}.png") is none
+}
+
+fn expect_plain_gaps(print: plain.Print, order: [Size]) {
+  gaps = plain.gaps(print, order, 1)
+  expect pixels_of("out/gaps.png", red) == Set.of(gaps.map(gap => gap.pixel))
+  for index in order {
+    (map, grown) =
+      ("out/overlap-{index + 1}-s{index}.png", gaps.filter(gap => gap.growing == index))
+    if grown.is_empty() {
+      expect read_file_bytes(map) is none
+    } else {
+      expect pixels_of(map, red) == Set.of(grown.map(gap => gap.grow_at))
+    }
+  }
+}
+
+// The proofs stop at either end of the command: at reading a job, and at what goes in which file.
+test "a job's results match the plain version, from its files to theirs" (seed: u32)
+    with scenarios {
+  var rng = random.new(seed)
+  sheet = [Sheet { width: 2, height: 65 }, Sheet { width: 35, height: 2 }][rng.below(2)]
+  (print, drawing) = (samples.any_print(edit rng, sheet, 3), samples.any_picture(edit rng, sheet))
+  (sequence, has_palette) =
+    (samples.any_order(edit rng, 3).filter(index => index != seed % 3), rng.below(3) == 0)
+  ranking = plain.ranking(print, drawing, [sequence])
+  scenarios.run(main, autostart: false, () => {
+    write_job(print, drawing, sequence, has_palette)
+    result = run_command("job out")
+    expect result.exit_code == 0 and result.stderr == ""
+    expect_plain_orders(print, ranking, result.stdout)
+    expect_plain_gaps(print, ranking[0].1)
   })
 }
