@@ -222,7 +222,6 @@ inline fn pack(
   var next = 0, before = u8(0)  // The latest cell to be visited ends in this pixel.
   var rest = edges_of(solid, mixed)
   while rest != 0 {
-    invariant 0 <= next <= 64 and (old cells).is_prefix_of(cells)
     invariant cells.size == group.first + group.stored.count_ones()
     invariant every j in 0..64 { has_bit(rest, j) == (j >= next and is_edge(solid, mixed, j)) }
     invariant every j in next..64 {
@@ -321,7 +320,6 @@ pub inline fn Group.cell(self, cells: [Cell], bit: Lane64) -> Cell {
   proved require starts_flat(cells)
   claim every k in 0..cell_size { result[k] == @pixel(cells, bit, k) }
 
-  proof unfold rank(@stored, bit)
   cells[@position_of(bit)]
 }
 
@@ -438,14 +436,12 @@ pub fn Print.new(
 
   var bands = List.filled(band_count(sheet), Band())
   for stencil, own in take strips {
-    invariant bands.size == band_count(sheet)
     invariant every number, band in bands {
       band.size == stencil
         and every at, strip in band { identical(strip, (old strips)[at][number]) }
     }
 
     for next, strip in take own {
-      invariant bands.size == band_count(sheet)
       invariant every number, band in bands {
         band.size == stencil + Int(number < next)
           and every at, kept in band { identical(kept, (old strips)[at][number]) }
@@ -489,10 +485,6 @@ inline fn Strip.row(self, y: Size) -> Row {
   row = Row { groups: @groups.chunk(y, per_row), cells: @cells }
   prove every column: Int {
     every k in 0..cell_size { row.pixel(column, k) == @coverage(column * cell_size + k, y) }
-  } by {
-    if 0 <= column < per_row * group_cells {
-      pixel_in_row(self, y, column / group_cells, column % group_cells, k)
-    }
   }
 
   row
@@ -640,16 +632,8 @@ pub fn Marks.of(sheet: Sheet, take loose: List<Mark>) -> Marks {
     }
 
     band = mark.place / per_band
-    spec before = bands
     gather(edit bands[band], proof_only(loose[..done]), mark, band * per_band, per_band)
     prove loose[..done + 1] == loose[..done] + [mark]
-    prove every other, marks in bands {
-      are_gathered(marks, loose[..done + 1], other * per_band, per_band)
-    } by {
-      if other != band {
-        in_other_band(before[other], loose[..done], mark, other, per_band)
-      }
-    }
   }
 
   marks = Marks { bands }
@@ -680,9 +664,6 @@ inline fn gather(
   }
 
   spec before = marks
-  prove are_rising(marks) and every place in 0.._count {
-    every k in 0..cell_size { has_mark(marks, place, k) == has_mark(old marks, place, k) }
-  }
 
   marks[marks.size - 1].pixels |= mark.pixels
   proof joins_last(before, marks, _earlier, mark, first, _count)
@@ -744,20 +725,6 @@ inline fn read_marks(
 
   var marked = u64(0)
   while marks.get(next) is some(mark) and mark.place / group_cells == number {
-    invariant old next <= next <= marks.size
-    invariant every at in old next..next {
-      own = marks[at].place % group_cells
-      marks[at].place / group_cells == number
-        and has_bit(marked, own)
-        and pixels[own] == marks[at].pixels
-    }
-
-    invariant every bit in 0..group_cells {
-      if has_bit(marked, bit) {
-        any at in old next..next { marks[at].place == number * group_cells + bit }
-      }
-    }
-
     marked = with_bit(marked, mark.place % group_cells, true)
     pixels[mark.place % group_cells] = mark.pixels
     next += 1

@@ -47,8 +47,6 @@ pub spec fn are_same(piles: [Deferred], others: [Deferred]) -> Bool {
 pub proof fn same_total(piles: [Deferred], others: [Deferred], order: [Size]) {
   require are_same(piles, others)
   claim total(piles, order) == total(others, order)
-
-  prove every n in 0..piles.size + 1 { total(piles[..n], order) == total(others[..n], order) }
 }
 
 // An order of all the stencils, and when each of them is printed in it.
@@ -88,11 +86,7 @@ fn Deferred.learn(edit self, orders: [List<Size>]) {
   unknown = new.keys().sorted()
   (tree, leaves) = Tree.of(@pile.stencils.size, unknown)
   errors = @pile.errors(@print, tree)
-  for index, order in unknown {
-    invariant every members, error in @known { error == @pile.error(@print, members) }
-
-    @known[order] = errors[leaves[index]]
-  }
+  for index, order in unknown { @known[order] = errors[leaves[index]] }
 }
 
 fn Deferred.error_of(self, members: [Size]) -> Int {
@@ -135,14 +129,7 @@ fn totals_of(edit piles: [Deferred], all_turns: [Turns]) -> List<Int> {
   claim every index, turns in all_turns { result[index] == total(old piles, turns.order) }
 
   var totals = List.filled(all_turns.size, 0)
-  for next in 0..piles.size {
-    invariant are_same(piles, old piles) and totals.size == all_turns.size
-    invariant every index, turns in all_turns {
-      totals[index] == total((old piles)[..next], turns.order)
-    }
-
-    piles[next].add_errors(all_turns, edit totals)
-  }
+  for next in 0..piles.size { piles[next].add_errors(all_turns, edit totals) }
 
   totals
 }
@@ -157,27 +144,17 @@ pub fn errors_of(edit piles: [Deferred], orders: [[Size]]) -> List<Int> {
   size = max(piles.size.ceil_div(part_count), 1)
   var parts = List.filled(piles.size.ceil_div(size), List<Int>())
   parallel.each_index(parts.size, part => {
-    invariant are_same(piles, old piles)
     invariant every done in 0..part {
       are_totals(parts[done], part_of(old piles, size, done), all_turns)
     }
 
-    spec before = piles
     parts[part] = totals_of(edit piles.chunk_up_to(part, size), all_turns)
-    prove every turns in all_turns {
-      total(part_of(before, size, part), turns.order)
-        == total(part_of(old piles, size, part), turns.order)
-    } by {
-      same_total(part_of(before, size, part), part_of(old piles, size, part), turns.order)
-    }
   })
 
   var totals = List.filled(orders.size, 0)
   for part, more in parts {
     invariant are_totals(totals, (old piles)[..min(part * size, piles.size)], all_turns)
 
-    prove (old piles)[..min((part + 1) * size, piles.size)]
-      == (old piles)[..min(part * size, piles.size)] + part_of(old piles, size, part)
     for index, edit sum in totals { sum += more[index] }
   }
 

@@ -99,7 +99,6 @@ pub proof fn both_ends(print: Print, order: [Size], moving: Size, slip: Slip, x:
   claim joint(print, order, none, x, y) > least
     and joint(print, order, none, x - slip.right, y - slip.down) > least
 
-  unfold is_gap(print, order, moving, slip, x, y)
   prove intended(print, order, slip, 0, x, y) > least
     and intended(print, order, slip, slip.length(), x, y) > least
 }
@@ -117,10 +116,7 @@ proof fn without_one(print: Print, order: [Size], moving: Size, x: Int, y: Int) 
   claim has_other(print, order, moving, x, y)
     or (others == 0 and all == if order.has(moving) { own } else { 0 })
 
-  if order.last() is some(last) {
-    prove order == order[..order.size - 1] + [last]
-    without_one(print, order[..order.size - 1], moving, x, y)
-  }
+  if order.last() is some(last) { without_one(print, order[..order.size - 1], moving, x, y) }
 }
 
 // Leaving out stencils that don't ink a pixel makes no difference to it.
@@ -141,30 +137,6 @@ pub proof fn only_inks_count(
 
   if order.last() is some(last) {
     earlier = order[..order.size - 1]
-    prove order == earlier + [last]
     only_inks_count(print, earlier, kept, left_out, x, y)
-    joint_one_more(
-      print,
-      earlier.filter(stencil => kept.get(stencil) == true),
-      last,
-      left_out,
-      x,
-      y,
-    )
   }
-}
-
-pub proof fn joint_one_more(
-  print: Print,
-  order: [Size],
-  last: Size,
-  left_out: Size?,
-  x: Int,
-  y: Int,
-) {
-  under = joint(print, order, left_out, x, y)
-  claim joint(print, order + [last], left_out, x, y)
-    == if left_out == last { under } else { joined(under, visible(print, last, x, y)) }
-
-  prove (order + [last])[..order.size] == order
 }

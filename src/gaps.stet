@@ -109,14 +109,8 @@ fn Lane.new(print: Print, reach: Reach, across: Size) -> Lane {
   var rows = List.filled(count, List<u64>())
   for edit own in rows { own.reserve_exact(reach.bottom - reach.top) }
   for y in reach.first..reach.end {
-    invariant all.size == count and prospects.size == count and rows.size == count
-    invariant every stencil in 0..count {
-      has_rows(all[stencil], rows[stencil], print, reach, stencil, across, y)
-    }
-
     look_at(print, y, across, edit prospects)
     for next, prospect in prospects {
-      invariant all.size == count and rows.size == count
       invariant every stencil in 0..count {
         has_rows(
           all[stencil],
@@ -163,11 +157,6 @@ fn look_near(lanes: [Lane], stencil: Size, column: Size, margin: Size) -> (Bool,
 
   var has_ink = false, has_source = false
   for next in max(column - margin, 0)..min(column + margin + 1, lanes.size * group_cells) {
-    invariant every near in column - margin..next {
-      (has_ink or not has_cell(lanes, stencil, near, false))
-        and (has_source or not has_cell(lanes, stencil, near, true))
-    }
-
     prospect = lanes[next / group_cells].all[stencil]
     has_ink |= has_bit(prospect.inked, next % group_cells)
     has_source |= has_bit(prospect.sources, next % group_cells)
@@ -251,7 +240,6 @@ fn tiles_in(print: Print, order: [Size], trials: Trials, band: Size) -> List<Til
   lanes = List.filled_by(bands.groups_per_row(print.sheet), across => Lane(print, reach, across))
   var tiles = List<Tile>()
   for done, moving in order {
-    invariant are_tiles(tiles, print, order, trials)
     invariant every earlier in order[..done] {
       covers(tiles, print, order, trials, earlier, reach.top, reach.bottom, print.sheet.width)
     }
@@ -302,6 +290,7 @@ fn all_tiles(print: Print, order: [Size], trials: Trials) -> List<Tile> {
     invariant are_tiles(tiles, print, order, trials)
       and covers_rows(tiles, print, order, trials, 0, band * bands.band_rows)
 
+    // Each band's tiles take up where the last one's left off.
     proof covers_more(
       tiles,
       more,
@@ -328,7 +317,6 @@ fn try_tiles(print: Print, order: [Size], trials: Trials, tiles: [Tile]) -> Part
   for done, tile in tiles {
     invariant are_gaps_of(gaps, tiles[..done], print, order, trials)
 
-    prove tiles[..done + 1] == tiles[..done] + [tile]
     openings[tile.moving].add_tile(print, proof_only(order), trials, tile, edit gaps)
   }
 
@@ -392,7 +380,6 @@ pub fn find(print: Print, order: [Size], distance: Side) -> Gaps {
     invariant are_gaps_of(marks, tiles[..min(done * size, tiles.size)], print, order, trials)
 
     spec (start, end) = (done * size, min(done * size + size, tiles.size))
-    prove tiles[..end] == tiles[..start] + tiles[start..end]
     proof more_gaps(marks, part.gaps, tiles[..start], tiles[start..end], print, order, trials)
     marks.extend(part.gaps)
   }
@@ -403,7 +390,6 @@ pub fn find(print: Print, order: [Size], distance: Side) -> Gaps {
         and not (print.is_bare(x, y) and gap_rule.can_open(print, order, distance, x, y))
     }
   } by {
-    prove tiles[..tiles.size] == tiles
     finds_all(tiles, print, order, trials, distance, x, y)
   }
 

@@ -38,10 +38,6 @@ pub spec fn plainly_laid(under: Color, dabs: [Dab]) -> Color {
   last.over(plainly_laid(under, dabs[..dabs.size - 1]))
 }
 
-pub proof fn laid_last(under: Color, dabs: [Dab], last: Dab) {
-  claim plainly_laid(under, dabs + [last]) == last.over(plainly_laid(under, dabs))
-}
-
 // A byte in a 16-bit lane, where it has room to be multiplied.
 pub type Level = u16 where it <= 255
 

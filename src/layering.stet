@@ -1,6 +1,5 @@
 // When two orders print the same. Only claims use this module.
 import ./bands { Print }
-import ./ink
 import ./sequence { comes_before, is_order_of, turn_of }
 
 // Whether two orders give every pixel the same color.
@@ -30,7 +29,6 @@ pub proof fn same_color(print: Print, order: [Size], other: [Size], x: Int, y: I
   claim print.plain_color(order, x, y) == print.plain_color(other, x, y)
 
   sequence.turns_are_positions(order, print.inks.size)
-  sequence.turns_are_positions(other, print.inks.size)
   same_so_far(print, order, other, x, y, order.size, other.size)
 }
 
@@ -48,13 +46,11 @@ proof fn same_so_far(print: Print, order: [Size], other: [Size], x: Int, y: Int,
   claim print.plain_color(order[..i], x, y) == print.plain_color(other[..j], x, y)
 
   if i > 0 { one_more(print, order[..i], x, y) }
-  if j > 0 { one_more(print, other[..j], x, y) }
   if i > 0 and print.coverage(order[i - 1], x, y) == 0 {
     same_so_far(print, order, other, x, y, i - 1, j)
   } else if j > 0 and print.coverage(other[j - 1], x, y) == 0 {
     same_so_far(print, order, other, x, y, i, j - 1)
   } else if i > 0 or j > 0 {
-    prove i > 0 and j > 0 and order[i - 1] == other[j - 1]
     same_so_far(print, order, other, x, y, i - 1, j - 1)
   }
 }
@@ -67,5 +63,4 @@ pub proof fn one_more(print: Print, order: [Size], x: Int, y: Int) {
 
   dabs = earlier.map(stencil => print.dab(stencil, x, y))
   prove order.map(stencil => print.dab(stencil, x, y)) == dabs + [last]
-  ink.laid_last(print.paper, dabs, last)
 }

@@ -55,7 +55,6 @@ pub fn of_gaps(take printed: Scene, gaps: Strip, omissions: Strip) -> Scene {
     marks = scenes.dabs_of(map.marks, number, bit, k)
     two_marks(scenes.plainly_faded(plain.pixel(number, bit, k)), marks)
     unfold map.pixel(number, bit, k)
-    unfold plain.pixel(number, bit, k)
   }
 
   map
@@ -75,20 +74,6 @@ proof fn two_marks(under: Color, marks: [Dab]) {
     } else {
       under
     }
-
-  prove marks == [marks[0]] + [marks[1]]
-
-  ink.laid_last(under, [marks[0]], marks[1])
-  ink.laid_last(under, [], marks[0])
-  prove every channel in 0..3 {
-    marks[0].over(under)[channel]
-      == if marks[0].coverage != 0 { marks[0].ink.color[channel] } else { under[channel] }
-  }
-
-  prove every channel in 0..3 {
-    marks[1].coverage == 0
-      or marks[1].over(marks[0].over(under))[channel] == marks[1].ink.color[channel]
-  }
 }
 
 pub fn of_overlap(coverage: Strip, overlap: Strip) -> Scene {

@@ -70,6 +70,8 @@ fn pass_errors_up(tree: Tree, edit errors: [Int]) {
 
   for parent in reverse 0..tree.nodes.size {
     invariant every at in 0..parent { errors[at] == (old errors)[at] }
+
+    // A node that's done has the least error of any leaf beneath it.
     invariant every at in parent..errors.size { is_least(tree, old errors, errors, at) }
 
     if parent + 1 == tree.nodes[parent].end { continue }
@@ -92,7 +94,6 @@ fn best_child(tree: Tree, errors: [Int], parent: Size) -> Size {
       if is_child(tree.nodes, parent, at) { errors[best] <= errors[at] }
     }
 
-    proof trees.next_child(tree, parent, child)
     if errors[child] < errors[best] { best = child }
     child = tree.nodes[child].end
   }
@@ -108,11 +109,6 @@ fn table_of(tree: Tree, errors: [Int]) -> (List<Row>, List<Size?>) {
 
   var rows = List<Row>(), row_nodes: List<Size?> = [root, none]
   while rows.size < row_nodes.size {
-    invariant rows.size <= row_nodes.size and starts_table(row_nodes)
-    invariant every at, row in rows {
-      row.is_of(row_nodes[at], tree.width, row_nodes, tree, errors)
-    }
-
     var row = Row { rises: [0; widest_table], next: [finished; widest_table] }
     if row_nodes[rows.size] is some(parent) { row.fill(tree, errors, parent, edit row_nodes) }
     rows.push(row)
@@ -134,12 +130,6 @@ fn Row.fill(edit self, tree: Tree, errors: [Int], take parent: Size, edit row_no
     and @is_of(parent, tree.width, row_nodes, tree, errors)
 
   for member in 0..tree.width {
-    invariant (old row_nodes).is_prefix_of(row_nodes)
-      and @is_of(parent, member, row_nodes, tree, errors)
-    invariant every later in member..widest_table {
-      @rises[later] == 0 and @next[later] == finished
-    }
-
     child = tree.child(parent, member) else continue
     @rises[member] = errors[child] - errors[parent]
     if tree.nodes[child].depth < tree.width - 1 {
@@ -210,7 +200,6 @@ fn add_rises(
 
   var child = parent + 1
   while child < tree.nodes[parent].end {
-    invariant tree.is_next_child(parent, child)
     invariant every stencil, rise in rises {
       member = turn_of(stencils, stencil)
       rise
@@ -244,14 +233,7 @@ inline fn add_row(
         + if member < stencils.size { after[member] - before[member] } else { 0 }
   }
 
-  for next, own in stencils {
-    invariant every stencil, rise in rises {
-      member = turn_of(stencils, stencil)
-      rise == (old rises)[stencil] + if member < next { after[member] - before[member] } else { 0 }
-    }
-
-    rises[own] += after[next] - before[next]
-  }
+  for next, own in stencils { rises[own] += after[next] - before[next] }
 }
 
 // Returns the least error of all, and adds to `rises` what each stencil would add if it came first.
@@ -292,7 +274,6 @@ pub inline fn OrderTree.follow(
       proof row_has_rises(self, rows, at, _order)
       before = rows[at]
       at = before.next[member]
-      prove @is_at(at, longer)
       proof row_has_rises(self, rows, at, longer)
       add_row(@stencils, before.rises, rows[at].rises, edit rises)
     }

@@ -46,11 +46,6 @@ pub fn Picture.samples(self, top: Size, row_count: Size) -> List<u8> {
   (first, count) = (top * @sheet.width, row_count * @sheet.width)
   var samples = List.filled(3 * count, u8(0))
   for pixel in 0..count {
-    invariant samples.size == 3 * count
-    invariant every done in 0..pixel {
-      every channel in 0..3 { samples[3 * done + channel] == @level(channel, first + done) }
-    }
-
     for channel in 0..3 {
       samples[3 * pixel + channel] = @channels[channel][first + pixel]
     }

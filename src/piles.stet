@@ -143,13 +143,8 @@ simd fn score_patch(
   cells: Spots = proof_only(patch.cells(band, stencils))
   var coverage = List.filled(stencils.size * patch.places.size, [u8(0); cell_size])
   for member, stencil in stencils {
-    invariant coverage.size == stencils.size * cells.size
-    invariant every done in 0..member { scoring.has_member(cells, done, cells.size, coverage) }
-
     strip = band[stencil]
     for cell, place in patch.places {
-      invariant coverage.size == stencils.size * cells.size
-      invariant every done in 0..member { scoring.has_member(cells, done, cells.size, coverage) }
       invariant scoring.has_member(cells, member, cell, coverage)
 
       coverage[member * patch.places.size + cell] = strip.cell(place)
@@ -171,10 +166,8 @@ fn Pile.score_pixels(self, scorer: Scorer, first: Size, end: Size, edit errors: 
   var coverage = List<Cell>(), wanted = List<Colors>()
   for member in 0..count {
     invariant coverage.size == member * cell_count
-    invariant every done in 0..member { scoring.has_member(cells, done, cell_count, coverage) }
 
     for cell in 0..cell_count {
-      invariant coverage.size == member * cell_count + cell
       invariant every done in 0..member { scoring.has_member(cells, done, cell_count, coverage) }
       invariant scoring.has_member(cells, member, cell, coverage)
 
@@ -212,10 +205,6 @@ inline fn Pile.bytes_at(self, first: Size, end: Size, offset: Size, padding: u8)
 
   var cell = [padding; cell_size]
   for k in 0..min(end - first, cell_size) {
-    invariant every j in 0..cell_size {
-      cell[j] == if j < k { spelling(@spots[first + j])[offset] } else { padding }
-    }
-
     proof spelled_at(@spots, @stencils.size, @pixels, first + k, offset)
     cell[k] = @pixels[(first + k) * (@stencils.size + 3) + offset]
   }
@@ -237,16 +226,8 @@ fn Pile.score_pieces(self, print: Print, scorer: Scorer, first: Size, end: Size)
     }
   }
 
-  proof spelled_size(@spots, @stencils.size, @pixels)
   var errors = List.filled(scorer.tree.nodes.size, 0)
   for piece in first..end {
-    invariant errors.size == scorer.tree.nodes.size
-    invariant every at, path in scorer.tree.paths {
-      if path.size == scorer.tree.width {
-        errors[at] == @error_before(print, piece, path) - @error_before(print, first, path)
-      }
-    }
-
     if @patches.get(piece) is some(patch) {
       score_patch(scorer, @stencils, print.bands[patch.band], patch, edit errors)
     } else {
@@ -304,7 +285,6 @@ pub fn Pile.errors(self, print: Print, tree: Tree) -> List<Int> {
   })
 
   for part, more in parts {
-    invariant errors.size == tree.nodes.size
     invariant every at, path in tree.paths {
       if path.size == tree.width {
         errors[at] == @error_before(print, part * pieces / part_count, path)
@@ -312,10 +292,6 @@ pub fn Pile.errors(self, print: Print, tree: Tree) -> List<Int> {
     }
 
     add_each(edit errors, more)
-  }
-
-  prove every at, path in tree.paths {
-    if path.size == tree.width { errors[at] == @error_before(print, pieces, path) }
   }
 
   scorer.add_flat(@flat, edit errors)
@@ -354,16 +330,7 @@ fn Pile.add_scored(self, tree: Tree, edit errors: [Int]) {
       reached.get(d) is some(node) and node == all.reach(tree.paths[at - 1][..d])
     }
 
-    invariant every done, path in tree.paths {
-      if path.size == tree.width {
-        errors[done]
-          == (old errors)[done]
-            + if done < at { scored_error(@scored, @stencils.size, path) } else { 0 }
-      }
-    }
-
     if depth > 0 {
-      proof trees.goes_on(tree, at)
       reached[depth] = all.child(reached[depth - 1], member) else panic("that tree has every order")
     }
 
@@ -397,7 +364,6 @@ inline fn Sets.adding(edit self, set: Size, stencil: Size) -> Size {
     and are_rising(@members[set], stencil)
   claim @has_grown_from(old self) and @members.get(result) == @members[set] + [stencil]
 
-  proof bands.in_row(set, stencil, @stencil_count)
   at = set * @stencil_count + stencil
   if @larger[at] == 0 {
     @larger[at] = @members.size
@@ -418,7 +384,6 @@ inline fn Sets.add_to(edit self, edit set_at: [Size], stencil: Size, mask: u64) 
   var rest = mask
   spec var next = 0
   while rest != 0 {
-    invariant @has_grown_from(old self) and 0 <= next <= 64
     invariant every j in 0..64 { has_bit(rest, j) == (j >= next and has_bit(mask, j)) }
     invariant every j, set in set_at {
       @is_with(set, (old set_at)[j], stencil, j < next and has_bit(mask, j))
@@ -454,10 +419,6 @@ fn last_wanted(samples: [u8], paper: Color) -> Colors {
 
   var colors = bands.plain_colors(paper)
   for next in 0..samples.size / 3 {
-    invariant every k in 0..cell_size {
-      bands.color_at(colors, k) == if k < next { sample_color(samples, k, paper) } else { paper }
-    }
-
     (colors[0][next], colors[1][next], colors[2][next]) =
       (samples[3 * next], samples[3 * next + 1], samples[3 * next + 2])
   }
@@ -475,7 +436,6 @@ inline fn flat_of(samples: [u8], first: Size, end: Size, paper: Color) -> Flat {
 
   var lanes = scoring.Lanes()
   for bit in first..end {
-    invariant lanes.cell_count == bit - first
     invariant every color: Color {
       lanes.plain_error(color) == run_error(color, samples, first, bit, paper)
     }
@@ -526,14 +486,7 @@ fn Survey.add_piles(edit self, take more: List<Pile>) {
     @error(trial) == (old self).error(trial) + more.sum(pile => pile.error_in(trial))
   }
 
-  for done, pile in take more {
-    invariant every trial: Trial {
-      @error(trial)
-        == (old self).error(trial) + (old more)[..done].sum(added => added.error_in(trial))
-    }
-
-    @add_pile(pile)
-  }
+  for pile in take more { @add_pile(pile) }
 }
 
 pub fn Survey.add(edit self, take more: Survey) {
@@ -626,7 +579,6 @@ inline fn Sets.of_cells(edit self, band: Band, group: Size, cells: u64) -> [Size
 
   var set_at: [Size; group_cells] = [0; group_cells]
   for stencil, strip in band {
-    invariant @has_grown_from(old self)
     invariant every j, set in set_at {
       @is_of_cell(set, band[..stencil], group, j, has_bit(cells, j))
     }
@@ -663,12 +615,7 @@ inline fn Found.add_run(
   }
 
   if is_stored {
-    for bit in first..end {
-      invariant @places
-        == old @places + range_list(group * group_cells + first, group * group_cells + bit)
-
-      @places.push(group * group_cells + bit)
-    }
+    for bit in first..end { @places.push(group * group_cells + bit) }
 
     return
   }
@@ -715,7 +662,6 @@ inline fn Look.sort_group(
     invariant 0 <= first <= columns
       and (first == columns or has_bit(starts, first))
       and @has_found(sets, found)
-    invariant found.size == sets.members.size
     invariant every trial: Trial {
       if @suits(trial) {
         @found_error(found, trial)
@@ -725,19 +671,7 @@ inline fn Look.sort_group(
 
     end = run_end(starts, first, columns)
     proof run_is_alike(self, sets, set_at[first], group, stored, starts, first, end)
-    spec before = found
     found[set_at[first]].add_run(self, samples, group, first, end, has_bit(stored, first))
-    prove every trial: Trial {
-      if @suits(trial) {
-        @found_error(found, trial)
-            == @found_error(before, trial) + @error_between(trial, left + first, left + end)
-          and @error_between(trial, left, left + end)
-            == @error_between(trial, left, left + first)
-              + @error_between(trial, left + first, left + end)
-      }
-    } by {
-      splits(self, trial, left, left + first, left + end)
-    }
 
     first = end
   }
@@ -769,11 +703,6 @@ inline fn add_found(sets: Sets, edit found: List<Found>, _look: Look) {
   }
 
   while found.size < sets.members.size {
-    invariant _look.has_found(sets, found)
-    invariant every trial: Trial {
-      _look.found_error(found, trial) == _look.found_error(old found, trial)
-    }
-
     found.push(Found { pile: Pile(sets.members[found.size]) })
   }
 }
@@ -815,7 +744,6 @@ pub simd fn Survey.add_band(edit self, print: Print, number: Size, band: Band, d
   group_count = bands.group_count(print.sheet, number)
   var sets = Sets(band.size), found = List<Found>()
   for group in 0..group_count {
-    invariant look.has_found(sets, found) and identical(@piles, old @piles)
     invariant every trial: Trial {
       if look.suits(trial) {
         look.found_error(found, trial) == look.error_between(trial, 0, group * group_cells)
@@ -830,8 +758,6 @@ pub simd fn Survey.add_band(edit self, print: Print, number: Size, band: Band, d
       look.error_between(trial, 0, (group + 1) * group_cells)
         == look.error_between(trial, 0, group * group_cells)
           + look.error_between(trial, group * group_cells, (group + 1) * group_cells)
-    } by {
-      splits(look, trial, 0, group * group_cells, (group + 1) * group_cells)
     }
   }
 
@@ -866,16 +792,9 @@ fn Look.pile_of(self, take found: Found) -> Pile {
   places = take found.places
   for first in 0..places.size by gather_size {
     invariant pile.stencils == whole.pile.stencils
-    invariant every trial: Trial {
-      if @suits(trial) {
-        pile.error_in(trial)
-          == whole.pile.error_in(trial) + @places_error(trial, places[..min(first, places.size)])
-      }
-    }
 
     end = min(first + gather_size, places.size)
     patch = @patch_of(places[first..end])
-    prove places[..end] == places[..first] + places[first..end]
     prove every trial: Trial {
       if @suits(trial) {
         patch.error(trial.print, pile.stencils, among(trial.order, pile.stencils))
@@ -897,9 +816,6 @@ simd fn Look.patch_of(self, places: [Size]) -> Patch {
 
   var wanted = List.filled(places.size, [[u8(0); cell_size]; 3])
   for cell, place in places {
-    invariant wanted.size == places.size
-      and every done in 0..cell { @has_wanted(places[done], wanted[done]) }
-
     wanted[cell] = wanted_at(@samples(place / group_cells), place % group_cells, @print.paper)
   }
 
@@ -944,11 +860,7 @@ inline fn Pile.add_pixel(edit self, members: [Size], coverage: [Cell], wanted: C
 
   color = [wanted[0][k], wanted[1][k], wanted[2][k]]
   if members.is_empty() { return @add_flat(Flat.of_pixel(color)) }
-  for done, member in members {
-    invariant @pixels == old @pixels + spot.coverage[..done]
-
-    @pixels.push(coverage[member][k])
-  }
+  for member in members { @pixels.push(coverage[member][k]) }
 
   @pixels.extend(color)
   @spots = proof_only(@spots + [spot])
@@ -1076,7 +988,6 @@ fn Survey.add_pixels(edit self, print: Print, pile: Pile, first: Size, end: Size
 
   var sorter = Sorter { stencils: pile.stencils, sets: Sets(pile.stencils.size) }
   for next in first..end {
-    invariant sorter.stencils == pile.stencils
     invariant every trial: Trial {
       if identical(trial.print, print) {
         sorter.error(trial) == trial.patches_error(pile.stencils, pile.patches[first..next])
@@ -1122,13 +1033,7 @@ fn Survey.of_all(take parts: List<Survey>) -> Survey {
   claim every trial: Trial { result.error(trial) == parts.sum(part => part.error(trial)) }
 
   var whole = Survey()
-  for done, part in take parts {
-    invariant every trial: Trial {
-      whole.error(trial) == (old parts)[..done].sum(earlier => earlier.error(trial))
-    }
-
-    whole.add(part)
-  }
+  for part in take parts { whole.add(part) }
 
   whole
 }
@@ -1259,7 +1164,6 @@ pub fn survey_of(print: Print, drawing: Picture) -> Survey {
     }
   } by {
     all_bands(trial, drawing, parts, parts.size)
-    unfold plain_error(print, drawing, trial.order)
   }
 
   Survey.of_all(parts)

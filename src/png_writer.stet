@@ -57,7 +57,6 @@ type CodedGroup { busy: u64 = 0, first: Size = 0, bit: Size = 0 }
 inline fn CodedGroup.position_of(self, bit: Lane64) -> Int {
   claim result == @first + bands.rank(@busy, bit)
 
-  proof unfold bands.rank(@busy, bit)
   @first + (@busy & bands.bits_below(bit)).count_ones()
 }
 
@@ -121,7 +120,6 @@ inline fn put_cell(code: Code, x: Size, cell: Differences, edit pen: Pen, edit o
     and pen.has_stopped(x + cell.span().1, pen.writer.bit())
 
   (first, end) = cell.span()
-  proof busy_between(cell, pen.trail.row, x, first, end)
   pen.put_run(code, x + first, edit out)
   start = pen.writer.bit()
   pen.put_pixels(code, cell, first, end, edit out)
@@ -158,7 +156,6 @@ inline fn Task.draw_cell(
 
   cell = pen.look_at(colors, x, @width)
   if cell.busy == 0 {
-    proof idle_repeats(cell, pen.trail.row, x)
     proof pens.passes(pen, x, x + cell_size)
     return
   }
@@ -274,8 +271,6 @@ simd fn CodedBand.encode(
   @sums = base.sums
   for y in 0..band.height {
     invariant pen.trail.rows == rows[..y] and identical(painter.scene, scene)
-    invariant @groups.size == if @is_listed { y * per_row } else { 0 }
-    invariant are_listed(@groups, @cells, pen.trail.stops, rows, width)
 
     @bytes.grow_to(pen.writer.at + 6 * width + deflate.spare_bytes, 0)
     edit out = @bytes[..]
@@ -286,7 +281,6 @@ simd fn CodedBand.encode(
 
     for across in 0..per_row {
       invariant pen.trail.rows == rows[..y] and pen.trail.row == rows[y]
-      invariant pen.is_at(across * group_size) and identical(painter.scene, scene)
       invariant @groups.size == if @is_listed { y * per_row + across } else { 0 }
       invariant are_listed(@groups, @cells, pen.trail.stops, rows, width)
 
@@ -317,9 +311,7 @@ simd fn CodedBand.encode(
       if @is_listed { @groups.push(group) }
     }
 
-    spec stops = pen.trail.stops
     pen.end_row(code, width, edit out)
-    proof still_listed(@groups, @cells, stops, @cells, pen.trail.stops, rows, width)
   }
 
   (@writer, @trail) = (pen.writer, pen.trail)
@@ -330,7 +322,6 @@ fn all_changes(band: Sheet, scene: Scene) -> List<u64> {
 
   changes =
     List.filled_by(band.height * bands.groups_per_row(band), number => scene.changes(number))
-  proof changes_are_enough(changes, scene, band)
   changes
 }
 

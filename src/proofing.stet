@@ -83,15 +83,7 @@ fn reordered_cells(band: Band, group_count: Size, order: [Size], other: [Size]) 
   var cells = List.filled(group_count, u64(0))
   turns = sequence.turns_in(other)
   for position, later in order {
-    invariant cells.size == group_count
-    invariant every j in 0..position {
-      every i in 0..j {
-        turns[order[i]] < turns[order[j]] or has_shared(cells, band[order[i]], band[order[j]])
-      }
-    }
-
     for at, earlier in order[..position] {
-      invariant cells.size == group_count
       invariant every j in 0..position + 1 {
         every i in 0..if j < position { j } else { at } {
           turns[order[i]] < turns[order[j]] or has_shared(cells, band[order[i]], band[order[j]])
@@ -270,7 +262,6 @@ fn with_moved(
   position = order.find(stencil) else panic("an order has every stencil")
   var scene = scenes.of_proof(print, order, band)
   scene.layers[position] = Layer { ink: print.inks[stencil], strip: moved }
-  proof sequence.turns_are_positions(order, print.inks.size)
   prove every y in 0..bands.row_count(print.sheet, band) {
     every x in 0..print.sheet.width {
       scene.color(print.sheet.width, x, y)

@@ -80,9 +80,6 @@ fn Report.write_gaps<E>(self, add: fn([u8]) fails E) -> Written {
     invariant encoder.sheet == sheet
       and encoder.band == band
       and encoder.rows.size == min(band * bands.band_rows, sheet.height)
-    invariant every y, row in encoder.rows {
-      row.size == sheet.width and every x, color in row { color == @gap_color(x, y) }
-    }
 
     (opened, omitted) =
       (@gaps.marks.strip(@print.sheet, band), @proofs.omissions.strip(@print.sheet, band))

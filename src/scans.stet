@@ -83,10 +83,6 @@ inline fn Ramp.look_at(self, grays: [u8]) -> (Bool, Bool) {
     invariant every at in 0..64 * part { least[at % 64] <= grays[at] ^ @flip <= most[at % 64] }
 
     for k in 0..64 {
-      invariant every at in 0..64 * part + k {
-        least[at % 64] <= grays[at] ^ @flip <= most[at % 64]
-      }
-
       gray = grays[64 * part + k] ^ @flip
       (least[k], most[k]) = (min(least[k], gray), max(most[k], gray))
     }
@@ -121,7 +117,6 @@ inline fn Ramp.sort_cells(self, grays: [u8]) -> (u64, u64) {
   var unfilled = inked
   spec short = inked
   for first in 0..whole by 8 {
-    invariant every j in 0..min(first, whole) { @is_sorted(grays, inked, unfilled, j) }
     invariant every j in min(first, whole)..64 {
       has_bit(inked, j) == has_bit(short, j) and has_bit(unfilled, j) == has_bit(short, j)
     }
@@ -135,9 +130,6 @@ inline fn Ramp.sort_cells(self, grays: [u8]) -> (u64, u64) {
 
     for bit in first..min(first + 8, whole) {
       invariant every j in 0..bit { @is_sorted(grays, inked, unfilled, j) }
-      invariant every j in bit..64 {
-        has_bit(inked, j) == has_bit(short, j) and has_bit(unfilled, j) == has_bit(short, j)
-      }
 
       (has_ink, has_paper) = @look_at_cell(grays[bit * cell_size..][..cell_size])
       (inked, unfilled) =
@@ -225,14 +217,6 @@ pub simd fn to_strip(grays: [u8], stride: Size, band: Sheet, levels: Levels) -> 
   (ramp, per_row) = (Ramp(levels), bands.groups_per_row(band))
   var strip = Strip(band.width, band.height * per_row)
   for y in 0..band.height {
-    invariant strip.width == band.width and strip.groups.size == y * per_row
-    invariant every row in 0..y {
-      every x in 0..band.width {
-        grays.get(row * stride + x) is some(gray)
-          and strip.coverage(x, row) == ramp.plain_coverage(gray)
-      }
-    }
-
     ramp.add_row(grays[y * stride..][..band.width], y, edit strip)
   }
 
@@ -255,11 +239,6 @@ inline fn Ramp.add_row(self, grays: [u8], y: Size, edit strip: Strip) {
       strip.coverage(x, y) == @plain_coverage(grays[x])
     }
 
-    invariant every row in 0..y {
-      every x in 0..grays.size { strip.coverage(x, row) == (old strip).coverage(x, row) }
-    }
-
-    proof bands.in_row(y, across, per_row)
     @add_group(grays[across * group_size..].first_items(group_size), edit strip)
   }
 }

@@ -179,15 +179,6 @@ proof fn one_more_layer(
     or (dab.coverage == 0 and dabs_in(coats, bit, k) == dabs_in(before, bit, k))
 
   claim lays_like(coats, layers, number, bit, k)
-
-  earlier = dabs_of(layers[..layers.size - 1], number, bit, k)
-  prove dabs_of(layers, number, bit, k) == earlier + [dab]
-  prove every under: Color {
-    ink.plainly_laid(under, dabs_in(coats, bit, k)) == ink.plainly_laid(under, earlier + [dab])
-  } by {
-    ink.laid_last(under, earlier, dab)
-    ink.laid_last(under, dabs_in(before, bit, k), dab)
-  }
 }
 
 // Draws the cells of a scene, one group after another.

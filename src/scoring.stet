@@ -137,19 +137,7 @@ pub fn Scorer.add_flat(self, flat: Flat, edit errors: [Int]) {
       colors[d] == @palette.solid_color(@tree.paths[at - 1][..d])
     }
 
-    invariant every done, path in @tree.paths {
-      errors[done]
-        == (old errors)[done]
-          + if done < at and path.size == @tree.width {
-            flat.plain_error(@palette.solid_color(path))
-          } else {
-            0
-          }
-    }
-
     if depth > 0 {
-      proof trees.goes_on(@tree, at)
-      proof one_more(@palette, @palette.inks.map(_ => u8(255)), @tree.paths[at])
       colors[depth] = solid_over(@palette.inks[member], colors[depth - 1])
     }
 
@@ -163,10 +151,6 @@ fn solid_over(of: Ink, under: Color) -> Color {
   var color = under
   for channel in 0..3 {
     color[channel] = ink.mix(under[channel], of.color[channel], of.opacity)
-  }
-
-  prove every channel in 0..3 {
-    color[channel] == Dab { ink: of, coverage: 255 }.over(under)[channel]
   }
 
   color
@@ -415,22 +399,15 @@ pub simd fn Scorer.add_cells(
     invariant coats.size == count
       and layers.size == max(count - 1, 1)
       and layers[0] == [bare; batch_size]
-    invariant @has_added(cells[..min(first, cells.size)], old errors, errors)
 
     end = min(first + batch_size, wanted.size)
     batch: Spots = proof_only(cells[first..end])
     for member in 0..count {
-      invariant coats.size == count
-        and every done in 0..member { @has_coats(coats[done], done, batch) }
-
       own = coverage[member * wanted.size..][first..end]
       @set_coats(member, own, batch, edit coats[member])
     }
 
-    spec before = errors
     @add_batch(coats, wanted[first..end], batch, edit layers, edit errors)
-    proof added_more(self, cells[..first], batch, old errors, before, errors)
-    prove cells[..end] == cells[..first] + batch
   }
 }
 
@@ -440,12 +417,7 @@ inline fn Scorer.set_coats(self, member: Size, coverage: [Cell], cells: Spots, e
     and every cell, spots in cells { are_covered(spots, member, coverage[cell]) }
   claim @has_coats(coats, member, cells)
 
-  for cell, own in coverage {
-    invariant @has_coats(coats, member, cells[..cell])
-
-    coats[cell].set(@palette.inks[member], own)
-    prove @palette.has_coat(coats[cell], member, cells[cell])
-  }
+  for cell, own in coverage { coats[cell].set(@palette.inks[member], own) }
 }
 
 inline fn Scorer.add_batch(
@@ -476,9 +448,6 @@ inline fn Scorer.add_batch(
     }
 
     invariant count < 2 or way.size < count - 1 or noted == way[count - 2]
-    invariant every done, path in @tree.paths {
-      errors[done] == (old errors)[done] + if done < at { @leaf_error(cells, path) } else { 0 }
-    }
 
     proof trees.goes_on(@tree, at)
     Node { member, depth, .. } = @tree.nodes[at]
@@ -523,8 +492,6 @@ inline fn Scorer.lay(
   claim @has_layer(out, path, cells)
 
   for cell in 0..count {
-    invariant @has_layer(out, path, cells[..cell])
-
     coats[cell].lay(under[cell], edit out[cell])
     proof laid(@palette, coats[cell], under[cell], out[cell], cells[cell], path)
   }
@@ -553,6 +520,7 @@ inline fn Scorer.final_error(
 
   var sums = [i32(0); cell_size / 2]
   for cell in 0..wanted.size {
+    // The lanes add up to the plain error so far, and are too small to wrap.
     invariant are_small(sums, cell) and sums.sum() == @palette.cells_error(cells[..cell], path)
 
     beneath = if has_two { first[cell].over(under[cell]) } else { under[cell] }

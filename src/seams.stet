@@ -172,7 +172,6 @@ inline fn mixed_at(_print: Print, tile: Tile, rows: [bands.Row], column: Int, _y
         and others[k] == gap_rule.joint(_print, tile.layers[..layer], tile.moving, x, _y)
     }
 
-    prove tile.layers[..layer + 1][..layer] == tile.layers[..layer]
     cell = rows[layer].cell(column)
     total = joint(total, cell)
     if stencil == tile.moving {
@@ -256,11 +255,6 @@ simd fn Planes.new(
 
       (column, at) = (tile.column - trials.margin() + across, planes.total.size)
       cell = mixed_at(print, tile, rows, column, y)
-      prove every k in 0..cell_size {
-        frame.has(at + k, cell.own[k], cell.others[k], cell.total[k])
-      } by {
-        bands.in_row(row, across * cell_size + k, width)
-      }
 
       sources = planes.add(frame, cell)
       if sources != 0 {
@@ -316,7 +310,6 @@ simd fn Planes.try_slips(
     spec before = slips.latest(trials.slips[..index])
 
     invariant _frame.has_way(least, before, _y)
-    invariant every at in 0..index { _frame.has_gaps(gaps[at], trials.slips[at], _y) }
 
     source: Size = first + offset
     (there, moved) = (cell_from(total, source), cell_from(own, source))
@@ -411,13 +404,7 @@ inline fn union_of(all: [u32]) -> u32 {
   }
 
   var pixels = u32(0)
-  for done, mask in all {
-    invariant every k in 0..cell_size {
-      has_bit(pixels, k) == any at in 0..done { has_bit(all[at], k) }
-    }
-
-    pixels |= mask
-  }
+  for mask in all { pixels |= mask }
 
   pixels
 }
@@ -524,17 +511,6 @@ inline fn add_mark(edit marks: List<Mark>, sheet: Sheet, column: Size, row: Size
   if pixels == 0 { return }
   mark = Mark { place: bands.place_of(sheet, row, column), pixels }
   marks.push(mark)
-  prove every y in 0..sheet.height {
-    every x in 0..sheet.width {
-      bands.has_pixel(marks, sheet, x, y)
-        == (bands.has_pixel(old marks, sheet, x, y)
-          or (y == row and x / cell_size == column and has_bit(pixels, x % cell_size)))
-    }
-  } by {
-    bands.in_row(row, column, bands.row_cells(sheet))
-    bands.in_row(y, x / cell_size, bands.row_cells(sheet))
-    bands.marks_joined(old marks, [mark], y * bands.row_cells(sheet) + x / cell_size, x % cell_size)
-  }
 }
 
 fn Openings.add_growths(edit self, print: Print, trials: Trials, tile: Tile, window: Neighbors) {

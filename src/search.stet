@@ -197,7 +197,6 @@ fn Overlaps.after(self, before: Position, order: ProofOnly<List<Size>>, stencil:
   for done, (index, member) in listed {
     invariant 0 <= moved <= @trees.size
       and moved == if done == 0 { 0 } else { listed[done - 1].0 + 1 }
-    invariant @has_moved(position.reached, position.rises, order, stencil, moved)
 
     proof moves_past(self, position.reached, position.rises, order, stencil, moved, index)
     spec earlier = position
@@ -213,7 +212,6 @@ fn Overlaps.after(self, before: Position, order: ProofOnly<List<Size>>, stencil:
     is_passed_over = @is_independent[stencil][other] and (is_passed_over or other < stencil)
   }
 
-  prove (order + [stencil])[..order.size] == order
   position
 }
 
@@ -226,7 +224,6 @@ fn choices_at(position: Position, draft: Draft) -> List<Size> {
 
   var choices = List<Size>()
   for stencil, is_passed_over in position.is_passed_over {
-    invariant every choice in choices { is_choice(position, draft, choice) }
     invariant every earlier in 0..stencil {
       if is_choice(position, draft, earlier) { choices.has(earlier) }
     }
@@ -273,11 +270,6 @@ inline fn add_linked(edit pending: List<Size>, is_independent: [Bool], is_reache
   }
 
   for next in 0..is_reached.size {
-    invariant (old pending).is_prefix_of(pending)
-    invariant every other in 0..next {
-      is_independent[other] or is_reached[other] or pending.has(other)
-    }
-
     if not is_independent[next] and not is_reached[next] { pending.push(next) }
   }
 }
@@ -352,7 +344,6 @@ fn Overlaps.explore(
   if @is_dead_end(draft, choices) { return }
   for done, stencil in choices {
     invariant identical(draft.rules, @rules) and draft.order == start
-    invariant @has_scored(best.proposals) and best.improves_on(old best) and budget < old budget
     invariant budget <= 0 or @has_covered(best, start, choices[..done])
 
     // allow(slow-guard): checking one stencil's rules costs less than its position will.
@@ -362,7 +353,6 @@ fn Overlaps.explore(
     least_error = position.least_error + position.rises[stencil]
     if budget > 0 and best.has_room_for(least_error, draft.order) {
       @explore(@after(position, start, stencil), edit draft, edit best, edit budget)
-      proof keeps_improving(old best, before, best)
     } else {
       proof if budget > 0 { rules_out(self, best, draft.order) }
     }
@@ -371,7 +361,6 @@ fn Overlaps.explore(
       covers_one_more(self, before, best, start, choices[..done], stencil)
     }
 
-    prove choices[..done + 1] == choices[..done] + [stencil]
     draft.undo()
   }
 }
@@ -438,11 +427,7 @@ fn settle(
   spec sorted = waiting
   var left = List.filled_by(proposals.size, index => Entry { index, error: proposals[index].error })
   var start: Size = 0
-  prove every index in 0..proposals.size { left[index].index == index }
   while start < waiting.size {
-    invariant start <= waiting.size and deferred.are_same(waiting, sorted)
-    invariant are_left(left, proposals, sorted, start, bar)
-
     depth = waiting[start].pile.stencils.size
     end = start + waiting[start..].partition_point(next => next.pile.stencils.size <= depth)
     spec (earlier, piles) = (left, waiting[start..end])
@@ -453,12 +438,7 @@ fn settle(
     start = end
   }
 
-  prove every order: List<Size> { total(waiting, order) == total(sorted, order) } by {
-    deferred.same_total(waiting, sorted, order)
-  }
-
   best = shortlist_of(left, proposals, count)
-  proof settles(best, left, proposals, sorted, old waiting, bar)
   best
 }
 
@@ -474,18 +454,8 @@ fn shortlist_of(entries: [Entry], proposals: [Proposal], count: Int) -> Shortlis
   claim result.capacity == count and result.bar is none and is_best_of(result, entries, proposals)
 
   var best = Shortlist { capacity: count }
-  for done, entry in entries {
-    invariant best.capacity == count
-      and best.bar is none
-      and is_best_of(best, entries[..done], proposals)
-
-    spec before = best
+  for entry in entries {
     best.add(Proposal { order: proposals[entry.index].order, error: entry.error })
-    prove every earlier in entries[..done] {
-      best.covers(earlier.error, proposals[earlier.index].order)
-    } by {
-      still_covers(before, best, earlier.error, proposals[earlier.index].order)
-    }
   }
 
   best
@@ -506,17 +476,16 @@ fn Overlaps.attempt(self, edit waiting: [Deferred], count: Int, budget: Int) -> 
   }
 
   likely = try @search(count, none, budget)
-  proof scored_are_orders(self, likely.proposals)
   guesses = settle(@print, edit waiting, likely.proposals, count, none)
   proof scores_all(self, likely, guesses, old waiting, none)
   if likely.proposals.size < count {
+    // No order was left out, so there are no rivals to look for.
     proof has_few(self, likely, guesses, old waiting)
     return guesses.proposals
   }
 
   bar = guesses.proposals.last() else panic("some guess is best")
   rivals = try @search(count, bar, budget)
-  proof scored_are_orders(self, rivals.proposals)
   spec unsettled = waiting
   best = settle(@print, edit waiting, rivals.proposals, count, bar)
   proof clears_bar(self, rivals, best, unsettled, old waiting, bar)
@@ -635,7 +604,6 @@ fn Overlaps.find_best(edit self, survey: Survey, count: Int, budget: Int) -> Lis
   sorted = sort_pixels(print, deep)
   var waiting = deferred_of(print, sorted)
   loop {
-    invariant identical(@print, print) and identical(@rules, old @rules) and are_of(waiting, print)
     invariant every order: List<Size> {
       if @rules.permit(order) {
         @error(waiting, order) == survey.error(Trial { print, order })

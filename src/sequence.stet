@@ -49,11 +49,7 @@ pub fn first_order(count: Size) -> List<Size> {
   claim is_order_of(result, count)
 
   var order = List<Size>()
-  for stencil in 0..count {
-    invariant is_order_of(order, stencil)
-
-    order.push(stencil)
-  }
+  for stencil in 0..count { order.push(stencil) }
 
   order
 }

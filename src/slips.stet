@@ -78,10 +78,6 @@ spec fn is_beyond(slip: Slip, from: Slip, distance: Int, sheet: Sheet) -> Bool {
 proof fn nearer_on_the_way(slip: Slip, steps: Int, distance: Int) {
   require slip.is_within(distance)
   claim slip.after(steps).is_within(distance)
-
-  part = slip.after(steps)
-  prove part.right * part.right <= slip.right * slip.right
-    and part.down * part.down <= slip.down * slip.down
 }
 
 // Which of the nine pixels around one slip another goes through, row by row.
@@ -100,7 +96,6 @@ fn add_onward(edit slips: List<Slip>, from: Slip, distance: Side, sheet: Sheet) 
   }
 
   for way in 0..9 {
-    invariant is_walk(slips) and (old slips).is_prefix_of(slips)
     invariant latest(slips).length() >= from.length() and latest(slips).after(from.length()) == from
     invariant every at in old slips.size..slips.size { slips[at].is_within(distance) }
     invariant every slip: Slip {
@@ -157,13 +152,6 @@ pub simd fn Slip.moved(self, print: bands.Print, stencil: Size, band: Size) -> S
   per_row = bands.groups_per_row(print.sheet)
   var strip = Strip(width, rows * per_row)
   for y in 0..rows {
-    invariant strip.width == width and strip.groups.size == y * per_row
-    invariant every done in 0..y {
-      every x in 0..width {
-        strip.coverage(x, done) == print.coverage(stencil, x - @right, top + done - @down)
-      }
-    }
-
     add_moved_row(edit strip, y, print.row(stencil, band * bands.band_rows + y - @down), -@right)
   }
 
@@ -191,11 +179,6 @@ inline fn add_moved_row(edit strip: Strip, y: Size, row: Row, start: Int) {
       strip.coverage(x, y) == pixel_of(row, start + x)
     }
 
-    invariant every done in 0..y {
-      every x in 0..width { strip.coverage(x, done) == (old strip).coverage(x, done) }
-    }
-
-    proof bands.in_row(y, across, per_row)
     left = across * group_size
     add_moved_group(edit strip, row, start + left, strip.width - left)
   }

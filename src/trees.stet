@@ -159,7 +159,6 @@ pub fn Tree.of(width: Size, orders: [List<Size>]) -> (Tree, List<Size>) {
   var leaves = List<Size>()
   for index, order in orders {
     invariant is_walk(width, nodes, paths) and leaves.size == index
-    invariant every done, leaf in leaves { paths.get(leaf) == orders[done] }
     invariant index == 0 or paths[paths.size - 1] == orders[index - 1]
 
     shared = if index == 0 { 0 } else { order.common_prefix(orders[index - 1]).size }
@@ -188,7 +187,6 @@ pub fn Tree.child(self, parent: Size, member: Size) -> Size? {
     invariant @is_next_child(parent, at)
     invariant not (root < @child_of(parent, member) < at)
 
-    proof next_child(self, parent, at)
     if @nodes[at].member == member { return at }
     at = @nodes[at].end
   }

@@ -8,8 +8,6 @@ pub proof fn ranks_after(mask: u64, bit: Lane64, is_set: Bool) {
   claim rank(with_bit(mask, bit, is_set), bit) == mask.count_ones()
   claim every j in 0..bit { rank(with_bit(mask, bit, is_set), j) == rank(mask, j) } by {
     prove with_bit(mask, bit, is_set) & bits_below(j) == mask & bits_below(j) by bits
-    unfold rank(mask, j)
-    unfold rank(with_bit(mask, bit, is_set), j)
   }
 }
 
@@ -37,18 +35,6 @@ pub proof fn in_row(row: Int, across: Int, per_row: Int) {
   claim (row * per_row + across) % per_row == across and (row * per_row + across) / per_row == row
 }
 
-// A group's pixel is the coverage at its place, even past the edge of the sheet.
-pub proof fn pixel_in_row(strip: Strip, row: Int, across: Int, bit: Lane64, k: Lane32) {
-  per_row = strip.width.ceil_div(group_size)
-
-  require 0 <= row, 0 <= across < per_row
-
-  claim strip.pixel(row * per_row + across, bit, k)
-    == strip.coverage(across * group_size + bit * cell_size + k, row)
-
-  in_row(row, across, per_row)
-}
-
 // Whether a band's marks are just those of some loose ones that are in its places.
 spec fn are_gathered(marks: [Mark], loose: [Mark], first: Int, count: Int) -> Bool {
   are_rising(marks)
@@ -60,10 +46,6 @@ spec fn are_gathered(marks: [Mark], loose: [Mark], first: Int, count: Int) -> Bo
         has_mark(marks, place, k) == has_mark(loose, first + place, k)
       }
     }
-}
-
-pub proof fn marks_joined(marks: [Mark], more: [Mark], place: Int, k: Lane32) {
-  claim has_mark(marks + more, place, k) == (has_mark(marks, place, k) or has_mark(more, place, k))
 }
 
 proof fn joins_last(
@@ -90,29 +72,6 @@ proof fn joins_last(
   }
 
   claim are_gathered(marks, loose + [mark], first, count)
-
-  prove before == before[..last] + [before[last]]
-  prove every place in 0..count {
-    every k in 0..cell_size {
-      has_mark(marks, place, k) == has_mark(loose + [mark], first + place, k)
-    }
-  } by {
-    marks_joined(loose, [mark], first + place, k)
-    marks_joined(before[..last], [before[last]], place, k)
-    marks_joined(before[..last], [marks[last]], place, k)
-  }
-
-  prove (loose + [mark])[loose.size] == mark
-}
-
-proof fn in_other_band(marks: [Mark], loose: [Mark], mark: Mark, band: Int, count: Int) {
-  require count > 0,
-    band >= 0,
-    band != mark.place / count,
-    are_gathered(marks, loose, band * count, count)
-  claim are_gathered(marks, loose + [mark], band * count, count)
-
-  prove mark.place < band * count or mark.place >= band * count + count
 }
 
 proof fn gathered_pixel(marks: [Mark], loose: [Mark], sheet: Sheet, x: Size, y: Size) {
@@ -121,10 +80,6 @@ proof fn gathered_pixel(marks: [Mark], loose: [Mark], sheet: Sheet, x: Size, y: 
   require x < sheet.width, are_gathered(marks, loose, y / band_rows * per_band, per_band)
 
   claim has_pixel(marks, sheet, x, y % band_rows) == has_pixel(loose, sheet, x, y)
-
-  place = y % band_rows * row_cells(sheet) + x / cell_size
-  prove 0 <= place < per_band
-    and y / band_rows * per_band + place == y * row_cells(sheet) + x / cell_size
 }
 
 // Whether the marks from `next` on are just those that aren't in a group before this one.
@@ -150,9 +105,4 @@ proof fn shown_pixel(strip: Strip, marks: [Mark], sheet: Sheet, rows: Int, x: Si
   require every number in 0..rows * per_row { shows_marks(strip, marks, number) }
 
   claim strip.coverage(x, y) == if has_pixel(marks, sheet, x, y) { 255 } else { 0 }
-
-  number = y * per_row + x / group_size
-  in_row(y, x / group_size, per_row)
-  prove number < rows * per_row and shows_marks(strip, marks, number)
-  prove number * group_cells + x % group_size / cell_size == y * row_cells(sheet) + x / cell_size
 }

@@ -122,9 +122,6 @@ proof fn one_more_row(
   require rows
     == if reach.top <= y < reach.bottom { earlier_rows + [prospect.at_risk] } else { earlier_rows }
   claim has_rows(all, rows, print, reach, stencil, across, y + 1)
-
-  unfold has_rows(before, earlier_rows, print, reach, stencil, across, y)
-  unfold has_rows(all, rows, print, reach, stencil, across, y + 1)
 }
 
 spec fn Lane.is_of(self, print: Print, reach: Reach, across: Int) -> Bool {
@@ -235,16 +232,6 @@ proof fn source_is_near(
     flags_are_true(print, moving, x, y)
     flags_are_true(print, other, x, y)
     prove is_source(print, moving, y, across, x % bands.group_size / cell_size)
-    unfold has_rows(
-      lanes[across].all[moving],
-      lanes[across].rows[moving],
-      print,
-      reach,
-      moving,
-      across,
-      reach.end,
-    )
-    prove lanes[across].all[moving].has_row(print, moving, y, across)
   }
 }
 
@@ -253,19 +240,6 @@ proof fn ink_is_near(print: Print, reach: Reach, lanes: [Lane], stencil: Int, x:
     gap_rule.visible(print, stencil, x, y) != 0,
     reach.first <= y < reach.end
   claim x >= 0 and has_cell(lanes, stencil, x / cell_size, false)
-
-  across = x / bands.group_size
-  flags_are_true(print, stencil, x, y)
-  unfold has_rows(
-    lanes[across].all[stencil],
-    lanes[across].rows[stencil],
-    print,
-    reach,
-    stencil,
-    across,
-    reach.end,
-  )
-  prove lanes[across].all[stencil].has_row(print, stencil, y, across)
 }
 
 proof fn has_its_layers(
@@ -300,7 +274,6 @@ proof fn has_its_layers(
 
   claim tile.is_of(print, order, trials)
 
-  prove order.has(tile.moving)
   prove every y in tile.top - trials.down..tile.top + tile.rows + trials.down {
     every x in (tile.column - margin) * cell_size..(tile.column + margin + 1) * cell_size {
       gap_rule.joint(print, tile.layers, none, x, y) == gap_rule.joint(print, order, none, x, y)

@@ -130,7 +130,6 @@ proof fn is_sound(
       }
     }
   } by {
-    prove is_least(tree, before, errors, parent)
     prove every other in 0..errors.size {
       if is_child(tree.nodes, parent, other) { other == at }
     } by {
@@ -176,7 +175,6 @@ proof fn ends_at_leaf(
 
   sequence.beginnings(rules, order)
   sequence.among_is_order(order, stencils, rules.earlier.size)
-  prove trees.is_closed(tree.nodes, leaf) and is_least(tree, before, errors, leaf)
 }
 
 proof fn goes_down(tree: OrderTree, order: [Size], stencil: Size) {
@@ -190,15 +188,7 @@ proof fn goes_down(tree: OrderTree, order: [Size], stencil: Size) {
     tree.node(order + [stencil]) == tree.node(order)
   }
 
-  prove (order + [stencil])[..order.size] == order
   sequence.beginnings(tree.rules(), order + [stencil])
-  sequence.begins_one_more(tree.rules(), order, stencil)
-  if member < tree.stencils.size {
-    prove among(order + [stencil], tree.stencils) == among(order, tree.stencils) + [Size(member)]
-    prove tree.model.tree.has(among(order, tree.stencils))
-      and tree.model.tree.has(among(order + [stencil], tree.stencils))
-    trees.reach_one_more(tree.model.tree, among(order, tree.stencils), member)
-  }
 }
 
 proof fn row_has_rises(tree: OrderTree, rows: [Row], at: Size, order: [Size]) {
@@ -208,8 +198,6 @@ proof fn row_has_rises(tree: OrderTree, rows: [Row], at: Size, order: [Size]) {
     tree.rise(order, stencil)
       == if member < tree.stencils.size { rows[at].rises[member] } else { 0 }
   }
-
-  unfold tree.is_at(at, order)
 }
 
 // Each stencil adds its rise to the bound, and that's never negative.
@@ -230,8 +218,6 @@ pub proof fn passes(tree: OrderTree, at: Size, order: [Size], stencil: Size) {
   claim every other in 0..tree.rules().earlier.size {
     tree.rise(order + [stencil], other) == tree.rise(order, other)
   }
-
-  goes_down(tree, order, stencil)
 }
 
 pub proof fn has_rising_stencils(tree: OrderTree) {

@@ -62,7 +62,6 @@ proof fn spelled_size(spots: [Spot], count: Size, pixels: [u8]) {
 
   if spots.size > 0 {
     earlier = spots[..spots.size - 1]
-    prove spots == earlier + [spots[spots.size - 1]]
     spelled_size(earlier, count, earlier.flat_map(spot => spelling(spot)))
   }
 }
@@ -72,9 +71,6 @@ proof fn spelled_at(spots: [Spot], count: Size, pixels: [u8], index: Int, offset
   claim pixels.get(index * (count + 3) + offset) == spelling(spots[index])[offset]
 
   earlier = spots[..index].flat_map(spot => spelling(spot))
-  prove spots == spots[..index] + [spots[index]] + spots[index + 1..]
-  prove pixels
-    == earlier + spelling(spots[index]) + spots[index + 1..].flat_map(spot => spelling(spot))
   spelled_size(spots[..index], count, earlier)
 }
 
@@ -114,7 +110,6 @@ proof fn padding_is_free(palette: Palette, spots: [Spot], count: Size, order: [S
   claim palette.cells_error(cells, order) == palette.error(spots, order)
 
   stays_bare(palette, count, order)
-  unfold scoring.distance(palette.paper, palette.paper)
   prove every n in 0..cells.size + 1 {
     palette.cells_error(cells[..n], order)
       == palette.error(spots[..min(n * cell_size, spots.size)], order)
@@ -158,8 +153,6 @@ proof fn one_more_piece(pile: Pile, print: Print, piece: Size, members: [Size]) 
     == pile.error_before(print, piece, members)
       + palette_of(print, pile.stencils).cells_error(pile.piece(print, piece), members)
 
-  unfold pile.error_before(print, piece + 1, members)
-  unfold pile.error_before(print, piece, members)
   (start, end) = (pile.run_start(piece), pile.run_start(piece + 1))
   prove pile.spots[..end] == pile.spots[..start] + pile.spots[start..end]
 }
@@ -170,7 +163,4 @@ proof fn all_pieces(pile: Pile, print: Print, members: [Size]) {
     == pile.error_before(print, pieces, members)
       + pile.flat.plain_error(palette_of(print, pile.stencils).solid_color(members))
       + scored_error(pile.scored, pile.stencils.size, members)
-
-  unfold pile.error_before(print, pieces, members)
-  unfold pile.error(print, members)
 }

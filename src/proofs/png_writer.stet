@@ -10,25 +10,6 @@ spec fn is_busy(row: [Color], x: Int, first: Int, end: Int, color: Color) -> Boo
     and (x + cell_size > row.size or color == pens.color_at(row, x + cell_size - 1))
 }
 
-proof fn busy_between(cell: Differences, row: [Color], x: Int, first: Int, end: Int) {
-  require cell.are_of(row, x), 0 <= first < end <= cell_size, has_bit(cell.busy, end - 1)
-  require every k in 0..cell_size { first <= k < end or not has_bit(cell.busy, k) }
-  claim is_busy(row, x, first, end, cell.color)
-
-  prove every at in x..min(x + cell_size, row.size) {
-    has_bit(cell.busy, at - x) or pens.color_at(row, at) == pens.color_at(row, at - 1)
-  }
-}
-
-proof fn idle_repeats(cell: Differences, row: [Color], x: Int) {
-  require cell.are_of(row, x), cell.busy == 0
-  claim pens.repeats(row, x, x + cell_size)
-
-  prove every at in x..min(x + cell_size, row.size) {
-    has_bit(cell.busy, at - x) or pens.color_at(row, at) == pens.color_at(row, at - 1)
-  }
-}
-
 // Whether a listed cell says where a pen's bits for the cell at `x` are, counting from `bit`.
 spec fn CodedCell.lists(self, bit: Int, stops: [Stop], row: [Color], y: Int, x: Int) -> Bool {
   is_busy(row, x, @first, @end, @color)
@@ -148,32 +129,6 @@ spec fn is_enough(drawn: [u64], rows: [List<Color>], base: CodedBand) -> Bool {
   }
 }
 
-proof fn changes_are_enough(changes: [u64], scene: Scene, band: Sheet) {
-  per_row = band.width.ceil_div(group_size)
-
-  require changes.size == band.height * per_row
-  require every number, mask in changes {
-    every bit in 0..group_cells {
-      every k in 0..cell_size {
-        has_bit(mask, bit)
-          or (bit > 0
-            and scene.pixel(number, bit, k) == scene.pixel(number, bit - 1, cell_size - 1))
-      }
-    }
-  }
-
-  claim is_enough(changes, scene.rows(band), CodedBand {})
-
-  prove every y in 0..band.height {
-    every x in 0..band.width {
-      has_pixel(changes, band.width, x, y)
-        or (x > 0 and scene.color(band.width, x, y) == scene.color(band.width, x - 1, y))
-    }
-  } by {
-    prove 0 <= y * per_row + x / group_size < changes.size
-  }
-}
-
 proof fn carried_is_enough(
   changed: [u64],
   drawn: [u64],
@@ -193,14 +148,6 @@ proof fn carried_is_enough(
   }
 
   claim is_enough(drawn, rows, base)
-
-  prove every y in 0..band.height {
-    every x in 0..band.width {
-      has_pixel(drawn, band.width, x, y) or base.stands_for(rows[y], x, y)
-    }
-  } by {
-    prove 0 <= y * band.width.ceil_div(group_size) + x / group_size < changed.size
-  }
 }
 
 spec fn Task.x_of(self, bit: Int) -> Int { @left + bit * cell_size }
@@ -257,9 +204,6 @@ proof fn task_is_sound(
   }
 
   claim task.is_sound(trail)
-
-  bands.in_row(y, across, per_row)
-  prove number < band.height * per_row
 }
 
 // Whether a painter is ready to draw the task's cells of a row.
@@ -298,12 +242,6 @@ proof fn idle_between(task: Task, pen: Pen, from: Int, to: Int) {
     pens.repeats(pen.trail.row, task.x_of(bit), task.x_of(bit + 1))
   }
 
-  prove every x in task.x_of(from)..min(task.x_of(to), task.width) {
-    pens.color_at(pen.trail.row, x) == pens.color_at(pen.trail.row, x - 1)
-  } by {
-    prove not has_bit(task.source.busy, (x - task.left) / cell_size)
-  }
-
   pens.passes(pen, task.x_of(from), task.x_of(to))
 }
 
@@ -315,7 +253,4 @@ proof fn same_between(task: Task, trail: Trail, low: Lane64, high: Lane64) {
     and every x in task.x_of(low) - 1..task.x_of(high + 1) {
       pens.color_at(trail.row, x) == pens.color_at(other, x)
     }
-
-  prove task.x_of(low) < task.width
-    and task.base.stands_for(trail.row, task.x_of(low), trail.rows.size)
 }

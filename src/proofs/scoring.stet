@@ -114,6 +114,7 @@ proof fn laid(
   require palette.has_colors(under, path[..path.size - 1], spots)
   claim palette.has_colors(out, path, spots)
 
+  // The 16-bit lanes give the plain color, since nothing in them wraps.
   prove every k in 0..cell_size {
     every channel in 0..3 {
       out[channel][k] == palette.color(spots[k].coverage, path)[channel]
@@ -144,12 +145,6 @@ proof fn distance_of_spots(
   prove every k in 0..cell_size {
     narrowed(colors, k) == palette.color(spots[k].coverage, path)
   }
-
-  prove every n in 0..cell_size + 1 {
-    range_list(0, n).sum(k => distance_at(colors, wanted, k)) == palette.error(spots[..n], path)
-  }
-
-  unfold cell_distance(colors, wanted)
 }
 
 pub spec fn Scorer.leaf_error(self, cells: [List<Spot>], path: [Size]) -> Int {
@@ -161,18 +156,6 @@ pub spec fn Scorer.has_added(self, cells: [List<Spot>], before: [Int], errors: [
   before.size == @tree.nodes.size
     and errors.size == before.size
     and every at, path in @tree.paths { errors[at] == before[at] + @leaf_error(cells, path) }
-}
-
-pub proof fn added_more(
-  scorer: Scorer,
-  cells: [List<Spot>],
-  more: [List<Spot>],
-  first: [Int],
-  second: [Int],
-  third: [Int],
-) {
-  require scorer.has_added(cells, first, second), scorer.has_added(more, second, third)
-  claim scorer.has_added(cells + more, first, third)
 }
 
 proof fn lanes_add_up(before: Lanes, lanes: Lanes, wanted: Colors, color: Color) {
@@ -192,10 +175,6 @@ proof fn lanes_add_up(before: Lanes, lanes: Lanes, wanted: Colors, color: Color)
   lane_sums(before.sums[1], wanted[1], lanes.sums[1])
   lane_sums(before.sums[2], wanted[2], lanes.sums[2])
   by_sums(wanted, color, cell_size)
-  unfold flat_distance(color, wanted)
-  unfold cell_distance(black, wanted)
-  unfold lanes.plain_error(color)
-  unfold before.plain_error(color)
 }
 
 proof fn lane_sums(before: [u16], more: [u8], sums: [u16]) {

@@ -95,21 +95,6 @@ proof fn read_at(planes: Planes, frame: Frame, trials: Trials, first: Int, y: In
       planes.total[at],
     )
   }
-
-  (row, across) = (y - frame.top - slip.down, frame.x - frame.left - slip.right)
-  prove source == row * frame.width + across and source >= 0
-  prove every k in 0..cell_size {
-    at = source + k
-    frame.has_at(
-      frame.x + k - slip.right,
-      y - slip.down,
-      planes.own[at],
-      planes.others[at],
-      planes.total[at],
-    )
-  } by {
-    bands.in_row(row, across + k, frame.width)
-  }
 }
 
 spec fn Frame.is_gap(self, slip: Slip, x: Int, y: Int) -> Bool {
@@ -142,8 +127,6 @@ proof fn same_way(frame: Frame, slip: Slip, other: Slip, shared: Int, steps: Int
   decreases steps
   claim frame.least(slip, steps, x, y) == frame.least(other, steps, x, y)
 
-  prove slip.after(steps) == other.after(steps)
-
   if steps > 0 { same_way(frame, slip, other, shared, steps - 1, x, y) }
 }
 
@@ -172,8 +155,6 @@ proof fn one_more_step(
   } by {
     same_way(frame, slip, before, last - 1, steps, frame.x + k, y)
   }
-
-  prove slip.after(last) == slip
 }
 
 proof fn least_of_all(frame: Frame, slip: Slip, count: Int, x: Int, y: Int, level: Int) {
@@ -196,7 +177,6 @@ proof fn by_least(frame: Frame, mask: u32, least: Cell, printed: Cell, slip: Sli
 
   claim every k in 0..cell_size { has_bit(mask, k) == frame.is_gap(slip, frame.x + k, y) } by {
     least_of_all(frame, slip, slip.length(), frame.x + k, y, printed[k] + 64)
-    unfold is_gap(frame.print, frame.order, frame.moving, slip, frame.x + k, y)
   }
 }
 
@@ -232,12 +212,7 @@ proof fn is_in_reach(
     and planes.total[first + k] - planes.others[first + k] >= least_loss
   claim has_bit(in_reach[row..row + 2 * trials.down + 1][trials.down - slip.down], k)
 
-  source_row = trials.down + row - slip.down
-  prove (source_row + 1) * frame.width <= planes.total.size
-    and (trials.down + row + 1) * frame.width <= planes.total.size
   gap_rule.both_ends(frame.print, frame.order, frame.moving, slip, frame.x + k, y)
   read_at(planes, frame, trials, first, y, Slip { right: 0, down: 0 })
   read_at(planes, frame, trials, first, y, slip)
-  prove planes.is_claimed(source_row * frame.width + frame.x - frame.left + k - slip.right)
-  prove has_bit(in_reach[source_row], k)
 }

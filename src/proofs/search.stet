@@ -113,7 +113,6 @@ proof fn moves_one(
   claim overlaps.has_moved(reached, rises, order, stencil, index + 1)
 
   prove overlaps.trees[..index + 1] == overlaps.trees[..index] + [overlaps.trees[index]]
-  prove overlaps.trees[index..] == [overlaps.trees[index]] + overlaps.trees[index + 1..]
 }
 
 // The trees that a stencil isn't in needn't do anything.
@@ -134,7 +133,6 @@ proof fn moves_past(
   claim overlaps.has_moved(reached, rises, order, stencil, to)
 
   if from < to {
-    order_tree.passes(overlaps.trees[from], reached[from], order, stencil)
     moves_one(overlaps, reached, rises, reached, rises, order, stencil, from)
     moves_past(overlaps, reached, rises, order, stencil, from + 1, to)
   }
@@ -185,16 +183,6 @@ spec fn Shortlist.improves_on(self, earlier: Shortlist) -> Bool {
       or @is_full_at(earlier.proposals[@capacity - 1].error))
 }
 
-proof fn keeps_improving(first: Shortlist, second: Shortlist, third: Shortlist) {
-  require second.improves_on(first), third.improves_on(second)
-  claim third.improves_on(first)
-}
-
-proof fn still_covers(earlier: Shortlist, best: Shortlist, error: Int, order: [Size]) {
-  require best.improves_on(earlier), earlier.covers(error, order)
-  claim best.covers(error, order)
-}
-
 spec fn Overlaps.has_scored(self, proposals: [Proposal]) -> Bool {
   every proposal in proposals {
     @is_tried(proposal.order) and proposal.error == @bound(proposal.order)
@@ -225,7 +213,6 @@ proof fn places_choice(
   claim overlaps.bound(draft.order) == position.least_error + position.rises[stencil]
 
   sequence.draft_begins(draft)
-  first_one_more(overlaps.is_independent, start, stencil)
   rises_by(overlaps, position, start, stencil)
 }
 
@@ -237,15 +224,9 @@ proof fn never_falls(overlaps: Overlaps, order: [Size], size: Int) {
 
   if size < order.size {
     never_falls(overlaps, order, size + 1)
-    sequence.begins_earlier(overlaps.rules, order, size + 1)
     prove order[..size + 1] == order[..size] + [order[size]]
     steps(overlaps.trees, overlaps.rules, order[..size], order[size])
   }
-}
-
-proof fn stays_behind(first: [Size], start: [Size], order: [Size]) {
-  require start.is_prefix_of(order), first < start
-  claim first < order
 }
 
 proof fn rules_out(overlaps: Overlaps, best: Shortlist, start: [Size]) {
@@ -255,8 +236,6 @@ proof fn rules_out(overlaps: Overlaps, best: Shortlist, start: [Size]) {
   } by {
     sequence.beginnings(overlaps.rules, order)
     never_falls(overlaps, order, start.size)
-    prove order[..start.size] == start
-    if best.bar is some(bar) and bar.order[..] < start { stays_behind(bar.order, start, order) }
   }
 }
 
@@ -274,29 +253,10 @@ proof fn covers_one_more(
   }
 
   claim overlaps.has_covered(best, start, stencils + [stencil])
-
-  prove every order: List<Size> {
-    if overlaps.goes_on(start, order)
-        and order.size > start.size
-        and (stencils + [stencil]).has(order[start.size]) {
-      best.covers(overlaps.bound(order), order)
-    }
-  } by {
-    if order[start.size] == stencil {
-      prove overlaps.goes_on(start + [stencil], order)
-    } else {
-      still_covers(earlier, best, overlaps.bound(order), order)
-    }
-  }
 }
 
 spec fn are_orders(proposals: [Proposal]) -> Bool {
   every proposal in proposals { is_order_of(proposal.order, proposal.order.size) }
-}
-
-proof fn scored_are_orders(overlaps: Overlaps, proposals: [Proposal]) {
-  require overlaps.has_scored(proposals)
-  claim are_orders(proposals)
 }
 
 spec fn settled_error(proposal: Proposal, waiting: [Deferred]) -> Int {
@@ -352,18 +312,13 @@ proof fn still_left(
 
   claim are_left(left, proposals, waiting, end, bar)
 
-  prove waiting[..end] == waiting[..start] + waiting[start..end]
-    and waiting == waiting[..end] + waiting[end..]
   prove every entry in added {
     proposal = proposals[entry.index]
     entry.error == settled_error(proposal, waiting[..end])
       and entry.error <= settled_error(proposal, waiting)
   } by {
     deferred.same_total(piles, waiting[start..end], proposals[entry.index].order)
-    prove total(waiting[end..], proposals[entry.index].order) >= 0
   }
-
-  prove every at, entry in earlier { added[at].index == entry.index }
 }
 
 spec fn is_best_of(best: Shortlist, entries: [Entry], proposals: [Proposal]) -> Bool {
@@ -393,23 +348,6 @@ spec fn is_settled(
         kept.order == proposal.order and kept.error == settled_error(proposal, waiting)
       }
     }
-}
-
-proof fn settles(
-  best: Shortlist,
-  left: [Entry],
-  proposals: [Proposal],
-  sorted: [Deferred],
-  waiting: [Deferred],
-  bar: Proposal?,
-) {
-  require sorted.size > 0,
-    are_left(left, proposals, sorted, sorted.size, bar),
-    is_best_of(best, left, proposals)
-  require every order: List<Size> { total(sorted, order) == total(waiting, order) }
-  claim is_settled(best, proposals, waiting, bar)
-
-  prove sorted[..sorted.size] == sorted
 }
 
 spec fn Overlaps.are_exact(self, found: [Proposal], waiting: [Deferred]) -> Bool {
@@ -449,8 +387,6 @@ proof fn has_best(overlaps: Overlaps, best: Shortlist, waiting: [Deferred]) {
   claim overlaps.are_best(best.proposals, waiting, best.capacity)
 
   first_is_tried(overlaps, overlaps.rules.any_order())
-  first = first_like(overlaps.is_independent, overlaps.rules.any_order())
-  prove best.covers(overlaps.error(waiting, first), first)
 }
 
 proof fn scores_all(
@@ -488,16 +424,10 @@ proof fn clears_bar(
   require every order: List<Size> { total(unsettled, order) == total(waiting, order) }
   claim overlaps.are_best(best.proposals, waiting, best.capacity)
 
-  scores_all(overlaps, rivals, best, unsettled, bar)
   prove every order: List<Size> {
     error = overlaps.error(waiting, order)
     if overlaps.is_tried(order) { best.covers(error, order) or is_ahead(bar, error, order) }
-  } by {
-    prove rivals.covers(overlaps.bound(order), order) and total(waiting, order) >= 0
   }
-
-  prove overlaps.is_tried(bar.order) and best.covers(bar.error, bar.order)
-  prove best.proposals.size > 0 and best.proposals[best.proposals.size - 1].error <= bar.error
 }
 
 spec fn Overlaps.are_best_by(self, found: [Proposal], survey: Survey, count: Int) -> Bool {
@@ -538,7 +468,4 @@ proof fn none_is_better(
   first = first_like(overlaps.is_independent, order)
   first_is_tried(overlaps, order)
   piles.same_error(overlaps.print, drawing, first, order)
-  prove survey.error(Trial { print: overlaps.print, order: first })
-    == plain_error(overlaps.print, drawing, order)
-  prove accounts_for(found, plain_error(overlaps.print, drawing, order), first)
 }

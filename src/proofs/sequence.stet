@@ -71,16 +71,11 @@ pub proof fn turns_are_positions(order: [Size], count: Size) {
 pub proof fn listed_once(order: [Size], at: Int) {
   require 0 <= at < order.size, order.count_of(order[at]) <= 1
   claim turn_of(order, order[at]) == at
-
-  prove order == order[..at] + order[at..]
-  prove order[at..].has(order[at]) and not order[..at].has(order[at])
 }
 
 pub proof fn begins_one_more(rules: Rules, order: [Size], stencil: Size) {
   claim rules.begin_with(order + [stencil])
     == (rules.begin_with(order) and rules.may_follow(order, stencil))
-
-  prove every at in 0..order.size + 1 { (order + [stencil])[..at] == order[..at] }
 }
 
 // A beginning has no stencil twice, and is a permitted order once it has them all.
@@ -92,21 +87,14 @@ pub proof fn beginnings(rules: Rules, order: [Size]) {
 
   if rules.permit(order) { turns_are_positions(order, rules.earlier.size) }
 
-  if rules.begin_with(order) {
-    begins_once(rules, order)
-    has_all_if_long(order, rules.earlier.size)
-  }
+  if rules.begin_with(order) { has_all_if_long(order, rules.earlier.size) }
 }
 
 pub proof fn begins_once(rules: Rules, order: [Size]) {
   require rules.begin_with(order)
   claim every stencil in 0..rules.earlier.size { order.count_of(stencil) <= 1 }
 
-  if order.last() is some(last) {
-    prove order == order[..order.size - 1] + [last]
-    begins_one_more(rules, order[..order.size - 1], last)
-    begins_once(rules, order[..order.size - 1])
-  }
+  if order.last() is some(last) { begins_once(rules, order[..order.size - 1]) }
 }
 
 pub proof fn draft_begins(draft: Draft) {
@@ -125,10 +113,7 @@ pub proof fn among_counts(order: [Size], stencils: [Size], count: Int) {
     among(order, stencils).count_of(member) == order.count_of(stencil)
   }
 
-  if order.last() is some(last) {
-    prove order == order[..order.size - 1] + [last]
-    among_counts(order[..order.size - 1], stencils, count)
-  }
+  if order.last() is some(last) { among_counts(order[..order.size - 1], stencils, count) }
 }
 
 pub proof fn among_is_order(order: [Size], stencils: [Size], count: Size) {
@@ -150,7 +135,6 @@ pub proof fn among_begins(rules: Rules, own: Rules, order: [Size], stencils: [Si
 
   if order.last() is some(last) {
     earlier = order[..order.size - 1]
-    prove order == earlier + [last]
     begins_one_more(rules, earlier, last)
     among_begins(rules, own, earlier, stencils)
     member = turn_of(stencils, last)
@@ -161,7 +145,6 @@ pub proof fn among_begins(rules: Rules, own: Rules, order: [Size], stencils: [Si
       }
 
       prove every before in own.earlier[member] { rules.must_precede(stencils[before], last) }
-      begins_one_more(own, among(earlier, stencils), member)
     }
   }
 }
@@ -188,12 +171,6 @@ pub proof fn sorted_is_among(order: [Size], count: Size, stencils: [Size], membe
     turn_at(order, stencils, members[i - 1]) < turn_at(order, stencils, members[i])
   }
 
-  prove every j in 0..members.size {
-    every i in 0..j {
-      turn_at(order, stencils, members[i]) < turn_at(order, stencils, members[j])
-    }
-  }
-
   sorted_so_far(order, stencils, members, order.size, members.size)
 }
 
@@ -217,22 +194,11 @@ proof fn sorted_so_far(order: [Size], stencils: [Size], members: [Size], end: In
 
   if end > 0 {
     member = turn_of(stencils, order[end - 1])
-    prove order[..end][..end - 1] == order[..end - 1]
     if member < stencils.size {
       prove count > 0 and turn_of(members, member) == count - 1
       sorted_so_far(order, stencils, members, end - 1, count - 1)
     } else {
       sorted_so_far(order, stencils, members, end - 1, count)
     }
-  } else {
-    prove count == 0 or turn_at(order, stencils, members[0]) < 0
   }
-}
-
-// All that's listed before some place in a beginning is a beginning too.
-pub proof fn begins_earlier(rules: Rules, order: [Size], size: Int) {
-  require rules.begin_with(order), 0 <= size <= order.size
-  claim rules.begin_with(order[..size])
-
-  prove every at in 0..size { order[..size][..at] == order[..at] }
 }

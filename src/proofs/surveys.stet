@@ -240,23 +240,6 @@ proof fn pixel_is_coverage(look: Look, trial: Trial, place: Size, k: Lane32) {
   claim every stencil in 0..look.band.size {
     pixel_in(look.band, stencil, place, k) == trial.print.coverage(stencil, look.x_of(place) + k, y)
   }
-
-  group = place / group_cells
-  prove 0
-    <= look.y_of(place)
-    < min(bands.band_rows, look.print.sheet.height - look.number * bands.band_rows)
-  prove every stencil in 0..look.band.size {
-    pixel_in(look.band, stencil, place, k)
-      == look.band[stencil].coverage(look.x_of(place) + k, look.y_of(place))
-  } by {
-    bands.pixel_in_row(
-      look.band[stencil],
-      look.y_of(place),
-      group % look.per_row(),
-      place % group_cells,
-      k,
-    )
-  }
 }
 
 proof fn spot_is_plain(
@@ -312,9 +295,6 @@ proof fn solid_cell(
       palette_of(trial.print, stencils).inks.map(_ => u8(255)),
     )
   }
-
-  unfold sample_error(trial.solid_color(stencils), samples, bit, look.print.paper)
-  unfold look.cell_error(trial, place)
 }
 
 proof fn solid_run(
@@ -353,13 +333,6 @@ proof fn cell_is_plain(look: Look, trial: Trial, stencils: [Size], place: Size, 
   } by {
     spot_is_plain(look, trial, stencils, place, k, spots[k].coverage)
   }
-
-  prove every n in 0..cell_size + 1 {
-    palette.error(spots[..n], members)
-      == range_list(0, n).sum(k => look.pixel_error(trial, look.x_of(place) + k, look.y_of(place)))
-  }
-
-  unfold look.cell_error(trial, place)
 }
 
 proof fn patch_is_plain(look: Look, trial: Trial, stencils: [Size], patch: Patch) {
@@ -380,19 +353,13 @@ proof fn patch_is_plain(look: Look, trial: Trial, stencils: [Size], patch: Patch
   } by {
     cell_is_plain(look, trial, stencils, place, patch.wanted[cell])
   }
-
-  prove every n in 0..cells.size + 1 {
-    palette.cells_error(cells[..n], members) == look.places_error(trial, patch.places[..n])
-  }
 }
 
 proof fn bare_off_sheet(look: Look, trial: Trial, first: Int, end: Int, y: Int) {
   require look.suits(trial), first >= look.print.sheet.width
   claim range_list(first, end).sum(x => look.pixel_error(trial, x, y)) == 0
 
-  unfold scoring.distance(look.print.paper, look.print.paper)
   prove every x in first..end { look.pixel_error(trial, x, y) == 0 }
-  sum_bounds(range_list(first, end), x => look.pixel_error(trial, x, y), 0, 0)
 }
 
 // Some cells at the start of a group are a stretch of one row.
@@ -532,7 +499,6 @@ proof fn only_members(
     earlier = order[..order.size - 1]
     only_members(print, stencils, members, coverage, own, earlier)
     (member, at) = (sequence.turn_of(stencils, last), sequence.turn_of(inking, last))
-    prove if at < members.size { members[at] == member } else { not members.has(member) }
     if member < stencils.size {
       scoring.one_more(palette_of(print, stencils), coverage, among(order, stencils))
     }
@@ -553,12 +519,7 @@ proof fn all_batches(trial: Trial, parts: [Survey], batches: [Batch], count: Int
   claim parts[..count].sum(part => part.error(trial))
     == batches[..count * batches.size / sorting_parts].sum(batch => batch.error(trial))
 
-  if count > 0 {
-    all_batches(trial, parts, batches, count - 1)
-    (first, end) =
-      ((count - 1) * batches.size / sorting_parts, count * batches.size / sorting_parts)
-    prove batches[..end] == batches[..first] + batches[first..end]
-  }
+  if count > 0 { all_batches(trial, parts, batches, count - 1) }
 }
 
 // The plain error of some rows, as far as the sheet goes.
@@ -579,15 +540,7 @@ proof fn same_rows(trial: Trial, drawing: Picture, band: Size, rows: Drawing) {
   prove every y in 0..count {
     trial.row_error(top, y, rows) == plain_row_error(trial.print, drawing, trial.order, top + y)
   } by {
-    prove every x in 0..width { rows.color(x, y) == drawing.color(x, top + y) } by {
-      prove 0 <= y * width + x < count * width
-      prove rows.samples.get(3 * (y * width + x)) == drawing.level(0, top * width + (y * width + x))
-    }
-  }
-
-  prove every n in 0..count + 1 {
-    range_list(0, n).sum(y => trial.row_error(top, y, rows))
-      == range_list(top, top + n).sum(y => plain_row_error(trial.print, drawing, trial.order, y))
+    prove every x in 0..width { rows.color(x, y) == drawing.color(x, top + y) }
   }
 }
 
@@ -607,11 +560,4 @@ proof fn all_bands(trial: Trial, drawing: Picture, parts: [Survey], count: Int) 
 pub proof fn same_error(print: Print, drawing: Picture, order: [Size], other: [Size]) {
   require layering.print_alike(print, order, other)
   claim plain_error(print, drawing, order) == plain_error(print, drawing, other)
-
-  prove every y in 0..print.sheet.height {
-    plain_row_error(print, drawing, order, y) == plain_row_error(print, drawing, other, y)
-  }
-
-  unfold plain_error(print, drawing, order)
-  unfold plain_error(print, drawing, other)
 }

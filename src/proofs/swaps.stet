@@ -21,23 +21,6 @@ spec fn is_first(is_independent: [List<Bool>], order: [Size]) -> Bool {
   every at, stencil in order { not is_passed_over(is_independent, order[..at], stencil) }
 }
 
-proof fn first_one_more(is_independent: [List<Bool>], order: [Size], stencil: Size) {
-  claim is_first(is_independent, order + [stencil])
-    == (is_first(is_independent, order) and not is_passed_over(is_independent, order, stencil))
-
-  prove every at in 0..order.size + 1 { (order + [stencil])[..at] == order[..at] }
-}
-
-proof fn passed_one_more(is_independent: [List<Bool>], order: [Size], last: Size) {
-  claim every stencil in 0..is_independent.size {
-    is_passed_over(is_independent, order + [last], stencil)
-      == (are_independent(is_independent, last, stencil)
-        and (stencil < last or is_passed_over(is_independent, order, stencil)))
-  }
-
-  prove (order + [last])[..order.size] == order
-}
-
 // Adds a stencil to an order, and moves it back for as long as it's passed over.
 spec fn moved_back(is_independent: [List<Bool>], order: [Size], stencil: Size) -> [Size] {
   claim result.size == order.size + 1
@@ -63,17 +46,8 @@ proof fn moves_to_first(is_independent: [List<Bool>], order: [Size], stencil: Si
     }
   }
 
-  if order.size == 0 or not is_passed_over(is_independent, order, stencil) {
-    first_one_more(is_independent, order, stencil)
-    passed_one_more(is_independent, order, stencil)
-  } else {
-    (earlier, last) = (order[..order.size - 1], order[order.size - 1])
-    prove order == earlier + [last]
-    first_one_more(is_independent, earlier, last)
-    passed_one_more(is_independent, earlier, last)
-    moves_to_first(is_independent, earlier, stencil)
-    first_one_more(is_independent, moved_back(is_independent, earlier, stencil), last)
-    passed_one_more(is_independent, moved_back(is_independent, earlier, stencil), last)
+  if order.size > 0 and is_passed_over(is_independent, order, stencil) {
+    moves_to_first(is_independent, order[..order.size - 1], stencil)
   }
 }
 
@@ -89,13 +63,10 @@ proof fn moves_within_rules(overlaps: Overlaps, order: [Size], stencil: Size) {
   moved = moved_back(is_independent, order, stencil)
   claim rules.begin_with(moved) and have_the_same(moved, order + [stencil], rules.earlier.size)
 
-  if order.size == 0 or not is_passed_over(is_independent, order, stencil) {
-    sequence.begins_one_more(rules, order, stencil)
-  } else {
+  if order.size > 0 and is_passed_over(is_independent, order, stencil) {
     (earlier, last) = (order[..order.size - 1], order[order.size - 1])
     prove order == earlier + [last]
     sequence.begins_one_more(rules, earlier, last)
-    prove can_swap(overlaps.print, rules, last, stencil) and rules.may_follow(earlier, stencil)
     moves_within_rules(overlaps, earlier, stencil)
     sequence.begins_one_more(rules, moved_back(is_independent, earlier, stencil), last)
   }
@@ -111,14 +82,10 @@ proof fn moves_unseen(overlaps: Overlaps, order: [Size], stencil: Size, x: Int, 
     == print.dab(stencil, x, y).over(print.plain_color(order, x, y))
 
   layering.one_more(print, moved, x, y)
-  if order.size == 0 or not is_passed_over(is_independent, order, stencil) {
-    prove moved[..order.size] == order
-  } else {
+  if order.size > 0 and is_passed_over(is_independent, order, stencil) {
     (earlier, last) = (order[..order.size - 1], order[order.size - 1])
-    prove moved[..order.size] == moved_back(is_independent, earlier, stencil)
     prove can_swap(print, overlaps.rules, last, stencil)
     moves_unseen(overlaps, earlier, stencil, x, y)
-    layering.one_more(print, order, x, y)
   }
 }
 
@@ -143,8 +110,6 @@ proof fn first_is_alike(overlaps: Overlaps, order: [Size]) {
 
   if order.last() is some(last) {
     earlier = order[..order.size - 1]
-    prove order == earlier + [last]
-    sequence.begins_one_more(rules, earlier, last)
     first_is_alike(overlaps, earlier)
     moves_within_rules(overlaps, first_like(is_independent, earlier), last)
     moves_to_first(is_independent, first_like(is_independent, earlier), last)
@@ -193,7 +158,6 @@ proof fn next_is_choice(overlaps: Overlaps, start: [Size], order: [Size]) {
   claim overlaps.goes_on_by_choice(start, order)
 
   sequence.beginnings(overlaps.rules, order)
-  prove order[..start.size] == start
 }
 
 spec fn Overlaps.has_choices(self, start: [Size], choices: [Size]) -> Bool {
@@ -236,20 +200,8 @@ proof fn reaches_all(
   claim every flag in is_reached { flag }
 
   sequence.beginnings(overlaps.rules, order)
-  sequence.turns_are_positions(order, is_reached.size)
   if order.find_where(stencil => not is_reached[stencil]) is some(at) {
-    prove at >= start.size
-    prove every between in start.size..at {
-      not start.has(order[between])
-        and are_independent(overlaps.is_independent, order[between], order[at])
-    }
-
     could_come_first(overlaps, order, start.size, at, order[at])
-    prove order[..start.size] == start
-  }
-
-  prove every stencil, flag in is_reached { flag } by {
-    prove order[sequence.turn_of(order, stencil)] == stencil
   }
 }
 
@@ -260,10 +212,5 @@ proof fn could_come_first(overlaps: Overlaps, order: [Size], from: Int, to: Int,
   decreases to
   claim overlaps.may_choose(order[..from], stencil)
 
-  if from < to {
-    prove order[..to] == order[..to - 1] + [order[to - 1]]
-    passed_one_more(overlaps.is_independent, order[..to - 1], order[to - 1])
-    prove can_swap(overlaps.print, overlaps.rules, order[to - 1], stencil)
-    could_come_first(overlaps, order, from, to - 1, stencil)
-  }
+  if from < to { could_come_first(overlaps, order, from, to - 1, stencil) }
 }

@@ -48,23 +48,6 @@ spec fn is_growing(
     }
 }
 
-// A node stays grown if it and those after it stay as they are, and no descendant is added.
-proof fn stays_grown(
-  rules: Rules,
-  before: [Node],
-  earlier_paths: [List<Size>],
-  nodes: [Node],
-  paths: [List<Size>],
-  at: Int,
-) {
-  require is_grown(rules, before, earlier_paths, at),
-    earlier_paths.is_prefix_of(paths),
-    paths.size == nodes.size
-  require every same in at..before.size { nodes[same] == before[same] }
-  require nodes.size == before.size or nodes[before.size].depth <= before[at].depth
-  claim is_grown(rules, nodes, paths, at)
-}
-
 proof fn grew_a_child(
   rules: Rules,
   before: [Node],
@@ -80,11 +63,6 @@ proof fn grew_a_child(
   require nodes[before.size].end == nodes.size
   require every at in before.size..nodes.size { is_grown(rules, nodes, paths, at) }
   claim is_growing(rules, nodes, paths, parent, member + 1)
-
-  prove is_grown(rules, nodes, paths, before.size)
-  prove every at in parent + 1..before.size { is_grown(rules, nodes, paths, at) } by {
-    stays_grown(rules, before, earlier_paths, nodes, paths, at)
-  }
 }
 
 proof fn closes(rules: Rules, nodes: [Node], paths: [List<Size>], parent: Size) {
@@ -94,12 +72,6 @@ proof fn closes(rules: Rules, nodes: [Node], paths: [List<Size>], parent: Size) 
 
   closed = nodes.with_item_at(parent, Node { ..nodes[parent], end: nodes.size })
   claim every at in parent..nodes.size { is_grown(rules, closed, paths, at) }
-
-  prove every at in parent + 1..nodes.size { is_grown(rules, closed, paths, at) } by {
-    stays_grown(rules, nodes, paths, closed, paths, at)
-  }
-
-  prove is_grown(rules, closed, paths, parent)
 }
 
 // A child's path goes on from its parent's, and it's the only child that has its member.
@@ -107,8 +79,6 @@ pub proof fn child_path(tree: Tree, parent: Int, at: Int) {
   require tree.is_indexed(), is_child(tree.nodes, parent, at)
   claim tree.paths[at] == tree.paths[parent] + [Size(tree.nodes[at].member)]
   claim tree.child_of(parent, tree.nodes[at].member) == at
-
-  prove is_closed(tree.nodes, parent)
 
   below_path(tree, parent, at - 1)
 }
@@ -131,10 +101,6 @@ pub proof fn next_child(tree: Tree, parent: Size, at: Int) {
   claim tree.nodes[at].end > at and tree.is_next_child(parent, tree.nodes[at].end)
   claim every between in at + 1..tree.nodes[at].end { not is_child(tree.nodes, parent, between) }
   claim tree.child_of(parent, tree.nodes[at].member) == at
-
-  prove is_closed(tree.nodes, parent) and is_closed(tree.nodes, at)
-
-  child_path(tree, parent, at)
 }
 
 pub proof fn reach_one_more(tree: Tree, order: [Size], member: Size) {
@@ -144,7 +110,6 @@ pub proof fn reach_one_more(tree: Tree, order: [Size], member: Size) {
   claim tree.reach(order + [member]) == next
   claim if tree.has(order) { tree.has(order + [member]) == (next != root) }
 
-  prove (order + [member])[..order.size] == order
   if next != root { child_path(tree, tree.reach(order), next) }
 }
 
@@ -156,9 +121,7 @@ proof fn has_beginning(tree: Tree, rules: Rules, order: [Size]) {
   if order.last() is some(last) {
     start = order[..order.size - 1]
     prove order == start + [last]
-    sequence.begins_one_more(rules, start, last)
     has_beginning(tree, rules, start)
-    prove is_grown(rules, tree.nodes, tree.paths, tree.reach(start))
     reach_one_more(tree, start, last)
   }
 }
