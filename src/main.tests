@@ -214,10 +214,10 @@ fn expect_plain_gaps(print: plain.Print, order: [Size]) {
 test "a job's results match the plain version, from its files to theirs" (seed: u32)
     with scenarios {
   var rng = random.new(seed)
-  sheet = [Sheet { width: 2, height: 65 }, Sheet { width: 35, height: 2 }][rng.below(2)]
+  sheet = Sheet { width: 33, height: 64 }  // It's wide enough to be streamed, in two bands.
+  has_palette = each(false, true)
   (print, drawing) = (samples.any_print(edit rng, sheet, 3), samples.any_picture(edit rng, sheet))
-  (sequence, has_palette) =
-    (samples.any_order(edit rng, 3).filter(index => index != seed % 3), rng.below(3) == 0)
+  sequence = samples.any_order(edit rng, 3).filter(index => index != seed % 3)
   ranking = plain.ranking(print, drawing, [sequence])
   scenarios.run(main, autostart: false, () => {
     write_job(print, drawing, sequence, has_palette)
