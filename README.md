@@ -73,15 +73,46 @@ If any picture has a palette, a transparent color, interlacing or fewer than 8 b
 The comparison is exact. Where many stencils overlap, as at a registration mark, it tries only the orders that the rest of the print hasn't ruled out. If the rest rules out few, it still slows down sharply: ten stencils that overlapped on one spot and nowhere else took a second and 310 MB, and each one more multiplies that by about their number. So the command warns of such a spot before it starts. Sequences cut the work down.
 
 ## What's proved
-- Every order that the search returns uses each stencil exactly once, and respects the required sequences.
-- The vector code that lays inks, on 32 pixels at a time, gives each exactly the color that the plain formula does, for whatever inks and coverage it's handed.
-- In that code, a pixel that none of those inks covers has exactly the paper's color.
-- The command only ever reads files, makes folders and saves files under unused names, so it can't alter a stencil. The results' folder is also checked at run time to be the only place that it writes.
+These hold for every print, of any size, whenever the command gets as far as an answer. That it finishes, and doesn't stop on a failed check, is only tested. "The plain version" is a slow formula for one pixel at a time, written apart from the code that it checks.
+
+**Stencils**
+- The command only ever reads files, makes folders and saves files under unused names, so it can't alter a stencil.
+- The coverage that's stored for a stencil is what its scan's grays and its two levels call for, at every pixel (`scans.to_strip`, `to_coverage`, `to_strips`).
+
+**Orders** (`Rules.new`, `search.best_orders`)
+- The rules permit just the orders that use each stencil exactly once and follow the sequences. Sequences are refused as contradictory only if no order could follow them.
+- The search proposes at least one order, and only permitted ones, with the closest first.
+- Each proposal's error is that of its plain proof against the drawing, summed over every pixel.
+- No permitted order is closer to the drawing than the first. One that's closer than the last proposal prints exactly as some proposal does.
+
+The last two take it as given that the search is handed a true survey of the drawing, which is the drawing's pixels sorted by the stencils that ink them. That's proved for a job that's read whole (`piles.survey_of`). For one that's streamed, as most are, it's proved for each band of rows and for adding two surveys together. That each band is added just once is only tested.
+
+**Pictures** (`Proofs.write`, `Proofs.write_slip`, `Report.write_gaps`)
+- A proof matches the plain version from edge to edge, given the stencils' stored coverage and the proposed order. That includes the stretches that are skipped, or copied from the best proof.
+- A pixel that no stencil inks has exactly the paper's color.
+- A slip's proof matches the plain version too, with that one stencil moved by that slip.
+- gaps.png is red at just the pixels that are marked as gaps, unless they're also marked blue.
+
+These proofs stop at the three calls that hand pixels, runs and copied stretches to the compressor (src/pens.stet). The bits that it makes of them, and the PNG file around those, are only tested.
+
+**Gaps** (`gaps.find`, with the plain version in src/gap_rule.stet)
+- A pixel is marked if some stencil, at some slip within the distance, would open a gap there, and only then.
+- A gap is always between two inks: the moving stencil should ink the pixel, and another inks the place that the slip brings to it.
+- Paper that the artist left bare is never marked.
+
+## What's checked at run time
+- The results' folder is the only place that the command writes.
+- A print has all of its bands, each of the right size, and as many stencils as its rules.
+- Indexes and arithmetic, wherever they aren't proved safe. Some arithmetic in checksums, PNG filters and the packing of bits is unchecked, and only tested.
 
 ## What's only tested
-- That a proof's file matches the plain version from edge to edge. Storing and finding a stencil's coverage, skipping the stretches where nothing changes, and copying what two pictures share aren't proved.
-- That the search finds an order, and the best ones, and that gaps and overlaps are in the right places. These and the proofs are compared with the plain version in src/plain.tests, on generated prints.
-- That cutting the suggested overlaps closes every gap between hard edges, and doesn't change a print in opaque inks.
-- Reading job.json and the scans, writing PNG files, the report's words, and marking what no stencil inks. The quick PNG reader is compared with the one that reads files whole.
+Most of these are compared with a second plain version, in src/plain.tests, on generated prints. One test takes a generated job through the whole command, from its files to the results.
 
-Indexes and arithmetic are checked at run time wherever they aren't proved safe, apart from some sums in vector lanes and bit counts, which are too small to wrap.
+- Reading job.json, decoding PNG files, turning color scans to gray, and laying a transparent drawing on the paper. The quick PNG reader is compared with the one that reads files whole.
+- That streaming puts each band of each scan in its place, in whatever order the cores take their turns.
+- That the command passes each step the job's own stencils, sequences and slip, and saves each picture under the right name.
+- Compressing and writing PNG files.
+- That there are as many proposals as were asked for, that no two layer every pixel alike, and which of two equally close orders comes first.
+- Which stencil should grow where, and the maps that show it. Cutting the suggested overlaps closes every gap between hard edges, and doesn't change a print in opaque inks.
+- Which slip is a stencil's worst, and the counts of pixels.
+- Marking in blue what no stencil inks, the warning about crowded spots, the report's words and the error messages.
