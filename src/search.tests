@@ -96,3 +96,11 @@ test "a mark on every stencil is scored without trying all of its orders" {
   backward: List<Size> = List.filled_by(16, i => 15 - i)
   expect best_of(print, print.proof(backward), [], 1) == [Proposal { order: backward, error: 0 }]
 }
+
+test "forty colors that only overlap a key stencil are ordered at once" {
+  print = row_print(41, (stencil, pixel) => stencil == pixel or stencil == 40)
+  listed: List<Size> = List.filled_by(41, i => i)
+  key_last: List<List<Size>> = List.filled_by(40, color => [color, 40])
+  found = best_of(print, print.proof(listed), each([], key_last), 3)
+  expect found[0] == Proposal { order: listed, error: 0 }
+}
