@@ -104,3 +104,48 @@ test "forty colors that only overlap a key stencil are ordered at once" {
   found = best_of(print, print.proof(listed), each([], key_last), 3)
   expect found[0] == Proposal { order: listed, error: 0 }
 }
+
+// Returns pairs of stencils, with the one that `order` prints first on the left. Most pairs have
+// one of a few stencils that, like a ground or a key, meet many others.
+fn any_pairs(edit rng: random.Rng, order: [Size]) -> List<List<Size>> {
+  hubs = List.filled_by(1 + rng.below(3), _ => rng.below(order.size))
+  var pairs = List<List<Size>>()
+  for later in 0..order.size {
+    for earlier in 0..later {
+      is_paired = if hubs.has(earlier) or hubs.has(later) {
+        rng.below(4) != 0
+      } else {
+        rng.below(4 * order.size) == 0
+      }
+
+      if is_paired { pairs.push([order[earlier], order[later]]) }
+    }
+  }
+
+  pairs
+}
+
+// There's nothing to weigh up in such a print, however it's listed. The runners-up each reverse a
+// pair or two, so there's time to follow an order to its end for every pair.
+test "if the drawing or the sequences settle each overlap, the search takes few steps" (seed: u32) {
+  var rng = random.new(seed)
+  count = 20 + rng.below(21)
+  order = samples.any_order(edit rng, count)
+  pairs = any_pairs(edit rng, order)
+  sequenced_share = rng.below(3)
+  sequences = pairs.filter(_ => rng.below(2) < sequenced_share)
+
+  // Each pair overlaps in a row of its own.
+  stencils = List.filled_by(count, stencil => Stencil {
+    ink: Ink { color: samples.any_color(edit rng), opacity: 200 },
+    coverage: pairs.map(pair => if pair.has(stencil) { u8(255) } else { 0 }),
+  })
+
+  sheet = Sheet { width: 1, height: pairs.size }
+  print = plain.Print { sheet, paper: samples.paper, stencils }
+  (banded, rules) = (samples.banded(print), Rules(count, sequences))
+  survey = piles.survey_of(banded, print.proof(order))
+  var overlaps = Overlaps(banded, rules), waiting = deferred_of(banded, survey)
+  overlaps.add_trees(edit waiting, 0)
+  expect overlaps.search(3, none, count.pow(3)) is some(found) and found.proposals[0].error == 0
+}
