@@ -72,6 +72,8 @@ If any picture has a palette, a transparent color, interlacing or fewer than 8 b
 
 The comparison is exact. Where many stencils overlap, as at a registration mark, it tries only the orders that the rest of the print hasn't ruled out. If the rest rules out few, it still slows down sharply: ten stencils that overlapped on one spot and nowhere else took a second and 310 MB, and each one more multiplies that by about their number. So the command warns of such a spot before it starts. Sequences cut the work down.
 
+Dozens of stencils are quick to order if the drawing or the sequences settle their overlaps, as with colors under a key. But from about 35 that all overlap their neighbors, in inks that only roughly match the drawing, it can take a minute or much longer, and there's no warning of that.
+
 ## What's proved
 These hold for every print, of any size, whenever the command gets as far as an answer. That it finishes, and doesn't stop on a failed check, is only tested. "The plain version" is a slow formula for one pixel at a time, written apart from the code that it checks.
 

@@ -4,7 +4,7 @@ part proofs/order_tree
 import ./bands { Print }
 import ./piles { Pile, Trial }
 import ./sequence { Rules, among, are_rising, turn_of }
-import ./trees { Tree, is_child, root }
+import ./trees { Node, Tree, is_child, root }
 
 // A table is quicker to follow than nodes are, but for more stencils it takes far more memory.
 const widest_table = 5
@@ -27,10 +27,13 @@ type Orders = tabled(List<Row>) | nodes(Tree, least_errors: List<Int>)
 pub type OrderTree {
   pub readonly stencils: List<Size>,
   least_error: Int,
+  floors: List<List<Int>>,  // What `floors_before` returns for each member.
   orders: Orders,
   model: ProofOnly<Model>,
 }
   claim @model.is_sound(@stencils) and @least_error == @model.errors[root]
+  claim @floors.size == @stencils.size
+    and every later, floors in @floors { are_floors(floors, @model.tree, @model.errors, later) }
   claim match @orders {
     :tabled(rows) => is_table(rows, @model.row_nodes, @model.tree, @model.errors)
     :nodes(tree, errors) => identical(tree, @model.tree) and errors == @model.errors
@@ -50,6 +53,14 @@ pub spec fn OrderTree.rise(self, order: [Size], stencil: Int) -> Int {
   opaque
 
   rise_of(@model.tree, @model.errors, @node(order), turn_of(@stencils, stencil))
+}
+
+// The least that's added to the bound by printing one stencil anywhere before another.
+pub spec fn OrderTree.toll(self, first: Int, second: Int) -> Int {
+  opaque
+
+  (member, later) = (turn_of(@stencils, first), turn_of(@stencils, second))
+  if max(member, later) < @stencils.size { @floors[later][member] - @least_error } else { 0 }
 }
 
 // Whether a row or a node stands for the beginning of an order.
@@ -99,6 +110,30 @@ fn best_child(tree: Tree, errors: [Int], parent: Size) -> Size {
   }
 
   best
+}
+
+// Returns the least error that's possible with each member somewhere before this one. A member that
+// can't come before it gets the worst error of all.
+fn floors_before(tree: Tree, errors: [Int], later: Size) -> List<Int> {
+  proved require tree.is_indexed() and errors.size == tree.nodes.size
+  claim are_floors(result, tree, errors, later)
+
+  worst = errors.max() else panic("a tree has a root")
+  var floors = List.filled(tree.width, worst), at: Size = root + 1
+  while at < tree.nodes.size {
+    invariant at > root and has_floors(floors, tree, errors, later, at)
+
+    Node { member, end, .. } = tree.nodes[at]
+    if member == later {
+      proof trees.below_have_member(tree, at)
+      at = end
+    } else {
+      floors[member] = min(floors[member], errors[at])
+      at += 1
+    }
+  }
+
+  floors
 }
 
 // Returns a table's rows, and the node that each stands for.
@@ -171,14 +206,15 @@ pub fn OrderTree.new(
   }
 
   (stencils, least_error) = (pile.stencils, errors[root])
+  floors = List.filled_by(tree.width, later => floors_before(tree, errors, later))
   if tree.width > widest {
     model: ProofOnly<Model> = proof_only(Model { rules, tree, errors, row_nodes: [] })
-    return OrderTree { stencils, least_error, orders: :nodes(tree, errors), model }
+    return OrderTree { stencils, least_error, floors, orders: :nodes(tree, errors), model }
   }
 
   (rows, _row_nodes) = table_of(tree, errors)
   model: ProofOnly<Model> = proof_only(Model { rules, tree, errors, row_nodes: _row_nodes })
-  OrderTree { stencils, least_error, orders: :tabled(rows), model }
+  OrderTree { stencils, least_error, floors, orders: :tabled(rows), model }
 }
 
 // Adds what each child of a node would raise its error by, times `sign`, to its stencil's rise.
@@ -248,6 +284,22 @@ pub fn OrderTree.start(self, edit rises: [Int]) -> Int {
   }
 
   @least_error
+}
+
+// Adds to each stencil's item the toll for printing `first` before it.
+pub fn OrderTree.add_tolls(self, first: Size, edit tolls: [Int]) {
+  proved require tolls.size == @rules().earlier.size
+  claim every second, toll in tolls { toll == (old tolls)[second] + @toll(first, second) }
+
+  member = @stencils.find(first) else return
+  for later, stencil in @stencils {
+    invariant every second, toll in tolls {
+      is_done = turn_of(@stencils, second) < later
+      toll == (old tolls)[second] + if is_done { @toll(first, second) } else { 0 }
+    }
+
+    tolls[stencil] += @floors[later][member] - @least_error
+  }
 }
 
 // Moves on by printing a member after those in `_order`, and keeps `rises` up to date.

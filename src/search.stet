@@ -236,42 +236,114 @@ fn choices_at(position: Position, draft: Draft) -> List<Size> {
   choices
 }
 
-// A stencil that was passed over has to wait for one that it isn't independent of. So a draft is a
-// dead end unless all that's left to place is linked to one of its `choices`.
-fn Overlaps.is_dead_end(self, draft: Draft, choices: [Size]) -> Bool {
-  proved require identical(draft.rules, @rules) and @has_choices(draft.order, choices)
-  claim if result {
-    every order: List<Size> { not @goes_on(draft.order, order) }
+// No order that has one stencil anywhere before another has less error than their *floor*. They
+// have none if the rules don't allow it.
+type Floors = List<List<Int?>>
+
+fn Overlaps.floors(self, least_error: Int) -> Floors {
+  proved require least_error == @bound([])
+  claim @has_floors(result)
+
+  var floors = Floors()
+  for first in 0..@trees_of.size {
+    invariant floors.size == first and every done, row in floors { @are_floors_after(row, done) }
+
+    floors.push(@floors_after(first, least_error))
   }
 
-  var is_reached = copy draft.is_placed, pending = copy choices
-  while pending.pop() is some(stencil) {
-    invariant @is_spreading(draft.order, choices, is_reached, pending)
-
-    if is_reached[stencil] { continue }
-    is_reached[stencil] = true
-    add_linked(edit pending, @is_independent[stencil], is_reached)
-  }
-
-  unreached = is_reached.find(false) else return false
-  prove every order: List<Size> { not @goes_on(draft.order, order) } by {
-    if @goes_on(draft.order, order) { reaches_all(self, draft.order, choices, is_reached, order) }
-    prove not is_reached[unreached]
-  }
-
-  true
+  floors
 }
 
-inline fn add_linked(edit pending: List<Size>, is_independent: [Bool], is_reached: [Bool]) {
-  require is_reached.size == is_independent.size
-  claim (old pending).is_prefix_of(pending)
-  claim every other in 0..is_reached.size {
-    is_independent[other] or is_reached[other] or pending.has(other)
+fn Overlaps.floors_after(self, first: Size, least_error: Int) -> List<Int?> {
+  proved require least_error == @bound([])
+  claim @are_floors_after(result, first)
+
+  var tolls = List.filled(@trees_of.size, 0)
+  for done, tree in @trees {
+    invariant tolls.size == @trees_of.size
+      and every second, toll in tolls { toll == toll_in(@trees[..done], first, second) }
+
+    tree.add_tolls(first, edit tolls)
   }
 
-  for next in 0..is_reached.size {
-    if not is_independent[next] and not is_reached[next] { pending.push(next) }
+  List.filled_by(tolls.size, second => {
+    if @rules.must_precede(second, first) { none } else { least_error + tolls[second] }
+  })
+}
+
+// A stencil that was passed over has to wait for one that it isn't independent of, and that may be
+// barred from coming first. So this plays out the rest of a draft, heeding only what each pair
+// calls for. If even that gets stuck, the draft is a dead end.
+fn Overlaps.is_dead_end(
+  self,
+  floors: Floors,
+  position: Position,
+  draft: Draft,
+  best: Shortlist,
+) -> Bool {
+  proved require identical(draft.rules, @rules) and @is_after(position, draft.order)
+  proved require @has_floors(floors)
+  claim if result {
+    every order: List<Size> {
+      if @goes_on(draft.order, order) { best.shuts_out(@bound(order), order) }
+    }
   }
+
+  var left = List<Size>(), is_waiting = copy position.is_passed_over
+  for stencil, is_placed in draft.is_placed {
+    invariant every other: Size {
+      left.has(other) == (other < stencil and not draft.order.has(other))
+    }
+
+    if not is_placed { left.push(stencil) }
+  }
+
+  while not left.is_empty() {
+    invariant @is_playing_out(draft.order, left, is_waiting)
+
+    at = first_free(floors, left, is_waiting, best, draft.order) else {
+      prove every order: List<Size> {
+        if @goes_on(draft.order, order) { best.shuts_out(@bound(order), order) }
+      } by {
+        one_is_free(self, floors, left, is_waiting, best, draft.order, order)
+      }
+
+      return true
+    }
+
+    is_independent = @is_independent[left.remove(at)]
+    for other, edit flag in is_waiting { flag &= is_independent[other] }
+  }
+
+  false
+}
+
+// Finds a stencil that isn't waiting, and that an order on the list may have before all that's
+// left.
+inline fn first_free(
+  floors: Floors,
+  left: [Size],
+  is_waiting: [Bool],
+  best: Shortlist,
+  start: [Size],
+) -> Size? {
+  claim if result is some(at) {
+    at < left.size
+  } else {
+    is_stuck(floors, left, is_waiting, best, start)
+  }
+
+  for at, first in left {
+    if is_waiting[first] { continue }
+    row = floors[first]
+    is_free = left.all(second => {
+      second == first or (row[second] is some(floor) and best.has_room_for(floor, start))
+    })
+
+    if is_free { return at }
+  }
+
+  none
 }
 
 // With a `bar`, it collects all the proposals that the bar doesn't beat. Otherwise it has the best
@@ -314,6 +386,7 @@ fn Shortlist.add(edit self, take proposal: Proposal) {
 // A search stops early if it uses up its `budget` of steps.
 fn Overlaps.explore(
   self,
+  floors: Floors,
   position: Position,
   edit draft: Draft,
   edit best: Shortlist,
@@ -321,6 +394,7 @@ fn Overlaps.explore(
 ) {
   proved require identical(draft.rules, @rules) and @is_after(position, draft.order)
   proved require is_first(@is_independent, draft.order) and @has_scored(best.proposals)
+  proved require @has_floors(floors)
   claim identical(draft.rules, old draft.rules) and draft.order == old draft.order
   claim @has_scored(best.proposals) and best.improves_on(old best) and budget < old budget
   claim every order: List<Size> {
@@ -340,8 +414,8 @@ fn Overlaps.explore(
     return best.add(Proposal { order: draft.order, error: position.least_error })
   }
 
+  if @is_dead_end(floors, position, draft, best) { return }
   choices = choices_at(position, draft)
-  if @is_dead_end(draft, choices) { return }
   for done, stencil in choices {
     invariant identical(draft.rules, @rules) and draft.order == start
     invariant budget <= 0 or @has_covered(best, start, choices[..done])
@@ -352,7 +426,7 @@ fn Overlaps.explore(
     spec before = best
     least_error = position.least_error + position.rises[stencil]
     if budget > 0 and best.has_room_for(least_error, draft.order) {
-      @explore(@after(position, start, stencil), edit draft, edit best, edit budget)
+      @explore(floors, @after(position, start, stencil), edit draft, edit best, edit budget)
     } else {
       proof if budget > 0 { rules_out(self, best, draft.order) }
     }
@@ -378,7 +452,8 @@ fn Overlaps.search(self, count: Int, take bar: Proposal?, budget: Int) -> Shortl
   }
 
   var draft = Draft(@rules), best = Shortlist { capacity: count, bar }, steps = budget
-  @explore(@start(), edit draft, edit best, edit steps)
+  start = @start()
+  @explore(@floors(start.least_error), start, edit draft, edit best, edit steps)
   if steps > 0 { best } else { none }
 }
 

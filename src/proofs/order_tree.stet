@@ -54,6 +54,19 @@ spec fn is_least(tree: Tree, before: [Int], errors: [Int], parent: Size) -> Bool
     }
 }
 
+// Whether no node up to `end` that's without a `later` member has less than its own member's floor.
+spec fn has_floors(floors: [Int], tree: Tree, errors: [Int], later: Int, end: Int) -> Bool {
+  floors.size == tree.width
+    and errors.size == tree.nodes.size
+    and every at in 1..min(end, tree.nodes.size) {
+      tree.paths[at].has(later) or floors[tree.nodes[at].member] <= errors[at]
+    }
+}
+
+spec fn are_floors(floors: [Int], tree: Tree, errors: [Int], later: Int) -> Bool {
+  has_floors(floors, tree, errors, later, tree.nodes.size)
+}
+
 spec fn starts_table(row_nodes: [Size?]) -> Bool {
   row_nodes.size >= 2 and row_nodes[root] == root and row_nodes[finished] is none
 }
@@ -207,6 +220,54 @@ pub proof fn steps(tree: OrderTree, order: [Size], stencil: Size) {
     and tree.bound(order + [stencil]) == tree.bound(order) + tree.rise(order, stencil)
 
   goes_down(tree, order, stencil)
+}
+
+proof fn has_path(tree: OrderTree, order: [Size]) {
+  require tree.rules().begin_with(order)
+  claim tree.model.tree.paths[tree.node(order)] == among(order, tree.stencils)
+
+  sequence.beginnings(tree.rules(), order)
+}
+
+proof fn starts_at_least(tree: OrderTree) { claim tree.bound([]) == tree.least_error }
+
+proof fn only_grows(tree: OrderTree, order: [Size]) {
+  require tree.rules().begin_with(order)
+  claim tree.bound([]) <= tree.bound(order)
+
+  if order.last() is some(last) {
+    earlier = order[..order.size - 1]
+    prove order == earlier + [last]
+    only_grows(tree, earlier)
+    steps(tree, earlier, last)
+  }
+}
+
+// The bound has risen by the toll once one stencil has been printed, and another is still to come.
+pub proof fn pays_toll(tree: OrderTree, order: [Size], first: Size, second: Size) {
+  longer = order + [first]
+
+  require tree.rules().begin_with(longer), not longer.has(second)
+
+  claim tree.bound([]) + tree.toll(first, second) <= tree.bound(longer)
+
+  only_grows(tree, longer)
+  goes_down(tree, order, first)
+  (member, later) = (turn_of(tree.stencils, first), turn_of(tree.stencils, second))
+  if max(member, later) < tree.stencils.size {
+    at = tree.node(longer)
+    sequence.among_counts(longer, tree.stencils, tree.rules().earlier.size)
+    prove among(longer, tree.stencils).count_of(later) == 0
+    has_path(tree, longer)
+    prove not tree.model.tree.paths[at].has(later)
+    prove at > 0 and tree.model.tree.nodes[at].member == member
+    prove tree.floors[later][member] <= tree.model.errors[at]
+    starts_at_least(tree)
+    prove tree.bound(longer) == tree.model.errors[at]
+    prove tree.toll(first, second) == tree.floors[later][member] - tree.least_error
+  } else {
+    prove tree.toll(first, second) == 0
+  }
 }
 
 // A stencil that isn't in the pile makes no difference to it.

@@ -160,49 +160,135 @@ proof fn next_is_choice(overlaps: Overlaps, start: [Size], order: [Size]) {
   sequence.beginnings(overlaps.rules, order)
 }
 
-spec fn Overlaps.has_choices(self, start: [Size], choices: [Size]) -> Bool {
-  every stencil in 0..@rules.earlier.size {
-    if @may_choose(start, stencil) { choices.has(stencil) }
+spec fn toll_in(trees: [OrderTree], first: Int, second: Int) -> Int {
+  trees.sum(tree => tree.toll(first, second))
+}
+
+spec fn Overlaps.is_floor(self, floor: Int?, first: Size, second: Size) -> Bool {
+  if floor is some(error) {
+    error == @bound([]) + toll_in(@trees, first, second)
+  } else {
+    @rules.must_precede(second, first)
   }
 }
 
-// Whether all that's placed has been reached, and all that's a choice or is linked to a stencil
-// that has been reached since is reached or pending.
-spec fn Overlaps.is_spreading(
-  self,
+spec fn Overlaps.are_floors_after(self, floors: [Int?], first: Size) -> Bool {
+  floors.size == @rules.earlier.size
+    and every second, floor in floors { @is_floor(floor, first, second) }
+}
+
+spec fn Overlaps.has_floors(self, floors: [List<Int?>]) -> Bool {
+  floors.size == @rules.earlier.size
+    and every first, row in floors { @are_floors_after(row, first) }
+}
+
+proof fn pays_tolls(trees: [OrderTree], rules: Rules, order: [Size], first: Size, second: Size) {
+  require rules.begin_with(order + [first]), not (order + [first]).has(second)
+  require every tree in trees { identical(tree.rules(), rules) }
+  decreases trees.size
+  claim trees.sum(tree => tree.bound([])) + toll_in(trees, first, second)
+    <= trees.sum(tree => tree.bound(order + [first]))
+
+  if trees.last() is some(last) {
+    pays_tolls(trees[..trees.size - 1], rules, order, first, second)
+    order_tree.pays_toll(last, order, first, second)
+  }
+}
+
+// Whether no order on the list could have a pair with this floor, after this beginning.
+spec fn is_too_high(floor: Int?, best: Shortlist, start: [Size]) -> Bool {
+  if floor is some(error) { best.shuts_out(error, start) } else { true }
+}
+
+spec fn is_stuck(
+  floors: [List<Int?>],
+  left: [Size],
+  is_waiting: [Bool],
+  best: Shortlist,
   start: [Size],
-  choices: [Size],
-  is_reached: [Bool],
-  pending: [Size],
 ) -> Bool {
-  is_reached.size == @rules.earlier.size and every stencil, flag in is_reached {
-    flag
-      or (not start.has(stencil)
-        and (pending.has(stencil)
-          or (not choices.has(stencil) and every other, is_other_reached in is_reached {
-            if is_other_reached and not start.has(other) {
-              are_independent(@is_independent, other, stencil)
-            }
-          })))
+  every first in left {
+    is_waiting.get(first) == true or any second in left {
+      second != first
+        and floors.get(first) is some(row)
+        and second < row.size
+        and is_too_high(row[second], best, start)
+    }
   }
 }
 
-// An order that's tried only ever goes on with stencils that are reached.
-proof fn reaches_all(
+// Whether what's left is yet to be placed, and a stencil only waits if it was passed over and is
+// independent of all that have been played since.
+spec fn Overlaps.is_playing_out(self, start: [Size], left: [Size], is_waiting: [Bool]) -> Bool {
+  is_waiting.size == @rules.earlier.size
+    and (every stencil in left { stencil < is_waiting.size and not start.has(stencil) })
+    and every stencil, flag in is_waiting {
+      if flag {
+        is_passed_over(@is_independent, start, stencil) and every other in 0..is_waiting.size {
+          start.has(other) or left.has(other) or are_independent(@is_independent, other, stencil)
+        }
+      }
+    }
+}
+
+// Of the stencils that are left, the one that an order has first isn't waiting. So if it isn't free
+// either, the list shuts that order out.
+proof fn one_is_free(
   overlaps: Overlaps,
+  floors: [List<Int?>],
+  left: [Size],
+  is_waiting: [Bool],
+  best: Shortlist,
   start: [Size],
-  choices: [Size],
-  is_reached: [Bool],
   order: [Size],
 ) {
-  require overlaps.goes_on(start, order), overlaps.has_choices(start, choices)
-  require overlaps.is_spreading(start, choices, is_reached, [])
-  claim every flag in is_reached { flag }
+  require overlaps.goes_on(start, order), overlaps.has_floors(floors), left.size > 0
+  require overlaps.is_playing_out(start, left, is_waiting)
+  require is_stuck(floors, left, is_waiting, best, start)
+  claim best.shuts_out(overlaps.bound(order), order)
 
   sequence.beginnings(overlaps.rules, order)
-  if order.find_where(stencil => not is_reached[stencil]) is some(at) {
-    could_come_first(overlaps, order, start.size, at, order[at])
+  prove order.has(left[0])
+  at = order.find_where(stencil => left.has(stencil)) else 0
+  first = order[at]
+  prove left.has(first) and start.size <= at
+  if is_waiting[first] {
+    prove every earlier in start.size..at {
+      not start.has(order[earlier]) and not left.has(order[earlier])
+    }
+
+    could_come_first(overlaps, order, start.size, at, first)
   }
+
+  prove not is_waiting[first]
+  prove every second in left {
+    if second != first and is_too_high(floors[first][second], best, start) {
+      best.shuts_out(overlaps.bound(order), order)
+    }
+  } by {
+    meets_floor(overlaps, floors[first][second], best, start, order, at, second)
+  }
+}
+
+// An order is shut out if it has one stencil before another, and their floor is too high.
+proof fn meets_floor(
+  overlaps: Overlaps,
+  floor: Int?,
+  best: Shortlist,
+  start: [Size],
+  order: [Size],
+  at: Size,
+  second: Size,
+) {
+  require overlaps.rules.begin_with(order), start.is_prefix_of(order), at < order.size
+  require not order[..at + 1].has(second)
+  require overlaps.is_floor(floor, order[at], second), is_too_high(floor, best, start)
+  claim best.shuts_out(overlaps.bound(order), order)
+
+  prove order[..at + 1] == order[..at] + [order[at]]
+
+  pays_tolls(overlaps.trees, overlaps.rules, order[..at], order[at], second)
+  never_falls(overlaps, order, at + 1)
 }
 
 // A stencil that's a choice after some that it's independent of was a choice before them too.

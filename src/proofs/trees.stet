@@ -95,6 +95,18 @@ proof fn below_path(tree: Tree, parent: Size, at: Int) {
   if at > parent { below_path(tree, parent, at - 1) }
 }
 
+// A node's member is on the path to all that's below it.
+pub proof fn below_have_member(tree: Tree, parent: Size) {
+  require tree.is_indexed(), root < parent < tree.nodes.size
+
+  (member, end) = (tree.nodes[parent].member, tree.nodes[parent].end)
+  claim parent < end <= tree.nodes.size
+  claim every at in parent..end { tree.paths[at].has(member) } by {
+    below_path(tree, parent, at)
+    goes_on(tree, parent)
+  }
+}
+
 // A child's `end` is the next child, if there is one.
 pub proof fn next_child(tree: Tree, parent: Size, at: Int) {
   require tree.is_indexed(), is_child(tree.nodes, parent, at)
