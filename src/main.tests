@@ -78,6 +78,13 @@ test "a stencil that falls short of its neighbor is found by the drawing" with s
   })
 }
 
+test "so is one whose soft edge leaves a trace of ink in the line between them" with scenarios {
+  with_job(() => {
+    expect run_with_sky(".###1...").stdout.ends_with("(blue in gaps.png).\n")
+    expect colors_in("out/gaps.png").map(color => Int(color == blue)) == [0, 0, 0, 0, 1, 0, 0, 0]
+  })
+}
+
 test "a stencil that's recut as suggested leaves no gaps" with scenarios {
   with_job(() => {
     expect run_with_sky(".######.").stdout.ends_with("slips of up to 2 pixels open no gaps.\n")

@@ -187,9 +187,15 @@ pub fn row_picture(colors: [Color]) -> Picture {
   }
 }
 
-// Returns the scan of a stencil that's open at each #.
+// Returns the scan of a stencil that's open at each #, and so many eighths open at a digit.
 pub fn row_scan(pattern: Str) -> List<u8> {
-  encode(row_picture(pattern.bytes.map(mark => [if mark == '#' { u8(0) } else { 255 }; 3])))
+  grays = pattern.bytes.map(mark => match mark {
+    '#' => u8(0)
+    '.' => 255
+    else => 255 - (mark - '0') * 32
+  })
+
+  encode(row_picture(grays.map(gray => [gray; 3])))
 }
 
 pub const paper: Color = [0xfa, 0xf0, 0xdc]
