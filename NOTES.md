@@ -22,7 +22,7 @@
 - Gaps go by coverage, so even a pale ink beneath a seam closes it. An ink with an opacity of 0 neither opens nor closes one.
 - A slip's gap needs ink all the way to the neighboring stencil, so a line of bare paper between two inks isn't a seam.
 - A pixel that two soft edges each half cover loses just a quarter when one slips, so the middle of such a seam isn't marked, and it takes a slip of 2 to open it.
-- An uninked pixel is marked blue in gaps.png if the drawing differs from the paper there by 64 or more in some channel.
+- A pixel that's no more than a quarter inked is marked blue in gaps.png if the drawing differs from the paper there by 64 or more in some channel, beyond what that much ink could account for.
 - A job's pictures have to be inside its folder. A stencil's name can't be blank, be repeated, or have a slash or a control character, and an unknown field is refused.
 - The number in a file's name, as in overlap-4-sea.png, is the stencil's place in job.json.
 - report.txt is saved last, so a folder without it is from a run that didn't finish.

@@ -51,6 +51,8 @@ A job's folder has job.json, the drawing and a scan of each stencil. The picture
 
 A slip opens a **gap** where it pulls one ink away from another, and bares more than a quarter of a pixel. The stencil that's printed first is the one to extend, under the later one. If that ink is translucent, the overlap will show as a faint line.
 
+Where two stencils fall well short of each other, there's a line of paper before anything slips. That's blue in gaps.png, as is anything else that the drawing colors and the stencils leave bare, or nearly so.
+
 ## Speed
 These are whole runs on four cores, for A3 prints at 300 dpi with grainy scans and a slip of 12. More than half of the time goes on reading the scans.
 
@@ -117,4 +119,4 @@ Most of these are compared with a second plain version, in src/plain.tests, on g
 - That there are as many proposals as were asked for, that no two layer every pixel alike, and which of two equally close orders comes first.
 - Which stencil should grow where, and the maps that show it. Cutting the suggested overlaps closes every gap between hard edges, and doesn't change a print in opaque inks.
 - Which slip is a stencil's worst, and the counts of pixels.
-- Marking in blue what no stencil inks, the warning about crowded spots, the report's words and the error messages.
+- Marking in blue what has too little ink, the warning about crowded spots, the report's words and the error messages.

@@ -72,7 +72,7 @@ test "a stencil that falls short of its neighbor is found by the drawing" with s
   with_job(() => {
     printed = run_with_sky(".###....").stdout
     expect printed.ends_with(
-      "\nNo stencil inks 1 pixel that the drawing colors (blue in gaps.png).\n"
+      "\nThere's little or no ink on 1 pixel that the drawing colors (blue in gaps.png).\n"
     )
     expect colors_in("out/gaps.png").map(color => Int(color == blue)) == [0, 0, 0, 0, 1, 0, 0, 0]
   })

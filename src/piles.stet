@@ -707,7 +707,7 @@ inline fn add_found(sets: Sets, edit found: List<Found>, _look: Look) {
   }
 }
 
-// Adds a mark for each cell of a group that has pixels which are in the drawing but on no stencil.
+// Adds a mark for each cell of a group that has pixels which are in the drawing but barely inked.
 inline fn Look.find_omissions(
   self,
   group: Size,

@@ -33,10 +33,7 @@ fn expect_sorted(print: plain.Print, edit rng: random.Rng) {
   var inking = List<List<Size>>(), omitted = List<Int>()
   for pixel in 0..print.sheet.area() {
     inking.push(order.sorted().filter(index => print.stencils[index].coverage[pixel] != 0))
-    stands_out = [0, 1, 2].any(c => (Int(drawing.channels[c][pixel]) - print.paper[c]).abs() >= 64)
-    if stands_out and inking[pixel].all(index => print.stencils[index].ink.opacity == 0) {
-      omitted.push(pixel)
-    }
+    if plain.is_omitted(print, drawing, pixel) { omitted.push(pixel) }
   }
 
   // A cell that runs off the sheet has bare pixels, even if the print has none.

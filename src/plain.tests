@@ -114,6 +114,23 @@ fn joint_coverage(coverages: [Int]) -> Int {
   255 - bare
 }
 
+// Whether the drawing colors a pixel much more than the little ink that's on it could.
+pub fn is_omitted(print: Print, drawing: Picture, pixel: Int) -> Bool {
+  (x, y) = (pixel % print.sheet.width, pixel / print.sheet.width)
+  coverages = List.filled_by(print.stencils.size, index => visible_coverage(print, index, x, y))
+  var lacking = contrast_of([0, 1, 2].map(channel => drawing.channels[channel][pixel]), print.paper)
+  for index, stencil in print.stencils {
+    strength = (contrast_of(stencil.ink.color, print.paper) * stencil.ink.opacity + 127) / 255
+    lacking -= (strength * coverages[index] + 127) / 255
+  }
+
+  joint_coverage(coverages) <= 64 and lacking >= 64
+}
+
+fn contrast_of(color: [u8], paper: Color) -> Int {
+  [0, 1, 2].map(channel => (Int(color[channel]) - paper[channel]).abs()).max() else 0
+}
+
 fn gap_at(print: Print, order: [Size], moving: Size, right: Int, down: Int, pixel: Int) -> Gap? {
   (x, y) = (pixel % print.sheet.width, pixel / print.sheet.width)
   others = order.filter(index => index != moving)

@@ -180,7 +180,7 @@ fn Report.describe_gaps(self) -> Text {
 fn Report.describe_omissions(self) -> Text? {
   count = @proofs.omissions.count()
   if count == 0 { return none }
-  "No stencil inks {count.with_noun("pixel", "pixels")} that the drawing colors"
+  "There's little or no ink on {count.with_noun("pixel", "pixels")} that the drawing colors"
     + " (blue in {@file_name(:gaps)}).\n"
 }
 

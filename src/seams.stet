@@ -12,7 +12,7 @@ import ./slips { Slip }
 
 // A gap is the loss of more than a quarter of solid coverage. Where two inks fade into bare paper
 // together, either can add up to a quarter, so such an edge isn't taken for a seam.
-const least_loss = 65
+pub const least_loss = 65
 
 // How far a slip's source is from its pixel in a window's planes, and how many steps it takes.
 type Move { offset: i32, steps: u32 }
