@@ -83,7 +83,7 @@ These hold for every print, of any size, whenever the command gets as far as an 
 - The command only ever reads files, makes folders and saves files under unused names, so it can't alter a stencil.
 - The coverage that's stored for a stencil is what its scan's grays and its two levels call for, at every pixel (`scans.to_strip`, `to_coverage`, `to_strips`).
 
-**Orders** (`Rules.new`, `search.best_orders`)
+**Orders** (`Rules.new`, `search.best_orders`, `Proofs.new`)
 - The rules permit just the orders that use each stencil exactly once and follow the sequences. Sequences are refused as contradictory only if no order could follow them.
 - The search proposes at least one order, and only permitted ones, with the closest first.
 - Each proposal's error is that of its plain proof against the drawing, summed over every pixel.

@@ -6,8 +6,8 @@ import ./ink
 import ./job { Job }
 import ./layering
 import ./pens
-import ./picture { Color }
-import ./piles { Survey }
+import ./picture { Color, Picture }
+import ./piles { Survey, plain_error }
 import ./png_writer { Encoder, Template, has_changes, has_pixel }
 import ./scenes { Layer, Scene }
 import ./search { Proposal }
@@ -27,8 +27,26 @@ pub type Proofs {
     shows_band(@template.rows(band), @print, @proposals[0].order, band)
   }
 
+// Whether each proposal has its true error, and no permitted order is closer than the first.
+spec fn starts_with_best(proposals: [Proposal], job: Job, survey: Survey) -> Bool {
+  proposals.size > 0 and every drawing: Picture {
+    if survey.is_of(job.print, drawing) {
+      (every proposal in proposals {
+        proposal.error == plain_error(job.print, drawing, proposal.order)
+      })
+        and every order: List<Size> {
+          if job.rules.permit(order) {
+            proposals[0].error <= plain_error(job.print, drawing, order)
+          }
+        }
+    }
+  }
+}
+
 // Returns the best orders and the omissions. The survey's memory is then free for the pictures.
 fn conclude(job: Job, take survey: Survey, count: Int) -> (List<Proposal>, Marks) {
+  claim starts_with_best(result.0, job, old survey)
+
   proposals = search.best_orders(job.print, job.rules, survey, count)
   (proposals, Marks.of(job.print.sheet, survey.omissions))
 }
@@ -37,6 +55,7 @@ pub fn Proofs.new(job: Job, take survey: Survey, proof_count: Int) -> Proofs {
   require job.print.is_whole(), job.rules.stencil_count() == job.print.inks.size
   claim identical(result.print, job.print)
   claim every proposal in result.proposals { job.rules.permit(proposal.order) }
+  claim starts_with_best(result.proposals, job, old survey)
 
   print = job.print
   (proposals, omissions) = conclude(job, survey, proof_count)
