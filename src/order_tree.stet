@@ -121,6 +121,7 @@ fn floors_before(tree: Tree, errors: [Int], later: Size) -> List<Int> {
   worst = errors.max() else panic("a tree has a root")
   var floors = List.filled(tree.width, worst), at: Size = root + 1
   while at < tree.nodes.size {
+    // The only nodes that are skipped already have `later` on their paths.
     invariant at > root and has_floors(floors, tree, errors, later, at)
 
     Node { member, end, .. } = tree.nodes[at]

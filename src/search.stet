@@ -299,6 +299,7 @@ fn Overlaps.is_dead_end(
   }
 
   while not left.is_empty() {
+    // A stencil that's still waiting is independent of all that have been played.
     invariant @is_playing_out(draft.order, left, is_waiting)
 
     at = first_free(floors, left, is_waiting, best, draft.order) else {

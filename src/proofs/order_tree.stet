@@ -237,9 +237,7 @@ proof fn only_grows(tree: OrderTree, order: [Size]) {
 
   if order.last() is some(last) {
     earlier = order[..order.size - 1]
-    prove order == earlier + [last]
     only_grows(tree, earlier)
-    steps(tree, earlier, last)
   }
 }
 
@@ -252,7 +250,6 @@ pub proof fn pays_toll(tree: OrderTree, order: [Size], first: Size, second: Size
   claim tree.bound([]) + tree.toll(first, second) <= tree.bound(longer)
 
   only_grows(tree, longer)
-  goes_down(tree, order, first)
   (member, later) = (turn_of(tree.stencils, first), turn_of(tree.stencils, second))
   if max(member, later) < tree.stencils.size {
     at = tree.node(longer)
@@ -260,13 +257,8 @@ pub proof fn pays_toll(tree: OrderTree, order: [Size], first: Size, second: Size
     prove among(longer, tree.stencils).count_of(later) == 0
     has_path(tree, longer)
     prove not tree.model.tree.paths[at].has(later)
-    prove at > 0 and tree.model.tree.nodes[at].member == member
     prove tree.floors[later][member] <= tree.model.errors[at]
     starts_at_least(tree)
-    prove tree.bound(longer) == tree.model.errors[at]
-    prove tree.toll(first, second) == tree.floors[later][member] - tree.least_error
-  } else {
-    prove tree.toll(first, second) == 0
   }
 }
 

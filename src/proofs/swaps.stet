@@ -252,15 +252,8 @@ proof fn one_is_free(
   at = order.find_where(stencil => left.has(stencil)) else 0
   first = order[at]
   prove left.has(first) and start.size <= at
-  if is_waiting[first] {
-    prove every earlier in start.size..at {
-      not start.has(order[earlier]) and not left.has(order[earlier])
-    }
+  if is_waiting[first] { could_come_first(overlaps, order, start.size, at, first) }
 
-    could_come_first(overlaps, order, start.size, at, first)
-  }
-
-  prove not is_waiting[first]
   prove every second in left {
     if second != first and is_too_high(floors[first][second], best, start) {
       best.shuts_out(overlaps.bound(order), order)

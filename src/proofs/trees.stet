@@ -101,10 +101,7 @@ pub proof fn below_have_member(tree: Tree, parent: Size) {
 
   (member, end) = (tree.nodes[parent].member, tree.nodes[parent].end)
   claim parent < end <= tree.nodes.size
-  claim every at in parent..end { tree.paths[at].has(member) } by {
-    below_path(tree, parent, at)
-    goes_on(tree, parent)
-  }
+  claim every at in parent..end { tree.paths[at].has(member) } by { below_path(tree, parent, at) }
 }
 
 // A child's `end` is the next child, if there is one.
