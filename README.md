@@ -102,7 +102,7 @@ These proofs stop at the three calls that hand pixels, runs and copied stretches
 **Gaps** (`gaps.find`, with the plain version in src/gap_rule.stet)
 - A pixel is marked if some stencil, at some slip within the distance, would open a gap there, and only then.
 - A gap is always between two inks: the moving stencil should ink the pixel, and another inks the place that the slip brings to it.
-- Paper that the artist left bare is never marked.
+- Paper that the artist left bare is never marked as a gap.
 
 ## What's checked at run time
 - The results' folder is the only place that the command writes.
@@ -114,9 +114,11 @@ Most of these are compared with a second plain version, in src/plain.tests, on g
 
 - Reading job.json, decoding PNG files, turning color scans to gray, and laying a transparent drawing on the paper. The quick PNG reader is compared with the one that reads files whole.
 - That streaming puts each band of each scan in its place, in whatever order the cores take their turns.
-- That the command passes each step the job's own stencils, sequences and slip, and saves each picture under the right name.
+- That the command passes each step the job's own stencils, sequences and slip, looks for gaps in the best order, and saves each picture under the right name.
 - Compressing and writing PNG files.
 - That there are as many proposals as were asked for, that no two layer every pixel alike, and which of two equally close orders comes first.
+- That the search takes few steps when the drawing or the sequences settle every overlap.
 - Which stencil should grow where, and the maps that show it. Cutting the suggested overlaps closes every gap between hard edges, and doesn't change a print in opaque inks.
 - Which slip is a stencil's worst, and the counts of pixels.
-- Marking in blue what has too little ink, the warning about crowded spots, the report's words and the error messages.
+- Marking in blue what has too little ink. A seam of bold inks that falls short is always red or blue, if the slip is wider than the scans' blur.
+- The warning about crowded spots, the report's words and the error messages.
