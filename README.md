@@ -40,7 +40,8 @@ A job's folder has job.json, the drawing and a scan of each stencil. The picture
     {"name": "hills", "scan": "hills.png", "color": "#3a4668", "opacity": 0.93, "blank": 235, "solid": 30}
   ],
   "sequences": [["sky", "hills"]],
-  "slip": 3
+  "slip": 3,
+  "margin": {"top": 28, "right": 28, "bottom": 28, "left": 28}
 }
 ```
 
@@ -48,6 +49,7 @@ A job's folder has job.json, the drawing and a scan of each stencil. The picture
 - `blank` and `solid` are the scan's gray levels for no ink and full ink, and grays between them are soft edges. They default to 255 and 0, so black prints. Move them inward for a real scan, or its noise will print. If the openings are light, make `solid` the higher.
 - Each of the optional `sequences` lists stencils that must be printed in that order. Others may come between them.
 - `slip` is the largest placement error in pixels, 2 by default. At 300 dpi, 6 is half a millimeter. Each stencil is tried at every position within that distance.
+- The optional `margin` leaves out the edges of the sheet, such as registration marks that will be taped over. Each side is a whole number of pixels, 0 if it's left out, and at least one pixel has to remain. In the margin no stencil has any ink, and the drawing is bare paper. The pictures keep their full size, the difference is still averaged over the whole sheet, and a slip may carry ink into the margin.
 
 A slip opens a **gap** where it pulls one ink away from another, and bares more than a quarter of a pixel. The stencil that's printed first is the one to extend, under the later one. If that ink is translucent, the overlap will show as a faint line.
 

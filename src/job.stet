@@ -4,6 +4,7 @@ import io
 import json { Json }
 import ./bands { Print }
 import ./ink { Ink }
+import ./margins { Margin }
 import ./picture { Color, Sheet, Side }
 import ./piles { Survey }
 import ./png
@@ -47,6 +48,7 @@ data JobFile is Json {
   stencils: List<StencilEntry>,
   sequences: List<List<Name>> = [],
   slip: Side = 2,
+  margin: Margin = Margin {},
 }
 
 fn color_of(text: HexColor) -> Color { parse_color(text) else panic("a HexColor is a color") }
@@ -95,21 +97,21 @@ fn StencilEntry.ink(self) -> Ink {
 
 fn StencilEntry.levels(self) -> Levels { Levels { blank: @blank, solid: @solid } }
 
-fn StencilEntry.load(self, folder: Path, sheet: Sheet) -> List<bands.Strip> {
+fn StencilEntry.load(self, folder: Path, sheet: Sheet, margin: Margin) -> List<bands.Strip> {
   scan = read_scan(folder, @scan)
   if scan.sheet != sheet {
     fail Invalid { message: "{@scan}: it's {scan.sheet} pixels, but the drawing is {sheet}" }
   }
 
-  scans.to_strips(sheet, scans.to_coverage(scan, @levels()))
+  scans.to_strips(sheet, scans.to_coverage(scan, @levels(), margin))
 }
 
 // This is the slow way, which takes any PNG files and says what's wrong with them.
 fn JobFile.read_whole(self, folder: Path) -> (Print, Survey) {
   paper = color_of(@paper)
-  drawing = scans.to_drawing(read_scan(folder, @drawing), paper)
+  drawing = scans.to_drawing(read_scan(folder, @drawing), paper, @margin)
   sheet = drawing.sheet
-  strips = cores.map(@stencils, entry => entry.load(folder, sheet))
+  strips = cores.map(@stencils, entry => entry.load(folder, sheet, @margin))
   print = Print(sheet, paper, @stencils.map(entry => entry.ink()), strips)
   survey = piles.survey_of(print, drawing)
   (print, survey)
@@ -122,7 +124,7 @@ fn JobFile.stream(self, folder: Path) -> (Print, Survey) {
     levels: entry.levels(),
   })
 
-  streaming.load(color_of(@paper), path_of(folder, @drawing), stencils, cores.count())
+  streaming.load(color_of(@paper), path_of(folder, @drawing), stencils, @margin, cores.count())
 }
 
 // Returns the job, and all that matters of its drawing.
@@ -134,5 +136,9 @@ pub fn load(folder: Path) -> (Job, Survey) {
   names = file.names()
   rules = file.rules(names)
   (print, survey) = file.stream(folder) catch _ { file.read_whole(folder) }
+  if file.margin.leaves_no_pixel(print.sheet) {
+    fail Invalid { message: "job.json: the margin leaves none of the {print.sheet} pixels" }
+  }
+
   (Job { names, print, rules, slip: file.slip }, survey)
 }

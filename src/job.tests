@@ -43,6 +43,33 @@ test "a mistake in job.json is named" {
     == "job.json: there are no stencils"
 }
 
+// The same, once job.json has been given more fields.
+fn refusal_with(fields: Str) -> Text { refusal(`"paper"`, fields + `, "paper"`) }
+
+test "a margin has up to four sides, in whole pixels" {
+  expect refusal_with(`"margin": {"top": -1}`) == `job.json: "margin.top": must be 0 or more`
+  expect refusal_with(`"margin": {"right": 4, "left": 2.5}`)
+    == `job.json: "margin.left": must be a whole number`
+  expect refusal_with(each(`"margin": 28`, `"margin": [0, 0, 0, 0]`))
+    == `job.json: "margin": must be an object`
+  expect refusal_with(`"margin": null`) == `job.json: "margin": is null`
+  expect refusal_with(`"margin": {"top": 3, "sides": 3}`)
+    == `job.json: "margin": line 2: the name at column 24 isn't allowed here`
+  expect refusal_with(each(`"margin": {}`, `"margin": {"top": 0, "left": 2}`)) == "accepted"
+}
+
+test "a margin has to leave a pixel" {
+  expect refusal_with(`"margin": {"left": 4, "right": 3}`) == "accepted"
+  margin = each(
+    `{"left": 4, "right": 4}`,
+    `{"bottom": 1}`,
+    `{"left": 9223372036854775807, "right": 9223372036854775807}`,
+  )
+
+  expect refusal_with(`"margin": ` + margin)
+    == "job.json: the margin leaves none of the 8 x 1 pixels"
+}
+
 test "a sequence that can't be followed is refused, and never ignored" {
   expect refusal(`"hill"]`, `"sea"]`) == "job.json: a sequence names sea, which isn't a stencil"
   expect refusal(`"hill"]`, `"hill"], ["hill", "sky"]`)

@@ -1,5 +1,6 @@
 // These tests run the real main on a simulated machine.
 import codec
+import json
 import random
 import server/scenarios { CommandResult, read_file, read_file_bytes, run_command }
 import ./maps { blue, red }
@@ -160,8 +161,14 @@ fn scan_of(sheet: Sheet, coverage: [u8], has_palette: Bool) -> List<u8> {
   samples.png_file(sheet.width, sheet.height, 8, if has_palette { 3 } else { 0 }, chunks)
 }
 
-// The stencils are named s0, s1 and so on, and slip by a pixel.
-fn write_job(print: plain.Print, drawing: Picture, sequence: [Size], has_palette: Bool) {
+// The stencils are named s0, s1 and so on, and slip by a pixel. Any more `fields` end in a comma.
+fn write_job(
+  print: plain.Print,
+  drawing: Picture,
+  sequence: [Size],
+  has_palette: Bool,
+  fields: Str = "",
+) {
   var entries = List<Text>()
   for index, plain.Stencil { ink, coverage } in print.stencils {
     scenarios.write_file("job/{index}.png", scan_of(print.sheet, coverage, has_palette))
@@ -175,7 +182,7 @@ fn write_job(print: plain.Print, drawing: Picture, sequence: [Size], has_palette
   scenarios.write_file(
     "job/job.json",
     """
-      \{"paper": "{hex_of(print.paper)}", "drawing": "drawing.png", "slip": 1,
+      \{"paper": "{hex_of(print.paper)}", "drawing": "drawing.png", "slip": 1, {fields}
         "stencils": [{entries.join(", ")}],
         "sequences": [["s{sequence[0]}", "s{sequence[1]}"]]}
       """,
@@ -232,5 +239,61 @@ test "a job's results match the plain version, from its files to theirs" (seed: 
     expect result.exit_code == 0 and result.stderr == ""
     expect_plain_orders(print, ranking, result.stdout)
     expect_plain_gaps(print, ranking[0].1)
+  })
+}
+
+// Runs the job into a folder, and returns its report with the pixels of each picture that's named.
+fn results_in(out: Str) -> (Text, Map<Text, List<Color>>) {
+  result = run_command("job {out}")
+  expect result.exit_code == 0 and result.stderr == ""
+  var pictures = Map<Text, List<Color>>()
+  for name in result.stdout.words().filter(word => word.ends_with(".png")) + ["gaps.png"] {
+    pictures[name] = colors_in("{out}/{name}")
+  }
+
+  (result.stdout, pictures)
+}
+
+test "a margin gives the same results as erasing it by hand" (seed: u32) with scenarios {
+  var rng = random.new(seed)
+  sheet = Sheet { width: 33, height: 66 }
+  has_palette = each(false, true)
+  var print = samples.any_print(edit rng, sheet, 3), drawing = samples.any_picture(edit rng, sheet)
+  margin = samples.any_margin(edit rng, sheet)
+  scenarios.run(main, autostart: false, () => {
+    write_job(print, drawing, [0, 1], has_palette, `"margin": ` + "{json.encode(margin)},")
+    taped = results_in("taped")
+    plain.erase(edit print, edit drawing, margin)
+    write_job(print, drawing, [0, 1], has_palette)
+    expect taped == results_in("erased")
+  })
+}
+
+// Runs the sample job with more fields in its job.json.
+fn run_with_fields(fields: Str) -> CommandResult {
+  for (name, contents) in samples.job_files() { scenarios.write_file("new-{name}", contents) }
+  scenarios.write_file(
+    "new-job/job.json",
+    samples.job_json.replace(`"paper"`, fields + `, "paper"`),
+  )
+  run_command("new-job out")
+}
+
+test "a slip may carry ink into the margin" with scenarios {
+  with_job(() => {
+    expect run_with_fields(`"margin": {"left": 2, "right": 2}`).exit_code == 0
+    expect colors_in("out/proof-1.png") == [paper, paper, sun, sky, sky, hill, paper, paper]
+    expect colors_in("out/slip-2-sky.png") == [paper, sky, sun, sky, paper, hill, paper, paper]
+  })
+}
+
+test "a margin that leaves no pixel is refused, and nothing is written" with scenarios {
+  with_job(() => {
+    expect run_with_fields(`"margin": {"left": 4, "right": 4}`) == CommandResult {
+      exit_code: 1,
+      stderr: "inkorder: job.json: the margin leaves none of the 8 x 1 pixels\n",
+    }
+
+    expect read_file_bytes("out/proof-1.png") is none
   })
 }

@@ -1,5 +1,6 @@
 // The plain version: slow and obvious answers, which call none of the program's functions.
 import ./ink { Ink }
+import ./margins { Margin }
 import ./picture { Color, Picture, Sheet }
 
 // `coverage` has a byte for each pixel, row by row.
@@ -27,6 +28,18 @@ pub fn Print.proof(self, order: [Size]) -> Picture {
   }
 
   picture
+}
+
+// Erases a margin by hand, from every stencil and the drawing.
+pub fn erase(edit print: Print, edit drawing: Picture, margin: Margin) {
+  Sheet { width, height } = print.sheet
+  for pixel in 0..width * height {
+    (x, y) = (pixel % width, pixel / width)
+    is_kept = margin.left <= x < width - margin.right and margin.top <= y < height - margin.bottom
+    if is_kept { continue }
+    for edit stencil in print.stencils { stencil.coverage[pixel] = 0 }
+    for channel in 0..3 { drawing.channels[channel][pixel] = print.paper[channel] }
+  }
 }
 
 // Returns a stencil's coverage after a slip.

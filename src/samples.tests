@@ -4,6 +4,7 @@ import random
 import ./adler
 import ./bands { Marks }
 import ./ink { Ink }
+import ./margins { Margin }
 import ./picture { Color, Picture, Sheet }
 import ./plain { Print, Stencil }
 import ./png
@@ -56,6 +57,18 @@ pub fn any_sheet(edit rng: random.Rng) -> Sheet {
     0 => Sheet { width: 2040 + rng.below(50), height: 1 + rng.below(2) }
     1 => Sheet { width: 1 + rng.below(40), height: 60 + rng.below(10) }
     else => Sheet { width: 1 + rng.below(300), height: 1 + rng.below(6) }
+  }
+}
+
+// Returns a margin that leaves some of the sheet, which may be anywhere.
+pub fn any_margin(edit rng: random.Rng, sheet: Sheet) -> Margin {
+  xs = [0, 1].map(_ => rng.below(sheet.width)).sorted()
+  ys = [0, 1].map(_ => rng.below(sheet.height)).sorted()
+  Margin {
+    top: ys[0],
+    right: sheet.width - 1 - xs[1],
+    bottom: sheet.height - 1 - ys[1],
+    left: xs[0],
   }
 }
 

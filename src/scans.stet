@@ -2,6 +2,7 @@
 import masks { Lane64 }
 import ./bands { Cell, Strip, cell_size, group_cells, group_size, has_bit }
 import ./ink { Level }
+import ./margins { Margin }
 import ./picture { Color, Picture, Sheet }
 import ./png { Decoded }
 
@@ -280,12 +281,17 @@ fn grays_of(scan: Decoded) -> List<u8> {
   if scan.colors is [red, green, blue] { to_gray(red, green, blue) } else { copy scan.colors[0] }
 }
 
-// A scan has no ink where it's transparent.
-pub fn to_coverage(scan: Decoded, levels: Levels) -> List<u8> {
+// A scan has no ink where it's transparent, or in the margin.
+pub fn to_coverage(scan: Decoded, levels: Levels, margin: Margin) -> List<u8> {
   claim result.size == grays_of(scan).size
   claim every pixel, gray in grays_of(scan) {
     solid = levels.plain_coverage(gray)
-    result[pixel] == (solid * (scan.alpha?.get(pixel) else 255) + 127) / 255
+    result[pixel]
+      == if margin.has(scan.sheet, pixel % scan.sheet.width, pixel / scan.sheet.width) {
+        0
+      } else {
+        (solid * (scan.alpha?.get(pixel) else 255) + 127) / 255
+      }
   }
 
   var plane = grays_of(scan)
@@ -295,17 +301,20 @@ pub fn to_coverage(scan: Decoded, levels: Levels) -> List<u8> {
     for pixel, edit value in plane { value = ink.mix(0, value, alpha[pixel]) }
   }
 
+  margin.erase(scan.sheet, edit plane, scan.sheet.width, [0])
   plane
 }
 
-// A drawing shows the paper where it's transparent.
-pub fn to_drawing(scan: Decoded, paper: Color) -> Picture {
+// A drawing shows the paper where it's transparent, and in the margin.
+pub fn to_drawing(scan: Decoded, paper: Color, margin: Margin) -> Picture {
   var drawing = Picture { sheet: scan.sheet, channels: [[], [], []] }
   for channel, edit plane in drawing.channels {
     plane = scan.colors[if scan.colors.size == 1 { 0 } else { channel }]
     if scan.alpha is some(alpha) {
       for pixel, edit value in plane { value = ink.mix(paper[channel], value, alpha[pixel]) }
     }
+
+    margin.erase(scan.sheet, edit plane, scan.sheet.width, [paper[channel]])
   }
 
   drawing

@@ -7,6 +7,7 @@ import cores
 import io
 import ./bands { Band, Print, Strip }
 import ./ink { Ink }
+import ./margins { Margin }
 import ./picture { Color }
 import ./piles { Drawing, Survey }
 import ./png_stream { Rows, Stream, Unusual }
@@ -73,39 +74,51 @@ fn Agenda.finish(edit self) -> (List<Band>, Survey) {
   (@bands.take(), replace(edit @survey, Survey()))
 }
 
-fn strip_of(rows: Rows, levels: Levels) -> Strip {
+// The margin is that of the rows' own band, here and in `survey_rows`.
+fn strip_of(edit rows: Rows, levels: Levels, margin: Margin) -> Strip {
   sheet = rows.header.sheet
   if rows.header.bytes_for(1) == 1 {
+    margin.erase(sheet, edit rows.buffer[rows.start..], rows.stride, [levels.blank])
     return scans.to_strip(rows.buffer[rows.start..], rows.stride, sheet, levels)
   }
 
-  scans.to_strips(sheet, scans.to_coverage(rows.decoded(), levels))[0]
+  scans.to_strips(sheet, scans.to_coverage(rows.decoded(), levels, margin))[0]
 }
 
-fn survey_rows(rows: Rows, print: Print, band: Size, strips: Band, edit survey: Survey) {
+fn survey_rows(
+  edit rows: Rows,
+  print: Print,
+  band: Size,
+  strips: Band,
+  margin: Margin,
+  edit survey: Survey,
+) {
+  sheet = rows.header.sheet
   if rows.header.bytes_for(1) == 3 {
+    margin.erase(sheet, edit rows.buffer[rows.start..], rows.stride, print.paper)
     drawing = Drawing { samples: rows.buffer[rows.start..], stride: rows.stride }
     return survey.add_band(print, band, strips, drawing)
   }
 
-  samples = scans.to_drawing(rows.decoded(), print.paper).samples(0, rows.header.sheet.height)
+  samples = scans.to_drawing(rows.decoded(), print.paper, margin).samples(0, sheet.height)
   survey.add_band(print, band, strips, Drawing { samples, stride: 3 * print.sheet.width })
 }
 
 // The print has no bands yet.
-fn take_turns(print: Print, levels: [Levels]) {
+fn take_turns(print: Print, levels: [Levels], margin: Margin) {
   var buffer = List<u8>()
   while Desk.next() is some(turn) {
     var reader = take turn.reader
     (stencil, band) = (reader.stencil, reader.band)
-    rows = reader.stream.read(buffer)
+    band_margin = margin.of_band(print.sheet, band)
+    var rows = reader.stream.read(buffer)
     if stencil is some(index) {
-      Desk.put_strip(band, index, strip_of(rows, levels[index]))
+      Desk.put_strip(band, index, strip_of(edit rows, levels[index], band_margin))
       Desk.put_back(reader)
     } else {
       Desk.put_back(reader)
       var survey = Survey()
-      survey_rows(rows, print, band, turn.strips, edit survey)
+      survey_rows(edit rows, print, band, turn.strips, band_margin, edit survey)
       Desk.put_band(band, take turn.strips, survey)
     }
 
@@ -122,7 +135,13 @@ fn open(path: Path) -> Stream {
 pub data Scan { path: Path, ink: Ink, levels: Levels }
 
 // It fails unless every file can be streamed, and they're all the same size.
-pub fn load(paper: Color, drawing: Path, stencils: [Scan], core_count: Int) -> (Print, Survey) {
+pub fn load(
+  paper: Color,
+  drawing: Path,
+  stencils: [Scan],
+  margin: Margin,
+  core_count: Int,
+) -> (Print, Survey) {
   var waiting: List<Reader> = [Reader { stream: open(drawing), stencil: none }]
   for stencil, scan in stencils { waiting.push(Reader { stream: open(scan.path), stencil }) }
   sheet = waiting[0].stream.header.sheet
@@ -133,7 +152,7 @@ pub fn load(paper: Color, drawing: Path, stencils: [Scan], core_count: Int) -> (
   band_count = bands.band_count(sheet)
   with Desk = Agenda { stencil_count: stencils.size, band_count, waiting, survey: Survey() } {
     cores.each(min(core_count, stencils.size + 1), _ => {
-      take_turns(print, levels) catch _ {
+      take_turns(print, levels, margin) catch _ {
         Desk.abandon()
         fail Unusual {}
       }

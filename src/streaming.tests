@@ -10,7 +10,7 @@ with Fs, Disk, FileInfo, FileControl = FakeDisk.new()
 
 // Saves three scans and a drawing, and returns the scans with what the whole reader makes of it
 // all.
-fn any_job(edit rng: random.Rng, sheet: Sheet) -> (List<Scan>, Print, Survey) {
+fn any_job(edit rng: random.Rng, sheet: Sheet, margin: Margin) -> (List<Scan>, Print, Survey) {
   files = List.filled_by(4, _ => {
     samples.any_scan(edit rng, sheet, [u8(8), 8, 16][rng.below(3)], u8(2 * (rng.below(6) % 4)))
   })
@@ -23,11 +23,15 @@ fn any_job(edit rng: random.Rng, sheet: Sheet) -> (List<Scan>, Print, Survey) {
   })
 
   strips = List.filled_by(3, index => {
-    scans.to_strips(sheet, scans.to_coverage(png.decode(files[index]), stencils[index].levels))
+    scans.to_strips(
+      sheet,
+      scans.to_coverage(png.decode(files[index]), stencils[index].levels, margin),
+    )
   })
 
   print = Print(sheet, samples.paper, stencils.map(scan => scan.ink), strips)
-  (stencils, print, piles.survey_of(print, scans.to_drawing(png.decode(files[3]), samples.paper)))
+  drawing = scans.to_drawing(png.decode(files[3]), samples.paper, margin)
+  (stencils, print, piles.survey_of(print, drawing))
 }
 
 fn expect_same(streamed: (Print, Survey), print: Print, survey: Survey) {
@@ -41,24 +45,27 @@ fn expect_same(streamed: (Print, Survey), print: Print, survey: Survey) {
 test "streaming a job gives what reading it whole does" (seed: u32) {
   var rng = random.new(seed)
   sheet = Sheet { width: 32 + rng.below(4), height: 1 + rng.below(70) }
-  (stencils, print, survey) = any_job(edit rng, sheet)
-  expect_same(load(samples.paper, "./3.png", stencils, 1 + rng.below(4)), print, survey)
+  margin = each(Margin {}, samples.any_margin(edit rng, sheet))
+  (stencils, print, survey) = any_job(edit rng, sheet, margin)
+  expect_same(load(samples.paper, "./3.png", stencils, margin, 1 + rng.below(4)), print, survey)
 }
 
 test "it does in whatever order the cores take their turns" {
   var rng = random.new(1)
-  (stencils, print, survey) = any_job(edit rng, Sheet { width: 32, height: bands.band_rows + 1 })
+  (sheet, margin) = (Sheet { width: 32, height: bands.band_rows + 1 }, Margin { top: 1, right: 2 })
+  (stencils, print, survey) = any_job(edit rng, sheet, margin)
   simulate(() => {
-    streamed = load(samples.paper, "./3.png", stencils, 3) catch _ { return }  // The disk may fail.
+    // The disk may fail.
+    streamed = load(samples.paper, "./3.png", stencils, margin, 3) catch _ { return }
     expect_same(streamed, print, survey)
   })
 }
 
 test "damage at the end of one file fails them all" {
   var rng = random.new(1)
-  (stencils, _, _) = any_job(edit rng, Sheet { width: 32, height: bands.band_rows + 1 })
+  (stencils, _, _) = any_job(edit rng, Sheet { width: 32, height: bands.band_rows + 1 }, Margin {})
   path: Path = "./{each(0..4)}.png"
   file = io.read(path)
   io.save(path, file[..file.size - 1])
-  expect load(samples.paper, "./3.png", stencils, 3) fails Unusual {}
+  expect load(samples.paper, "./3.png", stencils, Margin {}, 3) fails Unusual {}
 }
