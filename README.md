@@ -74,7 +74,7 @@ Memory goes by how much of the stencils is edge or shading, so it matters that `
 
 If any picture has a palette, a transparent color, interlacing or fewer than 8 bits, all of them are read whole, which for such a job takes about a second and 300 MB. The pictures that are written are packed for speed, so they're larger than they could be.
 
-The comparison is exact. Where many stencils overlap, as at a registration mark, it tries only the orders that the rest of the print hasn't ruled out. If the rest rules out few, it still slows down sharply: ten stencils that overlapped on one spot and nowhere else took a second and 310 MB, and each one more multiplies that by about their number. So the command warns of such a spot before it starts. Sequences cut the work down.
+The comparison is exact. Where many stencils overlap, as at a registration mark, it tries only the orders that the rest of the print hasn't ruled out. If the rest rules out few, it still slows down sharply: ten stencils that overlapped on one spot and nowhere else took a second and 310 MB, and each one more multiplies that by about their number. So the command warns of such a spot before it starts. Sequences cut the work down, and marks in the `margin` cost nothing.
 
 Dozens of stencils are quick to order if the drawing or the sequences settle their overlaps, as with colors under a key. But from about 35 that all overlap their neighbors, in inks that only roughly match the drawing, it can take a minute or much longer, and there's no warning of that.
 

@@ -203,5 +203,6 @@ pub fn crowding_warning(job: Job, survey: Survey, limit: Size) -> Text? {
   "{crowd.stencil_count} stencils overlap at x={crowd.x}, y={crowd.y}"
     + " in over {limit.with_commas()} permitted orders,"
     + " so this may be very slow or run out of memory."
-    + " It helps to add sequences, erase registration marks, or adjust a noisy scan's blank level."
+    + " It helps to add sequences, set a margin to leave out registration marks,"
+    + " or adjust a noisy scan's blank level."
 }

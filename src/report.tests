@@ -23,6 +23,7 @@ test "a place with too many orders is named, unless the sequences rule enough of
   (free, survey) = marked_job([])
   warning = crowding_warning(free, survey, 5) else ""
   expect warning.starts_with("3 stencils overlap at x=2, y=1 in over 5 permitted orders, so")
+  expect warning.contains("set a margin to leave out registration marks")
 
   (sequenced, _) = marked_job([[0, 1]])
   expect crowding_warning(sequenced, survey, 5) is none
