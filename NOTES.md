@@ -27,7 +27,7 @@ There are none.
 - A slip's gap needs ink all the way to the neighboring stencil, so a line of bare paper between two inks isn't a seam, unless their pixels touch across it at the corners. So a slanted line that's one pixel wide gets red on both sides.
 - A pixel that two soft edges each half cover loses just a quarter when one slips, so the middle of such a seam isn't marked, and it takes a slip of 2 to open it.
 - A suggested overlap is solid ink, under whatever is more than a quarter covered, so it can show through a light tint. A soft seam can need a second, smaller cut once the first is scanned.
-- A pixel that's no more than a quarter inked is marked blue in gaps.png if the drawing differs from the paper there by the job's contrast or more in some channel, beyond what that much ink could account for. The contrast is from 1 to 255, and 64 by default.
+- A pixel that's no more than a quarter inked is marked blue in gaps.png if the drawing differs from the paper there by the job's contrast or more in some channel, beyond what that much ink could account for. The contrast is from 1 to 255, and 64 by default. At the lowest few, rounding alone can mark a faintly inked pixel that matches the drawing.
 - An ink is pale if its opacity, as rounded, isn't 0, and a solid layer of it changes every channel of the paper by less than the contrast. The report's last line names the pale inks in job.json's order, whether or not they have any seams.
 - In a job's margin no stencil has ink, and the drawing is exactly the paper's color. A margin that leaves no pixel is refused.
 - The warning about a crowded spot advises setting a margin.

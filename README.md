@@ -41,7 +41,8 @@ A job's folder has job.json, the drawing and a scan of each stencil. The picture
   ],
   "sequences": [["sky", "hills"]],
   "slip": 3,
-  "margin": {"top": 28, "right": 28, "bottom": 28, "left": 28}
+  "margin": {"top": 28, "right": 28, "bottom": 28, "left": 28},
+  "contrast": 64
 }
 ```
 
@@ -50,10 +51,13 @@ A job's folder has job.json, the drawing and a scan of each stencil. The picture
 - Each of the optional `sequences` lists stencils that must be printed in that order. Others may come between them.
 - `slip` is the largest placement error in pixels, 2 by default. At 300 dpi, 6 is half a millimeter. Each stencil is tried at every position within that distance.
 - The optional `margin` leaves out the edges of the sheet, such as registration marks that will be taped over. Each side is a whole number of pixels, 0 if it's left out, and at least one pixel has to remain. In the margin no stencil has any ink, and the drawing is bare paper. The pictures keep their full size, the difference is still averaged over the whole sheet, and a slip may carry ink into the margin.
+- `contrast` is how much the drawing has to differ from the paper, in red, green or blue, for a pixel with little or no ink to be marked blue. It's a whole number from 1 to 255, and 64 by default. It never changes an order, a proof or a suggested overlap.
 
 A slip opens a **gap** where it pulls one ink away from another, and bares more than a quarter of a pixel. The stencil that's printed first is the one to extend, under the later one. If that ink is translucent, the overlap will show as a faint line.
 
 Where two stencils fall well short of each other, there's a line of paper before anything slips. That's blue in gaps.png, as is anything else that the drawing colors and the stencils leave bare, or nearly so.
+
+A seam in pale inks needs a lower `contrast` to be marked. But one that's too low marks the drawing's own paper and grain. Whatever the contrast, light tints and wide blurs can still hide a seam.
 
 ## Speed
 These are whole runs on four cores, for A3 prints at 300 dpi with grainy scans and a slip of 12. More than half of the time goes on reading the scans.

@@ -5,6 +5,7 @@ import json { Json }
 import ./bands { Print }
 import ./ink { Ink }
 import ./margins { Margin }
+import ./omissions { Contrast }
 import ./picture { Color, Sheet, Side }
 import ./piles { Survey }
 import ./png
@@ -49,6 +50,7 @@ data JobFile is Json {
   sequences: List<List<Name>> = [],
   slip: Side = 2,
   margin: Margin = Margin {},
+  contrast: Contrast = omissions.default_contrast,
 }
 
 fn color_of(text: HexColor) -> Color { parse_color(text) else panic("a HexColor is a color") }
@@ -113,7 +115,7 @@ fn JobFile.read_whole(self, folder: Path) -> (Print, Survey) {
   sheet = drawing.sheet
   strips = cores.map(@stencils, entry => entry.load(folder, sheet, @margin))
   print = Print(sheet, paper, @stencils.map(entry => entry.ink()), strips)
-  survey = piles.survey_of(print, drawing)
+  survey = piles.survey_of(print, drawing, @contrast)
   (print, survey)
 }
 
@@ -124,7 +126,14 @@ fn JobFile.stream(self, folder: Path) -> (Print, Survey) {
     levels: entry.levels(),
   })
 
-  streaming.load(color_of(@paper), path_of(folder, @drawing), stencils, @margin, cores.count())
+  streaming.load(
+    color_of(@paper),
+    path_of(folder, @drawing),
+    stencils,
+    @margin,
+    @contrast,
+    cores.count(),
+  )
 }
 
 // Returns the job, and all that matters of its drawing.

@@ -70,6 +70,15 @@ test "a margin has to leave a pixel" {
     == "job.json: the margin leaves none of the 8 x 1 pixels"
 }
 
+test "a contrast is a whole number from 1 to 255" {
+  expect refusal_with(`"contrast": ` + each("1", "255")) == "accepted"
+  expect refusal_with(`"contrast": ` + each("0", "256", "-1"))
+    == `job.json: "contrast": must be 1 to 255`
+  expect refusal_with(`"contrast": ` + each("40.5", `"40"`))
+    == `job.json: "contrast": must be a whole number`
+  expect refusal_with(`"contrast": null`) == `job.json: "contrast": is null`
+}
+
 test "a sequence that can't be followed is refused, and never ignored" {
   expect refusal(`"hill"]`, `"sea"]`) == "job.json: a sequence names sea, which isn't a stencil"
   expect refusal(`"hill"]`, `"hill"], ["hill", "sky"]`)

@@ -297,3 +297,65 @@ test "a margin that leaves no pixel is refused, and nothing is written" with sce
     expect read_file_bytes("out/proof-1.png") is none
   })
 }
+
+test "the contrast changes only what's blue, and as the plain version says" (seed: u32)
+    with scenarios {
+  var rng = random.new(seed)
+  sheet = Sheet { width: 33, height: 64 }
+  has_palette = each(false, true)
+  (print, drawing) = (samples.any_print(edit rng, sheet, 3), samples.any_picture(edit rng, sheet))
+  contrast = samples.any_contrast(edit rng)
+  omitted = List
+    .filled_by(sheet.area(), pixel => pixel)
+    .filter(pixel => plain.is_omitted(print, drawing, pixel, contrast))
+  scenarios.run(main, autostart: false, () => {
+    write_job(print, drawing, [0, 1], has_palette)
+    (usual_report, usual_pictures) = results_in("usual")
+    write_job(print, drawing, [0, 1], has_palette, "\"contrast\": {contrast},")
+    (report, pictures) = results_in("chosen")
+    expect tables_in(report) == tables_in(usual_report)
+    expect pictures.all((name, colors) => name == "gaps.png" or usual_pictures.get(name) == colors)
+    expect pixels_of("chosen/gaps.png", blue) == Set.of(omitted)
+  })
+}
+
+// Returns the parts of a report that are about orders, slips and overlaps.
+fn tables_in(report: Str) -> List<Str> {
+  report.lines().filter(line => not line.is_empty() and not line.starts_with("There's little"))
+}
+
+const pale_job = """
+  \{"paper": "#f7f1e3", "drawing": "drawing.png", "stencils": [
+    \{"name": "rose", "scan": "rose.png", "color": "#f3c9c6", "opacity": 1},
+    \{"name": "mist", "scan": "mist.png", "color": "#c5dde8", "opacity": 1}]}
+  """
+
+// Runs a job whose two pale inks meet in the drawing, but leave two columns bare. Returns the
+// report.
+fn run_pale_job(fields: Str) -> Text {
+  sheet = Sheet { width: 40, height: 10 }
+  columns = List.filled_by(sheet.area(), pixel => pixel % sheet.width)
+  rose: Color = [0xf3, 0xc9, 0xc6]
+  mist: Color = [0xc5, 0xdd, 0xe8]
+  drawing = Picture {
+    ..samples.row_picture(columns.map(x => if x < 20 { rose } else { mist })),
+    sheet,
+  }
+
+  scenarios.write_file("job/drawing.png", samples.encode(drawing))
+  for (name, first, last) in [("rose", 0, 18), ("mist", 21, 39)] {
+    coverage = columns.map(x => if first <= x <= last { u8(255) } else { 0 })
+    scenarios.write_file("job/{name}.png", scan_of(sheet, coverage, false))
+  }
+
+  scenarios.write_file("job/job.json", pale_job.replace(`"paper"`, fields + `"paper"`))
+  run_command("job out").stdout
+}
+
+test "a lower contrast marks the seam between pale inks" with scenarios {
+  (fields, blue_count) = each(("", 0), (`"contrast": 41,`, 10), (`"contrast": 40,`, 20))
+  scenarios.run(main, autostart: false, () => {
+    expect run_pale_job(fields).contains("open no gaps.\n")
+    expect pixels_of("out/gaps.png", blue).size == blue_count
+  })
+}

@@ -7,31 +7,38 @@ import ./ink { Ink }
 import ./picture { Color }
 import ./seams { least_loss }
 
-// The drawing's own paper, and a scanner's noise, differ from the print's paper by less than this.
-const least_contrast = 64
+// How much the drawing has to differ from the paper, in some channel, to count as colored.
+pub type Contrast = Int where 1 <= it <= 255
+
+// The drawing's own paper, and a scanner's noise, usually differ by less than this.
+pub const default_contrast: Contrast = 64
 
 inline fn apart(first: u8, second: u8) -> u8 { max(first, second) - min(first, second) }
 
 // Returns the most that a solid layer of an ink changes any channel of the paper.
 inline fn strength_of(of: Ink, paper: Color) -> u8 {
-  var contrast = u8(0)
-  for channel in 0..3 {
-    contrast = max(contrast, apart(of.color[channel], paper[channel]))
-  }
+  var most = u8(0)
+  for channel in 0..3 { most = max(most, apart(of.color[channel], paper[channel])) }
 
-  ink.mix(0, contrast, of.opacity)
+  ink.mix(0, most, of.opacity)
 }
 
 // Returns those pixels of one cell, given the drawing's colors there. They have too little ink for
 // a slip to open a gap, and much less than the drawing calls for.
-pub inline fn in_cell(print: Print, band: Band, place: Size, wanted: Colors) -> u32 {
+pub inline fn in_cell(
+  print: Print,
+  band: Band,
+  place: Size,
+  wanted: Colors,
+  contrast: Contrast,
+) -> u32 {
   var lacking = [u8(0); cell_size], covered = [u8(0); cell_size]
   for channel in 0..3 {
     (paper, cell) = (print.paper[channel], wanted[channel])
     for k in 0..cell_size { lacking[k] = max(lacking[k], apart(cell[k], paper)) }
   }
 
-  var pixels = masks.bitmask_x32(k => lacking[k] >= least_contrast)
+  var pixels = masks.bitmask_x32(k => lacking[k] >= u8(contrast))
   for stencil, strip in band {
     if pixels == 0 { break }
     (of, cell) = (print.inks[stencil], strip.cell(place))
@@ -42,7 +49,7 @@ pub inline fn in_cell(print: Print, band: Band, place: Size, wanted: Colors) -> 
       lacking[k] = lacking[k].saturating_sub(ink.mix(0, strength, cell[k]))
     }
 
-    pixels = masks.bitmask_x32(k => (covered[k] < least_loss) & (lacking[k] >= least_contrast))
+    pixels = masks.bitmask_x32(k => (covered[k] < least_loss) & (lacking[k] >= u8(contrast)))
   }
 
   pixels

@@ -29,7 +29,7 @@ fn seam(paper: Color, inks: [Ink; 2], shortfalls: [Int; 2], blur: Int) -> plain.
 }
 
 fn omitted(print: plain.Print, drawing: Picture) -> List<bands.Mark> {
-  piles.survey_of(samples.banded(print), drawing).omissions
+  piles.survey_of(samples.banded(print), drawing, default_contrast).omissions
 }
 
 test "two bold inks that should meet, but don't overlap, never pass as sound" (seed: u32) {

@@ -1,5 +1,6 @@
 import random
 import ./ink { Ink }
+import ./omissions { default_contrast }
 import ./picture { Picture, Sheet }
 import ./plain { Stencil }
 import ./samples
@@ -22,7 +23,7 @@ fn expect_plain_errors(print: plain.Print, drawing: Picture) {
   (count, banded) = (print.stencils.size, samples.banded(print))
   orders = plain.permitted_orders(count, [[2, 0]])
   var totals = List.filled(orders.size, 0)
-  for pile in piles.survey_of(banded, drawing).piles {
+  for pile in piles.survey_of(banded, drawing, default_contrast).piles {
     tree = OrderTree(banded, Rules(count, [[2, 0]]), pile)
     bounds = orders.map(order => bounds_along(tree, pile, order))
     untabled = OrderTree(banded, Rules(count, [[2, 0]]), pile, widest: 0)
@@ -66,7 +67,7 @@ test "an error can be too large for 32 bits" {
 
   print = samples.banded(plain.Print { sheet, paper: [255, 255, 255], stencils: [black] })
   white = Picture { sheet, channels: [full, full, full] }
-  pile = piles.survey_of(print, white).piles[0]
+  pile = piles.survey_of(print, white, default_contrast).piles[0]
   tree = OrderTree(print, Rules(1, []), pile)
   expect bounds_along(tree, pile, [0])[0] == sheet.area() * 3 * coverage * coverage
 }

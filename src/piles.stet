@@ -10,7 +10,7 @@ import masks { Lane32, Lane64 }
 import parallel
 import ./bands { Band, Cell, Colors, Mark, Print, cell_size, group_cells, has_bit }
 import ./layering
-import ./omissions
+import ./omissions { Contrast }
 import ./picture { Color, Picture }
 import ./scoring { Flat, Palette, Scorer, Spot, Spots }
 import ./sequence { Rules, among, are_rising, is_order_of }
@@ -713,6 +713,7 @@ inline fn Look.find_omissions(
   group: Size,
   samples: [u8],
   columns: Size,
+  contrast: Contrast,
   edit marks: List<Mark>,
 ) {
   var hidden = u64(0)
@@ -723,13 +724,21 @@ inline fn Look.find_omissions(
   first_place = bands.place_of(@print.sheet, @number * bands.band_rows, 0)
   bands.each_bit(bands.first_bits(columns) & ~hidden, bit => {
     place = group * group_cells + bit
-    pixels = omissions.in_cell(@print, @band, place, wanted_at(samples, bit, @print.paper))
+    wanted = wanted_at(samples, bit, @print.paper)
+    pixels = omissions.in_cell(@print, @band, place, wanted, contrast)
     if pixels != 0 { marks.push(Mark { place: first_place + place, pixels }) }
   })
 }
 
 // Adds band `number`, which needn't be in the print yet.
-pub simd fn Survey.add_band(edit self, print: Print, number: Size, band: Band, drawing: Drawing) {
+pub simd fn Survey.add_band(
+  edit self,
+  print: Print,
+  number: Size,
+  band: Band,
+  drawing: Drawing,
+  contrast: Contrast,
+) {
   require bands.is_band(band, print.sheet, print.inks.size, number)
 
   // Each of the band's pixels counts once, with its plain error, in every order.
@@ -753,7 +762,7 @@ pub simd fn Survey.add_band(edit self, print: Print, number: Size, band: Band, d
     samples = look.samples(group)
     columns = min(row_cells - group % per_row * group_cells, group_cells)
     look.sort_group(group, samples, columns, edit sets, edit found)
-    look.find_omissions(group, samples, columns, edit @omissions)
+    look.find_omissions(group, samples, columns, contrast, edit @omissions)
     prove every trial: Trial {
       look.error_between(trial, 0, (group + 1) * group_cells)
         == look.error_between(trial, 0, group * group_cells)
@@ -1127,7 +1136,7 @@ pub spec fn Survey.is_of(self, print: Print, drawing: Picture) -> Bool {
   }
 }
 
-fn survey_of_band(print: Print, drawing: Picture, band: Size) -> Survey {
+fn survey_of_band(print: Print, drawing: Picture, band: Size, contrast: Contrast) -> Survey {
   require band < print.bands.size, drawing.sheet == print.sheet
   claim every trial: Trial {
     if identical(trial.print, print) and is_order_of(trial.order, print.inks.size) {
@@ -1139,7 +1148,7 @@ fn survey_of_band(print: Print, drawing: Picture, band: Size) -> Survey {
   samples = drawing.samples(band * bands.band_rows, bands.row_count(print.sheet, band))
   rows = Drawing { samples, stride: 3 * print.sheet.width }
   var survey = Survey()
-  survey.add_band(print, band, print.bands[band], rows)
+  survey.add_band(print, band, print.bands[band], rows, contrast)
   prove every trial: Trial {
     if identical(trial.print, print) {
       trial.band_error(band, rows)
@@ -1153,11 +1162,12 @@ fn survey_of_band(print: Print, drawing: Picture, band: Size) -> Survey {
 }
 
 // Surveys a drawing that's all in memory.
-pub fn survey_of(print: Print, drawing: Picture) -> Survey {
+pub fn survey_of(print: Print, drawing: Picture, contrast: Contrast) -> Survey {
   require print.is_whole(), drawing.sheet == print.sheet
   claim result.is_of(print, drawing)
 
-  parts = parallel.filled_by(print.bands.size, band => survey_of_band(print, drawing, band))
+  parts =
+    parallel.filled_by(print.bands.size, band => survey_of_band(print, drawing, band, contrast))
   prove every trial: Trial {
     if identical(trial.print, print) and is_order_of(trial.order, print.inks.size) {
       parts.sum(part => part.error(trial)) == plain_error(print, drawing, trial.order)

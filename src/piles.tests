@@ -19,7 +19,8 @@ fn expect_sorted(print: plain.Print, edit rng: random.Rng) {
   drawing = samples.any_picture(edit rng, print.sheet)
   order = samples.any_order(edit rng, print.stencils.size)
   (banded, error) = (samples.banded(print), plain.error(print, drawing, order))
-  survey = survey_of(banded, drawing)
+  contrast = samples.any_contrast(edit rng)
+  survey = survey_of(banded, drawing, contrast)
   expect total_error(banded, survey.piles, order) == error
 
   var deep = List<read Pile>()
@@ -33,7 +34,7 @@ fn expect_sorted(print: plain.Print, edit rng: random.Rng) {
   var inking = List<List<Size>>(), omitted = List<Int>()
   for pixel in 0..print.sheet.area() {
     inking.push(order.sorted().filter(index => print.stencils[index].coverage[pixel] != 0))
-    if plain.is_omitted(print, drawing, pixel) { omitted.push(pixel) }
+    if plain.is_omitted(print, drawing, pixel, contrast) { omitted.push(pixel) }
   }
 
   // A cell that runs off the sheet has bare pixels, even if the print has none.

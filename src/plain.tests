@@ -128,7 +128,7 @@ fn joint_coverage(coverages: [Int]) -> Int {
 }
 
 // Whether the drawing colors a pixel much more than the little ink that's on it could.
-pub fn is_omitted(print: Print, drawing: Picture, pixel: Int) -> Bool {
+pub fn is_omitted(print: Print, drawing: Picture, pixel: Int, contrast: Int) -> Bool {
   (x, y) = (pixel % print.sheet.width, pixel / print.sheet.width)
   coverages = List.filled_by(print.stencils.size, index => visible_coverage(print, index, x, y))
   var lacking = contrast_of([0, 1, 2].map(channel => drawing.channels[channel][pixel]), print.paper)
@@ -137,7 +137,7 @@ pub fn is_omitted(print: Print, drawing: Picture, pixel: Int) -> Bool {
     lacking -= (strength * coverages[index] + 127) / 255
   }
 
-  joint_coverage(coverages) <= 64 and lacking >= 64
+  joint_coverage(coverages) <= 64 and lacking >= contrast
 }
 
 fn contrast_of(color: [u8], paper: Color) -> Int {

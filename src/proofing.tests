@@ -1,4 +1,5 @@
 import random
+import ./omissions { default_contrast }
 import ./plain
 import ./png
 import ./samples
@@ -9,7 +10,8 @@ test "the files of other orders and of slips match the plain version" (seed: u32
   sheet = samples.any_sheet(edit rng)
   var print = samples.any_blocky_print(edit rng, sheet, 4)
   loaded = Job { names: [], print: samples.banded(print), rules: Rules.none_for(4), slip: 1 }
-  proofs = Proofs(loaded, piles.survey_of(loaded.print, samples.any_picture(edit rng, sheet)), 2)
+  drawing = samples.any_picture(edit rng, sheet)
+  proofs = Proofs(loaded, piles.survey_of(loaded.print, drawing, default_contrast), 2)
   for rank, proposal in proofs.proposals {
     var file = List<u8>()
     _ = proofs.write(rank, bytes => file.extend(bytes))

@@ -1,4 +1,5 @@
 import ./ink { Ink }
+import ./omissions { default_contrast }
 import ./picture { Sheet }
 import ./plain { Stencil }
 import ./samples
@@ -16,7 +17,7 @@ fn marked_job(sequences: [List<Size>]) -> (Job, Survey) {
     slip: 1,
   }
 
-  (job, piles.survey_of(job.print, print.proof([])))
+  (job, piles.survey_of(job.print, print.proof([]), default_contrast))
 }
 
 test "a place with too many orders is named, unless the sequences rule enough of them out" {

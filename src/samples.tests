@@ -5,6 +5,7 @@ import ./adler
 import ./bands { Marks }
 import ./ink { Ink }
 import ./margins { Margin }
+import ./omissions { Contrast }
 import ./picture { Color, Picture, Sheet }
 import ./plain { Print, Stencil }
 import ./png
@@ -70,6 +71,10 @@ pub fn any_margin(edit rng: random.Rng, sheet: Sheet) -> Margin {
     bottom: sheet.height - 1 - ys[1],
     left: xs[0],
   }
+}
+
+pub fn any_contrast(edit rng: random.Rng) -> Contrast {
+  [1, 64, 255, 1 + rng.below(255), 1 + rng.below(64)][rng.below(5)]
 }
 
 // Returns a print of a few rectangles, so that whole cells are blank, solid or shaded.

@@ -1,5 +1,6 @@
 import random
 import ./ink { Ink }
+import ./omissions { default_contrast }
 import ./picture { Picture, Sheet }
 import ./plain { Stencil }
 import ./samples
@@ -12,7 +13,7 @@ fn best_of(
   budget: Int = first_budget,
 ) -> List<Proposal> {
   (banded, rules) = (samples.banded(print), Rules(print.stencils.size, sequences))
-  best_orders(banded, rules, piles.survey_of(banded, drawing), count, budget)
+  best_orders(banded, rules, piles.survey_of(banded, drawing, default_contrast), count, budget)
 }
 
 test "the search agrees with proofing every permitted order" (seed: u32) {
@@ -144,7 +145,7 @@ test "if the drawing or the sequences settle each overlap, the search takes few 
   sheet = Sheet { width: 1, height: pairs.size }
   print = plain.Print { sheet, paper: samples.paper, stencils }
   (banded, rules) = (samples.banded(print), Rules(count, sequences))
-  survey = piles.survey_of(banded, print.proof(order))
+  survey = piles.survey_of(banded, print.proof(order), default_contrast)
   var overlaps = Overlaps(banded, rules), waiting = deferred_of(banded, survey)
   overlaps.add_trees(edit waiting, 0)
   expect overlaps.search(3, none, count.pow(3)) is some(found) and found.proposals[0].error == 0

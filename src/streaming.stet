@@ -8,6 +8,7 @@ import io
 import ./bands { Band, Print, Strip }
 import ./ink { Ink }
 import ./margins { Margin }
+import ./omissions { Contrast }
 import ./picture { Color }
 import ./piles { Drawing, Survey }
 import ./png_stream { Rows, Stream, Unusual }
@@ -91,21 +92,22 @@ fn survey_rows(
   band: Size,
   strips: Band,
   margin: Margin,
+  contrast: Contrast,
   edit survey: Survey,
 ) {
   sheet = rows.header.sheet
   if rows.header.bytes_for(1) == 3 {
     margin.erase(sheet, edit rows.buffer[rows.start..], rows.stride, print.paper)
     drawing = Drawing { samples: rows.buffer[rows.start..], stride: rows.stride }
-    return survey.add_band(print, band, strips, drawing)
+    return survey.add_band(print, band, strips, drawing, contrast)
   }
 
   samples = scans.to_drawing(rows.decoded(), print.paper, margin).samples(0, sheet.height)
-  survey.add_band(print, band, strips, Drawing { samples, stride: 3 * print.sheet.width })
+  survey.add_band(print, band, strips, Drawing { samples, stride: 3 * print.sheet.width }, contrast)
 }
 
 // The print has no bands yet.
-fn take_turns(print: Print, levels: [Levels], margin: Margin) {
+fn take_turns(print: Print, levels: [Levels], margin: Margin, contrast: Contrast) {
   var buffer = List<u8>()
   while Desk.next() is some(turn) {
     var reader = take turn.reader
@@ -118,7 +120,7 @@ fn take_turns(print: Print, levels: [Levels], margin: Margin) {
     } else {
       Desk.put_back(reader)
       var survey = Survey()
-      survey_rows(edit rows, print, band, turn.strips, band_margin, edit survey)
+      survey_rows(edit rows, print, band, turn.strips, band_margin, contrast, edit survey)
       Desk.put_band(band, take turn.strips, survey)
     }
 
@@ -140,6 +142,7 @@ pub fn load(
   drawing: Path,
   stencils: [Scan],
   margin: Margin,
+  contrast: Contrast,
   core_count: Int,
 ) -> (Print, Survey) {
   var waiting: List<Reader> = [Reader { stream: open(drawing), stencil: none }]
@@ -152,7 +155,7 @@ pub fn load(
   band_count = bands.band_count(sheet)
   with Desk = Agenda { stencil_count: stencils.size, band_count, waiting, survey: Survey() } {
     cores.each(min(core_count, stencils.size + 1), _ => {
-      take_turns(print, levels, margin) catch _ {
+      take_turns(print, levels, margin, contrast) catch _ {
         Desk.abandon()
         fail Unusual {}
       }

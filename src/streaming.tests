@@ -8,6 +8,9 @@ import ./sequence { Rules }
 
 with Fs, Disk, FileInfo, FileControl = FakeDisk.new()
 
+// It isn't the default, so a reader that ignored it would be caught.
+const contrast: Contrast = 200
+
 // Saves three scans and a drawing, and returns the scans with what the whole reader makes of it
 // all.
 fn any_job(edit rng: random.Rng, sheet: Sheet, margin: Margin) -> (List<Scan>, Print, Survey) {
@@ -31,7 +34,7 @@ fn any_job(edit rng: random.Rng, sheet: Sheet, margin: Margin) -> (List<Scan>, P
 
   print = Print(sheet, samples.paper, stencils.map(scan => scan.ink), strips)
   drawing = scans.to_drawing(png.decode(files[3]), samples.paper, margin)
-  (stencils, print, piles.survey_of(print, drawing))
+  (stencils, print, piles.survey_of(print, drawing, contrast))
 }
 
 fn expect_same(streamed: (Print, Survey), print: Print, survey: Survey) {
@@ -47,7 +50,11 @@ test "streaming a job gives what reading it whole does" (seed: u32) {
   sheet = Sheet { width: 32 + rng.below(4), height: 1 + rng.below(70) }
   margin = each(Margin {}, samples.any_margin(edit rng, sheet))
   (stencils, print, survey) = any_job(edit rng, sheet, margin)
-  expect_same(load(samples.paper, "./3.png", stencils, margin, 1 + rng.below(4)), print, survey)
+  expect_same(
+    load(samples.paper, "./3.png", stencils, margin, contrast, 1 + rng.below(4)),
+    print,
+    survey,
+  )
 }
 
 test "it does in whatever order the cores take their turns" {
@@ -56,7 +63,7 @@ test "it does in whatever order the cores take their turns" {
   (stencils, print, survey) = any_job(edit rng, sheet, margin)
   simulate(() => {
     // The disk may fail.
-    streamed = load(samples.paper, "./3.png", stencils, margin, 3) catch _ { return }
+    streamed = load(samples.paper, "./3.png", stencils, margin, contrast, 3) catch _ { return }
     expect_same(streamed, print, survey)
   })
 }
@@ -67,5 +74,5 @@ test "damage at the end of one file fails them all" {
   path: Path = "./{each(0..4)}.png"
   file = io.read(path)
   io.save(path, file[..file.size - 1])
-  expect load(samples.paper, "./3.png", stencils, Margin {}, 3) fails Unusual {}
+  expect load(samples.paper, "./3.png", stencils, Margin {}, contrast, 3) fails Unusual {}
 }
