@@ -57,7 +57,11 @@ A slip opens a **gap** where it pulls one ink away from another, and bares more 
 
 Where two stencils fall well short of each other, there's a line of paper before anything slips. That's blue in gaps.png, as is anything else that the drawing colors and the stencils leave bare, or nearly so.
 
-A seam in pale inks needs a lower `contrast` to be marked. But one that's too low marks the drawing's own paper and grain. Whatever the contrast, light tints and wide blurs can still hide a seam.
+An ink is **pale** if a solid layer of it changes every channel of the paper by less than the `contrast`, unless its opacity rounds to 0. A bare seam in such an ink may get no mark, so the report ends by naming any:
+
+    Bare seams may go unmarked in these pale inks (try a lower "contrast"): rose, mist
+
+Too low a contrast marks the drawing's own paper and grain. Whatever the contrast, light tints and wide blurs can still hide a seam.
 
 ## Speed
 These are whole runs on four cores, for A3 prints at 300 dpi with grainy scans and a slip of 12. More than half of the time goes on reading the scans.

@@ -14,7 +14,7 @@ import ./sequence { Rules }
 import ./streaming
 
 // `names` has a name for each of the print's stencils. `slip` is the largest placement error.
-pub data Job { names: List<Text>, print: Print, rules: Rules, slip: Side }
+pub data Job { names: List<Text>, print: Print, rules: Rules, slip: Side, contrast: Contrast }
 
 pub data Invalid { message: Text }
 
@@ -149,5 +149,5 @@ pub fn load(folder: Path) -> (Job, Survey) {
     fail Invalid { message: "job.json: the margin leaves none of the {print.sheet} pixels" }
   }
 
-  (Job { names, print, rules, slip: file.slip }, survey)
+  (Job { names, print, rules, slip: file.slip, contrast: file.contrast }, survey)
 }

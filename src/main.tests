@@ -321,7 +321,9 @@ test "the contrast changes only what's blue, and as the plain version says" (see
 
 // Returns the parts of a report that are about orders, slips and overlaps.
 fn tables_in(report: Str) -> List<Str> {
-  report.lines().filter(line => not line.is_empty() and not line.starts_with("There's little"))
+  report.split_text("\n\n")
+    .filter(part => not part.starts_with("There's little") and not part.starts_with("Bare seams"))
+    .map(part => part.trim())
 }
 
 const pale_job = """
@@ -357,5 +359,24 @@ test "a lower contrast marks the seam between pale inks" with scenarios {
   scenarios.run(main, autostart: false, () => {
     expect run_pale_job(fields).contains("open no gaps.\n")
     expect pixels_of("out/gaps.png", blue).size == blue_count
+  })
+}
+
+test "the report ends by naming the inks that are pale at the job's contrast" with scenarios {
+  warning = `Bare seams may go unmarked in these pale inks (try a lower "contrast")`
+  (fields, ending) = each(
+    ("", "open no gaps.\n\n{warning}: rose, mist\n"),
+    (`"contrast": 41,`, "(blue in gaps.png).\n\n{warning}: rose\n"),
+    (`"contrast": 40,`, "(blue in gaps.png).\n"),
+  )
+
+  scenarios.run(main, autostart: false, () => { expect run_pale_job(fields).ends_with(ending) })
+}
+
+test "pale inks are in job.json's order, and not the printing order" with scenarios {
+  with_job(() => {
+    expect run_with_fields(`"contrast": 255`).stdout
+      == sample_report
+        + "\nBare seams may go unmarked in these pale inks (try a lower \"contrast\"): sun, sky, hill\n"
   })
 }

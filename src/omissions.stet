@@ -23,6 +23,17 @@ inline fn strength_of(of: Ink, paper: Color) -> u8 {
   ink.mix(0, most, of.opacity)
 }
 
+// Whether an ink shows too little for a bare seam in it to be marked.
+pub fn is_pale(of: Ink, paper: Color, contrast: Contrast) -> Bool {
+  claim result
+    == (of.opacity != 0 and every channel in 0..3 {
+      solid = ink.plainly_inked(paper[channel], of.color[channel], of.opacity, 255)
+      (solid - paper[channel]).abs() < contrast
+    })
+
+  of.opacity != 0 and strength_of(of, paper) < contrast
+}
+
 // Returns those pixels of one cell, given the drawing's colors there. They have too little ink for
 // a slip to open a gap, and much less than the drawing calls for.
 pub inline fn in_cell(

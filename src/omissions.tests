@@ -28,8 +28,12 @@ fn seam(paper: Color, inks: [Ink; 2], shortfalls: [Int; 2], blur: Int) -> plain.
   plain.Print { sheet: Sheet { width: 64, height: 1 }, paper, stencils }
 }
 
-fn omitted(print: plain.Print, drawing: Picture) -> List<bands.Mark> {
-  piles.survey_of(samples.banded(print), drawing, default_contrast).omissions
+fn omitted(
+  print: plain.Print,
+  drawing: Picture,
+  contrast: Contrast = default_contrast,
+) -> List<bands.Mark> {
+  piles.survey_of(samples.banded(print), drawing, contrast).omissions
 }
 
 test "two bold inks that should meet, but don't overlap, never pass as sound" (seed: u32) {
@@ -57,4 +61,25 @@ test "a print that matches its drawing omits nothing, however faint its shading"
 
   drawing = print.proof(samples.any_order(edit rng, print.stencils.size))
   expect omitted(print, drawing).is_empty()
+}
+
+test "an ink is pale by what a solid layer does to the paper" {
+  white: Color = [255, 255, 255]
+  rose: Color = [255, 215, 226]
+  expect is_pale(Ink { color: rose, opacity: 255 }, white, 41)
+  expect not is_pale(Ink { color: rose, opacity: 255 }, white, 40)
+  expect is_pale(Ink { color: white, opacity: 255 }, white, 1)
+  expect is_pale(Ink { color: [0, 0, 0], opacity: 63 }, white, 64)
+  expect not is_pale(Ink { color: [0, 0, 0], opacity: 64 }, white, 64)
+  expect not is_pale(Ink { color: rose, opacity: 0 }, white, 64)
+}
+
+test "a bare seam in an ink is marked, or else the ink is called pale" (seed: u32) {
+  var rng = random.new(seed)
+  paper = samples.any_color(edit rng)
+  inks = [Ink { color: samples.any_color(edit rng), opacity: u8(1 + rng.below(255)) }; 2]
+  (print, drawing) = (seam(paper, inks, [4, 4], 1), seam(paper, inks, [0, 0], 1).proof([0, 1]))
+  for contrast in 1..=255 {
+    expect omitted(print, drawing, contrast).is_empty() == is_pale(inks[0], paper, contrast)
+  }
 }

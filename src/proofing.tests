@@ -9,9 +9,16 @@ test "the files of other orders and of slips match the plain version" (seed: u32
   var rng = random.new(seed)
   sheet = samples.any_sheet(edit rng)
   var print = samples.any_blocky_print(edit rng, sheet, 4)
-  loaded = Job { names: [], print: samples.banded(print), rules: Rules.none_for(4), slip: 1 }
+  loaded = Job {
+    names: [],
+    print: samples.banded(print),
+    rules: Rules.none_for(4),
+    slip: 1,
+    contrast: default_contrast,
+  }
+
   drawing = samples.any_picture(edit rng, sheet)
-  proofs = Proofs(loaded, piles.survey_of(loaded.print, drawing, default_contrast), 2)
+  proofs = Proofs(loaded, piles.survey_of(loaded.print, drawing, loaded.contrast), 2)
   for rank, proposal in proofs.proposals {
     var file = List<u8>()
     _ = proofs.write(rank, bytes => file.extend(bytes))

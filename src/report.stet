@@ -6,6 +6,7 @@ import ./deflate
 import ./gaps { Gaps, Overlap, WorstSlip }
 import ./job { Job }
 import ./maps
+import ./omissions
 import ./picture { Color }
 import ./piles { Survey }
 import ./png_writer { Encoder }
@@ -184,9 +185,20 @@ fn Report.describe_omissions(self) -> Text? {
     + " (blue in {@file_name(:gaps)}).\n"
 }
 
+fn Report.describe_pale_inks(self) -> Text? {
+  var pale = List<Size>()
+  for stencil, of in @print.inks {
+    if omissions.is_pale(of, @print.paper, @job.contrast) { pale.push(stencil) }
+  }
+
+  if pale.is_empty() { return none }
+  "Bare seams may go unmarked in these pale inks (try a lower \"contrast\"): {@names_of(pale)}\n"
+}
+
 pub fn Report.describe(self) -> Text {
   var sections: List<Text> = [@describe_orders(), @describe_gaps()]
   if @describe_omissions() is some(section) { sections.push(section) }
+  if @describe_pale_inks() is some(section) { sections.push(section) }
   sections.join("\n")
 }
 

@@ -15,6 +15,7 @@ fn marked_job(sequences: [List<Size>]) -> (Job, Survey) {
     print: samples.banded(print),
     rules: Rules(3, sequences),
     slip: 1,
+    contrast: default_contrast,
   }
 
   (job, piles.survey_of(job.print, print.proof([]), default_contrast))
