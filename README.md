@@ -91,7 +91,14 @@ These hold for every print, of any size, whenever the command gets as far as an 
 
 **Stencils**
 - The command only ever reads files, makes folders and saves files under unused names, so it can't alter a stencil.
-- The coverage that's stored for a stencil is what its scan's grays and its two levels call for, at every pixel (`scans.to_strip`, `to_coverage`, `to_strips`).
+- The coverage that's stored for a stencil is what its scan's grays and its two levels call for, at every pixel outside the margin (`scans.to_strip`, `to_coverage`, `to_strips`).
+
+**The margin**
+- Erasing it blanks just the margin's pixels, and leaves the rest of the picture as it was (`Margin.erase`). A band of rows gets just its own share of the margin (`Margin.of_band`).
+- No stencil has ink there (`scans.to_coverage`, `streaming.strip_of`).
+- A margin is found to leave no pixel if it covers them all, and only then (`Margin.leaves_no_pixel`).
+
+That the drawing is paper there is proved for a job that's read whole (`scans.to_drawing`), and only tested for one that's streamed.
 
 **Orders** (`Rules.new`, `search.best_orders`, `Proofs.new`)
 - The rules permit just the orders that use each stencil exactly once and follow the sequences. Sequences are refused as contradictory only if no order could follow them.
@@ -114,6 +121,9 @@ These proofs stop at the three calls that hand pixels, runs and copied stretches
 - A gap is always between two inks: the moving stencil should ink the pixel, and another inks the place that the slip brings to it.
 - Paper that the artist left bare is never marked as a gap.
 
+**Pale inks** (`omissions.is_pale`)
+- An ink is found to be pale just when its opacity isn't 0, and the plain version of a solid layer changes every channel of the paper by less than the contrast.
+
 ## What's checked at run time
 - The results' folder is the only place that the command writes.
 - A print has all of its bands, each of the right size, and as many stencils as its rules.
@@ -124,11 +134,13 @@ Most of these are compared with a second plain version, in src/plain.tests, on g
 
 - Reading job.json, decoding PNG files, turning color scans to gray, and laying a transparent drawing on the paper. The quick PNG reader is compared with the one that reads files whole.
 - That streaming puts each band of each scan in its place, in whatever order the cores take their turns.
-- That the command passes each step the job's own stencils, sequences and slip, looks for gaps in the best order, and saves each picture under the right name.
+- That the command passes each step the job's own stencils, sequences, slip, margin and contrast, looks for gaps in the best order, and saves each picture under the right name.
+- That a job with a margin gives the same report and pictures as one that's erased by hand.
+- That the contrast changes no order, proof or suggested overlap.
 - Compressing and writing PNG files.
 - That there are as many proposals as were asked for, that no two layer every pixel alike, and which of two equally close orders comes first.
 - That the search takes few steps when the drawing or the sequences settle every overlap.
 - Which stencil should grow where, and the maps that show it. Cutting the suggested overlaps closes every gap between hard edges, and doesn't change a print in opaque inks.
 - Which slip is a stencil's worst, and the counts of pixels.
-- Marking in blue what has too little ink. A seam of bold inks that falls short is always red or blue, if the slip is wider than the scans' blur.
+- Marking in blue what has too little ink. A seam of bold inks that falls short is always red or blue, if the slip is wider than the scans' blur. A bare seam in one solid ink is blue unless that ink is pale.
 - The warning about crowded spots, the report's words and the error messages.

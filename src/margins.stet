@@ -13,9 +13,14 @@ pub spec fn Margin.has(self, sheet: Sheet, x: Int, y: Int) -> Bool {
 }
 
 pub fn Margin.leaves_no_pixel(self, sheet: Sheet) -> Bool {
-  claim result == every y in 0..sheet.height {
-    every x in 0..sheet.width { @has(sheet, x, y) }
+  claim if result {
+    every y in 0..sheet.height {
+      every x in 0..sheet.width { @has(sheet, x, y) }
+    }
   }
+
+  // Otherwise, this pixel is left.
+  claim result or (@left < sheet.width and @top < sheet.height and not @has(sheet, @left, @top))
 
   @left >= sheet.width - @right or @top >= sheet.height - @bottom
 }

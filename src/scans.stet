@@ -283,6 +283,7 @@ fn grays_of(scan: Decoded) -> List<u8> {
 
 // A scan has no ink where it's transparent, or in the margin.
 pub fn to_coverage(scan: Decoded, levels: Levels, margin: Margin) -> List<u8> {
+  require scan.colors[0].size == scan.sheet.area()
   claim result.size == grays_of(scan).size
   claim every pixel, gray in grays_of(scan) {
     solid = levels.plain_coverage(gray)
@@ -307,6 +308,13 @@ pub fn to_coverage(scan: Decoded, levels: Levels, margin: Margin) -> List<u8> {
 
 // A drawing shows the paper where it's transparent, and in the margin.
 pub fn to_drawing(scan: Decoded, paper: Color, margin: Margin) -> Picture {
+  claim result.sheet == scan.sheet
+  claim every y in 0..scan.sheet.height {
+    every x in 0..scan.sheet.width {
+      if margin.has(scan.sheet, x, y) { result.color(x, y) == paper }
+    }
+  }
+
   var drawing = Picture { sheet: scan.sheet, channels: [[], [], []] }
   for channel, edit plane in drawing.channels {
     plane = scan.colors[if scan.colors.size == 1 { 0 } else { channel }]

@@ -77,6 +77,12 @@ fn Agenda.finish(edit self) -> (List<Band>, Survey) {
 
 // The margin is that of the rows' own band, here and in `survey_rows`.
 fn strip_of(edit rows: Rows, levels: Levels, margin: Margin) -> Strip {
+  claim every y in 0..old rows.header.sheet.height {
+    every x in 0..old rows.header.sheet.width {
+      if margin.has(old rows.header.sheet, x, y) { result.coverage(x, y) == 0 }
+    }
+  }
+
   sheet = rows.header.sheet
   if rows.header.bytes_for(1) == 1 {
     margin.erase(sheet, edit rows.buffer[rows.start..], rows.stride, [levels.blank])
