@@ -184,3 +184,28 @@ pub fn gaps(print: Print, order: [Size], distance: Int) -> List<Gap> {
 
   found
 }
+
+// Cuts the overlaps in rounds, a pixel at a time, and takes back each that shows too much.
+pub fn recut(original: Print, order: [Size], distance: Int, fixed: [Bool], limit: Int) -> Print {
+  var print = copy original
+  loop {
+    before = copy print
+    found = gaps(before, order, distance)
+    for index in order {
+      for gap in found {
+        if gap.growing != index or fixed[index] { continue }
+        had = replace(edit print.stencils[index].coverage[gap.grow_at], 255)
+        if change_at(original, print, order, gap.grow_at) > limit {
+          print.stencils[index].coverage[gap.grow_at] = had
+        }
+      }
+    }
+
+    if print == before { return print }
+  }
+}
+
+// The most that two prints' proofs differ in any channel of a pixel.
+pub fn change_at(print: Print, other: Print, order: [Size], pixel: Int) -> Int {
+  contrast_of(color_at(print, order, pixel), color_at(other, order, pixel))
+}

@@ -77,6 +77,27 @@ pub fn any_contrast(edit rng: random.Rng) -> Contrast {
   [1, 64, 255, 1 + rng.below(255), 1 + rng.below(64)][rng.below(5)]
 }
 
+pub fn any_limit(edit rng: random.Rng) -> u8 {
+  u8([0, 255, rng.below(256), rng.below(64)][rng.below(4)])
+}
+
+// A strip of white paper, with opaque red up to one column, and translucent blue between two
+// others.
+pub fn red_and_blue(red_last: Int, blue_first: Int, blue_last: Int) -> Print {
+  sheet = Sheet { width: 40, height: 10 }
+  stencils = [
+    (Ink { color: [255, 0, 0], opacity: 255 }, 0, red_last),
+    (Ink { color: [0, 0, 255], opacity: 204 }, blue_first, blue_last),
+  ].map(((ink, first, last)) => Stencil {
+    ink,
+    coverage: List.filled_by(sheet.area(), pixel => {
+      if first <= pixel % sheet.width <= last { u8(255) } else { 0 }
+    }),
+  })
+
+  Print { sheet, paper: [255, 255, 255], stencils }
+}
+
 // Returns a print of a few rectangles, so that whole cells are blank, solid or shaded.
 pub fn any_blocky_print(edit rng: random.Rng, sheet: Sheet, stencil_count: Size) -> Print {
   var print = any_print(edit rng, Sheet { width: 1, height: 1 }, stencil_count)

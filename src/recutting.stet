@@ -1,0 +1,124 @@
+// Cuts the suggested overlaps into a copy of a print, as far as they don't show too much.
+import masks { Lane64 }
+import parallel
+import ./bands { Band, Cell, Colors, Mark, Marks, Print, Strip, cell_size, group_cells }
+import ./gaps
+import ./picture { Side }
+import ./scenes { Layer, Painter, Scene }
+import ./sequence { is_order_of }
+
+// No channel of any pixel may end up further than `limit` from the original's proof in this order.
+pub data Terms { original: read Print, order: [Size], limit: u8 }
+
+inline fn are_close(colors: Colors, others: Colors, limit: u8) -> u32 {
+  var most = [u8(0); cell_size]
+  for channel in 0..3 {
+    (cell, other) = (colors[channel], others[channel])
+    for k in 0..cell_size {
+      most[k] = max(most[k], max(cell[k], other[k]) - min(cell[k], other[k]))
+    }
+  }
+
+  masks.bitmask_x32(k => most[k] <= limit)
+}
+
+// Returns the pixels of a cell that some stencil inks.
+inline fn inked_in(band: Band, number: Size, bit: Lane64) -> u32 {
+  var pixels = u32(0)
+  for strip in band {
+    pixels |= bands.inked_pixels(strip.groups[number].cell(strip.cells, bit))
+  }
+
+  pixels
+}
+
+inline fn filled(cell: Cell, pixels: u32) -> Cell {
+  var more = [u8(0); cell_size]
+  for k in 0..cell_size {
+    more[k] = if (pixels >> k) & 1 != 0 { 255 } else { cell[k] }
+  }
+
+  more
+}
+
+// Shows one band of a proof, with another strip in place of a stencil's own.
+fn scene_with(print: Print, order: [Size], band: Size, stencil: Size, strip: Strip) -> Scene {
+  position = order.find(stencil) else panic("an order has every stencil")
+  var scene = scenes.of_proof(print, order, band)
+  scene.layers[position] = Layer { ink: print.inks[stencil], strip }
+  scene
+}
+
+// Returns one band of a stencil, made solid at those of the suggested pixels that the terms allow.
+simd fn Terms.extended(self, print: Print, stencil: Size, band: Size, suggested: Strip) -> Strip {
+  (own, originals) = (print.bands[band][stencil], @original.bands[band])
+  proof_scene = scenes.of_proof(@original, @order, band)
+
+  // The suggestions are solid, so at each of them this shows how the print would look.
+  trial_scene = scene_with(print, @order, band, stencil, suggested)
+  var before = Painter(proof_scene), after = Painter(trial_scene)
+  var strip = Strip(own.width, own.groups.size)
+  for number, group in own.groups {
+    wanted = suggested.groups[number]
+    if wanted.inked != 0 {
+      before.move_to(number, wanted.inked)
+      after.move_to(number, wanted.inked)
+    }
+
+    strip.add_group(group.solid(), group.stored | wanted.inked, bit => {
+      cell = group.cell(own.cells, bit)
+      if not bands.has_bit(wanted.inked, bit) { return cell }
+      allowed =
+        inked_in(originals, number, bit) & are_close(after.colors(bit), before.colors(bit), @limit)
+      filled(cell, bands.inked_pixels(wanted.cell(suggested.cells, bit)) & allowed)
+    })
+  }
+
+  strip.shrink_to_fit()
+  strip
+}
+
+// Returns whether the stencil grew.
+fn Terms.extend(self, edit print: Print, stencil: Size, suggested: Marks) -> Bool {
+  strips = parallel.filled_by(print.bands.size, band => {
+    @extended(print, stencil, band, suggested.strip(print.sheet, band))
+  })
+
+  print.replace(stencil, strips)
+}
+
+// Returns the recut print. `is_fixed` has an item for each stencil.
+pub fn Terms.recut(self, slip: Side, is_fixed: [Bool]) -> Print {
+  proved require is_order_of(@order, @original.inks.size)
+
+  var print = copy @original
+  loop {
+    overlaps = gaps.find(print, @order, slip).overlaps
+    var has_grown = false
+    for stencil in @order {
+      if is_fixed[stencil] or overlaps[stencil].under.is_empty() { continue }
+      has_grown |= @extend(edit print, stencil, overlaps[stencil].marks)
+    }
+
+    if not has_grown { return print }
+  }
+}
+
+// Returns the pixels at which a stencil has changed.
+pub fn additions(original: Print, recut: Print, stencil: Size) -> Marks {
+  var marks = List<Mark>()
+  for band, strips in original.bands {
+    (before, after) = (strips[stencil], recut.bands[band][stencil])
+    top = bands.place_of(original.sheet, band * bands.band_rows, 0)
+    for number, cells in before.differences(after) {
+      bands.each_bit(cells, bit => {
+        place = number * group_cells + bit
+        (cell, other) = (before.cell(place), after.cell(place))
+        pixels = masks.bitmask_x32(k => cell[k] != other[k])
+        if pixels != 0 { marks.push(Mark { place: top + place, pixels }) }
+      })
+    }
+  }
+
+  Marks.of(original.sheet, marks)
+}
