@@ -1,4 +1,5 @@
-// Reads any PNG file whole. Color profiles, and other chunks that don't hold pixels, are ignored.
+// Reads any PNG file whole. Apart from its resolution, chunks that don't hold pixels are ignored,
+// and so are color profiles.
 import crc
 import gzip
 import ./picture { Sheet, Side }
@@ -14,8 +15,16 @@ pub table Damage | message: Str {
   bad_pixels     | "its pixels are damaged"
 }
 
+// A pHYs chunk: the pixels per unit across and down, and then the unit.
+pub type Resolution = [u8; 9]
+
 // `colors` has one plane if the file is gray, and otherwise three. An opaque file has no `alpha`.
-pub data Decoded { sheet: Sheet, colors: List<List<u8>>, alpha: List<u8>? }
+pub data Decoded {
+  sheet: Sheet,
+  colors: List<List<u8>>,
+  alpha: List<u8>?,
+  resolution: Resolution? = none,
+}
 
 pub table ColorType | code: u8 | samples: Int | least_depth: Int | most_depth: Int {
   gray              | 0        | 1            | 1                | 16
@@ -203,6 +212,12 @@ fn look_up(indexes: [u8], palette: [u8], alphas: [u8]?) -> List<List<u8>> {
   planes
 }
 
+fn read_resolution(chunk: [u8]) -> Resolution? {
+  var resolution: Resolution = [0; 9]
+  resolution.copy_from(try chunk.slice(0, resolution.size))
+  resolution
+}
+
 // Samples of any depth are scaled to 8 bits.
 pub fn decode(file: [u8]) -> Decoded fails Damage {
   chunks = read_chunks(file)
@@ -217,7 +232,8 @@ pub fn decode(file: [u8]) -> Decoded fails Damage {
   }
 
   alpha = if planes.size % 2 == 0 { planes.pop() } else { none }
-  Decoded { sheet: header.sheet, colors: planes, alpha }
+  resolution = if chunks.get("pHYs".bytes) is some(chunk) { read_resolution(chunk) } else { none }
+  Decoded { sheet: header.sheet, colors: planes, alpha, resolution }
 }
 
 pub fn add_chunk(edit file: List<u8>, kind: Str, contents: [u8]) {
@@ -225,4 +241,15 @@ pub fn add_chunk(edit file: List<u8>, kind: Str, contents: [u8]) {
   file.extend(kind)
   file.extend(contents)
   file.put_be32(crc.crc32(crc.crc32(0, kind), contents))
+}
+
+// Returns all that comes before the pixels, in a file of 8-bit samples that isn't interlaced.
+pub fn file_start(sheet: Sheet, color_type: ColorType, resolution: Resolution?) -> List<u8> {
+  var start = copy signature[..], header = List<u8>()
+  header.put_be32(u32(sheet.width))
+  header.put_be32(u32(sheet.height))
+  header.extend([8, color_type.code, 0, 0, 0])
+  add_chunk(edit start, "IHDR", header)
+  if resolution is some(chunk) { add_chunk(edit start, "pHYs", chunk) }
+  start
 }

@@ -84,3 +84,17 @@ test "a file that breaks the format's rules is refused" {
   expect decode(forged(1, 8, 3, [0, 1], [("PLTE", [1, 2, 3])])) fails :bad_palette
   expect decode(forged(1, 8, 0, [0, 1], [("tRNS", [1])])) fails :bad_palette
 }
+
+test "a file's resolution is its first, and one that's cut short is ignored" {
+  (whole, other) = (copy samples.at_300_dpi[..], List.filled(9, u8(1)))
+  (given, expected): (List<List<u8>>, Resolution?) = each(
+    ([], none),
+    ([whole], samples.at_300_dpi),
+    ([whole, other], samples.at_300_dpi),
+    ([copy whole[..8]], none),
+  )
+
+  var chunks: List<(Str, List<u8>)> = given.map(contents => ("pHYs", contents))
+  chunks.push(("IDAT", samples.packed([0, 0])))
+  expect decode(samples.png_file(1, 1, 8, 0, chunks)).resolution == expected
+}

@@ -410,7 +410,12 @@ pub spec fn Encoder.has_added(self, earlier: Encoder, scene: Scene) -> Bool {
     and @rows == earlier.rows + scene.rows(bands.band_of(@sheet, earlier.band))
 }
 
-pub fn Encoder.new<E>(sheet: Sheet, code: Code, add: fn([u8]) fails E) -> Encoder {
+pub fn Encoder.new<E>(
+  sheet: Sheet,
+  code: Code,
+  add: fn([u8]) fails E,
+  resolution: png.Resolution? = none,
+) -> Encoder {
   claim if succeeds {
     result.sheet == sheet
       and identical(result.code, code)
@@ -418,12 +423,7 @@ pub fn Encoder.new<E>(sheet: Sheet, code: Code, add: fn([u8]) fails E) -> Encode
       and result.rows.is_empty()
   }
 
-  var start = copy png.signature[..], header = List<u8>()
-  header.put_be32(u32(sheet.width))
-  header.put_be32(u32(sheet.height))
-  header.extend([8, 2, 0, 0, 0])  // This means 8-bit RGB, not interlaced.
-  png.add_chunk(edit start, "IHDR", header)
-  add(start)
+  add(png.file_start(sheet, :rgb, resolution))
 
   // The last two bytes are zlib's header.
   var chunk = CodedBand { bytes: concat([[0; 4], "IDAT", [0x78, 1]]) }

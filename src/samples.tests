@@ -237,6 +237,8 @@ pub fn row_scan(pattern: Str) -> List<u8> {
   encode(row_picture(grays.map(gray => [gray; 3])))
 }
 
+pub const at_300_dpi: png.Resolution = [0, 0, 0x2e, 0x23, 0, 0, 0x2e, 0x23, 1]
+
 pub const paper: Color = [0xfa, 0xf0, 0xdc]
 pub const sky: Color = [0, 0x80, 0xff]
 pub const sun: Color = [0xff, 0, 0]
