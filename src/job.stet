@@ -6,9 +6,9 @@ import ./bands { Print }
 import ./ink { Ink }
 import ./margins { Margin }
 import ./omissions { Contrast }
-import ./picture { Color, Sheet, Side }
+import ./picture { Color, Picture, Sheet, Side }
 import ./piles { Survey }
-import ./png
+import ./png { Decoded, Resolution }
 import ./scans { Levels }
 import ./sequence { Rules }
 import ./streaming
@@ -41,6 +41,7 @@ data StencilEntry {
   opacity: Opacity,
   blank: u8 = 255,
   solid: u8 = 0,
+  fixed: Bool = false,
 } where blank != solid, "blank and solid must differ"
 
 data JobFile is Json {
@@ -86,11 +87,11 @@ fn path_of(folder: Path, name: Str) -> Path {
   }
 }
 
-fn read_scan(folder: Path, name: Str) -> png.Decoded {
-  png.decode(io.read(path_of(folder, name))) catch png.Damage(damage) {
-    fail Invalid { message: "{name}: {damage.message}" }
-  }
+fn decode(name: Str, file: [u8]) -> Decoded {
+  png.decode(file) catch png.Damage(damage) { fail Invalid { message: "{name}: {damage.message}" } }
 }
+
+fn read_scan(folder: Path, name: Str) -> Decoded { decode(name, io.read(path_of(folder, name))) }
 
 fn StencilEntry.ink(self) -> Ink {
   opacity = (@opacity * 255.0).round().to_int() else panic("an Opacity is from 0 to 1")
@@ -99,22 +100,29 @@ fn StencilEntry.ink(self) -> Ink {
 
 fn StencilEntry.levels(self) -> Levels { Levels { blank: @blank, solid: @solid } }
 
-fn StencilEntry.load(self, folder: Path, sheet: Sheet, margin: Margin) -> List<bands.Strip> {
+fn StencilEntry.read(self, folder: Path, sheet: Sheet) -> Decoded {
   scan = read_scan(folder, @scan)
   if scan.sheet != sheet {
     fail Invalid { message: "{@scan}: it's {scan.sheet} pixels, but the drawing is {sheet}" }
   }
 
-  scans.to_strips(sheet, scans.to_coverage(scan, @levels(), margin))
+  scan
+}
+
+fn StencilEntry.strips(self, scan: Decoded, margin: Margin) -> List<bands.Strip> {
+  scans.to_strips(scan.sheet, scans.to_coverage(scan, @levels(), margin))
+}
+
+fn JobFile.print_of(self, sheet: Sheet, take strips: List<List<bands.Strip>>) -> Print {
+  Print(sheet, color_of(@paper), @stencils.map(entry => entry.ink()), strips)
 }
 
 // This is the slow way, which takes any PNG files and says what's wrong with them.
 fn JobFile.read_whole(self, folder: Path) -> (Print, Survey) {
-  paper = color_of(@paper)
-  drawing = scans.to_drawing(read_scan(folder, @drawing), paper, @margin)
+  drawing = scans.to_drawing(read_scan(folder, @drawing), color_of(@paper), @margin)
   sheet = drawing.sheet
-  strips = cores.map(@stencils, entry => entry.load(folder, sheet, @margin))
-  print = Print(sheet, paper, @stencils.map(entry => entry.ink()), strips)
+  strips = cores.map(@stencils, entry => entry.strips(entry.read(folder, sheet), @margin))
+  print = @print_of(sheet, strips)
   survey = piles.survey_of(print, drawing, @contrast)
   (print, survey)
 }
@@ -136,18 +144,67 @@ fn JobFile.stream(self, folder: Path) -> (Print, Survey) {
   )
 }
 
-// Returns the job, and all that matters of its drawing.
-pub fn load(folder: Path) -> (Job, Survey) {
-  file = json.decode_strict<JobFile>(io.read("{folder}/job.json")) catch json.Error(e) {
+fn JobFile.read(folder: Path) -> JobFile {
+  json.decode_strict<JobFile>(io.read("{folder}/job.json")) catch json.Error(e) {
     fail Invalid { message: "job.json: {e}" }
   }
+}
 
-  names = file.names()
-  rules = file.rules(names)
-  (print, survey) = file.stream(folder) catch _ { file.read_whole(folder) }
-  if file.margin.leaves_no_pixel(print.sheet) {
+fn JobFile.job_of(self, take names: List<Text>, take rules: Rules, take print: Print) -> Job {
+  if @margin.leaves_no_pixel(print.sheet) {
     fail Invalid { message: "job.json: the margin leaves none of the {print.sheet} pixels" }
   }
 
-  (Job { names, print, rules, slip: file.slip, contrast: file.contrast }, survey)
+  Job { names, print, rules, slip: @slip, contrast: @contrast }
+}
+
+// Returns the job, and all that matters of its drawing.
+pub fn load(folder: Path) -> (Job, Survey) {
+  file = JobFile.read(folder)
+  names = file.names()
+  rules = file.rules(names)
+  (print, survey) = file.stream(folder) catch _ { file.read_whole(folder) }
+  (file.job_of(names, rules, print), survey)
+}
+
+// What a recut needs of a job's files. The `scanned` print still has its ink in the margin.
+pub type Sources {
+  file: JobFile,
+  pub readonly drawing_file: List<u8>,
+  pub readonly drawing: Picture,
+  pub readonly scanned: Print,
+  pub readonly resolutions: List<Resolution?>,
+}
+
+// Like `load`, but slower. It reads each file just once, so the sources always agree with the job.
+pub fn load_with_sources(folder: Path) -> (Job, Survey, Sources) {
+  file = JobFile.read(folder)
+  names = file.names()
+  rules = file.rules(names)
+  drawing_file = io.read(path_of(folder, file.drawing))
+  drawing = scans.to_drawing(decode(file.drawing, drawing_file), color_of(file.paper), file.margin)
+  stencils = cores.map(file.stencils, entry => {
+    scan = entry.read(folder, drawing.sheet)
+    (entry.strips(scan, file.margin), entry.strips(scan, Margin {}), scan.resolution)
+  })
+
+  print = file.print_of(drawing.sheet, stencils.map(stencil => stencil.0))
+  scanned = file.print_of(drawing.sheet, stencils.map(stencil => stencil.1))
+  resolutions = stencils.map(stencil => stencil.2)
+  job = file.job_of(names, rules, print)
+  survey = piles.survey_of(job.print, drawing, job.contrast)
+  (job, survey, Sources { file, drawing_file, drawing, scanned, resolutions })
+}
+
+pub fn Sources.fixed(self) -> List<Bool> { @file.stencils.map(entry => entry.fixed) }
+
+// Returns job.json for a copy that has these pictures, default levels and just one permitted order.
+pub fn Sources.job_json(self, drawing: Str, scan_names: [Text], order: [Size]) -> Text {
+  stencils = List.filled_by(@file.stencils.size, stencil => {
+    StencilEntry { name, color, opacity, fixed, .. } = @file.stencils[stencil]
+    StencilEntry { name, scan: scan_names[stencil], color, opacity, fixed }
+  })
+
+  sequence = order.map(stencil => stencils[stencil].name)
+  json.pretty(json.encode(JobFile { ..@file, drawing, stencils, sequences: [sequence] })) + "\n"
 }

@@ -105,3 +105,52 @@ test "a job is read again if the end of a file changes what its pixels mean" {
   Fs.files["job/sun.png"] = samples.png_file(32, 1, 8, 0, [("IDAT", pixels), ("tRNS", [0, 0])])
   expect load("job").0.print.row(0, 0).cell(0) == [0; 32]
 }
+
+test "a stencil is fixed only if job.json says true" {
+  io.save(
+    "job/job.json",
+    samples.job_json.replace("240", `240, "fixed": true`).replace("9}", `9, "fixed": false}`),
+  )
+  expect load_with_sources("job").2.fixed() == [false, true, false]
+  expect refusal("240", `240, "fixed": ` + each(`"yes"`, `"true"`, "1"))
+    == `job.json: "stencils[1].fixed": must be true or false`
+  expect refusal("240", `240, "fixed": null`) == `job.json: "stencils[1].fixed": is null`
+}
+
+test "a job's sources have the margin's ink, which the job leaves out" {
+  io.save("job/job.json", samples.job_json.replace(`"paper"`, `"margin": {"left": 3}, "paper"`))
+  (job, _, sources) = load_with_sources("job")
+  expect job.print == load("job").0.print
+  expect job.print.row(1, 0).cell(0)[..8] == [0, 0, 0, 255, 255, 0, 0, 0]
+  expect sources.scanned.row(1, 0).cell(0)[..8] == [0, 255, 255, 255, 255, 0, 0, 0]
+  expect sources.drawing_file == io.read("job/drawing.png")
+}
+
+test "a copy of job.json keeps the settings, with default levels and one sequence" {
+  settings = `"slip": 5, "margin": {"left": 3}, "contrast": 7, "paper"`
+  io.save(
+    "job/job.json",
+    samples.job_json.replace(`"paper"`, settings).replace("1.00", `0.123456789, "fixed": true`),
+  )
+
+  copied = load_with_sources("job").2.job_json("d.png", ["a.png", "b.png", "c.png"], [1, 0, 2])
+  expect json.decode_strict<JobFile>(copied) == JobFile {
+    paper: "#faf0dc",
+    drawing: "d.png",
+    stencils: [
+      StencilEntry { name: "sun", scan: "a.png", color: "#FF0000", opacity: 1.0 },
+      StencilEntry { name: "sky", scan: "b.png", color: "#0080ff", opacity: 1.0 },
+      StencilEntry {
+        name: "hill",
+        scan: "c.png",
+        color: "#006000",
+        opacity: 0.123456789,
+        fixed: true,
+      },
+    ],
+    sequences: [["sky", "sun", "hill"]],
+    slip: 5,
+    margin: Margin { left: 3 },
+    contrast: 7,
+  }
+}
