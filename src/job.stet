@@ -16,6 +16,9 @@ import ./streaming
 // `names` has a name for each of the print's stencils. `slip` is the largest placement error.
 pub data Job { names: List<Text>, print: Print, rules: Rules, slip: Side, contrast: Contrast }
 
+// The number keeps two names apart on a disk that ignores case.
+pub fn Job.file_stem(self, stencil: Size) -> Text { "{stencil + 1}-{@names[stencil]}" }
+
 pub data Invalid { message: Text }
 
 fn parse_color(text: Str) -> Color? {

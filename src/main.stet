@@ -5,9 +5,12 @@ import io
 import system
 import tasks
 import ./gaps
-import ./job
+import ./job { Job, Sources }
+import ./piles { Survey }
 import ./proofing { Proofs }
-import ./report { Figure, Report }
+import ./recutting
+import ./report { Report }
+import ./stencil_writer
 
 // No stencil can be altered, since the only way that anything is written is as a new file.
 claim never uses files except [
@@ -38,10 +41,11 @@ data Options {
   job_folder: cli.File,
   out_folder: cli.File,
   proofs: ProofCount = 3,  // how many of the best orders to proof
+  recut: u8?,              // recut the stencils, changing no pixel by more than N, from 0 to 255
 }
 
 Options is cli.Cli {
-  job_folder as "JOB", out_folder as "OUT", proofs as "-n --proofs"
+  job_folder as "JOB", out_folder as "OUT", proofs as "-n --proofs", recut as "--recut N"
 }
 
 data NotEmpty {}
@@ -53,29 +57,51 @@ fn save_picture(out: Path, name: Str, fill: fn(fn([u8]) fails io.Error) fails io
   file_changes.save_many((edit batch) => batch.stage(folder, name, as_new, fill))
 }
 
-type Figures { left: List<Figure> }
+type Numbers { left: List<Int> }
 
-fn Figures.next(edit self) -> Figure? { @left.pop() }
+fn Numbers.next(edit self) -> Int? { @left.pop() }
 
-locked port Unsaved = Figures { next }
+locked port Unsaved = Numbers { next }
 
-fn save_figures(results: Report, out: Path) {
-  figures = results.later_figures()
-  with Unsaved = Figures { left: figures.reversed() } {
-    cores.each(min(figures.size, min(cores.count(), most_saving_cores)), _ => {
+// Calls `save` with each number below `count`, from 0 up, on several cores.
+fn save_each(count: Size, save: concurrent fn(Int) fails io.Error) {
+  with Unsaved = Numbers { left: List.filled_by(count, at => at).reversed() } {
+    cores.each(min(count, min(cores.count(), most_saving_cores)), _ => {
       _ = tasks.map_index(saves_per_core, _ => {
-        while Unsaved.next() is some(figure) {
-          save_picture(out, results.file_name(figure), add => results.write(figure, add))
-        }
+        while Unsaved.next() is some(at) { save(at) }
       })
     })
   }
 }
 
-fn run(options: Options) {
+// Saves a recut job as a folder that the command can run.
+fn save_job(recut: Job, order: [Size], sources: Sources, folder: Path) {
+  io.make_folders(folder)
+  scans = List.filled_by(recut.names.size, stencil => "{recut.file_stem(stencil)}.png")
+  save_each(scans.size, stencil => {
+    file =
+      stencil_writer.encode(recut.print, sources.scanned, stencil, sources.resolutions[stencil])
+    io.save_new("{folder}/{scans[stencil]}", file)
+  })
+
+  drawing = "drawing.png"
+  io.save_new("{folder}/{drawing}", sources.drawing_file)
+  io.save_new("{folder}/job.json", sources.job_json(drawing, scans, order))
+}
+
+fn save_recut(before: Report, sources: Sources, limit: u8, out: Path) {
+  recut = recutting.recut_job(before.job, before.best_order(), sources.fixed(), limit)
+  save_job(recut, before.best_order(), sources, "{out}/recut")
+}
+
+// `save_more` is called once the usual pictures have been saved.
+fn save_results<E>(
+  loaded: Job,
+  take survey: Survey,
+  options: Options,
+  save_more: fn(Report) fails E,
+) {
   out = options.out_folder.path()
-  if io.exists(out) and not io.list_names(out).is_empty() { fail NotEmpty {} }
-  (loaded, survey) = job.load(options.job_folder.path())
   io.make_folders(out)
 
   if report.crowding_warning(loaded, survey, many_orders) is some(warning) {
@@ -90,12 +116,29 @@ fn run(options: Options) {
   )
 
   results = Report(loaded, proofs, found)
-  save_figures(results, out)
+  figures = results.later_figures()
+  save_each(figures.size, at => {
+    save_picture(out, results.file_name(figures[at]), add => results.write(figures[at], add))
+  })
+
+  save_more(results)
 
   // This comes last, so a folder that has the report has everything.
   text = results.describe()
   io.save_new("{out}/report.txt", text)
   io.with_stdout(add => add(text))
+}
+
+fn run(options: Options) {
+  (folder, out) = (options.job_folder.path(), options.out_folder.path())
+  if io.exists(out) and not io.list_names(out).is_empty() { fail NotEmpty {} }
+  if options.recut is some(limit) {
+    (loaded, survey, sources) = job.load_with_sources(folder)
+    save_results(loaded, survey, options, results => save_recut(results, sources, limit, out))
+  } else {
+    (loaded, survey) = job.load(folder)
+    save_results(loaded, survey, options, _ => {})
+  }
 }
 
 fn main() -> u8 {

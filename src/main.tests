@@ -18,8 +18,12 @@ fn with_job(scene: fn()) {
   })
 }
 
+fn decoded(name: Str) -> png.Decoded {
+  png.decode(read_file_bytes(name) else panic("{name} is missing"))
+}
+
 fn colors_in(name: Str) -> List<Color> {
-  planes = png.decode(read_file_bytes(name) else panic("{name} is missing")).colors
+  planes = decoded(name).colors
   List.filled_by(planes[0].size, pixel => [planes[0][pixel], planes[1][pixel], planes[2][pixel]])
 }
 
@@ -269,14 +273,16 @@ test "a margin gives the same results as erasing it by hand" (seed: u32) with sc
   })
 }
 
-// Runs the sample job with more fields in its job.json.
-fn run_with_fields(fields: Str) -> CommandResult {
+// Runs the sample job with another job.json.
+fn run_with_json(text: Str, options: Str = "") -> CommandResult {
   for (name, contents) in samples.job_files() { scenarios.write_file("new-{name}", contents) }
-  scenarios.write_file(
-    "new-job/job.json",
-    samples.job_json.replace(`"paper"`, fields + `, "paper"`),
-  )
-  run_command("new-job out")
+  scenarios.write_file("new-job/job.json", text)
+  run_command("new-job out {options}")
+}
+
+// Runs the sample job with more fields in its job.json.
+fn run_with_fields(fields: Str, options: Str = "") -> CommandResult {
+  run_with_json(samples.job_json.replace(`"paper"`, fields + `, "paper"`), options)
 }
 
 test "a slip may carry ink into the margin" with scenarios {
@@ -378,5 +384,35 @@ test "pale inks are in job.json's order, and not the printing order" with scenar
     expect run_with_fields(`"contrast": 255`).stdout
       == sample_report
         + "\nBare seams may go unmarked in these pale inks (try a lower \"contrast\"): sun, sky, hill\n"
+  })
+}
+
+test "a recut's limit is a whole number from 0 to 255" with scenarios {
+  limit = each("256", "-1", "2.5", "x", "")
+  with_job(() => {
+    result = run_command("job out --recut {limit}")
+    expect result.exit_code == 2 and result.stderr.contains("recut")
+    expect read_file_bytes("out/proof-1.png") is none
+  })
+}
+
+test "a recut is saved as a job that the command can run" with scenarios {
+  with_job(() => {
+    expect run_command("job out --recut 0").exit_code == 0
+    expect decoded("out/recut/1-sun.png").colors == [[255, 255, 0, 255, 255, 255, 255, 255]]
+    expect decoded("out/recut/2-sky.png").colors == [[255, 0, 0, 0, 0, 0, 0, 255]]
+    expect decoded("out/recut/3-hill.png").colors == [[255, 255, 255, 255, 255, 0, 0, 255]]
+    expect read_file_bytes("out/recut/drawing.png") == read_file_bytes("job/drawing.png")
+    expect run_command("out/recut again").stdout.ends_with(
+      "proof-1.png        0.00  sky, sun, hill\n\nIn the best order, slips of up to 2 pixels open no gaps.\n"
+    )
+  })
+}
+
+test "a fixed stencil affects nothing but recutting" with scenarios {
+  with_job(() => {
+    expect run_with_json(samples.job_json.replace("240", `240, "fixed": true`))
+      == CommandResult { stdout: sample_report }
+    expect read_file("out/recut/job.json") is none
   })
 }

@@ -3,12 +3,13 @@ import masks { Lane64 }
 import parallel
 import ./bands { Band, Cell, Colors, Mark, Marks, Print, Strip, cell_size, group_cells }
 import ./gaps
+import ./job { Job }
 import ./picture { Side }
 import ./scenes { Layer, Painter, Scene }
-import ./sequence { is_order_of }
+import ./sequence { Rules, is_order_of }
 
 // No channel of any pixel may end up further than `limit` from the original's proof in this order.
-pub data Terms { original: read Print, order: [Size], limit: u8 }
+type Terms { original: read Print, order: [Size], limit: u8 }
 
 inline fn are_close(colors: Colors, others: Colors, limit: u8) -> u32 {
   var most = [u8(0); cell_size]
@@ -88,7 +89,7 @@ fn Terms.extend(self, edit print: Print, stencil: Size, suggested: Marks) -> Boo
 }
 
 // Returns the recut print. `is_fixed` has an item for each stencil.
-pub fn Terms.recut(self, slip: Side, is_fixed: [Bool]) -> Print {
+fn Terms.recut(self, slip: Side, is_fixed: [Bool]) -> Print {
   proved require is_order_of(@order, @original.inks.size)
 
   var print = copy @original
@@ -102,6 +103,15 @@ pub fn Terms.recut(self, slip: Side, is_fixed: [Bool]) -> Print {
 
     if not has_grown { return print }
   }
+}
+
+// Returns the job with its stencils recut for an order, which is the only one that it permits.
+pub fn recut_job(original: Job, order: [Size], is_fixed: [Bool], limit: u8) -> Job {
+  proved require is_order_of(order, original.print.inks.size)
+
+  print = Terms { original: original.print, order, limit }.recut(original.slip, is_fixed)
+  rules = Rules(order.size, [copy order]) catch _ { panic("an order doesn't contradict itself") }
+  Job { names: original.names, print, rules, slip: original.slip, contrast: original.contrast }
 }
 
 // Returns the pixels at which a stencil has changed.

@@ -1,5 +1,4 @@
 import random
-import ./ink { Ink }
 import ./picture { Sheet }
 import ./plain
 import ./samples

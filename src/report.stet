@@ -15,22 +15,19 @@ import ./scenes { Scene }
 import ./sequence { Rules }
 import ./slips { Slip }
 
-pub type Report { job: read Job, print: read Print, proofs: read Proofs, gaps: Gaps }
+pub type Report { pub readonly job: read Job, print: read Print, proofs: read Proofs, gaps: Gaps }
 
 // The pictures that a report can have.
 pub type Figure = proof(rank: Int) | gaps | slip(stencil: Size, slip: Slip) | overlap(stencil: Size)
 
-fn Report.best_order(self) -> [Size] { @proofs.best_order() }
-
-// The number keeps two names apart on a disk that ignores case.
-fn Report.file_stem(self, stencil: Size) -> Text { "{stencil + 1}-{@job.names[stencil]}" }
+pub fn Report.best_order(self) -> [Size] { @proofs.best_order() }
 
 pub fn Report.file_name(self, figure: Figure) -> Text {
   match figure {
     :proof(rank) => proofing.file_name(rank)
     :gaps => "gaps.png"
-    :slip(stencil, _) => "slip-{@file_stem(stencil)}.png"
-    :overlap(stencil) => "overlap-{@file_stem(stencil)}.png"
+    :slip(stencil, _) => "slip-{@job.file_stem(stencil)}.png"
+    :overlap(stencil) => "overlap-{@job.file_stem(stencil)}.png"
   }
 }
 

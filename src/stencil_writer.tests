@@ -1,5 +1,4 @@
 import random
-import ./margins { Margin }
 import ./plain
 import ./samples
 
