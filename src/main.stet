@@ -8,6 +8,7 @@ import ./gaps
 import ./job { Job, Sources }
 import ./piles { Survey }
 import ./proofing { Proofs }
+import ./recut_report { RecutReport }
 import ./recutting
 import ./report { Report }
 import ./stencil_writer
@@ -89,17 +90,29 @@ fn save_job(recut: Job, order: [Size], sources: Sources, folder: Path) {
   io.save_new("{folder}/job.json", sources.job_json(drawing, scans, order))
 }
 
-fn save_recut(before: Report, sources: Sources, limit: u8, out: Path) {
+// Returns the report's section on the recut.
+fn save_recut(before: Report, sources: Sources, limit: u8, out: Path) -> Text {
   recut = recutting.recut_job(before.job, before.best_order(), sources.fixed(), limit)
   save_job(recut, before.best_order(), sources, "{out}/recut")
+
+  // These are the steps that the command would take if it were run on that folder.
+  proofs = Proofs(recut, piles.survey_of(recut.print, sources.drawing, recut.contrast), 1)
+  after = Report(recut, proofs, gaps.find(recut.print, proofs.best_order(), recut.slip))
+  results = RecutReport(before, after, limit, sources.resolutions)
+  figures = results.figures()
+  save_each(figures.size, at => {
+    save_picture(out, results.file_name(figures[at]), add => results.write(figures[at], add))
+  })
+
+  results.describe()
 }
 
-// `save_more` is called once the usual pictures have been saved.
+// `save_more` is called once the usual pictures have been saved, and may add to the report.
 fn save_results<E>(
   loaded: Job,
   take survey: Survey,
   options: Options,
-  save_more: fn(Report) fails E,
+  save_more: fn(Report) -> Text? fails E,
 ) {
   out = options.out_folder.path()
   io.make_folders(out)
@@ -121,10 +134,9 @@ fn save_results<E>(
     save_picture(out, results.file_name(figures[at]), add => results.write(figures[at], add))
   })
 
-  save_more(results)
+  text = results.describe(save_more(results))
 
   // This comes last, so a folder that has the report has everything.
-  text = results.describe()
   io.save_new("{out}/report.txt", text)
   io.with_stdout(add => add(text))
 }
@@ -137,7 +149,7 @@ fn run(options: Options) {
     save_results(loaded, survey, options, results => save_recut(results, sources, limit, out))
   } else {
     (loaded, survey) = job.load(folder)
-    save_results(loaded, survey, options, _ => {})
+    save_results(loaded, survey, options, _ => none)
   }
 }
 

@@ -165,20 +165,22 @@ fn scan_of(sheet: Sheet, coverage: [u8], has_palette: Bool) -> List<u8> {
   samples.png_file(sheet.width, sheet.height, 8, if has_palette { 3 } else { 0 }, chunks)
 }
 
-// The stencils are named s0, s1 and so on, and slip by a pixel. Any more `fields` end in a comma.
+// The stencils are named s0, s1 and so on. Any more `fields` end in a comma.
 fn write_job(
   print: plain.Print,
   drawing: Picture,
   sequence: [Size],
   has_palette: Bool,
   fields: Str = "",
+  slip: Int = 1,
+  fixed: Size? = none,
 ) {
   var entries = List<Text>()
   for index, plain.Stencil { ink, coverage } in print.stencils {
     scenarios.write_file("job/{index}.png", scan_of(print.sheet, coverage, has_palette))
     entries.push("""
       \{"name": "s{index}", "scan": "{index}.png", "color": "{hex_of(ink.color)}",
-        "opacity": {F64(ink.opacity) / 255.0}}
+        "opacity": {F64(ink.opacity) / 255.0}, "fixed": {fixed == index}}
       """)
   }
 
@@ -186,7 +188,7 @@ fn write_job(
   scenarios.write_file(
     "job/job.json",
     """
-      \{"paper": "{hex_of(print.paper)}", "drawing": "drawing.png", "slip": 1, {fields}
+      \{"paper": "{hex_of(print.paper)}", "drawing": "drawing.png", "slip": {slip}, {fields}
         "stencils": [{entries.join(", ")}],
         "sequences": [["s{sequence[0]}", "s{sequence[1]}"]]}
       """,
@@ -414,5 +416,104 @@ test "a fixed stencil affects nothing but recutting" with scenarios {
     expect run_with_json(samples.job_json.replace("240", `240, "fixed": true`))
       == CommandResult { stdout: sample_report }
     expect read_file("out/recut/job.json") is none
+  })
+}
+
+// Recuts a strip whose drawing is its exact proof, and returns the report's lines on that.
+fn recut_strip(print: plain.Print, limit: Int, fixed: Size? = none) -> Text {
+  write_job(print, print.proof([0, 1]), [0, 1], false, slip: 2, fixed: fixed)
+  report = run_command("job out --recut {limit}").stdout
+  heading =
+    "\n\nRecut for the best order, changing no pixel by more than {limit} (recut-proof.png):\n"
+  expect read_file("out/report.txt") == report
+  report.cut_text(heading).1 else panic("there's no recut in {report}")
+}
+
+test "a recut's report says what was added, and its map shows where" with scenarios {
+  scenarios.run(main, autostart: false, () => {
+    expect recut_strip(samples.red_and_blue(19, 20, 39), 51) == """
+      Stencil  Pixels added  Map
+      s0                 20  cut-1-s0.png
+      Gap pixels: 40 before, 0 after (red in recut-gaps.png).
+      Difference: 0.00 before, 9.31 after.
+
+      """
+    expect colors_in("out/cut-1-s0.png") == List.filled_by(400, pixel => {
+      if pixel % 40 < 20 { [u8(170); 3] } else if pixel % 40 < 22 { red } else { [255; 3] }
+    })
+
+    expect read_file_bytes("out/cut-2-s1.png") is none
+  })
+}
+
+test "a recut that adds nothing says so, and the rest is still written" with scenarios {
+  (limit, fixed): (Int, Size?) = each((50, none), (255, 0))
+  scenarios.run(main, autostart: false, () => {
+    print = samples.red_and_blue(19, 20, 39)
+    expect recut_strip(print, limit, fixed) == """
+      Nothing was added.
+      Gap pixels: 40 before, 40 after (red in recut-gaps.png).
+      Difference: 0.00 before, 0.00 after.
+
+      """
+    expect colors_in("out/recut-proof.png") == colors_in("out/proof-1.png")
+    expect colors_in("out/recut-gaps.png") == colors_in("out/gaps.png")
+    for index, stencil in print.stencils {
+      name = "{index + 1}-s{index}.png"
+      expect decoded("out/recut/{name}").colors == [stencil.coverage.map(value => 255 - value)]
+      expect read_file_bytes("out/cut-{name}") is none
+    }
+  })
+}
+
+test "an overlap under a thin opaque line doesn't show" with scenarios {
+  limit = each(0, 255)
+  var print = samples.red_and_blue(19, 20, 20)
+  print.stencils[1].ink.opacity = 255
+  scenarios.run(main, autostart: false, () => {
+    expect recut_strip(print, limit).contains(" 10  cut-1-s0.png\nGap pixels: 30 before, 0 after")
+    expect colors_in("out/recut-proof.png") == colors_in("out/proof-1.png")
+  })
+}
+
+test "a line of bare paper is left bare" with scenarios {
+  scenarios.run(main, autostart: false, () => {
+    expect recut_strip(samples.red_and_blue(18, 21, 39), 255)
+      .starts_with("Nothing was added.\nGap pixels: 0 before, 0 after")
+  })
+}
+
+test "a blue seam isn't filled, and the recut is reported before it and pale inks" with scenarios {
+  scenarios.run(main, autostart: false, () => {
+    usual = run_pale_job(`"contrast": 41,`)
+    expect run_command("job recut --recut 255").stdout == usual.replace(
+      "There's little",
+      """
+        Recut for the best order, changing no pixel by more than 255 (recut-proof.png):
+        Nothing was added.
+        Gap pixels: 0 before, 0 after (red in recut-gaps.png).
+        Difference: 6.70 before, 6.70 after.
+
+        There's little
+        """,
+    )
+    expect pixels_of("recut/recut-gaps.png", blue).size == 10
+  })
+}
+
+test "a recut stencil and its map keep the scan's resolution" with scenarios {
+  with_job(() => {
+    for (name, contents) in samples.job_files() { scenarios.write_file("new-{name}", contents) }
+    pixels = samples.packed([0, 255, 0, 0, 0, 0, 255, 255, 255])
+    scenarios.write_file("new-job/sky.png", samples.png_file(8, 1, 8, 0, [
+      ("pHYs", copy samples.at_300_dpi[..]),
+      ("IDAT", pixels),
+    ]))
+
+    expect run_command("new-job out --recut 0").exit_code == 0
+    expect decoded("out/recut/2-sky.png").resolution == samples.at_300_dpi
+    expect decoded("out/cut-2-sky.png").resolution == samples.at_300_dpi
+    expect decoded("out/recut/1-sun.png").resolution is none
+    expect decoded("out/overlap-2-sky.png").resolution is none
   })
 }

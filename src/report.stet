@@ -1,6 +1,6 @@
 // Works out all that the command has to say about a job, in words and in pictures.
 import unicode
-import ./bands { Print }
+import ./bands { Marks, Print }
 import ./crowding
 import ./deflate
 import ./gaps { Gaps, Overlap, WorstSlip }
@@ -9,6 +9,7 @@ import ./maps
 import ./omissions
 import ./picture { Color }
 import ./piles { Survey }
+import ./png { Resolution }
 import ./png_writer { Encoder }
 import ./proofing { Proofs, Written }
 import ./scenes { Scene }
@@ -94,21 +95,32 @@ fn Report.write_gaps<E>(self, add: fn([u8]) fails E) -> Written {
   encoder.rows
 }
 
-fn Report.show_overlap<E>(self, stencil: Size, band: Size, show: fn(Scene) fails E) {
-  overlap = @gaps.overlaps[stencil].marks.strip(@print.sheet, band)
-  show(maps.of_overlap(@print.bands[band][stencil], overlap))
+fn Report.show_map<E>(self, stencil: Size, marks: Marks, band: Size, show: fn(Scene) fails E) {
+  show(maps.of_overlap(@print.bands[band][stencil], marks.strip(@print.sheet, band)))
 }
 
-fn Report.write_overlap<E>(self, stencil: Size, add: fn([u8]) fails E) {
+// Writes a map of a stencil, with some pixels in red.
+pub fn Report.write_map<E>(
+  self,
+  stencil: Size,
+  marks: Marks,
+  resolution: Resolution?,
+  add: fn([u8]) fails E,
+) {
   var tally = deflate.Tally()
   for band in 0..@print.bands.size {
-    @show_overlap(stencil, band, scene => png_writer.sample(@print.sheet, band, scene, edit tally))
+    @show_map(
+      stencil,
+      marks,
+      band,
+      scene => png_writer.sample(@print.sheet, band, scene, edit tally),
+    )
   }
 
   code = deflate.Code(tally)
-  var encoder = Encoder(@print.sheet, code, add)
+  var encoder = Encoder(@print.sheet, code, add, resolution)
   for band in 0..@print.bands.size {
-    @show_overlap(stencil, band, scene => encoder.add_band(scene, add))
+    @show_map(stencil, marks, band, scene => encoder.add_band(scene, add))
   }
 }
 
@@ -118,7 +130,7 @@ pub fn Report.write<E>(self, figure: Figure, add: fn([u8]) fails E) {
     :proof(rank) => _ = @proofs.write(rank, add)
     :gaps => _ = @write_gaps(add)
     :slip(stencil, slip) => _ = @proofs.write_slip(stencil, slip, add)
-    :overlap(stencil) => @write_overlap(stencil, add)
+    :overlap(stencil) => @write_map(stencil, @gaps.overlaps[stencil].marks, none, add)
   }
 }
 
@@ -126,11 +138,17 @@ fn Report.names_of(self, stencils: [Size]) -> Text {
   stencils.map(stencil => @job.names[stencil]).join(", ")
 }
 
+// Returns how far a proof is from the drawing, as a root mean square.
+pub fn Report.difference(self, rank: Int) -> Text {
+  (F64(@proofs.proposals[rank].error) / F64(3 * @print.sheet.area())).sqrt().to_fixed(2)
+}
+
+pub fn Report.gap_count(self) -> Int { @gaps.marks.count() }
+
 fn Report.describe_orders(self) -> Text {
   var rows: List<List<Text>> = [["Proof", "Difference", "Order, first ink to last"]]
   for rank, proposal in @proofs.proposals {
-    root_mean_square = (F64(proposal.error) / F64(3 * @job.print.sheet.area())).sqrt()
-    rows.push([@file_name(:proof(rank)), root_mean_square.to_fixed(2), @names_of(proposal.order)])
+    rows.push([@file_name(:proof(rank)), @difference(rank), @names_of(proposal.order)])
   }
 
   "Closest to the drawing (0 is an exact match, and 255 is black against white):\n"
@@ -170,7 +188,7 @@ fn Report.describe_overlaps(self) -> Text {
 
 fn Report.describe_gaps(self) -> Text {
   trial = "In the best order, slips of up to {@job.slip.with_noun("pixel", "pixels")}"
-  if @gaps.marks.count() == 0 { return "{trial} open no gaps.\n" }
+  if @gap_count() == 0 { return "{trial} open no gaps.\n" }
   "{trial} open gaps (red in {@file_name(:gaps)}):\n{@describe_slips()}\n"
     + "These stencils need more overlap (red in their maps):\n{@describe_overlaps()}"
 }
@@ -192,8 +210,9 @@ fn Report.describe_pale_inks(self) -> Text? {
   "Bare seams may go unmarked in these pale inks (try a lower \"contrast\"): {@names_of(pale)}\n"
 }
 
-pub fn Report.describe(self) -> Text {
+pub fn Report.describe(self, recut_section: Text?) -> Text {
   var sections: List<Text> = [@describe_orders(), @describe_gaps()]
+  if recut_section is some(section) { sections.push(section) }
   if @describe_omissions() is some(section) { sections.push(section) }
   if @describe_pale_inks() is some(section) { sections.push(section) }
   sections.join("\n")

@@ -1,0 +1,81 @@
+// Works out all that the command has to say about a recut, in words and in pictures.
+import parallel
+import unicode
+import ./bands { Marks }
+import ./png { Resolution }
+import ./recutting
+import ./report { Report }
+
+// `before` and `after` are about the job and its recut. The lists have an item for each stencil.
+pub type RecutReport {
+  before: read Report,
+  after: read Report,
+  limit: u8,
+  resolutions: [Resolution?],
+  additions: List<Marks>,
+}
+
+pub type Figure = proof | gaps | cut(stencil: Size)
+
+pub fn RecutReport.new(
+  before: Report,
+  after: Report,
+  limit: u8,
+  resolutions: [Resolution?],
+) -> RecutReport {
+  (original, recut) = (before.job.print, after.job.print)
+  additions =
+    parallel.filled_by(original.inks.size, stencil => recutting.additions(original, recut, stencil))
+  RecutReport { before, after, limit, resolutions, additions }
+}
+
+// Lists the stencils that grew, in printing order.
+fn RecutReport.grown(self) -> List<Size> {
+  @before.best_order().filter(stencil => @additions[stencil].count() > 0)
+}
+
+pub fn RecutReport.figures(self) -> List<Figure> {
+  var figures: List<Figure> = [:gaps, :proof]
+  for stencil in @grown() { figures.push(:cut(stencil)) }
+  figures
+}
+
+pub fn RecutReport.file_name(self, figure: Figure) -> Text {
+  match figure {
+    :proof => "recut-proof.png"
+    :gaps => "recut-gaps.png"
+    :cut(stencil) => "cut-{@before.job.file_stem(stencil)}.png"
+  }
+}
+
+// Passes a figure's PNG file to `add`, a piece at a time.
+pub fn RecutReport.write<E>(self, figure: Figure, add: fn([u8]) fails E) {
+  match figure {
+    :proof => @after.write(:proof(0), add)
+    :gaps => @after.write(:gaps, add)
+    :cut(stencil) => @before.write_map(stencil, @additions[stencil], @resolutions[stencil], add)
+  }
+}
+
+fn RecutReport.describe_additions(self) -> Text {
+  grown = @grown()
+  if grown.is_empty() { return "Nothing was added.\n" }
+  var rows: List<List<Text>> = [["Stencil", "Pixels added", "Map"]]
+  for stencil in grown {
+    rows.push([
+      @before.job.names[stencil],
+      @additions[stencil].count().with_commas(),
+      @file_name(:cut(stencil)),
+    ])
+  }
+
+  unicode.format_table(rows, [:left, :right])
+}
+
+pub fn RecutReport.describe(self) -> Text {
+  "Recut for the best order, changing no pixel by more than {@limit} ({@file_name(:proof)}):\n"
+    + @describe_additions()
+    + "Gap pixels: {@before.gap_count().with_commas()} before,"
+    + " {@after.gap_count().with_commas()} after (red in {@file_name(:gaps)}).\n"
+    + "Difference: {@before.difference(0)} before, {@after.difference(0)} after.\n"
+}
