@@ -4,6 +4,7 @@ import json
 import random
 import server/scenarios { CommandResult, read_file, read_file_bytes, run_command }
 import ./maps { blue, red }
+import ./margins { Margin }
 import ./picture { Color, Picture, Sheet }
 import ./plain
 import ./png
@@ -515,5 +516,110 @@ test "a recut stencil and its map keep the scan's resolution" with scenarios {
     expect decoded("out/cut-2-sky.png").resolution == samples.at_300_dpi
     expect decoded("out/recut/1-sun.png").resolution is none
     expect decoded("out/overlap-2-sky.png").resolution is none
+  })
+}
+
+// Checks the rules of a recut from the files alone, with no model of how it's made.
+fn expect_harmless_recut(scanned: plain.Print, print: plain.Print, fixed: Size, limit: u8) {
+  for index, stencil in scanned.stencils {
+    for pixel, gray in decoded("out/recut/{index + 1}-s{index}.png").colors[0] {
+      may_grow = index != fixed and print.stencils.any(other => other.coverage[pixel] != 0)
+      expect gray == 255 - stencil.coverage[pixel] or (may_grow and gray == 0)
+    }
+  }
+
+  best = colors_in("out/proof-1.png")
+  for pixel, color in colors_in("out/recut-proof.png") {
+    expect [0, 1, 2].all(channel => (Int(color[channel]) - best[pixel][channel]).abs() <= limit)
+  }
+}
+
+test "a recut keeps its rules, and the command makes the same of recut/" (seed: u32)
+    with scenarios {
+  set_time_limit(120s)
+  var rng = random.new(seed)
+  sheet = Sheet { width: 33, height: 66 }
+  (scanned, drawing) = (samples.any_print(edit rng, sheet, 3), samples.any_picture(edit rng, sheet))
+  margin = if seed % 2 == 0 { samples.any_margin(edit rng, sheet) } else { Margin { left: 1 } }
+  (limit, fixed, contrast) =
+    (samples.any_limit(edit rng), rng.below(6), samples.any_contrast(edit rng))
+  var print = copy scanned, erased = copy drawing
+  plain.erase(edit print, edit erased, margin)
+  scenarios.run(main, autostart: false, () => {
+    fields = "\"margin\": {json.encode(margin)}, \"contrast\": {contrast},"
+    write_job(scanned, drawing, [0, 1], false, fields, 1 + seed % 3, fixed)
+    (usual_report, usual_pictures) = results_in("usual")
+    parts =
+      run_command("job out --recut {limit}").stdout.split_text("\n\n").map(part => part.trim())
+    expect parts.filter(part => not part.starts_with("Recut")).join("\n\n") == usual_report.trim()
+    expect usual_pictures.all((name, colors) => colors_in("out/{name}") == colors)
+    expect_harmless_recut(scanned, print, fixed, limit)
+
+    again = run_command("out/recut again").stdout
+    expect colors_in("again/proof-1.png") == colors_in("out/recut-proof.png")
+    expect colors_in("again/gaps.png") == colors_in("out/recut-gaps.png")
+    expect read_file_bytes("again/proof-2.png") is none
+    difference = again.lines()[2].words().get(1) else panic("there's no proof in {again}")
+    expect parts.any(part => part.ends_with(" before, {difference} after."))
+  })
+}
+
+test "a recut matches the plain version whatever the contrast, and its maps leave out the margin" (
+  seed: u32,
+) with scenarios {
+  set_time_limit(120s)
+  var rng = random.new(seed)
+  sheet = Sheet { width: 12, height: 8 }
+  var print = samples.any_print(edit rng, sheet, 3), drawing = samples.any_picture(edit rng, sheet)
+  (limit, fixed, contrast) =
+    (samples.any_limit(edit rng), rng.below(6), samples.any_contrast(edit rng))
+  margin = Margin { top: 1, right: 2 }
+  scenarios.run(main, autostart: false, () => {
+    fields = "\"margin\": {json.encode(margin)}, \"contrast\": {contrast},"
+    write_job(print, drawing, [0, 1], false, fields, 2, fixed)
+    expect run_command("job out --recut {limit}").exit_code == 0
+    plain.erase(edit print, edit drawing, margin)
+    order = plain.ranking(print, drawing, [[0, 1]])[0].1
+    recut = plain.recut(print, order, 2, [0, 1, 2].map(index => index == fixed), limit)
+    expect_proof("out/recut-proof.png", recut, order)
+    for index, plain.Stencil { coverage, .. } in print.stencils {
+      (map, cut) = ("out/cut-{index + 1}-s{index}.png", recut.stencils[index].coverage)
+      if cut == coverage {
+        expect read_file_bytes(map) is none
+      } else {
+        for pixel, color in colors_in(map) {
+          expect color
+            == if cut[pixel] != coverage[pixel] {
+              red
+            } else {
+              [u8(255 - (Int(coverage[pixel]) + 1) / 3); 3]
+            }
+        }
+      }
+    }
+  })
+}
+
+test "of two recuts into one folder at once, just one succeeds" with scenarios {
+  with_job(() => {
+    first = scenarios.start_command("job out --recut 0")
+    second = scenarios.start_command("job out --recut 0")
+    expect [first.wait_for_exit(1m), second.wait_for_exit(1m)] is [0, 1] | [1, 0]
+    expect run_command("out/recut again").stdout.ends_with("open no gaps.\n")
+  })
+}
+
+test "a disk that fills up during a recut leaves no report" with scenarios {
+  with_job(() => {
+    var room = 1000
+    loop {
+      scenarios.main_host().edit_disk(disk => disk.free_bytes = room)
+      result = run_command("job out-{room} --recut 0")
+      if result.exit_code == 0 { break }
+      expect result.exit_code == 1 and read_file("out-{room}/report.txt") is none
+      room += 250
+    }
+
+    expect room > 1000 and read_file_bytes("out-{room}/cut-2-sky.png") is not none
   })
 }
