@@ -13,7 +13,7 @@ MARGIN = {"top": 28, "right": 28, "bottom": 28, "left": 28}
 EXAMPLE = pathlib.Path(__file__).parent.parent / "example"
 
 
-# The example's scans are gray, with one chunk of unfiltered rows.
+# These scans are gray, with one chunk of unfiltered rows.
 def read_scan(path):
     rows = zlib.decompress(path.read_bytes()[41:-16])
     return [bytearray(rows[at + 1:at + 1 + WIDTH]) for at in range(0, len(rows), 1 + WIDTH)]
@@ -43,24 +43,33 @@ def set_fields(job, **fields):
     path.write_text(json.dumps({**json.loads(path.read_text()), **fields}))
 
 
-def run(job):
+def run(job, *options):
     shutil.rmtree("out", ignore_errors=True)
-    return subprocess.run([os.environ["PROGRAM"], job, "out"], capture_output=True, text=True, timeout=30)
+    return subprocess.run([os.environ["PROGRAM"], job, "out", *options], capture_output=True, text=True, timeout=30)
 
 
-def results_of(job):
-    result = run(job)
+def results_of(job, *options):
+    result = run(job, *options)
     assert (result.returncode, result.stderr) == (0, ""), result
-    return {path.name: path.read_bytes() for path in pathlib.Path("out").iterdir()}
+    return {path.name: path.read_bytes() for path in pathlib.Path("out").iterdir() if path.name != "recut"}
 
 
 # The crosses change the example's best order, until they're in its margin.
 crossed = pathlib.Path(shutil.copytree(EXAMPLE, "crossed"))
-plain = results_of(crossed)
+plain, plain_recut = results_of(crossed), results_of(crossed, "--recut", "32")
+expected = pathlib.Path(shutil.copytree("out/recut", "expected"))
 add_crosses(crossed)
 assert run(crossed).stdout.splitlines()[2].endswith("sea, sky, sun, hills, boat, dusk")
 set_fields(crossed, margin=MARGIN)
 assert results_of(crossed) == plain
+
+# Only the recut stencils keep the crosses.
+assert results_of(crossed, "--recut", "32") == plain_recut
+add_crosses(expected)
+scans = sorted(path.name for path in expected.glob("?-*.png"))
+assert len(scans) == 6
+for name in scans:
+    assert read_scan(pathlib.Path("out/recut", name)) == read_scan(expected / name), name
 
 set_fields(crossed, margin={"left": 300, "right": 300})
 refused = run(crossed)
