@@ -454,19 +454,10 @@ pub fn Print.new(
   Print.of_bands(sheet, paper, inks, bands)
 }
 
-// Gives a stencil a new strip in each band, and returns whether that changed it. The same coverage
-// is always packed in the same way.
-pub fn Print.replace(edit self, stencil: Size, take strips: List<Strip>) -> Bool {
-  require stencil < @inks.size, strips.size == @bands.size
-  require every band, strip in strips { strip.fits(band_of(@sheet, band)) }
+pub fn Print.replace(edit self, stencil: Size, band: Size, take strip: Strip) {
+  require stencil < @inks.size, band < @bands.size, strip.fits(band_of(@sheet, band))
 
-  var has_changed = false
-  for band, strip in take strips {
-    has_changed |= strip != @bands[band][stencil]
-    @bands[band][stencil] = strip
-  }
-
-  has_changed
+  @bands[band][stencil] = strip
 }
 
 // One row of a stencil, which is blank wherever it's off the sheet.

@@ -399,3 +399,40 @@ pub fn find(print: Print, order: [Size], distance: Side) -> Gaps {
     worst_slips: List.filled_by(print.inks.size, stencil => worst_of(trials.slips, found, stencil)),
   }
 }
+
+// Returns the tiles of one band that come within twice a slip of some pixels, and perhaps others.
+fn tiles_near(
+  print: Print,
+  order: [Size],
+  trials: Trials,
+  band: Size,
+  pixels: Marks,
+) -> List<Tile> {
+  require band < print.bands.size
+  proved require is_order_of(order, print.inks.size)
+
+  (down, across) =
+    ((2 * trials.down).ceil_div(bands.band_rows), (2 * trials.across).ceil_div(cell_size))
+  per_row = bands.place_of(print.sheet, 1, 0)
+  var is_marked = List.filled(per_row, false)
+  for marks in pixels.bands[max(band - down, 0)..min(band + down + 1, pixels.bands.size)] {
+    for mark in marks { is_marked[mark.place % per_row] = true }
+  }
+
+  if not is_marked.has(true) { return [] }
+  tiles_in(print, order, trials, band).filter(tile => {
+    is_marked[max(tile.column - across, 0)..min(tile.column + across + 1, per_row)].has(true)
+  })
+}
+
+// Returns part of the overlaps that `find` would, including all within a slip of some pixels.
+pub fn overlaps_near(print: Print, order: [Size], distance: Side, pixels: Marks) -> List<Overlap> {
+  proved require is_order_of(order, print.inks.size)
+
+  trials = Trials(slips.up_to(distance, print.sheet))
+  found = parallel.filled_by(print.bands.size, band => {
+    try_tiles(print, order, trials, tiles_near(print, order, trials, band, pixels))
+  })
+
+  parallel.filled_by(print.inks.size, stencil => overlap_of(print, found, stencil))
+}

@@ -138,3 +138,24 @@ test "cutting the overlaps closes every gap between hard edges, and doesn't show
   expect marked(find_in(recut, order, 2).marks).is_empty()
   expect recut.proof(order) == print.proof(order)
 }
+
+test "a search near a pixel finds all the overlaps within a slip of it, and no false ones" (
+  seed: u32,
+) {
+  var rng = random.new(seed)
+  (width, height, distance) = [(140, 3, 3), (200, 1, 20), (3, 140, 3), (1, 200, 40)][rng.below(4)]
+  sheet = Sheet { width, height }
+  (print, order) =
+    (samples.banded(samples.any_print(edit rng, sheet, 3)), samples.any_order(edit rng, 3))
+  (x, y) = (rng.below(width), rng.below(height))
+  mark = Mark { place: bands.place_of(sheet, y, x / 32), pixels: u32(1) << (x % 32) }
+  near = overlaps_near(print, order, distance, Marks.of(sheet, [mark]))
+  for stencil, overlap in find(print, order, distance).overlaps {
+    (all, found) = (marked(overlap.marks, width), Set.of(marked(near[stencil].marks, width)))
+    expect Set.of(all).has_all(found)
+    for pixel in all {
+      expect found.has(pixel)
+        or max((pixel % width - x).abs(), (pixel / width - y).abs()) > distance
+    }
+  }
+}

@@ -92,7 +92,7 @@ fn save_job(recut: Job, order: [Size], sources: Sources, folder: Path) {
 
 // Returns the report's section on the recut.
 fn save_recut(before: Report, sources: Sources, limit: u8, out: Path) -> Text {
-  recut = recutting.recut_job(before.job, before.best_order(), sources.fixed(), limit)
+  recut = recutting.recut_job(before.job, before.best_order(), before.gaps, sources.fixed(), limit)
   save_job(recut, before.best_order(), sources, "{out}/recut")
 
   // These are the steps that the command would take if it were run on that folder.

@@ -1,10 +1,9 @@
 // Cuts the suggested overlaps into a copy of a print, as far as they don't show too much.
 import masks { Lane64 }
-import parallel
 import ./bands { Band, Cell, Colors, Mark, Marks, Print, Strip, cell_size, group_cells }
-import ./gaps
+import ./gaps { Gaps, Overlap }
 import ./job { Job }
-import ./picture { Side }
+import ./picture { Sheet, Side }
 import ./scenes { Layer, Painter, Scene }
 import ./sequence { Rules, is_order_of }
 
@@ -79,37 +78,62 @@ simd fn Terms.extended(self, print: Print, stencil: Size, band: Size, suggested:
   strip
 }
 
-// Returns whether the stencil grew.
-fn Terms.extend(self, edit print: Print, stencil: Size, suggested: Marks) -> Bool {
-  strips = parallel.filled_by(print.bands.size, band => {
-    @extended(print, stencil, band, suggested.strip(print.sheet, band))
-  })
+// Lists the pixels at which two strips of one band differ. Places count through the whole sheet.
+fn changes_in(sheet: Sheet, band: Size, before: Strip, after: Strip) -> List<Mark> {
+  top = bands.place_of(sheet, band * bands.band_rows, 0)
+  var marks = List<Mark>()
+  for number, cells in before.differences(after) {
+    bands.each_bit(cells, bit => {
+      place = number * group_cells + bit
+      (cell, other) = (before.cell(place), after.cell(place))
+      pixels = masks.bitmask_x32(k => cell[k] != other[k])
+      if pixels != 0 { marks.push(Mark { place: top + place, pixels }) }
+    })
+  }
 
-  print.replace(stencil, strips)
+  marks
 }
 
-// Returns the recut print. `is_fixed` has an item for each stencil.
-fn Terms.recut(self, slip: Side, is_fixed: [Bool]) -> Print {
+// Returns the pixels that were added.
+fn Terms.extend(self, edit print: Print, stencil: Size, suggested: Marks) -> List<Mark> {
+  var added = List<Mark>()
+  for band, marks in suggested.bands {
+    if marks.is_empty() { continue }
+    strip = @extended(print, stencil, band, suggested.strip(print.sheet, band))
+    added.append(changes_in(print.sheet, band, print.bands[band][stencil], strip))
+    print.replace(stencil, band, strip)
+  }
+
+  added
+}
+
+// Returns the recut print, given the original's overlaps. The lists have an item for each stencil.
+fn Terms.recut(self, slip: Side, take overlaps: List<Overlap>, is_fixed: [Bool]) -> Print {
   proved require is_order_of(@order, @original.inks.size)
 
   var print = copy @original
   loop {
-    overlaps = gaps.find(print, @order, slip).overlaps
-    var has_grown = false
+    var added = List<Mark>()
     for stencil in @order {
-      if is_fixed[stencil] or overlaps[stencil].under.is_empty() { continue }
-      has_grown |= @extend(edit print, stencil, overlaps[stencil].marks)
+      if not is_fixed[stencil] {
+        added.append(@extend(edit print, stencil, overlaps[stencil].marks))
+      }
     }
 
-    if not has_grown { return print }
+    if added.is_empty() { return print }
+
+    // More than a slip away from those, the next round could only suggest and refuse the same
+    // pixels.
+    overlaps = gaps.overlaps_near(print, @order, slip, Marks.of(print.sheet, added))
   }
 }
 
 // Returns the job with its stencils recut for an order, which is the only one that it permits.
-pub fn recut_job(original: Job, order: [Size], is_fixed: [Bool], limit: u8) -> Job {
+pub fn recut_job(original: Job, order: [Size], found: Gaps, is_fixed: [Bool], limit: u8) -> Job {
   proved require is_order_of(order, original.print.inks.size)
 
-  print = Terms { original: original.print, order, limit }.recut(original.slip, is_fixed)
+  terms = Terms { original: original.print, order, limit }
+  print = terms.recut(original.slip, found.overlaps, is_fixed)
   rules = Rules(order.size, [copy order]) catch _ { panic("an order doesn't contradict itself") }
   Job { names: original.names, print, rules, slip: original.slip, contrast: original.contrast }
 }
@@ -118,16 +142,7 @@ pub fn recut_job(original: Job, order: [Size], is_fixed: [Bool], limit: u8) -> J
 pub fn additions(original: Print, recut: Print, stencil: Size) -> Marks {
   var marks = List<Mark>()
   for band, strips in original.bands {
-    (before, after) = (strips[stencil], recut.bands[band][stencil])
-    top = bands.place_of(original.sheet, band * bands.band_rows, 0)
-    for number, cells in before.differences(after) {
-      bands.each_bit(cells, bit => {
-        place = number * group_cells + bit
-        (cell, other) = (before.cell(place), after.cell(place))
-        pixels = masks.bitmask_x32(k => cell[k] != other[k])
-        if pixels != 0 { marks.push(Mark { place: top + place, pixels }) }
-      })
-    }
+    marks.append(changes_in(original.sheet, band, strips[stencil], recut.bands[band][stencil]))
   }
 
   Marks.of(original.sheet, marks)

@@ -1,11 +1,12 @@
 import random
 import ./picture { Sheet }
-import ./plain
+import ./ink { Ink }
+import ./plain { Stencil }
 import ./samples
 
 fn recut_of(print: plain.Print, order: [Size], slip: Side, fixed: [Bool], limit: u8) -> Print {
   original = samples.banded(print)
-  Terms { original, order, limit }.recut(slip, fixed)
+  Terms { original, order, limit }.recut(slip, gaps.find(original, order, slip).overlaps, fixed)
 }
 
 // Returns the pixels that red and blue gain in one row of the strip, and the gap pixels left.
@@ -76,4 +77,22 @@ test "at 255, with no stencil fixed, no gap is left" (seed: u32) {
   (print, order) = (samples.any_print(edit rng, sheet, count), samples.any_order(edit rng, count))
   recut = recut_of(print, order, slip, List.filled(count, false), 255)
   expect gaps.find(recut, order, slip).marks.count() == 0
+}
+
+test "an overlap that gains a pixel in each round goes on through cells and bands" {
+  sheet = each(Sheet { width: 200, height: 1 }, Sheet { width: 1, height: 200 })
+  start = each(0, 199)
+  ink = Ink { color: [0, 0, 0], opacity: 255 }
+
+  // The first stencil has one pixel, among the alternating tints of two that are fixed.
+  stencils = [
+    Stencil { ink, coverage: List.filled_by(200, at => if at == start { u8(255) } else { 0 }) },
+    Stencil { ink, coverage: List.filled_by(200, at => u8(at % 2 * 200)) },
+    Stencil { ink, coverage: List.filled_by(200, at => u8((at + 1) % 2 * 200)) },
+  ]
+
+  var print = plain.Print { sheet, paper: samples.paper, stencils }
+  recut = recut_of(print, [0, 1, 2], 1, [false, true, true], 255)
+  print.stencils[0].coverage = List.filled(200, 255)
+  expect recut == samples.banded(print)
 }

@@ -16,7 +16,12 @@ import ./scenes { Scene }
 import ./sequence { Rules }
 import ./slips { Slip }
 
-pub type Report { pub readonly job: read Job, print: read Print, proofs: read Proofs, gaps: Gaps }
+pub type Report {
+  pub readonly job: read Job,
+  print: read Print,
+  proofs: read Proofs,
+  pub readonly gaps: Gaps,
+}
 
 // The pictures that a report can have.
 pub type Figure = proof(rank: Int) | gaps | slip(stencil: Size, slip: Slip) | overlap(stencil: Size)
