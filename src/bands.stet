@@ -456,6 +456,22 @@ pub fn Print.new(
 
 pub fn Print.replace(edit self, stencil: Size, band: Size, take strip: Strip) {
   require stencil < @inks.size, band < @bands.size, strip.fits(band_of(@sheet, band))
+  claim @sheet == old @sheet
+    and @paper == old @paper
+    and @inks == old @inks
+    and @bands.size == old @bands.size
+  claim every y in 0..@sheet.height {
+    every x in 0..@sheet.width {
+      every other in 0..@inks.size {
+        @coverage(other, x, y)
+          == if other == stencil and y / band_rows == band {
+            strip.coverage(x, y % band_rows)
+          } else {
+            (old self).coverage(other, x, y)
+          }
+      }
+    }
+  }
 
   @bands[band][stencil] = strip
 }

@@ -410,6 +410,7 @@ fn tiles_near(
 ) -> List<Tile> {
   require band < print.bands.size
   proved require is_order_of(order, print.inks.size)
+  claim are_tiles(result, print, order, trials)
 
   (down, across) =
     ((2 * trials.down).ceil_div(bands.band_rows), (2 * trials.across).ceil_div(cell_size))

@@ -1,16 +1,76 @@
 // Cuts the suggested overlaps into a copy of a print, as far as they don't show too much.
-import masks { Lane64 }
-import ./bands { Band, Cell, Colors, Mark, Marks, Print, Strip, cell_size, group_cells }
+part proofs/recutting
+
+import masks { Lane32, Lane64 }
+import ./bands { Band, Cell, Colors, Mark, Marks, Print, Strip, cell_size, group_cells, has_bit }
 import ./gaps { Gaps, Overlap }
+import ./ink { Dab }
 import ./job { Job }
-import ./picture { Sheet, Side }
+import ./picture { Color, Sheet, Side }
 import ./scenes { Layer, Painter, Scene }
 import ./sequence { Rules, is_order_of }
 
 // No channel of any pixel may end up further than `limit` from the original's proof in this order.
 type Terms { original: read Print, order: [Size], limit: u8 }
 
+pub spec fn is_close(color: Color, other: Color, limit: Int) -> Bool {
+  every channel in 0..3 { -limit <= color[channel] - other[channel] <= limit }
+}
+
+// The inks on one pixel, if a stencil had some other coverage there.
+spec fn dabs_with(
+  print: Print,
+  order: [Size],
+  stencil: Size,
+  coverage: u8,
+  x: Int,
+  y: Int,
+) -> [Dab] {
+  order.map(next => {
+    if next == stencil { Dab { ..print.dab(next, x, y), coverage } } else { print.dab(next, x, y) }
+  })
+}
+
+// The plain version: whether a stencil may become solid at a pixel.
+spec fn Terms.allow(self, print: Print, stencil: Size, x: Int, y: Int) -> Bool {
+  color = ink.plainly_laid(print.paper, dabs_with(print, @order, stencil, 255, x, y))
+  not @original.is_bare(x, y) and is_close(color, @original.plain_color(@order, x, y), @limit)
+}
+
+spec fn is_like(print: Print, original: Print) -> Bool {
+  print.sheet == original.sheet
+    and print.paper == original.paper
+    and print.inks == original.inks
+    and print.bands.size == original.bands.size
+}
+
+// Whether each stencil is as it was, apart from solid ink where it may grow.
+pub spec fn only_adds_ink(print: Print, original: Print, is_fixed: [Bool]) -> Bool {
+  every y in 0..original.sheet.height {
+    every x in 0..original.sheet.width {
+      every stencil in 0..original.inks.size {
+        print.coverage(stencil, x, y) == original.coverage(stencil, x, y)
+          or (print.coverage(stencil, x, y) == 255
+            and is_fixed.get(stencil) == false
+            and not original.is_bare(x, y))
+      }
+    }
+  }
+}
+
+pub spec fn prints_close(print: Print, original: Print, order: [Size], limit: Int) -> Bool {
+  every y in 0..original.sheet.height {
+    every x in 0..original.sheet.width {
+      is_close(print.plain_color(order, x, y), original.plain_color(order, x, y), limit)
+    }
+  }
+}
+
 inline fn are_close(colors: Colors, others: Colors, limit: u8) -> u32 {
+  claim every k in 0..cell_size {
+    has_bit(result, k) == is_close(bands.color_at(colors, k), bands.color_at(others, k), limit)
+  }
+
   var most = [u8(0); cell_size]
   for channel in 0..3 {
     (cell, other) = (colors[channel], others[channel])
@@ -22,8 +82,14 @@ inline fn are_close(colors: Colors, others: Colors, limit: u8) -> u32 {
   masks.bitmask_x32(k => most[k] <= limit)
 }
 
+spec fn has_ink(band: [Strip], number: Int, bit: Lane64, k: Lane32) -> Bool {
+  any strip in band { strip.pixel(number, bit, k) != 0 }
+}
+
 // Returns the pixels of a cell that some stencil inks.
 inline fn inked_in(band: Band, number: Size, bit: Lane64) -> u32 {
+  claim every k in 0..cell_size { has_bit(result, k) == has_ink(band, number, bit, k) }
+
   var pixels = u32(0)
   for strip in band {
     pixels |= bands.inked_pixels(strip.groups[number].cell(strip.cells, bit))
@@ -32,7 +98,33 @@ inline fn inked_in(band: Band, number: Size, bit: Lane64) -> u32 {
   pixels
 }
 
-inline fn filled(cell: Cell, pixels: u32) -> Cell {
+// Returns the cells of one group, with some pixels of each made solid.
+inline fn filled(strip: Strip, number: Size, pixels: [u32; group_cells]) -> [Cell; group_cells] {
+  claim every bit in 0..group_cells {
+    every k in 0..cell_size {
+      result[bit][k] == if has_bit(pixels[bit], k) { 255 } else { strip.pixel(number, bit, k) }
+    }
+  }
+
+  var cells = [[u8(0); cell_size]; group_cells]
+  for next in 0..group_cells {
+    invariant every bit in 0..next {
+      every k in 0..cell_size {
+        cells[bit][k] == if has_bit(pixels[bit], k) { 255 } else { strip.pixel(number, bit, k) }
+      }
+    }
+
+    cells[next] = filled_cell(strip.groups[number].cell(strip.cells, next), pixels[next])
+  }
+
+  cells
+}
+
+inline fn filled_cell(cell: Cell, pixels: u32) -> Cell {
+  claim every k in 0..cell_size {
+    result[k] == if has_bit(pixels, k) { 255 } else { cell[k] }
+  }
+
   var more = [u8(0); cell_size]
   for k in 0..cell_size {
     more[k] = if (pixels >> k) & 1 != 0 { 255 } else { cell[k] }
@@ -43,38 +135,162 @@ inline fn filled(cell: Cell, pixels: u32) -> Cell {
 
 // Shows one band of a proof, with another strip in place of a stencil's own.
 fn scene_with(print: Print, order: [Size], band: Size, stencil: Size, strip: Strip) -> Scene {
+  require band < print.bands.size
+  proved require is_order_of(order, print.inks.size) and strip.width == print.sheet.width
+  claim every y in 0..bands.row_count(print.sheet, band) {
+    every x in 0..print.sheet.width {
+      result.color(print.sheet.width, x, y) == ink.plainly_laid(
+        print.paper,
+        dabs_with(print, order, stencil, strip.coverage(x, y), x, band * bands.band_rows + y),
+      )
+    }
+  }
+
   position = order.find(stencil) else panic("an order has every stencil")
   var scene = scenes.of_proof(print, order, band)
   scene.layers[position] = Layer { ink: print.inks[stencil], strip }
+  prove every y in 0..bands.row_count(print.sheet, band) {
+    every x in 0..print.sheet.width {
+      scene.color(print.sheet.width, x, y) == ink.plainly_laid(
+        print.paper,
+        dabs_with(print, order, stencil, strip.coverage(x, y), x, band * bands.band_rows + y),
+      )
+    }
+  } by {
+    scenes.color_by_dabs(
+      scene,
+      print.sheet.width,
+      x,
+      y,
+      dabs_with(print, order, stencil, strip.coverage(x, y), x, band * bands.band_rows + y),
+    )
+  }
+
   scene
 }
 
-// Returns one band of a stencil, made solid at those of the suggested pixels that the terms allow.
-simd fn Terms.extended(self, print: Print, stencil: Size, band: Size, suggested: Strip) -> Strip {
-  (own, originals) = (print.bands[band][stencil], @original.bands[band])
-  proof_scene = scenes.of_proof(@original, @order, band)
+// One band of the `originals` and their `best` proof, and of a `trial` of some suggested pixels.
+type Comparison { originals: read Band, best: Scene, trial: Scene, limit: u8 }
 
-  // The suggestions are solid, so at each of them this shows how the print would look.
-  trial_scene = scene_with(print, @order, band, stencil, suggested)
-  var before = Painter(proof_scene), after = Painter(trial_scene)
-  var strip = Strip(own.width, own.groups.size)
-  for number, group in own.groups {
-    wanted = suggested.groups[number]
-    if wanted.inked != 0 {
-      before.move_to(number, wanted.inked)
-      after.move_to(number, wanted.inked)
+spec fn Comparison.passes(self, suggested: Strip, number: Int, bit: Lane64, k: Lane32) -> Bool {
+  opaque
+
+  suggested.pixel(number, bit, k) != 0
+    and has_ink(@originals, number, bit, k)
+    and is_close(@trial.pixel(number, bit, k), @best.pixel(number, bit, k), @limit)
+}
+
+// Returns the suggested pixels that pass, in each cell of a group.
+inline fn Comparison.passing(self, suggested: Strip, number: Size) -> [u32; group_cells] {
+  claim every bit in 0..group_cells {
+    every k in 0..cell_size {
+      has_bit(result[bit], k) == @passes(suggested, number, bit, k)
+    }
+  }
+
+  var pixels = [u32(0); group_cells]
+  cells = suggested.groups[number].inked
+  if cells == 0 { return pixels }
+  var before = Painter(@best), after = Painter(@trial)
+  before.move_to(number, cells)
+  after.move_to(number, cells)
+  for next in 0..group_cells {
+    invariant every bit in 0..group_cells {
+      every k in 0..cell_size {
+        has_bit(pixels[bit], k) == (bit < next and @passes(suggested, number, bit, k))
+      }
     }
 
-    strip.add_group(group.solid(), group.stored | wanted.inked, bit => {
-      cell = group.cell(own.cells, bit)
-      if not bands.has_bit(wanted.inked, bit) { return cell }
-      allowed =
-        inked_in(originals, number, bit) & are_close(after.colors(bit), before.colors(bit), @limit)
-      filled(cell, bands.inked_pixels(wanted.cell(suggested.cells, bit)) & allowed)
-    })
+    if not has_bit(cells, next) { continue }
+    pixels[next] = bands.inked_pixels(suggested.cell(number * group_cells + next))
+      & inked_in(@originals, number, next)
+      & are_close(after.colors(next), before.colors(next), @limit)
+  }
+
+  pixels
+}
+
+// Whether a strip's first groups are solid at the pixels that pass, and elsewhere like another's.
+spec fn Comparison.has_filled(
+  self,
+  strip: Strip,
+  own: Strip,
+  suggested: Strip,
+  count: Int,
+) -> Bool {
+  strip.width == own.width and strip.groups.size == count and every number in 0..count {
+    every bit in 0..group_cells {
+      every k in 0..cell_size {
+        strip.pixel(number, bit, k)
+          == if @passes(suggested, number, bit, k) { 255 } else { own.pixel(number, bit, k) }
+      }
+    }
+  }
+}
+
+simd fn Comparison.fill(self, own: Strip, suggested: Strip) -> Strip {
+  proved require suggested.width == own.width
+  claim @has_filled(result, own, suggested, own.groups.size)
+
+  var strip = Strip(own.width, own.groups.size)
+  for number, group in own.groups {
+    invariant @has_filled(strip, own, suggested, number)
+
+    cells = filled(own, number, @passing(suggested, number))
+    strip.add_group(group.solid(), group.stored | suggested.groups[number].inked, bit => cells[bit])
   }
 
   strip.shrink_to_fit()
+  strip
+}
+
+// Returns one band of a stencil, made solid at those of the suggested pixels that the terms allow.
+fn Terms.extended(self, print: Print, stencil: Size, band: Size, suggested: Marks) -> Strip {
+  spec sheet = print.sheet
+  spec top = band * bands.band_rows
+  require band < print.bands.size, stencil < print.inks.size
+  proved require is_like(print, @original) and is_order_of(@order, print.inks.size)
+  claim result.fits(bands.band_of(sheet, band))
+  claim every y in 0..bands.row_count(sheet, band) {
+    every x in 0..sheet.width {
+      result.coverage(x, y)
+        == if suggested.has(sheet, x, top + y) and @allow(print, stencil, x, top + y) {
+          255
+        } else {
+          print.coverage(stencil, x, top + y)
+        }
+    }
+  }
+
+  // The suggestions are solid, so at each of them the trial shows how the print would look.
+  solid = suggested.strip(print.sheet, band)
+  comparison = Comparison {
+    originals: @original.bands[band],
+    best: scenes.of_proof(@original, @order, band),
+    trial: scene_with(print, @order, band, stencil, solid),
+    limit: @limit,
+  }
+
+  strip = comparison.fill(print.bands[band][stencil], solid)
+  prove every y in 0..bands.row_count(sheet, band) {
+    every x in 0..sheet.width {
+      strip.coverage(x, y)
+        == if suggested.has(sheet, x, top + y) and @allow(print, stencil, x, top + y) {
+          255
+        } else {
+          print.coverage(stencil, x, top + y)
+        }
+    }
+  } by {
+    number = y * sheet.width.ceil_div(bands.group_size) + x / bands.group_size
+    (bit, k) = (x % bands.group_size / cell_size, x % cell_size)
+    prove 0 <= number < strip.groups.size
+    prove has_ink(comparison.originals, number, bit, k) == not @original.is_bare(x, top + y)
+    prove comparison.best.pixel(number, bit, k) == @original.plain_color(@order, x, top + y)
+    prove comparison.passes(solid, number, bit, k)
+      == (suggested.has(sheet, x, top + y) and @allow(print, stencil, x, top + y))
+  }
+
   strip
 }
 
@@ -94,14 +310,59 @@ fn changes_in(sheet: Sheet, band: Size, before: Strip, after: Strip) -> List<Mar
   marks
 }
 
+// Whether just the suggested pixels that the terms allow have become solid, in so many bands.
+spec fn Terms.has_extended(
+  self,
+  print: Print,
+  before: Print,
+  stencil: Size,
+  suggested: Marks,
+  count: Int,
+) -> Bool {
+  every y in 0..print.sheet.height {
+    every x in 0..print.sheet.width {
+      every other in 0..print.inks.size {
+        print.coverage(other, x, y)
+          == if other == stencil
+              and y / bands.band_rows < count
+              and suggested.has(print.sheet, x, y)
+              and @allow(before, stencil, x, y) {
+                255
+              } else {
+                before.coverage(other, x, y)
+              }
+      }
+    }
+  }
+}
+
 // Returns the pixels that were added.
 fn Terms.extend(self, edit print: Print, stencil: Size, suggested: Marks) -> List<Mark> {
+  spec sheet = @original.sheet
+  require suggested.bands.size == print.bands.size
+  proved require is_like(print, @original)
+    and is_order_of(@order, print.inks.size)
+    and stencil < print.inks.size
+  claim is_like(print, @original)
+  claim @has_extended(print, old print, stencil, suggested, print.bands.size)
+
   var added = List<Mark>()
   for band, marks in suggested.bands {
+    invariant is_like(print, @original)
+    invariant @has_extended(print, old print, stencil, suggested, band)
+
     if marks.is_empty() { continue }
-    strip = @extended(print, stencil, band, suggested.strip(print.sheet, band))
+    strip = @extended(print, stencil, band, suggested)
     added.append(changes_in(print.sheet, band, print.bands[band][stencil], strip))
+    spec before = print
     print.replace(stencil, band, strip)
+    prove every y in band * bands.band_rows..min((band + 1) * bands.band_rows, sheet.height) {
+      every x in 0..sheet.width {
+        @allow(before, stencil, x, y) == @allow(old print, stencil, x, y)
+      }
+    } by {
+      same_dabs(before, old print, @order, stencil, x, y)
+    }
   }
 
   added
@@ -110,13 +371,23 @@ fn Terms.extend(self, edit print: Print, stencil: Size, suggested: Marks) -> Lis
 // Returns the recut print, given the original's overlaps. The lists have an item for each stencil.
 fn Terms.recut(self, slip: Side, take overlaps: List<Overlap>, is_fixed: [Bool]) -> Print {
   proved require is_order_of(@order, @original.inks.size)
+  claim is_like(result, @original) and only_adds_ink(result, @original, is_fixed)
+  claim prints_close(result, @original, @order, @limit)
 
   var print = copy @original
   loop {
+    invariant is_like(print, @original) and only_adds_ink(print, @original, is_fixed)
+    invariant prints_close(print, @original, @order, @limit)
+
     var added = List<Mark>()
     for stencil in @order {
+      invariant is_like(print, @original) and only_adds_ink(print, @original, is_fixed)
+      invariant prints_close(print, @original, @order, @limit)
+
       if not is_fixed[stencil] {
+        spec before = print
         added.append(@extend(edit print, stencil, overlaps[stencil].marks))
+        proof does_no_harm(self, print, before, stencil, overlaps[stencil].marks, is_fixed)
       }
     }
 
@@ -131,6 +402,13 @@ fn Terms.recut(self, slip: Side, take overlaps: List<Overlap>, is_fixed: [Bool])
 // Returns the job with its stencils recut for an order, which is the only one that it permits.
 pub fn recut_job(original: Job, order: [Size], found: Gaps, is_fixed: [Bool], limit: u8) -> Job {
   proved require is_order_of(order, original.print.inks.size)
+  claim is_like(result.print, original.print)
+
+  // Recutting only adds ink, and never to a fixed stencil or where no stencil had any.
+  claim only_adds_ink(result.print, original.print, is_fixed)
+
+  // No channel of any pixel changes by more than the limit.
+  claim prints_close(result.print, original.print, order, limit)
 
   terms = Terms { original: original.print, order, limit }
   print = terms.recut(original.slip, found.overlaps, is_fixed)

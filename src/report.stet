@@ -22,6 +22,7 @@ pub type Report {
   proofs: read Proofs,
   pub readonly gaps: Gaps,
 }
+  claim identical(@proofs.print, @job.print)
 
 // The pictures that a report can have.
 pub type Figure = proof(rank: Int) | gaps | slip(stencil: Size, slip: Slip) | overlap(stencil: Size)
@@ -224,6 +225,8 @@ pub fn Report.describe(self, recut_section: Text?) -> Text {
 }
 
 pub fn Report.new(job: Job, proofs: Proofs, take found: Gaps) -> Report {
+  proved require identical(proofs.print, job.print)
+
   Report { job, print: job.print, proofs, gaps: found }
 }
 

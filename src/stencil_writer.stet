@@ -9,6 +9,11 @@ const chunk_size = 64 * 1024
 // Only the `scanned` print has the margin's ink, and the `recut` one has at least as much
 // elsewhere.
 simd fn grays_in(recut: Print, scanned: Print, stencil: Size, y: Size) -> List<u8> {
+  claim result.size == recut.sheet.width
+  claim every x, gray in result {
+    gray == 255 - max(recut.coverage(stencil, x, y), scanned.coverage(stencil, x, y))
+  }
+
   (row, scanned_row) = (recut.row(stencil, y), scanned.row(stencil, y))
   var grays = List<u8>()
   for column in 0..recut.sheet.width.ceil_div(cell_size) {
