@@ -1,10 +1,10 @@
 # inkorder
-Proofs a layered stencil print in different ink orders, and shows where slightly misplaced stencils would leave gaps.
+Proofs a layered stencil print in different ink orders, shows where slightly misplaced stencils would leave gaps, and recuts them to close those.
 
     stet build -o tmp/inkorder
     tmp/inkorder example tmp/proofs
 
-The first folder is the job. The second gets the results, and has to be new or empty. `--proofs N` proofs the best N orders instead of three. The example prints:
+The first folder is the job. The second gets the results, and has to be new or empty. `--proofs N` proofs the best N orders instead of three, and `--recut N` is described under [Recutting](#recutting). The example prints:
 
     Closest to the drawing (0 is an exact match, and 255 is black against white):
     Proof        Difference  Order, first ink to last
@@ -48,10 +48,11 @@ A job's folder has job.json, the drawing and a scan of each stencil. The picture
 
 - `opacity` goes from 0 to 1, where the ink hides all that's beneath it.
 - `blank` and `solid` are the scan's gray levels for no ink and full ink, and grays between them are soft edges. They default to 255 and 0, so black prints. Move them inward for a real scan, or its noise will print. If the openings are light, make `solid` the higher.
+- A stencil with `"fixed": true`, such as a screen that's already exposed, is never recut. That affects nothing else.
 - Each of the optional `sequences` lists stencils that must be printed in that order. Others may come between them.
 - `slip` is the largest placement error in pixels, 2 by default. At 300 dpi, 6 is half a millimeter. Each stencil is tried at every position within that distance.
 - The optional `margin` leaves out the edges of the sheet, such as registration marks that will be taped over. Each side is a whole number of pixels, 0 if it's left out, and at least one pixel has to remain. In the margin no stencil has any ink, and the drawing is bare paper. The pictures keep their full size, the difference is still averaged over the whole sheet, and a slip may carry ink into the margin.
-- `contrast` is how much the drawing has to differ from the paper, in red, green or blue, for a pixel with little or no ink to be marked blue. It's a whole number from 1 to 255, and 64 by default. It never changes an order, a proof or a suggested overlap.
+- `contrast` is how much the drawing has to differ from the paper, in red, green or blue, for a pixel with little or no ink to be marked blue. It's a whole number from 1 to 255, and 64 by default. It never changes an order, a proof, a suggested overlap or what a recut adds.
 
 A slip opens a **gap** where it pulls one ink away from another, and bares more than a quarter of a pixel. The stencil that's printed first is the one to extend, under the later one. If that ink is translucent, the overlap will show as a faint line.
 
@@ -62,6 +63,41 @@ An ink is **pale** if a solid layer of it changes every channel of the paper by 
     Bare seams may go unmarked in these pale inks (try a lower "contrast"): rose, mist
 
 Too low a contrast marks the drawing's own paper and grain. Whatever the contrast, light tints and wide blurs can still hide a seam.
+
+## Recutting
+Cutting the suggested overlaps once can leave gaps, and some of them may show through the ink above. `--recut N` makes finished stencils for the best order, and proofs them before anyone cuts. The scans are left as they are.
+
+    tmp/inkorder example tmp/recut --recut 32
+
+The usual results are the same, and the report gains this:
+
+    Recut for the best order, changing no pixel by more than 32 (recut-proof.png):
+    Stencil  Pixels added  Map
+    sea             1,031  cut-4-sea.png
+    sky             1,498  cut-5-sky.png
+    sun                 8  cut-6-sun.png
+    hills              22  cut-3-hills.png
+    Gap pixels: 4,769 before, 104 after (red in recut-gaps.png).
+    Difference: 1.91 before, 2.02 after.
+
+It works in rounds, until one adds nothing. Each finds the overlaps afresh, and takes the stencils from first printed to last. A suggested pixel becomes solid unless the print would then differ there from proof-1.png by more than N, in red, green or blue. A `fixed` stencil is never extended, and no other is extended in its place.
+
+- **recut/** is a whole job that the command can run, with the same settings and the best order as its only sequence. Its stencils, such as 4-sea.png, are 8-bit gray, and black prints. They keep their ink in the `margin`, so registration marks survive.
+- **recut-proof.png** and **recut-gaps.png** are that job's proof and its map of gaps.
+- **cut-4-sea.png** is the original stencil, with all that was added in red. There's one for each stencil that grew.
+
+A recut stencil and its cut map keep the scan's resolution, if its file gives one, so they print at true size.
+
+**Choosing N.** It's a whole number from 0 to 255, and trades gaps that a slip might open for overlaps that always show. At 0 only what's completely hidden is cut. At 255 everything is, and no gap is left unless a stencil is fixed. A solid ink of opacity 0.8 lets through a fifth of any change beneath it, so 51 allows any overlap under it, and 26 is enough at 0.9. Soft edges and tints need more. Try 32, and look along the seams in recut-proof.png. Lower N if the overlaps show too much, or raise it if recut-gaps.png has red where it matters. For the example:
+
+| N | 0 | 8 | 16 | 32 | 64 | 255 |
+|-|-|-|-|-|-|-|
+| Gap pixels left | 4,769 | 3,551 | 1,408 | 104 | 12 | 0 |
+| Difference | 1.91 | 1.91 | 1.98 | 2.02 | 2.05 | 2.07 |
+
+Try each N on the original job. A recut of recut/ is measured from its own proof, so the changes would add up.
+
+**Blue seams aren't filled.** A recut never puts ink where no stencil had any, so stencils that fall short of each other still have to be mended by hand.
 
 ## Speed
 These are whole runs on four cores, for A3 prints at 300 dpi with grainy scans and a slip of 12. More than half of the time goes on reading the scans.
@@ -81,6 +117,8 @@ bench/make_job.c writes those jobs into the folder that it's run in. Its other s
 Memory goes by how much of the stencils is edge or shading, so it matters that `blank` and `solid` shut out the grain. With about 3% of each scan printing as specks, the fourteen stencils took 5 seconds and 570 MB.
 
 If any picture has a palette, a transparent color, interlacing or fewer than 8 bits, all of them are read whole, which for such a job takes about a second and 300 MB. The pictures that are written are packed for speed, so they're larger than they could be.
+
+A recut reads them all whole too. The fourteen stencils recut in about a second and 350 MB, or with the specks in 6 seconds and 900 MB.
 
 The comparison is exact. Where many stencils overlap, as at a registration mark, it tries only the orders that the rest of the print hasn't ruled out. If the rest rules out few, it still slows down sharply: ten stencils that overlapped on one spot and nowhere else took a second and 310 MB, and each one more multiplies that by about their number. So the command warns of such a spot before it starts. Sequences cut the work down, and marks in the `margin` cost nothing.
 
@@ -121,6 +159,14 @@ These proofs stop at the three calls that hand pixels, runs and copied stretches
 - A gap is always between two inks: the moving stencil should ink the pixel, and another inks the place that the slip brings to it.
 - Paper that the artist left bare is never marked as a gap.
 
+**Recutting** (`recutting.recut_job`, `Terms.extend`, `stencil_writer.grays_in`)
+- Recutting only makes pixels solid, and never in a fixed stencil or where no stencil had any ink.
+- In the order that it was recut for, the plain version of the recut print is nowhere more than N from the original's, in any channel.
+- When a stencil has its turn, just the suggested pixels that keep to those rules become solid.
+- Each gray that's handed to the compressor for a recut stencil is 255 minus its coverage, or minus its scan's where that's more, as in the margin.
+
+That the right pixels are suggested in each round, and that the rounds go on until nothing is added, is only tested.
+
 **Pale inks** (`omissions.is_pale`)
 - An ink is found to be pale just when its opacity isn't 0, and the plain version of a solid layer changes every channel of the paper by less than the contrast.
 
@@ -134,9 +180,12 @@ Most of these are compared with a second plain version, in src/plain.tests, on g
 
 - Reading job.json, decoding PNG files, turning color scans to gray, and laying a transparent drawing on the paper. The quick PNG reader is compared with the one that reads files whole.
 - That streaming puts each band of each scan in its place, in whatever order the cores take their turns.
-- That the command passes each step the job's own stencils, sequences, slip, margin and contrast, looks for gaps in the best order, and saves each picture under the right name.
-- That a job with a margin gives the same report and pictures as one that's erased by hand.
-- That the contrast changes no order, proof or suggested overlap.
+- That the command passes each step the job's own stencils, sequences, slip, margin, contrast, fixed stencils and N, looks for gaps and recuts in the best order, and saves each picture under the right name.
+- That a job with a margin gives the same report and pictures as one that's erased by hand, apart from recut/.
+- That the contrast changes no order, proof, suggested overlap or recut stencil.
+- That a whole recut matches the plain version, though its later rounds look only near what was just added, and that it leaves no gap at 255 with no stencil fixed.
+- That running the command on recut/ gives the pixels of recut-proof.png and recut-gaps.png.
+- Writing recut/job.json and the cut maps, and keeping a scan's resolution.
 - Compressing and writing PNG files.
 - That there are as many proposals as were asked for, that no two layer every pixel alike, and which of two equally close orders comes first.
 - That the search takes few steps when the drawing or the sequences settle every overlap.
