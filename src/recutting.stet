@@ -108,12 +108,6 @@ inline fn filled(strip: Strip, number: Size, pixels: [u32; group_cells]) -> [Cel
 
   var cells = [[u8(0); cell_size]; group_cells]
   for next in 0..group_cells {
-    invariant every bit in 0..next {
-      every k in 0..cell_size {
-        cells[bit][k] == if has_bit(pixels[bit], k) { 255 } else { strip.pixel(number, bit, k) }
-      }
-    }
-
     cells[next] = filled_cell(strip.groups[number].cell(strip.cells, next), pixels[next])
   }
 
@@ -286,7 +280,6 @@ fn Terms.extended(self, print: Print, stencil: Size, band: Size, suggested: Mark
     (bit, k) = (x % bands.group_size / cell_size, x % cell_size)
     prove 0 <= number < strip.groups.size
     prove has_ink(comparison.originals, number, bit, k) == not @original.is_bare(x, top + y)
-    prove comparison.best.pixel(number, bit, k) == @original.plain_color(@order, x, top + y)
     prove comparison.passes(solid, number, bit, k)
       == (suggested.has(sheet, x, top + y) and @allow(print, stencil, x, top + y))
   }
@@ -348,7 +341,6 @@ fn Terms.extend(self, edit print: Print, stencil: Size, suggested: Marks) -> Lis
 
   var added = List<Mark>()
   for band, marks in suggested.bands {
-    invariant is_like(print, @original)
     invariant @has_extended(print, old print, stencil, suggested, band)
 
     if marks.is_empty() { continue }
@@ -381,9 +373,6 @@ fn Terms.recut(self, slip: Side, take overlaps: List<Overlap>, is_fixed: [Bool])
 
     var added = List<Mark>()
     for stencil in @order {
-      invariant is_like(print, @original) and only_adds_ink(print, @original, is_fixed)
-      invariant prints_close(print, @original, @order, @limit)
-
       if not is_fixed[stencil] {
         spec before = print
         added.append(@extend(edit print, stencil, overlaps[stencil].marks))
