@@ -1,7 +1,7 @@
 # Notes
 
 ## Open questions
-There are none.
+- What should `--replace` do when the job itself is among the earlier results, as in `inkorder out/recut out --replace`? The ticket says that they all go, but that would destroy the stencils being proofed, against rule 1. So the run is refused with exit 1, and OUT is left as it was. The same goes if just the job's drawing or its job.json would be removed.
 
 ## Rules that must always hold
 1. The artist's stencils are never altered. Suggestions are written separately.
@@ -17,6 +17,9 @@ There are none.
 11. The recut proof is nowhere further from the best proof, in any channel, than `--recut` allows.
 12. Running the command on recut/ gives just the pixels of recut-proof.png and recut-gaps.png.
 13. A recut at 255, with no stencil fixed, leaves no gap.
+14. After a run with `--replace` succeeds, the results in OUT are just those that it would have written to a new folder.
+15. Nothing but earlier results is ever removed or changed.
+16. A wrong command line or an unusable job leaves OUT as it was.
 
 ## Other rules
 - Colors are mixed on their sRGB values, and an ink's color is the one that it has at full strength. No ink acts as a glaze that darkens what's beneath it.
@@ -43,4 +46,6 @@ There are none.
 - A cut map leaves out the margin's ink, as an overlap map does.
 - A job's pictures have to be inside its folder. A stencil's name can't be blank, be repeated, or have a slash or a control character, and an unknown field is refused.
 - The number in a file's name, as in overlap-4-sea.png, is the stencil's place in job.json.
-- report.txt is saved last, so a folder without it is from a run that didn't finish.
+- report.txt is removed first and saved last, so a folder that has it holds one whole run. A run that fails or is stopped in between doesn't bring the earlier results back.
+- Earlier results are known by their names alone, with the same capitals, and K in the digits 0 to 9. Only a regular file can be one, so a link stays whatever its name, and a link named recut is never followed.
+- Runs into one folder take turns, where the disk can lock a folder. Without `--replace`, the later run then fails.
