@@ -1,4 +1,5 @@
 // The results that an earlier run left in a folder, which `--replace` removes.
+import file_details
 import io
 import system
 
@@ -38,7 +39,7 @@ fn is_recut_result(name: Str) -> Bool {
 fn kind_of(out: io.Folder, path: Str) -> system.FileKind? { out.stat(path)?.kind }
 
 // Returns the paths of the results, relative to their folder.
-pub fn find(out: io.Folder) -> List<Text> {
+fn find(out: io.Folder) -> List<Text> {
   var paths = out.list_names().filter(is_result)
   if kind_of(out, recut_folder) == :folder {
     for name in out.list_names(recut_folder) {
@@ -47,4 +48,46 @@ pub fn find(out: io.Folder) -> List<Text> {
   }
 
   paths.filter(path => kind_of(out, path) == :file)
+}
+
+// A result that the job is read from, as when the job is the folder's own recut/.
+pub data PartOfJob { path: Text }
+
+// Fails if removing these results would take away one of the job's files, however its path is
+// spelled.
+fn check_apart(out: Path, results: [Text], job_files: [Path]) {
+  files =
+    job_files.filter_map(file => file_details.metadata(file, true).map(found => (file, found)))
+  for name in results {
+    path = out.inside(name) else panic("a result is inside its folder")
+    result = io.stat(path) else continue
+    for (file, found) in files {
+      if (found.device, found.inode) != (result.device, result.inode) { continue }
+
+      // A hard link that's elsewhere outlasts the result.
+      if found.links == 1 or io.is_within(file, path) { fail PartOfJob { path: "{path}" } }
+    }
+  }
+}
+
+// Removes all of the results, or none if the job's own files are among them.
+pub fn remove(out: Path, job_files: [Path]) {
+  folder = io.Folder.open_to_edit(out)
+  results = find(folder)
+  check_apart(out, results, job_files)
+
+  // Even after a power cut, the old report can't outlast a picture, nor an old picture the new
+  // report.
+  if results.has(report_name) { folder.remove(report_name, durable: false) }
+  folder.sync()
+  for path in results {
+    if path != report_name { folder.remove(path, durable: false) }
+  }
+
+  if kind_of(folder, recut_folder) == :folder {
+    folder.sync(recut_folder)
+    _ = folder.remove_folder_if_empty(recut_folder, durable: false)
+  }
+
+  folder.sync()
 }

@@ -96,3 +96,41 @@ test "a link isn't a result, and isn't followed" {
   file_details.make_symlink("kept/job.json", "out/proof-1.png")
   expect found_among(["gaps.png"]) == ["gaps.png"]
 }
+
+test "recut/ goes too, unless something stays in it" {
+  (others, is_left): (List<Text>, Bool) = each(([], false), (["out/recut/notes.txt"], true))
+  for path in others + ["out/report.txt", "out/gaps.png", "out/recut/1-a.png"] {
+    Fs.files[path] = []
+  }
+
+  remove("out", [])
+  expect Fs.files.keys() == others
+  expect io.exists("out/recut") == is_left
+}
+
+test "empty folders stay, and so does a file named recut" {
+  Fs.files["out/recut"] = []
+  io.make_folders("out/report.txt")
+  io.make_folders("out/proof-1.png")
+  remove("out", [])
+  expect io.list_names("out") == ["proof-1.png", "recut", "report.txt"]
+}
+
+test "nothing is removed if a file of the job would be, however it's reached" {
+  Fs.ignores_case = true
+  for path in ["out/report.txt", "out/recut/1-a.png"] { Fs.files[path] = [] }
+  file_details.make_symlink("out/recut", "job")
+  file_details.make_symlink("out/recut/1-a.png", "scan.png")
+  file = ["out/recut/1-a.png", "out/../out/RECUT/1-A.png", "job/1-a.png", "scan.png"][each(0..4)]
+  expect remove("out", [system.any_path(file)]) fails PartOfJob { path: "out/recut/1-a.png" }
+  expect Fs.files.has("out/report.txt") and Fs.files.has("out/recut/1-a.png")
+}
+
+test "a result can go if the job has a hard link to it under another name" {
+  io.make_folders("out")
+  io.save("out/gaps.png", "pixels")
+  file_details.make_hard_link("out/gaps.png", "out/scan.png")
+  expect remove("out", ["out/gaps.png"]) fails PartOfJob { .. }
+  remove("out", ["out/scan.png"])
+  expect io.list_names("out") == ["scan.png"] and io.read_text("out/scan.png") == "pixels"
+}
