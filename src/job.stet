@@ -14,7 +14,14 @@ import ./sequence { Rules }
 import ./streaming
 
 // `names` has a name for each of the print's stencils. `slip` is the largest placement error.
-pub data Job { names: List<Text>, print: Print, rules: Rules, slip: Side, contrast: Contrast }
+pub data Job {
+  names: List<Text>,
+  print: Print,
+  rules: Rules,
+  slip: Side,
+  contrast: Contrast,
+  files: List<Path> = [],  // All that it was read from, if it wasn't made in memory.
+}
 
 // The number keeps two names apart on a disk that ignores case.
 pub fn Job.file_stem(self, stencil: Size) -> Text { "{stencil + 1}-{@names[stencil]}" }
@@ -153,12 +160,24 @@ fn JobFile.read(folder: Path) -> JobFile {
   }
 }
 
-fn JobFile.job_of(self, take names: List<Text>, take rules: Rules, take print: Print) -> Job {
+fn JobFile.files(self, folder: Path) -> List<Path> {
+  var files: List<Path> = ["{folder}/job.json", path_of(folder, @drawing)]
+  for entry in @stencils { files.push(path_of(folder, entry.scan)) }
+  files
+}
+
+fn JobFile.job_of(
+  self,
+  folder: Path,
+  take names: List<Text>,
+  take rules: Rules,
+  take print: Print,
+) -> Job {
   if @margin.leaves_no_pixel(print.sheet) {
     fail Invalid { message: "job.json: the margin leaves none of the {print.sheet} pixels" }
   }
 
-  Job { names, print, rules, slip: @slip, contrast: @contrast }
+  Job { names, print, rules, slip: @slip, contrast: @contrast, files: @files(folder) }
 }
 
 // Returns the job, and all that matters of its drawing.
@@ -167,7 +186,7 @@ pub fn load(folder: Path) -> (Job, Survey) {
   names = file.names()
   rules = file.rules(names)
   (print, survey) = file.stream(folder) catch _ { file.read_whole(folder) }
-  (file.job_of(names, rules, print), survey)
+  (file.job_of(folder, names, rules, print), survey)
 }
 
 // What a recut needs of a job's files. The `scanned` print still has its ink in the margin.
@@ -194,7 +213,7 @@ pub fn load_with_sources(folder: Path) -> (Job, Survey, Sources) {
   print = file.print_of(drawing.sheet, stencils.map(stencil => stencil.0))
   scanned = file.print_of(drawing.sheet, stencils.map(stencil => stencil.1))
   resolutions = stencils.map(stencil => stencil.2)
-  job = file.job_of(names, rules, print)
+  job = file.job_of(folder, names, rules, print)
   survey = piles.survey_of(job.print, drawing, job.contrast)
   (job, survey, Sources { file, drawing_file, drawing, scanned, resolutions })
 }

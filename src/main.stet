@@ -4,6 +4,7 @@ import file_changes { SaveBatch, SaveOptions }
 import io
 import system
 import tasks
+import ./earlier
 import ./gaps
 import ./job { Job, Sources }
 import ./piles { Survey }
@@ -13,7 +14,7 @@ import ./recutting
 import ./report { Report }
 import ./stencil_writer
 
-// No stencil can be altered, since the only way that anything is written is as a new file.
+// No file can be altered, since the only way that anything is written is as a new file.
 claim never uses files except [
   files.read,
   io.make_folders,
@@ -21,6 +22,9 @@ claim never uses files except [
   io.Folder.open_to_edit,
   file_changes.save_many,
   SaveBatch.stage,
+  io.Folder.remove,
+  io.Folder.remove_folder_if_empty,
+  io.Folder.sync,
 ]
 
 claim before SaveBatch.stage(_, _, _, options, _) { options.overwrite is :nothing }
@@ -37,12 +41,13 @@ const most_saving_cores = 8
 type ProofCount = Int where it >= 1
 
 // Proofs a stencil print in different ink orders. JOB is a folder with job.json and the scans. The
-// results go in OUT, a new or empty folder.
+// results go in OUT, a new or empty folder unless you pass --replace.
 data Options {
   job_folder: cli.File,
   out_folder: cli.File,
   proofs: ProofCount = 3,  // how many of the best orders to proof
   recut: u8?,              // recut the stencils, changing no pixel by more than N, from 0 to 255
+  replace: Bool,           // remove the earlier results in OUT first, and leave all else there
 }
 
 Options is cli.Cli {
@@ -77,6 +82,11 @@ fn save_each(count: Size, save: concurrent fn(Int) fails io.Error) {
 
 // Saves a recut job as a folder that the command can run.
 fn save_job(recut: Job, order: [Size], sources: Sources, folder: Path) {
+  // A link would put the stencils in some other folder.
+  if io.stat_no_follow(folder) is some(found) and found.kind != :folder {
+    fail io.error(folder, :exists)
+  }
+
   io.make_folders(folder)
   scans = List.filled_by(recut.names.size, stencil => "{recut.file_stem(stencil)}.png")
   save_each(scans.size, stencil => {
@@ -93,7 +103,7 @@ fn save_job(recut: Job, order: [Size], sources: Sources, folder: Path) {
 // Returns the report's section on the recut.
 fn save_recut(before: Report, sources: Sources, limit: u8, out: Path) -> Text {
   recut = recutting.recut_job(before.job, before.best_order(), before.gaps, sources.fixed(), limit)
-  save_job(recut, before.best_order(), sources, "{out}/recut")
+  save_job(recut, before.best_order(), sources, "{out}/{earlier.recut_folder}")
 
   // These are the steps that the command would take if it were run on that folder.
   proofs = Proofs(recut, piles.survey_of(recut.print, sources.drawing, recut.contrast), 1)
@@ -116,6 +126,7 @@ fn save_results<E>(
 ) {
   out = options.out_folder.path()
   io.make_folders(out)
+  if options.replace { earlier.remove(out, loaded.files) }
 
   if report.crowding_warning(loaded, survey, many_orders) is some(warning) {
     io.print_error("inkorder: warning: {warning}")
@@ -137,13 +148,16 @@ fn save_results<E>(
   text = results.describe(save_more(results))
 
   // This comes last, so a folder that has the report has everything.
-  io.save_new("{out}/report.txt", text)
+  io.save_new("{out}/{earlier.report_name}", text)
   io.with_stdout(add => add(text))
 }
 
 fn run(options: Options) {
   (folder, out) = (options.job_folder.path(), options.out_folder.path())
-  if io.exists(out) and not io.list_names(out).is_empty() { fail NotEmpty {} }
+  if not options.replace and io.exists(out) and not io.list_names(out).is_empty() {
+    fail NotEmpty {}
+  }
+
   if options.recut is some(limit) {
     (loaded, survey, sources) = job.load_with_sources(folder)
     save_results(loaded, survey, options, results => save_recut(results, sources, limit, out))
@@ -157,7 +171,10 @@ fn main() -> u8 {
   options = cli.read<Options>("inkorder") catch e { return cli.report(e) }
   run(options) catch e {
     message = match e {
-      NotEmpty(_) => "{options.out_folder.text()}: the results need a new or empty folder"
+      NotEmpty(_) =>
+        "{options.out_folder.text()}: the results need a new or empty folder, or --replace"
+      earlier.PartOfJob(clash) =>
+        "{clash.path}: --replace would remove this file of the job, so choose another folder"
       job.Invalid(invalid) => invalid.message
       io.Error(error) => "{error.unquoted()}"
     }

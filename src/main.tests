@@ -1,5 +1,6 @@
 // These tests run the real main on a simulated machine.
 import codec
+import file_details
 import json
 import random
 import server/scenarios { CommandResult, read_file, read_file_bytes, run_command }
@@ -113,7 +114,7 @@ test "the results are never put among the stencils, or among older results" with
     expect run_command("job old").exit_code == 0
     expect run_command("job {out}") == CommandResult {
       exit_code: 1,
-      stderr: "inkorder: {out}: the results need a new or empty folder\n",
+      stderr: "inkorder: {out}: the results need a new or empty folder, or --replace\n",
     }
   })
 }
@@ -621,5 +622,147 @@ test "a disk that fills up during a recut leaves no report" with scenarios {
     }
 
     expect room > 1000 and read_file_bytes("out-{room}/cut-2-sky.png") is not none
+  })
+}
+
+// Returns every file below a folder, by its path there.
+fn files_in(folder: Str) -> Map<Text, List<u8>> {
+  scenarios.main_host().edit_disk(disk => {
+    var files = Map<Text, List<u8>>()
+    for path, contents in disk.files {
+      if path.strip_prefix("{folder}/") is some(name) { files[name] = contents }
+    }
+
+    files
+  })
+}
+
+// Runs a scene in which out/ holds a recut of the sample job.
+fn with_earlier_results(scene: fn()) {
+  with_job(() => {
+    expect run_command("job out --recut 0").exit_code == 0
+    scene()
+  })
+}
+
+test "replacing leaves just what a new folder would get, and the printer's own files"
+    with scenarios {
+  options = each("", "-n 1", "--recut 255")
+  with_earlier_results(() => {
+    usual = run_command("job new {options}")
+    for name in ["notes.txt", "proof-final.png", "old/proof-1.png", "recut/notes.txt"] {
+      for folder in ["new", "out"] { scenarios.write_file("{folder}/{name}", name) }
+    }
+
+    scenarios.write_file("out/cut-9-gone.png", "from another job")
+    expect run_command("job out --replace {options}") == usual
+    expect files_in("out") == files_in("new")
+  })
+}
+
+test "replacing does nothing in a new or empty folder" with scenarios {
+  is_there = each(false, true)
+  with_job(() => {
+    if is_there {
+      scenarios.main_host().run_function(() => io.make_folders("out"))
+    }
+
+    expect run_command("--replace job out --recut 0") == run_command("job new --recut 0")
+    expect files_in("out") == files_in("new")
+  })
+}
+
+test "a wrong command line or an unusable job leaves the earlier results" with scenarios {
+  (damaged, contents, options, exit_code): (Str, Text, Str, Int) = each(
+    ("unused", "", "--recut 256", 2),
+    ("unused", "", "--replace=yes", 2),
+    ("job.json", "\{", "", 1),
+    ("job.json", samples.job_json.replace(`"paper"`, `"contrast": 0, "paper"`), "", 1),
+    ("job.json", samples.job_json.replace(`"paper"`, `"margin": {"top": 1}, "paper"`), "", 1),
+    ("job.json", samples.job_json.replace("drawing.png", "missing.png"), "", 1),
+    ("scans/hill.png", "no picture", "", 1),
+    ("scans/hill.png", "no picture", "--recut 0", 1),
+  )
+
+  with_earlier_results(() => {
+    before = files_in("out")
+    for (name, file) in samples.job_files() { scenarios.write_file("new-{name}", file) }
+    scenarios.write_file("new-job/{damaged}", contents)
+    expect run_command("new-job out --replace {options}").exit_code == exit_code
+    expect files_in("out") == before
+  })
+}
+
+test "a folder or a file that's in a result's way is named, and stays" with scenarios {
+  (kept, named) = each(
+    ("proof-1.png/notes.txt", "proof-1.png"),
+    ("cut-2-sky.png/notes.txt", "cut-2-sky.png"),
+    ("report.txt/notes.txt", "report.txt"),
+    ("recut/job.json/notes.txt", "recut/job.json"),
+    ("recut", "recut"),
+  )
+
+  with_job(() => {
+    scenarios.write_file("out/{kept}", "mine")
+    expect run_command("job out --replace --recut 0")
+      == CommandResult { exit_code: 1, stderr: "inkorder: out/{named}: it already exists\n" }
+    expect read_file("out/{kept}") == "mine" and read_file("out/report.txt") is none
+  })
+}
+
+test "so is a link, and nothing is written through it" with scenarios {
+  (name, to_folder) = (each("gaps.png", "report.txt", "recut"), each(false, true))
+  with_job(() => {
+    scenarios.write_file("out/mine/drawing.png", "mine")
+    scenarios.main_host().run_function(() => {
+      file_details.make_symlink(if to_folder { "mine" } else { "mine/new" }, "out/{name}")
+    })
+
+    expect run_command("job out --replace --recut 0")
+      == CommandResult { exit_code: 1, stderr: "inkorder: out/{name}: it already exists\n" }
+    expect files_in("out/mine").keys() == ["drawing.png"]
+    expect read_file("out/mine/drawing.png") == "mine"
+  })
+}
+
+const choose_another = "--replace would remove this file of the job, so choose another folder"
+
+test "a recut can't be replaced by its own results" with scenarios {
+  options = each("", "--recut 0")
+  with_earlier_results(() => {
+    before = files_in("out")
+    expect run_command("out/recut out --replace {options}")
+      == CommandResult { exit_code: 1, stderr: "inkorder: out/recut/1-sun.png: {choose_another}\n" }
+
+    expect files_in("out") == before
+  })
+}
+
+test "nor can any one file of a job that has a result's name" with scenarios {
+  (folder, picture, renamed, named) = each(
+    ("out", "sky.png", "cut-2-sky.png", "cut-2-sky.png"),
+    ("out", "scans/hill.png", "recut/3-hill.png", "recut/3-hill.png"),
+    ("out", "drawing.png", "proof-7.png", "proof-7.png"),
+    ("out/recut", "drawing.png", "art.png", "recut/job.json"),
+  )
+
+  with_job(() => {
+    for name, file in files_in("job") {
+      scenarios.write_file("{folder}/{name.replace(picture, renamed)}", file)
+    }
+
+    scenarios.write_file("{folder}/job.json", samples.job_json.replace(picture, renamed))
+    before = files_in("out")
+    expect run_command("{folder} out --replace")
+      == CommandResult { exit_code: 1, stderr: "inkorder: out/{named}: {choose_another}\n" }
+    expect files_in("out") == before
+  })
+}
+
+test "otherwise the results can be replaced in the job's own folder" with scenarios {
+  with_job(() => {
+    expect run_command("job job --replace --recut 0").exit_code == 0
+    expect run_command("job job --replace") == CommandResult { stdout: sample_report }
+    expect files_in("job/recut").is_empty()
   })
 }
