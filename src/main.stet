@@ -25,6 +25,7 @@ claim never uses files except [
   io.Folder.remove,
   io.Folder.remove_folder_if_empty,
   io.Folder.sync,
+  io.Folder.lock,
 ]
 
 claim before SaveBatch.stage(_, _, _, options, _) { options.overwrite is :nothing }
@@ -117,6 +118,11 @@ fn save_recut(before: Report, sources: Sources, limit: u8, out: Path) -> Text {
   results.describe()
 }
 
+// Every run holds this while it saves, or one that replaces could remove half of another's results.
+fn wait_for_turn(out: Path) -> io.Lock? {
+  io.Folder.open_to_edit(out).lock() catch io.Error { reason: :unsupported, .. } { none }
+}
+
 // `save_more` is called once the usual pictures have been saved, and may add to the report.
 fn save_results<E>(
   loaded: Job,
@@ -126,6 +132,7 @@ fn save_results<E>(
 ) {
   out = options.out_folder.path()
   io.make_folders(out)
+  _turn = wait_for_turn(out)
   if options.replace { earlier.remove(out, loaded.files) }
 
   if report.crowding_warning(loaded, survey, many_orders) is some(warning) {

@@ -766,3 +766,28 @@ test "otherwise the results can be replaced in the job's own folder" with scenar
     expect files_in("job/recut").is_empty()
   })
 }
+
+test "runs that replace at once leave one whole run" with scenarios {
+  with_earlier_results(() => {
+    scenarios.check_concurrent("job out --replace -n 1", "job out --replace --recut 255")
+  })
+}
+
+test "a run that replaces doesn't take files from an ordinary one that's under way" with scenarios {
+  with_job(() => {
+    expect run_command("job whole -n 1").exit_code == 0
+    usual = scenarios.start_command("job out --recut 0")
+    scenarios.wait(1ms * each(0..40))
+    expect run_command("job out --replace -n 1").exit_code == 0
+    expect usual.wait_for_exit(1m) is 0 | 1
+    expect files_in("out") == files_in("whole")
+  })
+}
+
+test "a disk that can't lock a folder can still be used" with scenarios {
+  with_job(() => {
+    scenarios.main_host().edit_disk(disk => disk.has_flock = false)
+    expect run_command("job out") == CommandResult { stdout: sample_report }
+    expect run_command("job out --replace") == CommandResult { stdout: sample_report }
+  })
+}
