@@ -791,3 +791,28 @@ test "a disk that can't lock a folder can still be used" with scenarios {
     expect run_command("job out --replace") == CommandResult { stdout: sample_report }
   })
 }
+
+// A save that's cut off may leave its hidden draft behind.
+fn without_drafts(take files: Map<Text, List<u8>>) -> Map<Text, List<u8>> {
+  files.retain((name, _) => not name.ends_with(".saving~"))
+  files
+}
+
+test "whatever fails while replacing, a folder with a report holds one whole run" with scenarios {
+  set_time_limit(120s)
+  with_earlier_results(() => {
+    expect run_command("job new -n 1").exit_code == 0
+    for folder in ["new", "out"] { scenarios.write_file("{folder}/recut/notes.txt", "mine") }
+    (before, after) = (files_in("out"), files_in("new"))
+    result = simulate(() => run_command("job out --replace -n 1"))
+    scenarios.power_loss()
+
+    left = without_drafts(files_in("out"))
+    expect read_file("out/recut/notes.txt") == "mine"
+    if left.has("report.txt") { expect left == before or left == after }
+    if result.exit_code == 0 { expect left == after }
+
+    expect run_command("job out --replace -n 1").exit_code == 0
+    expect without_drafts(files_in("out")) == after
+  })
+}
