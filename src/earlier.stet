@@ -6,6 +6,44 @@ import system
 pub const report_name = "report.txt"
 pub const recut_folder = "recut"
 
+// These spell out the names of results for the claims, apart from the code that recognizes them.
+spec fn are_digits(name: [u8], from: Int, to: Int) -> Bool {
+  0 <= from < to <= name.size and every at in from..to { '0' <= name[at] <= '9' }
+}
+
+// PREFIX, then K.png
+spec fn is_numbered(name: [u8], prefix: [u8]) -> Bool {
+  name.starts_with(prefix)
+    and name.ends_with(".png")
+    and are_digits(name, prefix.size, name.size - 4)
+}
+
+// PREFIX, then K-NAME.png
+spec fn is_named(name: [u8], prefix: [u8]) -> Bool {
+  name.starts_with(prefix)
+    and name.ends_with(".png")
+    and any dash in 0..name.size - 5 { name[dash] == '-' and are_digits(name, prefix.size, dash) }
+}
+
+spec fn is_listed(name: Str) -> Bool {
+  name == "report.txt"
+    or name == "gaps.png"
+    or name == "recut-proof.png"
+    or name == "recut-gaps.png"
+    or is_numbered(name, "proof-")
+    or is_named(name, "slip-")
+    or is_named(name, "overlap-")
+    or is_named(name, "cut-")
+}
+
+spec fn is_listed_in_recut(name: Str) -> Bool {
+  name == "job.json" or name == "drawing.png" or is_named(name, "")
+}
+
+spec fn is_listed_path(path: Str) -> Bool {
+  is_listed(path) or (path.strip_prefix("recut/") is some(name) and is_listed_in_recut(name))
+}
+
 fn is_number(text: Str) -> Bool {
   not text.is_empty() and text.bytes.all(byte => byte.is_digit())
 }
@@ -18,6 +56,8 @@ fn is_stencil_stem(stem: Str) -> Bool {
 
 // Returns true if a result in the folder itself can have this name.
 fn is_result(name: Str) -> Bool {
+  claim result == is_listed(name)
+
   stem = name.strip_suffix(".png") else return name == report_name
   (kind, some(rest)) = stem.cut('-') else return stem == "gaps"
   match kind {
@@ -30,6 +70,8 @@ fn is_result(name: Str) -> Bool {
 
 // The same, for a name in recut/.
 fn is_recut_result(name: Str) -> Bool {
+  claim result == is_listed_in_recut(name)
+
   stem = name.strip_suffix(".png") else return name == "job.json"
   stem == "drawing" or is_stencil_stem(stem)
 }
@@ -40,9 +82,15 @@ fn kind_of(out: io.Folder, path: Str) -> system.FileKind? { out.stat(path)?.kind
 
 // Returns the paths of the results, relative to their folder.
 fn find(out: io.Folder) -> List<Text> {
+  claim if succeeds {
+    every path in result { is_listed_path(path) }
+  }
+
   var paths = out.list_names().filter(is_result)
   if kind_of(out, recut_folder) == :folder {
     for name in out.list_names(recut_folder) {
+      invariant every path in paths { is_listed_path(path) }
+
       if is_recut_result(name) { paths.push("{recut_folder}/{name}") }
     }
   }
@@ -72,6 +120,12 @@ fn check_apart(out: Path, results: [Text], job_files: [Path]) {
 
 // Removes all of the results, or none if the job's own files are among them.
 pub fn remove(out: Path, job_files: [Path]) {
+  claim before io.Folder.remove(_, path, _) { is_listed_path(path) }
+  claim before io.Folder.remove_folder_if_empty(_, path, _) { path == "recut" }
+  claim before io.Folder.remove(_, path, _) {
+    any check_apart(_, checked, _) returned _ { checked.has(path) }
+  }
+
   folder = io.Folder.open_to_edit(out)
   results = find(folder)
   check_apart(out, results, job_files)

@@ -30,6 +30,16 @@ claim never uses files except [
 
 claim before SaveBatch.stage(_, _, _, options, _) { options.overwrite is :nothing }
 
+// Only `earlier.remove` removes anything, and only when asked to, for a job that could be used.
+claim never uses io.Folder.remove except [earlier.remove]
+claim never uses io.Folder.remove_folder_if_empty except [earlier.remove]
+
+claim before earlier.remove(_, _) {
+  any cli.read<Options>(_, _, _, _, _) returned options { options.replace }
+}
+
+claim before earlier.remove(_, _) { job.load returned _ or job.load_with_sources returned _ }
+
 // Nine stencils that overlap have fewer orders than this, and ten have more.
 const many_orders = 1_000_000
 
