@@ -4,7 +4,7 @@ Proofs a layered stencil print in different ink orders, shows where slightly mis
     stet build -o tmp/inkorder
     tmp/inkorder example tmp/proofs
 
-The first folder is the job. The second gets the results, and has to be new or empty. `--proofs N` proofs the best N orders instead of three, and `--recut N` is described under [Recutting](#recutting). The example prints:
+The first folder is the job. The second gets the results, and has to be new or empty unless you pass [`--replace`](#running-again). `--proofs N` proofs the best N orders instead of three, and `--recut N` is described under [Recutting](#recutting). The example prints:
 
     Closest to the drawing (0 is an exact match, and 255 is black against white):
     Proof        Difference  Order, first ink to last
@@ -99,6 +99,22 @@ Try each N on the original job. A recut of recut/ is measured from its own proof
 
 **Blue seams aren't filled.** A recut never puts ink where no stencil had any, so stencils that fall short of each other still have to be mended by hand.
 
+## Running again
+With `--replace`, the results' folder needn't be empty. The earlier results there are removed, and the new ones take their place, so nobody cuts from a stale one.
+
+    tmp/inkorder example tmp/recut --recut 16 --replace
+
+Earlier results are the files with these names, where K is one or more digits, and NAME is any text that isn't empty:
+
+- In the folder itself: report.txt, gaps.png, proof-K.png, slip-K-NAME.png, overlap-K-NAME.png, cut-K-NAME.png, recut-proof.png and recut-gaps.png.
+- In its recut/: job.json, drawing.png and K-NAME.png. recut/ itself goes if that leaves it empty.
+
+**They all go,** even those that this run doesn't write again, and those that you've retouched. Everything else stays, such as notes, photographs, links and other folders. If something that stays is in a new result's way, the run names it and exits with 1.
+
+Nothing is removed until the job and its pictures have been read and found usable. report.txt is removed first and saved last, so a folder that has it holds one whole run.
+
+A run is refused if it would remove one of its own job's files. So to proof tmp/recut/recut, give it another folder than tmp/recut, or copy it elsewhere first.
+
 ## Speed
 These are whole runs on four cores, for A3 prints at 300 dpi with grainy scans and a slip of 12. More than half of the time goes on reading the scans.
 
@@ -128,8 +144,16 @@ Dozens of stencils are quick to order if the drawing or the sequences settle the
 These hold for every print, of any size, whenever the command gets as far as an answer. That it finishes, and doesn't stop on a failed check, is only tested. "The plain version" is a slow formula for one pixel at a time, written apart from the code that it checks.
 
 **Stencils**
-- The command only ever reads files, makes folders and saves files under unused names, so it can't alter a stencil.
+- The command only ever saves files under unused names, so it can't write over a stencil. Without `--replace` it removes nothing.
 - The coverage that's stored for a stencil is what its scan's grays and its two levels call for, at every pixel outside the margin (`scans.to_strip`, `to_coverage`, `to_strips`).
+
+**Replacing** (`earlier.remove`, and the rules at the top of src/main.stet)
+- Nothing is removed unless `--replace` was given, and the job has been read without a failure.
+- Only what has one of the names under [Running again](#running-again) is removed, and recut/ itself if it's empty.
+- A name is taken for a result's if it's one of those, and only then.
+- No file is removed until it has passed the check that it isn't one of the job's own.
+
+That the check finds the job's files, and so keeps a stencil that has a result's name, is only tested.
 
 **The margin**
 - Erasing it blanks just the margin's pixels, and leaves the rest of the picture as it was (`Margin.erase`). A band of rows gets just its own share of the margin (`Margin.of_band`).
@@ -186,6 +210,8 @@ Most of these are compared with a second plain version, in src/plain.tests, on g
 - That a whole recut matches the plain version, though its later rounds look only near what was just added, and that it leaves no gap at 255 with no stencil fixed.
 - That running the command on recut/ gives the pixels of recut-proof.png and recut-gaps.png.
 - Writing recut/job.json and the cut maps, and keeping a scan's resolution.
+- That `--replace` removes every earlier result, leaves links and folders that have a result's name, and gives the files that a new folder would get.
+- That a folder with report.txt holds one whole run, after a kill, a power cut or a failing disk, or when several runs share it.
 - Compressing and writing PNG files.
 - That there are as many proposals as were asked for, that no two layer every pixel alike, and which of two equally close orders comes first.
 - That the search takes few steps when the drawing or the sequences settle every overlap.
