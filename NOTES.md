@@ -49,3 +49,4 @@
 - report.txt is removed first and saved last, so a folder that has it holds one whole run. A run that fails or is stopped in between doesn't bring the earlier results back.
 - Earlier results are known by their names alone, with the same capitals, and K in the digits 0 to 9. Only a regular file can be one, so a link stays whatever its name, and a link named recut is never followed.
 - Runs into one folder take turns, where the disk can lock a folder. Without `--replace`, the later run then fails.
+- A save that's killed may leave a hidden draft, whose name ends in .saving~. That isn't a result, so `--replace` leaves it.
