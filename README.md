@@ -141,58 +141,59 @@ The comparison is exact. Where many stencils overlap, as at a registration mark,
 Dozens of stencils are quick to order if the drawing or the sequences settle their overlaps, as with colors under a key. But from about 35 that all overlap their neighbors, in inks that only roughly match the drawing, it can take a minute or much longer, and there's no warning of that.
 
 ## What's proved
-These hold for every print, of any size, whenever the command gets as far as an answer. That it finishes, and doesn't stop on a failed check, is only tested. "The plain version" is a slow formula for one pixel at a time, written apart from the code that it checks.
+These hold for every print, of any size, whenever the command gets as far as an answer. "The plain version" is a slow formula for one pixel at a time, written apart from the code that it checks.
 
-**Stencils**
-- The command only ever saves files under unused names, so it can't write over a stencil. Without `--replace` it removes nothing.
-- The coverage that's stored for a stencil is what its scan's grays and its two levels call for, at every pixel outside the margin (`scans.to_strip`, `to_coverage`, `to_strips`).
+Each step is proved by itself, from the pixels that it's given to the pixels that it hands on. So these are only tested, for all of the rules below:
+- Reading the job's files, and packing the pictures into PNG files.
+- Joining the steps, so that each gets the job's own stencils and settings. Most jobs are streamed, which means read a band of rows at a time, and putting those bands together is part of this.
+- That the command finishes, and doesn't stop on a failed check.
 
-**Replacing** (`earlier.remove`, and the rules at the top of src/main.stet)
+**Stencils** (src/main.stet, src/scans.stet)
+- The command only ever saves files under unused names, so it can't write over a stencil.
+- Each gray in a scan becomes just the amount of ink that its `blank` and `solid` call for.
+
+**Replacing** (src/main.stet, src/earlier.stet)
 - Nothing is removed unless `--replace` was given, and the job has been read without a failure.
-- Only what has one of the names under [Running again](#running-again) is removed, and recut/ itself if it's empty.
-- A name is taken for a result's if it's one of those, and only then.
-- No file is removed until it has passed the check that it isn't one of the job's own.
+- Only what has one of the names under [Running again](#running-again) is removed, and recut/ itself if it's empty. A file of your own with such a name isn't safe.
+- Each of those names is recognized as a result's. That all such files then go is only tested.
+- No file is removed before a check that it isn't one of the job's own. That the check finds them, and so keeps a stencil that has a result's name, is only tested.
 
-That the check finds the job's files, and so keeps a stencil that has a result's name, is only tested.
+**The margin** (src/margins.stet, src/scans.stet, src/streaming.stet)
+- Erasing the margin blanks just its pixels, and leaves the rest of the picture as it was.
+- No stencil has ink there.
+- The drawing is bare paper there. For a streamed job, that's only tested.
+- A margin is refused as too wide if it leaves no pixel, and only then.
 
-**The margin**
-- Erasing it blanks just the margin's pixels, and leaves the rest of the picture as it was (`Margin.erase`). A band of rows gets just its own share of the margin (`Margin.of_band`).
-- No stencil has ink there (`scans.to_coverage`, `streaming.strip_of`).
-- A margin is found to leave no pixel if it covers them all, and only then (`Margin.leaves_no_pixel`).
+**Orders** (src/sequence.stet, src/search.stet, src/piles.stet)
+- An order is permitted if it uses each stencil exactly once and follows the sequences, and only then. Sequences are refused as contradictory only if no order could follow them.
+- At least one order is proposed, and only permitted ones, with the closest first.
+- Closeness is measured exactly, between the plain version and the drawing, over every pixel. Turning that into the report's "Difference" is only tested.
+- No permitted order is closer to the drawing than the first.
+- No better print is skipped: an order that's closer than the last one proposed prints exactly as one of them does.
 
-That the drawing is paper there is proved for a job that's read whole (`scans.to_drawing`), and only tested for one that's streamed.
-
-**Orders** (`Rules.new`, `search.best_orders`, `Proofs.new`)
-- The rules permit just the orders that use each stencil exactly once and follow the sequences. Sequences are refused as contradictory only if no order could follow them.
-- The search proposes at least one order, and only permitted ones, with the closest first.
-- Each proposal's error is that of its plain proof against the drawing, summed over every pixel.
-- No permitted order is closer to the drawing than the first. One that's closer than the last proposal prints exactly as some proposal does.
-
-The last two take it as given that the search is handed a true survey of the drawing, which is the drawing's pixels sorted by the stencils that ink them. That's proved for a job that's read whole (`piles.survey_of`). For one that's streamed, as most are, it's proved for each band of rows and for adding two surveys together. That each band is added just once is only tested.
-
-**Pictures** (`Proofs.write`, `Proofs.write_slip`, `Report.write_gaps`)
-- A proof matches the plain version from edge to edge, given the stencils' stored coverage and the proposed order. That includes the stretches that are skipped, or copied from the best proof.
-- A pixel that no stencil inks has exactly the paper's color.
+**Pictures** (src/proofing.stet, src/report.stet)
+- A proof matches the plain version from edge to edge.
+- In a proof, a pixel that no stencil inks has exactly the paper's color.
 - A slip's proof matches the plain version too, with that one stencil moved by that slip.
-- gaps.png is red at just the pixels that are marked as gaps, unless they're also marked blue.
+- gaps.png is red at just the gaps that were found, except where it's blue. Where it should be blue is only tested.
 
-These proofs stop at the three calls that hand pixels, runs and copied stretches to the compressor (src/pens.stet). The bits that it makes of them, and the PNG file around those, are only tested.
+**Gaps** (src/gaps.stet, with the plain version in src/gap_rule.stet)
+- A pixel is found to be a gap if some slip within the distance would open one there, and only then. That's for one stencil slipping at a time, without turning.
+- A gap always lies between two inks: the one that slips, and another that's within the slip's reach.
+- A pixel that no stencil inks is never red, though it may be blue.
 
-**Gaps** (`gaps.find`, with the plain version in src/gap_rule.stet)
-- A pixel is marked if some stencil, at some slip within the distance, would open a gap there, and only then.
-- A gap is always between two inks: the moving stencil should ink the pixel, and another inks the place that the slip brings to it.
-- Paper that the artist left bare is never marked as a gap.
+So a print with no red can still have a bare seam, where its stencils fall short of each other before anything slips. Blue is what shows those, and it can miss one in a pale ink or a light tint.
 
-**Recutting** (`recutting.recut_job`, `Terms.extend`, `stencil_writer.grays_in`)
-- Recutting only makes pixels solid, and never in a fixed stencil or where no stencil had any ink.
-- In the order that it was recut for, the plain version of the recut print is nowhere more than N from the original's, in any channel.
-- When a stencil has its turn, just the suggested pixels that keep to those rules become solid.
-- Each gray that's handed to the compressor for a recut stencil is 255 minus its coverage, or minus its scan's where that's more, as in the margin.
+**Recutting** (src/recutting.stet, src/stencil_writer.stet)
+- A recut only makes pixels solid, and never in a fixed stencil or where no stencil had any ink.
+- In the order that it was recut for, the print changes nowhere by more than N, in red, green or blue.
+- When a stencil has its turn, just the suggested pixels that keep to those two rules become solid.
+- A recut stencil's picture shows just its recut ink, and any that its scan has in the margin.
 
-That the right pixels are suggested in each round, and that the rounds go on until nothing is added, is only tested.
+That a recut closes gaps is only tested. So are the choice of pixels to suggest, and that the rounds go on until nothing is added.
 
-**Pale inks** (`omissions.is_pale`)
-- An ink is found to be pale just when its opacity isn't 0, and the plain version of a solid layer changes every channel of the paper by less than the contrast.
+**Pale inks** (src/omissions.stet)
+- An ink is found to be pale if its opacity doesn't round to 0 and a solid layer of it changes every channel of the paper by less than the contrast, and only then.
 
 ## What's checked at run time
 - The results' folder is the only place that the command writes.
