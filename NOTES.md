@@ -1,7 +1,7 @@
 # Notes
 
 ## Open questions
-- What should `--replace` do when the job itself is among the earlier results, as in `inkorder out/recut out --replace`? The ticket says that they all go, but that would destroy the stencils being proofed, against rule 1. So the run is refused with exit 1, and OUT is left as it was. The same goes if just the job's drawing or its job.json would be removed.
+None.
 
 ## Rules that must always hold
 1. The artist's stencils are never altered. Suggestions are written separately.
@@ -20,6 +20,7 @@
 14. After a run with `--replace` succeeds, the results in OUT are just those that it would have written to a new folder.
 15. Nothing but earlier results is ever removed or changed.
 16. A wrong command line or an unusable job leaves OUT as it was.
+17. A run that would remove one of its own job's files, even just the drawing or job.json, is refused with exit 1, and leaves OUT as it was.
 
 ## Other rules
 - Colors are mixed on their sRGB values, and an ink's color is the one that it has at full strength. No ink acts as a glaze that darkens what's beneath it.
