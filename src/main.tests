@@ -4,6 +4,7 @@ import file_details
 import json
 import random
 import server/scenarios { CommandResult, read_file, read_file_bytes, run_command }
+import ./ink { Ink }
 import ./maps { blue, red }
 import ./margins { Margin }
 import ./picture { Color, Picture, Sheet }
@@ -814,5 +815,50 @@ test "whatever fails while replacing, a folder with a report holds one whole run
 
     expect run_command("job out --replace -n 1").exit_code == 0
     expect without_drafts(files_in("out")) == after
+  })
+}
+
+const hidden_gaps = "Gaps may be hidden by these stencils, which cover nearly all of the print: "
+
+// Runs a job of 10 by 10 pixels, in opaque inks. Each stencil has one coverage on some columns.
+fn report_on_columns(stencils: [(Int, Int, u8)], fields: Str = "") -> Text {
+  sheet = Sheet { width: 10, height: 10 }
+  print = plain.Print {
+    sheet,
+    paper: [255; 3],
+    stencils: stencils.map(((first, end, coverage)) => plain.Stencil {
+      ink: Ink { color: [0; 3], opacity: 255 },
+      coverage: List.filled_by(sheet.area(), at => if first <= at % 10 < end {
+        coverage
+      } else {
+        0
+      }),
+    }),
+  }
+
+  write_job(print, print.proof([0, 1]), [0, 1], false, fields)
+  result = run_command("job out")
+  expect result.exit_code == 0
+  result.stdout
+}
+
+test "a stencil is named if it covers nine tenths of the print by over three quarters"
+    with scenarios {
+  (columns, coverage, fields, is_named): (Int, u8, Str, Bool) = each(
+    (9, 192, "", true),
+    (9, 191, "", false),
+    (8, 255, "", false),
+    (9, 192, `"margin": {"left": 1},`, false),
+  )
+
+  scenarios.run(main, autostart: false, () => {
+    report = report_on_columns([(0, 5, 255), (5, 10, 255), (0, columns, coverage)], fields)
+    expect report.cut_text("\n\n{hidden_gaps}").1 == if is_named { "s2\n" } else { none }
+  })
+}
+
+test "two stencils alone hide no gaps" with scenarios {
+  scenarios.run(main, autostart: false, () => {
+    expect not report_on_columns([(0, 10, 255), (0, 10, 255)]).contains(hidden_gaps)
   })
 }
