@@ -209,3 +209,17 @@ pub fn recut(original: Print, order: [Size], distance: Int, fixed: [Bool], limit
 pub fn change_at(print: Print, other: Print, order: [Size], pixel: Int) -> Int {
   contrast_of(color_at(print, order, pixel), color_at(other, order, pixel))
 }
+
+// The stencils that cover nearly all of the print, among three or more that show.
+pub fn coats(print: Print) -> List<Size> {
+  all: List<Size> = List.filled_by(print.stencils.size, index => index)
+  shown = all.filter(index => print.stencils[index].ink.opacity != 0)
+  covered = List
+    .filled_by(print.sheet.width * print.sheet.height, pixel => pixel)
+    .filter(pixel => shown.any(index => print.stencils[index].coverage[pixel] >= 192))
+  if shown.size < 3 or covered.is_empty() { return [] }
+  shown.filter(index => {
+    own = covered.count(pixel => print.stencils[index].coverage[pixel] >= 192)
+    F64(own) / F64(covered.size) >= 0.9
+  })
+}
