@@ -32,6 +32,7 @@ None.
 - What's transparent is uninked in a stencil, and is paper in the drawing.
 - One stencil slips at a time, against all the others, and none is rotated. To allow for two that slip in opposite directions, give twice the distance.
 - Gaps go by coverage, so even a pale ink beneath a seam closes it. An ink with an opacity of 0 neither opens nor closes one.
+- The caution about hidden gaps names stencils in job.json's order, whether or not any gap is hidden or found. Ink in the margin doesn't count.
 - A slip's gap needs ink all the way to the neighboring stencil, so a line of bare paper between two inks isn't a seam, unless their pixels touch across it at the corners. So a slanted line that's one pixel wide gets red on both sides.
 - A pixel that two soft edges each half cover loses just a quarter when one slips, so the middle of such a seam isn't marked, and it takes a slip of 2 to open it.
 - A suggested overlap is solid ink, under whatever is more than a quarter covered, so it can show through a light tint. A soft seam can need a second, smaller cut once the first is scanned. A recut goes on in rounds until one adds nothing, so it includes those.
@@ -41,7 +42,7 @@ None.
 - The warning about a crowded spot advises setting a margin.
 - Each round of a recut finds the overlaps once, and then takes the stencils from first printed to last. A pixel that's refused is tried again if a later round suggests it.
 - A recut's added pixels include those of a soft edge that were made solid.
-- The report's lines on blue marks are about the original stencils, even after a recut.
+- The report's lines on blue marks and on hidden gaps are about the original stencils, even after a recut.
 - recut/job.json lists the stencils in the job's own order, so they keep their numbers. It spells out every setting, including the defaults.
 - A scan's resolution is what its pHYs chunk says, or the first of them. Only its recut stencil and its cut map keep it.
 - A cut map leaves out the margin's ink, as an overlap map does.

@@ -56,6 +56,12 @@ A job's folder has job.json, the drawing and a scan of each stencil. The picture
 
 A slip opens a **gap** where it pulls one ink away from another, and bares more than a quarter of a pixel. The stencil that's printed first is the one to extend, under the later one. If that ink is translucent, the overlap will show as a faint line.
 
+Gaps go by coverage, so a **ground** or a **varnish** hides those that it lies under or over, though a slip would still show there. Straight after its part on gaps, the report names any stencil that covers nearly all of the print:
+
+    Gaps may be hidden by these stencils, which cover nearly all of the print: ground, varnish
+
+That means nine tenths of the pixels that any stencil covers, where to cover one is to ink it by more than three quarters (192 of 255). Stencils whose opacity rounds to 0 are ignored, and at least three have to remain. A smaller ground isn't named, though it hides gaps too. To see the hidden gaps, give a varnish an `opacity` of 0, or leave a ground out and make its color the `paper`'s.
+
 Where two stencils fall well short of each other, there's a line of paper before anything slips. That's blue in gaps.png, as is anything else that the drawing colors and the stencils leave bare, or nearly so.
 
 An ink is **pale** if a solid layer of it changes every channel of the paper by less than the `contrast`, unless its opacity rounds to 0. A bare seam in such an ink may get no mark, so the report ends by naming any:
@@ -182,7 +188,7 @@ Each step is proved by itself, from the pixels that it's given to the pixels tha
 - A gap always lies between two inks: the one that slips, and another that's within the slip's reach.
 - A pixel that no stencil inks is never red, though it may be blue.
 
-So a print with no red can still have a bare seam, where its stencils fall short of each other before anything slips. Blue is what shows those, and it can miss one in a pale ink or a light tint.
+So a print with no red can still have a bare seam, where its stencils fall short of each other before anything slips. Blue is what shows those, and it can miss one in a pale ink or a light tint. A seam over a ground or under a varnish isn't a gap by this rule either.
 
 **Recutting** (src/recutting.stet, src/stencil_writer.stet)
 - A recut only makes pixels solid, and never in a fixed stencil or where no stencil had any ink.
@@ -219,4 +225,5 @@ Most of these are compared with a second plain version, in src/plain.tests, on g
 - Which stencil should grow where, and the maps that show it. Cutting the suggested overlaps closes every gap between hard edges, and doesn't change a print in opaque inks.
 - Which slip is a stencil's worst, and the counts of pixels.
 - Marking in blue what has too little ink. A seam of bold inks that falls short is always red or blue, if the slip is wider than the scans' blur. A bare seam in one solid ink is blue unless that ink is pale.
+- Which stencils are named as covering nearly all of the print.
 - The warning about crowded spots, the report's words and the error messages.

@@ -93,9 +93,14 @@ test "so is one whose soft edge leaves a trace of ink in the line between them" 
   })
 }
 
+const hidden_gaps = "Gaps may be hidden by these stencils, which cover nearly all of the print: "
+
+// Once the sky has been extended under the hill, it covers all of the sample print.
+const recut_sample_ending = "slips of up to 2 pixels open no gaps.\n\n{hidden_gaps}sky\n"
+
 test "a stencil that's recut as suggested leaves no gaps" with scenarios {
   with_job(() => {
-    expect run_with_sky(".######.").stdout.ends_with("slips of up to 2 pixels open no gaps.\n")
+    expect run_with_sky(".######.").stdout.ends_with(recut_sample_ending)
     expect not colors_in("out/gaps.png").has(red)
     expect read_file_bytes("out/overlap-2-sky.png") is none
   })
@@ -409,7 +414,7 @@ test "a recut is saved as a job that the command can run" with scenarios {
     expect decoded("out/recut/3-hill.png").colors == [[255, 255, 255, 255, 255, 0, 0, 255]]
     expect read_file_bytes("out/recut/drawing.png") == read_file_bytes("job/drawing.png")
     expect run_command("out/recut again").stdout.ends_with(
-      "proof-1.png        0.00  sky, sun, hill\n\nIn the best order, slips of up to 2 pixels open no gaps.\n"
+      "proof-1.png        0.00  sky, sun, hill\n\nIn the best order, {recut_sample_ending}"
     )
   })
 }
@@ -607,7 +612,7 @@ test "of two recuts into one folder at once, just one succeeds" with scenarios {
     first = scenarios.start_command("job out --recut 0")
     second = scenarios.start_command("job out --recut 0")
     expect [first.wait_for_exit(1m), second.wait_for_exit(1m)] is [0, 1] | [1, 0]
-    expect run_command("out/recut again").stdout.ends_with("open no gaps.\n")
+    expect run_command("out/recut again").stdout.ends_with(recut_sample_ending)
   })
 }
 
@@ -818,8 +823,6 @@ test "whatever fails while replacing, a folder with a report holds one whole run
   })
 }
 
-const hidden_gaps = "Gaps may be hidden by these stencils, which cover nearly all of the print: "
-
 // Runs a job of 10 by 10 pixels, in opaque inks. Each stencil has one coverage on some columns.
 fn report_on_columns(stencils: [(Int, Int, u8)], fields: Str = "") -> Text {
   sheet = Sheet { width: 10, height: 10 }
@@ -860,5 +863,12 @@ test "a stencil is named if it covers nine tenths of the print by over three qua
 test "two stencils alone hide no gaps" with scenarios {
   scenarios.run(main, autostart: false, () => {
     expect not report_on_columns([(0, 10, 255), (0, 10, 255)]).contains(hidden_gaps)
+  })
+}
+
+test "the caution is about the original stencils, though a recut one covers everything"
+    with scenarios {
+  with_job(() => {
+    expect run_command("job out --recut 0").stdout.starts_with("{sample_report}\nRecut for")
   })
 }

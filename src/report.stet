@@ -1,6 +1,7 @@
 // Works out all that the command has to say about a job, in words and in pictures.
 import unicode
 import ./bands { Marks, Print }
+import ./coats
 import ./crowding
 import ./deflate
 import ./gaps { Gaps, Overlap, WorstSlip }
@@ -199,6 +200,12 @@ fn Report.describe_gaps(self) -> Text {
     + "These stencils need more overlap (red in their maps):\n{@describe_overlaps()}"
 }
 
+fn Report.describe_coats(self) -> Text? {
+  found = coats.find(@print)
+  if found.is_empty() { return none }
+  "Gaps may be hidden by these stencils, which cover nearly all of the print: {@names_of(found)}\n"
+}
+
 fn Report.describe_omissions(self) -> Text? {
   count = @proofs.omissions.count()
   if count == 0 { return none }
@@ -218,6 +225,7 @@ fn Report.describe_pale_inks(self) -> Text? {
 
 pub fn Report.describe(self, recut_section: Text?) -> Text {
   var sections: List<Text> = [@describe_orders(), @describe_gaps()]
+  if @describe_coats() is some(section) { sections.push(section) }
   if recut_section is some(section) { sections.push(section) }
   if @describe_omissions() is some(section) { sections.push(section) }
   if @describe_pale_inks() is some(section) { sections.push(section) }
