@@ -1,0 +1,92 @@
+# Makes jobs whose orders take a minute or more to compare, though no spot is crowded.
+import math
+import os
+import random
+import subprocess
+import threading
+
+from jobs import save_png, save_settings
+
+WARNING = (
+    "inkorder: warning: comparing orders is slow, and may take minutes or much longer."
+    " It helps to add sequences, or adjust a noisy scan's blank level.\n"
+)
+
+
+# A job on white paper. Each stencil has a color, and its coverage from 0 to 1 at some points.
+def save_job(job, side, opacity, stencils, drawing):
+    os.mkdir(job)
+    entries = []
+    for index, (color, coverage) in enumerate(stencils):
+        rows = [bytearray(b"\xff" * side) for _ in range(side)]
+        for (x, y), share in coverage.items():
+            rows[y][x] = 255 - round(255 * share)
+        save_png(f"{job}/{index}.png", side, rows)
+        entries.append({"name": f"ink{index}", "scan": f"{index}.png", "color": "#" + bytes(color).hex(), "opacity": opacity})
+    rows = [bytes(round(level) for x in range(side) for level in drawing.get((x, y), [255] * 3)) for y in range(side)]
+    save_png(f"{job}/drawing.png", side, rows)
+    save_settings(job, {"paper": "#ffffff", "drawing": "drawing.png", "stencils": entries})
+
+
+def square(left, top, size, side):
+    return [(x, y) for y in range(max(top, 0), min(top + size, side)) for x in range(max(left, 0), min(left + size, side))]
+
+
+def discs(centers, radius, side):
+    coverage = {}
+    for x, y in centers:
+        for point in square(x - radius, y - radius, 2 * radius, side):
+            coverage[point] = max(coverage.get(point, 0), min(1, (radius - math.dist(point, (x, y))) / 4))
+    return coverage
+
+
+def lay(drawing, color, opacity, coverage):
+    for point, share in coverage.items():
+        drawing[point] = [under + (over - under) * share * opacity for under, over in zip(drawing.get(point, [255] * 3), color)]
+
+
+# Sixteen stencils in one translucent gray.
+def grays(job, seed):
+    rng, stencils, drawing = random.Random(seed), [], {}
+    for _ in range(16):
+        stencils.append(([32] * 3, discs([(rng.randrange(600), rng.randrange(600)) for _ in range(5)], 50, 600)))
+        lay(drawing, [32] * 3, 0.3, stencils[-1][1])
+    save_job(job, 600, 0.3, stencils, drawing)
+
+
+# Squares in 24 colors, each cut a pixel too large.
+def patchwork(job, seed):
+    rng, drawing = random.Random(seed), {}
+    stencils = [([rng.randrange(256) for _ in range(3)], {}) for _ in range(24)]
+    for top in range(0, 600, 30):
+        for left in range(0, 600, 30):
+            color, coverage = stencils[rng.randrange(24)]
+            coverage.update(dict.fromkeys(square(left - 1, top - 1, 32, 600), 1))
+            lay(drawing, color, 0.8, dict.fromkeys(square(left, top, 30, 600), 1))
+    save_job(job, 600, 0.8, stencils, drawing)
+
+
+# Discs that overlap their neighbors, drawn in opaque paints that only roughly match the inks.
+def grid(job, count):
+    rng, side, drawing = random.Random(1), 40 * count + 40, {}
+    centers = [(x, y) for y in range(40, side, 40) for x in range(40, side, 40)]
+    stencils = [([rng.randrange(60, 196) for _ in range(3)], discs([center], 34, side)) for center in centers]
+    for color, coverage in rng.sample(stencils, len(stencils)):
+        lay(drawing, [level + rng.randint(-60, 60) for level in color], 1, coverage)
+    save_job(job, side, 0.7, stencils, drawing)
+
+
+def start(*arguments, **variables):
+    command = [os.environ["PROGRAM"], *arguments]
+    return subprocess.Popen(command, stdout=subprocess.PIPE, stderr=subprocess.PIPE, text=True, env=os.environ | variables)
+
+
+# Runs the command until it warns, or for so many seconds. Returns its first line on standard error.
+def kill_once_warned(*arguments, seconds=5, **variables):
+    with start(*arguments, **variables) as process:
+        timer = threading.Timer(seconds, process.kill)
+        timer.start()
+        line = process.stderr.readline()
+        timer.cancel()
+        process.kill()
+    return line

@@ -1,0 +1,12 @@
+#!/usr/bin/env python3
+# Runs jobs that are slow to order for different reasons, until each one warns.
+from slow_jobs import WARNING, grays, grid, kill_once_warned, patchwork
+
+grays("grays", 3)
+patchwork("patchwork", 1)
+grid("grid", 7)
+for job in ["grays", "patchwork", "grid"]:
+    assert kill_once_warned(job, f"{job}/out") == WARNING, job
+
+# The search mustn't keep the warning waiting on a single core, or in a recut.
+assert kill_once_warned("grays", "out", "--recut", "32", STET_CORES="1") == WARNING
