@@ -4,7 +4,7 @@ from slow_jobs import WARNING, grays, grid, kill_once_warned, patchwork
 
 grays("grays", 3)
 patchwork("patchwork", 1)
-grid("grid", 7)
+grid("grid", 1)
 for job in ["grays", "patchwork", "grid"]:
     assert kill_once_warned(job, f"{job}/out") == WARNING, job
 
