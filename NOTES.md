@@ -21,10 +21,12 @@ None.
 15. Nothing but earlier results is ever removed or changed.
 16. A wrong command line or an unusable job leaves OUT as it was.
 17. A run that would remove one of its own job's files, even just the drawing or job.json, is refused with exit 1, and leaves OUT as it was.
+18. Orders are never compared for over five seconds without a warning. A job that's ordered within a second doesn't get the one about slowness.
 
 ## Other rules
 - Colors are mixed on their sRGB values, and an ink's color is the one that it has at full strength. No ink acts as a glaze that darkens what's beneath it.
-- The search always runs to its end, in silence, however long that takes.
+- The search always runs to its end, however long that takes.
+- The time spent comparing orders includes looking for a crowded spot, but not reading the pictures, waiting for another run or proofing a recut's one order. If finding a crowded spot is itself slow, its warning follows the one about slowness.
 - Orders that layer every pixel the same way count as one, so there may be fewer proofs than were asked for. Among those, and among ties, the stencil that job.json lists first goes first.
 - Orders that differ only beneath an opaque ink count as different, so several proofs can be the same picture.
 - Opacity and coverage are rounded to 255ths, and each channel is rounded after each ink.

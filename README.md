@@ -144,7 +144,15 @@ A recut reads them all whole too. The fourteen stencils recut in about a second 
 
 The comparison is exact. Where many stencils overlap, as at a registration mark, it tries only the orders that the rest of the print hasn't ruled out. If the rest rules out few, it still slows down sharply: ten stencils that overlapped on one spot and nowhere else took a second and 310 MB, and each one more multiplies that by about their number. So the command warns of such a spot before it starts. Sequences cut the work down, and marks in the `margin` cost nothing.
 
-Dozens of stencils are quick to order if the drawing or the sequences settle their overlaps, as with colors under a key. But from about 35 that all overlap their neighbors, in inks that only roughly match the drawing, it can take a minute or much longer, and there's no warning of that.
+Dozens of stencils are quick to order if the drawing or the sequences settle their overlaps, as with colors under a key. But from about 35 that all overlap their neighbors, in inks that only roughly match the drawing, it can take a minute or much longer. So can nine grainy scans at the default levels, sixteen stencils in one translucent ink, or a patchwork of 24 colors.
+
+Whatever the cause, a run that has spent three seconds comparing orders says so on standard error, unless it has warned of a crowded spot. The search still runs to its end.
+
+    inkorder: warning: comparing orders is slow, and may take minutes or much longer. It helps to add sequences, or adjust a noisy scan's blank level.
+
+slow/orders.py checks that on jobs that are too slow for `stet test --scripts`:
+
+    PROGRAM=$PWD/tmp/inkorder slow/orders.py
 
 ## What's proved
 These hold for every print, of any size, whenever the command gets as far as an answer. "The plain version" is a slow formula for one pixel at a time, written apart from the code that it checks.
@@ -226,4 +234,5 @@ Most of these are compared with a second plain version, in src/plain.tests, on g
 - Which slip is a stencil's worst, and the counts of pixels.
 - Marking in blue what has too little ink. A seam of bold inks that falls short is always red or blue, if the slip is wider than the scans' blur. A bare seam in one solid ink is blue unless that ink is pale.
 - Which stencils are named as covering nearly all of the print.
-- The warning about crowded spots, the report's words and the error messages.
+- The warnings about crowded spots and slow comparisons, and that one comes within five seconds.
+- The report's words and the error messages.

@@ -4,6 +4,7 @@ import file_changes { SaveBatch, SaveOptions }
 import io
 import system
 import tasks
+import ./alarm
 import ./earlier
 import ./gaps
 import ./job { Job, Sources }
@@ -12,6 +13,7 @@ import ./proofing { Proofs }
 import ./recut_report { RecutReport }
 import ./recutting
 import ./report { Report }
+import ./search { Proposal }
 import ./stencil_writer
 
 // No file can be altered, since the only way that anything is written is as a new file.
@@ -40,8 +42,17 @@ claim before earlier.remove(_, _) {
 
 claim before earlier.remove(_, _) { job.load returned _ or job.load_with_sources returned _ }
 
+// Orders are only compared with the alarm set. A recut has just one, so there's none to compare.
+claim never uses search.best_orders except [compare_orders, save_recut]
+
 // Nine stencils that overlap have fewer orders than this, and ten have more.
 const many_orders = 1_000_000
+
+// A job that's ordered within one second mustn't be called slow, and one that takes five must.
+const patience = 3s
+
+const slow_warning = "comparing orders is slow, and may take minutes or much longer."
+  + " It helps to add sequences, or adjust a noisy scan's blank level."
 
 // A core goes on to other pictures while up to this many are being synced.
 const saves_per_core = 8
@@ -117,7 +128,9 @@ fn save_recut(before: Report, sources: Sources, limit: u8, out: Path) -> Text {
   save_job(recut, before.best_order(), sources, "{out}/{earlier.recut_folder}")
 
   // These are the steps that the command would take if it were run on that folder.
-  proofs = Proofs(recut, piles.survey_of(recut.print, sources.drawing, recut.contrast), 1)
+  survey = piles.survey_of(recut.print, sources.drawing, recut.contrast)
+  only_order = search.best_orders(recut.print, recut.rules, survey, 1)
+  proofs = Proofs(recut, survey, only_order)
   after = Report(recut, proofs, gaps.find(recut.print, proofs.best_order(), recut.slip))
   results = RecutReport(before, after, limit, sources.resolutions)
   figures = results.figures()
@@ -133,6 +146,19 @@ fn wait_for_turn(out: Path) -> io.Lock? {
   io.Folder.open_to_edit(out).lock() catch io.Error { reason: :unsupported, .. } { none }
 }
 
+// Looking for a crowded spot can be slow too, so that counts toward the time.
+fn compare_orders(loaded: Job, survey: Survey, count: Int) -> List<Proposal> {
+  claim proofing.starts_with_best(result, loaded, survey)
+  claim every proposal in result { loaded.rules.permit(proposal.order) }
+
+  alarm.warn_if_slow(
+    patience,
+    slow_warning,
+    () => report.crowding_warning(loaded, survey, many_orders),
+    () => search.best_orders(loaded.print, loaded.rules, survey, count),
+  )
+}
+
 // `save_more` is called once the usual pictures have been saved, and may add to the report.
 fn save_results<E>(
   loaded: Job,
@@ -145,12 +171,10 @@ fn save_results<E>(
   _turn = wait_for_turn(out)
   if options.replace { earlier.remove(out, loaded.files) }
 
-  if report.crowding_warning(loaded, survey, many_orders) is some(warning) {
-    io.print_error("inkorder: warning: {warning}")
-  }
+  proposals = compare_orders(loaded, survey, options.proofs)
+  proofs = Proofs(loaded, survey, proposals)
 
   // One file is saved before any other, so that of two runs into one folder, just one goes on.
-  proofs = Proofs(loaded, survey, options.proofs)
   (_, found) = tasks.all(
     () => save_picture(out, proofing.file_name(0), add => _ = proofs.write(0, add)),
     () => gaps.find(loaded.print, proofs.best_order(), loaded.slip),

@@ -1,4 +1,4 @@
-// Finds a job's best orders, and writes their proofs.
+// Writes the proofs of a job's best orders.
 part proofs/proofing
 
 import ./bands { Band, Marks, Print, band_rows, group_cells, has_bit }
@@ -6,7 +6,7 @@ import ./ink
 import ./job { Job }
 import ./layering
 import ./pens
-import ./picture { Color, Picture }
+import ./picture { Color, Picture, Sheet }
 import ./piles { Survey, plain_error }
 import ./png_writer { Encoder, Template, has_changes, has_pixel }
 import ./scenes { Layer, Scene }
@@ -28,7 +28,7 @@ pub type Proofs {
   }
 
 // Whether each proposal has its true error, and no permitted order is closer than the first.
-spec fn starts_with_best(proposals: [Proposal], job: Job, survey: Survey) -> Bool {
+pub spec fn starts_with_best(proposals: [Proposal], job: Job, survey: Survey) -> Bool {
   proposals.size > 0 and every drawing: Picture {
     if survey.is_of(job.print, drawing) {
       (every proposal in proposals {
@@ -43,22 +43,19 @@ spec fn starts_with_best(proposals: [Proposal], job: Job, survey: Survey) -> Boo
   }
 }
 
-// Returns the best orders and the omissions. The survey's memory is then free for the pictures.
-fn conclude(job: Job, take survey: Survey, count: Int) -> (List<Proposal>, Marks) {
-  claim starts_with_best(result.0, job, old survey)
+// Returns just the omissions. The survey's memory is then free for the pictures.
+fn omissions_in(take survey: Survey, sheet: Sheet) -> Marks { Marks.of(sheet, survey.omissions) }
 
-  proposals = search.best_orders(job.print, job.rules, survey, count)
-  (proposals, Marks.of(job.print.sheet, survey.omissions))
-}
-
-pub fn Proofs.new(job: Job, take survey: Survey, proof_count: Int) -> Proofs {
+pub fn Proofs.new(job: Job, take survey: Survey, take proposals: List<Proposal>) -> Proofs {
   require job.print.is_whole(), job.rules.stencil_count() == job.print.inks.size
+  proved require every proposal in proposals { job.rules.permit(proposal.order) }
+  proved require starts_with_best(proposals, job, survey)
   claim identical(result.print, job.print)
   claim every proposal in result.proposals { job.rules.permit(proposal.order) }
   claim starts_with_best(result.proposals, job, old survey)
 
   print = job.print
-  (proposals, omissions) = conclude(job, survey, proof_count)
+  omissions = omissions_in(survey, print.sheet)
   best = proposals.first() else panic("rules with no contradiction permit some order")
   Proofs { print, template: template_of(print, best.order), proposals, omissions }
 }

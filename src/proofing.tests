@@ -18,7 +18,8 @@ test "the files of other orders and of slips match the plain version" (seed: u32
   }
 
   drawing = samples.any_picture(edit rng, sheet)
-  proofs = Proofs(loaded, piles.survey_of(loaded.print, drawing, loaded.contrast), 2)
+  survey = piles.survey_of(loaded.print, drawing, loaded.contrast)
+  proofs = Proofs(loaded, survey, search.best_orders(loaded.print, loaded.rules, survey, 2))
   for rank, proposal in proofs.proposals {
     var file = List<u8>()
     _ = proofs.write(rank, bytes => file.extend(bytes))

@@ -4,6 +4,7 @@ import ./omissions { default_contrast }
 import ./picture { Sheet }
 import ./plain { Stencil }
 import ./samples
+import ./search
 import ./sequence { Rules }
 
 // Three stencils that all have a registration mark at the same place.
@@ -44,7 +45,8 @@ fn named_as_hiding(print: plain.Print) -> List<Size> {
     contrast: default_contrast,
   }
 
-  proofs = Proofs(job, piles.survey_of(job.print, print.proof([]), default_contrast), 1)
+  survey = piles.survey_of(job.print, print.proof([]), default_contrast)
+  proofs = Proofs(job, survey, search.best_orders(job.print, job.rules, survey, 1))
   text = Report(job, proofs, gaps.find(job.print, order, job.slip)).describe(none)
   names = text.cut_text("nearly all of the print: ").1 else return []
   names.lines()[0].split_text(", ").map(name => name.to_int() else panic("{name} isn't a stencil"))
