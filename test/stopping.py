@@ -1,0 +1,24 @@
+#!/usr/bin/env python3
+# Kills a run with --replace while it's comparing orders, in a folder that holds earlier results.
+import pathlib
+import shutil
+
+from jobs import EXAMPLE, run
+from slow_jobs import WARNING, grays, kill_once_warned
+
+
+def files_in(folder):
+    return {path: path.read_bytes() for path in pathlib.Path(folder).rglob("*") if path.is_file()}
+
+
+run(EXAMPLE, "out", "--recut", "32")
+before = files_in("out")
+assert len(before) == 26
+
+grays("grays", 1)
+assert kill_once_warned("grays", "out", "--replace") == WARNING
+assert files_in("out") == before
+
+# A run that would remove its own job is refused at once, and not after its search.
+shutil.copytree("grays", "out/recut", dirs_exist_ok=True)
+assert "would remove this file of the job" in kill_once_warned("out/recut", "out", "--replace")
