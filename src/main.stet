@@ -42,6 +42,9 @@ claim before earlier.remove(_, _) {
 
 claim before earlier.remove(_, _) { job.load returned _ or job.load_with_sources returned _ }
 
+// A run that ends before its orders are found removes nothing, however it ends.
+claim before earlier.remove(_, _) { search.best_orders returned _ }
+
 // Orders are only compared with the alarm set. A recut has just one, so there's none to compare.
 claim never uses search.best_orders except [compare_orders, save_recut]
 
