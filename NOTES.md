@@ -22,6 +22,7 @@ None.
 16. A wrong command line or an unusable job leaves OUT as it was.
 17. A run that would remove one of its own job's files, even just the drawing or job.json, is refused with exit 1, and leaves OUT as it was.
 18. Orders are never compared for over five seconds without a warning. A job that's ordered within a second doesn't get the one about slowness.
+19. A run that ends before its orders are found removes nothing.
 
 ## Other rules
 - Colors are mixed on their sRGB values, and an ink's color is the one that it has at full strength. No ink acts as a glaze that darkens what's beneath it.
@@ -52,5 +53,5 @@ None.
 - The number in a file's name, as in overlap-4-sea.png, is the stencil's place in job.json.
 - report.txt is removed first and saved last, so a folder that has it holds one whole run. A run that fails or is stopped in between doesn't bring the earlier results back.
 - Earlier results are known by their names alone, with the same capitals, and K in the digits 0 to 9. Only a regular file can be one, so a link stays whatever its name, and a link named recut is never followed.
-- Runs into one folder take turns, where the disk can lock a folder. Without `--replace`, the later run then fails.
+- Runs into one folder take turns, where the disk can lock a folder. A turn includes comparing the orders. Without `--replace`, the later run then fails.
 - A save that's killed may leave a hidden draft, whose name ends in .saving~. That isn't a result, so `--replace` leaves it.

@@ -117,7 +117,7 @@ Earlier results are the files with these names, where K is one or more digits, a
 
 **They all go,** even those that this run doesn't write again, and those that you've retouched. Everything else stays, such as notes, photographs, links and other folders. If something that stays is in a new result's way, the run names it and exits with 1.
 
-Nothing is removed until the job and its pictures have been read and found usable. report.txt is removed first and saved last, so a folder that has it holds one whole run.
+Nothing is removed until the job has been read and its orders have been compared, so a run that's stopped before then, or runs out of memory, leaves the earlier results whole. report.txt is removed first and saved last, so a folder that has it holds one whole run.
 
 A run is refused if it would remove one of its own job's files. So to proof tmp/recut/recut, give it another folder than tmp/recut, or copy it elsewhere first.
 
@@ -167,7 +167,7 @@ Each step is proved by itself, from the pixels that it's given to the pixels tha
 - Each gray in a scan becomes just the amount of ink that its `blank` and `solid` call for.
 
 **Replacing** (src/main.stet, src/earlier.stet)
-- Nothing is removed unless `--replace` was given, and the job has been read without a failure.
+- Nothing is removed unless `--replace` was given, the job has been read without a failure, and the search for its orders has finished.
 - Only what has one of the names under [Running again](#running-again) is removed, and recut/ itself if it's empty. A file of your own with such a name isn't safe.
 - Each of those names is recognized as a result's. That all such files then go is only tested.
 - No file is removed before a check that it isn't one of the job's own. That the check finds them, and so keeps a stencil that has a result's name, is only tested.

@@ -118,6 +118,11 @@ fn check_apart(out: Path, results: [Text], job_files: [Path]) {
   }
 }
 
+// Fails if `remove` would refuse, so that a run can find out before its slow work.
+pub fn check_removable(out: Path, job_files: [Path]) {
+  check_apart(out, find(io.Folder.open_to_read(out)), job_files)
+}
+
 // Removes all of the results, or none if the job's own files are among them.
 pub fn remove(out: Path, job_files: [Path]) {
   claim before io.Folder.remove(_, path, _) { is_listed_path(path) }

@@ -172,10 +172,11 @@ fn save_results<E>(
   out = options.out_folder.path()
   io.make_folders(out)
   _turn = wait_for_turn(out)
-  if options.replace { earlier.remove(out, loaded.files) }
+  if options.replace { earlier.check_removable(out, loaded.files) }
 
   proposals = compare_orders(loaded, survey, options.proofs)
   proofs = Proofs(loaded, survey, proposals)
+  if options.replace { earlier.remove(out, loaded.files) }
 
   // One file is saved before any other, so that of two runs into one folder, just one goes on.
   (_, found) = tasks.all(
