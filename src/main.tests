@@ -509,7 +509,7 @@ test "a blue seam isn't filled, and the recut is reported before it and pale ink
   })
 }
 
-test "a recut stencil and its map keep the scan's resolution" with scenarios {
+test "a recut stencil and its maps keep the scan's resolution" with scenarios {
   with_job(() => {
     for (name, contents) in samples.job_files() { scenarios.write_file("new-{name}", contents) }
     pixels = samples.packed([0, 255, 0, 0, 0, 0, 255, 255, 255])
@@ -522,7 +522,7 @@ test "a recut stencil and its map keep the scan's resolution" with scenarios {
     expect decoded("out/recut/2-sky.png").resolution == samples.at_300_dpi
     expect decoded("out/cut-2-sky.png").resolution == samples.at_300_dpi
     expect decoded("out/recut/1-sun.png").resolution is none
-    expect decoded("out/overlap-2-sky.png").resolution is none
+    expect decoded("out/overlap-2-sky.png").resolution == samples.at_300_dpi
   })
 }
 
