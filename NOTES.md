@@ -47,7 +47,7 @@ None.
 - A recut's added pixels include those of a soft edge that were made solid.
 - The report's lines on blue marks and on hidden gaps are about the original stencils, even after a recut.
 - recut/job.json lists the stencils in the job's own order, so they keep their numbers. It spells out every setting, including the defaults.
-- A scan's resolution is what its pHYs chunk says, or the first of them. Only its recut stencil and its cut map keep it.
+- A scan's resolution is what its pHYs chunk says, or the first of them. Only its overlap map, its recut stencil and its cut map keep it.
 - A cut map leaves out the margin's ink, as an overlap map does.
 - A job's pictures have to be inside its folder. A stencil's name can't be blank, be repeated, or have a slash or a control character, and an unknown field is refused.
 - The number in a file's name, as in overlap-4-sea.png, is the stencil's place in job.json.

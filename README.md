@@ -54,7 +54,7 @@ A job's folder has job.json, the drawing and a scan of each stencil. The picture
 - The optional `margin` leaves out the edges of the sheet, such as registration marks that will be taped over. Each side is a whole number of pixels, 0 if it's left out, and at least one pixel has to remain. In the margin no stencil has any ink, and the drawing is bare paper. The pictures keep their full size, the difference is still averaged over the whole sheet, and a slip may carry ink into the margin.
 - `contrast` is how much the drawing has to differ from the paper, in red, green or blue, for a pixel with little or no ink to be marked blue. It's a whole number from 1 to 255, and 64 by default. It never changes an order, a proof, a suggested overlap or what a recut adds.
 
-A slip opens a **gap** where it pulls one ink away from another, and bares more than a quarter of a pixel. The stencil that's printed first is the one to extend, under the later one. If that ink is translucent, the overlap will show as a faint line.
+A slip opens a **gap** where it pulls one ink away from another, and bares more than a quarter of a pixel. The stencil that's printed first is the one to extend, under the later one. If that ink is translucent, the overlap will show as a faint line. An overlap map keeps its scan's resolution, if the file gives one, so it prints at true size.
 
 Gaps go by coverage, so a **ground** or a **varnish** hides those that it lies under or over, though a slip would still show there. Straight after its part on gaps, the report names any stencil that covers nearly all of the print:
 

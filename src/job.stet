@@ -13,9 +13,11 @@ import ./scans { Levels }
 import ./sequence { Rules }
 import ./streaming
 
-// `names` has a name for each of the print's stencils. `slip` is the largest placement error.
+// `names` and `resolutions` have an item for each of the print's stencils. `slip` is the largest
+// placement error.
 pub data Job {
   names: List<Text>,
+  resolutions: List<Resolution?>,
   print: Print,
   rules: Rules,
   slip: Side,
@@ -128,16 +130,23 @@ fn JobFile.print_of(self, sheet: Sheet, take strips: List<List<bands.Strip>>) ->
 }
 
 // This is the slow way, which takes any PNG files and says what's wrong with them.
-fn JobFile.read_whole(self, folder: Path) -> (Print, Survey) {
+fn JobFile.read_whole(self, folder: Path) -> (Print, Survey, List<Resolution?>) {
   drawing = scans.to_drawing(read_scan(folder, @drawing), color_of(@paper), @margin)
   sheet = drawing.sheet
-  strips = cores.map(@stencils, entry => entry.strips(entry.read(folder, sheet), @margin))
+  stencils = cores.map(@stencils, entry => {
+    scan = entry.read(folder, sheet)
+    (entry.strips(scan, @margin), scan.resolution)
+  })
+
+  resolutions = stencils.map(stencil => stencil.1)
+  var strips = List<List<bands.Strip>>()
+  for (own, _) in take stencils { strips.push(own) }
   print = @print_of(sheet, strips)
   survey = piles.survey_of(print, drawing, @contrast)
-  (print, survey)
+  (print, survey, resolutions)
 }
 
-fn JobFile.stream(self, folder: Path) -> (Print, Survey) {
+fn JobFile.stream(self, folder: Path) -> (Print, Survey, List<Resolution?>) {
   stencils = @stencils.map(entry => streaming.Scan {
     path: path_of(folder, entry.scan),
     ink: entry.ink(),
@@ -170,6 +179,7 @@ fn JobFile.job_of(
   self,
   folder: Path,
   take names: List<Text>,
+  take resolutions: List<Resolution?>,
   take rules: Rules,
   take print: Print,
 ) -> Job {
@@ -177,7 +187,7 @@ fn JobFile.job_of(
     fail Invalid { message: "job.json: the margin leaves none of the {print.sheet} pixels" }
   }
 
-  Job { names, print, rules, slip: @slip, contrast: @contrast, files: @files(folder) }
+  Job { names, resolutions, print, rules, slip: @slip, contrast: @contrast, files: @files(folder) }
 }
 
 // Returns the job, and all that matters of its drawing.
@@ -185,8 +195,8 @@ pub fn load(folder: Path) -> (Job, Survey) {
   file = JobFile.read(folder)
   names = file.names()
   rules = file.rules(names)
-  (print, survey) = file.stream(folder) catch _ { file.read_whole(folder) }
-  (file.job_of(folder, names, rules, print), survey)
+  (print, survey, resolutions) = file.stream(folder) catch _ { file.read_whole(folder) }
+  (file.job_of(folder, names, resolutions, rules, print), survey)
 }
 
 // What a recut needs of a job's files. The `scanned` print still has its ink in the margin.
@@ -195,7 +205,6 @@ pub type Sources {
   pub readonly drawing_file: List<u8>,
   pub readonly drawing: Picture,
   pub readonly scanned: Print,
-  pub readonly resolutions: List<Resolution?>,
 }
 
 // Like `load`, but slower. It reads each file just once, so the sources always agree with the job.
@@ -213,9 +222,9 @@ pub fn load_with_sources(folder: Path) -> (Job, Survey, Sources) {
   print = file.print_of(drawing.sheet, stencils.map(stencil => stencil.0))
   scanned = file.print_of(drawing.sheet, stencils.map(stencil => stencil.1))
   resolutions = stencils.map(stencil => stencil.2)
-  job = file.job_of(folder, names, rules, print)
+  job = file.job_of(folder, names, resolutions, rules, print)
   survey = piles.survey_of(job.print, drawing, job.contrast)
-  (job, survey, Sources { file, drawing_file, drawing, scanned, resolutions })
+  (job, survey, Sources { file, drawing_file, drawing, scanned })
 }
 
 pub fn Sources.fixed(self) -> List<Bool> { @file.stencils.map(entry => entry.fixed) }

@@ -115,8 +115,7 @@ fn save_job(recut: Job, order: [Size], sources: Sources, folder: Path) {
   io.make_folders(folder)
   scans = List.filled_by(recut.names.size, stencil => "{recut.file_stem(stencil)}.png")
   save_each(scans.size, stencil => {
-    file =
-      stencil_writer.encode(recut.print, sources.scanned, stencil, sources.resolutions[stencil])
+    file = stencil_writer.encode(recut.print, sources.scanned, stencil, recut.resolutions[stencil])
     io.save_new("{folder}/{scans[stencil]}", file)
   })
 
@@ -135,7 +134,7 @@ fn save_recut(before: Report, sources: Sources, limit: u8, out: Path) -> Text {
   only_order = search.best_orders(recut.print, recut.rules, survey, 1)
   proofs = Proofs(recut, survey, only_order)
   after = Report(recut, proofs, gaps.find(recut.print, proofs.best_order(), recut.slip))
-  results = RecutReport(before, after, limit, sources.resolutions)
+  results = RecutReport(before, after, limit)
   figures = results.figures()
   save_each(figures.size, at => {
     save_picture(out, results.file_name(figures[at]), add => results.write(figures[at], add))

@@ -212,7 +212,8 @@ fn look_up(indexes: [u8], palette: [u8], alphas: [u8]?) -> List<List<u8>> {
   planes
 }
 
-fn read_resolution(chunk: [u8]) -> Resolution? {
+// Several pHYs chunks are read as one, joined together.
+pub fn read_resolution(chunk: [u8]) -> Resolution? {
   var resolution: Resolution = [0; 9]
   resolution.copy_from(try chunk.slice(0, resolution.size))
   resolution

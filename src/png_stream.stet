@@ -7,7 +7,7 @@ import io
 import ./adler { Adler }
 import ./inflate { Inflater, window_size }
 import ./picture { Sheet }
-import ./png { Decoded, Header }
+import ./png { Decoded, Header, Resolution }
 import ./wavefront { RowSize, margin }
 
 // One lane has the row above those that are read.
@@ -21,7 +21,14 @@ const most_expansion = 1032
 pub data Unusual {}
 
 // The chunk that's being read. Its next byte is at `at`, and it has `left` more.
-type Chunks { file: io.File, kind: List<u8>, at: Size, left: Size, checksum: u32 }
+type Chunks {
+  file: io.File,
+  kind: List<u8>,
+  at: Size,
+  left: Size,
+  checksum: u32,
+  physical: List<u8> = [],  // The contents of the pHYs chunks so far, until they give a resolution.
+}
 
 // `head` has the size and the kind of the chunk whose contents are next.
 fn Chunks.begin(edit self, head: [u8]) {
@@ -44,6 +51,10 @@ fn Chunks.read(edit self, edit buffer: [u8]) -> Size {
   wanted = size + if is_last { 4 } else { 12 }
   if @file.read_at(@at, edit buffer[..wanted]) < wanted { fail Unusual {} }
   @checksum = crc.crc32(@checksum, buffer[..size])
+  if @kind == "pHYs".bytes and png.read_resolution(@physical) is none {
+    @physical.extend(buffer[..size])
+  }
+
   @at += size
   @left -= size
   if @left > 0 { return size }
@@ -100,6 +111,9 @@ pub fn Stream.new(take file: io.File) -> Stream {
   stream.bit = 16
   stream
 }
+
+// Ask once the last row has been read, since the chunk may come after the pixels.
+pub fn Stream.resolution(self) -> Resolution? { png.read_resolution(@chunks.physical) }
 
 fn Stream.has_more_input(self) -> Bool { @chunks.kind == "IDAT".bytes }
 
@@ -179,7 +193,7 @@ simd fn copy_samples(row: [u8], depth: Int, count: Size, index: Size, edit out: 
   }
 }
 
-// Returns what `png.decode` would for a file of just these rows.
+// Returns what `png.decode` would for a file of just these rows, with no resolution.
 pub fn Rows.decoded(self) -> Decoded {
   Header { sheet, depth, color_type, .. } = @header
   var planes = List.filled_by(color_type.samples, index => {

@@ -16,7 +16,7 @@ fn streamed(file: [u8]) -> Decoded {
     if edit whole.alpha is some(alpha) { alpha.extend(more.alpha else []) }
   }
 
-  Decoded { ..whole, sheet: stream.header.sheet }
+  Decoded { ..whole, sheet: stream.header.sheet, resolution: stream.resolution() }
 }
 
 test "a scanner's file streams to what the whole reader gives" (seed: u32) {
@@ -30,6 +30,16 @@ test "so does one that's larger than the buffers" {
   var rng = random.new(1)
   file = samples.any_scan(edit rng, Sheet { width: 700, height: 2 * rows_at_once }, 8, 2)
   expect file.size > read_size and streamed(file) == png.decode(file)
+}
+
+test "so does its resolution, wherever that is in the file" {
+  pixels = ("IDAT", samples.packed(List.filled(66, u8(1))))
+  resolution = ("pHYs", copy samples.at_300_dpi[..])
+  other = ("pHYs", List.filled(9, u8(1)))
+  for chunks in [[resolution, pixels, other], [pixels, resolution, other]] {
+    file = samples.png_file(32, 2, 8, 0, chunks)
+    expect streamed(file).resolution == samples.at_300_dpi and streamed(file) == png.decode(file)
+  }
 }
 
 test "a file that's cut short or changed anywhere is left to the whole reader" {

@@ -11,6 +11,7 @@ test "the files of other orders and of slips match the plain version" (seed: u32
   var print = samples.any_blocky_print(edit rng, sheet, 4)
   loaded = Job {
     names: [],
+    resolutions: [],
     print: samples.banded(print),
     rules: Rules.none_for(4),
     slip: 1,

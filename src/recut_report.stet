@@ -2,31 +2,19 @@
 import parallel
 import unicode
 import ./bands { Marks }
-import ./png { Resolution }
 import ./recutting
 import ./report { Report }
 
-// `before` and `after` are about the job and its recut. The lists have an item for each stencil.
-pub type RecutReport {
-  before: read Report,
-  after: read Report,
-  limit: u8,
-  resolutions: [Resolution?],
-  additions: List<Marks>,
-}
+// `before` and `after` are about the job and its recut. Each stencil has its `additions`.
+pub type RecutReport { before: read Report, after: read Report, limit: u8, additions: List<Marks> }
 
 pub type Figure = proof | gaps | cut(stencil: Size)
 
-pub fn RecutReport.new(
-  before: Report,
-  after: Report,
-  limit: u8,
-  resolutions: [Resolution?],
-) -> RecutReport {
+pub fn RecutReport.new(before: Report, after: Report, limit: u8) -> RecutReport {
   (original, recut) = (before.job.print, after.job.print)
   additions =
     parallel.filled_by(original.inks.size, stencil => recutting.additions(original, recut, stencil))
-  RecutReport { before, after, limit, resolutions, additions }
+  RecutReport { before, after, limit, additions }
 }
 
 // Lists the stencils that grew, in printing order.
@@ -53,7 +41,7 @@ pub fn RecutReport.write<E>(self, figure: Figure, add: fn([u8]) fails E) {
   match figure {
     :proof => @after.write(:proof(0), add)
     :gaps => @after.write(:gaps, add)
-    :cut(stencil) => @before.write_map(stencil, @additions[stencil], @resolutions[stencil], add)
+    :cut(stencil) => @before.write_map(stencil, @additions[stencil], add)
   }
 }
 

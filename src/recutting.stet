@@ -402,7 +402,14 @@ pub fn recut_job(original: Job, order: [Size], found: Gaps, is_fixed: [Bool], li
   terms = Terms { original: original.print, order, limit }
   print = terms.recut(original.slip, found.overlaps, is_fixed)
   rules = Rules(order.size, [copy order]) catch _ { panic("an order doesn't contradict itself") }
-  Job { names: original.names, print, rules, slip: original.slip, contrast: original.contrast }
+  Job {
+    names: original.names,
+    resolutions: original.resolutions,
+    print,
+    rules,
+    slip: original.slip,
+    contrast: original.contrast,
+  }
 }
 
 // Returns the pixels at which a stencil has changed.

@@ -10,7 +10,6 @@ import ./maps
 import ./omissions
 import ./picture { Color }
 import ./piles { Survey }
-import ./png { Resolution }
 import ./png_writer { Encoder }
 import ./proofing { Proofs, Written }
 import ./scenes { Scene }
@@ -106,14 +105,8 @@ fn Report.show_map<E>(self, stencil: Size, marks: Marks, band: Size, show: fn(Sc
   show(maps.of_overlap(@print.bands[band][stencil], marks.strip(@print.sheet, band)))
 }
 
-// Writes a map of a stencil, with some pixels in red.
-pub fn Report.write_map<E>(
-  self,
-  stencil: Size,
-  marks: Marks,
-  resolution: Resolution?,
-  add: fn([u8]) fails E,
-) {
+// Writes a map of a stencil, with some pixels in red. It prints at the same size as the scan.
+pub fn Report.write_map<E>(self, stencil: Size, marks: Marks, add: fn([u8]) fails E) {
   var tally = deflate.Tally()
   for band in 0..@print.bands.size {
     @show_map(
@@ -125,7 +118,7 @@ pub fn Report.write_map<E>(
   }
 
   code = deflate.Code(tally)
-  var encoder = Encoder(@print.sheet, code, add, resolution)
+  var encoder = Encoder(@print.sheet, code, add, @job.resolutions[stencil])
   for band in 0..@print.bands.size {
     @show_map(stencil, marks, band, scene => encoder.add_band(scene, add))
   }
@@ -137,7 +130,7 @@ pub fn Report.write<E>(self, figure: Figure, add: fn([u8]) fails E) {
     :proof(rank) => _ = @proofs.write(rank, add)
     :gaps => _ = @write_gaps(add)
     :slip(stencil, slip) => _ = @proofs.write_slip(stencil, slip, add)
-    :overlap(stencil) => @write_map(stencil, @gaps.overlaps[stencil].marks, none, add)
+    :overlap(stencil) => @write_map(stencil, @gaps.overlaps[stencil].marks, add)
   }
 }
 

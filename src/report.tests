@@ -14,6 +14,7 @@ fn marked_job(sequences: [List<Size>]) -> (Job, Survey) {
   print = plain.Print { sheet: Sheet { width: 3, height: 2 }, paper: [255, 255, 255], stencils }
   job = Job {
     names: ["a", "b", "c"],
+    resolutions: [none, none, none],
     print: samples.banded(print),
     rules: Rules(3, sequences),
     slip: 1,
@@ -39,6 +40,7 @@ fn named_as_hiding(print: plain.Print) -> List<Size> {
   order: List<Size> = List.filled_by(print.stencils.size, stencil => stencil)
   job = Job {
     names: order.map(stencil => "{stencil}"),
+    resolutions: List.filled(order.size, none),
     print: samples.banded(print),
     rules: Rules(order.size, [order]),
     slip: 1,

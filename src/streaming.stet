@@ -11,6 +11,7 @@ import ./margins { Margin }
 import ./omissions { Contrast }
 import ./picture { Color }
 import ./piles { Drawing, Survey }
+import ./png { Resolution }
 import ./png_stream { Rows, Stream, Unusual }
 import ./scans { Levels }
 
@@ -27,6 +28,7 @@ type Agenda {
   bands: List<Band> = [],
   missing: List<Size> = [],  // How many strips each band still lacks.
   survey: Survey,
+  resolutions: List<Resolution?>,
 }
 
 locked port Desk = Agenda { next, put_back, put_strip, put_band, abandon, finish }
@@ -51,7 +53,11 @@ fn Agenda.is_ready(self, band: Size) -> Bool { @missing.get(band) == 0 }
 
 fn Agenda.put_back(edit self, take reader: Reader) {
   reader.band += 1
-  if reader.band < @band_count { @waiting.push(reader) }
+  if reader.band < @band_count {
+    @waiting.push(reader)
+  } else if reader.stencil is some(stencil) {
+    @resolutions[stencil] = reader.stream.resolution()
+  }
 }
 
 fn Agenda.put_strip(edit self, band: Size, stencil: Size, take strip: Strip) {
@@ -71,8 +77,8 @@ fn Agenda.put_band(edit self, band: Size, take strips: Band, take survey: Survey
 
 fn Agenda.abandon(edit self) { (@waiting, @band_count) = ([], 0) }
 
-fn Agenda.finish(edit self) -> (List<Band>, Survey) {
-  (@bands.take(), replace(edit @survey, Survey()))
+fn Agenda.finish(edit self) -> (List<Band>, Survey, List<Resolution?>) {
+  (@bands.take(), replace(edit @survey, Survey()), @resolutions.take())
 }
 
 // The margin is that of the rows' own band, here and in `survey_rows`.
@@ -150,7 +156,7 @@ pub fn load(
   margin: Margin,
   contrast: Contrast,
   core_count: Int,
-) -> (Print, Survey) {
+) -> (Print, Survey, List<Resolution?>) {
   var waiting: List<Reader> = [Reader { stream: open(drawing), stencil: none }]
   for stencil, scan in stencils { waiting.push(Reader { stream: open(scan.path), stencil }) }
   sheet = waiting[0].stream.header.sheet
@@ -158,8 +164,15 @@ pub fn load(
 
   print = Print.of_bands(sheet, paper, stencils.map(scan => scan.ink), [])
   levels = stencils.map(scan => scan.levels)
-  band_count = bands.band_count(sheet)
-  with Desk = Agenda { stencil_count: stencils.size, band_count, waiting, survey: Survey() } {
+  agenda = Agenda {
+    stencil_count: stencils.size,
+    band_count: bands.band_count(sheet),
+    waiting,
+    survey: Survey(),
+    resolutions: List.filled(stencils.size, none),
+  }
+
+  with Desk = take agenda {
     cores.each(min(core_count, stencils.size + 1), _ => {
       take_turns(print, levels, margin, contrast) catch _ {
         Desk.abandon()
@@ -167,7 +180,7 @@ pub fn load(
       }
     })
 
-    (all_bands, survey) = Desk.finish()
-    (Print.of_bands(sheet, paper, print.inks, all_bands), survey)
+    (all_bands, survey, resolutions) = Desk.finish()
+    (Print.of_bands(sheet, paper, print.inks, all_bands), survey, resolutions)
   }
 }

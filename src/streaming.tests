@@ -37,7 +37,7 @@ fn any_job(edit rng: random.Rng, sheet: Sheet, margin: Margin) -> (List<Scan>, P
   (stencils, print, piles.survey_of(print, drawing, contrast))
 }
 
-fn expect_same(streamed: (Print, Survey), print: Print, survey: Survey) {
+fn expect_same(streamed: (Print, Survey, List<Resolution?>), print: Print, survey: Survey) {
   expect streamed.0 == print
   expect streamed.1.omissions.sorted_by(mark => mark.place) == survey.omissions
   rules = Rules.none_for(3)
