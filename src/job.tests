@@ -43,6 +43,16 @@ test "a mistake in job.json is named" {
     == "job.json: there are no stencils"
 }
 
+test "a name of more than 200 bytes is refused before any picture is read" {
+  io.remove("job/drawing.png")
+  expect refusal(`"sun"`, json.quote(each("s".repeat(201), "海".repeat(67), "s".repeat(246))))
+    == `job.json: "stencils[0].name": can't be longer than 200 bytes of UTF-8`
+  expect refusal(
+    `"sun"`,
+    json.quote(each("s".repeat(200), "海".repeat(66) + "ab")),
+  ) fails io.Error { reason: :missing, .. }
+}
+
 // The same, once job.json has been given more fields.
 fn refusal_with(fields: Str) -> Text { refusal(`"paper"`, fields + `, "paper"`) }
 

@@ -1,0 +1,32 @@
+#!/usr/bin/env python3
+# Gives one of the example's stencils a long name, on a real disk.
+import os
+import pathlib
+import subprocess
+
+from jobs import copy_example, run, save_settings
+
+settings = copy_example("job")
+
+
+def rename_sea(name):
+    settings["stencils"][3]["name"] = name
+    save_settings("job", settings)
+
+
+def files_in(folder):
+    return {path: path.read_bytes() for path in pathlib.Path(folder).rglob("*") if path.is_file()}
+
+
+for name in ["s" * 200, "海" * 66 + "ab"]:
+    rename_sea(name)
+    run("job", "out", "--recut", "32", "--replace")
+    before = files_in("out")
+    assert len(before) == 26 and os.path.exists(f"out/overlap-4-{name}.png")
+
+for name in ["s" * 246, "s" * 201, "海" * 67]:
+    rename_sea(name)
+    command = [os.environ["PROGRAM"], "job", "out", "--recut", "32", "--replace"]
+    result = subprocess.run(command, capture_output=True, text=True)
+    assert files_in("out") == before, result
+    assert (result.returncode, result.stdout) == (1, "") and "200" in result.stderr, result
