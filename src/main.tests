@@ -909,3 +909,29 @@ test "the caution is about the original stencils, though a recut one covers ever
     expect run_command("job out --recut 0").stdout.starts_with("{sample_report}\nRecut for")
   })
 }
+
+type NameLength = Int where 1 <= it <= 300
+
+test "whatever a stencil is called, the run either saves it all or leaves the earlier results" (
+  length: NameLength,
+  seed: u32,
+) with scenarios {
+  set_time_limit(120s)
+  var rng = random.new(seed)
+  letters = ["s", "-", "é", "海", "🌊"].first_items(1 + rng.below(5))
+  var name = ""
+  while name.size < length { name.add(letters[rng.below(letters.size)]) }
+  with_earlier_results(() => {
+    before = files_in("out")
+    result =
+      run_with_json(samples.job_json.replace(`"sky"`, json.quote(name)), "--replace --recut 0")
+    if name.size <= 200 {
+      expect result.exit_code == 0
+      expect files_in("out").keys().sorted()
+        == before.keys().map(file => file.replace("sky", name)).sorted()
+    } else {
+      expect files_in("out") == before
+      expect result.exit_code == 1
+    }
+  })
+}
