@@ -46,6 +46,7 @@ A job's folder has job.json, the drawing and a scan of each stencil. The picture
 }
 ```
 
+- A `name` goes into the names of files, so it can have at most 200 bytes of UTF-8. That's 200 plain letters, and fewer in most other scripts.
 - `opacity` goes from 0 to 1, where the ink hides all that's beneath it.
 - `blank` and `solid` are the scan's gray levels for no ink and full ink, and grays between them are soft edges. They default to 255 and 0, so black prints. Move them inward for a real scan, or its noise will print. If the openings are light, make `solid` the higher.
 - A stencil with `"fixed": true`, such as a screen that's already exposed, is never recut. That affects nothing else.

@@ -44,10 +44,14 @@ fn is_name(text: Str) -> Bool {
 
 type HexColor = Text where parse_color(it) is not none, "must be a color such as #1f3a5c"
 type Name = Text where is_name(it), "can't be blank, or have a slash or a control character"
+
+// A file's name can have 255 bytes, and a result's adds more to its stencil's.
+type ShortName = Name where it.size <= 200, "can't be longer than 200 bytes of UTF-8"
+
 type Opacity = F64 where 0.0 <= it <= 1.0, "must be from 0 to 1"
 
 data StencilEntry {
-  name: Name,
+  name: ShortName,
   scan: Text,
   color: HexColor,
   opacity: Opacity,
