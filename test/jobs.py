@@ -32,6 +32,10 @@ def copy_example(job):
     return json.loads((EXAMPLE / "job.json").read_text())
 
 
+def files_in(folder):
+    return {path: path.read_bytes() for path in pathlib.Path(folder).rglob("*") if path.is_file()}
+
+
 # Returns the report of a run that has to succeed, with no warning.
 def run(*arguments):
     result = subprocess.run([os.environ["PROGRAM"], *arguments], capture_output=True, text=True)

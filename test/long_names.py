@@ -1,10 +1,9 @@
 #!/usr/bin/env python3
 # Gives one of the example's stencils a long name, on a real disk.
 import os
-import pathlib
 import subprocess
 
-from jobs import copy_example, run, save_settings
+from jobs import copy_example, files_in, run, save_settings
 
 settings = copy_example("job")
 
@@ -12,10 +11,6 @@ settings = copy_example("job")
 def rename_sea(name):
     settings["stencils"][3]["name"] = name
     save_settings("job", settings)
-
-
-def files_in(folder):
-    return {path: path.read_bytes() for path in pathlib.Path(folder).rglob("*") if path.is_file()}
 
 
 for name in ["s" * 200, "海" * 66 + "ab"]:

@@ -1,15 +1,9 @@
 #!/usr/bin/env python3
 # Kills a run with --replace while it's comparing orders, in a folder that holds earlier results.
-import pathlib
 import shutil
 
-from jobs import EXAMPLE, run
+from jobs import EXAMPLE, files_in, run
 from slow_jobs import WARNING, grays, kill_once_warned
-
-
-def files_in(folder):
-    return {path: path.read_bytes() for path in pathlib.Path(folder).rglob("*") if path.is_file()}
-
 
 run(EXAMPLE, "out", "--recut", "32")
 before = files_in("out")
