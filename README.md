@@ -118,7 +118,7 @@ Earlier results are the files with these names, where K is one or more digits, a
 
 **They all go,** even those that this run doesn't write again, and those that you've retouched. Everything else stays, such as notes, photographs, links and other folders. If something that stays is in a new result's way, the run names it and exits with 1.
 
-Nothing is removed until the job has been read and its orders have been compared, so a run that's stopped before then, or runs out of memory, leaves the earlier results whole. report.txt is removed first and saved last, so a folder that has it holds one whole run.
+Nothing is removed until the job has been read and its orders have been compared, so a run that's stopped or runs out of memory before then leaves the earlier results whole. report.txt is removed first and saved last, so a folder that has it holds one whole run.
 
 A run is refused if it would remove one of its own job's files. So to proof tmp/recut/recut, give it another folder than tmp/recut, or copy it elsewhere first.
 
