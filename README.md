@@ -51,7 +51,7 @@ A job's folder has job.json, the drawing and a scan of each stencil. The picture
 - `blank` and `solid` are the scan's gray levels for no ink and full ink, and grays between them are soft edges. They default to 255 and 0, so black prints. Move them inward for a real scan, or its noise will print. If the openings are light, make `solid` the higher.
 - A stencil with `"fixed": true`, such as a screen that's already exposed, is never recut. That affects nothing else.
 - Each of the optional `sequences` lists stencils that must be printed in that order. Others may come between them.
-- `slip` is the largest placement error in pixels, 2 by default. At 300 dpi, 6 is half a millimeter. Each stencil is tried at every position within that distance.
+- `slip` is the largest placement error in pixels, 2 by default. At 300 dpi, 6 is half a millimeter. Each stencil is tried at every position within that distance, while all the others stay put, and none is rotated. To allow for two that slip in opposite directions, give twice the distance.
 - The optional `margin` leaves out the edges of the sheet, such as registration marks that will be taped over. Each side is a whole number of pixels, 0 if it's left out, and at least one pixel has to remain. In the margin no stencil has any ink, and the drawing is bare paper. The pictures keep their full size, the difference is still averaged over the whole sheet, and a slip may carry ink into the margin.
 - `contrast` is how much the drawing has to differ from the paper, in red, green or blue, for a pixel with little or no ink to be marked blue. It's a whole number from 1 to 255, and 64 by default. It never changes an order, a proof, a suggested overlap or what a recut adds.
 
@@ -76,7 +76,7 @@ Cutting the suggested overlaps once can leave gaps, and some of them may show th
 
     tmp/inkorder example tmp/recut --recut 32
 
-The usual results are the same, and the report gains this:
+The usual results are still about the original stencils, and so are the report's lines on blue marks and hidden gaps. The report gains this:
 
     Recut for the best order, changing no pixel by more than 32 (recut-proof.png):
     Stencil  Pixels added  Map
@@ -118,7 +118,7 @@ Earlier results are the files with these names, where K is one or more digits, a
 
 **They all go,** even those that this run doesn't write again, and those that you've retouched. Everything else stays, such as notes, photographs, links and other folders. If something that stays is in a new result's way, the run names it and exits with 1.
 
-Nothing is removed until the job has been read and its orders have been compared, so a run that's stopped or runs out of memory before then leaves the earlier results whole. report.txt is removed first and saved last, so a folder that has it holds one whole run.
+Nothing is removed until the job has been read and its orders have been compared, so a run that's stopped or runs out of memory before then leaves the earlier results whole. report.txt is removed first and saved last, so a folder that has it holds one whole run. A run that fails or is stopped in between doesn't bring the earlier results back.
 
 A run is refused if it would remove one of its own job's files. So to proof tmp/recut/recut, give it another folder than tmp/recut, or copy it elsewhere first.
 
