@@ -1,8 +1,11 @@
 // Reads a job's folder, which has job.json and the pictures that it names.
+//
+// `load` streams the pictures if it can, and otherwise reads them whole. `load_with_sources` always
+// reads them whole, since a recut needs more of them than the job keeps.
 import cores
 import io
 import json { Json }
-import ./bands { Print }
+import ./bands { Print, Strip }
 import ./ink { Ink }
 import ./margins { Margin }
 import ./omissions { Contrast }
@@ -11,7 +14,7 @@ import ./piles { Survey }
 import ./png { Decoded, Resolution }
 import ./scans { Levels }
 import ./sequence { Rules }
-import ./streaming
+import ./streaming { Pictures }
 
 // `names` and `resolutions` have an item for each of the print's stencils. `slip` is the largest
 // placement error.
@@ -97,18 +100,6 @@ fn JobFile.rules(self, names: [Text]) -> Rules {
   }
 }
 
-fn path_of(folder: Path, name: Str) -> Path {
-  folder.resolve_inside(name) catch _ {
-    fail Invalid { message: "job.json: {json.quote(name)} isn't inside the job's folder" }
-  }
-}
-
-fn decode(name: Str, file: [u8]) -> Decoded {
-  png.decode(file) catch png.Damage(damage) { fail Invalid { message: "{name}: {damage.message}" } }
-}
-
-fn read_scan(folder: Path, name: Str) -> Decoded { decode(name, io.read(path_of(folder, name))) }
-
 fn StencilEntry.ink(self) -> Ink {
   opacity = (@opacity * 255.0).round().to_int() else panic("an Opacity is from 0 to 1")
   Ink { color: color_of(@color), opacity: u8(opacity) }
@@ -116,91 +107,124 @@ fn StencilEntry.ink(self) -> Ink {
 
 fn StencilEntry.levels(self) -> Levels { Levels { blank: @blank, solid: @solid } }
 
-fn StencilEntry.read(self, folder: Path, sheet: Sheet) -> Decoded {
-  scan = read_scan(folder, @scan)
-  if scan.sheet != sheet {
-    fail Invalid { message: "{@scan}: it's {scan.sheet} pixels, but the drawing is {sheet}" }
-  }
-
-  scan
-}
-
-fn StencilEntry.strips(self, scan: Decoded, margin: Margin) -> List<bands.Strip> {
+fn StencilEntry.strips(self, scan: Decoded, margin: Margin) -> List<Strip> {
   scans.to_strips(scan.sheet, scans.to_coverage(scan, @levels(), margin))
 }
 
-fn JobFile.print_of(self, sheet: Sheet, take strips: List<List<bands.Strip>>) -> Print {
-  Print(sheet, color_of(@paper), @stencils.map(entry => entry.ink()), strips)
+fn decode(name: Str, file: [u8]) -> Decoded {
+  png.decode(file) catch png.Damage(damage) { fail Invalid { message: "{name}: {damage.message}" } }
 }
 
-// This is the slow way, which takes any PNG files and says what's wrong with them.
-fn JobFile.read_whole(self, folder: Path) -> (Print, Survey, List<Resolution?>) {
-  drawing = scans.to_drawing(read_scan(folder, @drawing), color_of(@paper), @margin)
-  sheet = drawing.sheet
-  stencils = cores.map(@stencils, entry => {
-    scan = entry.read(folder, sheet)
-    (entry.strips(scan, @margin), scan.resolution)
-  })
+// A job whose job.json has been read and checked, but none of its pictures.
+type Plan { folder: Path, file: JobFile, names: List<Text>, rules: Rules }
 
-  resolutions = stencils.map(stencil => stencil.1)
-  var strips = List<List<bands.Strip>>()
-  for (own, _) in take stencils { strips.push(own) }
-  print = @print_of(sheet, strips)
-  survey = piles.survey_of(print, drawing, @contrast)
-  (print, survey, resolutions)
+fn Plan.read(folder: Path) -> Plan {
+  file = json.decode_strict<JobFile>(io.read("{folder}/job.json")) catch json.Error(e) {
+    fail Invalid { message: "job.json: {e}" }
+  }
+
+  names = file.names()
+  rules = file.rules(names)
+  Plan { folder, file, names, rules }
 }
 
-fn JobFile.stream(self, folder: Path) -> (Print, Survey, List<Resolution?>) {
-  stencils = @stencils.map(entry => streaming.Scan {
-    path: path_of(folder, entry.scan),
+fn Plan.path_of(self, name: Str) -> Path {
+  @folder.resolve_inside(name) catch _ {
+    fail Invalid { message: "job.json: {json.quote(name)} isn't inside the job's folder" }
+  }
+}
+
+fn Plan.files(self) -> List<Path> {
+  var files: List<Path> = ["{@folder}/job.json", @path_of(@file.drawing)]
+  for entry in @file.stencils { files.push(@path_of(entry.scan)) }
+  files
+}
+
+// This is the quick way, which takes only the usual kinds of PNG file.
+fn Plan.stream(self) -> Pictures {
+  stencils = @file.stencils.map(entry => streaming.Scan {
+    path: @path_of(entry.scan),
     ink: entry.ink(),
     levels: entry.levels(),
   })
 
   streaming.load(
-    color_of(@paper),
-    path_of(folder, @drawing),
+    color_of(@file.paper),
+    @path_of(@file.drawing),
     stencils,
-    @margin,
-    @contrast,
+    @file.margin,
+    @file.contrast,
     cores.count(),
   )
 }
 
-fn JobFile.read(folder: Path) -> JobFile {
-  json.decode_strict<JobFile>(io.read("{folder}/job.json")) catch json.Error(e) {
-    fail Invalid { message: "job.json: {e}" }
-  }
+// This is the slow way, which takes any PNG files and says what's wrong with them.
+fn Plan.read_whole(self) -> Pictures {
+  drawing = @drawing_in(@read_file(@file.drawing))
+  @pictures_of(drawing, @read_scans(drawing.sheet, keeps_unerased: false))
 }
 
-fn JobFile.files(self, folder: Path) -> List<Path> {
-  var files: List<Path> = ["{folder}/job.json", path_of(folder, @drawing)]
-  for entry in @stencils { files.push(path_of(folder, entry.scan)) }
-  files
+fn Plan.read_file(self, name: Str) -> List<u8> { io.read(@path_of(name)) }
+
+fn Plan.drawing_in(self, drawing_file: [u8]) -> Picture {
+  scans.to_drawing(decode(@file.drawing, drawing_file), color_of(@file.paper), @file.margin)
 }
 
-fn JobFile.job_of(
-  self,
-  folder: Path,
-  take names: List<Text>,
-  take resolutions: List<Resolution?>,
-  take rules: Rules,
-  take print: Print,
-) -> Job {
-  if @margin.leaves_no_pixel(print.sheet) {
+// The `unerased` strips still have their ink in the margin. Only a recut asks for them.
+type WholeScan { strips: List<Strip>, unerased: List<Strip>, resolution: Resolution? }
+
+fn Plan.read_scans(self, sheet: Sheet, keeps_unerased: Bool) -> List<WholeScan> {
+  cores.map(@file.stencils, entry => {
+    scan = decode(entry.scan, @read_file(entry.scan))
+    if scan.sheet != sheet {
+      fail Invalid { message: "{entry.scan}: it's {scan.sheet} pixels, but the drawing is {sheet}" }
+    }
+
+    WholeScan {
+      strips: entry.strips(scan, @file.margin),
+      unerased: if keeps_unerased { entry.strips(scan, Margin {}) } else { [] },
+      resolution: scan.resolution,
+    }
+  })
+}
+
+fn Plan.print_of(self, sheet: Sheet, take strips: List<List<Strip>>) -> Print {
+  Print(sheet, color_of(@file.paper), @file.stencils.map(entry => entry.ink()), strips)
+}
+
+fn Plan.pictures_of(self, drawing: Picture, take whole_scans: List<WholeScan>) -> Pictures {
+  resolutions = whole_scans.map(scan => scan.resolution)
+  var strips = List<List<Strip>>()
+  for scan in take whole_scans { strips.push(take scan.strips) }
+  print = @print_of(drawing.sheet, strips)
+  survey = piles.survey_of(print, drawing, @file.contrast)
+  Pictures { print, survey, resolutions }
+}
+
+fn Plan.job_of(self, take pictures: Pictures) -> (Job, Survey) {
+  Pictures { print, survey, resolutions } = take pictures
+  if @file.margin.leaves_no_pixel(print.sheet) {
     fail Invalid { message: "job.json: the margin leaves none of the {print.sheet} pixels" }
   }
 
-  Job { names, resolutions, print, rules, slip: @slip, contrast: @contrast, files: @files(folder) }
+  job = Job {
+    names: @names,
+    resolutions,
+    print,
+    rules: @rules,
+    slip: @file.slip,
+    contrast: @file.contrast,
+    files: @files(),
+  }
+
+  (job, survey)
 }
 
 // Returns the job, and all that matters of its drawing.
 pub fn load(folder: Path) -> (Job, Survey) {
-  file = JobFile.read(folder)
-  names = file.names()
-  rules = file.rules(names)
-  (print, survey, resolutions) = file.stream(folder) catch _ { file.read_whole(folder) }
-  (file.job_of(folder, names, resolutions, rules, print), survey)
+  plan = Plan.read(folder)
+  pictures = plan.stream() catch _ { plan.read_whole() }
+  plan.job_of(pictures)
 }
 
 // What a recut needs of a job's files. The `scanned` print still has its ink in the margin.
@@ -213,22 +237,13 @@ pub type Sources {
 
 // Like `load`, but slower. It reads each file just once, so the sources always agree with the job.
 pub fn load_with_sources(folder: Path) -> (Job, Survey, Sources) {
-  file = JobFile.read(folder)
-  names = file.names()
-  rules = file.rules(names)
-  drawing_file = io.read(path_of(folder, file.drawing))
-  drawing = scans.to_drawing(decode(file.drawing, drawing_file), color_of(file.paper), file.margin)
-  stencils = cores.map(file.stencils, entry => {
-    scan = entry.read(folder, drawing.sheet)
-    (entry.strips(scan, file.margin), entry.strips(scan, Margin {}), scan.resolution)
-  })
-
-  print = file.print_of(drawing.sheet, stencils.map(stencil => stencil.0))
-  scanned = file.print_of(drawing.sheet, stencils.map(stencil => stencil.1))
-  resolutions = stencils.map(stencil => stencil.2)
-  job = file.job_of(folder, names, resolutions, rules, print)
-  survey = piles.survey_of(job.print, drawing, job.contrast)
-  (job, survey, Sources { file, drawing_file, drawing, scanned })
+  plan = Plan.read(folder)
+  drawing_file = plan.read_file(plan.file.drawing)
+  drawing = plan.drawing_in(drawing_file)
+  whole_scans = plan.read_scans(drawing.sheet, keeps_unerased: true)
+  scanned = plan.print_of(drawing.sheet, whole_scans.map(scan => scan.unerased))
+  (job, survey) = plan.job_of(plan.pictures_of(drawing, whole_scans))
+  (job, survey, Sources { file: plan.file, drawing_file, drawing, scanned })
 }
 
 pub fn Sources.fixed(self) -> List<Bool> { @file.stencils.map(entry => entry.fixed) }

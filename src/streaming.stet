@@ -15,6 +15,10 @@ import ./png { Resolution }
 import ./png_stream { Rows, Stream, Unusual }
 import ./scans { Levels }
 
+// All that a job keeps of its pictures, whether they're streamed or read whole. The survey is all
+// that matters of the drawing, and each stencil has its scan's resolution.
+pub data Pictures { print: Print, survey: Survey, resolutions: List<Resolution?> }
+
 // A file, and the next band to be read from it. The drawing has no `stencil`.
 type Reader { stream: Stream, stencil: Size?, band: Size = 0 }
 
@@ -77,8 +81,13 @@ fn Agenda.put_band(edit self, band: Size, take strips: Band, take survey: Survey
 
 fn Agenda.abandon(edit self) { (@waiting, @band_count) = ([], 0) }
 
-fn Agenda.finish(edit self) -> (List<Band>, Survey, List<Resolution?>) {
-  (@bands.take(), replace(edit @survey, Survey()), @resolutions.take())
+// Gives the bands to a print that has none yet.
+fn Agenda.finish(edit self, print: Print) -> Pictures {
+  Pictures {
+    print: Print.of_bands(print.sheet, print.paper, print.inks, @bands.take()),
+    survey: replace(edit @survey, Survey()),
+    resolutions: @resolutions.take(),
+  }
 }
 
 // The margin is that of the rows' own band, here and in `survey_rows`.
@@ -156,7 +165,7 @@ pub fn load(
   margin: Margin,
   contrast: Contrast,
   core_count: Int,
-) -> (Print, Survey, List<Resolution?>) {
+) -> Pictures {
   var waiting: List<Reader> = [Reader { stream: open(drawing), stencil: none }]
   for stencil, scan in stencils { waiting.push(Reader { stream: open(scan.path), stencil }) }
   sheet = waiting[0].stream.header.sheet
@@ -180,7 +189,6 @@ pub fn load(
       }
     })
 
-    (all_bands, survey, resolutions) = Desk.finish()
-    (Print.of_bands(sheet, paper, print.inks, all_bands), survey, resolutions)
+    Desk.finish(print)
   }
 }

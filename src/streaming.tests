@@ -37,11 +37,11 @@ fn any_job(edit rng: random.Rng, sheet: Sheet, margin: Margin) -> (List<Scan>, P
   (stencils, print, piles.survey_of(print, drawing, contrast))
 }
 
-fn expect_same(streamed: (Print, Survey, List<Resolution?>), print: Print, survey: Survey) {
-  expect streamed.0 == print
-  expect streamed.1.omissions.sorted_by(mark => mark.place) == survey.omissions
+fn expect_same(streamed: Pictures, print: Print, survey: Survey) {
+  expect streamed.print == print
+  expect streamed.survey.omissions.sorted_by(mark => mark.place) == survey.omissions
   rules = Rules.none_for(3)
-  expect search.best_orders(print, rules, streamed.1, 6)
+  expect search.best_orders(print, rules, streamed.survey, 6)
     == search.best_orders(print, rules, survey, 6)
 }
 
