@@ -15,6 +15,7 @@ import ./recutting
 import ./report { Report }
 import ./search { Proposal }
 import ./stencil_writer
+import ./warnings
 
 // No file can be altered, since the only way that anything is written is as a new file.
 claim never uses files except [
@@ -47,15 +48,6 @@ claim before earlier.remove(_, _) { search.best_orders returned _ }
 
 // Orders are only compared with the alarm set. A recut has just one, so there's none to compare.
 claim never uses search.best_orders except [compare_orders, save_recut]
-
-// Nine stencils that overlap have fewer orders than this, and ten have more.
-const many_orders = 1_000_000
-
-// A job that's ordered within one second mustn't be called slow, and one that takes five must.
-const patience = 3s
-
-const slow_warning = "comparing orders is slow, and may take minutes or much longer."
-  + " It helps to add sequences, or adjust a noisy scan's blank level."
 
 // A core goes on to other pictures while up to this many are being synced.
 const saves_per_core = 8
@@ -154,9 +146,9 @@ fn compare_orders(loaded: Job, survey: Survey, count: Int) -> List<Proposal> {
   claim every proposal in result { loaded.rules.permit(proposal.order) }
 
   alarm.warn_if_slow(
-    patience,
-    slow_warning,
-    () => report.crowding_warning(loaded, survey, many_orders),
+    warnings.patience,
+    warnings.slow,
+    () => warnings.crowded(loaded, survey),
     () => search.best_orders(loaded.print, loaded.rules, survey, count),
   )
 }

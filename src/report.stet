@@ -2,18 +2,15 @@
 import unicode
 import ./bands { Marks, Print }
 import ./coats
-import ./crowding
 import ./deflate
 import ./gaps { Gaps, Overlap, WorstSlip }
 import ./job { Job }
 import ./maps
 import ./omissions
 import ./picture { Color }
-import ./piles { Survey }
 import ./png_writer { Encoder }
 import ./proofing { Proofs, Written }
 import ./scenes { Scene }
-import ./sequence { Rules }
 import ./slips { Slip }
 
 pub type Report {
@@ -229,17 +226,4 @@ pub fn Report.new(job: Job, proofs: Proofs, take found: Gaps) -> Report {
   proved require identical(proofs.print, job.print)
 
   Report { job, print: job.print, proofs, gaps: found }
-}
-
-// Warns if the stencils that ink some pixel can be printed in more than `limit` orders, since the
-// search may have to try them all.
-pub fn crowding_warning(job: Job, survey: Survey, limit: Size) -> Text? {
-  deepest = try survey.piles.max_by(pile => pile.stencils.size)
-  if not Rules.none_for(deepest.stencils.size).permit_more_than(limit) { return none }
-  crowd = try crowding.find(job.print, job.rules, limit)
-  "{crowd.stencil_count} stencils overlap at x={crowd.x}, y={crowd.y}"
-    + " in over {limit.with_commas()} permitted orders,"
-    + " so this may be very slow or run out of memory."
-    + " It helps to add sequences, set a margin to leave out registration marks,"
-    + " or adjust a noisy scan's blank level."
 }
