@@ -1,6 +1,5 @@
 import cli
-import cores
-import file_changes { SaveBatch, SaveOptions }
+import file_changes { SaveBatch }
 import io
 import system
 import tasks
@@ -13,8 +12,8 @@ import ./proofing { Proofs }
 import ./recut_report { RecutReport }
 import ./recutting
 import ./report { Report }
+import ./saving
 import ./search { Proposal }
-import ./stencil_writer
 import ./warnings
 
 // No file can be altered, since the only way that anything is written is as a new file.
@@ -49,12 +48,6 @@ claim before earlier.remove(_, _) { search.best_orders returned _ }
 // Orders are only compared with the alarm set. A recut has just one, so there's none to compare.
 claim never uses search.best_orders except [compare_orders, save_recut]
 
-// A core goes on to other pictures while up to this many are being synced.
-const saves_per_core = 8
-
-// More would only wait for the disk, and might open more files than the system allows.
-const most_saving_cores = 8
-
 type ProofCount = Int where it >= 1
 
 // Proofs a stencil print in different ink orders. JOB is a folder with job.json and the scans. The
@@ -73,53 +66,10 @@ Options is cli.Cli {
 
 data NotEmpty {}
 
-// This is `io.save_new`, for a file that's never all in memory.
-fn save_picture(out: Path, name: Str, fill: fn(fn([u8]) fails io.Error) fails io.Error) {
-  folder = io.Folder.open_to_edit(out)
-  as_new = SaveOptions { mode: 0o666, overwrite: :nothing }
-  file_changes.save_many((edit batch) => batch.stage(folder, name, as_new, fill))
-}
-
-type Numbers { left: List<Int> }
-
-fn Numbers.next(edit self) -> Int? { @left.pop() }
-
-locked port Unsaved = Numbers { next }
-
-// Calls `save` with each number below `count`, from 0 up, on several cores.
-fn save_each(count: Size, save: concurrent fn(Int) fails io.Error) {
-  with Unsaved = Numbers { left: List.filled_by(count, at => at).reversed() } {
-    cores.each(min(count, min(cores.count(), most_saving_cores)), _ => {
-      _ = tasks.map_index(saves_per_core, _ => {
-        while Unsaved.next() is some(at) { save(at) }
-      })
-    })
-  }
-}
-
-// Saves a recut job as a folder that the command can run.
-fn save_job(recut: Job, order: [Size], sources: Sources, folder: Path) {
-  // A link would put the stencils in some other folder.
-  if io.stat_no_follow(folder) is some(found) and found.kind != :folder {
-    fail io.error(folder, :exists)
-  }
-
-  io.make_folders(folder)
-  scans = List.filled_by(recut.names.size, stencil => "{recut.file_stem(stencil)}.png")
-  save_each(scans.size, stencil => {
-    file = stencil_writer.encode(recut.print, sources.scanned, stencil, recut.resolutions[stencil])
-    io.save_new("{folder}/{scans[stencil]}", file)
-  })
-
-  drawing = "drawing.png"
-  io.save_new("{folder}/{drawing}", sources.drawing_file)
-  io.save_new("{folder}/job.json", sources.job_json(drawing, scans, order))
-}
-
 // Returns the report's section on the recut.
 fn save_recut(before: Report, sources: Sources, limit: u8, out: Path) -> Text {
   recut = recutting.recut_job(before.job, before.best_order(), before.gaps, sources.fixed(), limit)
-  save_job(recut, before.best_order(), sources, "{out}/{earlier.recut_folder}")
+  saving.save_job(recut, before.best_order(), sources, "{out}/{earlier.recut_folder}")
 
   // These are the steps that the command would take if it were run on that folder.
   survey = piles.survey_of(recut.print, sources.drawing, recut.contrast)
@@ -127,17 +77,8 @@ fn save_recut(before: Report, sources: Sources, limit: u8, out: Path) -> Text {
   proofs = Proofs(recut, survey, only_order)
   after = Report(recut, proofs, gaps.find(recut.print, proofs.best_order(), recut.slip))
   results = RecutReport(before, after, limit)
-  figures = results.figures()
-  save_each(figures.size, at => {
-    save_picture(out, results.file_name(figures[at]), add => results.write(figures[at], add))
-  })
-
+  saving.save_figures(out, results, results.figures())
   results.describe()
-}
-
-// Every run holds this while it saves, or one that replaces could remove half of another's results.
-fn wait_for_turn(out: Path) -> io.Lock? {
-  io.Folder.open_to_edit(out).lock() catch io.Error { reason: :unsupported, .. } { none }
 }
 
 // Looking for a crowded spot can be slow too, so that counts toward the time.
@@ -162,7 +103,7 @@ fn save_results<E>(
 ) {
   out = options.out_folder.path()
   io.make_folders(out)
-  _turn = wait_for_turn(out)
+  _turn = saving.wait_for_turn(out)
   if options.replace { earlier.check_removable(out, loaded.files) }
 
   proposals = compare_orders(loaded, survey, options.proofs)
@@ -171,16 +112,12 @@ fn save_results<E>(
 
   // One file is saved before any other, so that of two runs into one folder, just one goes on.
   (_, found) = tasks.all(
-    () => save_picture(out, proofing.file_name(0), add => _ = proofs.write(0, add)),
+    () => saving.save_picture(out, proofing.file_name(0), add => _ = proofs.write(0, add)),
     () => gaps.find(loaded.print, proofs.best_order(), loaded.slip),
   )
 
   results = Report(loaded, proofs, found)
-  figures = results.later_figures()
-  save_each(figures.size, at => {
-    save_picture(out, results.file_name(figures[at]), add => results.write(figures[at], add))
-  })
-
+  saving.save_figures(out, results, results.later_figures())
   text = results.describe(save_more(results))
 
   // This comes last, so a folder that has the report has everything.

@@ -3,7 +3,7 @@ import parallel
 import unicode
 import ./bands { Marks }
 import ./recutting
-import ./report { Report }
+import ./report { Illustrated, Report }
 
 // `before` and `after` are about the job and its recut. Each stencil has its `additions`.
 pub type RecutReport { before: read Report, after: read Report, limit: u8, additions: List<Marks> }
@@ -28,20 +28,21 @@ pub fn RecutReport.figures(self) -> List<Figure> {
   figures
 }
 
-pub fn RecutReport.file_name(self, figure: Figure) -> Text {
-  match figure {
-    :proof => "recut-proof.png"
-    :gaps => "recut-gaps.png"
-    :cut(stencil) => "cut-{@before.job.file_stem(stencil)}.png"
+pub RecutReport is Illustrated {
+  fn file_name(self, figure: Figure) -> Text {
+    match figure {
+      :proof => "recut-proof.png"
+      :gaps => "recut-gaps.png"
+      :cut(stencil) => "cut-{@before.job.file_stem(stencil)}.png"
+    }
   }
-}
 
-// Passes a figure's PNG file to `add`, a piece at a time.
-pub fn RecutReport.write<E>(self, figure: Figure, add: fn([u8]) fails E) {
-  match figure {
-    :proof => @after.write(:proof(0), add)
-    :gaps => @after.write(:gaps, add)
-    :cut(stencil) => @before.write_map(stencil, @additions[stencil], add)
+  fn write<E>(self, figure: Figure, add: fn([u8]) fails E) {
+    match figure {
+      :proof => @after.write(:proof(0), add)
+      :gaps => @after.write(:gaps, add)
+      :cut(stencil) => @before.write_map(stencil, @additions[stencil], add)
+    }
   }
 }
 

@@ -13,6 +13,15 @@ import ./proofing { Proofs, Written }
 import ./scenes { Scene }
 import ./slips { Slip }
 
+// A report of any kind that has pictures.
+pub trait Illustrated {
+  type Figure
+  file_name(self, figure: Self.Figure) -> Text
+
+  // Passes a figure's PNG file to `add`, a piece at a time.
+  write<E>(self, figure: Self.Figure, add: fn([u8]) fails E) fails E
+}
+
 pub type Report {
   pub readonly job: read Job,
   print: read Print,
@@ -26,12 +35,23 @@ pub type Figure = proof(rank: Int) | gaps | slip(stencil: Size, slip: Slip) | ov
 
 pub fn Report.best_order(self) -> [Size] { @proofs.best_order() }
 
-pub fn Report.file_name(self, figure: Figure) -> Text {
-  match figure {
-    :proof(rank) => proofing.file_name(rank)
-    :gaps => "gaps.png"
-    :slip(stencil, _) => "slip-{@job.file_stem(stencil)}.png"
-    :overlap(stencil) => "overlap-{@job.file_stem(stencil)}.png"
+pub Report is Illustrated {
+  fn file_name(self, figure: Figure) -> Text {
+    match figure {
+      :proof(rank) => proofing.file_name(rank)
+      :gaps => "gaps.png"
+      :slip(stencil, _) => "slip-{@job.file_stem(stencil)}.png"
+      :overlap(stencil) => "overlap-{@job.file_stem(stencil)}.png"
+    }
+  }
+
+  fn write<E>(self, figure: Figure, add: fn([u8]) fails E) {
+    match figure {
+      :proof(rank) => _ = @proofs.write(rank, add)
+      :gaps => _ = @write_gaps(add)
+      :slip(stencil, slip) => _ = @proofs.write_slip(stencil, slip, add)
+      :overlap(stencil) => @write_map(stencil, @gaps.overlaps[stencil].marks, add)
+    }
   }
 }
 
@@ -118,16 +138,6 @@ pub fn Report.write_map<E>(self, stencil: Size, marks: Marks, add: fn([u8]) fail
   var encoder = Encoder(@print.sheet, code, add, @job.resolutions[stencil])
   for band in 0..@print.bands.size {
     @show_map(stencil, marks, band, scene => encoder.add_band(scene, add))
-  }
-}
-
-// Passes a figure's PNG file to `add`, a piece at a time.
-pub fn Report.write<E>(self, figure: Figure, add: fn([u8]) fails E) {
-  match figure {
-    :proof(rank) => _ = @proofs.write(rank, add)
-    :gaps => _ = @write_gaps(add)
-    :slip(stencil, slip) => _ = @proofs.write_slip(stencil, slip, add)
-    :overlap(stencil) => @write_map(stencil, @gaps.overlaps[stencil].marks, add)
   }
 }
 
