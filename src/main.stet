@@ -66,19 +66,47 @@ Options is cli.Cli {
 
 data NotEmpty {}
 
-// Returns the report's section on the recut.
-fn save_recut(before: Report, sources: Sources, limit: u8, out: Path) -> Text {
-  recut = recutting.recut_job(before.job, before.best_order(), before.gaps, sources.fixed(), limit)
-  saving.save_job(recut, before.best_order(), sources, "{out}/{earlier.recut_folder}")
+// What `--recut` asks for, with all that it needs of the job's files.
+type RecutRequest { limit: u8, sources: Sources }
 
-  // These are the steps that the command would take if it were run on that folder.
-  survey = piles.survey_of(recut.print, sources.drawing, recut.contrast)
-  only_order = search.best_orders(recut.print, recut.rules, survey, 1)
-  proofs = Proofs(recut, survey, only_order)
-  after = Report(recut, proofs, gaps.find(recut.print, proofs.best_order(), recut.slip))
-  results = RecutReport(before, after, limit)
-  saving.save_figures(out, results, results.figures())
-  results.describe()
+// The order of these steps is what keeps a printer's earlier results safe.
+fn run(options: Options) {
+  // Whatever can refuse the run, or take long, comes before anything is removed.
+  out = options.out_folder.path()
+  if not options.replace { check_empty(out) }
+  (loaded, survey, recut_request) = read_job(options)
+  io.make_folders(out)
+  _turn = saving.wait_for_turn(out)
+  if options.replace { earlier.check_removable(out, loaded.files) }
+  proposals = compare_orders(loaded, survey, options.proofs)
+  proofs = Proofs(loaded, survey, proposals)
+
+  if options.replace { earlier.remove(out, loaded.files) }
+
+  results = save_proofs_and_maps(loaded, proofs, out)
+  text = match recut_request {
+    some(request) => save_recut(results, request, out)
+    none => results.describe()
+  }
+
+  // This comes last, so a folder that has the report has everything.
+  io.save_new("{out}/{earlier.report_name}", text)
+  io.with_stdout(add => add(text))
+}
+
+fn check_empty(out: Path) {
+  if io.exists(out) and not io.list_names(out).is_empty() { fail NotEmpty {} }
+}
+
+fn read_job(options: Options) -> (Job, Survey, RecutRequest?) {
+  folder = options.job_folder.path()
+  if options.recut is some(limit) {
+    (loaded, survey, sources) = job.load_with_sources(folder)
+    (loaded, survey, RecutRequest { limit, sources })
+  } else {
+    (loaded, survey) = job.load(folder)
+    (loaded, survey, none)
+  }
 }
 
 // Looking for a crowded spot can be slow too, so that counts toward the time.
@@ -94,21 +122,9 @@ fn compare_orders(loaded: Job, survey: Survey, count: Int) -> List<Proposal> {
   )
 }
 
-// `save_more` is called once the usual pictures have been saved, and may add to the report.
-fn save_results<E>(
-  loaded: Job,
-  take survey: Survey,
-  options: Options,
-  save_more: fn(Report) -> Text? fails E,
-) {
-  out = options.out_folder.path()
-  io.make_folders(out)
-  _turn = saving.wait_for_turn(out)
-  if options.replace { earlier.check_removable(out, loaded.files) }
-
-  proposals = compare_orders(loaded, survey, options.proofs)
-  proofs = Proofs(loaded, survey, proposals)
-  if options.replace { earlier.remove(out, loaded.files) }
+// The gaps are found while the best proof is being saved, so this returns the report on them.
+fn save_proofs_and_maps(loaded: Job, proofs: Proofs, out: Path) -> Report {
+  proved require identical(proofs.print, loaded.print)
 
   // One file is saved before any other, so that of two runs into one folder, just one goes on.
   (_, found) = tasks.all(
@@ -118,26 +134,23 @@ fn save_results<E>(
 
   results = Report(loaded, proofs, found)
   saving.save_figures(out, results, results.later_figures())
-  text = results.describe(save_more(results))
-
-  // This comes last, so a folder that has the report has everything.
-  io.save_new("{out}/{earlier.report_name}", text)
-  io.with_stdout(add => add(text))
+  results
 }
 
-fn run(options: Options) {
-  (folder, out) = (options.job_folder.path(), options.out_folder.path())
-  if not options.replace and io.exists(out) and not io.list_names(out).is_empty() {
-    fail NotEmpty {}
-  }
+// Recuts the stencils, and saves them with their pictures. Returns the whole run's report.
+fn save_recut(before: Report, request: RecutRequest, out: Path) -> Text {
+  RecutRequest { limit, sources } = request
+  recut = recutting.recut_job(before.job, before.best_order(), before.gaps, sources.fixed(), limit)
+  saving.save_job(recut, before.best_order(), sources, "{out}/{earlier.recut_folder}")
 
-  if options.recut is some(limit) {
-    (loaded, survey, sources) = job.load_with_sources(folder)
-    save_results(loaded, survey, options, results => save_recut(results, sources, limit, out))
-  } else {
-    (loaded, survey) = job.load(folder)
-    save_results(loaded, survey, options, _ => none)
-  }
+  // These are the steps that the command would take if it were run on that folder.
+  survey = piles.survey_of(recut.print, sources.drawing, recut.contrast)
+  only_order = search.best_orders(recut.print, recut.rules, survey, 1)
+  proofs = Proofs(recut, survey, only_order)
+  after = Report(recut, proofs, gaps.find(recut.print, proofs.best_order(), recut.slip))
+  results = RecutReport(before, after, limit)
+  saving.save_figures(out, results, results.figures())
+  results.describe()
 }
 
 fn main() -> u8 {

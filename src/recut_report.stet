@@ -61,10 +61,15 @@ fn RecutReport.describe_additions(self) -> Text {
   unicode.format_table(rows, [:left, :right])
 }
 
-pub fn RecutReport.describe(self) -> Text {
+fn RecutReport.describe_recut(self) -> Text {
   "Recut for the best order, changing no pixel by more than {@limit} ({@file_name(:proof)}):\n"
     + @describe_additions()
     + "Gap pixels: {@before.gap_count().with_commas()} before,"
     + " {@after.gap_count().with_commas()} after (red in {@file_name(:gaps)}).\n"
     + "Difference: {@before.difference(0)} before, {@after.difference(0)} after.\n"
+}
+
+// Returns the original job's report, with a section on the recut.
+pub fn RecutReport.describe(self) -> Text {
+  (@before.opening_sections() + [@describe_recut()] + @before.closing_sections()).join("\n")
 }

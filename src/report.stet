@@ -223,14 +223,22 @@ fn Report.describe_pale_inks(self) -> Text? {
   "Bare seams may go unmarked in these pale inks (try a lower \"contrast\"): {@names_of(pale)}\n"
 }
 
-pub fn Report.describe(self, recut_section: Text?) -> Text {
+// The sections on the orders, and on the gaps that slips would open.
+pub fn Report.opening_sections(self) -> List<Text> {
   var sections: List<Text> = [@describe_orders(), @describe_gaps()]
   if @describe_coats() is some(section) { sections.push(section) }
-  if recut_section is some(section) { sections.push(section) }
+  sections
+}
+
+// Those on seams that are bare before anything slips.
+pub fn Report.closing_sections(self) -> List<Text> {
+  var sections = List<Text>()
   if @describe_omissions() is some(section) { sections.push(section) }
   if @describe_pale_inks() is some(section) { sections.push(section) }
-  sections.join("\n")
+  sections
 }
+
+pub fn Report.describe(self) -> Text { (@opening_sections() + @closing_sections()).join("\n") }
 
 pub fn Report.new(job: Job, proofs: Proofs, take found: Gaps) -> Report {
   proved require identical(proofs.print, job.print)

@@ -21,7 +21,7 @@ fn named_as_hiding(print: plain.Print) -> List<Size> {
 
   survey = piles.survey_of(job.print, print.proof([]), default_contrast)
   proofs = Proofs(job, survey, search.best_orders(job.print, job.rules, survey, 1))
-  text = Report(job, proofs, gaps.find(job.print, order, job.slip)).describe(none)
+  text = Report(job, proofs, gaps.find(job.print, order, job.slip)).describe()
   names = text.cut_text("nearly all of the print: ").1 else return []
   names.lines()[0].split_text(", ").map(name => name.to_int() else panic("{name} isn't a stencil"))
 }
