@@ -9,7 +9,7 @@ import ./pens
 import ./picture { Color, Picture, Sheet }
 import ./piles { Survey, plain_error }
 import ./png_writer { Encoder, Template, has_changes, has_pixel }
-import ./scenes { Layer, Scene }
+import ./scenes { Scene }
 import ./search { Proposal }
 import ./sequence { comes_before, is_order_of, turn_of }
 import ./slips { Slip }
@@ -238,7 +238,8 @@ pub fn Proofs.write_slip<E>(self, stencil: Size, slip: Slip, add: fn([u8]) fails
     }
 
     moved = slip.moved(@print, stencil, band)
-    scene = with_moved(@print, @best_order(), band, stencil, proof_only(slip), moved)
+    scene = scenes.of_proof_with(@print, @best_order(), band, stencil, moved)
+    proof shows_slip(scene, @print, best, stencil, slip, band, moved)
     changed = moved.differences(strips[stencil])
     proof differences_are_enough(
       @print,
@@ -255,43 +256,4 @@ pub fn Proofs.write_slip<E>(self, stencil: Size, slip: Slip, add: fn([u8]) fails
   }
 
   encoder.rows
-}
-
-// Shows one band of a proof, with a stencil that has been `moved` by a slip.
-fn with_moved(
-  print: Print,
-  order: [Size],
-  band: Size,
-  stencil: Size,
-  slip: ProofOnly<Slip>,
-  moved: bands.Strip,
-) -> Scene {
-  require band < print.bands.size
-  proved require is_order_of(order, print.inks.size) and is_moved(moved, print, stencil, slip, band)
-  claim every y in 0..bands.row_count(print.sheet, band) {
-    every x in 0..print.sheet.width {
-      result.color(print.sheet.width, x, y)
-        == slipped_color(print, order, stencil, slip, x, band * band_rows + y)
-    }
-  }
-
-  position = order.find(stencil) else panic("an order has every stencil")
-  var scene = scenes.of_proof(print, order, band)
-  scene.layers[position] = Layer { ink: print.inks[stencil], strip: moved }
-  prove every y in 0..bands.row_count(print.sheet, band) {
-    every x in 0..print.sheet.width {
-      scene.color(print.sheet.width, x, y)
-        == slipped_color(print, order, stencil, slip, x, band * band_rows + y)
-    }
-  } by {
-    scenes.color_by_dabs(
-      scene,
-      print.sheet.width,
-      x,
-      y,
-      slipped_dabs(print, order, stencil, slip, x, band * band_rows + y),
-    )
-  }
-
-  scene
 }

@@ -4,10 +4,10 @@ part proofs/recutting
 import masks { Lane32, Lane64 }
 import ./bands { Band, Cell, Colors, Mark, Marks, Print, Strip, cell_size, group_cells, has_bit }
 import ./gaps { Gaps, Overlap }
-import ./ink { Dab }
+import ./ink
 import ./job { Job }
 import ./picture { Color, Sheet, Side }
-import ./scenes { Layer, Painter, Scene }
+import ./scenes { Painter, Scene, dabs_with }
 import ./sequence { Rules, is_order_of }
 
 // No channel of any pixel may end up further than `limit` from the original's proof in this order.
@@ -15,20 +15,6 @@ type Terms { original: read Print, order: [Size], limit: u8 }
 
 pub spec fn is_close(color: Color, other: Color, limit: Int) -> Bool {
   every channel in 0..3 { -limit <= color[channel] - other[channel] <= limit }
-}
-
-// The inks on one pixel, if a stencil had some other coverage there.
-spec fn dabs_with(
-  print: Print,
-  order: [Size],
-  stencil: Size,
-  coverage: u8,
-  x: Int,
-  y: Int,
-) -> [Dab] {
-  order.map(next => {
-    if next == stencil { Dab { ..print.dab(next, x, y), coverage } } else { print.dab(next, x, y) }
-  })
 }
 
 // The plain version: whether a stencil may become solid at a pixel.
@@ -125,42 +111,6 @@ inline fn filled_cell(cell: Cell, pixels: u32) -> Cell {
   }
 
   more
-}
-
-// Shows one band of a proof, with another strip in place of a stencil's own.
-fn scene_with(print: Print, order: [Size], band: Size, stencil: Size, strip: Strip) -> Scene {
-  require band < print.bands.size
-  proved require is_order_of(order, print.inks.size) and strip.width == print.sheet.width
-  claim every y in 0..bands.row_count(print.sheet, band) {
-    every x in 0..print.sheet.width {
-      result.color(print.sheet.width, x, y) == ink.plainly_laid(
-        print.paper,
-        dabs_with(print, order, stencil, strip.coverage(x, y), x, band * bands.band_rows + y),
-      )
-    }
-  }
-
-  position = order.find(stencil) else panic("an order has every stencil")
-  var scene = scenes.of_proof(print, order, band)
-  scene.layers[position] = Layer { ink: print.inks[stencil], strip }
-  prove every y in 0..bands.row_count(print.sheet, band) {
-    every x in 0..print.sheet.width {
-      scene.color(print.sheet.width, x, y) == ink.plainly_laid(
-        print.paper,
-        dabs_with(print, order, stencil, strip.coverage(x, y), x, band * bands.band_rows + y),
-      )
-    }
-  } by {
-    scenes.color_by_dabs(
-      scene,
-      print.sheet.width,
-      x,
-      y,
-      dabs_with(print, order, stencil, strip.coverage(x, y), x, band * bands.band_rows + y),
-    )
-  }
-
-  scene
 }
 
 // One band of the `originals` and their `best` proof, and of a `trial` of some suggested pixels.
@@ -261,7 +211,7 @@ fn Terms.extended(self, print: Print, stencil: Size, band: Size, suggested: Mark
   comparison = Comparison {
     originals: @original.bands[band],
     best: scenes.of_proof(@original, @order, band),
-    trial: scene_with(print, @order, band, stencil, solid),
+    trial: scenes.of_proof_with(print, @order, band, stencil, solid),
     limit: @limit,
   }
 

@@ -1,9 +1,10 @@
 // Draws a picture a cell at a time, so that only the cells where it changes need to be drawn.
 import masks { Lane32, Lane64 }
-import ./bands { Colors, Strip, cell_size, group_cells, group_size, has_bit }
+import ./bands { Colors, Print, Strip, cell_size, group_cells, group_size, has_bit }
 import ./ink { Dab, Ink, Level }
 import ./picture { Color, Sheet, Side }
 import ./scans
+import ./sequence { is_order_of }
 
 // One stencil's ink, on one band.
 pub data Layer { ink: Ink, strip: read Strip }
@@ -267,7 +268,7 @@ pub inline fn Scene.changes(self, number: Size) -> u64 {
 }
 
 // Shows one band of the sheet once the stencils in `order` have been printed.
-pub fn of_proof(print: bands.Print, order: [Size], band: Size) -> Scene {
+pub fn of_proof(print: Print, order: [Size], band: Size) -> Scene {
   require band < print.bands.size
   claim result.paper == print.paper and not result.is_faded and result.marks.is_empty()
   claim result.layers.size == order.size
@@ -311,14 +312,70 @@ pub fn of_proof(print: bands.Print, order: [Size], band: Size) -> Scene {
   scene
 }
 
-pub spec fn Layer.is_of(self, print: bands.Print, stencil: Size, band: Size) -> Bool {
+// The inks on one pixel, if a stencil had some other coverage there.
+pub spec fn dabs_with(
+  print: Print,
+  order: [Size],
+  stencil: Size,
+  coverage: u8,
+  x: Int,
+  y: Int,
+) -> [Dab] {
+  order.map(next => {
+    if next == stencil { Dab { ..print.dab(next, x, y), coverage } } else { print.dab(next, x, y) }
+  })
+}
+
+// The same as `of_proof`, with another strip in place of a stencil's own.
+pub fn of_proof_with(
+  print: Print,
+  order: [Size],
+  band: Size,
+  stencil: Size,
+  strip: Strip,
+) -> Scene {
+  require band < print.bands.size
+  proved require is_order_of(order, print.inks.size) and strip.width == print.sheet.width
+  claim every y in 0..bands.row_count(print.sheet, band) {
+    every x in 0..print.sheet.width {
+      result.color(print.sheet.width, x, y) == ink.plainly_laid(
+        print.paper,
+        dabs_with(print, order, stencil, strip.coverage(x, y), x, band * bands.band_rows + y),
+      )
+    }
+  }
+
+  position = order.find(stencil) else panic("an order has every stencil")
+  var scene = of_proof(print, order, band)
+  scene.layers[position] = Layer { ink: print.inks[stencil], strip }
+  prove every y in 0..bands.row_count(print.sheet, band) {
+    every x in 0..print.sheet.width {
+      scene.color(print.sheet.width, x, y) == ink.plainly_laid(
+        print.paper,
+        dabs_with(print, order, stencil, strip.coverage(x, y), x, band * bands.band_rows + y),
+      )
+    }
+  } by {
+    color_by_dabs(
+      scene,
+      print.sheet.width,
+      x,
+      y,
+      dabs_with(print, order, stencil, strip.coverage(x, y), x, band * bands.band_rows + y),
+    )
+  }
+
+  scene
+}
+
+pub spec fn Layer.is_of(self, print: Print, stencil: Size, band: Size) -> Bool {
   require band < print.bands.size, stencil < print.inks.size
 
   @ink == print.inks[stencil] and identical(@strip, print.bands[band][stencil])
 }
 
 // A proof's pixel is what its layers' coverage there makes it.
-pub proof fn color_by_dabs(scene: Scene, width: Side, x: Int, row: Int, dabs: [Dab]) {
+proof fn color_by_dabs(scene: Scene, width: Side, x: Int, row: Int, dabs: [Dab]) {
   require 0 <= x < width, not scene.is_faded, scene.marks.is_empty(), dabs.size == scene.layers.size
   require every at, layer in scene.layers {
     layer.strip.width == width

@@ -92,6 +92,42 @@ spec fn is_moved(moved: bands.Strip, print: Print, stencil: Size, slip: Slip, ba
     }
 }
 
+// A scene that has the moved strip in the stencil's place shows the plain version of the slip.
+proof fn shows_slip(
+  scene: Scene,
+  print: Print,
+  order: [Size],
+  stencil: Size,
+  slip: Slip,
+  band: Size,
+  moved: bands.Strip,
+) {
+  (width, top) = (print.sheet.width, band * band_rows)
+
+  require band < print.bands.size, is_moved(moved, print, stencil, slip, band)
+  require every y in 0..bands.row_count(print.sheet, band) {
+    every x in 0..width {
+      scene.color(width, x, y) == ink.plainly_laid(
+        print.paper,
+        scenes.dabs_with(print, order, stencil, moved.coverage(x, y), x, top + y),
+      )
+    }
+  }
+
+  claim every y in 0..bands.row_count(print.sheet, band) {
+    every x in 0..width {
+      scene.color(width, x, y) == slipped_color(print, order, stencil, slip, x, top + y)
+    }
+  }
+
+  prove every y in 0..bands.row_count(print.sheet, band) {
+    every x in 0..width {
+      scenes.dabs_with(print, order, stencil, moved.coverage(x, y), x, top + y)
+        == slipped_dabs(print, order, stencil, slip, x, top + y)
+    }
+  }
+}
+
 proof fn difference_is_changed(cells: [u64], one: bands.Strip, other: bands.Strip, x: Int, y: Int) {
   require one.has_differences(other, cells), one.width == other.width
   claim one.coverage(x, y) == other.coverage(x, y) or has_change(cells, one.width, x, y)
