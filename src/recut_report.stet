@@ -41,7 +41,7 @@ pub RecutReport is Illustrated {
     match figure {
       :proof => @after.write(:proof(0), add)
       :gaps => @after.write(:gaps, add)
-      :cut(stencil) => @before.write_map(stencil, @additions[stencil], add)
+      :cut(stencil) => _ = @before.write_map(:stencil(stencil, @additions[stencil]), add)
     }
   }
 }

@@ -48,9 +48,9 @@ pub Report is Illustrated {
   fn write<E>(self, figure: Figure, add: fn([u8]) fails E) {
     match figure {
       :proof(rank) => _ = @proofs.write(rank, add)
-      :gaps => _ = @write_gaps(add)
+      :gaps => _ = @write_map(:gaps, add)
       :slip(stencil, slip) => _ = @proofs.write_slip(stencil, slip, add)
-      :overlap(stencil) => @write_map(stencil, @gaps.overlaps[stencil].marks, add)
+      :overlap(stencil) => _ = @write_map(:stencil(stencil, @gaps.overlaps[stencil].marks), add)
     }
   }
 }
@@ -77,12 +77,29 @@ spec fn Report.gap_color(self, x: Size, y: Size) -> Color {
   maps.gap_color(printed, @gaps.marks.has(sheet, x, y), @proofs.omissions.has(sheet, x, y))
 }
 
-fn Report.write_gaps<E>(self, add: fn([u8]) fails E) -> Written {
+// A map shows either the gaps in the best proof, or one stencil with some pixels in red.
+pub type Subject = gaps | stencil(stencil: Size, marks: read Marks)
+
+// A scene borrows the strips of its marks, so it's passed to `show` while they last.
+inline fn Report.show_map<E>(self, subject: Subject, band: Size, show: fn(Scene) fails E) {
+  match subject {
+    :gaps => {
+      (opened, omitted) =
+        (@gaps.marks.strip(@print.sheet, band), @proofs.omissions.strip(@print.sheet, band))
+      show(maps.of_gaps(scenes.of_proof(@print, @best_order(), band), opened, omitted))
+    }
+    :stencil(stencil, marks) =>
+      show(maps.of_overlap(@print.bands[band][stencil], marks.strip(@print.sheet, band)))
+  }
+}
+
+// It goes over the map twice: to choose a code for the file, and then to write it.
+pub fn Report.write_map<E>(self, subject: Subject, add: fn([u8]) fails E) -> Written {
   spec sheet = @print.sheet
   require @print.is_whole()
 
   // The map shows the gaps that were found, and no others.
-  claim if succeeds {
+  claim if succeeds and subject is :gaps {
     result.size == sheet.height and every y, row in result {
       row.size == sheet.width and every x, color in row { color == @gap_color(x, y) }
     }
@@ -90,55 +107,32 @@ fn Report.write_gaps<E>(self, add: fn([u8]) fails E) -> Written {
 
   var tally = deflate.Tally()
   for band in 0..@print.bands.size {
-    (opened, omitted) =
-      (@gaps.marks.strip(@print.sheet, band), @proofs.omissions.strip(@print.sheet, band))
-    map = maps.of_gaps(scenes.of_proof(@print, @best_order(), band), opened, omitted)
-    png_writer.sample(@print.sheet, band, map, edit tally)
+    @show_map(subject, band, map => png_writer.sample(@print.sheet, band, map, edit tally))
   }
 
+  // A stencil's map prints at the same size as its scan.
+  resolution = if subject is :stencil(stencil, _) { @job.resolutions[stencil] } else { none }
   code = deflate.Code(tally)
-  var encoder = Encoder(@print.sheet, code, add)
+  var encoder = Encoder(@print.sheet, code, add, resolution)
   for band in 0..@print.bands.size {
     invariant encoder.sheet == sheet
       and encoder.band == band
       and encoder.rows.size == min(band * bands.band_rows, sheet.height)
 
-    (opened, omitted) =
-      (@gaps.marks.strip(@print.sheet, band), @proofs.omissions.strip(@print.sheet, band))
-    map = maps.of_gaps(scenes.of_proof(@print, @best_order(), band), opened, omitted)
-    prove every y in 0..bands.row_count(sheet, band) {
-      every x in 0..sheet.width {
-        map.color(sheet.width, x, y) == @gap_color(x, band * bands.band_rows + y)
+    @show_map(subject, band, map => {
+      prove if subject is :gaps {
+        every y in 0..bands.row_count(sheet, band) {
+          every x in 0..sheet.width {
+            map.color(sheet.width, x, y) == @gap_color(x, band * bands.band_rows + y)
+          }
+        }
       }
-    }
 
-    encoder.add_band(map, add)
+      encoder.add_band(map, add)
+    })
   }
 
   encoder.rows
-}
-
-fn Report.show_map<E>(self, stencil: Size, marks: Marks, band: Size, show: fn(Scene) fails E) {
-  show(maps.of_overlap(@print.bands[band][stencil], marks.strip(@print.sheet, band)))
-}
-
-// Writes a map of a stencil, with some pixels in red. It prints at the same size as the scan.
-pub fn Report.write_map<E>(self, stencil: Size, marks: Marks, add: fn([u8]) fails E) {
-  var tally = deflate.Tally()
-  for band in 0..@print.bands.size {
-    @show_map(
-      stencil,
-      marks,
-      band,
-      scene => png_writer.sample(@print.sheet, band, scene, edit tally),
-    )
-  }
-
-  code = deflate.Code(tally)
-  var encoder = Encoder(@print.sheet, code, add, @job.resolutions[stencil])
-  for band in 0..@print.bands.size {
-    @show_map(stencil, marks, band, scene => encoder.add_band(scene, add))
-  }
 }
 
 fn Report.names_of(self, stencils: [Size]) -> Text {
