@@ -147,16 +147,16 @@ fn Lane.new(print: Print, reach: Reach, across: Size) -> Lane {
 // A band's rows are from `top` up to `bottom`, and their sources' from `first` up to `end`.
 type Reach { first: Size, top: Size, bottom: Size, end: Size } where first <= top <= bottom <= end
 
-// Returns whether a stencil may have ink within `margin` cells of a column, and whether it may have
-// a source there.
-fn look_near(lanes: [Lane], stencil: Size, column: Size, margin: Size) -> (Bool, Bool) {
-  claim every near in column - margin..column + margin + 1 {
+// Returns whether a stencil may have ink within `side_cells` cells of a column, and whether it may
+// have a source there.
+fn look_near(lanes: [Lane], stencil: Size, column: Size, side_cells: Size) -> (Bool, Bool) {
+  claim every near in column - side_cells..column + side_cells + 1 {
     (result.0 or not has_cell(lanes, stencil, near, false))
       and (result.1 or not has_cell(lanes, stencil, near, true))
   }
 
   var has_ink = false, has_source = false
-  for next in max(column - margin, 0)..min(column + margin + 1, lanes.size * group_cells) {
+  for next in max(column - side_cells, 0)..min(column + side_cells + 1, lanes.size * group_cells) {
     prospect = lanes[next / group_cells].all[stencil]
     has_ink |= has_bit(prospect.inked, next % group_cells)
     has_source |= has_bit(prospect.sources, next % group_cells)
@@ -186,7 +186,7 @@ fn tile_at(
     }
   }
 
-  (lane, bit, margin) = (lanes[column / group_cells], column % group_cells, trials.margin())
+  (lane, bit, side_cells) = (lanes[column / group_cells], column % group_cells, trials.side_cells())
   prove every y in reach.top..reach.bottom {
     every x in column * cell_size..(column + 1) * cell_size {
       every slip in trials.slips {
@@ -199,7 +199,8 @@ fn tile_at(
     gap_is_prospect(print, order, trials, reach, lanes, moving, slip, x, y)
   }
 
-  if not has_bit(lane.all[moving].at_risk, bit) or not look_near(lanes, moving, column, margin).1 {
+  if not has_bit(lane.all[moving].at_risk, bit)
+      or not look_near(lanes, moving, column, side_cells).1 {
     return none
   }
 
@@ -207,7 +208,7 @@ fn tile_at(
   last = try lane.rows[moving].find_last_where(at_risk => has_bit(at_risk, bit))
   is_near = List.filled_by(print.inks.size, stencil => {
     print.inks[stencil].opacity != 0
-      and (stencil == moving or look_near(lanes, stencil, column, margin).0)
+      and (stencil == moving or look_near(lanes, stencil, column, side_cells).0)
   })
 
   if not is_near[moving] {

@@ -8,7 +8,7 @@ import ./adler { Adler }
 import ./inflate { Inflater, window_size }
 import ./picture { Sheet }
 import ./png { Decoded, Header, Resolution }
-import ./wavefront { RowSize, margin }
+import ./wavefront { RowSize, slack }
 
 // One lane has the row above those that are read.
 pub const rows_at_once = wavefront.lanes - 1
@@ -154,7 +154,7 @@ pub fn Rows.row(self, y: Int) -> [u8] { @buffer[@start + y * @stride..][..@strid
 // Reads the next `rows_at_once` rows, or as many as are left. Any old buffer can be reused.
 pub fn Stream.read(edit self, take buffer: List<u8>) -> Rows {
   (count, stride) = (min(@rows_left, rows_at_once), 1 + @last_row.size)
-  start = max(window_size, margin + stride)
+  start = max(window_size, slack + stride)
   buffer.grow_to(start + rows_at_once * stride + inflate.overshoot + 1, 0)
 
   kept = @history.size - @unread
@@ -176,7 +176,7 @@ pub fn Stream.read(edit self, take buffer: List<u8>) -> Rows {
   if filters.any(filter => filter > 4) { fail Unusual {} }
   buffer[start - @last_row.size..start].copy_from(@last_row)
   step = @header.bytes_for(1)
-  wavefront.unfilter(edit buffer[start - stride - margin..], @last_row.size, step, filters)
+  wavefront.unfilter(edit buffer[start - stride - slack..], @last_row.size, step, filters)
 
   @last_row.copy_from(buffer[..start + count * stride].last_items(stride - 1))
   header = Header { ..@header, sheet: Sheet { ..@header.sheet, height: count } }

@@ -64,18 +64,18 @@ spec fn color_in(colors: Levels, k: Lane32) -> Color {
 }
 
 // A layer's part in one group.
-type Coat { ink: Ink, group: bands.Group, cells: [bands.Cell] }
+type LayerPart { ink: Ink, group: bands.Group, cells: [bands.Cell] }
   claim bands.starts_flat(@cells) and @group.is_sound(@cells)
 
-spec fn Coat.dab(self, bit: Lane64, k: Lane32) -> Dab {
+spec fn LayerPart.dab(self, bit: Lane64, k: Lane32) -> Dab {
   Dab { ink: @ink, coverage: @group.pixel(@cells, bit, k) }
 }
 
-spec fn dabs_in(coats: [Coat], bit: Lane64, k: Lane32) -> [Dab] {
-  coats.map(coat => coat.dab(bit, k))
+spec fn dabs_in(parts: [LayerPart], bit: Lane64, k: Lane32) -> [Dab] {
+  parts.map(part => part.dab(bit, k))
 }
 
-inline fn Coat.lay(self, bit: Lane64, edit colors: Levels) {
+inline fn LayerPart.lay(self, bit: Lane64, edit colors: Levels) {
   claim every k in 0..cell_size {
     color_in(colors, k) == @dab(bit, k).over(color_in(old colors, k))
   }
@@ -96,18 +96,18 @@ inline fn Coat.lay(self, bit: Lane64, edit colors: Levels) {
   }
 }
 
-inline fn lay_all(coats: [Coat], bit: Lane64, edit colors: Levels) {
+inline fn lay_all(parts: [LayerPart], bit: Lane64, edit colors: Levels) {
   claim every k in 0..cell_size {
-    color_in(colors, k) == ink.plainly_laid(color_in(old colors, k), dabs_in(coats, bit, k))
+    color_in(colors, k) == ink.plainly_laid(color_in(old colors, k), dabs_in(parts, bit, k))
   }
 
-  for done, coat in coats {
+  for done, part in parts {
     invariant every k in 0..cell_size {
       color_in(colors, k)
-        == ink.plainly_laid(color_in(old colors, k), dabs_in(coats[..done], bit, k))
+        == ink.plainly_laid(color_in(old colors, k), dabs_in(parts[..done], bit, k))
     }
 
-    coat.lay(bit, edit colors)
+    part.lay(bit, edit colors)
   }
 }
 
@@ -122,51 +122,57 @@ inline fn fade(colors: Levels) -> Levels {
   [faded, faded, faded]
 }
 
-// Whether some coats do to one pixel, whatever its color, just what the layers do.
-spec fn lays_like(coats: [Coat], layers: [Layer], number: Int, bit: Lane64, k: Lane32) -> Bool {
+// Whether some parts do to one pixel, whatever its color, just what the layers do.
+spec fn lays_like(
+  parts: [LayerPart],
+  layers: [Layer],
+  number: Int,
+  bit: Lane64,
+  k: Lane32,
+) -> Bool {
   every under: Color {
-    ink.plainly_laid(under, dabs_in(coats, bit, k))
+    ink.plainly_laid(under, dabs_in(parts, bit, k))
       == ink.plainly_laid(under, dabs_of(layers, number, bit, k))
   }
 }
 
 // Keeps just the layers that ink some cell of a group that's in a mask.
-inline fn gather(edit coats: List<Coat>, layers: [Layer], number: Size, mask: u64) {
+inline fn gather(edit parts: List<LayerPart>, layers: [Layer], number: Size, mask: u64) {
   from layers
   claim every bit in 0..group_cells {
     every k in 0..cell_size {
-      if has_bit(mask, bit) { lays_like(coats, layers, number, bit, k) }
+      if has_bit(mask, bit) { lays_like(parts, layers, number, bit, k) }
     }
   }
 
-  coats.clear()
+  parts.clear()
   for done, layer in layers {
     invariant every bit in 0..group_cells {
       every k in 0..cell_size {
-        if has_bit(mask, bit) { lays_like(coats, layers[..done], number, bit, k) }
+        if has_bit(mask, bit) { lays_like(parts, layers[..done], number, bit, k) }
       }
     }
 
-    spec before = coats
+    spec before = parts
     group = layer.strip.groups[number]
     if group.inked & mask != 0 {
-      coats.push(Coat { ink: layer.ink, group, cells: layer.strip.cells })
+      parts.push(LayerPart { ink: layer.ink, group, cells: layer.strip.cells })
     }
 
     prove every bit in 0..group_cells {
       every k in 0..cell_size {
-        if has_bit(mask, bit) { lays_like(coats, layers[..done + 1], number, bit, k) }
+        if has_bit(mask, bit) { lays_like(parts, layers[..done + 1], number, bit, k) }
       }
     } by {
-      one_more_layer(before, coats, layers[..done + 1], number, bit, k)
+      one_more_layer(before, parts, layers[..done + 1], number, bit, k)
     }
   }
 }
 
-// A layer that doesn't ink a pixel needs no coat.
+// A layer that doesn't ink a pixel needs no part.
 proof fn one_more_layer(
-  before: [Coat],
-  coats: [Coat],
+  before: [LayerPart],
+  parts: [LayerPart],
   layers: [Layer],
   number: Int,
   bit: Lane64,
@@ -176,14 +182,14 @@ proof fn one_more_layer(
 
   dab = dabs_of(layers, number, bit, k)[layers.size - 1]
 
-  require dabs_in(coats, bit, k) == dabs_in(before, bit, k) + [dab]
-    or (dab.coverage == 0 and dabs_in(coats, bit, k) == dabs_in(before, bit, k))
+  require dabs_in(parts, bit, k) == dabs_in(before, bit, k) + [dab]
+    or (dab.coverage == 0 and dabs_in(parts, bit, k) == dabs_in(before, bit, k))
 
-  claim lays_like(coats, layers, number, bit, k)
+  claim lays_like(parts, layers, number, bit, k)
 }
 
 // Draws the cells of a scene, one group after another.
-pub type Painter { pub readonly scene: read Scene, layers: List<Coat>, marks: List<Coat> }
+pub type Painter { pub readonly scene: read Scene, layers: List<LayerPart>, marks: List<LayerPart> }
 
 pub fn Painter.new(scene: Scene) -> Painter {
   claim identical(result.scene, scene)

@@ -162,9 +162,9 @@ type Wide = [u16; cell_size]
 pub type WideColors = [Wide; 3]
 
 // What `ink.mix` would multiply a cell's colors by, and then add to them, before it divides.
-type Coat { kept: Wide, added: WideColors }
+type Blend { kept: Wide, added: WideColors }
 
-inline fn Coat.set(edit self, of: Ink, coverage: Cell) {
+inline fn Blend.set(edit self, of: Ink, coverage: Cell) {
   claim every k in 0..cell_size { @has_dab(k, Dab { ink: of, coverage: coverage[k] }) }
 
   var shares = [u16(0); cell_size]
@@ -181,7 +181,7 @@ inline fn mixed(under: u16, kept: u16, added: u16) -> u16 {
   u16((u32((under *% kept) +% added) * 257) >> 16)
 }
 
-inline fn Coat.lay(self, under: WideColors, edit out: WideColors) {
+inline fn Blend.lay(self, under: WideColors, edit out: WideColors) {
   claim @lays(under, out)
 
   for channel in 0..3 {
@@ -194,7 +194,7 @@ inline fn Coat.lay(self, under: WideColors, edit out: WideColors) {
   }
 }
 
-inline fn Coat.over(self, under: WideColors) -> WideColors {
+inline fn Blend.over(self, under: WideColors) -> WideColors {
   claim @lays(under, result)
 
   var colors = [[u16(0); cell_size]; 3]
@@ -340,8 +340,8 @@ inline fn lane_total(sums: Wide) -> u32 {
   total
 }
 
-// For each cell of a batch, one member's coat, or the colors after some number of inks.
-type Coats = [Coat; batch_size]
+// For each cell of a batch, one member's blend, or the colors after some number of inks.
+type Blends = [Blend; batch_size]
 type Layer = [WideColors; batch_size]
 
 // The spots of some cells, for proofs only.
@@ -388,15 +388,15 @@ pub simd fn Scorer.add_cells(
   claim @has_added(cells, old errors, errors)
 
   count = @tree.width
-  blank = Coat { kept: [0; cell_size], added: [[0; cell_size]; 3] }
-  var coats = List.filled(count, [blank; batch_size])
+  blank = Blend { kept: [0; cell_size], added: [[0; cell_size]; 3] }
+  var blends = List.filled(count, [blank; batch_size])
 
   // The cells as they are after no inks, one ink and so on, along the path to the current node.
   [red, green, blue] = @palette.paper
   bare: WideColors = [[red; cell_size], [green; cell_size], [blue; cell_size]]
   var layers = List.filled(max(count - 1, 1), [bare; batch_size])
   for first in 0..wanted.size by batch_size {
-    invariant coats.size == count
+    invariant blends.size == count
       and layers.size == max(count - 1, 1)
       and layers[0] == [bare; batch_size]
 
@@ -404,36 +404,42 @@ pub simd fn Scorer.add_cells(
     batch: Spots = proof_only(cells[first..end])
     for member in 0..count {
       own = coverage[member * wanted.size..][first..end]
-      @set_coats(member, own, batch, edit coats[member])
+      @set_blends(member, own, batch, edit blends[member])
     }
 
-    @add_batch(coats, wanted[first..end], batch, edit layers, edit errors)
+    @add_batch(blends, wanted[first..end], batch, edit layers, edit errors)
   }
 }
 
-inline fn Scorer.set_coats(self, member: Size, coverage: [Cell], cells: Spots, edit coats: Coats) {
+inline fn Scorer.set_blends(
+  self,
+  member: Size,
+  coverage: [Cell],
+  cells: Spots,
+  edit blends: Blends,
+) {
   require member < @palette.inks.size, coverage.size <= batch_size
   proved require cells.size == coverage.size
     and every cell, spots in cells { are_covered(spots, member, coverage[cell]) }
-  claim @has_coats(coats, member, cells)
+  claim @has_blends(blends, member, cells)
 
-  for cell, own in coverage { coats[cell].set(@palette.inks[member], own) }
+  for cell, own in coverage { blends[cell].set(@palette.inks[member], own) }
 }
 
 inline fn Scorer.add_batch(
   self,
-  coats: [Coats],
+  blends: [Blends],
   wanted: [Colors],
   cells: Spots,
   edit layers: [Layer],
   edit errors: [Int],
 ) {
   spec count = @tree.width
-  require wanted.size <= batch_size, @tree.width > 0, coats.size == @tree.width
+  require wanted.size <= batch_size, @tree.width > 0, blends.size == @tree.width
   require layers.size == max(@tree.width - 1, 1), errors.size == @tree.nodes.size
   proved require cells.size == wanted.size
     and every cell, spots in cells { are_wanted(spots, wanted[cell]) }
-  proved require every member, own in coats { @has_coats(own, member, cells) }
+  proved require every member, own in blends { @has_blends(own, member, cells) }
   proved require @has_layer(layers[0], [], cells)
   claim layers[0] == (old layers)[0] and @has_added(cells, old errors, errors)
 
@@ -453,14 +459,21 @@ inline fn Scorer.add_batch(
     Node { member, depth, .. } = @tree.nodes[at]
     path: Order = proof_only(@tree.paths[at])
     if depth < @tree.width - 1 {
-      @lay(coats[member], layers[Int(depth) - 1], wanted.size, path, cells, edit layers[Int(depth)])
+      @lay(
+        blends[member],
+        layers[Int(depth) - 1],
+        wanted.size,
+        path,
+        cells,
+        edit layers[Int(depth)],
+      )
     } else if depth < @tree.width {
       noted = member
     } else if depth == 1 {
       errors[at] += @final_error(
         false,
-        coats[member],
-        coats[member],
+        blends[member],
+        blends[member],
         layers[0],
         wanted,
         path,
@@ -468,7 +481,7 @@ inline fn Scorer.add_batch(
       )
     } else {
       under = layers[Int(depth) - 2]
-      errors[at] += @final_error(true, coats[noted], coats[member], under, wanted, path, cells)
+      errors[at] += @final_error(true, blends[noted], blends[member], under, wanted, path, cells)
     }
   }
 }
@@ -478,7 +491,7 @@ type Order = ProofOnly<List<Size>>
 // Lays the last ink of a path.
 inline fn Scorer.lay(
   self,
-  coats: Coats,
+  blends: Blends,
   under: Layer,
   count: Size,
   path: Order,
@@ -487,13 +500,13 @@ inline fn Scorer.lay(
 ) {
   require count <= batch_size
   proved require cells.size == count and path.size > 0
-  proved require @has_coats(coats, path[path.size - 1], cells)
+  proved require @has_blends(blends, path[path.size - 1], cells)
     and @has_layer(under, path[..path.size - 1], cells)
   claim @has_layer(out, path, cells)
 
   for cell in 0..count {
-    coats[cell].lay(under[cell], edit out[cell])
-    proof laid(@palette, coats[cell], under[cell], out[cell], cells[cell], path)
+    blends[cell].lay(under[cell], edit out[cell])
+    proof laid(@palette, blends[cell], under[cell], out[cell], cells[cell], path)
   }
 }
 
@@ -502,8 +515,8 @@ inline fn Scorer.lay(
 inline fn Scorer.final_error(
   self,
   has_two: Bool,
-  first: Coats,
-  last: Coats,
+  first: Blends,
+  last: Blends,
   under: Layer,
   wanted: [Colors],
   path: Order,
@@ -514,8 +527,8 @@ inline fn Scorer.final_error(
   proved require cells.size == wanted.size
     and every cell, spots in cells { are_wanted(spots, wanted[cell]) }
   proved require laid_before >= 0 and @has_layer(under, path[..laid_before], cells)
-  proved require @has_coats(first, path[laid_before], cells)
-    and @has_coats(last, path[path.size - 1], cells)
+  proved require @has_blends(first, path[laid_before], cells)
+    and @has_blends(last, path[path.size - 1], cells)
   claim result == @palette.cells_error(cells, path)
 
   var sums = [i32(0); cell_size / 2]

@@ -57,21 +57,21 @@ pub fn Trials.new(take tried: List<Slip>) -> Trials {
 }
 
 // A tile's window also has its pixels' sources, in this many cells on each side.
-pub fn Trials.margin(self) -> Size { @across.ceil_div(cell_size) }
+pub fn Trials.side_cells(self) -> Size { @across.ceil_div(cell_size) }
 
-fn Trials.width(self) -> Size { (1 + 2 * @margin()) * cell_size }
+fn Trials.width(self) -> Size { (1 + 2 * @side_cells()) * cell_size }
 
 // `layers` has the visible stencils that may ink its window, in the order that they're printed.
 pub data Tile { moving: Size, layers: List<Size>, column: Size, top: Size, rows: Size }
 
 // Whether its layers do in its window just what all the stencils in `order` would.
 pub spec fn Tile.is_of(self, print: Print, order: [Size], trials: Trials) -> Bool {
-  margin = trials.across.ceil_div(cell_size)
+  side_cells = trials.across.ceil_div(cell_size)
   @column < bands.row_cells(print.sheet)
     and @layers.has(@moving)
     and (every stencil in @layers { print.inks.get(stencil) is some(of) and of.opacity != 0 })
     and every y in @top - trials.down..@top + @rows + trials.down {
-      every x in (@column - margin) * cell_size..(@column + margin + 1) * cell_size {
+      every x in (@column - side_cells) * cell_size..(@column + side_cells + 1) * cell_size {
         gap_rule.joint(print, @layers, none, x, y) == gap_rule.joint(print, order, none, x, y)
           and gap_rule.joint(print, @layers, @moving, x, y)
             == gap_rule.joint(print, order, @moving, x, y)
@@ -250,10 +250,10 @@ simd fn Planes.new(
       rows.push(print.row(stencil, y))
     }
 
-    for across in 0..1 + 2 * trials.margin() {
+    for across in 0..1 + 2 * trials.side_cells() {
       invariant planes.are_of(frame) and planes.total.size == row * width + across * cell_size
 
-      (column, at) = (tile.column - trials.margin() + across, planes.total.size)
+      (column, at) = (tile.column - trials.side_cells() + across, planes.total.size)
       cell = mixed_at(print, tile, rows, column, y)
 
       sources = planes.add(frame, cell)
@@ -354,7 +354,7 @@ fn Tile.marks(self, print: Print, trials: Trials, bits: [u8], others: [u8]) -> L
       at = (y * trials.width() + x) / 8
       pixels = bits.load_le32(at) & others.load_le32(at)
       if pixels == 0 { continue }
-      (row, column) = (@top - trials.down + y, @column - trials.margin() + x / cell_size)
+      (row, column) = (@top - trials.down + y, @column - trials.side_cells() + x / cell_size)
       marks.push(Mark { place: bands.place_of(print.sheet, row, column), pixels })
     }
   }
@@ -428,7 +428,7 @@ inline fn Planes.gaps_in(
     has_bit(result, k) == frame.is_opened(trials, frame.x + k, y)
   }
 
-  first = (trials.down + row) * trials.width() + trials.margin() * cell_size
+  first = (trials.down + row) * trials.width() + trials.side_cells() * cell_size
   at_risk = where_short(cell_from(@total, first), cell_from(@others, first))
   nearby = in_reach[row..row + 2 * trials.down + 1]
   if union_of(nearby) & at_risk == 0 {
@@ -472,7 +472,7 @@ pub simd fn Openings.add_tile(
   var window = Neighbors(tile, claims, clear)
   in_reach = List.filled_by(
     height,
-    row => planes.in_reach(row * width + trials.margin() * cell_size, trials.across),
+    row => planes.in_reach(row * width + trials.side_cells() * cell_size, trials.across),
   )
   @gap_counts.grow_to(trials.moves.size, 0)
   var least = List.filled(1 + max(trials.across, trials.down), [u8(0); cell_size])
@@ -492,7 +492,7 @@ pub simd fn Openings.add_tile(
     add_mark(edit gaps, print.sheet, tile.column, tile.top + row, pixels)
     if pixels == 0 { continue }
     for index, edit count in @gap_counts { count += opened[index].count_ones() }
-    window.mark(trials.moves, (trials.down + row) * width + trials.margin() * cell_size, opened)
+    window.mark(trials.moves, (trials.down + row) * width + trials.side_cells() * cell_size, opened)
   }
 
   @add_growths(print, trials, tile, window)

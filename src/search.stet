@@ -25,7 +25,8 @@ const largest_budget = 256 * 1024
 
 pub data Proposal { order: List<Size>, error: Int }
 
-type Overlaps {
+// The trees of the piles that have one so far, and all else that a search through them needs.
+type Forest {
   print: read Print,
   rules: read Rules,
   trees: List<OrderTree>,
@@ -38,7 +39,7 @@ type Overlaps {
   claim are_swappable(@is_independent, @print, @rules)
 
 // The least error that the trees' piles can have, once the beginning of an order has been printed.
-spec fn Overlaps.bound(self, order: [Size]) -> Int { @trees.sum(tree => tree.bound(order)) }
+spec fn Forest.bound(self, order: [Size]) -> Int { @trees.sum(tree => tree.bound(order)) }
 
 // What follows from the stencils that a draft has placed so far.
 type Position {
@@ -48,7 +49,7 @@ type Position {
   is_passed_over: List<Bool>,  // Placing one of these next would only repeat an earlier order.
 }
 
-fn Overlaps.new(print: Print, rules: Rules) -> Overlaps {
+fn Forest.new(print: Print, rules: Rules) -> Forest {
   require rules.stencil_count() == print.inks.size
   claim identical(result.print, print)
     and identical(result.rules, rules)
@@ -61,7 +62,7 @@ fn Overlaps.new(print: Print, rules: Rules) -> Overlaps {
   })
 
   trees_of = List.filled(count, List<(Size, Size)>())
-  Overlaps { print, rules, trees: [], trees_of, is_independent }
+  Forest { print, rules, trees: [], trees_of, is_independent }
 }
 
 fn independent_of_earlier(print: Print, rules: Rules, a: Size) -> List<Bool> {
@@ -76,12 +77,12 @@ fn independent_of_earlier(print: Print, rules: Rules, a: Size) -> List<Bool> {
 }
 
 // An order's error, over the piles that have trees and those that are waiting.
-spec fn Overlaps.error(self, waiting: [Deferred], order: [Size]) -> Int {
+spec fn Forest.error(self, waiting: [Deferred], order: [Size]) -> Int {
   @bound(order) + total(waiting, order)
 }
 
 // Gives a tree to each waiting pile that's shallow, or has at most so many orders.
-fn Overlaps.add_trees(edit self, edit waiting: List<Deferred>, most_orders: Size) {
+fn Forest.add_trees(edit self, edit waiting: List<Deferred>, most_orders: Size) {
   from constants
   proved require are_of(waiting, @print)
   claim identical(@print, old @print) and identical(@rules, old @rules) and are_of(waiting, @print)
@@ -143,9 +144,9 @@ fn tree_for(rules: Rules, next: Deferred, most_orders: Size) -> OrderTree? {
   if is_deep { none } else { OrderTree(next.print, rules, next.pile) }
 }
 
-fn Overlaps.add_tree(edit self, take tree: OrderTree) {
+fn Forest.add_tree(edit self, take tree: OrderTree) {
   proved require identical(tree.rules(), @rules)
-  claim identical(self, Overlaps { ..old self, trees: old @trees + [tree], trees_of: @trees_of })
+  claim identical(self, Forest { ..old self, trees: old @trees + [tree], trees_of: @trees_of })
   claim every order: List<Size> { @bound(order) == (old self).bound(order) + tree.bound(order) }
 
   proof order_tree.has_rising_stencils(tree)
@@ -161,7 +162,7 @@ fn Overlaps.add_tree(edit self, take tree: OrderTree) {
   @trees.push(tree)
 }
 
-fn Overlaps.start(self) -> Position {
+fn Forest.start(self) -> Position {
   claim @is_after(result, [])
 
   var position = Position {
@@ -185,7 +186,7 @@ fn Overlaps.start(self) -> Position {
 }
 
 // Returns the position after one more stencil than those in `order`.
-fn Overlaps.after(self, before: Position, order: ProofOnly<List<Size>>, stencil: Size) -> Position {
+fn Forest.after(self, before: Position, order: ProofOnly<List<Size>>, stencil: Size) -> Position {
   proved require @is_after(before, order) and @rules.begin_with(order + [stencil])
   claim @is_after(result, order + [stencil])
 
@@ -240,7 +241,7 @@ fn choices_at(position: Position, draft: Draft) -> List<Size> {
 // have none if the rules don't allow it.
 type Floors = List<List<Int?>>
 
-fn Overlaps.floors(self, least_error: Int) -> Floors {
+fn Forest.floors(self, least_error: Int) -> Floors {
   proved require least_error == @bound([])
   claim @has_floors(result)
 
@@ -254,7 +255,7 @@ fn Overlaps.floors(self, least_error: Int) -> Floors {
   floors
 }
 
-fn Overlaps.floors_after(self, first: Size, least_error: Int) -> List<Int?> {
+fn Forest.floors_after(self, first: Size, least_error: Int) -> List<Int?> {
   proved require least_error == @bound([])
   claim @are_floors_after(result, first)
 
@@ -274,7 +275,7 @@ fn Overlaps.floors_after(self, first: Size, least_error: Int) -> List<Int?> {
 // A stencil that was passed over has to wait for one that it isn't independent of, and that may be
 // barred from coming first. So this plays out the rest of a draft, heeding only what each pair
 // calls for. If even that gets stuck, the draft is a dead end.
-fn Overlaps.is_dead_end(
+fn Forest.is_dead_end(
   self,
   floors: Floors,
   position: Position,
@@ -385,7 +386,7 @@ fn Shortlist.add(edit self, take proposal: Proposal) {
 }
 
 // A search stops early if it uses up its `budget` of steps.
-fn Overlaps.explore(
+fn Forest.explore(
   self,
   floors: Floors,
   position: Position,
@@ -441,7 +442,7 @@ fn Overlaps.explore(
 }
 
 // Returns a shortlist by the trees' errors alone, unless that takes too many steps.
-fn Overlaps.search(self, count: Int, take bar: Proposal?, budget: Int) -> Shortlist? {
+fn Forest.search(self, count: Int, take bar: Proposal?, budget: Int) -> Shortlist? {
   require count > 0
   claim if result is some(found) {
     found.capacity == count
@@ -538,7 +539,7 @@ fn shortlist_of(entries: [Entry], proposals: [Proposal], count: Int) -> Shortlis
 }
 
 // Returns the best orders over all the piles, unless that takes too many steps.
-fn Overlaps.attempt(self, edit waiting: [Deferred], count: Int, budget: Int) -> List<Proposal>? {
+fn Forest.attempt(self, edit waiting: [Deferred], count: Int, budget: Int) -> List<Proposal>? {
   require count > 0
   proved require are_of(waiting, @print)
   claim are_of(waiting, @print)
@@ -644,8 +645,8 @@ pub fn best_orders(
     }
   }
 
-  var overlaps = Overlaps(print, rules)
-  found = overlaps.find_best(survey, count, budget)
+  var forest = Forest(print, rules)
+  found = forest.find_best(survey, count, budget)
   prove every drawing: Picture {
     every order: List<Size> {
       if survey.is_of(print, drawing) and rules.permit(order) {
@@ -653,14 +654,14 @@ pub fn best_orders(
       }
     }
   } by {
-    none_is_better(overlaps, survey, found, count, drawing, order)
+    none_is_better(forest, survey, found, count, drawing, order)
   }
 
   found
 }
 
 // Gives trees to more and more piles, until an attempt succeeds.
-fn Overlaps.find_best(edit self, survey: Survey, count: Int, budget: Int) -> List<Proposal> {
+fn Forest.find_best(edit self, survey: Survey, count: Int, budget: Int) -> List<Proposal> {
   require count > 0
   proved require @trees.is_empty()
   claim identical(@print, old @print)

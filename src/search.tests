@@ -146,7 +146,7 @@ test "if the drawing or the sequences settle each overlap, the search takes few 
   print = plain.Print { sheet, paper: samples.paper, stencils }
   (banded, rules) = (samples.banded(print), Rules(count, sequences))
   survey = piles.survey_of(banded, print.proof(order), default_contrast)
-  var overlaps = Overlaps(banded, rules), waiting = deferred_of(banded, survey)
-  overlaps.add_trees(edit waiting, 0)
-  expect overlaps.search(3, none, count.pow(3)) is some(found) and found.proposals[0].error == 0
+  var forest = Forest(banded, rules), waiting = deferred_of(banded, survey)
+  forest.add_trees(edit waiting, 0)
+  expect forest.search(3, none, count.pow(3)) is some(found) and found.proposals[0].error == 0
 }

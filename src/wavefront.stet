@@ -9,7 +9,7 @@ pub const lanes = 64
 const lag = 2
 
 // The rows need this many bytes before and after them, which are left as they are.
-pub const margin = lag * lanes + 16
+pub const slack = lag * lanes + 16
 
 // In shorter rows, the blocks of two lanes would overlap.
 pub type RowSize = Int where 32 <= it < 1 << 40
@@ -89,7 +89,7 @@ inline fn sweep(edit rows: [u8], size: RowSize, step: Step, filters: Column) {
   for k in 0..lanes { delays[k] = u8(lag * k) }
   pitch = size + 1 - lag
   for x in 0..size + lag * (lanes - 1) by 16 {
-    edit bytes = rows[margin + 1 + x..][..(lanes - 1) * pitch + 16]
+    edit bytes = rows[slack + 1 + x..][..(lanes - 1) * pitch + 16]
     var block = load_block(bytes, pitch)
     is_inside = lag * lanes <= x <= size - 16
     for t in 0..16 {
@@ -123,10 +123,10 @@ inline fn sweep(edit rows: [u8], size: RowSize, step: Step, filters: Column) {
   }
 }
 
-// After its margin, `rows` has a row of `size` bytes for each lane, each with one byte before it.
+// After its slack, `rows` has a row of `size` bytes for each lane, each with one byte before it.
 // There are zeros above the first.
 pub simd fn unfilter(edit rows: [u8], size: RowSize, step: Step, filters: [u8; lanes]) {
-  require rows.size >= lanes * (size + 1) + 2 * margin
+  require rows.size >= lanes * (size + 1) + 2 * slack
 
   // With a constant step, the latest column stays in a register.
   if step == 1 { sweep(edit rows, size, 1, filters) } else { sweep(edit rows, size, step, filters) }

@@ -158,14 +158,16 @@ spec fn is_prospect(
   column: Size,
   y: Int,
 ) -> Bool {
-  margin = trials.across.ceil_div(cell_size)
+  side_cells = trials.across.ceil_div(cell_size)
   lanes.get(column / group_cells) is some(lane)
     and lane.all.get(moving) is some(all)
     and lane.rows.get(moving) is some(rows)
     and has_bit(all.at_risk, column % group_cells)
     and rows.get(y - reach.top) is some(at_risk)
     and has_bit(at_risk, column % group_cells)
-    and any near in column - margin..column + margin + 1 { has_cell(lanes, moving, near, true) }
+    and any near in column - side_cells..column + side_cells + 1 {
+      has_cell(lanes, moving, near, true)
+    }
 }
 
 proof fn gap_is_prospect(
@@ -251,7 +253,7 @@ proof fn has_its_layers(
   is_near: [Bool],
   tile: Tile,
 ) {
-  margin = trials.across.ceil_div(cell_size)
+  side_cells = trials.across.ceil_div(cell_size)
 
   require are_lanes(lanes, print, reach),
     reach.suits(print, trials),
@@ -266,7 +268,7 @@ proof fn has_its_layers(
       print.inks[stencil].opacity != 0
     } else {
       print.inks[stencil].opacity == 0
-        or every near in tile.column - margin..tile.column + margin + 1 {
+        or every near in tile.column - side_cells..tile.column + side_cells + 1 {
           not has_cell(lanes, stencil, near, false)
         }
     }
@@ -275,7 +277,7 @@ proof fn has_its_layers(
   claim tile.is_of(print, order, trials)
 
   prove every y in tile.top - trials.down..tile.top + tile.rows + trials.down {
-    every x in (tile.column - margin) * cell_size..(tile.column + margin + 1) * cell_size {
+    every x in (tile.column - side_cells) * cell_size..(tile.column + side_cells + 1) * cell_size {
       gap_rule.joint(print, tile.layers, none, x, y) == gap_rule.joint(print, order, none, x, y)
         and gap_rule.joint(print, tile.layers, tile.moving, x, y)
           == gap_rule.joint(print, order, tile.moving, x, y)

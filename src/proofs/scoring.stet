@@ -56,13 +56,13 @@ spec fn squares_at(colors: WideColors, wanted: Colors, k: Lane32) -> Int {
     + square(colors[2][k] - wanted[2][k])
 }
 
-spec fn Coat.has_dab(self, k: Lane32, dab: Dab) -> Bool {
+spec fn Blend.has_dab(self, k: Lane32, dab: Dab) -> Bool {
   share = (dab.coverage * dab.ink.opacity + 127) / 255
   @kept[k] == 255 - share
     and every channel in 0..3 { @added[channel][k] == dab.ink.color[channel] * share + 128 }
 }
 
-spec fn Coat.lays(self, under: WideColors, out: WideColors) -> Bool {
+spec fn Blend.lays(self, under: WideColors, out: WideColors) -> Bool {
   every channel in 0..3 {
     every k in 0..cell_size {
       out[channel][k] == mixed(under[channel][k], @kept[k], @added[channel][k])
@@ -78,9 +78,9 @@ proof fn mixes(under: u8, color: u8, share: u8, kept: u16, added: u16) {
   prove 0 <= under * kept <= 255 * kept and 0 <= color * share <= 255 * share
 }
 
-spec fn Palette.has_coat(self, coat: Coat, member: Int, spots: [Spot]) -> Bool {
+spec fn Palette.has_blend(self, blend: Blend, member: Int, spots: [Spot]) -> Bool {
   spots.size == cell_size
-    and every k in 0..cell_size { coat.has_dab(k, @dab(spots[k].coverage, member)) }
+    and every k in 0..cell_size { blend.has_dab(k, @dab(spots[k].coverage, member)) }
 }
 
 // Whether some colors are those of a cell's spots, after the members in `path`.
@@ -92,9 +92,9 @@ spec fn Palette.has_colors(self, colors: WideColors, path: [Size], spots: [Spot]
   }
 }
 
-spec fn Scorer.has_coats(self, coats: Coats, member: Int, cells: [List<Spot>]) -> Bool {
+spec fn Scorer.has_blends(self, blends: Blends, member: Int, cells: [List<Spot>]) -> Bool {
   cells.size <= batch_size
-    and every cell, spots in cells { @palette.has_coat(coats[cell], member, spots) }
+    and every cell, spots in cells { @palette.has_blend(blends[cell], member, spots) }
 }
 
 spec fn Scorer.has_layer(self, layer: Layer, path: [Size], cells: [List<Spot>]) -> Bool {
@@ -104,13 +104,15 @@ spec fn Scorer.has_layer(self, layer: Layer, path: [Size], cells: [List<Spot>]) 
 
 proof fn laid(
   palette: Palette,
-  coat: Coat,
+  blend: Blend,
   under: WideColors,
   out: WideColors,
   spots: [Spot],
   path: [Size],
 ) {
-  require path.size > 0, coat.lays(under, out), palette.has_coat(coat, path[path.size - 1], spots)
+  require path.size > 0,
+    blend.lays(under, out),
+    palette.has_blend(blend, path[path.size - 1], spots)
   require palette.has_colors(under, path[..path.size - 1], spots)
   claim palette.has_colors(out, path, spots)
 
@@ -126,8 +128,8 @@ proof fn laid(
       palette.color(spots[k].coverage, path[..path.size - 1])[channel],
       dab.ink.color[channel],
       u8((dab.coverage * dab.ink.opacity + 127) / 255),
-      coat.kept[k],
-      coat.added[channel][k],
+      blend.kept[k],
+      blend.added[channel][k],
     )
   }
 }

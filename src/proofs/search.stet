@@ -32,7 +32,7 @@ spec fn rise_in(trees: [OrderTree], order: [Size], stencil: Int) -> Int {
 }
 
 // Whether a position is what follows from the beginning of an order.
-spec fn Overlaps.is_after(self, position: Position, order: [Size]) -> Bool {
+spec fn Forest.is_after(self, position: Position, order: [Size]) -> Bool {
   position.least_error == @bound(order)
     and position.reached.size == @trees.size
     and position.rises.size == @trees_of.size
@@ -59,16 +59,16 @@ proof fn steps(trees: [OrderTree], rules: Rules, order: [Size], stencil: Size) {
   }
 }
 
-proof fn rises_by(overlaps: Overlaps, position: Position, order: [Size], stencil: Size) {
-  require overlaps.is_after(position, order), overlaps.rules.begin_with(order + [stencil])
-  claim position.rises.get(stencil) == overlaps.bound(order + [stencil]) - position.least_error
+proof fn rises_by(forest: Forest, position: Position, order: [Size], stencil: Size) {
+  require forest.is_after(position, order), forest.rules.begin_with(order + [stencil])
+  claim position.rises.get(stencil) == forest.bound(order + [stencil]) - position.least_error
 
-  sequence.begins_one_more(overlaps.rules, order, stencil)
-  steps(overlaps.trees, overlaps.rules, order, stencil)
+  sequence.begins_one_more(forest.rules, order, stencil)
+  steps(forest.trees, forest.rules, order, stencil)
 }
 
 // Whether the first `count` trees have gone on by a stencil, and the others are yet to.
-spec fn Overlaps.has_moved(
+spec fn Forest.has_moved(
   self,
   reached: [Size],
   rises: [Int],
@@ -90,7 +90,7 @@ spec fn Overlaps.has_moved(
 }
 
 proof fn moves_one(
-  overlaps: Overlaps,
+  forest: Forest,
   earlier: [Size],
   earlier_rises: [Int],
   reached: [Size],
@@ -99,25 +99,24 @@ proof fn moves_one(
   stencil: Size,
   index: Size,
 ) {
-  require index < overlaps.trees.size,
-    overlaps.has_moved(earlier, earlier_rises, order, stencil, index)
+  require index < forest.trees.size, forest.has_moved(earlier, earlier_rises, order, stencil, index)
   require reached.size == earlier.size,
     every other, at in reached { other == index or at == earlier[other] }
-  require overlaps.trees[index].is_at(reached[index], order + [stencil]),
+  require forest.trees[index].is_at(reached[index], order + [stencil]),
     rises.size == earlier_rises.size
   require every other, rise in rises {
-    tree = overlaps.trees[index]
+    tree = forest.trees[index]
     rise == earlier_rises[other] + tree.rise(order + [stencil], other) - tree.rise(order, other)
   }
 
-  claim overlaps.has_moved(reached, rises, order, stencil, index + 1)
+  claim forest.has_moved(reached, rises, order, stencil, index + 1)
 
-  prove overlaps.trees[..index + 1] == overlaps.trees[..index] + [overlaps.trees[index]]
+  prove forest.trees[..index + 1] == forest.trees[..index] + [forest.trees[index]]
 }
 
 // The trees that a stencil isn't in needn't do anything.
 proof fn moves_past(
-  overlaps: Overlaps,
+  forest: Forest,
   reached: [Size],
   rises: [Int],
   order: [Size],
@@ -125,16 +124,15 @@ proof fn moves_past(
   from: Int,
   to: Int,
 ) {
-  require overlaps.has_moved(reached, rises, order, stencil, from),
-    from <= to <= overlaps.trees.size
-  require overlaps.rules.begin_with(order + [stencil])
-  require every index in from..to { not overlaps.trees[index].stencils.has(stencil) }
+  require forest.has_moved(reached, rises, order, stencil, from), from <= to <= forest.trees.size
+  require forest.rules.begin_with(order + [stencil])
+  require every index in from..to { not forest.trees[index].stencils.has(stencil) }
   decreases to - from
-  claim overlaps.has_moved(reached, rises, order, stencil, to)
+  claim forest.has_moved(reached, rises, order, stencil, to)
 
   if from < to {
-    moves_one(overlaps, reached, rises, reached, rises, order, stencil, from)
-    moves_past(overlaps, reached, rises, order, stencil, from + 1, to)
+    moves_one(forest, reached, rises, reached, rises, order, stencil, from)
+    moves_past(forest, reached, rises, order, stencil, from + 1, to)
   }
 }
 
@@ -183,14 +181,14 @@ spec fn Shortlist.improves_on(self, earlier: Shortlist) -> Bool {
       or @is_full_at(earlier.proposals[@capacity - 1].error))
 }
 
-spec fn Overlaps.has_scored(self, proposals: [Proposal]) -> Bool {
+spec fn Forest.has_scored(self, proposals: [Proposal]) -> Bool {
   every proposal in proposals {
     @is_tried(proposal.order) and proposal.error == @bound(proposal.order)
   }
 }
 
 // Whether a list covers all the orders that go on from `start` with one of some stencils.
-spec fn Overlaps.has_covered(self, best: Shortlist, start: [Size], stencils: [Size]) -> Bool {
+spec fn Forest.has_covered(self, best: Shortlist, start: [Size], stencils: [Size]) -> Bool {
   every order: List<Size> {
     if @goes_on(start, order) and order.size > start.size and stencils.has(order[start.size]) {
       best.covers(@bound(order), order)
@@ -199,60 +197,60 @@ spec fn Overlaps.has_covered(self, best: Shortlist, start: [Size], stencils: [Si
 }
 
 proof fn places_choice(
-  overlaps: Overlaps,
+  forest: Forest,
   position: Position,
   draft: Draft,
   start: [Size],
   stencil: Size,
 ) {
-  require identical(draft.rules, overlaps.rules),
+  require identical(draft.rules, forest.rules),
     draft.order == start + [stencil],
-    overlaps.is_after(position, start)
-  require is_first(overlaps.is_independent, start), position.is_passed_over.get(stencil) == false
-  claim overlaps.rules.begin_with(draft.order) and is_first(overlaps.is_independent, draft.order)
-  claim overlaps.bound(draft.order) == position.least_error + position.rises[stencil]
+    forest.is_after(position, start)
+  require is_first(forest.is_independent, start), position.is_passed_over.get(stencil) == false
+  claim forest.rules.begin_with(draft.order) and is_first(forest.is_independent, draft.order)
+  claim forest.bound(draft.order) == position.least_error + position.rises[stencil]
 
   sequence.draft_begins(draft)
-  rises_by(overlaps, position, start, stencil)
+  rises_by(forest, position, start, stencil)
 }
 
 // A beginning's bound is no more than that of any way to finish it.
-proof fn never_falls(overlaps: Overlaps, order: [Size], size: Int) {
-  require overlaps.rules.begin_with(order), 0 <= size <= order.size
+proof fn never_falls(forest: Forest, order: [Size], size: Int) {
+  require forest.rules.begin_with(order), 0 <= size <= order.size
   decreases order.size - size
-  claim overlaps.bound(order[..size]) <= overlaps.bound(order)
+  claim forest.bound(order[..size]) <= forest.bound(order)
 
   if size < order.size {
-    never_falls(overlaps, order, size + 1)
+    never_falls(forest, order, size + 1)
     prove order[..size + 1] == order[..size] + [order[size]]
-    steps(overlaps.trees, overlaps.rules, order[..size], order[size])
+    steps(forest.trees, forest.rules, order[..size], order[size])
   }
 }
 
-proof fn rules_out(overlaps: Overlaps, best: Shortlist, start: [Size]) {
-  require best.shuts_out(overlaps.bound(start), start)
+proof fn rules_out(forest: Forest, best: Shortlist, start: [Size]) {
+  require best.shuts_out(forest.bound(start), start)
   claim every order: List<Size> {
-    if overlaps.goes_on(start, order) { best.covers(overlaps.bound(order), order) }
+    if forest.goes_on(start, order) { best.covers(forest.bound(order), order) }
   } by {
-    sequence.beginnings(overlaps.rules, order)
-    never_falls(overlaps, order, start.size)
+    sequence.beginnings(forest.rules, order)
+    never_falls(forest, order, start.size)
   }
 }
 
 proof fn covers_one_more(
-  overlaps: Overlaps,
+  forest: Forest,
   earlier: Shortlist,
   best: Shortlist,
   start: [Size],
   stencils: [Size],
   stencil: Size,
 ) {
-  require overlaps.has_covered(earlier, start, stencils), best.improves_on(earlier)
+  require forest.has_covered(earlier, start, stencils), best.improves_on(earlier)
   require every order: List<Size> {
-    if overlaps.goes_on(start + [stencil], order) { best.covers(overlaps.bound(order), order) }
+    if forest.goes_on(start + [stencil], order) { best.covers(forest.bound(order), order) }
   }
 
-  claim overlaps.has_covered(best, start, stencils + [stencil])
+  claim forest.has_covered(best, start, stencils + [stencil])
 }
 
 spec fn are_orders(proposals: [Proposal]) -> Bool {
@@ -350,7 +348,7 @@ spec fn is_settled(
     }
 }
 
-spec fn Overlaps.are_exact(self, found: [Proposal], waiting: [Deferred]) -> Bool {
+spec fn Forest.are_exact(self, found: [Proposal], waiting: [Deferred]) -> Bool {
   every proposal in found {
     @is_tried(proposal.order) and proposal.error == @error(waiting, proposal.order)
   }
@@ -362,7 +360,7 @@ spec fn accounts_for(found: [Proposal], error: Int, order: [Size]) -> Bool {
     and (found[found.size - 1].error <= error or any proposal in found { proposal.order == order })
 }
 
-spec fn Overlaps.are_best(self, found: [Proposal], waiting: [Deferred], count: Int) -> Bool {
+spec fn Forest.are_best(self, found: [Proposal], waiting: [Deferred], count: Int) -> Bool {
   found.size > 0
     and is_ranking(found, count)
     and @are_exact(found, waiting)
@@ -371,66 +369,66 @@ spec fn Overlaps.are_best(self, found: [Proposal], waiting: [Deferred], count: I
     }
 }
 
-spec fn Overlaps.has_searched(self, found: Shortlist) -> Bool {
+spec fn Forest.has_searched(self, found: Shortlist) -> Bool {
   @has_scored(found.proposals) and every order: List<Size> {
     if @is_tried(order) { found.covers(@bound(order), order) }
   }
 }
 
 // There's always an order to try, so a list that covers them all isn't empty.
-proof fn has_best(overlaps: Overlaps, best: Shortlist, waiting: [Deferred]) {
-  require best.bar is none, overlaps.are_exact(best.proposals, waiting)
+proof fn has_best(forest: Forest, best: Shortlist, waiting: [Deferred]) {
+  require best.bar is none, forest.are_exact(best.proposals, waiting)
   require every order: List<Size> {
-    if overlaps.is_tried(order) { best.covers(overlaps.error(waiting, order), order) }
+    if forest.is_tried(order) { best.covers(forest.error(waiting, order), order) }
   }
 
-  claim overlaps.are_best(best.proposals, waiting, best.capacity)
+  claim forest.are_best(best.proposals, waiting, best.capacity)
 
-  first_is_tried(overlaps, overlaps.rules.any_order())
+  first_is_tried(forest, forest.rules.any_order())
 }
 
 proof fn scores_all(
-  overlaps: Overlaps,
+  forest: Forest,
   found: Shortlist,
   best: Shortlist,
   waiting: [Deferred],
   bar: Proposal?,
 ) {
-  require overlaps.has_scored(found.proposals), is_settled(best, found.proposals, waiting, bar)
-  claim overlaps.are_exact(best.proposals, waiting)
+  require forest.has_scored(found.proposals), is_settled(best, found.proposals, waiting, bar)
+  claim forest.are_exact(best.proposals, waiting)
 }
 
 // A search that doesn't fill its list has found all the orders.
-proof fn has_few(overlaps: Overlaps, likely: Shortlist, best: Shortlist, waiting: [Deferred]) {
-  require overlaps.has_searched(likely), likely.bar is none, likely.proposals.size < likely.capacity
+proof fn has_few(forest: Forest, likely: Shortlist, best: Shortlist, waiting: [Deferred]) {
+  require forest.has_searched(likely), likely.bar is none, likely.proposals.size < likely.capacity
   require best.bar is none, is_settled(best, likely.proposals, waiting, none)
-  claim overlaps.are_best(best.proposals, waiting, best.capacity)
+  claim forest.are_best(best.proposals, waiting, best.capacity)
 
-  scores_all(overlaps, likely, best, waiting, none)
-  has_best(overlaps, best, waiting)
+  scores_all(forest, likely, best, waiting, none)
+  has_best(forest, best, waiting)
 }
 
 // The bar is an order that's tried, and doesn't beat itself, so some order clears it.
 proof fn clears_bar(
-  overlaps: Overlaps,
+  forest: Forest,
   rivals: Shortlist,
   best: Shortlist,
   unsettled: [Deferred],
   waiting: [Deferred],
   bar: Proposal,
 ) {
-  require overlaps.has_searched(rivals), rivals.bar == bar, overlaps.are_exact([bar], waiting)
+  require forest.has_searched(rivals), rivals.bar == bar, forest.are_exact([bar], waiting)
   require best.bar is none, is_settled(best, rivals.proposals, unsettled, bar)
   require every order: List<Size> { total(unsettled, order) == total(waiting, order) }
-  claim overlaps.are_best(best.proposals, waiting, best.capacity)
+  claim forest.are_best(best.proposals, waiting, best.capacity)
 
   prove every order: List<Size> {
-    error = overlaps.error(waiting, order)
-    if overlaps.is_tried(order) { best.covers(error, order) or is_ahead(bar, error, order) }
+    error = forest.error(waiting, order)
+    if forest.is_tried(order) { best.covers(error, order) or is_ahead(bar, error, order) }
   }
 }
 
-spec fn Overlaps.are_best_by(self, found: [Proposal], survey: Survey, count: Int) -> Bool {
+spec fn Forest.are_best_by(self, found: [Proposal], survey: Survey, count: Int) -> Bool {
   found.size > 0
     and is_ranking(found, count)
     and (every proposal in found {
@@ -453,19 +451,19 @@ spec fn is_no_better(found: [Proposal], print: Print, drawing: Picture, order: [
 }
 
 proof fn none_is_better(
-  overlaps: Overlaps,
+  forest: Forest,
   survey: Survey,
   found: [Proposal],
   count: Int,
   drawing: Picture,
   order: [Size],
 ) {
-  require overlaps.are_best_by(found, survey, count),
-    survey.is_of(overlaps.print, drawing),
-    overlaps.rules.permit(order)
-  claim is_no_better(found, overlaps.print, drawing, order)
+  require forest.are_best_by(found, survey, count),
+    survey.is_of(forest.print, drawing),
+    forest.rules.permit(order)
+  claim is_no_better(found, forest.print, drawing, order)
 
-  first = first_like(overlaps.is_independent, order)
-  first_is_tried(overlaps, order)
-  piles.same_error(overlaps.print, drawing, first, order)
+  first = first_like(forest.is_independent, order)
+  first_is_tried(forest, order)
+  piles.same_error(forest.print, drawing, first, order)
 }

@@ -55,8 +55,8 @@ spec fn have_the_same(order: [Size], other: [Size], count: Int) -> Bool {
   every stencil in 0..count { order.has(stencil) == other.has(stencil) }
 }
 
-proof fn moves_within_rules(overlaps: Overlaps, order: [Size], stencil: Size) {
-  (is_independent, rules) = (overlaps.is_independent, overlaps.rules)
+proof fn moves_within_rules(forest: Forest, order: [Size], stencil: Size) {
+  (is_independent, rules) = (forest.is_independent, forest.rules)
 
   require rules.begin_with(order), rules.may_follow(order, stencil)
 
@@ -67,13 +67,13 @@ proof fn moves_within_rules(overlaps: Overlaps, order: [Size], stencil: Size) {
     (earlier, last) = (order[..order.size - 1], order[order.size - 1])
     prove order == earlier + [last]
     sequence.begins_one_more(rules, earlier, last)
-    moves_within_rules(overlaps, earlier, stencil)
+    moves_within_rules(forest, earlier, stencil)
     sequence.begins_one_more(rules, moved_back(is_independent, earlier, stencil), last)
   }
 }
 
-proof fn moves_unseen(overlaps: Overlaps, order: [Size], stencil: Size, x: Int, y: Int) {
-  (is_independent, print) = (overlaps.is_independent, overlaps.print)
+proof fn moves_unseen(forest: Forest, order: [Size], stencil: Size, x: Int, y: Int) {
+  (is_independent, print) = (forest.is_independent, forest.print)
 
   require 0 <= x < print.sheet.width, 0 <= y < print.sheet.height
 
@@ -84,8 +84,8 @@ proof fn moves_unseen(overlaps: Overlaps, order: [Size], stencil: Size, x: Int, 
   layering.one_more(print, moved, x, y)
   if order.size > 0 and is_passed_over(is_independent, order, stencil) {
     (earlier, last) = (order[..order.size - 1], order[order.size - 1])
-    prove can_swap(print, overlaps.rules, last, stencil)
-    moves_unseen(overlaps, earlier, stencil, x, y)
+    prove can_swap(print, forest.rules, last, stencil)
+    moves_unseen(forest, earlier, stencil, x, y)
   }
 }
 
@@ -97,8 +97,8 @@ spec fn first_like(is_independent: [List<Bool>], order: [Size]) -> [Size] {
   moved_back(is_independent, first_like(is_independent, order[..order.size - 1]), last)
 }
 
-proof fn first_is_alike(overlaps: Overlaps, order: [Size]) {
-  (is_independent, rules, print) = (overlaps.is_independent, overlaps.rules, overlaps.print)
+proof fn first_is_alike(forest: Forest, order: [Size]) {
+  (is_independent, rules, print) = (forest.is_independent, forest.rules, forest.print)
 
   require rules.begin_with(order)
 
@@ -110,61 +110,61 @@ proof fn first_is_alike(overlaps: Overlaps, order: [Size]) {
 
   if order.last() is some(last) {
     earlier = order[..order.size - 1]
-    first_is_alike(overlaps, earlier)
-    moves_within_rules(overlaps, first_like(is_independent, earlier), last)
+    first_is_alike(forest, earlier)
+    moves_within_rules(forest, first_like(is_independent, earlier), last)
     moves_to_first(is_independent, first_like(is_independent, earlier), last)
     prove every y in 0..print.sheet.height {
       every x in 0..print.sheet.width {
         print.plain_color(first, x, y) == print.plain_color(order, x, y)
       }
     } by {
-      moves_unseen(overlaps, first_like(is_independent, earlier), last, x, y)
+      moves_unseen(forest, first_like(is_independent, earlier), last, x, y)
       layering.one_more(print, order, x, y)
     }
   }
 }
 
 // Whether the search would come to an order, if nothing ruled it out.
-spec fn Overlaps.is_tried(self, order: [Size]) -> Bool {
+spec fn Forest.is_tried(self, order: [Size]) -> Bool {
   order.size == @rules.earlier.size and @rules.permit(order) and is_first(@is_independent, order)
 }
 
 // Every permitted order prints just as one that's tried does.
-proof fn first_is_tried(overlaps: Overlaps, order: [Size]) {
-  require overlaps.rules.permit(order)
+proof fn first_is_tried(forest: Forest, order: [Size]) {
+  require forest.rules.permit(order)
 
-  first = first_like(overlaps.is_independent, order)
-  claim overlaps.is_tried(first) and layering.print_alike(overlaps.print, first, order)
+  first = first_like(forest.is_independent, order)
+  claim forest.is_tried(first) and layering.print_alike(forest.print, first, order)
 
-  sequence.beginnings(overlaps.rules, order)
-  first_is_alike(overlaps, order)
-  sequence.beginnings(overlaps.rules, first)
+  sequence.beginnings(forest.rules, order)
+  first_is_alike(forest, order)
+  sequence.beginnings(forest.rules, first)
 }
 
-spec fn Overlaps.goes_on(self, start: [Size], order: [Size]) -> Bool {
+spec fn Forest.goes_on(self, start: [Size], order: [Size]) -> Bool {
   @is_tried(order) and start.is_prefix_of(order)
 }
 
-spec fn Overlaps.may_choose(self, start: [Size], stencil: Int) -> Bool {
+spec fn Forest.may_choose(self, start: [Size], stencil: Int) -> Bool {
   @rules.may_follow(start, stencil) and not is_passed_over(@is_independent, start, stencil)
 }
 
-spec fn Overlaps.goes_on_by_choice(self, start: [Size], order: [Size]) -> Bool {
+spec fn Forest.goes_on_by_choice(self, start: [Size], order: [Size]) -> Bool {
   order == start or (order.get(start.size) is some(next) and @may_choose(start, next))
 }
 
-proof fn next_is_choice(overlaps: Overlaps, start: [Size], order: [Size]) {
-  require overlaps.goes_on(start, order)
-  claim overlaps.goes_on_by_choice(start, order)
+proof fn next_is_choice(forest: Forest, start: [Size], order: [Size]) {
+  require forest.goes_on(start, order)
+  claim forest.goes_on_by_choice(start, order)
 
-  sequence.beginnings(overlaps.rules, order)
+  sequence.beginnings(forest.rules, order)
 }
 
 spec fn toll_in(trees: [OrderTree], first: Int, second: Int) -> Int {
   trees.sum(tree => tree.toll(first, second))
 }
 
-spec fn Overlaps.is_floor(self, floor: Int?, first: Size, second: Size) -> Bool {
+spec fn Forest.is_floor(self, floor: Int?, first: Size, second: Size) -> Bool {
   if floor is some(error) {
     error == @bound([]) + toll_in(@trees, first, second)
   } else {
@@ -172,12 +172,12 @@ spec fn Overlaps.is_floor(self, floor: Int?, first: Size, second: Size) -> Bool 
   }
 }
 
-spec fn Overlaps.are_floors_after(self, floors: [Int?], first: Size) -> Bool {
+spec fn Forest.are_floors_after(self, floors: [Int?], first: Size) -> Bool {
   floors.size == @rules.earlier.size
     and every second, floor in floors { @is_floor(floor, first, second) }
 }
 
-spec fn Overlaps.has_floors(self, floors: [List<Int?>]) -> Bool {
+spec fn Forest.has_floors(self, floors: [List<Int?>]) -> Bool {
   floors.size == @rules.earlier.size
     and every first, row in floors { @are_floors_after(row, first) }
 }
@@ -219,7 +219,7 @@ spec fn is_stuck(
 
 // Whether what's left is yet to be placed, and a stencil only waits if it was passed over and is
 // independent of all that have been played since.
-spec fn Overlaps.is_playing_out(self, start: [Size], left: [Size], is_waiting: [Bool]) -> Bool {
+spec fn Forest.is_playing_out(self, start: [Size], left: [Size], is_waiting: [Bool]) -> Bool {
   is_waiting.size == @rules.earlier.size
     and (every stencil in left { stencil < is_waiting.size and not start.has(stencil) })
     and every stencil, flag in is_waiting {
@@ -234,7 +234,7 @@ spec fn Overlaps.is_playing_out(self, start: [Size], left: [Size], is_waiting: [
 // Of the stencils that are left, the one that an order has first isn't waiting. So if it isn't free
 // either, the list shuts that order out.
 proof fn one_is_free(
-  overlaps: Overlaps,
+  forest: Forest,
   floors: [List<Int?>],
   left: [Size],
   is_waiting: [Bool],
@@ -242,30 +242,30 @@ proof fn one_is_free(
   start: [Size],
   order: [Size],
 ) {
-  require overlaps.goes_on(start, order), overlaps.has_floors(floors), left.size > 0
-  require overlaps.is_playing_out(start, left, is_waiting)
+  require forest.goes_on(start, order), forest.has_floors(floors), left.size > 0
+  require forest.is_playing_out(start, left, is_waiting)
   require is_stuck(floors, left, is_waiting, best, start)
-  claim best.shuts_out(overlaps.bound(order), order)
+  claim best.shuts_out(forest.bound(order), order)
 
-  sequence.beginnings(overlaps.rules, order)
+  sequence.beginnings(forest.rules, order)
   prove order.has(left[0])
   at = order.find_where(stencil => left.has(stencil)) else 0
   first = order[at]
   prove left.has(first) and start.size <= at
-  if is_waiting[first] { could_come_first(overlaps, order, start.size, at, first) }
+  if is_waiting[first] { could_come_first(forest, order, start.size, at, first) }
 
   prove every second in left {
     if second != first and is_too_high(floors[first][second], best, start) {
-      best.shuts_out(overlaps.bound(order), order)
+      best.shuts_out(forest.bound(order), order)
     }
   } by {
-    meets_floor(overlaps, floors[first][second], best, start, order, at, second)
+    meets_floor(forest, floors[first][second], best, start, order, at, second)
   }
 }
 
 // An order is shut out if it has one stencil before another, and their floor is too high.
 proof fn meets_floor(
-  overlaps: Overlaps,
+  forest: Forest,
   floor: Int?,
   best: Shortlist,
   start: [Size],
@@ -273,23 +273,23 @@ proof fn meets_floor(
   at: Size,
   second: Size,
 ) {
-  require overlaps.rules.begin_with(order), start.is_prefix_of(order), at < order.size
+  require forest.rules.begin_with(order), start.is_prefix_of(order), at < order.size
   require not order[..at + 1].has(second)
-  require overlaps.is_floor(floor, order[at], second), is_too_high(floor, best, start)
-  claim best.shuts_out(overlaps.bound(order), order)
+  require forest.is_floor(floor, order[at], second), is_too_high(floor, best, start)
+  claim best.shuts_out(forest.bound(order), order)
 
   prove order[..at + 1] == order[..at] + [order[at]]
 
-  pays_tolls(overlaps.trees, overlaps.rules, order[..at], order[at], second)
-  never_falls(overlaps, order, at + 1)
+  pays_tolls(forest.trees, forest.rules, order[..at], order[at], second)
+  never_falls(forest, order, at + 1)
 }
 
 // A stencil that's a choice after some that it's independent of was a choice before them too.
-proof fn could_come_first(overlaps: Overlaps, order: [Size], from: Int, to: Int, stencil: Size) {
-  require 0 <= from <= to <= order.size, overlaps.may_choose(order[..to], stencil)
-  require every at in from..to { are_independent(overlaps.is_independent, order[at], stencil) }
+proof fn could_come_first(forest: Forest, order: [Size], from: Int, to: Int, stencil: Size) {
+  require 0 <= from <= to <= order.size, forest.may_choose(order[..to], stencil)
+  require every at in from..to { are_independent(forest.is_independent, order[at], stencil) }
   decreases to
-  claim overlaps.may_choose(order[..from], stencil)
+  claim forest.may_choose(order[..from], stencil)
 
-  if from < to { could_come_first(overlaps, order, from, to - 1, stencil) }
+  if from < to { could_come_first(forest, order, from, to - 1, stencil) }
 }
