@@ -46,7 +46,8 @@ const gather_size = 64
 type Patch { band: Size, places: List<Size>, wanted: List<Colors> }
   claim @wanted.size == @places.size
 
-// Pixels that are inked by no stencils but these, which are listed in rising order.
+// Pixels that are inked by no stencils but these, which are listed in rising order. A pile doesn't
+// know how many stencils its print has, so its claim bounds their numbers only by the largest Size.
 pub type Pile {
   pub readonly stencils: List<Size>,
   flat: Flat = Flat {},
@@ -55,7 +56,7 @@ pub type Pile {
   pixels: List<u8> = [],      // After `sort_pixels`, each pixel's coverages and wanted color.
   spots: ProofOnly<List<Spot>> = proof_only([]),
 }
-  claim are_spelled(@spots, @stencils.size, @pixels) and are_rising(@stencils, 1 << 56)
+  claim are_spelled(@spots, @stencils.size, @pixels) and are_rising(@stencils, Size.largest())
   claim @flat.is_possible() and every error in @scored { error >= 0 }
 
 pub fn Pile.is_shallow(self) -> Bool { @stencils.size <= shallow_size }
@@ -83,7 +84,7 @@ pub spec fn Pile.error_in(self, trial: Trial) -> Int {
 }
 
 fn Pile.new(take stencils: List<Size>) -> Pile {
-  proved require are_rising(stencils, 1 << 56)
+  proved require are_rising(stencils, Size.largest())
   claim result.stencils == stencils and every trial: Trial { result.error_in(trial) == 0 }
 
   Pile { stencils }
@@ -254,6 +255,13 @@ fn Pile.pixel_count(self) -> Size {
   @pixels.size / (@stencils.size + 3)
 }
 
+// Scoring a pile lays each of its cells at each node of a tree. Up to about this many of those
+// steps aren't worth sharing among threads.
+const most_unshared_steps = 100_000
+
+// Each part has an error for every node, to be added up at the end, so there are only a few parts.
+const most_parts = 8
+
 // Returns where one of some nearly equal parts starts.
 fn share(total: Size, part: Size, part_count: Size) -> Size {
   require part <= part_count, part_count > 0
@@ -273,7 +281,8 @@ pub fn Pile.errors(self, print: Print, tree: Tree) -> List<Int> {
   runs = @pixel_count().ceil_div(piece_size)
   cell_count = @patches.sum(patch => patch.places.size) + gather_size * runs
   pieces = @patches.size + runs
-  part_count = if cell_count > 100_000 / tree.nodes.size { min(pieces, 8) } else { 1 }
+  is_shared = cell_count > most_unshared_steps / tree.nodes.size
+  part_count = if is_shared { min(pieces, most_parts) } else { 1 }
   var errors = List.filled(tree.nodes.size, 0)
   parts = parallel.filled_by(part_count, part => {
     @score_pieces(
@@ -893,7 +902,7 @@ inline fn Sets.of_pixels(edit self, coverage: [Cell]) -> [Size; cell_size] {
 
 // A deep pile's pixels, in a pile for each set of its members.
 type Sorter { stencils: List<Size>, sets: Sets, piles: List<Pile> = [] }
-  claim are_rising(@stencils, 1 << 56) and @sets.stencil_count == @stencils.size
+  claim are_rising(@stencils, Size.largest()) and @sets.stencil_count == @stencils.size
   claim @piles.size <= @sets.members.size
   claim every set, pile in @piles { pile.stencils == picked(@stencils, @sets.members[set]) }
 
@@ -948,7 +957,7 @@ inline fn Sorter.add_cell(
 }
 
 fn pile_of_some(stencils: [Size], members: [Size]) -> Pile {
-  proved require are_rising(stencils, 1 << 56) and are_rising(members, stencils.size)
+  proved require are_rising(stencils, Size.largest()) and are_rising(members, stencils.size)
   claim result.stencils == picked(stencils, members)
     and every trial: Trial { result.error_in(trial) == 0 }
 

@@ -21,7 +21,18 @@ import ./trees { root }
 
 // The first search may take this many steps, which is about what the next piles' trees would cost.
 const first_budget = 4096
+
+// Each later one may take this many times the last one's steps, up to the largest budget.
+const budget_growth = 4
 const largest_budget = 256 * 1024
+
+// The first deep piles to get trees have at most as many orders as five stencils do, which is one
+// more than a shallow pile has.
+const first_most_orders = 120
+
+// A sixth stencil multiplies the orders by this, and a later one by more. So each attempt gives
+// trees to piles that are about one stencil deeper. Like the budgets, these change only the speed.
+const order_growth = 6
 
 pub data Proposal { order: List<Size>, error: Int }
 
@@ -673,8 +684,8 @@ fn Forest.find_best(edit self, survey: Survey, count: Int, budget: Int) -> List<
   @add_trees(edit deep, 0)
   if @attempt(edit deep, count, steps) is some(found) { return found }
 
-  var most_orders = 120
-  steps *= 4
+  var most_orders = first_most_orders
+  steps *= budget_growth
   @add_trees(edit deep, most_orders)
   if @attempt(edit deep, count, steps) is some(found) { return found }
 
@@ -688,7 +699,7 @@ fn Forest.find_best(edit self, survey: Survey, count: Int, budget: Int) -> List<
     }
 
     before = (@trees.size, steps)
-    (most_orders, steps) = (6 * most_orders, min(4 * steps, largest_budget))
+    (most_orders, steps) = (order_growth * most_orders, min(budget_growth * steps, largest_budget))
     @add_trees(edit waiting, most_orders)
     if (@trees.size, steps) == before { continue }
     if @attempt(edit waiting, count, steps) is some(found) { return found }

@@ -192,8 +192,11 @@ pub spec fn are_rising(stencils: [Size], count: Int) -> Bool {
 }
 
 // What an order does with just these stencils, which it numbers by their positions in `stencils`.
+//
+// A proof's lists can be any length, but a position has to fit in a Size. So this, and each proof
+// that uses it, asks for a list that a program could hold. That's no limit on a job.
 pub spec fn among(order: [Size], stencils: [Size]) -> [Size] {
-  require stencils.size <= 1 << 48
+  require stencils.size <= Size.max_items()
   claim every member in result { member < stencils.size }
 
   last = order.last() else return []

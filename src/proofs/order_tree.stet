@@ -5,7 +5,7 @@ part of order_tree
 spec data Model { rules: Rules, tree: Tree, errors: List<Int>, row_nodes: List<Size?> }
 
 spec fn Model.is_sound(self, stencils: [Size]) -> Bool {
-  stencils.size <= 1 << 48
+  stencils.size <= Size.max_items()
     and are_rising(stencils, @rules.earlier.size)
     and @tree.width == stencils.size
     and @tree.is_indexed()
@@ -15,7 +15,7 @@ spec fn Model.is_sound(self, stencils: [Size]) -> Bool {
 }
 
 spec fn has_all(rules: Rules, stencils: [Size], tree: Tree) -> Bool {
-  require stencils.size <= 1 << 48
+  require stencils.size <= Size.max_items()
 
   every order: List<Size> {
     if rules.begin_with(order) { tree.has(among(order, stencils)) }
@@ -115,7 +115,7 @@ proof fn is_sound(
   before: [Int],
   errors: [Int],
 ) {
-  require stencils.size <= 1 << 48,
+  require stencils.size <= Size.max_items(),
     are_rising(stencils, rules.earlier.size),
     own.are_among(rules, stencils)
   require tree.width == stencils.size,
@@ -176,7 +176,9 @@ proof fn ends_at_leaf(
   errors: [Int],
   order: [Size],
 ) {
-  require stencils.size <= 1 << 48, are_rising(stencils, rules.earlier.size), rules.permit(order)
+  require stencils.size <= Size.max_items(),
+    are_rising(stencils, rules.earlier.size),
+    rules.permit(order)
   require tree.width == stencils.size, tree.is_indexed(), has_all(rules, stencils, tree)
   require before.size == tree.nodes.size, errors.size == before.size
   require every at in 0..errors.size { is_least(tree, before, errors, at) }

@@ -108,7 +108,7 @@ pub proof fn draft_begins(draft: Draft) {
 }
 
 pub proof fn among_counts(order: [Size], stencils: [Size], count: Int) {
-  require are_rising(stencils, count), stencils.size <= 1 << 48
+  require are_rising(stencils, count), stencils.size <= Size.max_items()
   claim every member, stencil in stencils {
     among(order, stencils).count_of(member) == order.count_of(stencil)
   }
@@ -117,7 +117,7 @@ pub proof fn among_counts(order: [Size], stencils: [Size], count: Int) {
 }
 
 pub proof fn among_is_order(order: [Size], stencils: [Size], count: Size) {
-  require are_rising(stencils, count), stencils.size <= 1 << 48, is_order_of(order, count)
+  require are_rising(stencils, count), stencils.size <= Size.max_items(), is_order_of(order, count)
   claim is_order_of(among(order, stencils), stencils.size)
     and among(order, stencils).size == stencils.size
 
@@ -127,7 +127,7 @@ pub proof fn among_is_order(order: [Size], stencils: [Size], count: Size) {
 
 // What a permitted beginning does with some stencils is permitted by the rules among them.
 pub proof fn among_begins(rules: Rules, own: Rules, order: [Size], stencils: [Size]) {
-  require stencils.size <= 1 << 48,
+  require stencils.size <= Size.max_items(),
     are_rising(stencils, rules.earlier.size),
     own.are_among(rules, stencils)
   require rules.begin_with(order)
@@ -158,7 +158,7 @@ pub proof fn sorted_is_among(order: [Size], count: Size, stencils: [Size], membe
   require is_order_of(order, count),
     are_rising(stencils, count),
     is_order_of(members, stencils.size)
-  require stencils.size <= 1 << 48
+  require stencils.size <= Size.max_items()
   require every i in 1..members.size {
     turn_of(order, stencils[members[i - 1]]) <= turn_of(order, stencils[members[i]])
   }
@@ -175,7 +175,7 @@ pub proof fn sorted_is_among(order: [Size], count: Size, stencils: [Size], membe
 }
 
 proof fn sorted_so_far(order: [Size], stencils: [Size], members: [Size], end: Int, count: Int) {
-  require stencils.size <= 1 << 48,
+  require stencils.size <= Size.max_items(),
     0 <= end <= order.size,
     0 <= count <= members.size,
     are_rising(stencils, order.size)

@@ -2,14 +2,14 @@
 part of piles
 
 spec fn Trial.solid_color(self, stencils: [Size]) -> Color {
-  require stencils.size <= 1 << 48
+  require stencils.size <= Size.max_items()
 
   palette_of(@print, stencils).solid_color(among(@order, stencils))
 }
 
 // A pixel's color depends only on the order of the stencils that ink it.
 proof fn only_those(print: Print, stencils: [Size], coverage: [u8], order: [Size], x: Int, y: Int) {
-  require coverage.size == stencils.size, stencils.size <= 1 << 48
+  require coverage.size == stencils.size, stencils.size <= Size.max_items()
   require every member, stencil in stencils { coverage[member] == print.coverage(stencil, x, y) }
   require every stencil in 0..print.inks.size {
     stencils.has(stencil) or print.coverage(stencil, x, y) == 0
@@ -161,13 +161,16 @@ spec fn Look.has_wanted(self, place: Size, wanted: Colors) -> Bool {
 }
 
 // Whether no other stencils ink a cell, and if it's flat, whether these are all solid there.
+// Its place has to fit in a Size.
 spec fn Look.is_like(self, place: Int, stencils: [Size], is_flat: Bool) -> Bool {
-  0 <= place < 1 << 56 and @has_group(place / group_cells) and every stencil in 0..@band.size {
-    every k in 0..cell_size {
-      pixel = pixel_in(@band, stencil, place, k)
-      if stencils.has(stencil) { not is_flat or pixel == 255 } else { pixel == 0 }
+  0 <= place < Size.largest()
+    and @has_group(place / group_cells)
+    and every stencil in 0..@band.size {
+      every k in 0..cell_size {
+        pixel = pixel_in(@band, stencil, place, k)
+        if stencils.has(stencil) { not is_flat or pixel == 255 } else { pixel == 0 }
+      }
     }
-  }
 }
 
 spec fn Found.is_sound(self, look: Look) -> Bool {
@@ -253,7 +256,7 @@ proof fn spot_is_plain(
   require look.suits(trial),
     look.is_like(place, stencils, false),
     are_rising(stencils, look.band.size)
-  require stencils.size <= 1 << 48,
+  require stencils.size <= Size.max_items(),
     coverage == stencils.map(stencil => pixel_in(look.band, stencil, place, k))
 
   (x, y) = (look.x_of(place) + k, look.number * bands.band_rows + look.y_of(place))
@@ -275,7 +278,7 @@ proof fn solid_cell(
   place = group * group_cells + bit
 
   require look.suits(trial), look.has_samples(group, samples), look.is_like(place, stencils, true)
-  require are_rising(stencils, look.band.size), stencils.size <= 1 << 48
+  require are_rising(stencils, look.band.size), stencils.size <= Size.max_items()
 
   claim sample_error(trial.solid_color(stencils), samples, bit, look.print.paper)
     == look.cell_error(trial, place)
@@ -307,7 +310,7 @@ proof fn solid_run(
   end: Size,
 ) {
   require look.suits(trial), look.has_samples(group, samples), first <= end <= group_cells
-  require are_rising(stencils, look.band.size), stencils.size <= 1 << 48
+  require are_rising(stencils, look.band.size), stencils.size <= Size.max_items()
   require every bit in first..end { look.is_like(group * group_cells + bit, stencils, true) }
   decreases end
   claim run_error(trial.solid_color(stencils), samples, first, end, look.print.paper)
@@ -321,7 +324,7 @@ proof fn solid_run(
 
 proof fn cell_is_plain(look: Look, trial: Trial, stencils: [Size], place: Size, wanted: Colors) {
   require look.suits(trial), look.has_wanted(place, wanted), look.is_like(place, stencils, false)
-  require are_rising(stencils, look.band.size), stencils.size <= 1 << 48
+  require are_rising(stencils, look.band.size), stencils.size <= Size.max_items()
 
   (palette, members) = (palette_of(trial.print, stencils), among(trial.order, stencils))
   spots = spots_at(look.band, stencils, place, wanted)
@@ -339,7 +342,7 @@ proof fn patch_is_plain(look: Look, trial: Trial, stencils: [Size], patch: Patch
   require look.suits(trial),
     patch.band == look.number,
     are_rising(stencils, look.band.size),
-    stencils.size <= 1 << 48
+    stencils.size <= Size.max_items()
   require every cell, place in patch.places {
     look.has_wanted(place, patch.wanted[cell]) and look.is_like(place, stencils, false)
   }
@@ -453,13 +456,13 @@ proof fn by_rows(look: Look, trial: Trial, count: Size) {
 }
 
 spec fn Trial.spots_error(self, stencils: [Size], spots: [Spot]) -> Int {
-  require stencils.size <= 1 << 48
+  require stencils.size <= Size.max_items()
 
   palette_of(@print, stencils).error(spots, among(@order, stencils))
 }
 
 spec fn Trial.patches_error(self, stencils: [Size], patches: [Patch]) -> Int {
-  require stencils.size <= 1 << 48
+  require stencils.size <= Size.max_items()
 
   patches.sum(patch => patch.error(@print, stencils, among(@order, stencils)))
 }
@@ -484,10 +487,10 @@ proof fn only_members(
   own: [u8],
   order: [Size],
 ) {
-  require are_rising(stencils, 1 << 56),
+  require are_rising(stencils, Size.largest()),
     are_rising(members, stencils.size),
     own.size == members.size
-  require stencils.size <= 1 << 48, members.size <= 1 << 48
+  require stencils.size <= Size.max_items(), members.size <= Size.max_items()
   require every at, member in members { coverage.get(member) == own[at] }
   require every member in 0..stencils.size { members.has(member) or coverage.get(member) == 0 }
 

@@ -68,7 +68,7 @@ proof fn grew_a_child(
 proof fn closes(rules: Rules, nodes: [Node], paths: [List<Size>], parent: Size) {
   require is_growing(rules, nodes, paths, parent, rules.earlier.size),
     rules.begin_with(paths[parent])
-  require nodes.size <= 1 << 48
+  require nodes.size <= Size.max_items()  // A proof's lists can be longer than `end` could count.
 
   closed = nodes.with_item_at(parent, Node { ..nodes[parent], end: nodes.size })
   claim every at in parent..nodes.size { is_grown(rules, closed, paths, at) }
