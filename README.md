@@ -151,9 +151,9 @@ Whatever the cause, a run that has spent three seconds comparing orders says so 
 
     inkorder: warning: comparing orders is slow, and may take minutes or much longer. It helps to add sequences, or adjust a noisy scan's blank level.
 
-slow/orders.py checks that on jobs that are too slow for `stet test --scripts`:
+slow/long_searches.py checks that on jobs that are too slow for `stet test --scripts`:
 
-    PROGRAM=$PWD/tmp/inkorder slow/orders.py
+    PROGRAM=$PWD/tmp/inkorder slow/long_searches.py
 
 ## What's proved
 These hold for every print, of any size, whenever the command gets as far as an answer. "The plain version" is a slow formula for one pixel at a time, written apart from the code that it checks.

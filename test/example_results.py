@@ -2,7 +2,7 @@
 # Compares the example's results with those that are known to be right.
 import hashlib
 
-from jobs import EXAMPLE, files_in, run
+from helpers.jobs import EXAMPLE, files_in, run
 
 
 # Covers the name and the bytes of every file.

@@ -3,7 +3,7 @@
 import os
 import subprocess
 
-from jobs import copy_example, files_in, run, save_settings
+from helpers.jobs import copy_example, files_in, run, save_settings
 
 settings = copy_example("job")
 

@@ -2,8 +2,8 @@
 # Kills a run with --replace while it's comparing orders, in a folder that holds earlier results.
 import shutil
 
-from jobs import EXAMPLE, files_in, run
-from slow_jobs import WARNING, grays, kill_once_warned
+from helpers.jobs import EXAMPLE, files_in, run
+from helpers.slow_jobs import WARNING, grays, kill_once_warned
 
 run(EXAMPLE, "out", "--recut", "32")
 before = files_in("out")

@@ -6,7 +6,7 @@ import random
 import subprocess
 import time
 
-from slow_jobs import WARNING, grays, grid, patchwork, specks, start
+from helpers.slow_jobs import WARNING, grays, grid, patchwork, specks, start
 
 
 def check(job):

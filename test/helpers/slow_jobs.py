@@ -5,7 +5,7 @@ import random
 import subprocess
 import threading
 
-from jobs import save_png, save_settings
+from helpers.jobs import save_png, save_settings
 
 WARNING = (
     "inkorder: warning: comparing orders is slow, and may take minutes or much longer."

@@ -10,8 +10,8 @@ import tempfile
 PROJECT = pathlib.Path(__file__).resolve().parent.parent
 sys.path.append(str(PROJECT / "test"))
 
-from jobs import save_settings
-from slow_jobs import WARNING, kill_once_warned, patchwork, start
+from helpers.jobs import save_settings
+from helpers.slow_jobs import WARNING, kill_once_warned, patchwork, start
 
 with tempfile.TemporaryDirectory() as folder:
     os.chdir(folder)

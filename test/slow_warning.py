@@ -1,6 +1,6 @@
 #!/usr/bin/env python3
 # Runs jobs that are slow to order for different reasons, until each one warns.
-from slow_jobs import WARNING, grays, grid, kill_once_warned, patchwork
+from helpers.slow_jobs import WARNING, grays, grid, kill_once_warned, patchwork
 
 grays("grays", 3)
 patchwork("patchwork", 1)

@@ -7,7 +7,7 @@ import struct
 import subprocess
 import zlib
 
-EXAMPLE = pathlib.Path(__file__).parent.parent / "example"
+EXAMPLE = pathlib.Path(__file__).parents[2] / "example"
 
 
 def chunk(kind, data):
