@@ -1,6 +1,5 @@
 #!/usr/bin/env python3
 # Runs the slow jobs that are too costly for the gate. PROGRAM is the built program's whole path.
-import json
 import os
 import pathlib
 import subprocess
@@ -10,8 +9,9 @@ import tempfile
 PROJECT = pathlib.Path(__file__).resolve().parent.parent
 sys.path.append(str(PROJECT / "test"))
 
-from helpers.jobs import save_settings
-from helpers.slow_jobs import WARNING, kill_once_warned, patchwork, start
+from helpers.jobs import read_settings, save_settings
+from helpers.program import SLOW_WARNING, kill_once_warned, outcome
+from helpers.slow_jobs import patchwork
 
 with tempfile.TemporaryDirectory() as folder:
     os.chdir(folder)
@@ -19,17 +19,16 @@ with tempfile.TemporaryDirectory() as folder:
     # Nine grainy A3 scans, at the default levels.
     subprocess.run(["cc", "-O2", PROJECT / "bench/make_job.c", "-o", "make_job", "-lz", "-lm"], check=True)
     subprocess.run(["./make_job"], env={"STENCILS": "9"}, check=True)
-    settings = json.loads(pathlib.Path("job.json").read_text())
+    settings = read_settings(".")
     del settings["sequences"], settings["slip"]
     for stencil in settings["stencils"]:
         del stencil["blank"], stencil["solid"]
     save_settings(".", settings)
-    assert kill_once_warned(".", "grainy") == WARNING
+    assert kill_once_warned(".", "grainy") == SLOW_WARNING
 
     # A search that has warned still runs to its end.
     patchwork("patchwork", 3)
-    process = start("patchwork", "out")
-    report, errors = process.communicate()
-    assert (process.returncode, errors) == (0, WARNING), errors
+    code, report, errors = outcome("patchwork", "out")
+    assert (code, errors) == (0, SLOW_WARNING), errors
     assert report.splitlines()[2].split()[1] == "19.05", report
     assert pathlib.Path("out/report.txt").read_text() == report and "warning" not in report

@@ -1,13 +1,16 @@
 #!/usr/bin/env python3
 # Compares the example's results with those that are known to be right.
 import hashlib
+import pathlib
 
-from helpers.jobs import EXAMPLE, files_in, run
+from helpers.jobs import EXAMPLE, files_in
+from helpers.program import run
 
 
 # Covers the name and the bytes of every file.
 def digest_of(folder):
-    lines = [f"{path} {hashlib.sha256(contents).hexdigest()}\n" for path, contents in sorted(files_in(folder).items())]
+    files = files_in(folder)
+    lines = [f"{folder}/{name} {hashlib.sha256(files[name]).hexdigest()}\n" for name in sorted(files, key=pathlib.Path)]
     return hashlib.sha256("".join(lines).encode()).hexdigest()[:16]
 
 

@@ -1,6 +1,7 @@
 #!/usr/bin/env python3
 # Puts a ground under the example, and a varnish over it.
-from helpers.jobs import EXAMPLE, copy_example, run, save_png, save_settings
+from helpers.jobs import EXAMPLE, copy_example, save_png, save_settings
+from helpers.program import run
 
 WIDTH, HEIGHT = 600, 420
 CAUTION = "Gaps may be hidden by these stencils, which cover nearly all of the print: "

@@ -2,12 +2,11 @@
 # Proofs eight stencils on an A3 sheet at 300 dpi, with no required sequence. The drawing is made
 # here by plain arithmetic in a known order, so the built program's vector code has to find an order
 # that matches it exactly, and its proof has to be the drawing.
-import json
 import os
 import random
-import struct
-import subprocess
-import zlib
+
+from helpers.jobs import numbered_stencil, save_png, save_settings, stored_rows
+from helpers.program import outcome
 
 WIDTH, HEIGHT, COUNT = 3508, 4961, 8
 BAND = 121  # The rows of a band are alike, which keeps this script quick.
@@ -15,27 +14,8 @@ PAPER = [247, 241, 227]
 rng = random.Random(1)
 
 
-def save(name, bands):
-    def chunk(kind, data):
-        return struct.pack(">I", len(data)) + kind + data + struct.pack(">I", zlib.crc32(kind + data))
-
-    header = struct.pack(">IIBBBBB", WIDTH, HEIGHT, 8, 0 if len(bands[0]) == WIDTH else 2, 0, 0, 0)
-    rows = b"".join(b"\0" + bands[y // BAND] for y in range(HEIGHT))
-    with open(name, "wb") as file:
-        file.write(b"\x89PNG\r\n\x1a\n" + chunk(b"IHDR", header))
-        file.write(chunk(b"IDAT", zlib.compress(rows, 1)) + chunk(b"IEND", b""))
-
-
-def stored_rows(name):
-    with open(name, "rb") as file:
-        data = file.read()
-    at, pieces = 8, []
-    while at < len(data):
-        size, kind = struct.unpack_from(">I4s", data, at)
-        if kind == b"IDAT":
-            pieces.append(data[at + 8:at + 8 + size])
-        at += 12 + size
-    return zlib.decompress(b"".join(pieces))
+def every_row(bands):
+    return [bands[y // BAND] for y in range(HEIGHT)]
 
 
 def stencil_row():
@@ -64,18 +44,18 @@ order = rng.sample(range(COUNT), COUNT)
 drawing = [plain_row(order, band) for band in bands]
 
 os.mkdir("job")
-save("job/drawing.png", drawing)
+save_png("job/drawing.png", WIDTH, every_row(drawing))
 entries = []
 for index, (color, opacity) in enumerate(inks):
-    save(f"job/{index}.png", [bytes(255 - value for value in row) for row in stencils[index]])
-    entries.append({"name": f"ink{index}", "scan": f"{index}.png", "color": "#" + color.hex(), "opacity": opacity / 255})
-with open("job/job.json", "w") as file:
-    json.dump({"paper": "#" + bytes(PAPER).hex(), "drawing": "drawing.png", "stencils": entries, "slip": 6}, file)
+    save_png(f"job/{index}.png", WIDTH, every_row([bytes(255 - value for value in row) for row in stencils[index]]))
+    entries.append(numbered_stencil(index, color, opacity / 255))
+save_settings("job", {"paper": "#" + bytes(PAPER).hex(), "drawing": "drawing.png", "stencils": entries, "slip": 6})
 
-report = subprocess.run([os.environ["PROGRAM"], "job", "out"], check=True, stdout=subprocess.PIPE, text=True).stdout
+code, report, errors = outcome("job", "out")
+assert code == 0, errors
 best = report.splitlines()[2].split(maxsplit=2)
 assert best == ["proof-1.png", "0.00", ", ".join(f"ink{index}" for index in order)], report
 
 # The program stores each pixel as its difference from the one to its left, which is PNG's filter 1.
 filtered = [bytes([1] + [(byte - left) % 256 for byte, left in zip(row, bytes(3) + row)]) for row in drawing]
-assert stored_rows("out/proof-1.png") == b"".join(filtered[y // BAND] for y in range(HEIGHT))
+assert stored_rows("out/proof-1.png") == b"".join(every_row(filtered))

@@ -1,9 +1,9 @@
 #!/usr/bin/env python3
 # Gives one of the example's stencils a long name, on a real disk.
 import os
-import subprocess
 
-from helpers.jobs import copy_example, files_in, run, save_settings
+from helpers.jobs import copy_example, files_in, save_settings
+from helpers.program import refusal, run
 
 settings = copy_example("job")
 
@@ -21,7 +21,5 @@ for name in ["s" * 200, "海" * 66 + "ab"]:
 
 for name in ["s" * 246, "s" * 201, "海" * 67]:
     rename_sea(name)
-    command = [os.environ["PROGRAM"], "job", "out", "--recut", "32", "--replace"]
-    result = subprocess.run(command, capture_output=True, text=True)
-    assert files_in("out") == before, result
-    assert (result.returncode, result.stdout) == (1, "") and "200" in result.stderr, result
+    assert "200" in refusal("job", "out", "--recut", "32", "--replace"), name
+    assert files_in("out") == before, name

@@ -1,22 +1,11 @@
 #!/usr/bin/env python3
 # Recuts the example, and an A3 job of fourteen stencils, and runs the command on what it makes.
-import json
 import os
 import pathlib
 import re
-import shutil
-import struct
-import subprocess
-import zlib
 
-EXAMPLE = pathlib.Path(__file__).parent.parent / "example"
-
-
-def run(job, out, *options):
-    shutil.rmtree(out, ignore_errors=True)
-    result = subprocess.run([os.environ["PROGRAM"], *options, job, out], capture_output=True, text=True)
-    assert (result.returncode, result.stderr) == (0, ""), result
-    return result.stdout
+from helpers.jobs import copy_example, numbered_stencil, remove_folders, save_png, save_settings
+from helpers.program import run
 
 
 def read(name):
@@ -25,7 +14,8 @@ def read(name):
 
 # Returns the report's lines on the recut, once the rest has been compared with two plain runs.
 def recut(job, limit):
-    usual, report = run(job, "usual"), run(job, "out", "--recut", str(limit))
+    remove_folders("usual", "out", "again")
+    usual, report = run(job, "usual"), run("--recut", str(limit), job, "out")
     assert report.startswith(usual + "\n") and read("out/report.txt") == report.encode(), report
     for name in os.listdir("usual"):
         assert name == "report.txt" or read(f"out/{name}") == read(f"usual/{name}"), name
@@ -42,7 +32,7 @@ def figures(section):
     return ", ".join(gains), *re.findall(r"(\S+) after", section)
 
 
-shutil.copytree(EXAMPLE, "job")
+settings = copy_example("job")
 assert recut("job", 32) == """\
 Recut for the best order, changing no pixel by more than 32 (recut-proof.png):
 Stencil  Pixels added  Map
@@ -56,36 +46,29 @@ Difference: 1.91 before, 2.02 after.
 assert figures(recut("job", 255)) == ("sea 1,095, sky 1,513, sun 8, hills 22", "0", "2.07")
 assert figures(recut("job", 16)) == ("sea 1,029, sky 1,154, sun 8, hills 20", "1,408", "1.98")
 
-settings = pathlib.Path("job/job.json")
-settings.write_text(settings.read_text().replace('"name": "sea"', '"name": "sea", "fixed": true'))
+settings["stencils"][3]["fixed"] = True  # This is the sea.
+save_settings("job", settings)
 assert figures(recut("job", 255)) == ("sky 1,513, sun 8, hills 22", "2,061", "1.96")
 
 # On the A3 sheet, stripes meet along seams that zigzag from top to bottom.
 WIDTH, HEIGHT, COUNT, STRIPE = 3508, 4961, 14, 125
 
 
-def save(name, pixels):
-    def chunk(kind, data):
-        return struct.pack(">I", len(data)) + kind + data + struct.pack(">I", zlib.crc32(kind + data))
-
+# Each stripe has the next of some pixels.
+def striped_rows(pixels):
     step = len(pixels[0])
     row = b"".join(pixels[x // STRIPE % COUNT] for x in range(WIDTH + 200))
     starts = (abs(y % 400 - 200) * step for y in range(HEIGHT))
-    rows = b"".join(b"\0" + row[start:start + WIDTH * step] for start in starts)
-    header = struct.pack(">IIBBBBB", WIDTH, HEIGHT, 8, step - 1, 0, 0, 0)
-    chunks = chunk(b"IHDR", header) + chunk(b"IDAT", zlib.compress(rows, 1)) + chunk(b"IEND", b"")
-    pathlib.Path("a3", name).write_bytes(b"\x89PNG\r\n\x1a\n" + chunks)
+    return [row[start:start + WIDTH * step] for start in starts]
 
 
 os.mkdir("a3")
 colors = [bytes([12 * index, 64, 96]) for index in range(COUNT)]
-save("drawing.png", colors)
-stencils = []
-for index, color in enumerate(colors):
-    save(f"{index}.png", [b"\0" if stripe == index else b"\xff" for stripe in range(COUNT)])
-    stencils.append({"name": f"ink{index}", "scan": f"{index}.png", "color": "#" + color.hex(), "opacity": 1})
-settings = {"paper": "#ffffff", "drawing": "drawing.png", "stencils": stencils, "slip": 4}
-pathlib.Path("a3/job.json").write_text(json.dumps(settings))
+save_png("a3/drawing.png", WIDTH, striped_rows(colors))
+for index in range(COUNT):
+    save_png(f"a3/{index}.png", WIDTH, striped_rows([b"\0" if stripe == index else b"\xff" for stripe in range(COUNT)]))
+stencils = [numbered_stencil(index, color, 1) for index, color in enumerate(colors)]
+save_settings("a3", {"paper": "#ffffff", "drawing": "drawing.png", "stencils": stencils, "slip": 4})
 
 # The inks are opaque, so every gap closes and nothing shows.
 gains, gaps_left, difference = figures(recut("a3", 0))

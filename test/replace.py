@@ -3,26 +3,9 @@
 import os
 import pathlib
 import shutil
-import subprocess
 
-EXAMPLE = pathlib.Path(__file__).parent.parent / "example"
-
-
-def start(*arguments):
-    command = [os.environ["PROGRAM"], *arguments]
-    return subprocess.Popen(command, stdout=subprocess.PIPE, stderr=subprocess.PIPE, text=True)
-
-
-def run(*arguments, exit_code=0):
-    process = start(*arguments)
-    output, error = process.communicate()
-    assert process.returncode == exit_code and (error if exit_code == 0 else output) == "", error
-    return output + error
-
-
-def files_in(folder):
-    paths = pathlib.Path(folder).rglob("*")
-    return {str(path.relative_to(folder)): path.read_bytes() for path in paths if path.is_file()}
+from helpers.jobs import EXAMPLE, copy_example, files_in, remove_folders
+from helpers.program import refusal, run, start
 
 
 def write(name, contents):
@@ -32,9 +15,8 @@ def write(name, contents):
 
 # Starts afresh, with the example in job/ and its results at --recut 32 in out/.
 def reset():
-    for folder in ["job", "out", "new"]:
-        shutil.rmtree(folder, ignore_errors=True)
-    shutil.copytree(EXAMPLE, "job")
+    remove_folders("job", "out", "new")
+    copy_example("job")
     run("job", "out", "--recut", "32")
     return files_in("out")
 
@@ -76,21 +58,21 @@ before = reset()
 scan = files_in("job")["sea.png"]
 for size in [len(scan) // 2, len(scan) - 1]:
     write("job/sea.png", scan[:size])
-    assert "sea.png" in run("job", "out", "--replace", exit_code=1)
+    assert "sea.png" in refusal("job", "out", "--replace")
     assert files_in("out") == before
 
 # None of these may touch the folder either.
 write("job/sea.png", scan)
-assert run("job", "out", exit_code=1) == "inkorder: out: the results need a new or empty folder, or --replace\n"
-assert "--replace" in run("job", "out/recut", exit_code=1)
-assert "255" in run("job", "out", "--replace", "--recut", "256", exit_code=2)
+assert refusal("job", "out") == "inkorder: out: the results need a new or empty folder, or --replace\n"
+assert "--replace" in refusal("job", "out/recut")
+assert "255" in refusal("job", "out", "--replace", "--recut", "256", exit_code=2)
 os.symlink("out/recut", "link")
 for job in ["out/recut", "link", os.path.abspath("out/recut")]:
-    assert "would remove this file of the job" in run("--replace", job, "out", exit_code=1)
+    assert "would remove this file of the job" in refusal("--replace", job, "out")
 os.remove("job/drawing.png")
-assert "drawing.png" in run("job", "out", "--replace", exit_code=1)
+assert "drawing.png" in refusal("job", "out", "--replace")
 assert files_in("out") == before
-assert "drawing.png" in run("job", "new", "--replace", exit_code=1) and not os.path.exists("new")
+assert "drawing.png" in refusal("job", "new", "--replace") and not os.path.exists("new")
 
 # A copy of recut/ can be run into the folder that it came from, even one made of hard links.
 shutil.copytree("out/recut", "copy", copy_function=os.link)

@@ -3,7 +3,8 @@
 import pathlib
 import struct
 
-from helpers.jobs import chunk, copy_example, run, save_png
+from helpers.jobs import chunk, copy_example, save_png
+from helpers.program import run
 
 AT_300_DPI = chunk(b"pHYs", struct.pack(">IIB", 11_811, 11_811, 1))
 HEADER_END = 33

@@ -6,7 +6,8 @@ import random
 import subprocess
 import time
 
-from helpers.slow_jobs import WARNING, grays, grid, patchwork, specks, start
+from helpers.program import SLOW_WARNING, start
+from helpers.slow_jobs import grays, grid, patchwork, specks
 
 
 def check(job):
@@ -18,9 +19,9 @@ def check(job):
             process.kill()
         seconds = time.monotonic() - began
         lines = process.stderr.readlines()
-    assert lines in ([], [WARNING]) or (len(lines) == 1 and "stencils overlap at" in lines[0]), (job, lines)
+    assert lines in ([], [SLOW_WARNING]) or (len(lines) == 1 and "stencils overlap at" in lines[0]), (job, lines)
     assert seconds < 5 or lines, f"{job} was silent for five seconds"
-    assert seconds > 1 or WARNING not in lines, f"{job} was quick, but was called slow"
+    assert seconds > 1 or SLOW_WARNING not in lines, f"{job} was quick, but was called slow"
 
 
 rng, jobs = random.Random(1), []

@@ -2,15 +2,8 @@
 import math
 import os
 import random
-import subprocess
-import threading
 
-from helpers.jobs import save_png, save_settings
-
-WARNING = (
-    "inkorder: warning: comparing orders is slow, and may take minutes or much longer."
-    " It helps to add sequences, or adjust a noisy scan's blank level.\n"
-)
+from helpers.jobs import numbered_stencil, save_png, save_settings
 
 
 # A job on white paper. Each stencil has a color, and its coverage from 0 to 1 at some points.
@@ -22,7 +15,7 @@ def save_job(job, side, opacity, stencils, drawing):
         for (x, y), share in coverage.items():
             rows[y][x] = 255 - round(255 * share)
         save_png(f"{job}/{index}.png", side, rows)
-        entries.append({"name": f"ink{index}", "scan": f"{index}.png", "color": "#" + bytes(color).hex(), "opacity": opacity})
+        entries.append(numbered_stencil(index, color, opacity))
     rows = [bytes(round(level) for x in range(side) for level in drawing.get((x, y), [255] * 3)) for y in range(side)]
     save_png(f"{job}/drawing.png", side, rows)
     save_settings(job, {"paper": "#ffffff", "drawing": "drawing.png", "stencils": entries})
@@ -81,19 +74,3 @@ def specks(job, seed, count):
     rng, points = random.Random(seed), square(0, 0, 200, 200)
     stencils = [(rng.randbytes(3), {point: rng.random() for point in rng.sample(points, 30_000)}) for _ in range(count)]
     save_job(job, 200, 0.5, stencils, {point: rng.randbytes(3) for point in points})
-
-
-def start(*arguments, **variables):
-    command = [os.environ["PROGRAM"], *arguments]
-    return subprocess.Popen(command, stdout=subprocess.PIPE, stderr=subprocess.PIPE, text=True, env=os.environ | variables)
-
-
-# Runs the command until it warns, or for so many seconds. Returns its first line on standard error.
-def kill_once_warned(*arguments, seconds=5, **variables):
-    with start(*arguments, **variables) as process:
-        timer = threading.Timer(seconds, process.kill)
-        timer.start()
-        line = process.stderr.readline()
-        timer.cancel()
-        process.kill()
-    return line
