@@ -108,14 +108,7 @@ test "they match it where tiles meet" {
 test "they match it where fields meet at or near the end of a cell, a group or a band" (seed: u32) {
   var rng = random.new(seed)
   (width, height, distance) = [(2100, 1, 2), (3, 70, 3), (130, 1, 40), (128, 4, 2)][rng.below(4)]
-  var print = samples.any_blocky_print(edit rng, Sheet { width, height }, 4)
-  edge = if height > width { 3 * 63 } else { width.round_down(32) - 32 }
-  seam = edge + 3 * (rng.below(3) - 1)
-  for pixel in 0..width * height {
-    print.stencils[0].coverage[pixel] = if pixel < seam { 255 } else { 0 }
-    print.stencils[1].coverage[pixel] = if pixel < seam { 0 } else { 255 }
-  }
-
+  print = samples.any_print_with_seam(edit rng, Sheet { width, height }, 4)
   expect_plain_gaps_in(print, samples.any_order(edit rng, 4), distance)
 }
 

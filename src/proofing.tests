@@ -1,23 +1,13 @@
 import random
-import ./omissions { default_contrast }
 import ./plain
 import ./png
 import ./samples
-import ./sequence { Rules }
 
 test "the files of other orders and of slips match the plain version" (seed: u32) {
   var rng = random.new(seed)
   sheet = samples.any_sheet(edit rng)
   var print = samples.any_blocky_print(edit rng, sheet, 4)
-  loaded = Job {
-    names: [],
-    resolutions: [],
-    print: samples.banded(print),
-    rules: Rules.none_for(4),
-    slip: 1,
-    contrast: default_contrast,
-  }
-
+  loaded = samples.job_of(print)
   drawing = samples.any_picture(edit rng, sheet)
   survey = piles.survey_of(loaded.print, drawing, loaded.contrast)
   proofs = Proofs(loaded, survey, search.best_orders(loaded.print, loaded.rules, survey, 2))

@@ -60,14 +60,7 @@ test "a recut matches the plain version" (seed: u32) {
 test "it matches it across cells, groups and bands" (seed: u32) {
   var rng = random.new(seed)
   (width, height) = [(2100, 1), (3, 70), (130, 2)][rng.below(3)]
-  var print = samples.any_blocky_print(edit rng, Sheet { width, height }, 3)
-  edge = if height > width { 3 * 63 } else { width.round_down(32) - 32 }
-  seam = edge + 3 * (rng.below(3) - 1)
-  for pixel in 0..width * height {
-    print.stencils[0].coverage[pixel] = if pixel < seam { 255 } else { 0 }
-    print.stencils[1].coverage[pixel] = if pixel < seam { 0 } else { 255 }
-  }
-
+  print = samples.any_print_with_seam(edit rng, Sheet { width, height }, 3)
   expect_plain_recut(edit rng, print, 1 + seed % 2)
 }
 

@@ -1,25 +1,15 @@
 import random
-import ./omissions { default_contrast }
 import ./piles
 import ./plain
 import ./samples
 import ./search
-import ./sequence { Rules }
 
 // Returns the stencils that a print's report says may hide gaps. They're printed in their own
 // order.
 fn named_as_hiding(print: plain.Print) -> List<Size> {
   order: List<Size> = List.filled_by(print.stencils.size, stencil => stencil)
-  job = Job {
-    names: order.map(stencil => "{stencil}"),
-    resolutions: List.filled(order.size, none),
-    print: samples.banded(print),
-    rules: Rules(order.size, [order]),
-    slip: 1,
-    contrast: default_contrast,
-  }
-
-  survey = piles.survey_of(job.print, print.proof([]), default_contrast)
+  job = samples.job_of(print, [order])
+  survey = piles.survey_of(job.print, print.proof([]), job.contrast)
   proofs = Proofs(job, survey, search.best_orders(job.print, job.rules, survey, 1))
   text = Report(job, proofs, gaps.find(job.print, order, job.slip)).describe()
   names = text.cut_text("nearly all of the print: ").1 else return []

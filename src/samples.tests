@@ -4,12 +4,14 @@ import random
 import ./adler
 import ./bands { Marks }
 import ./ink { Ink }
+import ./job { Job }
 import ./margins { Margin }
 import ./omissions { Contrast }
 import ./picture { Color, Picture, Sheet }
 import ./plain { Print, Stencil }
 import ./png
 import ./scans
+import ./sequence { Rules }
 
 pub fn any_color(edit rng: random.Rng) -> Color {
   [u8(rng.below(256)), u8(rng.below(256)), u8(rng.below(256))]
@@ -122,10 +124,38 @@ pub fn any_blocky_print(edit rng: random.Rng, sheet: Sheet, stencil_count: Size)
   print
 }
 
+// Returns a blocky print whose first two stencils are fields. They meet at or near the end of a
+// band if the sheet is tall, and otherwise of a cell, which may also end a group.
+pub fn any_print_with_seam(edit rng: random.Rng, sheet: Sheet, stencil_count: Size) -> Print {
+  Sheet { width, height } = sheet
+  var print = any_blocky_print(edit rng, sheet, stencil_count)
+  edge = if height > width { width * 63 } else { width.round_down(32) - 32 }
+  seam = edge + 3 * (rng.below(3) - 1)
+  for pixel in 0..width * height {
+    print.stencils[0].coverage[pixel] = if pixel < seam { 255 } else { 0 }
+    print.stencils[1].coverage[pixel] = if pixel < seam { 0 } else { 255 }
+  }
+
+  print
+}
+
 // Returns the program's own form of a plain print.
 pub fn banded(print: Print) -> bands.Print {
   strips = print.stencils.map(stencil => scans.to_strips(print.sheet, stencil.coverage))
   bands.Print(print.sheet, print.paper, print.stencils.map(stencil => stencil.ink), strips)
+}
+
+// Returns a job whose stencils are named by their numbers, from 0.
+pub fn job_of(print: Print, sequences: [List<Size>] = []) -> Job {
+  count = print.stencils.size
+  Job {
+    names: List.filled_by(count, stencil => "{stencil}"),
+    resolutions: List.filled(count, none),
+    print: banded(print),
+    rules: Rules(count, sequences),
+    slip: 1,
+    contrast: omissions.default_contrast,
+  }
 }
 
 // Lists the marked pixels of a sheet.

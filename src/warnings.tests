@@ -1,5 +1,4 @@
 import ./ink { Ink }
-import ./omissions { default_contrast }
 import ./picture { Sheet }
 import ./plain { Stencil }
 import ./samples
@@ -9,16 +8,8 @@ fn marked_job(sequences: [List<Size>]) -> (Job, Survey) {
   stencil = Stencil { ink: Ink { color: [0, 0, 0], opacity: 255 }, coverage: [0, 0, 0, 0, 0, 255] }
   stencils = List.filled(3, stencil)
   print = plain.Print { sheet: Sheet { width: 3, height: 2 }, paper: [255, 255, 255], stencils }
-  job = Job {
-    names: ["a", "b", "c"],
-    resolutions: [none, none, none],
-    print: samples.banded(print),
-    rules: Rules(3, sequences),
-    slip: 1,
-    contrast: default_contrast,
-  }
-
-  (job, piles.survey_of(job.print, print.proof([]), default_contrast))
+  job = samples.job_of(print, sequences)
+  (job, piles.survey_of(job.print, print.proof([]), job.contrast))
 }
 
 test "a place with too many orders is named, unless the sequences rule enough of them out" {
