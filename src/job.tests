@@ -128,7 +128,7 @@ test "a stencil is fixed only if job.json says true" {
 }
 
 test "a job's sources have the margin's ink, which the job leaves out" {
-  io.save("job/job.json", samples.job_json.replace(`"paper"`, `"margin": {"left": 3}, "paper"`))
+  io.save("job/job.json", samples.with_fields(samples.job_json, `"margin": {"left": 3}`))
   (job, _, sources) = load_with_sources("job")
   expect job.print == load("job").0.print
   expect job.print.row(1, 0).cell(0)[..8] == [0, 0, 0, 255, 255, 0, 0, 0]
@@ -137,10 +137,10 @@ test "a job's sources have the margin's ink, which the job leaves out" {
 }
 
 test "a copy of job.json keeps the settings, with default levels and one sequence" {
-  settings = `"slip": 5, "margin": {"left": 3}, "contrast": 7, "paper"`
+  settings = `"slip": 5, "margin": {"left": 3}, "contrast": 7`
   io.save(
     "job/job.json",
-    samples.job_json.replace(`"paper"`, settings).replace("1.00", `0.123456789, "fixed": true`),
+    samples.with_fields(samples.job_json, settings).replace("1.00", `0.123456789, "fixed": true`),
   )
 
   copied = load_with_sources("job").2.job_json("d.png", ["a.png", "b.png", "c.png"], [1, 0, 2])

@@ -69,11 +69,15 @@ test "the worst slips are proofed, and the gaps and overlaps are marked" with sc
   })
 }
 
-// Runs a copy of the sample job that has another sky.
+// Runs a copy of the sample job into out/, with one file replaced or added.
+fn run_with_file(name: Str, contents: [u8], options: Str = "") -> CommandResult {
+  for (path, file) in samples.job_files() { scenarios.write_file("new-{path}", file) }
+  scenarios.write_file("new-job/{name}", contents)
+  run_command("new-job out {options}")
+}
+
 fn run_with_sky(pattern: Str) -> CommandResult {
-  for (name, contents) in samples.job_files() { scenarios.write_file("new-{name}", contents) }
-  scenarios.write_file("new-job/sky.png", samples.row_scan(pattern))
-  run_command("new-job out")
+  run_with_file("sky.png", samples.row_scan(pattern))
 }
 
 test "a stencil that falls short of its neighbor is found by the drawing" with scenarios {
@@ -203,7 +207,7 @@ test "an unusable job is refused in the same words with or without a recut" with
 fn hex_of(color: Color) -> Text { "#{codec.hex(color)}" }
 
 // Black prints. A file with a palette makes the command read all of them whole.
-fn scan_of(sheet: Sheet, coverage: [u8], has_palette: Bool) -> List<u8> {
+fn scan_of(sheet: Sheet, coverage: [u8], has_palette: Bool = false) -> List<u8> {
   var rows = List<u8>()
   for at, value in coverage {
     if at % sheet.width == 0 { rows.push(0) }
@@ -218,32 +222,37 @@ fn scan_of(sheet: Sheet, coverage: [u8], has_palette: Bool) -> List<u8> {
   samples.png_file(sheet.width, sheet.height, 8, if has_palette { 3 } else { 0 }, chunks)
 }
 
-// The stencils are named s0, s1 and so on. Any more `fields` end in a comma.
-fn write_job(
-  print: plain.Print,
-  drawing: Picture,
-  sequence: [Size],
-  has_palette: Bool,
-  fields: Str = "",
+// job.json leaves out a margin or a contrast that's none.
+data Settings {
+  sequence: List<Size> = [0, 1],
   slip: Int = 1,
+  margin: Margin? = none,
+  contrast: Int? = none,
   fixed: Size? = none,
-) {
+  has_palette: Bool = false,
+}
+
+// Writes job/, whose stencils are named s0, s1 and so on.
+fn write_job(print: plain.Print, drawing: Picture, settings: Settings) {
   var entries = List<Text>()
   for index, plain.Stencil { ink, coverage } in print.stencils {
-    scenarios.write_file("job/{index}.png", scan_of(print.sheet, coverage, has_palette))
+    scenarios.write_file("job/{index}.png", scan_of(print.sheet, coverage, settings.has_palette))
     entries.push("""
       \{"name": "s{index}", "scan": "{index}.png", "color": "{hex_of(ink.color)}",
-        "opacity": {F64(ink.opacity) / 255.0}, "fixed": {fixed == index}}
+        "opacity": {F64(ink.opacity) / 255.0}, "fixed": {settings.fixed == index}}
       """)
   }
 
+  var fields: List<Text> = ["\"slip\": {settings.slip}"]
+  if settings.margin is some(margin) { fields.push("\"margin\": {json.encode(margin)}") }
+  if settings.contrast is some(contrast) { fields.push("\"contrast\": {contrast}") }
+  sequence = settings.sequence.map(index => "s{index}")
   scenarios.write_file("job/drawing.png", samples.encode(drawing))
   scenarios.write_file(
     "job/job.json",
     """
-      \{"paper": "{hex_of(print.paper)}", "drawing": "drawing.png", "slip": {slip}, {fields}
-        "stencils": [{entries.join(", ")}],
-        "sequences": [["s{sequence[0]}", "s{sequence[1]}"]]}
+      \{"paper": "{hex_of(print.paper)}", "drawing": "drawing.png", {fields.join(", ")},
+        "stencils": [{entries.join(", ")}], "sequences": [{json.encode(sequence)}]}
       """,
   )
 }
@@ -293,7 +302,7 @@ test "a job's results match the plain version, from its files to theirs" (seed: 
   sequence = samples.any_order(edit rng, 3).filter(index => index != seed % 3)
   ranking = plain.ranking(print, drawing, [sequence])
   scenarios.run(main, autostart: false, () => {
-    write_job(print, drawing, sequence, has_palette)
+    write_job(print, drawing, Settings { sequence, has_palette })
     result = run_command("job out")
     expect result.exit_code == 0 and result.stderr == ""
     expect_plain_orders(print, ranking, result.stdout)
@@ -320,24 +329,16 @@ test "a margin gives the same results as erasing it by hand" (seed: u32) with sc
   var print = samples.any_print(edit rng, sheet, 3), drawing = samples.any_picture(edit rng, sheet)
   margin = samples.any_margin(edit rng, sheet)
   scenarios.run(main, autostart: false, () => {
-    write_job(print, drawing, [0, 1], has_palette, `"margin": ` + "{json.encode(margin)},")
+    write_job(print, drawing, Settings { margin, has_palette })
     taped = results_in("taped")
     plain.erase(edit print, edit drawing, margin)
-    write_job(print, drawing, [0, 1], has_palette)
+    write_job(print, drawing, Settings { has_palette })
     expect taped == results_in("erased")
   })
 }
 
-// Runs the sample job with another job.json.
-fn run_with_json(text: Str, options: Str = "") -> CommandResult {
-  for (name, contents) in samples.job_files() { scenarios.write_file("new-{name}", contents) }
-  scenarios.write_file("new-job/job.json", text)
-  run_command("new-job out {options}")
-}
-
-// Runs the sample job with more fields in its job.json.
-fn run_with_fields(fields: Str, options: Str = "") -> CommandResult {
-  run_with_json(samples.job_json.replace(`"paper"`, fields + `, "paper"`), options)
+fn run_with_fields(fields: Str) -> CommandResult {
+  run_with_file("job.json", samples.with_fields(samples.job_json, fields))
 }
 
 test "a slip may carry ink into the margin" with scenarios {
@@ -370,9 +371,9 @@ test "the contrast changes only what's blue, and as the plain version says" (see
     .filled_by(sheet.area(), pixel => pixel)
     .filter(pixel => plain.is_omitted(print, drawing, pixel, contrast))
   scenarios.run(main, autostart: false, () => {
-    write_job(print, drawing, [0, 1], has_palette)
+    write_job(print, drawing, Settings { has_palette })
     (usual_report, usual_pictures) = results_in("usual")
-    write_job(print, drawing, [0, 1], has_palette, "\"contrast\": {contrast},")
+    write_job(print, drawing, Settings { contrast, has_palette })
     (report, pictures) = results_in("chosen")
     expect tables_in(report) == tables_in(usual_report)
     expect pictures.all((name, colors) => name == "gaps.png" or usual_pictures.get(name) == colors)
@@ -408,15 +409,15 @@ fn run_pale_job(fields: Str) -> Text {
   scenarios.write_file("job/drawing.png", samples.encode(drawing))
   for (name, first, last) in [("rose", 0, 18), ("mist", 21, 39)] {
     coverage = columns.map(x => if first <= x <= last { u8(255) } else { 0 })
-    scenarios.write_file("job/{name}.png", scan_of(sheet, coverage, false))
+    scenarios.write_file("job/{name}.png", scan_of(sheet, coverage))
   }
 
-  scenarios.write_file("job/job.json", pale_job.replace(`"paper"`, fields + `"paper"`))
+  scenarios.write_file("job/job.json", samples.with_fields(pale_job, fields))
   run_command("job out").stdout
 }
 
 test "a lower contrast marks the seam between pale inks" with scenarios {
-  (fields, blue_count) = each(("", 0), (`"contrast": 41,`, 10), (`"contrast": 40,`, 20))
+  (fields, blue_count) = each(("", 0), (`"contrast": 41`, 10), (`"contrast": 40`, 20))
   scenarios.run(main, autostart: false, () => {
     expect run_pale_job(fields).contains("open no gaps.\n")
     expect pixels_of("out/gaps.png", blue).size == blue_count
@@ -427,8 +428,8 @@ test "the report ends by naming the inks that are pale at the job's contrast" wi
   warning = `Bare seams may go unmarked in these pale inks (try a lower "contrast")`
   (fields, ending) = each(
     ("", "open no gaps.\n\n{warning}: rose, mist\n"),
-    (`"contrast": 41,`, "(blue in gaps.png).\n\n{warning}: rose\n"),
-    (`"contrast": 40,`, "(blue in gaps.png).\n"),
+    (`"contrast": 41`, "(blue in gaps.png).\n\n{warning}: rose\n"),
+    (`"contrast": 40`, "(blue in gaps.png).\n"),
   )
 
   scenarios.run(main, autostart: false, () => { expect run_pale_job(fields).ends_with(ending) })
@@ -466,7 +467,7 @@ test "a recut is saved as a job that the command can run" with scenarios {
 
 test "a fixed stencil affects nothing but recutting" with scenarios {
   with_job(() => {
-    expect run_with_json(samples.job_json.replace("240", `240, "fixed": true`))
+    expect run_with_file("job.json", samples.job_json.replace("240", `240, "fixed": true`))
       == CommandResult { stdout: sample_report }
     expect read_file("out/recut/job.json") is none
   })
@@ -474,7 +475,7 @@ test "a fixed stencil affects nothing but recutting" with scenarios {
 
 // Recuts a strip whose drawing is its exact proof, and returns the report's lines on that.
 fn recut_strip(print: plain.Print, limit: Int, fixed: Size? = none) -> Text {
-  write_job(print, print.proof([0, 1]), [0, 1], false, slip: 2, fixed: fixed)
+  write_job(print, print.proof([0, 1]), Settings { slip: 2, fixed })
   report = run_command("job out --recut {limit}").stdout
   heading =
     "\n\nRecut for the best order, changing no pixel by more than {limit} (recut-proof.png):\n"
@@ -484,7 +485,7 @@ fn recut_strip(print: plain.Print, limit: Int, fixed: Size? = none) -> Text {
 
 test "a recut's report says what was added, and its map shows where" with scenarios {
   scenarios.run(main, autostart: false, () => {
-    expect recut_strip(samples.red_and_blue(19, 20, 39), 51) == """
+    expect recut_strip(samples.red_and_blue(19, 20, 39), limit: 51) == """
       Stencil  Pixels added  Map
       s0                 20  cut-1-s0.png
       Gap pixels: 40 before, 0 after (red in recut-gaps.png).
@@ -531,14 +532,14 @@ test "an overlap under a thin opaque line doesn't show" with scenarios {
 
 test "a line of bare paper is left bare" with scenarios {
   scenarios.run(main, autostart: false, () => {
-    expect recut_strip(samples.red_and_blue(18, 21, 39), 255)
+    expect recut_strip(samples.red_and_blue(18, 21, 39), limit: 255)
       .starts_with("Nothing was added.\nGap pixels: 0 before, 0 after")
   })
 }
 
 test "a blue seam isn't filled, and the recut is reported before it and pale inks" with scenarios {
   scenarios.run(main, autostart: false, () => {
-    usual = run_pale_job(`"contrast": 41,`)
+    usual = run_pale_job(`"contrast": 41`)
     expect run_command("job recut --recut 255").stdout == usual.replace(
       "There's little",
       """
@@ -556,14 +557,9 @@ test "a blue seam isn't filled, and the recut is reported before it and pale ink
 
 test "a recut stencil and its maps keep the scan's resolution" with scenarios {
   with_job(() => {
-    for (name, contents) in samples.job_files() { scenarios.write_file("new-{name}", contents) }
     pixels = samples.packed([0, 255, 0, 0, 0, 0, 255, 255, 255])
-    scenarios.write_file("new-job/sky.png", samples.png_file(8, 1, 8, 0, [
-      ("pHYs", copy samples.at_300_dpi[..]),
-      ("IDAT", pixels),
-    ]))
-
-    expect run_command("new-job out --recut 0").exit_code == 0
+    scan = samples.png_file(8, 1, 8, 0, [("pHYs", copy samples.at_300_dpi[..]), ("IDAT", pixels)])
+    expect run_with_file("sky.png", scan, "--recut 0").exit_code == 0
     expect decoded("out/recut/2-sky.png").resolution == samples.at_300_dpi
     expect decoded("out/cut-2-sky.png").resolution == samples.at_300_dpi
     expect decoded("out/recut/1-sun.png").resolution is none
@@ -587,7 +583,7 @@ test "every picture to cut from has its own scan's resolution, however the job i
   sheet = Sheet { width: 33, height: [4, 64][rng.below(2)] }
   print = samples.any_print(edit rng, sheet, 3)
   scenarios.run(main, autostart: false, () => {
-    write_job(print, print.proof([0, 1, 2]), [0, 1], has_palette)
+    write_job(print, print.proof([0, 1, 2]), Settings { has_palette })
     for index, stencil in print.stencils {
       var file = scan_of(sheet, stencil.coverage, has_palette)
       for _ in 0..rng.below(3) {
@@ -635,8 +631,7 @@ test "a recut keeps its rules, and the command makes the same of recut/" (seed: 
   var print = copy scanned, erased = copy drawing
   plain.erase(edit print, edit erased, margin)
   scenarios.run(main, autostart: false, () => {
-    fields = "\"margin\": {json.encode(margin)}, \"contrast\": {contrast},"
-    write_job(scanned, drawing, [0, 1], false, fields, 1 + seed % 3, fixed)
+    write_job(scanned, drawing, Settings { slip: 1 + seed % 3, margin, contrast, fixed })
     (usual_report, usual_pictures) = results_in("usual")
     parts =
       run_command("job out --recut {limit}").stdout.split_text("\n\n").map(part => part.trim())
@@ -664,8 +659,7 @@ test "a recut matches the plain version whatever the contrast, and its maps leav
     (samples.any_limit(edit rng), rng.below(6), samples.any_contrast(edit rng))
   margin = Margin { top: 1, right: 2 }
   scenarios.run(main, autostart: false, () => {
-    fields = "\"margin\": {json.encode(margin)}, \"contrast\": {contrast},"
-    write_job(print, drawing, [0, 1], false, fields, 2, fixed)
+    write_job(print, drawing, Settings { slip: 2, margin, contrast, fixed })
     expect run_command("job out --recut {limit}").exit_code == 0
     plain.erase(edit print, edit drawing, margin)
     order = plain.ranking(print, drawing, [[0, 1]])[0].1
@@ -765,8 +759,8 @@ test "a wrong command line or an unusable job leaves the earlier results" with s
     ("unused", "", "--recut 256", 2),
     ("unused", "", "--replace=yes", 2),
     ("job.json", "\{", "", 1),
-    ("job.json", samples.job_json.replace(`"paper"`, `"contrast": 0, "paper"`), "", 1),
-    ("job.json", samples.job_json.replace(`"paper"`, `"margin": {"top": 1}, "paper"`), "", 1),
+    ("job.json", samples.with_fields(samples.job_json, `"contrast": 0`), "", 1),
+    ("job.json", samples.with_fields(samples.job_json, `"margin": {"top": 1}`), "", 1),
     ("job.json", samples.job_json.replace("drawing.png", "missing.png"), "", 1),
     ("scans/hill.png", "no picture", "", 1),
     ("scans/hill.png", "no picture", "--recut 0", 1),
@@ -774,9 +768,7 @@ test "a wrong command line or an unusable job leaves the earlier results" with s
 
   with_earlier_results(() => {
     before = files_in("out")
-    for (name, file) in samples.job_files() { scenarios.write_file("new-{name}", file) }
-    scenarios.write_file("new-job/{damaged}", contents)
-    expect run_command("new-job out --replace {options}").exit_code == exit_code
+    expect run_with_file(damaged, contents, "--replace {options}").exit_code == exit_code
     expect files_in("out") == before
   })
 }
@@ -906,7 +898,7 @@ test "whatever fails while replacing, a folder with a report holds one whole run
 }
 
 // Runs a job of 10 by 10 pixels, in opaque inks. Each stencil has one coverage on some columns.
-fn report_on_columns(stencils: [(Int, Int, u8)], fields: Str = "") -> Text {
+fn report_on_columns(stencils: [(Int, Int, u8)], margin: Margin? = none) -> Text {
   sheet = Sheet { width: 10, height: 10 }
   print = plain.Print {
     sheet,
@@ -921,7 +913,7 @@ fn report_on_columns(stencils: [(Int, Int, u8)], fields: Str = "") -> Text {
     }),
   }
 
-  write_job(print, print.proof([0, 1]), [0, 1], false, fields)
+  write_job(print, print.proof([0, 1]), Settings { margin })
   result = run_command("job out")
   expect result.exit_code == 0
   result.stdout
@@ -929,15 +921,15 @@ fn report_on_columns(stencils: [(Int, Int, u8)], fields: Str = "") -> Text {
 
 test "a stencil is named if it covers nine tenths of the print by over three quarters"
     with scenarios {
-  (columns, coverage, fields, is_named): (Int, u8, Str, Bool) = each(
-    (9, 192, "", true),
-    (9, 191, "", false),
-    (8, 255, "", false),
-    (9, 192, `"margin": {"left": 1},`, false),
+  (columns, coverage, margin, is_named): (Int, u8, Margin?, Bool) = each(
+    (9, 192, none, true),
+    (9, 191, none, false),
+    (8, 255, none, false),
+    (9, 192, Margin { left: 1 }, false),
   )
 
   scenarios.run(main, autostart: false, () => {
-    report = report_on_columns([(0, 5, 255), (5, 10, 255), (0, columns, coverage)], fields)
+    report = report_on_columns([(0, 5, 255), (5, 10, 255), (0, columns, coverage)], margin)
     expect report.cut_text("\n\n{hidden_gaps}").1 == if is_named { "s2\n" } else { none }
   })
 }
@@ -968,8 +960,11 @@ test "whatever a stencil is called, the run either saves it all or leaves the ea
   while name.size < length { name.add(letters[rng.below(letters.size)]) }
   with_earlier_results(() => {
     before = files_in("out")
-    result =
-      run_with_json(samples.job_json.replace(`"sky"`, json.quote(name)), "--replace --recut 0")
+    result = run_with_file(
+      "job.json",
+      samples.job_json.replace(`"sky"`, json.quote(name)),
+      "--replace --recut 0",
+    )
     if name.size <= 200 {
       expect result.exit_code == 0
       expect files_in("out").keys().sorted()

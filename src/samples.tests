@@ -287,6 +287,11 @@ pub const job_json = """
   }
   """
 
+// Puts more fields, such as `"slip": 3, "contrast": 7`, into the text of a job.json.
+pub fn with_fields(text: Str, fields: Str) -> Text {
+  if fields.is_empty() { text } else { text.replace(`"paper"`, fields + `, "paper"`) }
+}
+
 // A job of one row. The sun is drawn over the sky, and the sky only just meets the hill.
 pub fn job_files() -> List<(Text, List<u8>)> {
   [
