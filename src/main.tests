@@ -1,5 +1,4 @@
 // These tests run the real main on a simulated machine.
-import codec
 import file_details
 import json
 import random
@@ -7,45 +6,15 @@ import server/scenarios { CommandResult, read_file, read_file_bytes, run_command
 import ./ink { Ink }
 import ./maps { blue, red }
 import ./margins { Margin }
-import ./picture { Color, Picture, Sheet }
+import ./picture { Sheet }
 import ./plain
 import ./png
 import ./samples { hill, paper, sky, sun }
-
-// Runs a scene on a machine that has the sample job, and checks that it leaves the job as it was.
-fn with_job(scene: fn()) {
-  scenarios.run(main, autostart: false, () => {
-    for (name, contents) in samples.job_files() { scenarios.write_file(name, contents) }
-    scene()
-    for (name, contents) in samples.job_files() { expect read_file_bytes(name) == contents }
-  })
+import ./command/helpers {
+  Settings, colors_in, decoded, expect_proof, files_in, hidden_gaps, pixels_of, recut_sample_ending,
+  results_in, run_pale_job, run_with_fields, run_with_file, run_with_sky, sample_report, scan_of,
+  with_job, with_machine, write_job,
 }
-
-fn decoded(name: Str) -> png.Decoded {
-  png.decode(read_file_bytes(name) else panic("{name} is missing"))
-}
-
-fn colors_in(name: Str) -> List<Color> {
-  planes = decoded(name).colors
-  List.filled_by(planes[0].size, pixel => [planes[0][pixel], planes[1][pixel], planes[2][pixel]])
-}
-
-const sample_report = """
-  Closest to the drawing (0 is an exact match, and 255 is black against white):
-  Proof        Difference  Order, first ink to last
-  proof-1.png        0.00  sky, sun, hill
-  proof-2.png       78.11  sun, sky, hill
-
-  In the best order, slips of up to 2 pixels open gaps (red in gaps.png):
-  Stencil  Worst slip  Gap pixels  Proof
-  sky      2 left               2  slip-2-sky.png
-  hill     2 right              2  slip-3-hill.png
-
-  These stencils need more overlap (red in their maps):
-  Stencil  Extend under  Pixels  Map
-  sky      hill               2  overlap-2-sky.png
-
-  """
 
 test "the orders are ranked and proofed" with scenarios {
   with_job(() => {
@@ -69,17 +38,6 @@ test "the worst slips are proofed, and the gaps and overlaps are marked" with sc
   })
 }
 
-// Runs a copy of the sample job into out/, with one file replaced or added.
-fn run_with_file(name: Str, contents: [u8], options: Str = "") -> CommandResult {
-  for (path, file) in samples.job_files() { scenarios.write_file("new-{path}", file) }
-  scenarios.write_file("new-job/{name}", contents)
-  run_command("new-job out {options}")
-}
-
-fn run_with_sky(pattern: Str) -> CommandResult {
-  run_with_file("sky.png", samples.row_scan(pattern))
-}
-
 test "a stencil that falls short of its neighbor is found by the drawing" with scenarios {
   with_job(() => {
     printed = run_with_sky(".###....").stdout
@@ -96,11 +54,6 @@ test "so is one whose soft edge leaves a trace of ink in the line between them" 
     expect colors_in("out/gaps.png").map(color => Int(color == blue)) == [0, 0, 0, 0, 1, 0, 0, 0]
   })
 }
-
-const hidden_gaps = "Gaps may be hidden by these stencils, which cover nearly all of the print: "
-
-// Once the sky has been extended under the hill, it covers all of the sample print.
-const recut_sample_ending = "slips of up to 2 pixels open no gaps.\n\n{hidden_gaps}sky\n"
 
 test "a stencil that's recut as suggested leaves no gaps" with scenarios {
   with_job(() => {
@@ -190,7 +143,7 @@ test "an unusable job is refused in the same words with or without a recut" with
     ("drawing.png", "drawing.png", "drawing.png: it isn't a PNG file"),
   )
 
-  scenarios.run(main, autostart: false, () => {
+  with_machine(() => {
     scenarios.write_file("job/job.json", sketched_job.replace(from, to))
     for name in ["drawing.png", "job/drawing.png"] { scenarios.write_file(name, "A sketch.") }
     expect run_command("job out {options}")
@@ -202,69 +155,6 @@ test "an unusable job is refused in the same words with or without a recut" with
 
     expect not scenarios.main_host().run_function(() => io.exists("out"))
   })
-}
-
-fn hex_of(color: Color) -> Text { "#{codec.hex(color)}" }
-
-// Black prints. A file with a palette makes the command read all of them whole.
-fn scan_of(sheet: Sheet, coverage: [u8], has_palette: Bool = false) -> List<u8> {
-  var rows = List<u8>()
-  for at, value in coverage {
-    if at % sheet.width == 0 { rows.push(0) }
-    rows.push(255 - value)
-  }
-
-  var chunks: List<(Str, List<u8>)> = [("IDAT", samples.packed(rows))]
-  if has_palette {
-    chunks.insert(0, ("PLTE", List.filled_by(3 * 256, at => u8(at / 3))))
-  }
-
-  samples.png_file(sheet.width, sheet.height, 8, if has_palette { 3 } else { 0 }, chunks)
-}
-
-// job.json leaves out a margin or a contrast that's none.
-data Settings {
-  sequence: List<Size> = [0, 1],
-  slip: Int = 1,
-  margin: Margin? = none,
-  contrast: Int? = none,
-  fixed: Size? = none,
-  has_palette: Bool = false,
-}
-
-// Writes job/, whose stencils are named s0, s1 and so on.
-fn write_job(print: plain.Print, drawing: Picture, settings: Settings) {
-  var entries = List<Text>()
-  for index, plain.Stencil { ink, coverage } in print.stencils {
-    scenarios.write_file("job/{index}.png", scan_of(print.sheet, coverage, settings.has_palette))
-    entries.push("""
-      \{"name": "s{index}", "scan": "{index}.png", "color": "{hex_of(ink.color)}",
-        "opacity": {F64(ink.opacity) / 255.0}, "fixed": {settings.fixed == index}}
-      """)
-  }
-
-  var fields: List<Text> = ["\"slip\": {settings.slip}"]
-  if settings.margin is some(margin) { fields.push("\"margin\": {json.encode(margin)}") }
-  if settings.contrast is some(contrast) { fields.push("\"contrast\": {contrast}") }
-  sequence = settings.sequence.map(index => "s{index}")
-  scenarios.write_file("job/drawing.png", samples.encode(drawing))
-  scenarios.write_file(
-    "job/job.json",
-    """
-      \{"paper": "{hex_of(print.paper)}", "drawing": "drawing.png", {fields.join(", ")},
-        "stencils": [{entries.join(", ")}], "sequences": [{json.encode(sequence)}]}
-      """,
-  )
-}
-
-fn expect_proof(name: Str, print: plain.Print, order: [Size]) {
-  expect colors_in(name)
-    == List.filled_by(print.sheet.area(), at => plain.color_at(print, order, at))
-}
-
-fn pixels_of(name: Str, color: Color) -> Set<Int> {
-  colors = colors_in(name)
-  Set.of(List.filled_by(colors.size, pixel => pixel).filter(pixel => colors[pixel] == color))
 }
 
 fn expect_plain_orders(print: plain.Print, ranking: [(Int, List<Size>)], report: Str) {
@@ -301,7 +191,7 @@ test "a job's results match the plain version, from its files to theirs" (seed: 
   (print, drawing) = (samples.any_print(edit rng, sheet, 3), samples.any_picture(edit rng, sheet))
   sequence = samples.any_order(edit rng, 3).filter(index => index != seed % 3)
   ranking = plain.ranking(print, drawing, [sequence])
-  scenarios.run(main, autostart: false, () => {
+  with_machine(() => {
     write_job(print, drawing, Settings { sequence, has_palette })
     result = run_command("job out")
     expect result.exit_code == 0 and result.stderr == ""
@@ -310,35 +200,19 @@ test "a job's results match the plain version, from its files to theirs" (seed: 
   })
 }
 
-// Runs the job into a folder, and returns its report with the pixels of each picture that's named.
-fn results_in(out: Str) -> (Text, Map<Text, List<Color>>) {
-  result = run_command("job {out}")
-  expect result.exit_code == 0 and result.stderr == ""
-  var pictures = Map<Text, List<Color>>()
-  for name in result.stdout.words().filter(word => word.ends_with(".png")) + ["gaps.png"] {
-    pictures[name] = colors_in("{out}/{name}")
-  }
-
-  (result.stdout, pictures)
-}
-
 test "a margin gives the same results as erasing it by hand" (seed: u32) with scenarios {
   var rng = random.new(seed)
   sheet = Sheet { width: 33, height: 66 }
   has_palette = each(false, true)
   var print = samples.any_print(edit rng, sheet, 3), drawing = samples.any_picture(edit rng, sheet)
   margin = samples.any_margin(edit rng, sheet)
-  scenarios.run(main, autostart: false, () => {
+  with_machine(() => {
     write_job(print, drawing, Settings { margin, has_palette })
     taped = results_in("taped")
     plain.erase(edit print, edit drawing, margin)
     write_job(print, drawing, Settings { has_palette })
     expect taped == results_in("erased")
   })
-}
-
-fn run_with_fields(fields: Str) -> CommandResult {
-  run_with_file("job.json", samples.with_fields(samples.job_json, fields))
 }
 
 test "a slip may carry ink into the margin" with scenarios {
@@ -370,7 +244,7 @@ test "the contrast changes only what's blue, and as the plain version says" (see
   omitted = List
     .filled_by(sheet.area(), pixel => pixel)
     .filter(pixel => plain.is_omitted(print, drawing, pixel, contrast))
-  scenarios.run(main, autostart: false, () => {
+  with_machine(() => {
     write_job(print, drawing, Settings { has_palette })
     (usual_report, usual_pictures) = results_in("usual")
     write_job(print, drawing, Settings { contrast, has_palette })
@@ -388,37 +262,9 @@ fn tables_in(report: Str) -> List<Str> {
     .map(part => part.trim())
 }
 
-const pale_job = """
-  \{"paper": "#f7f1e3", "drawing": "drawing.png", "stencils": [
-    \{"name": "rose", "scan": "rose.png", "color": "#f3c9c6", "opacity": 1},
-    \{"name": "mist", "scan": "mist.png", "color": "#c5dde8", "opacity": 1}]}
-  """
-
-// Runs a job whose two pale inks meet in the drawing, but leave two columns bare. Returns the
-// report.
-fn run_pale_job(fields: Str) -> Text {
-  sheet = Sheet { width: 40, height: 10 }
-  columns = List.filled_by(sheet.area(), pixel => pixel % sheet.width)
-  rose: Color = [0xf3, 0xc9, 0xc6]
-  mist: Color = [0xc5, 0xdd, 0xe8]
-  drawing = Picture {
-    ..samples.row_picture(columns.map(x => if x < 20 { rose } else { mist })),
-    sheet,
-  }
-
-  scenarios.write_file("job/drawing.png", samples.encode(drawing))
-  for (name, first, last) in [("rose", 0, 18), ("mist", 21, 39)] {
-    coverage = columns.map(x => if first <= x <= last { u8(255) } else { 0 })
-    scenarios.write_file("job/{name}.png", scan_of(sheet, coverage))
-  }
-
-  scenarios.write_file("job/job.json", samples.with_fields(pale_job, fields))
-  run_command("job out").stdout
-}
-
 test "a lower contrast marks the seam between pale inks" with scenarios {
   (fields, blue_count) = each(("", 0), (`"contrast": 41`, 10), (`"contrast": 40`, 20))
-  scenarios.run(main, autostart: false, () => {
+  with_machine(() => {
     expect run_pale_job(fields).contains("open no gaps.\n")
     expect pixels_of("out/gaps.png", blue).size == blue_count
   })
@@ -432,7 +278,7 @@ test "the report ends by naming the inks that are pale at the job's contrast" wi
     (`"contrast": 40`, "(blue in gaps.png).\n"),
   )
 
-  scenarios.run(main, autostart: false, () => { expect run_pale_job(fields).ends_with(ending) })
+  with_machine(() => { expect run_pale_job(fields).ends_with(ending) })
 }
 
 test "pale inks are in job.json's order, and not the printing order" with scenarios {
@@ -484,7 +330,7 @@ fn recut_strip(print: plain.Print, limit: Int, fixed: Size? = none) -> Text {
 }
 
 test "a recut's report says what was added, and its map shows where" with scenarios {
-  scenarios.run(main, autostart: false, () => {
+  with_machine(() => {
     expect recut_strip(samples.red_and_blue(19, 20, 39), limit: 51) == """
       Stencil  Pixels added  Map
       s0                 20  cut-1-s0.png
@@ -502,7 +348,7 @@ test "a recut's report says what was added, and its map shows where" with scenar
 
 test "a recut that adds nothing says so, and the rest is still written" with scenarios {
   (limit, fixed): (Int, Size?) = each((50, none), (255, 0))
-  scenarios.run(main, autostart: false, () => {
+  with_machine(() => {
     print = samples.red_and_blue(19, 20, 39)
     expect recut_strip(print, limit, fixed) == """
       Nothing was added.
@@ -524,21 +370,21 @@ test "an overlap under a thin opaque line doesn't show" with scenarios {
   limit = each(0, 255)
   var print = samples.red_and_blue(19, 20, 20)
   print.stencils[1].ink.opacity = 255
-  scenarios.run(main, autostart: false, () => {
+  with_machine(() => {
     expect recut_strip(print, limit).contains(" 10  cut-1-s0.png\nGap pixels: 30 before, 0 after")
     expect colors_in("out/recut-proof.png") == colors_in("out/proof-1.png")
   })
 }
 
 test "a line of bare paper is left bare" with scenarios {
-  scenarios.run(main, autostart: false, () => {
+  with_machine(() => {
     expect recut_strip(samples.red_and_blue(18, 21, 39), limit: 255)
       .starts_with("Nothing was added.\nGap pixels: 0 before, 0 after")
   })
 }
 
 test "a blue seam isn't filled, and the recut is reported before it and pale inks" with scenarios {
-  scenarios.run(main, autostart: false, () => {
+  with_machine(() => {
     usual = run_pale_job(`"contrast": 41`)
     expect run_command("job recut --recut 255").stdout == usual.replace(
       "There's little",
@@ -582,7 +428,7 @@ test "every picture to cut from has its own scan's resolution, however the job i
   (has_palette, options) = each((false, ""), (true, ""), (false, "--recut 255"))
   sheet = Sheet { width: 33, height: [4, 64][rng.below(2)] }
   print = samples.any_print(edit rng, sheet, 3)
-  scenarios.run(main, autostart: false, () => {
+  with_machine(() => {
     write_job(print, print.proof([0, 1, 2]), Settings { has_palette })
     for index, stencil in print.stencils {
       var file = scan_of(sheet, stencil.coverage, has_palette)
@@ -630,7 +476,7 @@ test "a recut keeps its rules, and the command makes the same of recut/" (seed: 
     (samples.any_limit(edit rng), rng.below(6), samples.any_contrast(edit rng))
   var print = copy scanned, erased = copy drawing
   plain.erase(edit print, edit erased, margin)
-  scenarios.run(main, autostart: false, () => {
+  with_machine(() => {
     write_job(scanned, drawing, Settings { slip: 1 + seed % 3, margin, contrast, fixed })
     (usual_report, usual_pictures) = results_in("usual")
     parts =
@@ -658,7 +504,7 @@ test "a recut matches the plain version whatever the contrast, and its maps leav
   (limit, fixed, contrast) =
     (samples.any_limit(edit rng), rng.below(6), samples.any_contrast(edit rng))
   margin = Margin { top: 1, right: 2 }
-  scenarios.run(main, autostart: false, () => {
+  with_machine(() => {
     write_job(print, drawing, Settings { slip: 2, margin, contrast, fixed })
     expect run_command("job out --recut {limit}").exit_code == 0
     plain.erase(edit print, edit drawing, margin)
@@ -704,18 +550,6 @@ test "a disk that fills up during a recut leaves no report" with scenarios {
     }
 
     expect room > 1000 and read_file_bytes("out-{room}/cut-2-sky.png") is not none
-  })
-}
-
-// Returns every file below a folder, by its path there.
-fn files_in(folder: Str) -> Map<Text, List<u8>> {
-  scenarios.main_host().edit_disk(disk => {
-    var files = Map<Text, List<u8>>()
-    for path, contents in disk.files {
-      if path.strip_prefix("{folder}/") is some(name) { files[name] = contents }
-    }
-
-    files
   })
 }
 
@@ -928,14 +762,14 @@ test "a stencil is named if it covers nine tenths of the print by over three qua
     (9, 192, Margin { left: 1 }, false),
   )
 
-  scenarios.run(main, autostart: false, () => {
+  with_machine(() => {
     report = report_on_columns([(0, 5, 255), (5, 10, 255), (0, columns, coverage)], margin)
     expect report.cut_text("\n\n{hidden_gaps}").1 == if is_named { "s2\n" } else { none }
   })
 }
 
 test "two stencils alone hide no gaps" with scenarios {
-  scenarios.run(main, autostart: false, () => {
+  with_machine(() => {
     expect not report_on_columns([(0, 10, 255), (0, 10, 255)]).contains(hidden_gaps)
   })
 }
