@@ -7,7 +7,7 @@ import ../margins { Margin }
 import ../picture { Color, Picture, Sheet }
 import ../plain
 import ../png
-import ../samples { hill, sky, sun }
+import ../samples
 
 // Runs a scene on a machine that has the command, and no files.
 pub fn with_machine(scene: fn()) { scenarios.run(main.main, autostart: false, scene) }
