@@ -241,6 +241,7 @@ fn tiles_in(print: Print, order: [Size], trials: Trials, band: Size) -> List<Til
   lanes = List.filled_by(bands.groups_per_row(print.sheet), across => Lane(print, reach, across))
   var tiles = List<Tile>()
   for done, moving in order {
+    // The stencils so far have tiles wherever their slips could open a gap.
     invariant every earlier in order[..done] {
       covers(tiles, print, order, trials, earlier, reach.top, reach.bottom, print.sheet.width)
     }
@@ -288,6 +289,7 @@ fn all_tiles(print: Print, order: [Size], trials: Trials) -> List<Tile> {
   by_band = parallel.filled_by(print.bands.size, band => tiles_in(print, order, trials, band))
   var tiles = List<Tile>()
   for band, more in take by_band {
+    // The tiles so far cover every row above this band.
     invariant are_tiles(tiles, print, order, trials)
       and covers_rows(tiles, print, order, trials, 0, band * bands.band_rows)
 

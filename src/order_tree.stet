@@ -101,6 +101,8 @@ fn best_child(tree: Tree, errors: [Int], parent: Size) -> Size {
   var best = parent + 1, child = parent + 1
   while child < tree.nodes[parent].end {
     invariant tree.is_next_child(parent, child) and is_child(tree.nodes, parent, best)
+
+    // No child so far has less error than the best.
     invariant every at in 0..child {
       if is_child(tree.nodes, parent, at) { errors[best] <= errors[at] }
     }

@@ -280,7 +280,6 @@ simd fn CodedBand.encode(
     }
 
     for across in 0..per_row {
-      invariant pen.trail.rows == rows[..y] and pen.trail.row == rows[y]
       invariant @groups.size == if @is_listed { y * per_row + across } else { 0 }
       invariant are_listed(@groups, @cells, pen.trail.stops, rows, width)
 

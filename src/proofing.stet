@@ -11,7 +11,7 @@ import ./piles { Survey, plain_error }
 import ./png_writer { Encoder, Template, has_changes, has_pixel }
 import ./scenes { Scene }
 import ./search { Proposal }
-import ./sequence { comes_before, is_order_of, turn_of }
+import ./sequence { comes_before, is_order_of }
 import ./slips { Slip }
 
 // The template is the proof of the best order.

@@ -565,7 +565,6 @@ fn Forest.attempt(self, edit waiting: [Deferred], count: Int, budget: Int) -> Li
 
   likely = try @search(count, none, budget)
   guesses = settle(@print, edit waiting, likely.proposals, count, none)
-  proof scores_all(self, likely, guesses, old waiting, none)
   if likely.proposals.size < count {
     // No order was left out, so there are no rivals to look for.
     proof has_few(self, likely, guesses, old waiting)

@@ -231,7 +231,6 @@ proof fn source_is_near(
   if order.first_where(other => other != moving and gap_rule.visible(print, other, x, y) != 0)
       is some(other) {
     across = x / bands.group_size
-    flags_are_true(print, moving, x, y)
     flags_are_true(print, other, x, y)
     prove is_source(print, moving, y, across, x % bands.group_size / cell_size)
   }

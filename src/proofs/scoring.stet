@@ -122,6 +122,7 @@ proof fn laid(
       out[channel][k] == palette.color(spots[k].coverage, path)[channel]
     }
   } by {
+    // The path's last ink is mixed over the color of those before it.
     dab = palette.dab(spots[k].coverage, path[path.size - 1])
     one_more(palette, spots[k].coverage, path)
     mixes(

@@ -387,24 +387,12 @@ proof fn has_best(forest: Forest, best: Shortlist, waiting: [Deferred]) {
   first_is_tried(forest, forest.rules.any_order())
 }
 
-proof fn scores_all(
-  forest: Forest,
-  found: Shortlist,
-  best: Shortlist,
-  waiting: [Deferred],
-  bar: Proposal?,
-) {
-  require forest.has_scored(found.proposals), is_settled(best, found.proposals, waiting, bar)
-  claim forest.are_exact(best.proposals, waiting)
-}
-
 // A search that doesn't fill its list has found all the orders.
 proof fn has_few(forest: Forest, likely: Shortlist, best: Shortlist, waiting: [Deferred]) {
   require forest.has_searched(likely), likely.bar is none, likely.proposals.size < likely.capacity
   require best.bar is none, is_settled(best, likely.proposals, waiting, none)
   claim forest.are_best(best.proposals, waiting, best.capacity)
 
-  scores_all(forest, likely, best, waiting, none)
   has_best(forest, best, waiting)
 }
 

@@ -135,7 +135,6 @@ pub proof fn among_begins(rules: Rules, own: Rules, order: [Size], stencils: [Si
 
   if order.last() is some(last) {
     earlier = order[..order.size - 1]
-    begins_one_more(rules, earlier, last)
     among_begins(rules, own, earlier, stencils)
     member = turn_of(stencils, last)
     if member < stencils.size {
@@ -195,7 +194,6 @@ proof fn sorted_so_far(order: [Size], stencils: [Size], members: [Size], end: In
   if end > 0 {
     member = turn_of(stencils, order[end - 1])
     if member < stencils.size {
-      prove count > 0 and turn_of(members, member) == count - 1
       sorted_so_far(order, stencils, members, end - 1, count - 1)
     } else {
       sorted_so_far(order, stencils, members, end - 1, count)
